@@ -1,0 +1,60 @@
+// A server's disk. It's the only part of a server that survives a crash.
+import ./cluster { Episode, EpisodeId }
+import ./replica { Order, Replica }
+
+pub data Slot { release: Moment, size_kb: Size, replica: Replica }
+
+// A copy takes all of its room from when it's ordered, so it can always be finished.
+fn Slot.used_kb(self) -> Size {
+  if @replica.is_kept() { @size_kb } else { 0 }
+}
+
+pub type Storage {
+  pub readonly capacity_kb: Size,
+  pub readonly used_kb: Int = 0,
+  pub readonly slots: List<Slot> = [],  // by episode
+}
+  claim @used_kb == @slots.sum(slot => slot.used_kb())
+  claim @used_kb <= @capacity_kb
+
+pub fn Storage.new(capacity_kb: Size) -> Storage { Storage { capacity_kb } }
+
+// Adds the catalog's next episode, with a whole copy of it or with none.
+pub fn Storage.add_episode(edit self, episode: Episode, is_stored: Bool) {
+  require not is_stored or episode.size_kb() <= @capacity_kb - @used_kb
+
+  replica = if is_stored {
+    Replica.complete(episode.panels)
+  } else {
+    Replica.absent(episode.panels)
+  }
+
+  slot = Slot { release: episode.release, size_kb: episode.size_kb(), replica }
+  @used_kb += slot.used_kb()
+  @slots.push(slot)
+}
+
+pub fn Storage.replica(self, episode: EpisodeId) -> read Replica { @slots[episode].replica }
+
+pub fn Storage.offers(self, episode: EpisodeId, now: Moment) -> Bool {
+  require episode < @slots.size
+
+  spec slot = @slots[episode]
+  spec is_whole = every panel in 0..slot.replica.panel_count { slot.replica.has_panel(panel) }
+  claim result == (now >= slot.release and is_whole)
+
+  now >= @slots[episode].release and @replica(episode).is_complete()
+}
+
+// An order that doesn't fit is left unanswered, so the controller sends it again.
+pub fn Storage.follow(edit self, episode: EpisodeId, order: Order) {
+  edit slot = @slots[episode]
+  others_kb = @used_kb - slot.used_kb()
+  if order.keep and others_kb + slot.size_kb > @capacity_kb { return }
+  slot.replica.follow(order)
+  @used_kb = others_kb + slot.used_kb()
+}
+
+pub fn Storage.store_panel(edit self, episode: EpisodeId, panel: Int) {
+  @slots[episode].replica.store_panel(panel)
+}
