@@ -11,3 +11,26 @@ pub type PanelCount = Int where 1 <= it <= 100_000
 pub data Episode { title: Text, release: Moment, panels: PanelCount, panel_kb: Amount }
 
 pub fn Episode.size_kb(self) -> Size { @panels * @panel_kb }
+
+pub data ServerLimits {
+  name: Text,
+  disk_kb: Size,
+  transfer_kb_per_second: Amount,  // to and from other servers, in each direction
+  readers_per_second: Amount,
+}
+
+pub data Cluster {
+  servers: List<ServerLimits>,
+  episodes: List<Episode>,
+  max_delay: Duration,  // the longest that the network takes to deliver a message
+}
+
+// The longest wait for an answer, allowing a second at each end.
+pub fn Cluster.round_trip(self) -> Duration { (@max_delay + 1s) * 2 }
+
+// How long the slowest server's link needs to move this much.
+pub fn Cluster.transfer_time(self, size_kb: Size) -> Duration {
+  slowest =
+    @servers.min_by(server => server.transfer_kb_per_second) else panic("a cluster has a server")
+  Duration.from_seconds(size_kb.ceil_div(slowest.transfer_kb_per_second))
+}
