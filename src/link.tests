@@ -1,0 +1,27 @@
+fn link_with(parcels: Size, size_kb: Amount) -> Link {
+  var link = Link(100, 5s)
+  for index in 0..parcels {
+    link.offer(Parcel { peer: 0, panel: Panel { episode: 0, index }, size_kb })
+  }
+
+  link
+}
+
+fn finished_each_second(take link: Link, seconds: Size) -> List<Int> {
+  List.filled_by(seconds, _ => Int(link.advance().size))
+}
+
+// Small panels share a second, and large ones span several.
+expect finished_each_second(link_with(6, 40), 4) == [2, 3, 1, 0]
+expect finished_each_second(link_with(2, 250), 6) == [0, 0, 1, 0, 1, 0]
+
+test "a parcel that would wait too long is dropped" {
+  expect finished_each_second(link_with(20, 100), 20).sum() == 6
+}
+
+test "idle time isn't saved up" {
+  var link = link_with(1, 10)
+  for _ in 0..5 { _ = link.advance() }
+  link.offer(Parcel { peer: 0, panel: Panel { episode: 0, index: 0 }, size_kb: 101 })
+  expect finished_each_second(link, 2) == [0, 1]
+}
