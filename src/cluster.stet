@@ -34,3 +34,8 @@ pub fn Cluster.transfer_time(self, size_kb: Size) -> Duration {
     @servers.min_by(server => server.transfer_kb_per_second) else panic("a cluster has a server")
   Duration.from_seconds(size_kb.ceil_div(slowest.transfer_kb_per_second))
 }
+
+// A panel that hasn't come by now is lost. It may wait a round trip in the link at each end.
+pub fn Cluster.panel_timeout(self, episode: EpisodeId) -> Duration {
+  @round_trip() * 3 + @transfer_time(@episodes[episode].panel_kb) * 2
+}

@@ -1,0 +1,61 @@
+import ./replica { Order, Receipt }
+import ./samples { cluster_of, episode_at, start }
+
+const release = start + 30s
+const pair = cluster_of([1, 1], [episode_at(release)])
+const fetch = Instruction { episode: 0, order: Order { version: 1, keep: true }, sources: [0] }
+
+// Only server 0 has the episode.
+fn started(id: ServerId) -> ImageServer {
+  var disk = Storage(pair.servers[id].disk_kb)
+  disk.add_episode(pair.episodes[0], id == 0)
+  ImageServer(pair, id, disk, start)
+}
+
+// Returns the seconds that a copy takes, if the first messages between the servers are lost.
+fn seconds_to_copy(lost: Int) -> Int? {
+  var servers = [started(0), started(1)], sent = 0
+  _ = servers[1].receive(pair, :instructions([fetch]))
+  for second in 0..60 {
+    for id in 0..2 {
+      for message in servers[id].tick(pair, start + 1s * second) {
+        sent += 1
+        if sent > lost and message is :to_server(to, body) { _ = servers[to].receive(pair, body) }
+      }
+    }
+
+    if servers[1].storage.replica(0).is_complete() { return second }
+  }
+
+  none
+}
+
+test "a copy goes at the speed of the links" { expect seconds_to_copy(0) == 5 }
+
+test "lost requests are made again" {
+  expect seconds_to_copy(1) == pair.panel_timeout(0).seconds() + 1
+}
+
+test "an order is answered with a receipt" {
+  var server = started(1)
+  receipt = Receipt { version: 1, is_complete: false }
+  expect server.receive(pair, :instructions([fetch]))
+    == :to_controller(1, :receipts([(0, receipt)]))
+}
+
+test "a server doesn't send a panel that it lacks" {
+  var server = started(1)
+  _ = server.receive(pair, :panel_request(0, Panel { episode: 0, index: 0 }))
+  expect server.tick(pair, start).is_empty()
+}
+
+test "readers are served up to the limit, and all of them are reported" {
+  var server = started(0)
+  expect server.serve(0, 5, release - 1s) == 0
+  expect server.serve(0, 70, release) == 70
+  expect server.serve(0, 70, release) == 30
+
+  report = Traffic { from: start, readers: Map.of_pairs([(0, 145)]) }
+  expect server.tick(pair, start + 1m) == [:to_controller(0, :traffic(report))]
+  expect server.serve(0, 70, start + 1m) == 70
+}

@@ -1,0 +1,21 @@
+// Small clusters for the tests of single nodes.
+import ./cluster { Cluster, Episode, ServerLimits }
+
+pub const start = Moment.epoch()
+
+// It takes 1,000 kB, and five seconds to copy.
+pub fn episode_at(release: Moment) -> Episode {
+  Episode { title: "episode", release, panels: 10, panel_kb: 100 }
+}
+
+// Each server has a disk for this many episodes, and serves 100 readers a second.
+pub fn cluster_of(disks: [Size], take episodes: List<Episode>) -> Cluster {
+  servers = disks.map(room => ServerLimits {
+    name: "server",
+    disk_kb: room * 1000,
+    transfer_kb_per_second: 200,
+    readers_per_second: 100,
+  })
+
+  Cluster { servers, episodes, max_delay: 1s }
+}
