@@ -5,10 +5,17 @@ pub type ServerId = Size
 pub type EpisodeId = Size
 
 // The upper bounds are there so that a product of two inputs can't overflow.
+pub type Count = Int where 0 <= it <= 1_000_000_000
 pub type Amount = Int where 1 <= it <= 1_000_000_000
 pub type PanelCount = Int where 1 <= it <= 100_000
 
-pub data Episode { title: Text, release: Moment, panels: PanelCount, panel_kb: Amount }
+pub data Episode {
+  title: Text,
+  release: Moment,
+  panels: PanelCount,
+  panel_kb: Amount,
+  forecast_readers: Count,  // in all, over the episode's whole life
+}
 
 pub fn Episode.size_kb(self) -> Size { @panels * @panel_kb }
 
@@ -22,6 +29,7 @@ pub data ServerLimits {
 pub data Cluster {
   servers: List<ServerLimits>,
   episodes: List<Episode>,
+  rush: Duration,       // the time after a release in which half of its readers come
   max_delay: Duration,  // the longest that the network takes to deliver a message
 }
 

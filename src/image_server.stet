@@ -32,7 +32,7 @@ pub fn ImageServer.new(
     fetcher: Fetcher(id),
     uplink: idle,
     downlink: idle,
-    traffic: Traffic { from: now },
+    traffic: Traffic { from: now.round_down(traffic_period) },  // in step with the other servers
     readers_per_second: limits.readers_per_second,
   }
 }

@@ -1,11 +1,11 @@
 // Small clusters for the tests of single nodes.
-import ./cluster { Cluster, Episode, ServerLimits }
+import ./cluster { Cluster, Count, Episode, ServerLimits }
 
 pub const start = Moment.epoch()
 
-// It takes 1,000 kB, and five seconds to copy.
-pub fn episode_at(release: Moment) -> Episode {
-  Episode { title: "episode", release, panels: 10, panel_kb: 100 }
+// It takes 1,000 kB, and five seconds to copy. A tenth of its readers come in the first minute.
+pub fn episode_at(release: Moment, forecast_readers: Count = 0) -> Episode {
+  Episode { title: "episode", release, panels: 10, panel_kb: 100, forecast_readers }
 }
 
 // Each server has a disk for this many episodes, and serves 100 readers a second.
@@ -17,5 +17,5 @@ pub fn cluster_of(disks: [Size], take episodes: List<Episode>) -> Cluster {
     readers_per_second: 100,
   })
 
-  Cluster { servers, episodes, max_delay: 1s }
+  Cluster { servers, episodes, rush: 9m, max_delay: 1s }
 }

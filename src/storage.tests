@@ -3,7 +3,7 @@ const release = Moment.epoch() + 1h
 // There's room for one of two episodes, and the first is stored.
 fn small_disk() -> Storage {
   var storage = Storage(300)
-  episode = Episode { title: "a", release, panels: 2, panel_kb: 100 }
+  episode = Episode { title: "a", release, panels: 2, panel_kb: 100, forecast_readers: 0 }
   storage.add_episode(episode, true)
   storage.add_episode(episode, false)
   storage

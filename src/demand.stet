@@ -1,0 +1,14 @@
+// How interest in an episode fades.
+import ./cluster { Cluster, EpisodeId }
+
+// The fraction of an episode's readers who come between two times.
+//
+// By an age of t, t / (t + rush) of them have come. That gives a sharp opening peak and a long
+// tail, so that old episodes still have some readers.
+pub fn share(cluster: Cluster, episode: EpisodeId, from: Moment, until: Moment) -> F64 {
+  release = cluster.episodes[episode].release
+  first = max(from - release, 0s).float_seconds()
+  last = max(until - release, 0s).float_seconds()
+  rush = cluster.rush.float_seconds()
+  rush * (last - first) / ((first + rush) * (last + rush))
+}
