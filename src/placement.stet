@@ -33,6 +33,16 @@ pub fn Placement.count(self, status: Status) -> Int {
   @entries.count(entry => entry.status == status)
 }
 
+// The servers whose copies are confirmed.
+pub fn Placement.holders(self) -> List<ServerId> {
+  var holders = List<ServerId>()
+  for server, entry in @entries {
+    if entry.status == :confirmed { holders.push(server) }
+  }
+
+  holders
+}
+
 pub fn Placement.add(edit self, server: ServerId) {
   claim @status(server).is_kept
 

@@ -1,0 +1,65 @@
+import ./samples { cluster_of, episode_at, start }
+
+// Each episode is its expected readers a minute, and the servers that hold it. A server's limit is
+// 6,000 a minute.
+fn plan_for(disks: [Size], episodes: [(Size, List<ServerId>)], silent: ServerId? = none) -> Plan {
+  fleet = cluster_of(disks, episodes.map(_ => episode_at(start)))
+  placements =
+    episodes.map(((_, held)) => Placement(List.filled_by(disks.size, id => held.has(id))))
+  expected = episodes.map(((readers, _)) => readers)
+  is_reachable = List.filled_by(disks.size, id => silent != id)
+  Plan(Situation { cluster: fleet, placements, expected, is_reachable })
+}
+
+fn Plan.winners(self) -> List<EpisodeId> { @spares.map(spare => spare.episode) }
+
+test "spares go by readers per copy, and a tie goes to the earlier episode" {
+  expect plan_for([2, 1, 1, 1, 1], [(20_000, [0]), (50_000, [0])]).winners() == [1, 1, 0, 1]
+  expect plan_for([2, 1, 1, 1], [(50_000, [0]), (50_000, [0])]).winners() == [0, 1, 0]
+}
+
+test "an episode gets spares only while it's popular" {
+  expect plan_for([1, 1, 1], [(1500, [0])]).homes == [[0]]
+  expect plan_for([1, 1, 1], [(1501, [0])]).homes == [[0, 1]]
+}
+
+test "modest episodes get spares if together they crowd a server" {
+  modest: (Size, List<ServerId>) = (1400, [0])
+  expect plan_for([4, 4], List.filled(3, modest)).winners() == []
+  expect plan_for([4, 4], List.filled(4, modest)).winners() == [0, 1]
+}
+
+test "a hit displaces an old episode's spare, but not its last copy" {
+  expect plan_for([1, 1, 1], [(0, [0, 1]), (90_000, [2])]).homes == [[0], [2, 1]]
+}
+
+test "a copy that exists is preferred, and then one that displaces nothing" {
+  expect plan_for([1, 1, 1], [(2000, [0, 2])]).homes == [[0, 2]]
+  expect plan_for([2, 1, 1], [(2000, [0]), (0, [0, 1])]).homes == [[0, 2], [0]]
+}
+
+test "nothing is copied to or from a silent server" {
+  expect plan_for([1, 1, 1], [(90_000, [0])], silent: 1).homes == [[0, 2]]
+  expect plan_for([1, 1, 1], [(90_000, [0])], silent: 0).homes == [[0]]
+  expect plan_for([1, 1, 1], [(0, [0, 1])], silent: 0).homes == [[1]]
+}
+
+expect plan_for([1], []).winners() == []
+
+type Hit = Int where 20_000 <= it <= 200_000
+type Seats = Int where 0 <= it <= 12
+
+// With disk as the only limit, the winners are the largest of all the quotients readers / copies.
+test "matches an election by highest averages" (readers: [Hit; 4], seats: Seats) {
+  var quotients = List<(F64, EpisodeId)>()
+  for episode, count in readers {
+    for copies in 1..=seats { quotients.push((F64(count) / F64(copies), episode)) }
+  }
+
+  elected = quotients.sorted_by(pair => -pair.0).first_items(seats).map(pair => pair.1)
+  var disks: List<Size> = [4]
+  disks.grow_by(seats, 1)
+  var episodes = List<(Size, List<ServerId>)>()
+  for count in readers { episodes.push((count, [0])) }
+  expect plan_for(disks, episodes).winners() == elected
+}
