@@ -30,6 +30,7 @@ pub data Cluster {
   servers: List<ServerLimits>,
   episodes: List<Episode>,
   rush: Duration,       // the time after a release in which half of its readers come
+  margin: Duration,     // how long before a release its copies should be ready
   max_delay: Duration,  // the longest that the network takes to deliver a message
 }
 

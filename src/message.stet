@@ -9,6 +9,8 @@ pub data Panel { episode: EpisodeId, index: Size }
 // An order, with the servers that any missing panels can be fetched from.
 pub data Instruction { episode: EpisodeId, order: Order, sources: List<ServerId> = [] }
 
+// How often the controller sends instructions, and how often a server reports its traffic.
+pub const instruction_period = 10s
 pub const traffic_period = 1m
 
 // How many readers asked one server for each episode in one period, whether or not it served them.

@@ -17,5 +17,5 @@ pub fn cluster_of(disks: [Size], take episodes: List<Episode>) -> Cluster {
     readers_per_second: 100,
   })
 
-  Cluster { servers, episodes, rush: 9m, max_delay: 1s }
+  Cluster { servers, episodes, rush: 9m, margin: 5m, max_delay: 1s }
 }

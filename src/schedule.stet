@@ -1,0 +1,78 @@
+// When to start copying each episode, worked out backward from the releases. Starting late leaves
+// the disks to episodes that are being read now.
+import ./apportion { popular_load }
+import ./cluster { Cluster, EpisodeId }
+import ./forecast { Forecast }
+import ./message { instruction_period }
+
+// Allowances for a faulty network: the links run at half speed, and the unluckiest panel of each
+// round is lost several times.
+const slowdown = 2
+const retries = 4
+
+// Both are in seconds.
+data Job { deadline: Int, length: Size }
+
+// Returns when each job starts, if they take turns on the links in the order given.
+fn latest_starts(jobs: [Job]) -> List<Int> {
+  claim result.size == jobs.size
+  claim every at, job in jobs { result[at] + job.length <= job.deadline }
+  claim every at in 1..jobs.size { result[at - 1] + jobs[at - 1].length <= result[at] }
+
+  // No job could start later.
+  claim every at, job in jobs {
+    end = result[at] + job.length
+    end == job.deadline or (at + 1 < jobs.size and end == result[at + 1])
+  }
+
+  var starts = List.filled(jobs.size, 0)
+  for at in reverse 0..jobs.size {
+    job = jobs[at]
+    end = if at + 1 < jobs.size { min(job.deadline, starts[at + 1]) } else { job.deadline }
+    starts[at] = end - job.length
+  }
+
+  starts
+}
+
+// Each finished copy is a source for the next round, so the copies double. Even a quiet episode
+// is allowed one round, since its server may turn out to be crowded.
+fn copying_rounds(cluster: Cluster, readers_per_minute: Size) -> Int {
+  weakest = cluster.servers.map(server => server.readers_per_second).min()
+    else panic("a cluster has a server")
+  wanted = F64(readers_per_minute) / (F64(weakest) * 60.0 * popular_load)
+  var rounds = 1, copies = 2
+  while F64(copies) < wanted and copies < cluster.servers.size {
+    rounds += 1
+    copies *= 2
+  }
+
+  rounds
+}
+
+// Returns, by episode, when it becomes eligible for spare copies.
+pub fn copying_starts(cluster: Cluster, forecast: Forecast) -> List<Moment> {
+  episodes = cluster.episodes
+  var order: List<EpisodeId> = List.filled_by(episodes.size, id => id)
+  opening = order.map(id => forecast.expected(cluster, id, episodes[id].release))
+  rounds = opening.map(readers => copying_rounds(cluster, readers))
+  order.sort_by(id => (episodes[id].release, -opening[id]))
+
+  jobs = order.map(id => {
+    deadline = episodes[id].release - cluster.margin
+    length = cluster.transfer_time(episodes[id].size_kb()) * slowdown * rounds[id]
+    Job { deadline: deadline.seconds(), length: length.seconds() }
+  })
+
+  var starts = episodes.map(episode => episode.release)
+  for at, start in latest_starts(jobs) {
+    id = order[at]
+
+    // Waiting for messages doesn't occupy the links, so it may overlap another episode's turn.
+    waiting = instruction_period * 2 + cluster.round_trip() + cluster.panel_timeout(id) * retries
+    lead = Duration.from_seconds(episodes[id].release.seconds() - start)
+    starts[id] -= lead + waiting * rounds[id]
+  }
+
+  starts
+}
