@@ -57,7 +57,7 @@ fn Plan.with_one_copy_each(known: Situation) -> Plan {
   }
 
   // Episodes with no choice go first, so that the others can settle on the emptiest disks.
-  holders = known.placements.map(placement => placement.holders())
+  holders = known.placements.map(placement => placement.servers_with(:confirmed))
   var episodes: List<EpisodeId> = List.filled_by(holders.size, episode => episode)
   episodes.sort_by_int(episode => holders[episode].size)
   for episode in episodes {

@@ -37,9 +37,14 @@ pub fn Forecast.accept(edit self, server: ServerId, report: Traffic) {
 }
 
 // Moves an estimate into the range that the reports allow. Each report is measured against the
-// period that it covers, so it doesn't matter how long it took to come.
-pub fn Forecast.correct(edit self, cluster: Cluster, episode: EpisodeId, holders: [ServerId]) {
-  newest = @latest.map((_, report) => report.from).max() else return
+// period that it covers, so it doesn't matter how long it took to come. Returns whether it moved.
+pub fn Forecast.correct(
+  edit self,
+  cluster: Cluster,
+  episode: EpisodeId,
+  holders: [ServerId],
+) -> Bool {
+  newest = @latest.map((_, report) => report.from).max() else return false
   var by_period = Map<Moment, F64>(), holders_heard = 0
   for server, report in @latest {
     share = demand.share(cluster, episode, report.from, report.from + traffic_period)
@@ -51,9 +56,11 @@ pub fn Forecast.correct(edit self, cluster: Cluster, episode: EpisodeId, holders
   // Reports of one period never count a reader twice, so they can raise the estimate. Lowering it
   // takes a report from every holder, or a lost report would look like a loss of interest.
   implied = by_period.values()
-  at_least = implied.max_by(audience => audience) else return
+  at_least = implied.max_by(audience => audience) else return false
   current = @audiences[episode]
   at_most = if holders_heard == holders.size { implied.sum() } else { F64.infinity() }
   corrected = current.clamp(at_least, at_most)
-  if (corrected - current).abs() > current * tolerance { @audiences[episode] = corrected }
+  if (corrected - current).abs() <= current * tolerance { return false }
+  @audiences[episode] = corrected
+  true
 }

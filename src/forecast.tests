@@ -9,7 +9,7 @@ fn audience_after(reports: [(ServerId, Int, Int)]) -> Int {
   for (server, minute, readers) in reports {
     report = Traffic { from: release + 1m * minute, readers: Map.of_pairs([(0, readers)]) }
     forecast.accept(server, report)
-    forecast.correct(pair, 0, [0, 1])
+    _ = forecast.correct(pair, 0, [0, 1])
   }
 
   forecast.audience(0)

@@ -33,14 +33,13 @@ pub fn Placement.count(self, status: Status) -> Int {
   @entries.count(entry => entry.status == status)
 }
 
-// The servers whose copies are confirmed.
-pub fn Placement.holders(self) -> List<ServerId> {
-  var holders = List<ServerId>()
+pub fn Placement.servers_with(self, status: Status) -> List<ServerId> {
+  var servers = List<ServerId>()
   for server, entry in @entries {
-    if entry.status == :confirmed { holders.push(server) }
+    if entry.status == status { servers.push(server) }
   }
 
-  holders
+  servers
 }
 
 pub fn Placement.add(edit self, server: ServerId) {

@@ -1,0 +1,84 @@
+import ./cluster { Episode }
+import ./message { Traffic }
+import ./replica { Order, Receipt }
+import ./samples { cluster_of, episode_at, start }
+
+// A controller whose servers finish every order at once, unless they're silent.
+type Bench {
+  fleet: Cluster,
+  controller: Controller,
+  now: Moment = start,
+  silent: List<ServerId> = [],
+}
+
+// There are four servers, each with room for one episode.
+fn Bench.new(episodes: [(Episode, List<ServerId>)]) -> Bench {
+  fleet = cluster_of([1, 1, 1, 1], episodes.map(((episode, _)) => episode))
+  placements = episodes.map(((_, held)) => Placement(List.filled_by(4, id => held.has(id))))
+  Bench { fleet, controller: Controller(fleet, placements, start) }
+}
+
+fn Bench.run_for(edit self, length: Duration) {
+  for _ in 0..length.seconds() {
+    for message in @controller.tick(@fleet, @now) {
+      :to_server(server, :instructions(given)) = message else panic("it only sends instructions")
+      receipts = given.map(one => {
+        (one.episode, Receipt { version: one.order.version, is_complete: one.order.keep })
+      })
+
+      if not @silent.has(server) { @controller.receive(server, :receipts(receipts), @now) }
+    }
+
+    @now += 1s
+  }
+}
+
+fn Bench.holders(self, episode: EpisodeId) -> List<ServerId> {
+  @controller.placements[episode].servers_with(:confirmed)
+}
+
+test "copies wait for their start, double each round, and fade to one" {
+  var bench = Bench([(episode_at(start + 1h, 60_000), [0])])
+  bench.run_for(bench.controller.copying_starts[0] - start)
+  for copies in [1, 2, 4] {
+    expect bench.holders(0).size == copies
+    bench.run_for(instruction_period)
+  }
+
+  bench.run_for(start + 1h + linger - bench.now)
+  expect bench.holders(0).size == 4
+  bench.run_for(10m)
+  expect bench.holders(0).size == 1
+}
+
+test "an unanswered order is repeated, after the removal that makes room for it" {
+  var bench = Bench([(episode_at(start, 20_000), [0]), (episode_at(start - 1h), [1, 2, 3])])
+  bench.silent = [2]
+  bench.run_for(30s)
+  removal = Instruction { episode: 1, order: Order { version: 1, keep: false }, sources: [1, 3] }
+  fetch = Instruction { episode: 0, order: Order { version: 1, keep: true }, sources: [0] }
+  expect bench.controller.tick(bench.fleet, bench.now)[2]
+    == :to_server(2, :instructions([removal, fetch]))
+}
+
+test "a copy that a silent server never confirms is made elsewhere" {
+  var bench = Bench([(episode_at(start + 5m, 20_000), [0])])
+  bench.silent = [1]
+  bench.run_for(2m)
+  expect bench.holders(0) == [0, 2]
+}
+
+test "a surprise hit gets copies, but not the last one of an old episode" {
+  var bench = Bench([(episode_at(start, 100), [0]), (episode_at(start - 1h), [1, 2])])
+  bench.run_for(1m)
+  report = Traffic { from: start, readers: Map.of_pairs([(0, 90_000)]) }
+  bench.controller.receive(0, :traffic(report), bench.now)
+  bench.run_for(1m)
+  expect bench.holders(0) == [0, 2, 3] and bench.holders(1) == [1]
+}
+
+test "copies that the staff placed ahead of a release are left there" {
+  var bench = Bench([(episode_at(start + 1h), [0, 1])])
+  bench.run_for(1h)
+  expect bench.holders(0) == [0, 1]
+}
