@@ -1,0 +1,43 @@
+const valid: [u8] = embed "../scenarios/small.json"
+
+fn edited(from: Str, to: Str) -> Scenario { parse(valid.replace(from, to)) }
+
+fn refusal(from: Str, to: Str) -> Text {
+  _ = edited(from, to) catch e { return e.reason }
+  "accepted"
+}
+
+test "the forecast is the mean of past readers, and actual readers default to it" {
+  scenario = parse(valid)
+  expect scenario.cluster.episodes.map(episode => episode.forecast_readers) == [300_000, 280_000]
+  expect scenario.actual_readers == [360_000, 280_000]
+}
+
+test "a debut is forecast from the other episodes" {
+  expect edited("[280000, 320000]", "[]").cluster.episodes[0].forecast_readers == 280_000
+}
+
+test "an episode that the staff didn't place goes on the emptiest disk" {
+  expect parse(valid).is_stored == [[false, true, false], [true, false, false]]
+}
+
+test "a mistake is refused, with its reason" {
+  expect refusal(`"busan"`, `"seoul"`) == `the server "seoul" is listed twice`
+  expect refusal("Bakery 1", "Bakery 2") == `the episode "Moon Bakery 2" is listed twice`
+  expect refusal(`["seoul"]`, `["jeju"]`) == `there's no server named "jeju"`
+  expect refusal(`"panels": 40`, `"panels": 400`) == `"Moon Bakery 1" doesn't fit on "seoul"`
+  expect refusal("22:30", "25:30") == `"2027-01-08 25:30" isn't a time such as "2027-01-08 23:00"`
+  expect refusal("01-09 01:00", "01-08 22:30")
+    == "the end 2027-01-08 22:30 isn't after the start 2027-01-08 22:30"
+  expect refusal(`"panels": 40`, `"panels": 0`) == `"episodes[0].panels": must be 1 to 100000`
+  expect refusal("stored_on", "stored_in").contains("stored_in")
+  expect parse(`{"start": "", "end": "", "servers": [], "episodes": []}`) fails Invalid {
+    reason: "there has to be at least one server",
+  }
+}
+
+test "a damaged file is read or refused, without a panic" (position: u16, byte: u8) {
+  var damaged = copy valid
+  damaged[Int(position) % damaged.size] = byte
+  _ = parse(damaged) catch e { expect not e.reason.is_empty() }
+}
