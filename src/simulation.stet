@@ -1,0 +1,142 @@
+// Runs the nodes, the network and the readers together, one second at a time.
+import random
+import ./cluster { Cluster, EpisodeId, ServerId }
+import ./controller { Controller }
+import ./image_server { ImageServer }
+import ./network { Network }
+import ./placement { Placement }
+import ./readers { Tally }
+import ./scenario { Scenario }
+import ./storage { Storage }
+
+// How things stood in the second that an episode was released. `ready` is what running servers
+// really offered, whatever the controller believed.
+pub data Opening { episode: EpisodeId, planned: Size, ready: List<ServerId> }
+
+pub data ServerUse {
+  served: Int = 0,
+  peak_readers: Int = 0,
+  peak_disk_kb: Int = 0,
+  sent_kb: Int = 0,
+}
+
+pub type Simulation {
+  pub readonly scenario: Scenario,
+  pub readonly now: Moment,
+  pub readonly controller: Controller,
+  pub readonly servers: List<ImageServer>,
+  pub readonly network: Network,
+  // The readers have their own generator, so that the same ones come whatever the nodes do.
+  reader_rng: random.Rng,
+  pub readonly openings: List<Opening> = [],
+  pub readonly tallies: List<Tally>,    // by episode
+  pub readonly usage: List<ServerUse>,  // by server
+}
+
+pub fn Simulation.new(scenario: Scenario, seed: Int) -> Simulation {
+  Scenario { start, cluster, is_stored, faults, .. } = scenario
+  servers = List.filled_by(cluster.servers.size, id => {
+    var disk = Storage(cluster.servers[id].disk_kb)
+    for at, episode in cluster.episodes { disk.add_episode(episode, is_stored[at][id]) }
+    ImageServer(cluster, id, disk, start)
+  })
+
+  Simulation {
+    scenario,
+    now: start,
+    controller: Controller(cluster, is_stored.map(row => Placement(row)), start),
+    servers,
+    network: Network(faults, cluster.max_delay, random.stream(seed, 0)),
+    reader_rng: random.stream(seed, 1),
+    tallies: List.filled(cluster.episodes.size, Tally {}),
+    usage: List.filled(cluster.servers.size, ServerUse {}),
+  }
+}
+
+pub fn Simulation.run_until(edit self, end: Moment) {
+  while @now < end {
+    running = @running_servers()
+    @deliver_messages()
+    for message in @controller.tick(@scenario.cluster, @now) { @network.send(message, @now) }
+    for id in running { @tick_server(id) }
+    @admit_readers(running)
+    @measure(running)
+    @now += 1s
+    @restart_servers()
+  }
+}
+
+fn Simulation.running_servers(self) -> List<ServerId> {
+  crashes = @scenario.faults.outages.filter(outage => outage.kind == :crash and outage.covers(@now))
+  var running: List<ServerId> = List.filled_by(@servers.size, id => id)
+  running.retain(id => crashes.all(crash => crash.server != id))
+  running
+}
+
+// A server comes back from a crash with its disk and nothing else.
+fn Simulation.restart_servers(edit self) {
+  for outage in @scenario.faults.outages {
+    if outage.kind != :crash or outage.until != @now { continue }
+    id = outage.server
+    @servers[id] = ImageServer(@scenario.cluster, id, @servers[id].storage, @now)
+  }
+}
+
+fn Simulation.deliver_messages(edit self) {
+  while @network.deliver(@now) is some(message) {
+    match message {
+      :to_controller(from, body) => @controller.receive(from, body, @now)
+      :to_server(to, body) => if @servers[to].receive(@scenario.cluster, body) is some(reply) {
+        @network.send(reply, @now)
+      }
+    }
+  }
+}
+
+fn Simulation.tick_server(edit self, id: ServerId) {
+  for message in @servers[id].tick(@scenario.cluster, @now) {
+    if message is :to_server(_, :panel(_, panel)) {
+      @usage[id].sent_kb += @scenario.cluster.episodes[panel.episode].panel_kb
+    }
+
+    @network.send(message, @now)
+  }
+}
+
+fn Simulation.admit_readers(edit self, running: [ServerId]) {
+  crowds = readers.arrivals(@scenario.cluster, @scenario.actual_readers, @now, edit @reader_rng)
+  for crowd in crowds {
+    tally = readers.route(edit @servers, running, crowd, @now)
+    @tallies[crowd.episode].add(tally)
+  }
+}
+
+fn Simulation.measure(edit self, running: [ServerId]) {
+  for id in running {
+    server = @servers[id]
+    edit used = @usage[id]
+    used.served += server.served_this_second
+    used.peak_readers = max(used.peak_readers, server.served_this_second)
+  }
+
+  for id, server in @servers {
+    @usage[id].peak_disk_kb = max(@usage[id].peak_disk_kb, server.storage.used_kb)
+  }
+
+  for episode, details in @scenario.cluster.episodes {
+    if details.release != @now { continue }
+    ready = running.filter(id => @servers[id].storage.offers(episode, @now))
+    @openings.push(Opening { episode, planned: @controller.planned_copies[episode], ready })
+  }
+}
+
+pub fn Simulation.total(self) -> Tally {
+  var total = Tally {}
+  for tally in @tallies { total.add(tally) }
+  total
+}
+
+// The whole copies that are really on disk.
+pub fn Simulation.copies(self, episode: EpisodeId) -> Int {
+  @servers.count(server => server.storage.replica(episode).is_complete())
+}
