@@ -6,8 +6,10 @@ import ./message { Traffic, traffic_period }
 // A report this far behind another server's no longer describes its own server.
 const stale_after = traffic_period * 3
 
-// Smaller corrections are ignored, so that noise doesn't swap copies back and forth.
-const tolerance = 0.1
+// Smaller corrections are ignored, so that noise doesn't swap copies back and forth, and one
+// reader of an old episode isn't taken for an audience of millions.
+const noise_fraction = 0.1
+const noise_readers_per_period = 10.0
 
 pub type Forecast {
   audiences: List<F64>,  // by episode
@@ -60,7 +62,9 @@ pub fn Forecast.correct(
   current = @audiences[episode]
   at_most = if holders_heard == holders.size { implied.sum() } else { F64.infinity() }
   corrected = current.clamp(at_least, at_most)
-  if (corrected - current).abs() <= current * tolerance { return false }
+  newest_share = demand.share(cluster, episode, newest, newest + traffic_period)
+  noise = max(current * noise_fraction, noise_readers_per_period / newest_share)
+  if (corrected - current).abs() <= noise { return false }
   @audiences[episode] = corrected
   true
 }

@@ -48,3 +48,8 @@ test "traffic that moved between servers isn't counted twice" {
 }
 
 test "noise is ignored" { expect audience_after([(0, 0, 520), (1, 0, 530)]) == 10_000 }
+
+test "a minute's trickle doesn't move an old episode's estimate, but a revival does" {
+  expect audience_after([(0, 10_000, each(0..5)), (1, 10_000, 0)]) == 10_000
+  expect audience_after([(0, 10_000, 500), (1, 10_000, 0)]) > 100_000_000
+}

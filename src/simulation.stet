@@ -29,8 +29,9 @@ pub type Simulation {
   // The readers have their own generator, so that the same ones come whatever the nodes do.
   reader_rng: random.Rng,
   pub readonly openings: List<Opening> = [],
-  pub readonly tallies: List<Tally>,    // by episode
-  pub readonly usage: List<ServerUse>,  // by server
+  pub readonly tallies: List<Tally>,        // by episode
+  pub readonly first_minutes: List<Tally>,  // by episode
+  pub readonly usage: List<ServerUse>,      // by server
 }
 
 pub fn Simulation.new(scenario: Scenario, seed: Int) -> Simulation {
@@ -49,6 +50,7 @@ pub fn Simulation.new(scenario: Scenario, seed: Int) -> Simulation {
     network: Network(faults, cluster.max_delay, random.stream(seed, 0)),
     reader_rng: random.stream(seed, 1),
     tallies: List.filled(cluster.episodes.size, Tally {}),
+    first_minutes: List.filled(cluster.episodes.size, Tally {}),
     usage: List.filled(cluster.servers.size, ServerUse {}),
   }
 }
@@ -77,8 +79,8 @@ fn Simulation.running_servers(self) -> List<ServerId> {
 fn Simulation.restart_servers(edit self) {
   for outage in @scenario.faults.outages {
     if outage.kind != :crash or outage.until != @now { continue }
-    id = outage.server
-    @servers[id] = ImageServer(@scenario.cluster, id, @servers[id].storage, @now)
+    disk = copy @servers[outage.server].storage
+    @servers[outage.server] = ImageServer(@scenario.cluster, outage.server, disk, @now)
   }
 }
 
@@ -108,6 +110,8 @@ fn Simulation.admit_readers(edit self, running: [ServerId]) {
   for crowd in crowds {
     tally = readers.route(edit @servers, running, crowd, @now)
     @tallies[crowd.episode].add(tally)
+    age = @now - @scenario.cluster.episodes[crowd.episode].release
+    if age < 1m { @first_minutes[crowd.episode].add(tally) }
   }
 }
 

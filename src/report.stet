@@ -1,0 +1,143 @@
+// What the staff read after a run.
+import unicode
+import ./cluster { EpisodeId }
+import ./controller { CopyChange, Event }
+import ./local_time
+import ./simulation { Opening, Simulation }
+
+pub fn summary(run: Simulation) -> Text {
+  [readiness(run), readers(run), copies(run), servers(run), totals(run)].join("\n")
+}
+
+// The first column is a name, and the others are aligned as numbers.
+fn section(title: Str, header: List<Text>, rows: List<List<Text>>) -> Text {
+  if rows.is_empty() { return "{title}\nNone in this run.\n" }
+  var alignments = List.filled(header.size, unicode.Align.right)
+  alignments[0] = :left
+  "{title}\n{unicode.format_table([header] + rows, alignments)}"
+}
+
+fn megabytes(kb: Int) -> Text { kb.ceil_div(1000).with_commas() }
+
+type Verdict = ready | late | overrun
+
+// Readers are asked first, since having every planned copy is no use if the plan was too small.
+fn verdict(run: Simulation, opening: Opening) -> Verdict {
+  if run.first_minutes[opening.episode].turned_away() > 0 { return :overrun }
+  if opening.ready.size < opening.planned { :late } else { :ready }
+}
+
+fn readiness(run: Simulation) -> Text {
+  var rows = List<List<Text>>()
+  for opening in run.openings {
+    episode = run.scenario.cluster.episodes[opening.episode]
+    first_minute = run.first_minutes[opening.episode]
+    rows.push([
+      episode.title,
+      local_time.to_minute(episode.release),
+      "{opening.ready.size} of {opening.planned}",
+      "{first_minute.served.with_commas()} of {first_minute.came().with_commas()}",
+      verdict(run, opening).name,
+    ])
+  }
+
+  header: List<Text> = ["Episode", "Release", "Copies ready", "Served in first minute", "Verdict"]
+  section("READINESS AT RELEASE", header, rows)
+}
+
+fn readers(run: Simulation) -> Text {
+  var rows = List<List<Text>>()
+  for id, tally in run.tallies {
+    counts = [tally.came(), tally.served, tally.too_busy, tally.no_copy]
+    rows.push(episode_row(run, id, counts))
+  }
+
+  section("READERS", ["Episode", "Came", "Served", "Turned away: busy", "No copy"], rows)
+}
+
+fn episode_row(run: Simulation, id: EpisodeId, counts: [Int]) -> List<Text> {
+  [run.scenario.cluster.episodes[id].title] + counts.map(count => count.with_commas())
+}
+
+// By episode, how often this happened to a copy.
+fn changes(run: Simulation, change: CopyChange) -> List<Int> {
+  var counts = List.filled(run.tallies.size, 0)
+  for (_, event) in run.controller.journal {
+    if event is :copy_changed(episode, _, kind) and kind == change { counts[episode] += 1 }
+  }
+
+  counts
+}
+
+fn copies(run: Simulation) -> Text {
+  moved = changes(run, :confirmed)
+  canceled = changes(run, :canceled)
+  reclaimed = changes(run, :reclaimed)
+  var rows = List<List<Text>>()
+  for id, is_stored in run.scenario.is_stored {
+    at_start = is_stored.count(is_here => is_here)
+    counts: List<Int> = [at_start, moved[id], reclaimed[id], run.copies(id), canceled[id]]
+    rows.push(episode_row(run, id, counts))
+  }
+
+  section("COPIES", ["Episode", "At start", "Moved", "Reclaimed", "At end", "Canceled"], rows)
+}
+
+fn servers(run: Simulation) -> Text {
+  var rows = List<List<Text>>()
+  for id, limits in run.scenario.cluster.servers {
+    used = run.usage[id]
+    rows.push([
+      limits.name,
+      used.served.with_commas(),
+      "{used.peak_readers} of {limits.readers_per_second}",
+      "{megabytes(used.peak_disk_kb)} of {megabytes(limits.disk_kb)}",
+      megabytes(used.sent_kb),
+    ])
+  }
+
+  section("SERVERS", ["Server", "Served", "Peak readers/s", "Peak disk MB", "Sent MB"], rows)
+}
+
+fn totals(run: Simulation) -> Text {
+  ready = run.openings.count(opening => verdict(run, opening) == :ready)
+  total = run.total()
+  percent = if total.came() == 0 {
+    0.0
+  } else {
+    100.0 * F64(total.turned_away()) / F64(total.came())
+  }
+
+  messages = run.network.counts
+  turned_away = "{total.turned_away().with_commas()} of {total.came().with_commas()}"
+  sent_mb = megabytes(run.usage.sum(used => used.sent_kb))
+  faults = "{messages.duplicated.with_commas()} duplicated, {messages.lost.with_commas()} lost"
+  """
+    Ready at release: {ready} of {run.openings.size}
+    Readers turned away: {turned_away} ({percent.to_fixed(2)}%)
+    Copies moved: {changes(run, :confirmed).sum().with_commas()} ({sent_mb} MB sent)
+    Copies reclaimed: {changes(run, :reclaimed).sum().with_commas()}
+    Messages: {messages.sent.with_commas()} sent, {faults}
+
+    """
+}
+
+// The controller's decisions, one to a line.
+pub fn events(run: Simulation) -> Text {
+  rows = run.controller.journal.map(((at, event)) => {
+    (episode, what) = describe(run, event)
+    row: List<Text> = [local_time.to_second(at), run.scenario.cluster.episodes[episode].title, what]
+    row
+  })
+
+  "EVENTS\n{unicode.format_table(rows, [])}"
+}
+
+fn describe(run: Simulation, event: Event) -> (EpisodeId, Text) {
+  match event {
+    :copy_changed(episode, server, change) =>
+      (episode, "copy {change.name} on {run.scenario.cluster.servers[server].name}")
+    :corrected(episode, audience) =>
+      (episode, "estimate corrected to {audience.with_commas()} readers")
+  }
+}

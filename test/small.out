@@ -1,0 +1,25 @@
+READINESS AT RELEASE
+Episode                 Release  Copies ready  Served in first minute  Verdict
+Moon Bakery 2  2027-01-08 23:00        3 of 3        11,679 of 11,679    ready
+
+READERS
+Episode           Came   Served  Turned away: busy  No copy
+Moon Bakery 2  288,406  288,406                  0        0
+Moon Bakery 1       11       11                  0        0
+
+COPIES
+Episode        At start  Moved  Reclaimed  At end  Canceled
+Moon Bakery 2         1      2          2       1         0
+Moon Bakery 1         1      0          0       1         0
+
+SERVERS
+Server   Served  Peak readers/s  Peak disk MB  Sent MB
+seoul    90,131       80 of 100      40 of 50       11
+busan   130,693       79 of 100      20 of 50       31
+daegu    67,593       79 of 100      20 of 50        0
+
+Ready at release: 1 of 1
+Readers turned away: 0 of 288,417 (0.00%)
+Copies moved: 2 (42 MB sent)
+Copies reclaimed: 2
+Messages: 5,943 sent, 134 duplicated, 313 lost
