@@ -1,4 +1,7 @@
-import ./network { Faults, Outage }
+import ./apportion
+import ./cluster { Count, Episode, ServerLimits }
+import ./network { Faults, Outage, OutageKind }
+import ./samples { start }
 import ./scenario as scenario_file
 
 const small_file: [u8] = embed "../scenarios/small.json"
@@ -66,4 +69,107 @@ test "on a busy Friday, every planned copy is ready at its release" {
   run = finished(scenario_file.parse(friday_file), each(0..5))
   expect run.openings.size == 4
   for opening in run.openings { expect opening.ready.size >= opening.planned }
+}
+
+// A few servers with tight disks and slow links, on a network as bad as the seed chooses.
+fn random_scenario(seed: u32) -> Scenario {
+  var rng = random.new(seed)
+  episodes = List.filled_by(rng.between(1, 6), _ => Episode {
+    title: "episode",
+    release: start + 1m * rng.between(-10, 15),
+    panels: rng.between(1, 8),
+    panel_kb: rng.between(1, 200),
+    forecast_readers: rng.below(20_000),
+  })
+
+  var servers = List.filled_by(rng.between(1, 5), _ => ServerLimits {
+    name: "server",
+    disk_kb: rng.below(1500),
+    transfer_kb_per_second: rng.between(10, 300),
+    readers_per_second: rng.between(1, 40),
+  })
+
+  var is_stored = List<List<Bool>>()
+  for episode in episodes {
+    home = rng.below(servers.size)
+    row = List.filled_by(servers.size, id => id == home or rng.chance(0.2))
+    for id, is_here in row {
+      if is_here { servers[id].disk_kb += episode.size_kb() }
+    }
+
+    is_stored.push(row)
+  }
+
+  faults = random_faults(edit rng, servers.size)
+  cluster = Cluster { servers, episodes, rush: 3m, margin: 0s, max_delay: 1s * rng.between(1, 40) }
+  actual_readers = episodes.map(_ => Count(rng.below(20_000)))
+  Scenario { start, end: start + 40m, cluster, is_stored, actual_readers, faults }
+}
+
+fn random_faults(edit rng: random.Rng, servers: Size) -> Faults {
+  outages = List.filled_by(rng.below(4), _ => {
+    from = start + 1m * rng.below(25)
+    kind = OutageKind.all[rng.below(2)]
+    Outage { server: rng.below(servers), kind, from, until: from + 1m * rng.between(1, 15) }
+  })
+
+  Faults {
+    loss_percent: rng.below(50),
+    duplicate_percent: rng.below(101),
+    report_delay: 1s * rng.below(200),
+    outages,
+  }
+}
+
+// Checks one second against the servers' own panels, and not against what any node says of them.
+fn expect_rules_kept(run: Simulation, second: Moment, before: [Tally]) {
+  cluster = run.scenario.cluster
+  for id, episode in cluster.episodes {
+    whole = List.filled(episode.panels, true)
+    served_by_holders = run.servers.filter_map(server => {
+      if server.storage.slots[id].replica.present == whole {
+        server.served_this_second
+      } else {
+        none
+      }
+    })
+
+    expect not served_by_holders.is_empty()
+
+    served = run.tallies[id].served - before[id].served
+    expect served <= if second < episode.release { 0 } else { served_by_holders.sum() }
+  }
+
+  for id, limits in cluster.servers {
+    slots = run.servers[id].storage.slots
+    expect slots.sum(slot => if slot.replica.present.has(true) { slot.size_kb } else { 0 })
+      <= limits.disk_kb
+    expect run.usage[id].peak_readers <= limits.readers_per_second
+    expect run.usage[id].sent_kb <= limits.transfer_kb_per_second * (run.now - start).seconds()
+
+    // The controller never orders more than fits, so no order waits for room forever.
+    expect apportion.vacant_kb(cluster, run.controller.placements, id) >= 0
+  }
+
+  expect run.total().served == run.usage.sum(used => used.served)
+}
+
+test "the rules hold in every second of any run" (seed: u32) {
+  set_time_limit(120s)
+  given = random_scenario(seed)
+  var run = Simulation(given, seed)
+  while run.now < given.end {
+    (second, before) = (run.now, copy run.tallies)
+    run.run_until(second + 1s)
+    expect_rules_kept(run, second, before)
+  }
+}
+
+test "once interest has faded, each episode is back to one copy" (seed: u32) {
+  set_time_limit(120s)
+  given = Scenario { ..random_scenario(seed), end: start + 5h }
+  run = finished(given, seed)
+  used_kb = run.servers.sum(server => server.storage.used_kb)
+  expect used_kb == given.cluster.episodes.sum(episode => episode.size_kb())
+  for id in 0..given.cluster.episodes.size { expect run.copies(id) == 1 }
 }
