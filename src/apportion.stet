@@ -5,10 +5,12 @@
 import ./cluster { Cluster, EpisodeId, ServerId }
 import ./placement { Placement }
 
-// A load is a fraction of a reader limit. An episode is popular if it alone would put more than
-// `popular_load` on its servers, which leaves room for other episodes and for a low forecast.
+// A load is a fraction of a reader limit. An episode wants another copy while it alone would put
+// more than this on its servers, which leaves room for other episodes and for a low forecast.
 pub const popular_load = 0.25
-const crowded_load = 0.75
+
+// The most that all the episodes with a single copy may add up to, since they may share a server.
+const single_copies_load = 0.75
 
 // What the controller knows as it plans.
 pub data Situation {
@@ -115,14 +117,12 @@ fn Plan.is_eligible(self, known: Situation, episode: EpisodeId) -> Bool {
 fn Plan.best_server(self, known: Situation, episode: EpisodeId) -> ServerId? {
   homes = @homes[episode]
   if known.expected[episode] == 0 or not homes.any(id => known.is_reachable[id]) { return none }
-  is_popular = @own_load(known, episode) > popular_load
-  if not is_popular and homes.any(id => @loads[id] <= crowded_load) { return none }
+  if not @wants_copy(known, episode) { return none }
 
   var candidates = List<ServerId>()
   for server, is_reachable in known.is_reachable {
     fits = @unplanned_kb[server] >= known.cluster.episodes[episode].size_kb()
-    helps = is_popular or @loads[server] <= crowded_load
-    if is_reachable and fits and helps and not homes.has(server) { candidates.push(server) }
+    if is_reachable and fits and not homes.has(server) { candidates.push(server) }
   }
 
   // The cheapest copy is one that's there already, and then one that displaces no other.
@@ -132,6 +132,13 @@ fn Plan.best_server(self, known: Situation, episode: EpisodeId) -> ServerId? {
     idle_readers = (1.0 - @loads[server]) * F64(known.cluster.servers[server].readers_per_second)
     (status == :confirmed, status.is_kept, status.is_kept or is_vacant, idle_readers)
   })
+}
+
+// This doesn't look at what else is on the episode's servers. If it did, each copy that was made
+// would change who is eligible, and the plan would never settle.
+fn Plan.wants_copy(self, known: Situation, episode: EpisodeId) -> Bool {
+  load = @own_load(known, episode)
+  load > popular_load or (@copies(episode) == 1 and load > single_copies_load / F64(@homes.size))
 }
 
 // The load that an episode puts on each of its servers, if they share it by their limits.

@@ -23,10 +23,10 @@ test "an episode gets spares only while it's popular" {
   expect plan_for([1, 1, 1], [(1501, [0])]).homes == [[0, 1]]
 }
 
-test "modest episodes get spares if together they crowd a server" {
+test "modest episodes get spares if together they could crowd a server" {
   modest: (Size, List<ServerId>) = (1400, [0])
   expect plan_for([4, 4], List.filled(3, modest)).winners() == []
-  expect plan_for([4, 4], List.filled(4, modest)).winners() == [0, 1]
+  expect plan_for([4, 4], List.filled(4, modest)).winners() == [0, 1, 2, 3]
 }
 
 test "a hit displaces an old episode's spare, but not its last copy" {

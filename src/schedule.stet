@@ -35,8 +35,8 @@ fn latest_starts(jobs: [Job]) -> List<Int> {
   starts
 }
 
-// Each finished copy is a source for the next round, so the copies double. Even a quiet episode
-// is allowed one round, since its server may turn out to be crowded.
+// Each finished copy is a source for the next round, so the copies double. Every episode is allowed
+// one round, since even a quiet one may get a second copy.
 fn copying_rounds(cluster: Cluster, readers_per_minute: Size) -> Int {
   weakest = cluster.servers.map(server => server.readers_per_second).min()
     else panic("a cluster has a server")

@@ -71,6 +71,24 @@ test "on a busy Friday, every planned copy is ready at its release" {
   for opening in run.openings { expect opening.ready.size >= opening.planned }
 }
 
+test "with many releases at once, the plan settles before they open" {
+  var busy = scenario_file.parse(friday_file)
+  for edit limits in busy.cluster.servers { limits.disk_kb = 10_000_000 }
+  model = busy.cluster.episodes[1]
+  busy.actual_readers = List.filled_by(30, rank => 500_000 / (rank + 1))
+  busy.cluster.episodes =
+    busy.actual_readers.map(count => Episode { ..model, forecast_readers: count })
+  busy.is_stored = List.filled_by(30, rank => List.filled_by(8, id => id == rank % 8))
+  busy.faults.outages = []
+
+  var run = Simulation(busy, 1)
+  run.run_until(model.release - busy.cluster.margin)
+  decisions = run.controller.journal.size
+  run.run_until(model.release + 1s)
+  expect run.controller.journal.size == decisions and run.openings.size == 30
+  for opening in run.openings { expect opening.ready.size >= opening.planned >= 2 }
+}
+
 // A few servers with tight disks and slow links, on a network as bad as the seed chooses.
 fn random_scenario(seed: u32) -> Scenario {
   var rng = random.new(seed)
