@@ -191,3 +191,15 @@ test "once interest has faded, each episode is back to one copy" (seed: u32) {
   expect used_kb == given.cluster.episodes.sum(episode => episode.size_kb())
   for id in 0..given.cluster.episodes.size { expect run.copies(id) == 1 }
 }
+
+test "given time, room and a mildly lossy network, copying finishes by each release" (seed: u32) {
+  set_time_limit(120s)
+  var given = random_scenario(seed)
+  given.start -= 12h
+  given.faults = Faults { loss_percent: 5, duplicate_percent: 5 }
+  given.actual_readers = given.cluster.episodes.map(episode => episode.forecast_readers)
+  for edit limits in given.cluster.servers { limits.disk_kb = 1_000_000 }
+  run = finished(given, seed)
+  expect run.openings.size == given.cluster.episodes.size
+  for opening in run.openings { expect opening.ready.size >= opening.planned }
+}
