@@ -1,0 +1,45 @@
+#!/bin/sh
+# Runs the built program, $PROGRAM, on a whole platform's evening: 20 servers, 200 old episodes,
+# and 60 new ones that open together, on a network that loses a tenth of its messages.
+set -eu
+
+rows() {
+  separator=
+  for n in $(seq "$2"); do
+    printf '%s' "$separator"
+    "$1" "$n"
+    separator=,
+  done
+}
+
+server() {
+  printf '{"name": "s%d", "disk_mb": 2000, ' "$1"
+  printf '"transfer_kb_per_second": 2000, "readers_per_second": 500}\n'
+}
+
+episode() {
+  day=$(($1 <= 60 ? 8 : 1))
+  printf '{"title": "e%d", "release": "2027-01-0%d 23:00", ' "$1" "$day"
+  printf '"panels": %d, "panel_kb": 500, "past_readers": [%d]}\n' $((40 + $1 % 50)) $((3000000 / $1))
+}
+
+cat > evening.json <<END
+{"start": "2027-01-08 20:00", "end": "2027-01-09 03:00", "network": {"loss_percent": 10},
+ "servers": [$(rows server 20)], "episodes": [$(rows episode 260)]}
+END
+
+expect_text() {
+  grep -qF -- "$2" "$1" || { echo "expected '$2', but got: $(tail -n 5 "$1")"; exit 1; }
+}
+
+"$PROGRAM" evening.json --events > first
+expect_text first 'Ready at release: 60 of 60'
+expect_text first 'Readers turned away: 0 of'
+
+"$PROGRAM" evening.json --events > second
+cmp first second
+
+code=0
+"$PROGRAM" missing.json 2> error || code=$?
+test "$code" = 2
+expect_text error 'no such file or folder'
