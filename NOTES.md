@@ -19,3 +19,25 @@
 5. No server goes over its disk, transfer or reader limit.
 6. Copying is scheduled to be finished by the release.
 7. Every reader is counted once, as served or as turned away.
+
+## Other rules that a user would notice
+- Interest fades on one curve, which the controller knows: by an age of t, t / (t + rush) of an
+  episode's readers have come. Only the size of each audience is estimated.
+- An episode wants another copy while it's expected to fill over a quarter of its servers' reader
+  limits. It also wants a second copy if it would fill over 75% / (episodes in the catalog) of one.
+- A tie for a spare goes to the episode that's listed first.
+- An episode that's due for copying competes with the readers expected in its opening minute.
+- A copy that's no longer planned is reclaimed after 10 minutes, and not before the release, unless
+  its room is needed sooner. An episode's only copy isn't moved to make room.
+- The controller plans every 10 seconds, and servers report their traffic every minute. A server
+  that's silent for a minute and a round trip is planned around, and its copies are left alone.
+- An estimate can rise on any report, but falls only when every holder has reported recently.
+  Changes of up to 10%, or up to 10 readers a minute, are ignored.
+- An episode with no past readers is forecast at the mean of the others, or at 0 if none has any.
+- Readers go to whichever running servers offer the episode. One who's turned away doesn't retry.
+- A crash loses a server's memory but not its disk. The controller doesn't crash, and clocks agree.
+- A copy counts as moved once the controller has confirmed it, and as reclaimed once its removal is
+  ordered. One that's withdrawn before it's confirmed counts as canceled.
+- A scenario is refused if an episode's first copy doesn't fit. Those without `stored_on` are
+  placed largest first.
+- An MB is 1,000 kB. Numbers go up to a billion, and an episode has at most 100,000 panels.
