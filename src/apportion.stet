@@ -90,6 +90,14 @@ fn Plan.next_in_line(self, known: Situation) -> EpisodeId? {
 
   var first: EpisodeId? = none
   for episode in 0..@homes.size {
+    // The leader is ahead of every eligible episode so far.
+    invariant every other in 0..episode {
+      if @is_eligible(known, other) {
+        first is some(best)
+          and known.expected[other] * @homes[best].size <= known.expected[best] * @homes[other].size
+      }
+    }
+
     if first is some(leader) and not @is_busier(known, episode, leader) { continue }
     if @is_eligible(known, episode) { first = episode }
   }

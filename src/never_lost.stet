@@ -67,7 +67,6 @@ pub fn after_any_history(
   })
 
   for (server, step) in history {
-    invariant placement.entries.size == sites.size
     invariant every at, site in sites { is_consistent(placement.entries[at], site) }
 
     if server < sites.size { take_step(edit placement, server, edit sites[server], step) }
