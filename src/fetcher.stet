@@ -25,6 +25,8 @@ pub fn Fetcher.requests(
   storage: Storage,
   now: Moment,
 ) -> List<Message> {
+  claim every message in result { message is :to_server(_, :panel_request(_, _)) }
+
   @pending.retain((panel, request) => {
     now < request.expires and storage.replica(panel.episode).needs_panel(panel.index)
   })

@@ -9,13 +9,38 @@ pub type ImageServer {
   id: ServerId,
   pub readonly storage: Storage,
   fetcher: Fetcher,
-  uplink: Link,
-  downlink: Link,
+  pub readonly uplink: Link,
+  pub readonly downlink: Link,
   traffic: Traffic,
   pub readonly readers_per_second: Size,
   pub readonly served_this_second: Size = 0,
 }
   claim @served_this_second <= @readers_per_second
+
+// It works to the limits that the staff gave server `id`, and its links weigh panels truly.
+pub spec fn ImageServer.is_set_up(self, cluster: Cluster, id: Int) -> Bool {
+  limits = cluster.servers.get(id) else return false
+  @id == id
+    and @readers_per_second == limits.readers_per_second
+    and @uplink.kb_per_second == limits.transfer_kb_per_second
+    and @downlink.kb_per_second == limits.transfer_kb_per_second
+    and @uplink.queue.all(parcel => parcel.size_kb == panel_kb(cluster, parcel.panel))
+    and @downlink.queue.all(parcel => parcel.size_kb == panel_kb(cluster, parcel.panel))
+}
+
+spec fn panel_kb(cluster: Cluster, panel: Panel) -> Int {
+  if panel.episode < cluster.episodes.size { cluster.episodes[panel.episode].panel_kb } else { 0 }
+}
+
+spec fn carried_kb(cluster: Cluster, message: Message) -> Int {
+  if message is :to_server(_, :panel(_, panel)) { panel_kb(cluster, panel) } else { 0 }
+}
+
+// The size of all the panels on a disk.
+spec fn stored_kb(cluster: Cluster, storage: Storage) -> Int {
+  range_list(0, min(cluster.episodes.size, storage.slots.size))
+    .sum(id => storage.slots[id].replica.present_count * cluster.episodes[id].panel_kb)
+}
 
 // Starts a server on this disk, for the first time or after a crash.
 pub fn ImageServer.new(
@@ -24,6 +49,8 @@ pub fn ImageServer.new(
   take storage: Storage,
   now: Moment,
 ) -> ImageServer {
+  claim result.is_set_up(cluster, id)
+
   limits = cluster.servers[id]
   idle = Link(limits.transfer_kb_per_second, cluster.round_trip())
   ImageServer {
@@ -58,6 +85,17 @@ pub fn ImageServer.serve(edit self, episode: EpisodeId, readers: Size, now: Mome
 
 // Returns the reply, if there's one to send at once.
 pub fn ImageServer.receive(edit self, cluster: Cluster, message: ToServer) -> Message? {
+  claim if (old self).is_set_up(cluster, old @id) { @is_set_up(cluster, old @id) }
+
+  // No panel is sent or stored without going through a link, which only a tick moves.
+  claim result is none | some(:to_controller(_, _))
+  claim every at, slot in @storage.slots {
+    slot.replica.present_count <= (old self).storage.slots[at].replica.present_count
+  }
+
+  claim @uplink.progress_kb == old @uplink.progress_kb
+  claim @downlink.progress_kb == old @downlink.progress_kb
+
   match message {
     :instructions(instructions) => return @follow(instructions)
     :panel_request(peer, panel) => if @storage.replica(panel.episode).has_panel(panel.index) {
@@ -84,10 +122,19 @@ fn ImageServer.follow(edit self, instructions: [Instruction]) -> Message {
 
 // Begins a new second, and returns the messages to send.
 pub fn ImageServer.tick(edit self, cluster: Cluster, now: Moment) -> List<Message> {
+  proved require @is_set_up(cluster, @id)
+
+  claim @is_set_up(cluster, old @id)
+
+  // Each direction keeps to the staff's limit, counting the part of a panel that's under way.
+  spec limit_kb = cluster.servers[old @id].transfer_kb_per_second
+  spec sent_kb = result.sum(message => carried_kb(cluster, message))
+  claim sent_kb + @uplink.progress_kb <= old @uplink.progress_kb + limit_kb
+  claim stored_kb(cluster, @storage) + @downlink.progress_kb
+    <= stored_kb(cluster, old @storage) + old @downlink.progress_kb + limit_kb
+
   @served_this_second = 0
-  for parcel in @downlink.advance() {
-    @storage.store_panel(parcel.panel.episode, parcel.panel.index)
-  }
+  store_parcels(edit @storage, cluster, @downlink.advance())
 
   var outbox = @fetcher.requests(cluster, @storage, now)
   for parcel in @uplink.advance() {
@@ -100,4 +147,25 @@ pub fn ImageServer.tick(edit self, cluster: Cluster, now: Moment) -> List<Messag
   }
 
   outbox
+}
+
+fn store_parcels(edit storage: Storage, cluster: Cluster, parcels: [Parcel]) {
+  proved require parcels.all(parcel => parcel.size_kb == panel_kb(cluster, parcel.panel))
+
+  claim stored_kb(cluster, storage)
+    <= stored_kb(cluster, old storage) + parcels.sum(parcel => parcel.size_kb)
+
+  for at, parcel in parcels {
+    invariant stored_kb(cluster, storage)
+      <= stored_kb(cluster, old storage) + parcels[..at].sum(done => done.size_kb)
+
+    spec before = storage
+    storage.store_panel(parcel.panel.episode, parcel.panel.index)
+    proof sum_differs_at(
+      range_list(0, min(cluster.episodes.size, storage.slots.size)),
+      parcel.panel.episode,
+      id => before.slots[id].replica.present_count * cluster.episodes[id].panel_kb,
+      id => storage.slots[id].replica.present_count * cluster.episodes[id].panel_kb,
+    )
+  }
 }

@@ -59,3 +59,21 @@ test "readers are served up to the limit, and all of them are reported" {
   expect server.tick(pair, start + 1m) == [:to_controller(0, :traffic(report))]
   expect server.serve(0, 70, start + 1m) == 70
 }
+
+// Its peers may ask for, or send, far more than a server's link can move. That's 2 panels a second.
+test "a flood of panels goes at the transfer limit, in each direction" {
+  var sender = started(0), receiver = started(1)
+  _ = receiver.receive(pair, :instructions([fetch]))
+  for index in 0..10 {
+    _ = sender.receive(pair, :panel_request(1, Panel { episode: 0, index }))
+    _ = receiver.receive(pair, :panel(0, Panel { episode: 0, index }))
+  }
+
+  for second in 0..5 {
+    expect receiver.storage.replica(0).present_count == 2 * second
+    expect sender.tick(pair, start + 1s * second).size == 2
+    _ = receiver.tick(pair, start + 1s * second)
+  }
+
+  expect receiver.storage.replica(0).is_complete()
+}

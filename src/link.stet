@@ -7,11 +7,13 @@ pub data Parcel { peer: ServerId, panel: Panel, size_kb: Amount }
 pub type Link {
   pub readonly kb_per_second: Amount,
   max_wait: Duration,
-  queue: List<Parcel> = [],
+  pub readonly queue: List<Parcel> = [],
   queued_kb: Int = 0,
   // How much of the first parcel has gone through, since one may take several seconds.
   pub readonly progress_kb: Size = 0,
 }
+  // A link can't save up for a burst: it only carries over part of one parcel.
+  claim if @queue.is_empty() { @progress_kb == 0 } else { @progress_kb < @queue[0].size_kb }
 
 pub fn Link.new(kb_per_second: Amount, max_wait: Duration) -> Link {
   Link { kb_per_second, max_wait }
@@ -20,6 +22,7 @@ pub fn Link.new(kb_per_second: Amount, max_wait: Duration) -> Link {
 // Drops a parcel that would wait too long. Whoever wanted it will ask again.
 pub fn Link.offer(edit self, parcel: Parcel) {
   claim @progress_kb == old @progress_kb
+  claim @queue == old @queue or @queue == old @queue + [parcel]
 
   wait = Duration.from_seconds((@queued_kb - @progress_kb) / @kb_per_second)
   if wait > @max_wait { return }
@@ -29,7 +32,10 @@ pub fn Link.offer(edit self, parcel: Parcel) {
 
 // Runs the link for one second, and returns the parcels that it finished.
 pub fn Link.advance(edit self) -> List<Parcel> {
-  claim result.sum(parcel => parcel.size_kb) + @progress_kb <= old @progress_kb + @kb_per_second
+  spec finished_kb = result.sum(parcel => parcel.size_kb)
+  claim finished_kb + @progress_kb <= old @progress_kb + @kb_per_second
+  claim @queue.is_empty() or finished_kb + @progress_kb == old @progress_kb + @kb_per_second
+  claim result + @queue == old @queue
 
   var finished = List<Parcel>(), left_kb: Size = @progress_kb + @kb_per_second
   for parcel in @queue {

@@ -33,6 +33,7 @@ pub type Simulation {
   pub readonly first_minutes: List<Tally>,  // by episode
   pub readonly usage: List<ServerUse>,      // by server
 }
+  claim every id, server in @servers { server.is_set_up(@scenario.cluster, id) }
 
 pub fn Simulation.new(scenario: Scenario, seed: Int) -> Simulation {
   Scenario { start, cluster, is_stored, faults, .. } = scenario

@@ -172,14 +172,41 @@ fn expect_rules_kept(run: Simulation, second: Moment, before: [Tally]) {
   expect run.total().served == run.usage.sum(used => used.served)
 }
 
+// The most that a server has moved beyond its transfer limit, in any period that ends now.
+data Excess { sent_kb: Int = 0, received_kb: Int = 0 }
+
+// A panel is counted in the second that it's finished, so a period can be over by part of one.
+fn expect_transfer_limits_kept(run: Simulation, before: Simulation, edit excesses: [Excess]) {
+  cluster = run.scenario.cluster
+  largest_panel_kb =
+    cluster.episodes.map(episode => episode.panel_kb).max() else panic("no episode")
+  for id, limits in cluster.servers {
+    var received_kb = 0
+    for at, episode in cluster.episodes {
+      for panel in 0..episode.panels {
+        is_new = run.servers[id].storage.replica(at).has_panel(panel)
+          and not before.servers[id].storage.replica(at).has_panel(panel)
+        if is_new { received_kb += episode.panel_kb }
+      }
+    }
+
+    sent_kb = run.usage[id].sent_kb - before.usage[id].sent_kb
+    edit excess = excesses[id]
+    excess.sent_kb = max(excess.sent_kb + sent_kb - limits.transfer_kb_per_second, 0)
+    excess.received_kb = max(excess.received_kb + received_kb - limits.transfer_kb_per_second, 0)
+    expect excess.sent_kb < largest_panel_kb and excess.received_kb < largest_panel_kb
+  }
+}
+
 test "the rules hold in every second of any run" (seed: u32) {
   set_time_limit(120s)
   given = random_scenario(seed)
-  var run = Simulation(given, seed)
+  var run = Simulation(given, seed), excesses = List.filled(given.cluster.servers.size, Excess {})
   while run.now < given.end {
-    (second, before) = (run.now, copy run.tallies)
-    run.run_until(second + 1s)
-    expect_rules_kept(run, second, before)
+    before = copy run
+    run.run_until(before.now + 1s)
+    expect_rules_kept(run, before.now, before.tallies)
+    expect_transfer_limits_kept(run, before, edit excesses)
   }
 }
 
