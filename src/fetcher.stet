@@ -13,6 +13,8 @@ pub type Fetcher {
 
 pub fn Fetcher.new(server: ServerId) -> Fetcher { Fetcher { server } }
 
+pub spec fn Fetcher.is_idle(self) -> Bool { @jobs.is_empty() and @pending.is_empty() }
+
 // An out-of-date list does no harm: Storage says what's still needed, and a new list soon comes.
 pub fn Fetcher.set_jobs(edit self, instructions: [Instruction]) {
   @jobs = instructions.filter(instruction => instruction.order.keep)

@@ -28,6 +28,15 @@ pub spec fn ImageServer.is_set_up(self, cluster: Cluster, id: Int) -> Bool {
     and @downlink.queue.all(parcel => parcel.size_kb == panel_kb(cluster, parcel.panel))
 }
 
+// It remembers nothing but its disk.
+pub spec fn ImageServer.is_blank(self) -> Bool {
+  @fetcher.is_idle()
+    and @uplink.queue.is_empty()
+    and @downlink.queue.is_empty()
+    and @traffic.readers.is_empty()
+    and @served_this_second == 0
+}
+
 spec fn panel_kb(cluster: Cluster, panel: Panel) -> Int {
   if panel.episode < cluster.episodes.size { cluster.episodes[panel.episode].panel_kb } else { 0 }
 }
@@ -50,6 +59,7 @@ pub fn ImageServer.new(
   now: Moment,
 ) -> ImageServer {
   claim result.is_set_up(cluster, id)
+  claim result.is_blank() and result.storage == old storage
 
   limits = cluster.servers[id]
   idle = Link(limits.transfer_kb_per_second, cluster.round_trip())

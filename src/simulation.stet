@@ -70,6 +70,12 @@ pub fn Simulation.run_until(edit self, end: Moment) {
 }
 
 fn Simulation.running_servers(self) -> List<ServerId> {
+  claim every id in 0..@servers.size {
+    result.has(id) == every outage in @scenario.faults.outages {
+      not (outage.server == id and outage.kind == :crash and outage.from <= @now < outage.until)
+    }
+  }
+
   crashes = @scenario.faults.outages.filter(outage => outage.kind == :crash and outage.covers(@now))
   var running: List<ServerId> = List.filled_by(@servers.size, id => id)
   running.retain(id => crashes.all(crash => crash.server != id))
@@ -78,6 +84,20 @@ fn Simulation.running_servers(self) -> List<ServerId> {
 
 // A server comes back from a crash with its disk and nothing else.
 fn Simulation.restart_servers(edit self) {
+  claim @servers.size == (old @servers).size
+  claim every id, server in @servers {
+    before = (old @servers)[id]
+    is_back = any outage in @scenario.faults.outages {
+      outage.server == id and outage.kind == :crash and outage.until == @now
+    }
+
+    if is_back {
+      server.is_blank() and server.storage == before.storage
+    } else {
+      identical(server, before)
+    }
+  }
+
   for outage in @scenario.faults.outages {
     if outage.kind != :crash or outage.until != @now { continue }
     disk = copy @servers[outage.server].storage

@@ -55,6 +55,31 @@ test "a crash in the middle of copying only delays it" {
   expect finished(small).openings[0].ready == [0, 1, 2]
 }
 
+// Server 0 is partway through its copy. No message gets through again, so it can only finish, or
+// ask for the rest, if it remembers something.
+test "a crash loses a server's memory but not its disk, and being cut off loses neither" {
+  var small = scenario_file.parse(small_file)
+  var rehearsal = Simulation(small, 1)
+  while rehearsal.servers[0].downlink.queue.is_empty() { rehearsal.run_until(rehearsal.now + 1s) }
+
+  from = rehearsal.now
+  kind = each(OutageKind.all)
+  small.faults.outages = [Outage { server: 0, kind, from, until: from + 5s }]
+  var run = Simulation(small, 1)
+  run.run_until(from + 5s)
+  var server = copy run.servers[0]
+  expect (server.storage == rehearsal.servers[0].storage) == (kind == :crash)
+
+  var requests = 0
+  for second in 0..60 {
+    requests += server.tick(small.cluster, run.now + 1s * second)
+      .count(sent => sent is :to_server(_, _))
+  }
+
+  expect (server.storage == rehearsal.servers[0].storage) == (kind == :crash)
+  expect (requests == 0) == (kind == :crash)
+}
+
 test "a crashed server isn't ready, but one that's cut off is" {
   var small = scenario_file.parse(small_file)
   from = small.cluster.episodes[0].release
