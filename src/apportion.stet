@@ -5,12 +5,12 @@
 import ./cluster { Cluster, EpisodeId, ServerId }
 import ./placement { Placement }
 
-// A load is a fraction of a reader limit. An episode wants another copy while it alone would put
-// more than this on its servers, which leaves room for other episodes and for a low forecast.
-pub const popular_load = 0.25
+// An episode wants another copy while it alone would fill more than this of its servers' reader
+// limits, which leaves room for other episodes and for a low forecast.
+pub const popular_percent = 25
 
 // The most that all the episodes with a single copy may add up to, since they may share a server.
-const single_copies_load = 0.75
+const single_copies_percent = 75
 
 // What the controller knows as it plans.
 pub data Situation {
@@ -145,14 +145,19 @@ fn Plan.best_server(self, known: Situation, episode: EpisodeId) -> ServerId? {
 // This doesn't look at what else is on the episode's servers. If it did, each copy that was made
 // would change who is eligible, and the plan would never settle.
 fn Plan.wants_copy(self, known: Situation, episode: EpisodeId) -> Bool {
-  load = @own_load(known, episode)
-  load > popular_load or (@copies(episode) == 1 and load > single_copies_load / F64(@homes.size))
+  readers = known.expected[episode]
+  limit = @limit_per_minute(known, episode)
+  readers * 100 > limit * popular_percent
+    or (@copies(episode) == 1 and readers * 100 * @homes.size > limit * single_copies_percent)
 }
 
-// The load that an episode puts on each of its servers, if they share it by their limits.
+fn Plan.limit_per_minute(self, known: Situation, episode: EpisodeId) -> Int {
+  @homes[episode].sum(id => Int(known.cluster.servers[id].readers_per_second)) * 60
+}
+
+// The fraction of each of its servers' limits that an episode fills, if they share it by those.
 fn Plan.own_load(self, known: Situation, episode: EpisodeId) -> F64 {
-  per_second = @homes[episode].sum(id => Int(known.cluster.servers[id].readers_per_second))
-  F64(known.expected[episode]) / (F64(per_second) * 60.0)
+  F64(known.expected[episode]) / F64(@limit_per_minute(known, episode))
 }
 
 fn Plan.add_home(edit self, known: Situation, episode: EpisodeId, server: ServerId) {

@@ -26,6 +26,8 @@ test "an episode gets spares only while it's popular" {
 test "modest episodes get spares if together they could crowd a server" {
   modest: (Size, List<ServerId>) = (1400, [0])
   expect plan_for([4, 4], List.filled(3, modest)).winners() == []
+  expect plan_for([4, 4], List.filled(4, (1125, [0]))).winners() == []
+  expect plan_for([4, 4], List.filled(4, (1126, [0]))).winners() == [0, 1, 2, 3]
   expect plan_for([4, 4], List.filled(4, modest)).winners() == [0, 1, 2, 3]
 }
 

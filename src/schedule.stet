@@ -1,6 +1,6 @@
 // When to start copying each episode, worked out backward from the releases. Starting late leaves
 // the disks to episodes that are being read now.
-import ./apportion { popular_load }
+import ./apportion { popular_percent }
 import ./cluster { Cluster, EpisodeId }
 import ./forecast { Forecast }
 import ./message { instruction_period }
@@ -40,9 +40,9 @@ fn latest_starts(jobs: [Job]) -> List<Int> {
 fn copying_rounds(cluster: Cluster, readers_per_minute: Size) -> Int {
   weakest = cluster.servers.map(server => server.readers_per_second).min()
     else panic("a cluster has a server")
-  wanted = F64(readers_per_minute) / (F64(weakest) * 60.0 * popular_load)
+  wanted = (readers_per_minute * 100).ceil_div(weakest * 60 * popular_percent)
   var rounds = 1, copies = 2
-  while F64(copies) < wanted and copies < cluster.servers.size {
+  while copies < wanted and copies < cluster.servers.size {
     rounds += 1
     copies *= 2
   }
