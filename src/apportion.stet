@@ -4,6 +4,7 @@
 // copy at a time, as seats are in an election, until no episode is eligible for another.
 import ./cluster { Cluster, EpisodeId, ServerId }
 import ./placement { Placement }
+import ./plan_rules as rules
 
 // An episode wants another copy while it alone would fill more than this of its servers' reader
 // limits, which leaves room for other episodes and for a low forecast.
@@ -19,6 +20,9 @@ pub data Situation {
   expected: [Size],         // readers a minute by episode, or 0 if it isn't due for copying yet
   is_reachable: [Bool],     // by server
 }
+  where placements.size == cluster.episodes.size,
+    expected.size == cluster.episodes.size,
+    is_reachable.size == cluster.servers.size
 
 pub data Spare { episode: EpisodeId, server: ServerId }
 
@@ -31,8 +35,34 @@ pub type Plan {
   vacant_kb: List<Int>,  // what's free without reclaiming anything
 }
 
+// Every episode has a list of real servers, and the room that's left on each is up to date.
+spec fn Plan.describes(self, cluster: Cluster) -> Bool {
+  @homes.size == cluster.episodes.size
+    and @unplanned_kb.size == cluster.servers.size
+    and @homes.all(homes => homes.all(id => id < cluster.servers.size))
+    and every server, limits in cluster.servers {
+      @unplanned_kb[server] == limits.disk_kb - rules.planned_kb(cluster, @homes, server)
+    }
+}
+
+pub spec fn Plan.lists_spares(self, known: Situation) -> Bool {
+  @spares.all(spare => spare.episode < @homes.size and known.is_reachable.get(spare.server) == true)
+    and every episode, homes in @homes {
+      homes.size > 0
+        and rules.can_rely_on(known, episode, homes[0])
+        and homes[1..]
+          == @spares.filter(spare => spare.episode == episode).map(spare => spare.server)
+    }
+}
+
 pub fn Plan.new(known: Situation) -> Plan {
-  claim every episode in 0..result.homes.size { not result.is_eligible(known, episode) }
+  claim every episode in 0..known.cluster.episodes.size {
+    not rules.is_eligible(known, result.homes, episode)
+  }
+
+  // Each episode has one confirmed copy, and all of its others are spares from `give_spare`.
+  claim result.homes.size == known.cluster.episodes.size and result.lists_spares(known)
+  claim never uses Plan.add_home except [Plan.with_one_copy_each, Plan.give_spare]
 
   var plan = Plan.with_one_copy_each(known)
   while plan.next_in_line(known) is some(episode) { plan.give_spare(known, episode) }
@@ -50,6 +80,11 @@ pub fn vacant_kb(cluster: Cluster, placements: [Placement], server: ServerId) ->
 }
 
 fn Plan.with_one_copy_each(known: Situation) -> Plan {
+  claim result.describes(known.cluster) and result.spares.is_empty()
+  claim every episode, homes in result.homes {
+    homes.size == 1 and rules.can_rely_on(known, episode, homes[0])
+  }
+
   servers = known.cluster.servers
   var plan = Plan {
     homes: known.placements.map(_ => List<ServerId>()),
@@ -62,7 +97,14 @@ fn Plan.with_one_copy_each(known: Situation) -> Plan {
   holders = known.placements.map(placement => placement.servers_with(:confirmed))
   var episodes: List<EpisodeId> = List.filled_by(holders.size, episode => episode)
   episodes.sort_by_int(episode => holders[episode].size)
-  for episode in episodes {
+  prove every id in 0..holders.size { episodes.count_of(id) == 1 }
+  for at, episode in episodes {
+    invariant plan.describes(known.cluster)
+    invariant every id, homes in plan.homes {
+      homes.size == episodes[..at].count_of(id)
+        and homes.all(home => rules.can_rely_on(known, id, home))
+    }
+
     home = holders[episode].max_by(id => (known.is_reachable[id], plan.unplanned_kb[id]))
     plan.add_home(known, episode, home else panic("a Placement has a confirmed copy"))
   }
@@ -72,31 +114,25 @@ fn Plan.with_one_copy_each(known: Situation) -> Plan {
 
 fn Plan.copies(self, episode: EpisodeId) -> Size { @homes[episode].size }
 
-// The two fractions of readers per copy are compared by cross-multiplying.
-spec fn Plan.is_first_in_line(self, known: Situation, episode: EpisodeId) -> Bool {
-  @is_eligible(known, episode) and every other in 0..@homes.size {
-    if @is_eligible(known, other) {
-      known.expected[other] * @homes[episode].size <= known.expected[episode] * @homes[other].size
-    }
-  }
-}
-
 // A tie goes to the episode that's first in the catalog.
 fn Plan.next_in_line(self, known: Situation) -> EpisodeId? {
-  claim if result is some(episode) { @is_first_in_line(known, episode) }
+  proved require @describes(known.cluster) and @homes.all(homes => homes.size > 0)
+
+  claim if result is some(episode) { rules.is_first_in_line(known, @homes, episode) }
   claim if result is none {
-    every episode in 0..@homes.size { not @is_eligible(known, episode) }
+    every episode in 0..@homes.size { not rules.is_eligible(known, @homes, episode) }
   }
 
   var first: EpisodeId? = none
   for episode in 0..@homes.size {
     // The leader is ahead of every eligible episode so far.
     invariant every other in 0..episode {
-      if @is_eligible(known, other) {
-        first is some(best)
-          and known.expected[other] * @homes[best].size <= known.expected[best] * @homes[other].size
+      if rules.is_eligible(known, @homes, other) {
+        first is some(best) and rules.is_ahead(known, @homes, best, other)
       }
     }
+
+    invariant if first is some(best) { best < episode and rules.is_eligible(known, @homes, best) }
 
     if first is some(leader) and not @is_busier(known, episode, leader) { continue }
     if @is_eligible(known, episode) { first = episode }
@@ -110,7 +146,11 @@ fn Plan.is_busier(self, known: Situation, episode: EpisodeId, other: EpisodeId) 
 }
 
 fn Plan.give_spare(edit self, known: Situation, episode: EpisodeId) {
-  proved require @is_first_in_line(known, episode)
+  proved require @describes(known.cluster)
+  proved require rules.is_first_in_line(known, @homes, episode)
+
+  claim @describes(known.cluster)
+  claim if (old self).lists_spares(known) { @lists_spares(known) }
 
   server = @best_server(known, episode) else panic("an eligible episode has a server")
   @add_home(known, episode, server)
@@ -118,11 +158,18 @@ fn Plan.give_spare(edit self, known: Situation, episode: EpisodeId) {
 }
 
 fn Plan.is_eligible(self, known: Situation, episode: EpisodeId) -> Bool {
+  proved require @describes(known.cluster)
+
   @best_server(known, episode) is not none
 }
 
 // Where an episode's next copy would go, or none if it can't be copied or has no use for one.
 fn Plan.best_server(self, known: Situation, episode: EpisodeId) -> ServerId? {
+  proved require @describes(known.cluster)
+
+  claim (result is not none) == rules.is_eligible(known, @homes, episode)
+  claim if result is some(server) { rules.can_take(known, @homes, episode, server) }
+
   homes = @homes[episode]
   if known.expected[episode] == 0 or not homes.any(id => known.is_reachable[id]) { return none }
   if not @wants_copy(known, episode) { return none }
@@ -145,6 +192,10 @@ fn Plan.best_server(self, known: Situation, episode: EpisodeId) -> ServerId? {
 // This doesn't look at what else is on the episode's servers. If it did, each copy that was made
 // would change who is eligible, and the plan would never settle.
 fn Plan.wants_copy(self, known: Situation, episode: EpisodeId) -> Bool {
+  proved require @describes(known.cluster)
+
+  claim result == rules.wants_copy(known, @homes[episode], episode)
+
   readers = known.expected[episode]
   limit = @limit_per_minute(known, episode)
   readers * 100 > limit * popular_percent
@@ -161,6 +212,12 @@ fn Plan.own_load(self, known: Situation, episode: EpisodeId) -> F64 {
 }
 
 fn Plan.add_home(edit self, known: Situation, episode: EpisodeId, server: ServerId) {
+  proved require @describes(known.cluster)
+  proved require episode < @homes.size and not @homes[episode].has(server)
+
+  claim @describes(known.cluster)
+  claim @homes == (old @homes).with_item_at(episode, (old @homes)[episode] + [server])
+
   load_before = @own_load(known, episode)
   for home in @homes[episode] { @loads[home] -= load_before }
   @homes[episode].push(server)

@@ -29,11 +29,18 @@ pub fn Placement.new(is_stored: [Bool]) -> Placement {
 
 pub fn Placement.status(self, server: ServerId) -> Status { @entries[server].status }
 
+pub spec fn Placement.has(self, server: Int, status: Status) -> Bool {
+  @entries.get(server)?.status == status
+}
+
 pub fn Placement.count(self, status: Status) -> Int {
   @entries.count(entry => entry.status == status)
 }
 
 pub fn Placement.servers_with(self, status: Status) -> List<ServerId> {
+  claim every server in result { @has(server, status) }
+  claim every server, entry in @entries { entry.status != status or result.has(server) }
+
   var servers = List<ServerId>()
   for server, entry in @entries {
     if entry.status == status { servers.push(server) }
