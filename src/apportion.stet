@@ -60,6 +60,10 @@ pub fn Plan.new(known: Situation) -> Plan {
     not rules.is_eligible(known, result.homes, episode)
   }
 
+  claim if rules.orders_fit(known.cluster, known.placements) {
+    rules.plan_fits(known.cluster, result.homes)
+  }
+
   // Each episode has one confirmed copy, and all of its others are spares from `give_spare`.
   claim result.homes.size == known.cluster.episodes.size and result.lists_spares(known)
   claim never uses Plan.add_home except [Plan.with_one_copy_each, Plan.give_spare]
@@ -71,8 +75,13 @@ pub fn Plan.new(known: Situation) -> Plan {
 
 // What isn't taken by the copies that a server has been told to keep.
 pub fn vacant_kb(cluster: Cluster, placements: [Placement], server: ServerId) -> Int {
+  claim result == cluster.servers[server].disk_kb - rules.kept_kb(cluster, placements, server)
+
   var vacant: Int = cluster.servers[server].disk_kb
   for episode, placement in placements {
+    invariant vacant
+      == cluster.servers[server].disk_kb - rules.kept_kb(cluster, placements[..episode], server)
+
     if placement.status(server).is_kept { vacant -= cluster.episodes[episode].size_kb() }
   }
 
@@ -81,6 +90,10 @@ pub fn vacant_kb(cluster: Cluster, placements: [Placement], server: ServerId) ->
 
 fn Plan.with_one_copy_each(known: Situation) -> Plan {
   claim result.describes(known.cluster) and result.spares.is_empty()
+  claim if rules.orders_fit(known.cluster, known.placements) {
+    rules.plan_fits(known.cluster, result.homes)
+  }
+
   claim every episode, homes in result.homes {
     homes.size == 1 and rules.can_rely_on(known, episode, homes[0])
   }
@@ -150,6 +163,7 @@ fn Plan.give_spare(edit self, known: Situation, episode: EpisodeId) {
   proved require rules.is_first_in_line(known, @homes, episode)
 
   claim @describes(known.cluster)
+  claim if rules.plan_fits(known.cluster, old @homes) { rules.plan_fits(known.cluster, @homes) }
   claim if (old self).lists_spares(known) { @lists_spares(known) }
 
   server = @best_server(known, episode) else panic("an eligible episode has a server")

@@ -35,6 +35,16 @@ test "a hit displaces an old episode's spare, but not its last copy" {
   expect plan_for([1, 1, 1], [(0, [0, 1]), (90_000, [2])]).homes == [[0], [2, 1]]
 }
 
+test "a spare needs room for its own size, beside all that's planned before it" {
+  var fleet = cluster_of([9, 3], List.filled(3, episode_at(start)))
+  fleet.episodes[0].panels = 20
+  fleet.episodes[1].panels = 11
+  placements = List.filled(3, Placement([true, false]))
+  expected: List<Size> = [9000, 8000, 7000]
+  plan = Plan(Situation { cluster: fleet, placements, expected, is_reachable: [true, true] })
+  expect plan.homes == [[0, 1], [0], [0, 1]]
+}
+
 test "a copy that exists is preferred, and then one that displaces nothing" {
   expect plan_for([1, 1, 1], [(2000, [0, 2])]).homes == [[0, 2]]
   expect plan_for([2, 1, 1], [(2000, [0]), (0, [0, 1])]).homes == [[0, 2], [0]]

@@ -33,6 +33,10 @@ pub spec fn Placement.has(self, server: Int, status: Status) -> Bool {
   @entries.get(server)?.status == status
 }
 
+pub spec fn Placement.keeps(self, server: Int) -> Bool {
+  @has(server, :copying) or @has(server, :confirmed)
+}
+
 pub fn Placement.count(self, status: Status) -> Int {
   @entries.count(entry => entry.status == status)
 }

@@ -4,12 +4,28 @@
 // `homes` lists, by episode, the servers that the plan has given it so far.
 import ./apportion { Situation }
 import ./cluster { Cluster, ServerId }
+import ./placement { Placement }
 
 // What the plan puts on one server.
 pub spec fn planned_kb(cluster: Cluster, homes: [List<ServerId>], server: Int) -> Int {
   range_list(0, min(homes.size, cluster.episodes.size)).sum(episode => {
     if homes[episode].any(home => home == server) { cluster.episodes[episode].size_kb() } else { 0 }
   })
+}
+
+// What a server has been told to keep.
+pub spec fn kept_kb(cluster: Cluster, placements: [Placement], server: Int) -> Int {
+  range_list(0, min(placements.size, cluster.episodes.size)).sum(episode => {
+    if placements[episode].keeps(server) { cluster.episodes[episode].size_kb() } else { 0 }
+  })
+}
+
+pub spec fn orders_fit(cluster: Cluster, placements: [Placement]) -> Bool {
+  every server, limits in cluster.servers { kept_kb(cluster, placements, server) <= limits.disk_kb }
+}
+
+pub spec fn plan_fits(cluster: Cluster, homes: [List<ServerId>]) -> Bool {
+  every server, limits in cluster.servers { planned_kb(cluster, homes, server) <= limits.disk_kb }
 }
 
 // The one copy that an episode keeps is confirmed, and is on a silent server only if they all are.
