@@ -3,7 +3,8 @@ import ./apportion { Plan, Situation, Spare }
 import ./cluster { Cluster, EpisodeId, ServerId }
 import ./forecast { Forecast }
 import ./message { Instruction, Message, ToController, instruction_period }
-import ./placement { Placement }
+import ./placement { Entry, Placement }
+import ./plan_rules as rules
 import ./schedule
 
 // A server is planned around once its answers are this overdue.
@@ -30,11 +31,24 @@ pub type Controller {
   next_round: Moment,
 }
 
+// It has an entry for each episode and server, and has told no server to keep more than fits.
+pub spec fn Controller.is_set_up(self, cluster: Cluster) -> Bool {
+  @placements.size == cluster.episodes.size
+    and @placements.all(placement => placement.entries.size == cluster.servers.size)
+    and rules.orders_fit(cluster, @placements)
+}
+
 pub fn Controller.new(
   cluster: Cluster,
   take placements: List<Placement>,
   now: Moment,
 ) -> Controller {
+  require placements.size == cluster.episodes.size
+  require placements.all(placement => placement.entries.size == cluster.servers.size)
+  proved require rules.orders_fit(cluster, placements)
+
+  claim result.is_set_up(cluster)
+
   estimates = Forecast(cluster)
   by_server = List.filled(cluster.servers.size, now)
   Controller {
@@ -49,6 +63,18 @@ pub fn Controller.new(
 }
 
 pub fn Controller.receive(edit self, server: ServerId, message: ToController, now: Moment) {
+  // A receipt doesn't change what any server has been told to keep.
+  claim @placements.size == (old @placements).size
+  claim every episode, placement in @placements {
+    before = (old @placements)[episode]
+    placement.entries.size == before.entries.size
+      and every id, entry in placement.entries { entry.order() == before.entries[id].order() }
+  }
+
+  claim every cluster: Cluster {
+    if (old self).is_set_up(cluster) { @is_set_up(cluster) }
+  }
+
   match message {
     // A report may be minutes old, so it isn't taken as a sign of life.
     :traffic(report) => @forecast.accept(server, report)
@@ -68,6 +94,19 @@ pub fn Controller.receive(edit self, server: ServerId, message: ToController, no
 
 // Plans again if that's due, and returns the messages to send.
 pub fn Controller.tick(edit self, cluster: Cluster, now: Moment) -> List<Message> {
+  proved require @is_set_up(cluster)
+
+  claim @is_set_up(cluster)
+
+  // A silent server's copies are left alone.
+  claim every server, heard in old @last_heard {
+    if now - heard > 1m + cluster.round_trip() {
+      every episode, placement in @placements {
+        placement.entries.get(server) == (old @placements)[episode].entries.get(server)
+      }
+    }
+  }
+
   if now < @next_round { return [] }
   @next_round = now + instruction_period
   @correct_forecast(cluster, now)
@@ -81,8 +120,7 @@ pub fn Controller.tick(edit self, cluster: Cluster, now: Moment) -> List<Message
   @planned_copies = plan.homes.map(homes => homes.size)
 
   round = Round { cluster, plan, expected, is_reachable, now }
-  for spare in plan.spares { @start_copy(round, spare) }
-  @reclaim_faded(round)
+  @carry_out(round)
   List.filled_by(
     cluster.servers.size,
     id => :to_server(id, :instructions(@instructions(round, id))),
@@ -98,6 +136,68 @@ data Round {
   now: Moment,
 }
 
+spec fn Round.is_planned(self, episode: Int, server: Int) -> Bool {
+  0 <= episode < @plan.homes.size and @plan.homes[episode].any(home => home == server)
+}
+
+// The plan is for these placements, and each episode's first home is one of its confirmed copies.
+// Both the plan and the orders so far fit on the disks.
+spec fn Round.suits(self, placements: [Placement]) -> Bool {
+  placements.size == @cluster.episodes.size
+    and @plan.homes.size == placements.size
+    and @is_reachable.size == @cluster.servers.size
+    and rules.plan_fits(@cluster, @plan.homes)
+    and rules.orders_fit(@cluster, placements)
+    and every episode, homes in @plan.homes {
+      placements[episode].entries.size == @cluster.servers.size
+        and homes.size > 0
+        and placements[episode].has(homes[0], :confirmed)
+    }
+}
+
+// A copy is only ordered if it's planned, and only reclaimed if it isn't. Neither happens on a
+// silent server.
+spec fn Round.allows(self, episode: Int, server: Int, before: Entry, after: Entry) -> Bool {
+  if after == before { return true }
+  is_planned = @is_planned(episode, server)
+  @is_reachable.get(server) == true
+    and before.status.is_kept != is_planned
+    and after.status == (if is_planned { :copying } else { :removing })
+    and after.version == before.version + 1
+}
+
+spec fn Round.is_followed(self, before: [Placement], after: [Placement]) -> Bool {
+  after.size == before.size and every episode, placement in after {
+    placement.entries.size == before[episode].entries.size
+      and every server, entry in placement.entries {
+        @allows(episode, server, before[episode].entries[server], entry)
+      }
+  }
+}
+
+spec fn Round.has_room(self, placements: [Placement], spare: Spare) -> Bool {
+  limits = @cluster.servers.get(spare.server) else return false
+  episode = @cluster.episodes.get(spare.episode) else return false
+  rules.kept_kb(@cluster, placements, spare.server) + episode.size_kb() <= limits.disk_kb
+}
+
+fn Controller.carry_out(edit self, round: Round) {
+  proved require round.suits(@placements)
+  proved require every spare in round.plan.spares {
+    round.is_planned(spare.episode, spare.server) and round.is_reachable.get(spare.server) == true
+  }
+
+  claim round.suits(@placements) and round.is_followed(old @placements, @placements)
+
+  for spare in round.plan.spares {
+    invariant round.suits(@placements) and round.is_followed(old @placements, @placements)
+
+    @start_copy(round, spare)
+  }
+
+  @reclaim_faded(round)
+}
+
 fn Controller.correct_forecast(edit self, cluster: Cluster, now: Moment) {
   for episode, placement in @placements {
     if @forecast.correct(cluster, episode, placement.servers_with(:confirmed)) {
@@ -107,6 +207,12 @@ fn Controller.correct_forecast(edit self, cluster: Cluster, now: Moment) {
 }
 
 fn Controller.start_copy(edit self, round: Round, spare: Spare) {
+  proved require round.suits(@placements)
+  proved require round.is_planned(spare.episode, spare.server)
+  proved require round.is_reachable.get(spare.server) == true
+
+  claim round.suits(@placements) and round.is_followed(old @placements, @placements)
+
   Spare { episode, server } = spare
   placement = @placements[episode]
   if placement.status(server).is_kept { return }
@@ -116,42 +222,91 @@ fn Controller.start_copy(edit self, round: Round, spare: Spare) {
   under_way = placement.servers_with(:copying).count(id => round.is_reachable[id])
   if under_way >= sources { return }
 
-  @make_room(round, server, round.cluster.episodes[episode].size_kb())
+  @make_room(round, spare)
+  spec before = @placements
   @placements[episode].add(server)
+  proof rules.one_more_copy_fits(round.cluster, before, @placements, episode, server)
   @journal.push((round.now, :copy_changed(episode, server, :ordered)))
 }
 
 // Reclaims copies that aren't in the plan, starting with the least read. The plan fits on the
 // disk, so that frees enough.
-fn Controller.make_room(edit self, round: Round, server: ServerId, size_kb: Size) {
+fn Controller.make_room(edit self, round: Round, spare: Spare) {
+  proved require round.suits(@placements) and round.is_reachable.get(spare.server) == true
+  proved require round.is_planned(spare.episode, spare.server)
+  proved require not @placements[spare.episode].keeps(spare.server)
+
+  claim round.suits(@placements) and round.is_followed(old @placements, @placements)
+  claim not @placements[spare.episode].keeps(spare.server)
+  claim round.has_room(@placements, spare)
+  claim if round.has_room(old @placements, spare) { @placements == old @placements }
+
+  server = spare.server
   var unplanned = List<EpisodeId>()
   for episode, placement in @placements {
+    invariant every id in unplanned { not round.is_planned(id, server) }
+    invariant every id in 0..episode {
+      if @placements[id].keeps(server) { round.is_planned(id, server) or unplanned.has(id) }
+    }
+
     is_planned = round.plan.homes[episode].has(server)
     if placement.status(server).is_kept and not is_planned { unplanned.push(episode) }
   }
 
-  for episode in unplanned.sorted_by(id => round.expected[id]) {
+  size_kb = round.cluster.episodes[spare.episode].size_kb()
+  unplanned.sort_by(id => round.expected[id])
+  for at, episode in unplanned {
+    invariant round.suits(@placements) and round.is_followed(old @placements, @placements)
+    invariant not @placements[spare.episode].keeps(server)
+    invariant every id in unplanned[..at] { not @placements[id].keeps(server) }
+    invariant if round.has_room(old @placements, spare) { @placements == old @placements }
+
     if apportion.vacant_kb(round.cluster, @placements, server) >= size_kb { return }
-    @reclaim(episode, server, round.now)
+    @reclaim(round, episode, server)
   }
+
+  proof rules.plan_leaves_room(round.cluster, @placements, round.plan.homes, spare.episode, server)
 }
 
 fn Controller.reclaim_faded(edit self, round: Round) {
+  proved require round.suits(@placements)
+
+  claim round.suits(@placements) and round.is_followed(old @placements, @placements)
+
   for episode, homes in round.plan.homes {
+    invariant round.suits(@placements) and round.is_followed(old @placements, @placements)
+
     for server in homes { @last_planned[episode][server] = round.now }
     if round.now < round.cluster.episodes[episode].release { continue }
     for server, is_reachable in round.is_reachable {
+      invariant round.suits(@placements) and round.is_followed(old @placements, @placements)
+
       if is_reachable and round.now - @last_planned[episode][server] >= linger {
-        @reclaim(episode, server, round.now)
+        @reclaim(round, episode, server)
       }
     }
   }
 }
 
-fn Controller.reclaim(edit self, episode: EpisodeId, server: ServerId, now: Moment) {
+fn Controller.reclaim(edit self, round: Round, episode: EpisodeId, server: ServerId) {
+  proved require round.suits(@placements)
+  proved require not round.is_planned(episode, server) and round.is_reachable.get(server) == true
+
+  claim round.suits(@placements) and round.is_followed(old @placements, @placements)
+
+  // It's never refused, since the episode's first home has another confirmed copy.
+  claim not @placements[episode].keeps(server)
+  claim every id, placement in @placements {
+    every at, entry in placement.entries {
+      (id == episode and at == server) or entry == (old @placements)[id].entries[at]
+    }
+  }
+
   edit placement = @placements[episode]
   change: CopyChange = if placement.status(server) == :confirmed { :reclaimed } else { :canceled }
-  if placement.reclaim(server) { @journal.push((now, :copy_changed(episode, server, change))) }
+  if placement.reclaim(server) {
+    @journal.push((round.now, :copy_changed(episode, server, change)))
+  }
 }
 
 // Every order that a server hasn't finished, so a lost one is simply sent again. Removals come

@@ -82,3 +82,26 @@ test "copies that the staff placed ahead of a release are left there" {
   bench.run_for(1h)
   expect bench.holders(0) == [0, 1]
 }
+
+test "a silent server's faded copy is left alone until it answers again" {
+  var bench = Bench([(episode_at(start - 1h), [0, 1, 2])])
+  bench.silent = [1]
+  bench.run_for(1h)
+  expect bench.holders(0) == [0, 1]
+
+  bench.silent = []
+  bench.run_for(linger + 1m)
+  expect bench.holders(0).size == 1
+}
+
+test "a server is silent after a minute and a round trip, whatever reports arrive from it" {
+  var bench = Bench([(episode_at(start + 5m, 20_000), [0])])
+  bench.fleet.max_delay = 9s
+  bench.silent = [1]
+  bench.run_for(81s)
+  expect bench.holders(0) == [0]
+
+  bench.controller.receive(1, :traffic(Traffic { from: start }), bench.now)
+  bench.run_for(instruction_period)
+  expect bench.holders(0) == [0, 2]
+}

@@ -3,7 +3,7 @@
 //
 // `homes` lists, by episode, the servers that the plan has given it so far.
 import ./apportion { Situation }
-import ./cluster { Cluster, ServerId }
+import ./cluster { Cluster, EpisodeId, ServerId }
 import ./placement { Placement }
 
 // What the plan puts on one server.
@@ -72,5 +72,75 @@ pub spec fn is_ahead(known: Situation, homes: [List<ServerId>], episode: Int, ot
 pub spec fn is_first_in_line(known: Situation, homes: [List<ServerId>], episode: Int) -> Bool {
   is_eligible(known, homes, episode) and every other in 0..homes.size {
     if is_eligible(known, homes, other) { is_ahead(known, homes, episode, other) }
+  }
+}
+
+// If a server keeps only planned copies, the plan has left room for one that it doesn't keep yet.
+pub proof fn plan_leaves_room(
+  cluster: Cluster,
+  placements: [Placement],
+  homes: [List<ServerId>],
+  episode: EpisodeId,
+  server: ServerId,
+) {
+  require placements.size == homes.size == cluster.episodes.size, episode < homes.size
+  require homes[episode].has(server), not placements[episode].keeps(server)
+  require every id, placement in placements {
+    if placement.keeps(server) { homes[id].has(server) }
+  }
+
+  claim kept_kb(cluster, placements, server) + cluster.episodes[episode].size_kb()
+    <= planned_kb(cluster, homes, server)
+
+  // Counting that copy as kept changes one term of the sum, and leaves each term within the plan's.
+  ids = range_list(0, homes.size)
+  sum_differs_at(
+    ids,
+    episode,
+    id => if placements[id].keeps(server) { cluster.episodes[id].size_kb() } else { 0 },
+    id => if placements[id].keeps(server) or id == episode {
+      cluster.episodes[id].size_kb()
+    } else {
+      0
+    },
+  )
+  sum_le(
+    ids,
+    id => if placements[id].keeps(server) or id == episode {
+      cluster.episodes[id].size_kb()
+    } else {
+      0
+    },
+    id => if homes[id].any(home => home == server) { cluster.episodes[id].size_kb() } else { 0 },
+  )
+}
+
+pub proof fn one_more_copy_fits(
+  cluster: Cluster,
+  before: [Placement],
+  after: [Placement],
+  episode: EpisodeId,
+  server: ServerId,
+) {
+  require before.size == after.size == cluster.episodes.size,
+    episode < before.size,
+    server < cluster.servers.size
+  require orders_fit(cluster, before)
+  require kept_kb(cluster, before, server) + cluster.episodes[episode].size_kb()
+    <= cluster.servers[server].disk_kb
+  require every id in 0..after.size { id == episode or after[id] == before[id] }
+  require every at in 0..cluster.servers.size {
+    at == server or after[episode].keeps(at) == before[episode].keeps(at)
+  }
+
+  claim orders_fit(cluster, after)
+
+  prove every at, limits in cluster.servers { kept_kb(cluster, after, at) <= limits.disk_kb } by {
+    sum_differs_at(
+      range_list(0, after.size),
+      episode,
+      id => if before[id].keeps(at) { cluster.episodes[id].size_kb() } else { 0 },
+      id => if after[id].keeps(at) { cluster.episodes[id].size_kb() } else { 0 },
+    )
   }
 }

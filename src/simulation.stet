@@ -5,6 +5,7 @@ import ./controller { Controller }
 import ./image_server { ImageServer }
 import ./network { Network }
 import ./placement { Placement }
+import ./plan_rules as rules
 import ./readers { Tally }
 import ./scenario { Scenario }
 import ./storage { Storage }
@@ -34,19 +35,24 @@ pub type Simulation {
   pub readonly usage: List<ServerUse>,      // by server
 }
   claim every id, server in @servers { server.is_set_up(@scenario.cluster, id) }
+  claim @controller.is_set_up(@scenario.cluster)
 
 pub fn Simulation.new(scenario: Scenario, seed: Int) -> Simulation {
   Scenario { start, cluster, is_stored, faults, .. } = scenario
+  placements = is_stored.map(row => Placement(row))
   servers = List.filled_by(cluster.servers.size, id => {
-    var disk = Storage(cluster.servers[id].disk_kb)
-    for at, episode in cluster.episodes { disk.add_episode(episode, is_stored[at][id]) }
-    ImageServer(cluster, id, disk, start)
+    ImageServer(cluster, id, first_disk(cluster, placements, id), start)
   })
+
+  prove every id, server in servers {
+    server.storage.used_kb == rules.kept_kb(cluster, placements, id)
+      and server.storage.capacity_kb == cluster.servers[id].disk_kb
+  }
 
   Simulation {
     scenario,
     now: start,
-    controller: Controller(cluster, is_stored.map(row => Placement(row)), start),
+    controller: Controller(cluster, placements, start),
     servers,
     network: Network(faults, cluster.max_delay, random.stream(seed, 0)),
     reader_rng: random.stream(seed, 1),
@@ -54,6 +60,22 @@ pub fn Simulation.new(scenario: Scenario, seed: Int) -> Simulation {
     first_minutes: List.filled(cluster.episodes.size, Tally {}),
     usage: List.filled(cluster.servers.size, ServerUse {}),
   }
+}
+
+fn first_disk(cluster: Cluster, placements: [Placement], id: ServerId) -> Storage {
+  require placements.size == cluster.episodes.size
+
+  claim result.capacity_kb == cluster.servers[id].disk_kb
+  claim result.used_kb == rules.kept_kb(cluster, placements, id)
+
+  var disk = Storage(cluster.servers[id].disk_kb)
+  for at, episode in cluster.episodes {
+    invariant disk.used_kb == rules.kept_kb(cluster, placements[..at], id)
+
+    disk.add_episode(episode, placements[at].status(id).is_kept)
+  }
+
+  disk
 }
 
 pub fn Simulation.run_until(edit self, end: Moment) {
