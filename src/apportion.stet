@@ -45,10 +45,15 @@ spec fn Plan.describes(self, cluster: Cluster) -> Bool {
     }
 }
 
+// An episode's first home is the copy that it keeps, and the others are its spares. If it has any,
+// none of its homes is silent.
 pub spec fn Plan.lists_spares(self, known: Situation) -> Bool {
-  @spares.all(spare => spare.episode < @homes.size and known.is_reachable.get(spare.server) == true)
+  @spares.all(spare => {
+    @homes.get(spare.episode) is some(homes) and homes.size > 1 and homes.has(spare.server)
+  })
     and every episode, homes in @homes {
       homes.size > 0
+        and (homes.size == 1 or homes.all(id => known.is_reachable.get(id) == true))
         and rules.can_rely_on(known, episode, homes[0])
         and homes[1..]
           == @spares.filter(spare => spare.episode == episode).map(spare => spare.server)

@@ -98,6 +98,12 @@ pub fn Controller.tick(edit self, cluster: Cluster, now: Moment) -> List<Message
 
   claim @is_set_up(cluster)
 
+  // Each round tells every server what it has yet to do, and nothing else.
+  claim result.size == if now < old @next_round { 0 } else { cluster.servers.size }
+  claim every id, message in result {
+    message is :to_server(to, :instructions(given)) and to == id and @lists_orders(id, given)
+  }
+
   // A silent server's copies are left alone.
   claim every server, heard in old @last_heard {
     if now - heard > 1m + cluster.round_trip() {
@@ -175,6 +181,25 @@ spec fn Round.is_followed(self, before: [Placement], after: [Placement]) -> Bool
   }
 }
 
+// It's planned, and neither its server nor its episode's first home is silent.
+spec fn Round.can_make(self, spare: Spare) -> Bool {
+  @is_planned(spare.episode, spare.server)
+    and @is_reachable.get(spare.server) == true
+    and @is_reachable.get(@plan.homes[spare.episode][0]) == true
+}
+
+// It's been ordered, or it's waiting its turn behind another copy of its episode. That one is
+// planned too, or was under way as the round began.
+spec fn Round.is_in_hand(self, spare: Spare, before: [Placement], after: [Placement]) -> Bool {
+  was = before.get(spare.episode) else return false
+  placement = after.get(spare.episode) else return false
+  placement.keeps(spare.server) or any id, is_reachable in @is_reachable {
+    is_reachable
+      and (was.has(id, :copying)
+        or (placement.has(id, :copying) and @is_planned(spare.episode, id)))
+  }
+}
+
 spec fn Round.has_room(self, placements: [Placement], spare: Spare) -> Bool {
   limits = @cluster.servers.get(spare.server) else return false
   episode = @cluster.episodes.get(spare.episode) else return false
@@ -183,14 +208,16 @@ spec fn Round.has_room(self, placements: [Placement], spare: Spare) -> Bool {
 
 fn Controller.carry_out(edit self, round: Round) {
   proved require round.suits(@placements)
-  proved require every spare in round.plan.spares {
-    round.is_planned(spare.episode, spare.server) and round.is_reachable.get(spare.server) == true
-  }
+  proved require round.plan.spares.all(spare => round.can_make(spare))
 
   claim round.suits(@placements) and round.is_followed(old @placements, @placements)
+  claim round.plan.spares.all(spare => round.is_in_hand(spare, old @placements, @placements))
 
-  for spare in round.plan.spares {
+  for at, spare in round.plan.spares {
     invariant round.suits(@placements) and round.is_followed(old @placements, @placements)
+    invariant every done in round.plan.spares[..at] {
+      round.is_in_hand(done, old @placements, @placements)
+    }
 
     @start_copy(round, spare)
   }
@@ -207,11 +234,10 @@ fn Controller.correct_forecast(edit self, cluster: Cluster, now: Moment) {
 }
 
 fn Controller.start_copy(edit self, round: Round, spare: Spare) {
-  proved require round.suits(@placements)
-  proved require round.is_planned(spare.episode, spare.server)
-  proved require round.is_reachable.get(spare.server) == true
+  proved require round.suits(@placements) and round.can_make(spare)
 
   claim round.suits(@placements) and round.is_followed(old @placements, @placements)
+  claim round.is_in_hand(spare, old @placements, @placements)
 
   Spare { episode, server } = spare
   placement = @placements[episode]
@@ -309,9 +335,26 @@ fn Controller.reclaim(edit self, round: Round, episode: EpisodeId, server: Serve
   }
 }
 
+// These are the current orders for the server's unfinished copies and removals, and all of them.
+pub spec fn Controller.lists_orders(self, server: Int, instructions: [Instruction]) -> Bool {
+  is_current = instructions.all(given => {
+    @placements.get(given.episode)?.entries.get(server) is some(entry)
+      and given.order.version == entry.version
+      and entry.status == (if given.order.keep { :copying } else { :removing })
+  })
+
+  is_current and every episode, placement in @placements {
+    if placement.has(server, :copying) or placement.has(server, :removing) {
+      instructions.any(given => given.episode == episode)
+    }
+  }
+}
+
 // Every order that a server hasn't finished, so a lost one is simply sent again. Removals come
 // first, to free the room for the rest, which go by demand.
 fn Controller.instructions(self, round: Round, server: ServerId) -> List<Instruction> {
+  claim @lists_orders(server, result)
+
   var instructions = List<Instruction>()
   for episode, placement in @placements {
     entry = placement.entries[server]

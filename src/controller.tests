@@ -105,3 +105,19 @@ test "a server is silent after a minute and a round trip, whatever reports arriv
   bench.run_for(instruction_period)
   expect bench.holders(0) == [0, 2]
 }
+
+test "panels are fetched only from confirmed copies on servers that aren't silent" {
+  var bench = Bench([(episode_at(start + 1h, 60_000), [0, 1])])
+  bench.silent = [0]
+  bench.run_for(bench.controller.copying_starts[0] - start)
+  fetch = Instruction { episode: 0, order: Order { version: 1, keep: true }, sources: [1] }
+  expect bench.controller.tick(bench.fleet, bench.now)[2] == :to_server(2, :instructions([fetch]))
+}
+
+test "a server is told to fetch the most wanted episode first" {
+  fleet = cluster_of([1, 1, 2], [episode_at(start, 20_000), episode_at(start, 25_000)])
+  placements: List<Placement> = [Placement([true, false, false]), Placement([false, true, false])]
+  var controller = Controller(fleet, placements, start)
+  expect controller.tick(fleet, start)[2] is :to_server(2, :instructions(given))
+    and given.map(one => one.episode) == [1, 0]
+}
