@@ -222,7 +222,12 @@ fn Controller.carry_out(edit self, round: Round) {
     @start_copy(round, spare)
   }
 
-  @reclaim_faded(round)
+  for episode in 0..@placements.size {
+    invariant round.suits(@placements) and round.is_followed(old @placements, @placements)
+    invariant round.plan.spares.all(spare => round.is_in_hand(spare, old @placements, @placements))
+
+    @reclaim_faded(round, episode)
+  }
 }
 
 fn Controller.correct_forecast(edit self, cluster: Cluster, now: Moment) {
@@ -294,22 +299,57 @@ fn Controller.make_room(edit self, round: Round, spare: Spare) {
   proof rules.plan_leaves_room(round.cluster, @placements, round.plan.homes, spare.episode, server)
 }
 
-fn Controller.reclaim_faded(edit self, round: Round) {
-  proved require round.suits(@placements)
+// The episode is out, the copy hasn't been planned for 10 minutes, and its server isn't silent.
+spec fn Controller.has_faded(self, round: Round, episode: Int, server: Int) -> Bool {
+  details = round.cluster.episodes.get(episode) else return false
+  last_planned = @last_planned.get(episode)?.get(server) else return false
+  round.now >= details.release
+    and not round.is_planned(episode, server)
+    and round.now - last_planned >= 10m
+    and round.is_reachable.get(server) == true
+}
+
+fn Controller.reclaim_faded(edit self, round: Round, episode: EpisodeId) {
+  proved require round.suits(@placements) and episode < @placements.size
 
   claim round.suits(@placements) and round.is_followed(old @placements, @placements)
 
-  for episode, homes in round.plan.homes {
+  // Every copy that has faded is reclaimed, and no other.
+  claim every server, entry in @placements[episode].entries {
+    if (old self).has_faded(round, episode, server) {
+      not entry.status.is_kept
+    } else {
+      entry == (old @placements)[episode].entries[server]
+    }
+  }
+
+  // The 10 minutes start again in each round that a copy is planned.
+  claim if @last_planned.get(episode) is some(times) {
+    every server, time in times {
+      time
+        == if round.is_planned(episode, server) {
+          round.now
+        } else {
+          (old @last_planned)[episode][server]
+        }
+    }
+  }
+
+  for server in round.plan.homes[episode] { @last_planned[episode][server] = round.now }
+  if round.now < round.cluster.episodes[episode].release { return }
+  for server, is_reachable in round.is_reachable {
     invariant round.suits(@placements) and round.is_followed(old @placements, @placements)
-
-    for server in homes { @last_planned[episode][server] = round.now }
-    if round.now < round.cluster.episodes[episode].release { continue }
-    for server, is_reachable in round.is_reachable {
-      invariant round.suits(@placements) and round.is_followed(old @placements, @placements)
-
-      if is_reachable and round.now - @last_planned[episode][server] >= linger {
-        @reclaim(round, episode, server)
+    invariant every id, entry in @placements[episode].entries {
+      if id < server and (old self).has_faded(round, episode, id) {
+        not entry.status.is_kept
+      } else {
+        entry == (old @placements)[episode].entries[id]
       }
+    }
+
+    if is_reachable and round.now - @last_planned[episode][server] >= linger {
+      prove (old self).has_faded(round, episode, server)
+      @reclaim(round, episode, server)
     }
   }
 }

@@ -121,3 +121,44 @@ test "a server is told to fetch the most wanted episode first" {
   expect controller.tick(fleet, start)[2] is :to_server(2, :instructions(given))
     and given.map(one => one.episode) == [1, 0]
 }
+
+test "a copy is reclaimed ten minutes after it was last planned, to the round" {
+  var bench = Bench([(episode_at(start, 20_000), [0, 1])])
+  while bench.controller.planned_copies[0] == 2 or bench.now == start { bench.run_for(10s) }
+  last_planned = bench.now - 20s
+  expect last_planned > start
+
+  bench.run_for(last_planned + 10m - bench.now)
+  expect bench.holders(0).size == 2
+  bench.run_for(1s)
+  expect bench.holders(0).size == 1
+}
+
+test "room is made by reclaiming the least read copy, and no more than it takes" {
+  episodes = [
+    episode_at(start, 20_000),
+    episode_at(start, 900),
+    episode_at(start, 300),
+    episode_at(start, 600),
+  ]
+  fleet = cluster_of([9, 3], episodes)
+  placements = List.filled_by(4, id => Placement([true, id > 0]))
+  var controller = Controller(fleet, placements, start)
+  _ = controller.tick(fleet, start)
+  expect controller.journal.map(((_, event)) => event)
+    == [:copy_changed(2, 1, :reclaimed), :copy_changed(0, 1, :ordered)]
+}
+
+test "a copy that's withdrawn before it's confirmed counts as canceled" {
+  var bench = Bench([(episode_at(start, 20_000), [0])])
+  bench.silent = [1]
+  bench.run_for(30m)
+  bench.silent = []
+  bench.controller.receive(1, :receipts([]), bench.now)
+  bench.run_for(instruction_period)
+  changes = bench.controller.journal.filter_map(((_, event)) => {
+    if event is :copy_changed(_, 1, change) { change } else { none }
+  })
+
+  expect changes == [:ordered, :canceled]
+}
