@@ -17,10 +17,13 @@ pub type ImageServer {
 }
   claim @served_this_second <= @readers_per_second
 
-// It works to the limits that the staff gave server `id`, and its links weigh panels truly.
+// It works to the staff's catalog and to their limits for server `id`, and its links weigh each
+// panel as the catalog does.
 pub spec fn ImageServer.is_set_up(self, cluster: Cluster, id: Int) -> Bool {
   limits = cluster.servers.get(id) else return false
   @id == id
+    and @storage.is_for(cluster.episodes)
+    and @storage.capacity_kb == limits.disk_kb
     and @readers_per_second == limits.readers_per_second
     and @uplink.kb_per_second == limits.transfer_kb_per_second
     and @downlink.kb_per_second == limits.transfer_kb_per_second
@@ -58,6 +61,9 @@ pub fn ImageServer.new(
   take storage: Storage,
   now: Moment,
 ) -> ImageServer {
+  proved require storage.is_for(cluster.episodes)
+  proved require cluster.servers.get(id)?.disk_kb == storage.capacity_kb
+
   claim result.is_set_up(cluster, id)
   claim result.is_blank() and result.storage == old storage
 

@@ -29,6 +29,8 @@ pub fn arrivals(
   now: Moment,
   edit rng: random.Rng,
 ) -> List<Crowd> {
+  claim result.all(crowd => crowd.episode < cluster.episodes.size)
+
   var crowds = List<Crowd>()
   for episode, audience in audiences {
     mean = F64(audience) * demand.share(cluster, episode, now, now + 1s)
@@ -43,20 +45,63 @@ pub fn arrivals(
   crowds
 }
 
+pub spec fn lists_each_once(ids: [ServerId], servers: Int) -> Bool {
+  every at, id in ids {
+    id < servers and every earlier in 0..at { ids[earlier] != id }
+  }
+}
+
 // Shares a crowd among the running servers that offer its episode, by the room that each has left.
 pub fn route(edit servers: [ImageServer], running: [ServerId], crowd: Crowd, now: Moment) -> Tally {
+  proved require lists_each_once(running, servers.size)
+  proved require servers.all(server => crowd.episode < server.storage.slots.size)
+
   claim result.served + result.too_busy + result.no_copy == crowd.readers
+  claim result.served >= 0 and result.too_busy >= 0 and result.no_copy >= 0
+
+  // Those who are counted as served really were, and by a running server that offers the episode.
+  claim servers.sum(server => server.served_this_second)
+    == (old servers).sum(server => server.served_this_second) + result.served
+  claim servers.size == (old servers).size and every id, server in servers {
+    server.served_this_second == (old servers)[id].served_this_second
+      or (running.any(one => one == id) and server.storage.offers(crowd.episode, now))
+  }
+
+  claim result.served == 0 or running.any(id => servers[id].storage.offers(crowd.episode, now))
+
+  // Nobody is turned away while such a server has room.
+  claim result.served == crowd.readers
+    or running.all(
+      id => not servers[id].storage.offers(crowd.episode, now)
+        or servers[id].room_for_readers() == 0
+    )
 
   Crowd { episode, readers } = crowd
   offering = running.filter(id => servers[id].storage.offers(episode, now))
   var room_left = offering.sum(id => Int(servers[id].room_for_readers())), served = 0
   admitted = min(readers, room_left)
-  for id in offering {
+  prove lists_each_once(offering, servers.size)
+  for at, id in offering {
+    invariant room_left == offering[at..].sum(one => Int((old servers)[one].room_for_readers()))
+    invariant every one in offering[at..] {
+      servers[one].room_for_readers() == (old servers)[one].room_for_readers()
+    }
+
+    invariant 0 <= served <= admitted and admitted - served <= room_left
+    invariant if admitted < readers {
+      admitted - served == room_left
+        and offering[..at].all(one => servers[one].room_for_readers() == 0)
+    }
+
     if served == admitted { break }
     room = servers[id].room_for_readers()
     served += servers[id].serve(episode, ((admitted - served) * room).ceil_div(room_left), now)
     room_left -= room
   }
+
+  prove served == admitted
+  prove served == readers or offering.all(id => servers[id].room_for_readers() == 0)
+  prove every id in running { offering.has(id) == servers[id].storage.offers(episode, now) }
 
   // The rest still knock at some server, which is how the controller hears of them.
   doors = if offering.is_empty() { running } else { offering[..] }

@@ -20,6 +20,17 @@ test "a crowd is shared among the holders until they're full" {
   expect route(edit servers, [0, 1, 2], crowd, start) == Tally { served: 50, too_busy: 100 }
 }
 
+test "a crowd is served up to the room that's left, however unevenly that's spread" (
+  used: [u8; 2],
+  readers: u8,
+) {
+  var servers = three_servers()
+  for id, count in used { _ = servers[id].serve(0, count, start) }
+  served = min(Int(readers), used.sum(count => max(100 - Int(count), 0)))
+  expect route(edit servers, [0, 1, 2], Crowd { episode: 0, readers }, start)
+    == Tally { served, too_busy: readers - served }
+}
+
 test "readers who find no copy are turned away, and still reported" {
   var servers = three_servers()
   crowd = Crowd { episode: 0, readers: 7 }

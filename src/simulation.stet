@@ -37,6 +37,12 @@ pub type Simulation {
   claim every id, server in @servers { server.is_set_up(@scenario.cluster, id) }
   claim @controller.is_set_up(@scenario.cluster)
 
+  // Nobody reads an episode before the release time that the staff gave it.
+  claim @tallies.size == @scenario.cluster.episodes.size
+    and every id, episode in @scenario.cluster.episodes {
+      @now >= episode.release or @tallies[id].served == 0
+    }
+
 pub fn Simulation.new(scenario: Scenario, seed: Int) -> Simulation {
   Scenario { start, cluster, is_stored, faults, .. } = scenario
   placements = is_stored.map(row => Placement(row))
@@ -65,12 +71,13 @@ pub fn Simulation.new(scenario: Scenario, seed: Int) -> Simulation {
 fn first_disk(cluster: Cluster, placements: [Placement], id: ServerId) -> Storage {
   require placements.size == cluster.episodes.size
 
-  claim result.capacity_kb == cluster.servers[id].disk_kb
+  claim result.capacity_kb == cluster.servers[id].disk_kb and result.is_for(cluster.episodes)
   claim result.used_kb == rules.kept_kb(cluster, placements, id)
 
   var disk = Storage(cluster.servers[id].disk_kb)
   for at, episode in cluster.episodes {
     invariant disk.used_kb == rules.kept_kb(cluster, placements[..at], id)
+    invariant disk.is_for(cluster.episodes[..at])
 
     disk.add_episode(episode, placements[at].status(id).is_kept)
   }
@@ -92,6 +99,7 @@ pub fn Simulation.run_until(edit self, end: Moment) {
 }
 
 fn Simulation.running_servers(self) -> List<ServerId> {
+  claim readers.lists_each_once(result, @servers.size)
   claim every id in 0..@servers.size {
     result.has(id) == every outage in @scenario.faults.outages {
       not (outage.server == id and outage.kind == :crash and outage.from <= @now < outage.until)
@@ -149,6 +157,8 @@ fn Simulation.tick_server(edit self, id: ServerId) {
 }
 
 fn Simulation.admit_readers(edit self, running: [ServerId]) {
+  proved require readers.lists_each_once(running, @servers.size)
+
   crowds = readers.arrivals(@scenario.cluster, @scenario.actual_readers, @now, edit @reader_rng)
   for crowd in crowds {
     tally = readers.route(edit @servers, running, crowd, @now)

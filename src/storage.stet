@@ -19,6 +19,15 @@ pub type Storage {
 
 pub fn Storage.new(capacity_kb: Size) -> Storage { Storage { capacity_kb } }
 
+// Each slot has its episode's own release time, size and number of panels.
+pub spec fn Storage.is_for(self, episodes: [Episode]) -> Bool {
+  @slots.size == episodes.size and every at, slot in @slots {
+    slot.release == episodes[at].release
+      and slot.size_kb == episodes[at].panels * episodes[at].panel_kb
+      and slot.replica.panel_count == episodes[at].panels
+  }
+}
+
 // Adds the catalog's next episode, with a whole copy of it or with none.
 pub fn Storage.add_episode(edit self, episode: Episode, is_stored: Bool) {
   require not is_stored or episode.size_kb() <= @capacity_kb - @used_kb
