@@ -71,6 +71,17 @@ pub fn Controller.receive(edit self, server: ServerId, message: ToController, no
       and every id, entry in placement.entries { entry.order() == before.entries[id].order() }
   }
 
+  // Only a server's own receipt for the current order confirms its copy.
+  claim every episode, placement in @placements {
+    every id, entry in placement.entries {
+      if entry.status == :confirmed and not (old @placements)[episode].has(id, :confirmed) {
+        id == server and message is :receipts(receipts) and any (about, receipt) in receipts {
+          about == episode and receipt.version == entry.version and receipt.is_complete
+        }
+      }
+    }
+  }
+
   claim every cluster: Cluster {
     if (old self).is_set_up(cluster) { @is_set_up(cluster) }
   }
@@ -97,6 +108,14 @@ pub fn Controller.tick(edit self, cluster: Cluster, now: Moment) -> List<Message
   proved require @is_set_up(cluster)
 
   claim @is_set_up(cluster)
+
+  // It confirms no copy, and each change is a new order.
+  claim every episode, placement in @placements {
+    every id, entry in placement.entries {
+      was = (old @placements)[episode].entries[id]
+      entry == was or (entry.version > was.version and entry.status != :confirmed)
+    }
+  }
 
   // Each round tells every server what it has yet to do, and nothing else.
   claim result.size == if now < old @next_round { 0 } else { cluster.servers.size }

@@ -103,6 +103,21 @@ pub fn ImageServer.serve(edit self, episode: EpisodeId, readers: Size, now: Mome
 pub fn ImageServer.receive(edit self, cluster: Cluster, message: ToServer) -> Message? {
   claim if (old self).is_set_up(cluster, old @id) { @is_set_up(cluster, old @id) }
 
+  // A copy only follows the orders for its own episode, and each receipt describes its own copy.
+  claim @storage.carries_on_from(old @storage)
+  claim every episode, slot in @storage.slots {
+    slot.replica.version == (old self).storage.slots[episode].replica.version
+      or (message is :instructions(instructions) and any given in instructions {
+        given.episode == episode and given.order.version == slot.replica.version
+      })
+  }
+
+  claim if result is some(:to_controller(from, :receipts(receipts))) {
+    from == @id and every (episode, receipt) in receipts {
+      episode < @storage.slots.size and receipt == @storage.slots[episode].replica.receipt()
+    }
+  }
+
   // No panel is sent or stored without going through a link, which only a tick moves.
   claim result is none | some(:to_controller(_, _))
   claim every at, slot in @storage.slots {
@@ -142,6 +157,16 @@ pub fn ImageServer.tick(edit self, cluster: Cluster, now: Moment) -> List<Messag
 
   claim @is_set_up(cluster, old @id)
 
+  // It follows no order, and sends no order or receipt.
+  claim @storage.carries_on_from(old @storage)
+  claim every at, slot in @storage.slots {
+    slot.replica.version == (old self).storage.slots[at].replica.version
+  }
+
+  claim every message in result {
+    message is not (:to_server(_, :instructions(_)) | :to_controller(_, :receipts(_)))
+  }
+
   // Each direction keeps to the staff's limit, counting the part of a panel that's under way.
   spec limit_kb = cluster.servers[old @id].transfer_kb_per_second
   spec sent_kb = result.sum(message => carried_kb(cluster, message))
@@ -153,7 +178,11 @@ pub fn ImageServer.tick(edit self, cluster: Cluster, now: Moment) -> List<Messag
   store_parcels(edit @storage, cluster, @downlink.advance())
 
   var outbox = @fetcher.requests(cluster, @storage, now)
-  for parcel in @uplink.advance() {
+  sent = @uplink.advance()
+  for at, parcel in sent {
+    invariant outbox.sum(message => carried_kb(cluster, message))
+      == sent[..at].sum(done => done.size_kb)
+
     outbox.push(:to_server(parcel.peer, :panel(@id, parcel.panel)))
   }
 
@@ -168,6 +197,7 @@ pub fn ImageServer.tick(edit self, cluster: Cluster, now: Moment) -> List<Messag
 fn store_parcels(edit storage: Storage, cluster: Cluster, parcels: [Parcel]) {
   proved require parcels.all(parcel => parcel.size_kb == panel_kb(cluster, parcel.panel))
 
+  claim storage.carries_on_from(old storage)
   claim stored_kb(cluster, storage)
     <= stored_kb(cluster, old storage) + parcels.sum(parcel => parcel.size_kb)
 

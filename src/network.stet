@@ -38,6 +38,8 @@ pub fn Network.new(take faults: Faults, max_delay: Duration, take rng: random.Rn
   Network { faults, max_delay, rng }
 }
 
+pub spec fn Network.messages(self) -> [Message] { @in_flight.items().map(item => item.message) }
+
 fn Network.happens(edit self, chance: Percent) -> Bool { @rng.below(100) < chance }
 
 fn Network.is_blocked(self, message: Message, now: Moment) -> Bool {
@@ -46,6 +48,11 @@ fn Network.is_blocked(self, message: Message, now: Moment) -> Bool {
 }
 
 pub fn Network.send(edit self, take message: Message, now: Moment) {
+  // It makes no message up.
+  claim every held in @messages() {
+    identical(held, old message) or any was in (old self).messages() { identical(held, was) }
+  }
+
   if @happens(@faults.duplicate_percent) {
     @counts.duplicated += 1
     @launch(message, now)
@@ -69,6 +76,14 @@ fn Network.launch(edit self, take message: Message, now: Moment) {
 
 // Returns the next message that has arrived by now.
 pub fn Network.deliver(edit self, now: Moment) -> Message? {
+  claim if result is some(message) {
+    any was in (old self).messages() { identical(message, was) }
+  }
+
+  claim every held in @messages() {
+    any was in (old self).messages() { identical(held, was) }
+  }
+
   while (try @in_flight.peek()).arrival <= now {
     arrived = try @in_flight.pop(arrives_first)
     if not @is_blocked(arrived.message, now) { return take arrived.message }

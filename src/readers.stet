@@ -59,10 +59,13 @@ pub fn route(edit servers: [ImageServer], running: [ServerId], crowd: Crowd, now
   claim result.served + result.too_busy + result.no_copy == crowd.readers
   claim result.served >= 0 and result.too_busy >= 0 and result.no_copy >= 0
 
+  claim servers.size == (old servers).size
+    and every id, server in servers { server.storage == (old servers)[id].storage }
+
   // Those who are counted as served really were, and by a running server that offers the episode.
   claim servers.sum(server => server.served_this_second)
     == (old servers).sum(server => server.served_this_second) + result.served
-  claim servers.size == (old servers).size and every id, server in servers {
+  claim every id, server in servers {
     server.served_this_second == (old servers)[id].served_this_second
       or (running.any(one => one == id) and server.storage.offers(crowd.episode, now))
   }

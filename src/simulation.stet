@@ -2,6 +2,7 @@
 import random
 import ./cluster { Cluster, EpisodeId, ServerId }
 import ./controller { Controller }
+import ./copy_rules
 import ./image_server { ImageServer }
 import ./network { Network }
 import ./placement { Placement }
@@ -34,14 +35,35 @@ pub type Simulation {
   pub readonly first_minutes: List<Tally>,  // by episode
   pub readonly usage: List<ServerUse>,      // by server
 }
+  claim @servers.size == @scenario.cluster.servers.size
   claim every id, server in @servers { server.is_set_up(@scenario.cluster, id) }
   claim @controller.is_set_up(@scenario.cluster)
+
+  claim copy_rules.disks_agree(@controller.placements, @servers)
+  claim @network.messages()
+    .all(message => copy_rules.is_harmless(message, @controller.placements, @servers))
 
   // Nobody reads an episode before the release time that the staff gave it.
   claim @tallies.size == @scenario.cluster.episodes.size
     and every id, episode in @scenario.cluster.episodes {
       @now >= episode.release or @tallies[id].served == 0
     }
+
+// At any point in any run, some server's disk has every panel of each episode.
+pub proof fn no_episode_is_lost(run: Simulation, episode: EpisodeId) {
+  require episode < run.scenario.cluster.episodes.size
+
+  claim any server in run.servers {
+    every panel in 0..run.scenario.cluster.episodes[episode].panels {
+      server.storage.slots[episode].replica.has_panel(panel)
+    }
+  }
+
+  if run.controller.placements[episode].entries.find_where(entry => entry.status == :confirmed)
+      is some(id) {
+    prove run.servers[id].storage.slots[episode].replica.is_complete()
+  }
+}
 
 pub fn Simulation.new(scenario: Scenario, seed: Int) -> Simulation {
   Scenario { start, cluster, is_stored, faults, .. } = scenario
@@ -72,6 +94,10 @@ fn first_disk(cluster: Cluster, placements: [Placement], id: ServerId) -> Storag
   require placements.size == cluster.episodes.size
 
   claim result.capacity_kb == cluster.servers[id].disk_kb and result.is_for(cluster.episodes)
+  claim every at, slot in result.slots {
+    slot.replica.version == 0 and slot.replica.is_complete() == placements[at].keeps(id)
+  }
+
   claim result.used_kb == rules.kept_kb(cluster, placements, id)
 
   var disk = Storage(cluster.servers[id].disk_kb)

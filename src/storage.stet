@@ -28,6 +28,16 @@ pub spec fn Storage.is_for(self, episodes: [Episode]) -> Bool {
   }
 }
 
+// No copy has gone back to an earlier order, and none has stopped being whole without a new one.
+pub spec fn Storage.carries_on_from(self, before: Storage) -> Bool {
+  @slots.size == before.slots.size and every at, slot in @slots {
+    was = before.slots[at].replica
+    slot.replica.version > was.version
+      or (slot.replica.version == was.version
+        and (slot.replica.is_complete() or not was.is_complete()))
+  }
+}
+
 // Adds the catalog's next episode, with a whole copy of it or with none.
 pub fn Storage.add_episode(edit self, episode: Episode, is_stored: Bool) {
   require not is_stored or episode.size_kb() <= @capacity_kb - @used_kb
