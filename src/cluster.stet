@@ -39,6 +39,10 @@ pub fn Cluster.round_trip(self) -> Duration { (@max_delay + 1s) * 2 }
 
 // How long the slowest server's link needs to move this much.
 pub fn Cluster.transfer_time(self, size_kb: Size) -> Duration {
+  claim every server in @servers {
+    result >= Duration.from_seconds(size_kb.ceil_div(server.transfer_kb_per_second))
+  }
+
   slowest =
     @servers.min_by(server => server.transfer_kb_per_second) else panic("a cluster has a server")
   Duration.from_seconds(size_kb.ceil_div(slowest.transfer_kb_per_second))

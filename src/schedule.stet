@@ -1,7 +1,7 @@
 // When to start copying each episode, worked out backward from the releases. Starting late leaves
 // the disks to episodes that are being read now.
 import ./apportion { popular_percent }
-import ./cluster { Cluster, EpisodeId }
+import ./cluster { Cluster, Episode, EpisodeId }
 import ./forecast { Forecast }
 import ./message { instruction_period }
 
@@ -38,6 +38,8 @@ fn latest_starts(jobs: [Job]) -> List<Int> {
 // Each finished copy is a source for the next round, so the copies double. Every episode is allowed
 // one round, since even a quiet one may get a second copy.
 fn copying_rounds(cluster: Cluster, readers_per_minute: Size) -> Int {
+  claim result >= 1
+
   weakest = cluster.servers.map(server => server.readers_per_second).min()
     else panic("a cluster has a server")
   wanted = (readers_per_minute * 100).ceil_div(weakest * 60 * popular_percent)
@@ -50,13 +52,30 @@ fn copying_rounds(cluster: Cluster, readers_per_minute: Size) -> Int {
   rounds
 }
 
+// Even the slowest link could move the whole episode between this start and the margin.
+spec fn is_in_time(cluster: Cluster, episode: Episode, start: Moment) -> Bool {
+  every server in cluster.servers {
+    start
+      <= episode.release
+        - cluster.margin
+        - Duration.from_seconds(episode.size_kb().ceil_div(server.transfer_kb_per_second))
+  }
+}
+
 // Returns, by episode, when it becomes eligible for spare copies.
 pub fn copying_starts(cluster: Cluster, forecast: Forecast) -> List<Moment> {
+  require cluster.margin >= 0s, cluster.max_delay >= 0s
+
+  claim result.size == cluster.episodes.size
+  claim every id, episode in cluster.episodes { is_in_time(cluster, episode, result[id]) }
+
   episodes = cluster.episodes
   var order: List<EpisodeId> = List.filled_by(episodes.size, id => id)
   opening = order.map(id => forecast.expected(cluster, id, episodes[id].release))
   rounds = opening.map(readers => copying_rounds(cluster, readers))
   order.sort_by(id => (episodes[id].release, -opening[id]))
+
+  prove every id in 0..episodes.size { order.has(id) }
 
   jobs = order.map(id => {
     deadline = episodes[id].release - cluster.margin
@@ -66,6 +85,9 @@ pub fn copying_starts(cluster: Cluster, forecast: Forecast) -> List<Moment> {
 
   var starts = episodes.map(episode => episode.release)
   for at, start in latest_starts(jobs) {
+    invariant every id in order[..at] { is_in_time(cluster, episodes[id], starts[id]) }
+    invariant every id, episode in episodes { starts[id] <= episode.release }
+
     id = order[at]
 
     // Waiting for messages doesn't occupy the links, so it may overlap another episode's turn.

@@ -30,6 +30,21 @@ test "more readers need more rounds, until every server has a copy" {
   expect leads([episode_at(release, 9_000_000)]) == [5m + (moving + waits) * 3]
 }
 
+test "the allowances are for the slowest link and the lowest reader limit" {
+  var fleet = cluster_of(List.filled(8, 9), [episode_at(release, 60_000)])
+  for id in 0..7 {
+    fleet.servers[id].transfer_kb_per_second = 100_000
+    fleet.servers[id].readers_per_second = 100_000
+  }
+
+  expect copying_starts(fleet, Forecast(fleet)) == [release - 5m - (moving + waits) * 2]
+}
+
+test "of two that open together, the more popular is copied first" {
+  expect leads([episode_at(release, 100), episode_at(release, 200)])
+    == [5m + moving + waits, 5m + moving * 2 + waits]
+}
+
 test "releases take turns, whatever their order in the catalog" {
   expect leads([episode_at(release), episode_at(release - 1s)])
     == [5m + moving + waits, 5m + moving * 2 + waits]
