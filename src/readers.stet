@@ -14,6 +14,10 @@ pub fn Tally.turned_away(self) -> Int { @too_busy + @no_copy }
 pub fn Tally.came(self) -> Int { @served + @turned_away() }
 
 pub fn Tally.add(edit self, other: Tally) {
+  claim @served == old @served + other.served
+  claim @too_busy == old @too_busy + other.too_busy
+  claim @no_copy == old @no_copy + other.no_copy
+
   @served += other.served
   @too_busy += other.too_busy
   @no_copy += other.no_copy

@@ -40,6 +40,13 @@ test "readers who find no copy are turned away, and still reported" {
     and report.readers.get(0) == 7
 }
 
+test "small crowds are admitted first" {
+  fleet = cluster_of([1], List.filled(3, episode_at(start)))
+  var rng = random.new(1)
+  crowds = arrivals(fleet, [900_000, 10_000, 100_000], start, edit rng)
+  expect crowds.map(crowd => crowd.episode) == [1, 2, 0]
+}
+
 test "nobody comes before the release, and half of the audience comes in the rush" {
   var rng = random.new(1), came = 0
   expect arrivals(trio, [100_000], start - 1s, edit rng).is_empty()

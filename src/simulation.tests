@@ -235,6 +235,26 @@ test "the rules hold in every second of any run" (seed: u32) {
   }
 }
 
+test "every reader who comes is counted once, whatever happens to the servers" (seed: u32) {
+  set_time_limit(120s)
+  given = random_scenario(seed)
+  run = finished(given, seed)
+  var rng = Simulation(given, seed).reader_rng, came = List.filled(given.cluster.episodes.size, 0)
+  for second in 0..(given.end - start).seconds() {
+    for crowd in readers.arrivals(
+      given.cluster,
+      given.actual_readers,
+      start + 1s * second,
+      edit rng,
+    ) {
+      came[crowd.episode] += crowd.readers
+    }
+  }
+
+  expect run.tallies.map(tally => tally.served + tally.too_busy + tally.no_copy) == came
+  expect run.total().served + run.total().turned_away() == came.sum()
+}
+
 test "once interest has faded, each episode is back to one copy" (seed: u32) {
   set_time_limit(120s)
   given = Scenario { ..random_scenario(seed), end: start + 5h }

@@ -1,0 +1,51 @@
+import ./network { Outage }
+import ./scenario
+
+const small_file: [u8] = embed "../scenarios/small.json"
+
+// The report, with single spaces between its columns.
+fn plain_summary(run: Simulation) -> Text { summary(run).words().list().join(" ") }
+
+// Seoul is cut off before it can make the copy that it was ordered. The other two are overrun for
+// five minutes, and are down for one of those.
+test "the report shows each count under its own heading" {
+  var small = scenario.parse(small_file)
+  release = small.cluster.episodes[0].release
+  ordered = Simulation(small, 1).controller.copying_starts[0] + 10s
+  small.actual_readers = [3_000_000, 0]
+  small.faults.outages = [Outage { server: 0, kind: :cut_off, from: ordered, until: small.end }]
+  for server in 1..3 {
+    small.faults.outages.push(Outage {
+      server,
+      kind: :crash,
+      from: release + 2m,
+      until: release + 3m,
+    })
+  }
+
+  var run = Simulation(small, 1)
+  run.run_until(release + 5m)
+  expect changes(run, :ordered) == [2, 0]
+
+  // Two servers serve 100 readers a second for four minutes.
+  tally = run.tallies[0]
+  expect tally.served == 48_000 and tally.too_busy > tally.no_copy > 0
+  lost = tally.too_busy + tally.no_copy
+  came = (lost + 48_000).with_commas()
+  percent = (100.0 * F64(lost) / F64(lost + 48_000)).to_fixed(2)
+  shown = plain_summary(run)
+  reasons = "{tally.too_busy.with_commas()} {tally.no_copy.with_commas()}"
+  expect shown.contains("Served Turned away: busy No copy Moon Bakery 2 {came} 48,000 {reasons} ")
+  expect shown.contains("At start Moved Reclaimed At end Canceled Moon Bakery 2 1 1 0 2 0 ")
+  expect shown.contains("Readers turned away: {lost.with_commas()} of {came} ({percent}%)")
+  expect shown.contains("Copies moved: 1 (") and shown.contains("Copies reclaimed: 0 ")
+}
+
+test "a run with no release and no readers says so" {
+  var small = scenario.parse(small_file)
+  small.actual_readers = [0, 0]
+  var run = Simulation(small, 1)
+  run.run_until(small.start + 1m)
+  expect plain_summary(run).starts_with("READINESS AT RELEASE None in this run. ")
+  expect plain_summary(run).contains("Ready at release: 0 of 0 Readers turned away: 0 of 0 (0.00%)")
+}
