@@ -49,6 +49,22 @@ test "traffic that moved between servers isn't counted twice" {
 
 test "noise is ignored" { expect audience_after([(0, 0, 520), (1, 0, 530)]) == 10_000 }
 
+test "a change is noise up to a tenth of the estimate" {
+  expect audience_after([(0, 0, 1099)]) == 10_000
+  expect audience_after([(0, 0, 1101)]) == 11_010
+}
+
+// The estimate is for 10 readers in this minute.
+test "a change is noise up to ten readers a minute" {
+  expect audience_after([(0, 85, 19)]) == 10_000
+  expect audience_after([(0, 85, 21)]) > 20_000
+}
+
+test "a holder's report is stale once it's three minutes behind another's" {
+  expect audience_after([(0, 0, 0), (1, 2, 0)]) == 0
+  expect audience_after([(0, 0, 0), (1, 3, 0)]) == 10_000
+}
+
 test "a minute's trickle doesn't move an old episode's estimate, but a revival does" {
   expect audience_after([(0, 10_000, each(0..5)), (1, 10_000, 0)]) == 10_000
   expect audience_after([(0, 10_000, 500), (1, 10_000, 0)]) > 100_000_000

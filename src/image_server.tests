@@ -32,6 +32,13 @@ fn seconds_to_copy(lost: Int) -> Int? {
 
 test "a copy goes at the speed of the links" { expect seconds_to_copy(0) == 5 }
 
+test "a server asks for what its link can move in a round trip, and no more" {
+  var server = started(1)
+  _ = server.receive(pair, :instructions([fetch]))
+  expect server.tick(pair, start).size == 8
+  expect server.tick(pair, start + 1s).is_empty()
+}
+
 test "lost requests are made again" {
   expect seconds_to_copy(1) == pair.panel_timeout(0).seconds() + 1
 }

@@ -21,6 +21,45 @@ test "an episode that the staff didn't place goes on the emptiest disk" {
   expect parse(valid).is_stored == [[false, true, false], [true, false, false]]
 }
 
+test "each setting is read in its own unit" {
+  settings = `"rush_minutes": 7, "margin_minutes": 11, "network": {"max_delay_seconds": 4, `
+    + `"report_delay_seconds": 90, "loss_percent": 6, "duplicate_percent": 8}, "outages": [`
+    + `{"server": "daegu", "kind": "cut_off", "from": "2027-01-08 22:31", `
+    + `"until": "2027-01-08 22:33"}], "servers"`
+  Scenario { start, end, cluster, faults, .. } = edited(`"servers"`, settings)
+  expect end - start == 150m
+  expect (cluster.rush, cluster.margin, cluster.max_delay) == (7m, 11m, 4s)
+  expect cluster.servers[2] == ServerLimits {
+    name: "daegu",
+    disk_kb: 50_000,
+    transfer_kb_per_second: 1000,
+    readers_per_second: 100,
+  }
+
+  expect cluster.episodes[0] == Episode {
+    title: "Moon Bakery 2",
+    release: start + 30m,
+    panels: 40,
+    panel_kb: 500,
+    forecast_readers: 300_000,
+  }
+
+  outage = Outage { server: 2, kind: :cut_off, from: start + 1m, until: start + 3m }
+  expect faults
+    == Faults { loss_percent: 6, duplicate_percent: 8, report_delay: 90s, outages: [outage] }
+}
+
+test "with no past readers at all, the forecast is 0" {
+  debuts = parse(valid.replace("[280000, 320000]", "[]").replace("[280000]", "[]"))
+  expect debuts.cluster.episodes.map(episode => episode.forecast_readers) == [0, 0]
+}
+
+test "the largest episode is placed first, and may fill its disk exactly" {
+  unplaced = valid.replace(`, "stored_on": ["seoul"]`, "")
+  larger_second = unplaced.replace(`01 23:00", "panels": 40`, `01 23:00", "panels": 100`)
+  expect parse(larger_second).is_stored == [[false, true, false], [true, false, false]]
+}
+
 test "a mistake is refused, with its reason" {
   expect refusal(`"busan"`, `"seoul"`) == `the server "seoul" is listed twice`
   expect refusal("Bakery 1", "Bakery 2") == `the episode "Moon Bakery 2" is listed twice`

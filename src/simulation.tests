@@ -1,5 +1,5 @@
 import ./apportion
-import ./cluster { Count, Episode, ServerLimits }
+import ./cluster { Amount, Count, Episode, ServerLimits }
 import ./network { Faults, Outage, OutageKind }
 import ./samples { start }
 import ./scenario as scenario_file
@@ -223,9 +223,7 @@ fn expect_transfer_limits_kept(run: Simulation, before: Simulation, edit excesse
   }
 }
 
-test "the rules hold in every second of any run" (seed: u32) {
-  set_time_limit(120s)
-  given = random_scenario(seed)
+fn expect_rules_kept_throughout(given: Scenario, seed: Int) {
   var run = Simulation(given, seed), excesses = List.filled(given.cluster.servers.size, Excess {})
   while run.now < given.end {
     before = copy run
@@ -233,6 +231,11 @@ test "the rules hold in every second of any run" (seed: u32) {
     expect_rules_kept(run, before.now, before.tallies)
     expect_transfer_limits_kept(run, before, edit excesses)
   }
+}
+
+test "the rules hold in every second of any run" (seed: u32) {
+  set_time_limit(120s)
+  expect_rules_kept_throughout(random_scenario(seed), seed)
 }
 
 test "every reader who comes is counted once, whatever happens to the servers" (seed: u32) {
@@ -274,4 +277,31 @@ test "given time, room and a mildly lossy network, copying finishes by each rele
   run = finished(given, seed)
   expect run.openings.size == given.cluster.episodes.size
   for opening in run.openings { expect opening.ready.size >= opening.planned }
+}
+
+fn extreme(edit rng: random.Rng) -> Amount { [1, 2, 1000, 1_000_000_000][rng.below(4)] }
+
+// The staff may give any number up to a billion, and any date. Every such run has to finish.
+test "the rules hold at the ends of every range" (seed: u32) {
+  set_time_limit(120s)
+  var rng = random.new(seed), given = random_scenario(seed)
+  given.cluster.rush = 1m * extreme(edit rng)
+  given.cluster.margin = 1m * (extreme(edit rng) - 1)
+  given.cluster.max_delay = 1s * extreme(edit rng)
+  given.faults.report_delay = 1s * (extreme(edit rng) - 1)
+  for edit limits in given.cluster.servers {
+    limits.disk_kb = 1_000_000_000_000
+    limits.transfer_kb_per_second = extreme(edit rng)
+    limits.readers_per_second = extreme(edit rng)
+  }
+
+  for id in 0..given.cluster.episodes.size {
+    edit episode = given.cluster.episodes[id]
+    episode.release += 24h * 365 * [-1970, 0, 0, 8000][rng.below(4)]
+    episode.panel_kb = extreme(edit rng)
+    episode.forecast_readers = extreme(edit rng) - 1
+    given.actual_readers[id] = extreme(edit rng)
+  }
+
+  expect_rules_kept_throughout(given, seed)
 }
