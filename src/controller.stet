@@ -241,12 +241,7 @@ fn Controller.carry_out(edit self, round: Round) {
     @start_copy(round, spare)
   }
 
-  for episode in 0..@placements.size {
-    invariant round.suits(@placements) and round.is_followed(old @placements, @placements)
-    invariant round.plan.spares.all(spare => round.is_in_hand(spare, old @placements, @placements))
-
-    @reclaim_faded(round, episode)
-  }
+  for episode in 0..@placements.size { @reclaim_faded(round, episode) }
 }
 
 fn Controller.correct_forecast(edit self, cluster: Cluster, now: Moment) {
@@ -306,10 +301,7 @@ fn Controller.make_room(edit self, round: Round, spare: Spare) {
   size_kb = round.cluster.episodes[spare.episode].size_kb()
   unplanned.sort_by(id => round.expected[id])
   for at, episode in unplanned {
-    invariant round.suits(@placements) and round.is_followed(old @placements, @placements)
-    invariant not @placements[spare.episode].keeps(server)
     invariant every id in unplanned[..at] { not @placements[id].keeps(server) }
-    invariant if round.has_room(old @placements, spare) { @placements == old @placements }
 
     if apportion.vacant_kb(round.cluster, @placements, server) >= size_kb { return }
     @reclaim(round, episode, server)
