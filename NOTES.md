@@ -28,7 +28,12 @@
 - A tie for a spare goes to the episode that's listed first.
 - An episode that's due for copying competes with the readers expected in its opening minute.
 - A copy that's no longer planned is reclaimed after 10 minutes, and not before the release, unless
-  its room is needed sooner. An episode's only copy isn't moved to make room.
+  its room is needed sooner. Then the least read go first. An episode's only copy isn't moved to
+  make room.
+- An episode is copied to no more servers at once than it has confirmed copies, leaving out silent
+  servers.
+- A panel that takes several seconds to transfer counts against the limit in each of them, and
+  arrives in the last.
 - The controller plans every 10 seconds, and servers report their traffic every minute. A server
   that's silent for a minute and a round trip is planned around, and its copies are left alone.
 - An estimate can rise on any report, but falls only when every holder has reported recently.

@@ -57,14 +57,28 @@ A day of 50 servers and 2,000 episodes takes about half a minute to simulate.
 - **The world around them:** `simulation`, with `network`, `readers`, `scenario` and `report`.
 
 ## What's proved, and what's only tested
+The proofs start from the scenario once it's been read. Reading the file and writing the report are
+only tested.
+
 | Proved | Only tested |
 |-|-|
-| A server serves nobody before the release time on its disk, or with a panel missing. Otherwise it serves as many as it has room for. | That the scenario's times and sizes reach the disks unchanged. |
-| The controller always has a confirmed copy of each episode. Some server really has a whole copy, however orders and receipts are lost, repeated or reordered (src/never_lost.stet). | That each message is handed to the right episode and server. |
-| Each spare in a plan goes to the eligible episode with the most expected readers per copy, until none is eligible. | Who is eligible, the forecast and its corrections, and carrying out the plan. |
-| A server stays within its disk, and within its reader limit between ticks. A link moves no more, in all, than its limit for each tick so far. | That each node ticks once a second, and that an idle link can't save up for a burst. |
-| Each episode's turn for copying ends by its deadline, overlaps no other, and is as late as it can be. | The deadlines, and that the turns are long enough. A bad enough network makes copies late. |
-| Each reader in a crowd is counted once, as served or as turned away. | The report's totals. |
+| **Release.** Nobody in a run is served before the scenario's release time, or by a server with a panel missing. | That a server only sends panels that it has, and stores the ones that it was sent. |
+| **Last copy.** At every point in a run, some server's disk has every panel of each episode, however orders and receipts are lost, repeated or reordered. That server may be down. | |
+| **Spares.** Each spare in a plan goes to the eligible episode with the most expected readers per copy, or the first listed in a tie, until none is eligible. The plan fits on the disks. | The planner's inputs: the forecast and its corrections, and who is silent or due for copying. Which server gets a spare, of those with room. |
+| **Orders.** In each round, only planned copies are ordered, and only unplanned ones are reclaimed. Each planned copy is held, ordered, or waiting behind another of its episode. Every unfinished order is sent. No server is told to keep more than fits, and a silent one's copies are left alone. | That the copies then get made, how many are made at once, and from which servers. |
+| **Reclaiming.** When an episode is checked for faded copies, exactly those that NOTES.md describes are reclaimed. Nothing is reclaimed to make room on a disk that already has it. | That each round checks every episode. That room is made from the least read copies, and from no more than it takes. |
+| **Limits.** Each server has the scenario's limits. It stays within its disk, and within its reader limit between ticks. A tick sends, and stores, no more than the transfer limit, apart from finishing a panel that was under way. An idle link saves nothing up. | That each running server ticks once a second. |
+| **Schedule.** Each episode's start leaves the slowest link time to move one copy before the margin. Turns for copying end by their deadlines, don't overlap, and are as late as they can be. | That the controller keeps to those starts, and that they leave time for all of the copies. A bad enough network makes copies late. |
+| **Readers.** Each reader in a crowd is counted once, as served or as turned away. Those counted as served really were, and nobody is turned away while a running server that offers the episode has room. | That every crowd reaches the run's totals. |
+| **Crashes.** A server counts as down for exactly the time of its crashes. A restart keeps its disk, clears its memory, and touches no other server. | That a run does restart it, and that it does nothing while it's down. |
 
-Tests also run generated clusters with random faults, and check the releases, the surviving copies
-and the limits in every second.
+Two modules hold rules for the claims, apart from the code that they judge: `plan_rules` says who is
+eligible and what fits, and `copy_rules` says why no episode is lost. `never_lost` proves that for
+a network that may repeat any message at any time.
+
+It isn't proved that the program never panics. Indexes and overflow are checked as it runs, and so
+is that each episode starts with a copy, and that those copies fit.
+
+Tests also run generated clusters with random faults, and with numbers at the ends of their ranges.
+In every second they check the releases, the surviving copies and the limits, including transfers in
+both directions over every period.
