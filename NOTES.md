@@ -30,8 +30,8 @@
 - A copy that's no longer planned is reclaimed after 10 minutes, and not before the release, unless
   its room is needed sooner. Then the least read go first. An episode's only copy isn't moved to
   make room.
-- An episode is copied to no more servers at once than it has confirmed copies, leaving out silent
-  servers.
+- A new copy waits while its episode has as many under way as it has confirmed, leaving out those on
+  silent servers.
 - A panel that takes several seconds to transfer counts against the limit in each of them, and
   arrives in the last.
 - The controller plans every 10 seconds, and servers report their traffic every minute. A server
