@@ -162,3 +162,10 @@ test "a copy that's withdrawn before it's confirmed counts as canceled" {
 
   expect changes == [:ordered, :canceled]
 }
+
+// The second has twice the readers, so after its first spare the two are tied for the last disk.
+test "two episodes that open together don't pass a spare back and forth" {
+  var bench = Bench([(episode_at(start, 100_000), [0]), (episode_at(start, 200_000), [1])])
+  bench.run_for(5m)
+  expect bench.controller.journal.count(((_, event)) => event is :copy_changed(_, _, :ordered)) == 2
+}
