@@ -169,3 +169,28 @@ test "two episodes that open together don't pass a spare back and forth" {
   bench.run_for(5m)
   expect bench.controller.journal.count(((_, event)) => event is :copy_changed(_, _, :ordered)) == 2
 }
+
+type Multiple = Int where 1 <= it <= 6
+type Nudge = Int where 0 <= it <= 2
+
+// They fade on one curve, so the ranking by readers per copy is that of their whole audiences. The
+// audiences are drawn to tie or nearly tie, and are large enough to want every disk throughout.
+test "episodes that open together share the spares by their audiences, in every round" (
+  sizes: [(Multiple, Nudge); 3],
+  spares: Multiple,
+) {
+  audiences = sizes.map(((multiple, nudge)) => 1_000_000 * multiple + nudge)
+  var copies: List<Size> = [1, 1, 1]
+  for _ in 0..spares {
+    per_copy = List.filled_by(3, id => F64(audiences[id]) / F64(copies[id]))
+    copies[per_copy.find_max_by(readers => readers) else panic("there are three")] += 1
+  }
+
+  fleet = cluster_of(List.filled(3 + spares, 1), audiences.map(count => episode_at(start, count)))
+  placements = List.filled_by(3, id => Placement(List.filled_by(3 + spares, at => at == id)))
+  var bench = Bench { fleet, controller: Controller(fleet, placements, start) }
+  for _ in 0..30 {
+    bench.run_for(instruction_period)
+    expect bench.controller.planned_copies == copies
+  }
+}
