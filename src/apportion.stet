@@ -3,6 +3,7 @@
 // Every episode keeps one of its confirmed copies. The disk that's left is handed out one spare
 // copy at a time, as seats are in an election, until no episode is eligible for another.
 import ./cluster { Cluster, EpisodeId, ServerId }
+import ./demand { Rate, one_reader }
 import ./placement { Placement }
 import ./plan_rules as rules
 
@@ -17,7 +18,7 @@ const single_copies_percent = 75
 pub data Situation {
   cluster: read Cluster,
   placements: [Placement],  // by episode
-  expected: [Size],         // readers a minute by episode, or 0 if it isn't due for copying yet
+  expected: [Rate],         // by episode, or 0 if it isn't due for copying yet
   is_reachable: [Bool],     // by server
 }
   where placements.size == cluster.episodes.size,
@@ -160,7 +161,7 @@ fn Plan.next_in_line(self, known: Situation) -> EpisodeId? {
 }
 
 fn Plan.is_busier(self, known: Situation, episode: EpisodeId, other: EpisodeId) -> Bool {
-  known.expected[episode] * @copies(other) > known.expected[other] * @copies(episode)
+  i128(known.expected[episode]) * @copies(other) > i128(known.expected[other]) * @copies(episode)
 }
 
 fn Plan.give_spare(edit self, known: Situation, episode: EpisodeId) {
@@ -215,8 +216,8 @@ fn Plan.wants_copy(self, known: Situation, episode: EpisodeId) -> Bool {
 
   claim result == rules.wants_copy(known, @homes[episode], episode)
 
-  readers = known.expected[episode]
-  limit = @limit_per_minute(known, episode)
+  readers = i128(known.expected[episode])
+  limit = i128(@limit_per_minute(known, episode)) * one_reader
   readers * 100 > limit * popular_percent
     or (@copies(episode) == 1 and readers * 100 * @homes.size > limit * single_copies_percent)
 }
@@ -227,7 +228,7 @@ fn Plan.limit_per_minute(self, known: Situation, episode: EpisodeId) -> Int {
 
 // The fraction of each of its servers' limits that an episode fills, if they share it by those.
 fn Plan.own_load(self, known: Situation, episode: EpisodeId) -> F64 {
-  F64(known.expected[episode]) / F64(@limit_per_minute(known, episode))
+  F64(known.expected[episode]) / F64(one_reader) / F64(@limit_per_minute(known, episode))
 }
 
 fn Plan.add_home(edit self, known: Situation, episode: EpisodeId, server: ServerId) {

@@ -6,7 +6,7 @@ fn plan_for(disks: [Size], episodes: [(Size, List<ServerId>)], silent: ServerId?
   fleet = cluster_of(disks, episodes.map(_ => episode_at(start)))
   placements =
     episodes.map(((_, held)) => Placement(List.filled_by(disks.size, id => held.has(id))))
-  expected = episodes.map(((readers, _)) => readers)
+  expected = episodes.map(((readers, _)) => Rate(readers * one_reader))
   is_reachable = List.filled_by(disks.size, id => silent != id)
   Plan(Situation { cluster: fleet, placements, expected, is_reachable })
 }
@@ -40,7 +40,7 @@ test "a spare needs room for its own size, beside all that's planned before it" 
   fleet.episodes[0].panels = 20
   fleet.episodes[1].panels = 11
   placements = List.filled(3, Placement([true, false]))
-  expected: List<Size> = [9000, 8000, 7000]
+  expected: List<Rate> = [9000 * one_reader, 8000 * one_reader, 7000 * one_reader]
   plan = Plan(Situation { cluster: fleet, placements, expected, is_reachable: [true, true] })
   expect plan.homes == [[0, 1], [0], [0, 1]]
 }

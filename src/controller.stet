@@ -1,6 +1,7 @@
 // The rules that the controller follows. It knows the servers only by their messages.
 import ./apportion { Plan, Situation, Spare }
 import ./cluster { Cluster, EpisodeId, ServerId }
+import ./demand { Rate }
 import ./forecast { Forecast }
 import ./message { Instruction, Message, ToController, instruction_period }
 import ./placement { Entry, Placement }
@@ -136,7 +137,7 @@ pub fn Controller.tick(edit self, cluster: Cluster, now: Moment) -> List<Message
   @next_round = now + instruction_period
   @correct_forecast(cluster, now)
 
-  expected = List.filled_by(cluster.episodes.size, episode => {
+  expected: List<Rate> = List.filled_by(cluster.episodes.size, episode => {
     if now < @copying_starts[episode] { 0 } else { @forecast.expected(cluster, episode, now) }
   })
 
@@ -156,7 +157,7 @@ pub fn Controller.tick(edit self, cluster: Cluster, now: Moment) -> List<Message
 data Round {
   cluster: read Cluster,
   plan: read Plan,
-  expected: [Size],
+  expected: [Rate],
   is_reachable: [Bool],
   now: Moment,
 }

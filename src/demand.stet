@@ -1,6 +1,10 @@
 // How interest in an episode fades.
 import ./cluster { Cluster, EpisodeId }
 
+// Readers a minute, counted in billionths of a reader.
+pub type Rate = Int where it >= 0
+pub const one_reader = 1_000_000_000
+
 // The fraction of an episode's readers who come between two times.
 //
 // By an age of t, t / (t + rush) of them have come. That gives a sharp opening peak and a long

@@ -1,6 +1,6 @@
 // The controller's estimate of each episode's audience, which traffic reports correct.
 import ./cluster { Cluster, EpisodeId, ServerId }
-import ./demand
+import ./demand { Rate, one_reader }
 import ./message { Traffic, traffic_period }
 
 // A report this far behind another server's no longer describes its own server.
@@ -27,9 +27,12 @@ fn whole(readers: F64) -> Size {
 pub fn Forecast.audience(self, episode: EpisodeId) -> Size { whole(@audiences[episode]) }
 
 // The readers expected in the next minute or, before the release, in the opening minute.
-pub fn Forecast.expected(self, cluster: Cluster, episode: EpisodeId, now: Moment) -> Size {
+//
+// Only the share is rounded, so episodes that open together keep the exact ratio of their
+// audiences. Rounding the product would have close rivals take a spare from each other by turns.
+pub fn Forecast.expected(self, cluster: Cluster, episode: EpisodeId, now: Moment) -> Rate {
   from = max(now, cluster.episodes[episode].release)
-  whole(@audiences[episode] * demand.share(cluster, episode, from, from + 1m))
+  @audience(episode) * whole(F64(one_reader) * demand.share(cluster, episode, from, from + 1m))
 }
 
 // Only a server's newest report is kept, so late and repeated ones change nothing.

@@ -18,8 +18,8 @@ fn audience_after(reports: [(ServerId, Int, Int)]) -> Int {
 test "demand peaks at the release, and fades" {
   expect demand.share(pair, 0, start, release) == 0.0
   expect demand.share(pair, 0, start, release + pair.rush) == 0.5
-  expect Forecast(pair).expected(pair, 0, start) == 1000
-  expect Forecast(pair).expected(pair, 0, release + 15m) == 150
+  expect Forecast(pair).expected(pair, 0, start) == 1000 * one_reader
+  expect Forecast(pair).expected(pair, 0, release + 15m) == 150 * one_reader
 }
 
 test "reports from every holder correct the estimate either way" {

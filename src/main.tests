@@ -27,7 +27,7 @@ test "the report of a small run, which a seed repeats" with scenarios {
 test "events come before the report, and titles may be Korean" with scenarios {
   with_scenario(small.replace("Moon Bakery", "달빛 빵집"), () => {
     expect output("in.json --events")
-      .starts_with("EVENTS 2027-01-08 22:49:20 달빛 빵집 2 copy ordered on seoul")
+      .starts_with("EVENTS 2027-01-08 22:49:20 달빛 빵집 2 copy ordered on daegu")
   })
 }
 

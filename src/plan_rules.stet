@@ -37,10 +37,11 @@ pub spec fn can_rely_on(known: Situation, episode: Int, server: Int) -> Bool {
 }
 
 // It fills over a quarter of its servers' reader limits or, with a single copy, over 75% of its
-// server's limit divided by the size of the catalog.
+// server's limit divided by the size of the catalog. Both sides are in billionths of a reader.
 pub spec fn wants_copy(known: Situation, homes: [ServerId], episode: Int) -> Bool {
   readers = known.expected.get(episode) else 0
-  limit = 60 * homes.sum(id => known.cluster.servers.get(id)?.readers_per_second else 0)
+  limit =
+    60 * 1_000_000_000 * homes.sum(id => known.cluster.servers.get(id)?.readers_per_second else 0)
   4 * readers > limit or (homes.size == 1 and 4 * readers * known.cluster.episodes.size > 3 * limit)
 }
 

@@ -6,15 +6,15 @@ const small_file: [u8] = embed "../scenarios/small.json"
 // The report, with single spaces between its columns.
 fn plain_summary(run: Simulation) -> Text { summary(run).words().list().join(" ") }
 
-// Seoul is cut off before it can make the copy that it was ordered. The other two are overrun for
+// Daegu is cut off before it can make the copy that it was ordered. The other two are overrun for
 // five minutes, and are down for one of those.
 test "the report shows each count under its own heading" {
   var small = scenario.parse(small_file)
   release = small.cluster.episodes[0].release
   ordered = Simulation(small, 1).controller.copying_starts[0] + 10s
   small.actual_readers = [3_000_000, 0]
-  small.faults.outages = [Outage { server: 0, kind: :cut_off, from: ordered, until: small.end }]
-  for server in 1..3 {
+  small.faults.outages = [Outage { server: 2, kind: :cut_off, from: ordered, until: small.end }]
+  for server in 0..2 {
     small.faults.outages.push(Outage {
       server,
       kind: :crash,

@@ -2,6 +2,7 @@
 // the disks to episodes that are being read now.
 import ./apportion { popular_percent }
 import ./cluster { Cluster, Episode, EpisodeId }
+import ./demand { Rate, one_reader }
 import ./forecast { Forecast }
 import ./message { instruction_period }
 
@@ -37,12 +38,12 @@ fn latest_starts(jobs: [Job]) -> List<Int> {
 
 // Each finished copy is a source for the next round, so the copies double. Every episode is allowed
 // one round, since even a quiet one may get a second copy.
-fn copying_rounds(cluster: Cluster, readers_per_minute: Size) -> Int {
+fn copying_rounds(cluster: Cluster, opening: Rate) -> Int {
   claim result >= 1
 
   weakest = cluster.servers.map(server => server.readers_per_second).min()
     else panic("a cluster has a server")
-  wanted = (readers_per_minute * 100).ceil_div(weakest * 60 * popular_percent)
+  wanted = (opening.ceil_div(one_reader) * 100).ceil_div(weakest * 60 * popular_percent)
   var rounds = 1, copies = 2
   while copies < wanted and copies < cluster.servers.size {
     rounds += 1
