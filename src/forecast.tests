@@ -69,3 +69,8 @@ test "a minute's trickle doesn't move an old episode's estimate, but a revival d
   expect audience_after([(0, 10_000, each(0..5)), (1, 10_000, 0)]) == 10_000
   expect audience_after([(0, 10_000, 500), (1, 10_000, 0)]) > 100_000_000
 }
+
+// The forecast is right. Server 1 gets its copy after a minute, and its next report is lost.
+test "a new holder's lost report isn't taken for a loss of interest" {
+  expect audience_after([(0, 0, 1000), (1, 0, 0), (0, 1, 409)]) == 10_000
+}
