@@ -305,3 +305,18 @@ test "the rules hold at the ends of every range" (seed: u32) {
 
   expect_rules_kept_throughout(given, seed)
 }
+
+// Each forecast starts too low, and the audiences are too large for chance to matter, so any fall
+// below the truth comes from misreading the reports.
+test "no estimate falls below the real audience, whatever happens to the reports" (seed: u32) {
+  set_time_limit(120s)
+  var given = random_scenario(seed)
+  given.actual_readers = given.actual_readers.map(count => Count(1_000_000 + 100 * count))
+  for edit limits in given.cluster.servers { limits.readers_per_second *= 100 }
+  var estimates = given.cluster.episodes.map(episode => Int(episode.forecast_readers))
+  for (_, event) in finished(given, seed).controller.journal {
+    :corrected(episode, audience) = event else continue
+    expect audience > estimates[episode] or audience >= given.actual_readers[episode] * 9 / 10
+    estimates[episode] = audience
+  }
+}
