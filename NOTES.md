@@ -34,10 +34,12 @@
   silent servers.
 - A panel that takes several seconds to transfer counts against the limit in each of them, and
   arrives in the last.
-- The controller plans every 10 seconds, and servers report their traffic every minute. A server
-  that's silent for a minute and a round trip is planned around, and its copies are left alone.
-- An estimate can rise on any report, but falls only when every holder has reported recently.
-  Changes of up to 10%, or up to 10 readers a minute, are ignored.
+- The controller plans every 10 seconds, and servers send each minute's traffic report three times.
+- A server that's silent for a minute and a round trip is planned around, and its copies are left
+  alone.
+- An estimate can rise on any report, but falls only when every server that may have had a copy has
+  reported the same minute. A report that's three minutes behind the newest is ignored, and so are
+  changes of up to 10%, or up to 10 readers a minute.
 - An episode with no past readers is forecast at the mean of the others, or at 0 if none has any.
 - Readers go to whichever running servers offer the episode. One who's turned away doesn't retry.
 - A crash loses a server's memory but not its disk. The controller doesn't crash, and clocks agree.

@@ -247,7 +247,12 @@ fn Controller.carry_out(edit self, round: Round) {
 
 fn Controller.correct_forecast(edit self, cluster: Cluster, now: Moment) {
   for episode, placement in @placements {
-    if @forecast.correct(cluster, episode, placement.servers_with(:confirmed)) {
+    // A copy may be serving readers before it's confirmed, and after its removal is ordered.
+    for server, entry in placement.entries {
+      if entry.status != :absent { @forecast.note_holder(episode, server, now) }
+    }
+
+    if @forecast.correct(cluster, episode) {
       @journal.push((now, :corrected(episode, @forecast.audience(episode))))
     }
   }

@@ -3,7 +3,7 @@ import ./cluster { Cluster, EpisodeId, ServerId }
 import ./demand { Rate, one_reader }
 import ./message { Traffic, traffic_period }
 
-// A report this far behind another server's no longer describes its own server.
+// A period this far behind the newest one is forgotten.
 const stale_after = traffic_period * 3
 
 // Smaller corrections are ignored, so that noise doesn't swap copies back and forth, and one
@@ -11,13 +11,25 @@ const stale_after = traffic_period * 3
 const noise_fraction = 0.1
 const noise_readers_per_period = 10.0
 
+// The total of one period's reports so far. Those of different periods mustn't be added up, since
+// readers move between servers.
+data Period { from: Moment, heard: Set<ServerId> = Set(), readers: Map<EpisodeId, Int> = Map() }
+
+fn Period.share(self, cluster: Cluster, episode: EpisodeId) -> F64 {
+  demand.share(cluster, episode, @from, @from + traffic_period)
+}
+
 pub type Forecast {
-  audiences: List<F64>,  // by episode
-  latest: Map<ServerId, Traffic> = Map(),
+  audiences: List<F64>,                    // by episode
+  last_held: List<Map<ServerId, Moment>>,  // by episode
+  periods: List<Period> = [],              // the oldest first
 }
 
 pub fn Forecast.new(cluster: Cluster) -> Forecast {
-  Forecast { audiences: cluster.episodes.map(episode => F64(episode.forecast_readers)) }
+  Forecast {
+    audiences: cluster.episodes.map(episode => F64(episode.forecast_readers)),
+    last_held: cluster.episodes.map(_ => Map<ServerId, Moment>()),
+  }
 }
 
 fn whole(readers: F64) -> Size {
@@ -35,38 +47,44 @@ pub fn Forecast.expected(self, cluster: Cluster, episode: EpisodeId, now: Moment
   @audience(episode) * whole(F64(one_reader) * demand.share(cluster, episode, from, from + 1m))
 }
 
-// Only a server's newest report is kept, so late and repeated ones change nothing.
+// A report that's repeated, or that's stale by the time it comes, changes nothing.
 pub fn Forecast.accept(edit self, server: ServerId, report: Traffic) {
-  if @latest.get(server) is some(known) and known.from >= report.from { return }
-  @latest[server] = report
+  if not @periods.any(period => period.from == report.from) {
+    @periods.push(Period { from: report.from })
+    @periods.sort_by(period => period.from)
+    newest = @periods[@periods.size - 1].from
+    @periods.retain(period => newest - period.from < stale_after)
+  }
+
+  edit period = @periods.first_where(known => known.from == report.from) else return
+  if not period.heard.add(server) { return }
+  for episode, readers in report.readers { period.readers.get_or_insert(episode, 0) += readers }
+}
+
+// Notes that a server may be offering an episode, so that its report of this period is waited for.
+pub fn Forecast.note_holder(edit self, episode: EpisodeId, server: ServerId, now: Moment) {
+  @last_held[episode][server] = now
 }
 
 // Moves an estimate into the range that the reports allow. Each report is measured against the
 // period that it covers, so it doesn't matter how long it took to come. Returns whether it moved.
-pub fn Forecast.correct(
-  edit self,
-  cluster: Cluster,
-  episode: EpisodeId,
-  holders: [ServerId],
-) -> Bool {
-  newest = @latest.map((_, report) => report.from).max() else return false
-  var by_period = Map<Moment, F64>(), holders_heard = 0
-  for server, report in @latest {
-    share = demand.share(cluster, episode, report.from, report.from + traffic_period)
-    if share == 0.0 or newest - report.from >= stale_after { continue }
-    by_period.get_or_insert(report.from, 0.0) += F64(report.readers.get(episode) else 0) / share
-    if holders.has(server) { holders_heard += 1 }
+pub fn Forecast.correct(edit self, cluster: Cluster, episode: EpisodeId) -> Bool {
+  current = @audiences[episode]
+  var at_least = 0.0, is_exact = false
+  for period in reverse @periods {
+    share = period.share(cluster, episode)
+    if share == 0.0 { break }
+    at_least = max(at_least, F64(period.readers.get(episode) else 0) / share)
+
+    // Until all of a period's holders are heard, a lost report would look like a loss of interest.
+    is_exact =
+      @last_held[episode].all((server, held) => held < period.from or period.heard.has(server))
+    if is_exact { break }
   }
 
-  // Reports of one period never count a reader twice, so they can raise the estimate. Lowering it
-  // takes a report from every holder, or a lost report would look like a loss of interest.
-  implied = by_period.values()
-  at_least = implied.max_by(audience => audience) else return false
-  current = @audiences[episode]
-  at_most = if holders_heard == holders.size { implied.sum() } else { F64.infinity() }
-  corrected = current.clamp(at_least, at_most)
-  newest_share = demand.share(cluster, episode, newest, newest + traffic_period)
-  noise = max(current * noise_fraction, noise_readers_per_period / newest_share)
+  corrected = if is_exact { at_least } else { max(current, at_least) }
+  newest = @periods.last() else return false
+  noise = max(current * noise_fraction, noise_readers_per_period / newest.share(cluster, episode))
   if (corrected - current).abs() <= noise { return false }
   @audiences[episode] = corrected
   true

@@ -6,10 +6,11 @@ const pair = cluster_of([1, 1], [episode_at(release, 10_000)])
 // Each report is (server, minutes since the release, readers). Both servers hold the episode.
 fn audience_after(reports: [(ServerId, Int, Int)]) -> Int {
   var forecast = Forecast(pair)
+  for server in 0..2 { forecast.note_holder(0, server, release + 1000h) }
   for (server, minute, readers) in reports {
     report = Traffic { from: release + 1m * minute, readers: Map.of_pairs([(0, readers)]) }
     forecast.accept(server, report)
-    _ = forecast.correct(pair, 0, [0, 1])
+    _ = forecast.correct(pair, 0)
   }
 
   forecast.audience(0)
@@ -61,8 +62,8 @@ test "a change is noise up to ten readers a minute" {
 }
 
 test "a holder's report is stale once it's three minutes behind another's" {
-  expect audience_after([(0, 0, 0), (1, 2, 0)]) == 0
-  expect audience_after([(0, 0, 0), (1, 3, 0)]) == 10_000
+  expect audience_after([(0, 0, 0), (1, 2, 0), (1, 0, 0)]) == 0
+  expect audience_after([(0, 0, 0), (1, 3, 0), (1, 0, 0)]) == 10_000
 }
 
 test "a minute's trickle doesn't move an old episode's estimate, but a revival does" {
@@ -73,4 +74,13 @@ test "a minute's trickle doesn't move an old episode's estimate, but a revival d
 // The forecast is right. Server 1 gets its copy after a minute, and its next report is lost.
 test "a new holder's lost report isn't taken for a loss of interest" {
   expect audience_after([(0, 0, 1000), (1, 0, 0), (0, 1, 409)]) == 10_000
+}
+
+test "a server that gave up its copy is waited for only in the minutes that it had one" {
+  var forecast = Forecast(pair)
+  forecast.note_holder(0, 0, release + 1h)
+  forecast.note_holder(0, 1, release + 1m)
+  minute = each(0..3)
+  forecast.accept(0, Traffic { from: release + 1m * minute })
+  expect forecast.correct(pair, 0) == (minute == 2)
 }

@@ -5,6 +5,10 @@ import ./link { Link, Parcel }
 import ./message { Instruction, Message, Panel, ToServer, Traffic, traffic_period }
 import ./storage { Storage }
 
+// An estimate only falls on every holder's report of the same period. If each were sent just once,
+// an episode with many holders would nearly always have one lost.
+const report_repeats = 3
+
 pub type ImageServer {
   id: ServerId,
   pub readonly storage: Storage,
@@ -188,7 +192,7 @@ pub fn ImageServer.tick(edit self, cluster: Cluster, now: Moment) -> List<Messag
 
   if now - @traffic.from >= traffic_period {
     report = replace(edit @traffic, Traffic { from: now })
-    outbox.push(:to_controller(@id, :traffic(report)))
+    for _ in 0..report_repeats { outbox.push(:to_controller(@id, :traffic(report))) }
   }
 
   outbox

@@ -63,14 +63,15 @@ test "readers are served up to the limit, and all of them are reported" {
   expect server.serve(0, 70, release) == 30
 
   report = Traffic { from: start, readers: Map.of_pairs([(0, 145)]) }
-  expect server.tick(pair, start + 1m) == [:to_controller(0, :traffic(report))]
+  expect server.tick(pair, start + 1m) == List.filled(3, Message.to_controller(0, :traffic(report)))
   expect server.serve(0, 70, start + 1m) == 70
 }
 
 test "a server that starts partway through a minute reports in step with the others" {
   var server = ImageServer(pair, 0, started(0).storage, start + 20s)
   expect server.tick(pair, start + 59s).is_empty()
-  expect server.tick(pair, start + 1m) == [:to_controller(0, :traffic(Traffic { from: start }))]
+  expect server.tick(pair, start + 1m)
+    == List.filled(3, Message.to_controller(0, :traffic(Traffic { from: start })))
 }
 
 // Its peers may ask for, or send, far more than a server's link can move. That's 2 panels a second.

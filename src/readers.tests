@@ -36,7 +36,7 @@ test "readers who find no copy are turned away, and still reported" {
   crowd = Crowd { episode: 0, readers: 7 }
   expect route(edit servers, [], crowd, start) == Tally { no_copy: 7 }
   expect route(edit servers, [2], crowd, start) == Tally { no_copy: 7 }
-  expect servers[2].tick(trio, start + 1m) is [:to_controller(2, :traffic(report))]
+  expect servers[2].tick(trio, start + 1m) is [:to_controller(2, :traffic(report)), _, _]
     and report.readers.get(0) == 7
 }
 

@@ -320,3 +320,15 @@ test "no estimate falls below the real audience, whatever happens to the reports
     estimates[episode] = audience
   }
 }
+
+test "a flop on fifty servers is noticed within minutes, though messages are lost" {
+  var flop = scenario_file.parse(small_file)
+  flop.cluster.servers = List.filled(50, flop.cluster.servers[0])
+  flop.is_stored = List.filled(2, List.filled(50, true))
+  flop.actual_readers[0] = 0
+  flop.faults.loss_percent = 20
+  flop.end = flop.cluster.episodes[0].release + 6m
+  flop.cluster.episodes[0].forecast_readers = 10_000_000
+  expect finished(flop, each(0..5)).controller.journal
+    .any(((_, event)) => event == :corrected(0, 0))
+}

@@ -14,12 +14,12 @@ Moon Bakery 1         1      0          0       1         0
 
 SERVERS
 Server   Served  Peak readers/s  Peak disk MB  Sent MB
-seoul    69,194       80 of 100      40 of 50        0
-busan   131,740       79 of 100      20 of 50       32
-daegu    87,483       79 of 100      20 of 50       12
+seoul    69,205       80 of 100      40 of 50        0
+busan   131,559       79 of 100      20 of 50       34
+daegu    87,653       79 of 100      20 of 50       12
 
 Ready at release: 1 of 1
 Readers turned away: 0 of 288,417 (0.00%)
-Copies moved: 2 (44 MB sent)
+Copies moved: 2 (46 MB sent)
 Copies reclaimed: 2
-Messages: 5,943 sent, 134 duplicated, 313 lost
+Messages: 6,844 sent, 154 duplicated, 360 lost
