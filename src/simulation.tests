@@ -1,7 +1,7 @@
 import ./apportion
 import ./cluster { Amount, Count, Episode, ServerLimits }
 import ./network { Faults, Outage, OutageKind }
-import ./samples { start }
+import ./samples { cluster_of, episode_at, start }
 import ./scenario as scenario_file
 
 const small_file: [u8] = embed "../scenarios/small.json"
@@ -331,4 +331,25 @@ test "a flop on fifty servers is noticed within minutes, though messages are los
   flop.cluster.episodes[0].forecast_readers = 10_000_000
   expect finished(flop, each(0..5)).controller.journal
     .any(((_, event)) => event == :corrected(0, 0))
+}
+
+// Ten servers with 200 kB/s links on a network that loses nothing. Server 0 has the episodes.
+fn slow_links(take episodes: List<Episode>) -> Scenario {
+  actual_readers = episodes.map(episode => episode.forecast_readers)
+  is_stored = episodes.map(_ => List.filled_by(10, id => id == 0))
+  cluster = Cluster { ..cluster_of(List.filled(10, 10_000), episodes), max_delay: 3s }
+  Scenario {
+    start: start - 12h,
+    end: start + 1h,
+    cluster,
+    is_stored,
+    actual_readers,
+    faults: Faults {},
+  }
+}
+
+const long_hit = Episode { ..episode_at(start + 30m, 300_000), panels: 100, panel_kb: 2000 }
+
+test "panels that take longer than a round trip are copied by the release" {
+  expect finished(slow_links([long_hit])).openings[0].ready.size == 10
 }
