@@ -353,3 +353,33 @@ const long_hit = Episode { ..episode_at(start + 30m, 300_000), panels: 100, pane
 test "panels that take longer than a round trip are copied by the release" {
   expect finished(slow_links([long_hit])).openings[0].ready.size == 10
 }
+
+// Episodes of a real length, whose panels take from a moment to most of a minute to transfer.
+test "with no message lost, copying finishes by each release, whatever the sizes" (seed: u32) {
+  set_time_limit(120s)
+  var rng = random.new(seed)
+  var given = slow_links(List.filled_by(rng.between(1, 4), _ => Episode {
+    title: "episode",
+    release: start + 5m * rng.below(12),
+    panels: rng.between(20, 150),
+    panel_kb: [100, 500, 1000, 2000][rng.below(4)],
+    forecast_readers: rng.below(300_000),
+  }))
+
+  slowest = [50, 100, 200, 1000][rng.below(4)]
+  spread = [1, 1, 2, 10][rng.below(4)]
+  model = given.cluster.servers[0]
+  servers = rng.between(2, 16)
+  given.cluster.servers = List.filled_by(servers, _ => {
+    ServerLimits { ..model, transfer_kb_per_second: slowest * rng.between(1, spread) }
+  })
+
+  for edit row in given.is_stored { row = List.filled_by(servers, id => id == 0) }
+  given.cluster.margin = 0s
+  given.cluster.max_delay = [1s, 3s, 10s][rng.below(3)]
+  first = Simulation(given, seed).controller.copying_starts.min() else panic("there's an episode")
+  given.start = min(first, start).round_down(1m)
+  run = finished(given, seed)
+  expect run.openings.size == given.cluster.episodes.size
+  for opening in run.openings { expect opening.ready.size >= opening.planned }
+}
