@@ -48,7 +48,18 @@ pub fn Cluster.transfer_time(self, size_kb: Size) -> Duration {
   Duration.from_seconds(size_kb.ceil_div(slowest.transfer_kb_per_second))
 }
 
-// A panel that hasn't come by now is lost. It may wait a round trip in the link at each end.
-pub fn Cluster.panel_timeout(self, episode: EpisodeId) -> Duration {
-  @round_trip() * 3 + @transfer_time(@episodes[episode].panel_kb) * 2
+// However large they are, this many panels may be under way on a link. A copy only goes at full
+// speed if one is being sent and one received while the next is asked for.
+pub const pipeline_panels = 3
+
+// The longest that a panel spends in one server's link, among others of its size.
+fn Cluster.time_in_link(self, episode: EpisodeId, server: ServerId) -> Duration {
+  seconds = @episodes[episode].panel_kb.ceil_div(@servers[server].transfer_kb_per_second)
+  moving = Duration.from_seconds(seconds)
+  max(@round_trip() + moving, moving * pipeline_panels)
+}
+
+// A panel that hasn't gone from one server to the other by now is taken as lost.
+pub fn Cluster.panel_timeout(self, episode: EpisodeId, from: ServerId, to: ServerId) -> Duration {
+  @round_trip() + @time_in_link(episode, from) + @time_in_link(episode, to)
 }

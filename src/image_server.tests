@@ -40,7 +40,7 @@ test "a server asks for what its link can move in a round trip, and no more" {
 }
 
 test "lost requests are made again" {
-  expect seconds_to_copy(1) == pair.panel_timeout(0).seconds() + 1
+  expect seconds_to_copy(1) == pair.panel_timeout(0, 0, 1).seconds() + 1
 }
 
 test "an order is answered with a receipt" {
@@ -90,4 +90,10 @@ test "a flood of panels goes at the transfer limit, in each direction" {
   }
 
   expect receiver.storage.replica(0).is_complete()
+}
+
+test "a slow link elsewhere doesn't delay asking again for a lost panel" {
+  var trio = cluster_of([1, 1, 1], pair.episodes)
+  trio.servers[2].transfer_kb_per_second = 1
+  expect trio.panel_timeout(0, 0, 1) == 14s
 }

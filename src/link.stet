@@ -1,5 +1,5 @@
 // One direction of a server's connection to the others. Every panel queues here.
-import ./cluster { Amount, ServerId }
+import ./cluster { Amount, ServerId, pipeline_panels }
 import ./message { Panel }
 
 pub data Parcel { peer: ServerId, panel: Panel, size_kb: Amount }
@@ -25,7 +25,7 @@ pub fn Link.offer(edit self, parcel: Parcel) {
   claim @queue == old @queue or @queue == old @queue + [parcel]
 
   wait = Duration.from_seconds((@queued_kb - @progress_kb) / @kb_per_second)
-  if wait > @max_wait { return }
+  if wait > @max_wait and @queue.size >= pipeline_panels { return }
   @queued_kb += parcel.size_kb
   @queue.push(parcel)
 }

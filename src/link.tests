@@ -25,3 +25,7 @@ test "idle time isn't saved up" {
   link.offer(Parcel { peer: 0, panel: Panel { episode: 0, index: 0 }, size_kb: 101 })
   expect finished_each_second(link, 2) == [0, 1]
 }
+
+test "three parcels may queue, however long each takes" {
+  expect finished_each_second(link_with(5, 1000), 60).sum() == 3
+}

@@ -84,6 +84,8 @@ pub fn copying_starts(cluster: Cluster, forecast: Forecast) -> List<Moment> {
     Job { deadline: deadline.seconds(), length: length.seconds() }
   })
 
+  slowest = cluster.servers.find_min_by(server => server.transfer_kb_per_second)
+    else panic("a cluster has a server")
   var starts = episodes.map(episode => episode.release)
   for at, start in latest_starts(jobs) {
     invariant every id in order[..at] { is_in_time(cluster, episodes[id], starts[id]) }
@@ -92,7 +94,9 @@ pub fn copying_starts(cluster: Cluster, forecast: Forecast) -> List<Moment> {
     id = order[at]
 
     // Waiting for messages doesn't occupy the links, so it may overlap another episode's turn.
-    waiting = instruction_period * 2 + cluster.round_trip() + cluster.panel_timeout(id) * retries
+    waiting = instruction_period * 2
+      + cluster.round_trip()
+      + cluster.panel_timeout(id, slowest, slowest) * retries
     lead = Duration.from_seconds(episodes[id].release.seconds() - start)
     starts[id] -= lead + waiting * rounds[id]
   }

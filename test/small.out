@@ -15,8 +15,8 @@ Moon Bakery 1         1      0          0       1         0
 SERVERS
 Server   Served  Peak readers/s  Peak disk MB  Sent MB
 seoul    69,205       80 of 100      40 of 50        0
-busan   131,559       79 of 100      20 of 50       34
-daegu    87,653       79 of 100      20 of 50       12
+busan   131,559       79 of 100      20 of 50       35
+daegu    87,653       79 of 100      20 of 50       11
 
 Ready at release: 1 of 1
 Readers turned away: 0 of 288,417 (0.00%)
