@@ -383,3 +383,9 @@ test "with no message lost, copying finishes by each release, whatever the sizes
   expect run.openings.size == given.cluster.episodes.size
   for opening in run.openings { expect opening.ready.size >= opening.planned }
 }
+
+test "a modest episode isn't held up by a hit that opens hours later" {
+  modest = Episode { ..episode_at(start, 20_000), panels: 100 }
+  hit = Episode { ..long_hit, release: start + 140m }
+  expect finished(slow_links([modest, hit])).openings[0].ready.size == 2
+}
