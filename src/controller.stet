@@ -410,7 +410,19 @@ pub spec fn Controller.lists_orders(self, server: Int, instructions: [Instructio
 // Every order that a server hasn't finished, so a lost one is simply sent again. Removals come
 // first, to free the room for the rest, which go by demand.
 fn Controller.instructions(self, round: Round, server: ServerId) -> List<Instruction> {
+  proved require @placements.size == round.cluster.episodes.size
+
   claim @lists_orders(server, result)
+
+  // No copy is fetched behind one that's needed later.
+  claim every at, given in result {
+    every ahead in result[..at] {
+      if ahead.order.keep and given.order.keep {
+        round.cluster.episodes[ahead.episode].release
+          <= max(round.cluster.episodes[given.episode].release, round.now)
+      }
+    }
+  }
 
   var instructions = List<Instruction>()
   for episode, placement in @placements {
