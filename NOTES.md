@@ -32,6 +32,8 @@
   make room.
 - A new copy waits while its episode has as many under way as it has confirmed, leaving out those on
   silent servers.
+- A server fetches released episodes first, and then the others by release time. Within those, the
+  most read goes first.
 - A panel that takes several seconds to transfer counts against the limit in each of them, and
   arrives in the last.
 - The controller plans every 10 seconds, and servers send each minute's traffic report three times.

@@ -408,7 +408,7 @@ pub spec fn Controller.lists_orders(self, server: Int, instructions: [Instructio
 }
 
 // Every order that a server hasn't finished, so a lost one is simply sent again. Removals come
-// first, to free the room for the rest, which go by demand.
+// first, to free the room for the rest, which go by when they're needed, and then by demand.
 fn Controller.instructions(self, round: Round, server: ServerId) -> List<Instruction> {
   proved require @placements.size == round.cluster.episodes.size
 
@@ -432,6 +432,10 @@ fn Controller.instructions(self, round: Round, server: ServerId) -> List<Instruc
     instructions.push(Instruction { episode, order: entry.order(), sources })
   }
 
-  instructions.sort_by(given => (given.order.keep, -round.expected[given.episode]))
+  instructions.sort_by(given => {
+    needed = max(round.cluster.episodes[given.episode].release, round.now)
+    (given.order.keep, needed, -round.expected[given.episode])
+  })
+
   instructions
 }
