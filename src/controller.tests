@@ -194,3 +194,16 @@ test "episodes that open together share the spares by their audiences, in every 
     expect bench.controller.planned_copies == copies
   }
 }
+
+// Server 1 may have finished its copy and be serving half of the readers.
+test "an estimate doesn't fall without a report from a server whose copy is unconfirmed" {
+  var bench = Bench([(episode_at(start, 20_000), [0])])
+  bench.silent = [1]
+  bench.run_for(1m)
+  for server, audience in [20_000, 10_000] {
+    report = Traffic { from: start, readers: Map.of_pairs([(0, 500)]) }
+    bench.controller.receive(server, :traffic(report), bench.now)
+    bench.run_for(instruction_period)
+    expect bench.controller.forecast.audience(0) == audience
+  }
+}
