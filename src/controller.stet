@@ -118,6 +118,11 @@ pub fn Controller.tick(edit self, cluster: Cluster, now: Moment) -> List<Message
     }
   }
 
+  // Each round carries out one plan, and no copy is ordered or reclaimed in any other way.
+  claim Controller.carry_out.calls.size == if now < old @next_round { 0 } else { 1 }
+  claim never uses Placement.add except [Controller.carry_out]
+  claim never uses Placement.reclaim except [Controller.carry_out]
+
   // Each round tells every server what it has yet to do, and nothing else.
   claim result.size == if now < old @next_round { 0 } else { cluster.servers.size }
   claim every id, message in result {

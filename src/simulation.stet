@@ -123,13 +123,16 @@ pub fn Simulation.run_until(edit self, end: Moment) {
   }
 }
 
-fn Simulation.running_servers(self) -> List<ServerId> {
-  claim readers.lists_each_once(result, @servers.size)
-  claim every id in 0..@servers.size {
-    result.has(id) == every outage in @scenario.faults.outages {
+spec fn Simulation.lists_running(self, ids: [ServerId]) -> Bool {
+  readers.lists_each_once(ids, @servers.size) and every id in 0..@servers.size {
+    ids.has(id) == every outage in @scenario.faults.outages {
       not (outage.server == id and outage.kind == :crash and outage.from <= @now < outage.until)
     }
   }
+}
+
+fn Simulation.running_servers(self) -> List<ServerId> {
+  claim @lists_running(result)
 
   crashes = @scenario.faults.outages.filter(outage => outage.kind == :crash and outage.covers(@now))
   var running: List<ServerId> = List.filled_by(@servers.size, id => id)
@@ -182,7 +185,10 @@ fn Simulation.tick_server(edit self, id: ServerId) {
 }
 
 fn Simulation.admit_readers(edit self, running: [ServerId]) {
-  proved require readers.lists_each_once(running, @servers.size)
+  proved require @lists_running(running)
+
+  // Each crowd is offered all of the running servers, and no others.
+  claim before readers.route(_, offered, _, _) { offered == running }
 
   crowds = readers.arrivals(@scenario.cluster, @scenario.actual_readers, @now, edit @reader_rng)
   for crowd in crowds {
