@@ -3,7 +3,21 @@
 ## Open questions about the spec
 - **Which episodes are "eligible" for a spare copy?** Taken as those that are released or due for
   copying, that have more readers than their copies comfortably serve, and that fit on another
-  server. So a disk may stay partly empty.
+  server. So a disk may stay partly empty. Each episode is judged alone: ten modest ones that the
+  staff store on the same two servers can turn away a quarter of their readers while eight other
+  servers are idle. Should a crowded server make its episodes eligible?
+- **Should an episode that's still being read keep two copies?** Taken as no. So in friday.json a
+  ten-minute crash turns away 7,084 readers of Night Bus 207. A second copy would cost disk.
+- **May an old episode's only copy be moved to make room?** Taken as no. So one small old episode on
+  each disk can leave a hit with no spares, though packing them together would free whole disks.
+- **Should a slow link count against a server?** Taken as no: a spare goes by disk and idle reader
+  capacity. So a surprise hit's other copies may wait behind one on a very slow server. The slowest
+  link also sets every episode's start, even if its server gets no copy.
+- **Should the plan be fixed some time before a release?** Taken as no: spares follow readers per
+  copy in every round. So on full disks an episode can win one seconds before it opens, and be late.
+- **What is readiness measured against?** Taken as the plan at the release, which leaves out silent
+  servers and full disks. So a release that got none of its spares is "1 of 1" and ready, unless
+  readers were turned away. It could be measured against the copies that its demand calls for.
 - **When is an episode "old"?** It doesn't matter here: the last confirmed copy of every episode is
   kept, even before its release, since there's no other archive to fetch it from.
 - **Does "after its release time" include that very second?** Taken as yes, since readers rush in
@@ -48,5 +62,5 @@
 - A copy counts as moved once the controller has confirmed it, and as reclaimed once its removal is
   ordered. One that's withdrawn before it's confirmed counts as canceled.
 - A scenario is refused if an episode's first copy doesn't fit. Those without `stored_on` are
-  placed largest first.
+  placed largest first, and no other packing is tried.
 - An MB is 1,000 kB. Numbers go up to a billion, and an episode has at most 100,000 panels.

@@ -10,22 +10,23 @@ network that loses, repeats, delays and reorders messages.
     tmp/main scenarios/small.json --seed 7 --events
 
 A seed always gives the same run. `--events` also lists the controller's decisions. Bad input exits
-with 2. In friday.json, Rooftop Goblin is a surprise hit, and Level 1 Landlord is a flop:
+with 2. In friday.json, Rooftop Goblin is a surprise hit, Level 1 Landlord is a flop, and a server
+crashes with the only copy of Night Bus:
 
     READINESS AT RELEASE
     Episode                       Release  Copies ready  Served in first minute  Verdict
     Sword of Hanyang 88  2027-01-08 23:00        8 of 8        22,574 of 22,574    ready
     Moon Bakery 31       2027-01-08 23:00        3 of 3          6,119 of 6,119    ready
-    Rooftop Goblin 12    2027-01-08 23:30        2 of 2        21,340 of 24,081  overrun
+    Rooftop Goblin 12    2027-01-08 23:30        2 of 2        20,880 of 24,081  overrun
     Level 1 Landlord 54  2027-01-09 00:30        7 of 7          2,928 of 2,928    ready
 
     ... tables of readers, copies and servers ...
 
     Ready at release: 3 of 4
-    Readers turned away: 4,859 of 1,627,892 (0.30%)
-    Copies moved: 23 (1,138 MB sent)
-    Copies reclaimed: 26
-    Messages: 28,445 sent, 1,381 duplicated, 3,156 lost
+    Readers turned away: 12,994 of 1,627,892 (0.80%)
+    Copies moved: 23 (1,129 MB sent)
+    Copies reclaimed: 25
+    Messages: 32,194 sent, 1,583 duplicated, 3,577 lost
 
 "Copies ready" sets the copies really on offer against those planned. A release is *overrun* if
 anyone was turned away in its first minute, and otherwise *late* if it had fewer copies than planned.
@@ -35,7 +36,7 @@ Start from [scenarios/small.json](scenarios/small.json). Times are local, as in 
 
 | Field | Meaning | Default |
 |-|-|-|
-| `start`, `end` | The period to simulate | |
+| `start`, `end` | The period to simulate. A release at `end` itself is outside it | |
 | `rush_minutes` | The time after a release in which half of its readers come | 30 |
 | `margin_minutes` | How long before a release its copies should be ready | 5 |
 | `servers[]`: `name`, `disk_mb`, `readers_per_second` | A server and its limits | |
@@ -49,7 +50,7 @@ Start from [scenarios/small.json](scenarios/small.json). Times are local, as in 
 | `network`: `loss_percent`, `duplicate_percent` | The chance of each, for every message | 5, 2 |
 | `outages[]`: `server`, `kind`, `from`, `until` | A `crash` stops a server. One that's `cut_off` from the other nodes still serves readers | none |
 
-A day of 50 servers and 2,000 episodes takes about half a minute to simulate.
+A day of 50 servers and 2,000 episodes takes about 15 seconds to simulate.
 
 ## The code
 - **Each server:** `image_server`, with `storage`, `replica`, `fetcher` and `link`.
@@ -65,10 +66,10 @@ only tested.
 | **Release.** Nobody in a run is served before the scenario's release time, or by a server with a panel missing. | That a server only sends panels that it has, and stores the ones that it was sent. |
 | **Last copy.** At every point in a run, some server's disk has every panel of each episode, however orders and receipts are lost, repeated or reordered. That server may be down. | |
 | **Spares.** Each spare in a plan goes to the eligible episode with the most expected readers per copy, or the first listed in a tie, until none is eligible. The plan fits on the disks. | The planner's inputs: the forecast and its corrections, and who is silent or due for copying. Which server gets a spare, of those with room. |
-| **Orders.** In each round, only planned copies are ordered, and only unplanned ones are reclaimed. Each planned copy is held, ordered, or waiting behind another of its episode. Every unfinished order is sent. No server is told to keep more than fits, and a silent one's copies are left alone. | That the copies then get made, how many are made at once, and from which servers. |
+| **Orders.** Each round carries out one plan. Only planned copies are ordered, and only unplanned ones are reclaimed. Each planned copy is held, ordered, or waiting behind another of its episode. Every unfinished order is sent. No server is told to keep more than fits, and a silent one's copies are left alone. | That the copies then get made, how many are made at once, and from which servers. |
 | **Reclaiming.** When an episode is checked for faded copies, exactly those that NOTES.md describes are reclaimed. Nothing is reclaimed to make room on a disk that already has it. | That each round checks every episode. That room is made from the least read copies, and from no more than it takes. |
 | **Limits.** Each server has the scenario's limits. It stays within its disk, and within its reader limit between ticks. A tick sends, and stores, no more than the transfer limit, apart from finishing a panel that was under way. An idle link saves nothing up. | That each running server ticks once a second. |
-| **Schedule.** Each episode's start leaves the slowest link time to move one copy before the margin. Turns for copying end by their deadlines, don't overlap, and are as late as they can be. | That the controller keeps to those starts, and that they leave time for all of the copies. A bad enough network makes copies late. |
+| **Schedule.** Each episode's start leaves the slowest link time to move one copy before the margin. Turns for copying end by their deadlines, don't overlap, and are as late as they can be. Copying starts ahead of its turn to allow for lost messages, so it can overlap, but a server's orders never list a copy behind one that's needed later. | That the controller keeps to those starts, that servers keep to that order, and that there's time for all of the copies. A bad enough network makes copies late, and so does a spare that's won just before the release. |
 | **Readers.** Each reader in a crowd is counted once, as served or as turned away. Those counted as served really were, and nobody is turned away while a running server that offers the episode has room. | That every crowd reaches the run's totals. |
 | **Crashes.** A server counts as down for exactly the time of its crashes. A restart keeps its disk, clears its memory, and touches no other server. | That a run does restart it, and that it does nothing while it's down. |
 
