@@ -6,24 +6,11 @@
   server. So a disk may stay partly empty. Each episode is judged alone: ten modest ones that the
   staff store on the same two servers can turn away a quarter of their readers while eight other
   servers are idle. Should a crowded server make its episodes eligible?
-- **Should an episode that's still being read keep two copies?** Taken as no. So in friday.json a
-  ten-minute crash turns away 7,084 readers of Night Bus 207. A second copy would cost disk.
-- **May an old episode's only copy be moved to make room?** Taken as no. So one small old episode on
-  each disk can leave a hit with no spares, though packing them together would free whole disks.
 - **Should a slow link count against a server?** Taken as no: a spare goes by disk and idle reader
-  capacity. So a surprise hit's other copies may wait behind one on a very slow server. The slowest
-  link also sets every episode's start, even if its server gets no copy.
-- **Should the plan be fixed some time before a release?** Taken as no: spares follow readers per
-  copy in every round. So on full disks an episode can win one seconds before it opens, and be late.
+  capacity. So a surprise hit's other copies may wait behind one on a very slow server.
 - **What is readiness measured against?** Taken as the plan at the release, which leaves out silent
   servers and full disks. So a release that got none of its spares is "1 of 1" and ready, unless
   readers were turned away. It could be measured against the copies that its demand calls for.
-- **When is an episode "old"?** It doesn't matter here: the last confirmed copy of every episode is
-  kept, even before its release, since there's no other archive to fetch it from.
-- **Does "after its release time" include that very second?** Taken as yes, since readers rush in
-  "the moment" it opens.
-- **Is "readers per copy" counted before or after the spare is added?** Taken as before, so the
-  episode whose copies are under most strain comes first.
 
 ## Rules that must always hold
 1. Nobody reads an episode before its release time.
@@ -39,7 +26,12 @@
   episode's readers have come. Only the size of each audience is estimated.
 - An episode wants another copy while it's expected to fill over a quarter of its servers' reader
   limits. It also wants a second copy if it would fill over 75% / (episodes in the catalog) of one.
-- A tie for a spare goes to the episode that's listed first.
+- Being read doesn't by itself earn an episode a second copy.
+- Readers per copy are counted before the spare is added. A tie goes to the episode listed first.
+- The plan isn't fixed ahead of a release, so an episode can win a spare too late to make it.
+- The slowest link sets when each episode's copying starts, even if its server gets no copy.
+- An episode is on offer from the very second of its release.
+- Every episode's last confirmed copy is kept, old or not.
 - An episode that's due for copying competes with the readers expected in its opening minute.
 - A copy that's no longer planned is reclaimed after 10 minutes, and not before the release, unless
   its room is needed sooner. Then the least read go first. An episode's only copy isn't moved to
