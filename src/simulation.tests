@@ -389,3 +389,48 @@ test "a modest episode isn't held up by a hit that opens hours later" {
   hit = Episode { ..long_hit, release: start + 140m }
   expect finished(slow_links([modest, hit])).openings[0].ready.size == 2
 }
+
+// Servers with ample disks and fast links, for 200 readers a second each. No message is lost.
+fn night(servers: Size, take episodes: List<Episode>, stored_on: [ServerId]) -> Scenario {
+  limits = ServerLimits {
+    name: "server",
+    disk_kb: 2_000_000,
+    transfer_kb_per_second: 5000,
+    readers_per_second: 200,
+  }
+
+  Scenario {
+    start: start - 3h,
+    end: start + 3h,
+    is_stored: episodes.map(_ => List.filled_by(servers, id => stored_on.has(id))),
+    actual_readers: episodes.map(episode => episode.forecast_readers),
+    cluster: Cluster {
+      servers: List.filled(servers, limits),
+      episodes,
+      rush: 30m,
+      margin: 5m,
+      max_delay: 3s,
+    },
+    faults: Faults { duplicate_percent: 2, report_delay: 1m },
+  }
+}
+
+fn full_episode(forecast_readers: Count) -> Episode {
+  Episode { ..episode_at(start, forecast_readers), panels: 80, panel_kb: 500 }
+}
+
+fn Simulation.orders(self) -> List<(EpisodeId, ServerId)> {
+  @controller.journal.filter_map(((_, event)) => {
+    if event is :copy_changed(episode, server, :ordered) { (episode, server) } else { none }
+  })
+}
+
+fn Simulation.percent_turned_away(self) -> F64 {
+  100.0 * F64(@total().turned_away()) / F64(@total().came())
+}
+
+test "ten modest episodes that are stored on the same two servers get copies on idle ones" {
+  run = finished(night(10, List.filled(10, full_episode(180_000)), [0, 1]), each(1..=5))
+  expect run.percent_turned_away() <= 0.1
+  expect Set.of(run.orders()).size == run.orders().size <= 20
+}
