@@ -434,3 +434,53 @@ test "ten modest episodes that are stored on the same two servers get copies on 
   expect run.percent_turned_away() <= 0.1
   expect Set.of(run.orders()).size == run.orders().size <= 20
 }
+
+// Episodes of any size open together on up to four servers, with up to three times the readers that
+// those can serve. The cluster as a whole is no more than half full.
+fn random_crowd(seed: u32) -> Scenario {
+  var rng = random.new(seed)
+  weights = List.filled_by(rng.between(4, 16), _ => rng.between(1, 4))
+  var given = night(rng.between(8, 12), weights.map(_ => full_episode(0)), [])
+  link = [200, 1000, 5000][rng.below(3)]
+  for edit limits in given.cluster.servers {
+    limits.transfer_kb_per_second = link
+    limits.readers_per_second = [100, 200, 400][rng.below(3)]
+  }
+
+  capacities = given.cluster.servers.map(limits => Int(limits.readers_per_second))
+  used = rng.between(2, 4)
+  per_second = min(capacities[..used].sum() * rng.between(1, 3), capacities.sum() / 2)
+  for id, weight in weights {
+    // A 31st of an audience comes in the first minute.
+    readers = Count(per_second * 60 * 31 * weight / weights.sum())
+    given.cluster.episodes[id] = Episode { ..full_episode(readers), panels: rng.between(10, 80) }
+    given.actual_readers[id] = readers
+    home = rng.below(used)
+    for server in 0..used {
+      given.is_stored[id][server] = server == home or rng.chance(0.8)
+    }
+  }
+
+  given.faults.loss_percent = rng.below(6)
+  first = Simulation(given, seed).controller.copying_starts.min() else panic("there's an episode")
+  Scenario { ..given, start: first.round_down(1m), end: start + 1h }
+}
+
+test "a crowd is served by the idle servers from its release, wherever it was stored" (seed: u32) {
+  set_time_limit(120s)
+  run = finished(random_crowd(seed), seed)
+  expect run.percent_turned_away() <= 0.1
+  for opening in run.openings { expect opening.ready.size >= opening.planned }
+  expect Set.of(run.orders()).size == run.orders().size
+}
+
+test "a crowd doesn't pass spares back and forth when there's room for only a few" (seed: u32) {
+  set_time_limit(120s)
+  var rng = random.new(seed), given = random_crowd(seed)
+  for id, server in Simulation(given, seed).servers {
+    given.cluster.servers[id].disk_kb = server.storage.used_kb + 20_000 * rng.below(4)
+  }
+
+  orders = finished(given, seed).orders()
+  expect Set.of(orders).size == orders.size
+}
