@@ -1,11 +1,6 @@
 # Notes
 
 ## Open questions about the spec
-- **Which episodes are "eligible" for a spare copy?** Taken as those that are released or due for
-  copying, that have more readers than their copies comfortably serve, and that fit on another
-  server. So a disk may stay partly empty. Each episode is judged alone: ten modest ones that the
-  staff store on the same two servers can turn away a quarter of their readers while eight other
-  servers are idle. Should a crowded server make its episodes eligible?
 - **Should a slow link count against a server?** Taken as no: a spare goes by disk and idle reader
   capacity. So a surprise hit's other copies may wait behind one on a very slow server.
 - **What is readiness measured against?** Taken as the plan at the release, which leaves out silent
@@ -24,8 +19,19 @@
 ## Other rules that a user would notice
 - Interest fades on one curve, which the controller knows: by an age of t, t / (t + rush) of an
   episode's readers have come. Only the size of each audience is estimated.
+- An episode is eligible for a spare if it's released or due for copying, it wants another copy or
+  is crowded, and it fits on another server. So a disk may stay partly empty.
 - An episode wants another copy while it's expected to fill over a quarter of its servers' reader
   limits. It also wants a second copy if it would fill over 75% / (episodes in the catalog) of one.
+- An episode is crowded if its expected readers don't fit in what the other episodes leave of 80% of
+  its planned servers' reader limits. It's then eligible for one more copy, on a server under 70%.
+  - It's judged at its release, or now if it's out. Episodes that open within 10 minutes of that
+    count in full. Any that fills no more than 20% / (episodes in the catalog) is left out.
+  - Each episode's readers are shared among its copies, held or planned, by their servers' limits.
+    If it isn't due for copying yet, what's over a quarter of those is shared among all servers.
+  - A crowded episode, and any that shares a server with it, stays eligible for the copies that it
+    has until its expected readers have halved. Meanwhile, crowding doesn't send it back to a server
+    that it has lost.
 - Being read doesn't by itself earn an episode a second copy.
 - Readers per copy are counted before the spare is added. A tie goes to the episode listed first.
 - The plan isn't fixed ahead of a release, so an episode can win a spare too late to make it.

@@ -14,15 +14,20 @@ pub const popular_percent = 25
 // The most that all the episodes with a single copy may add up to, since they may share a server.
 const single_copies_percent = 75
 
+// Crowding makes an episode eligible while it has fewer copies than this, on these servers only.
+pub data Relief { copies: Size = 0, servers: List<ServerId> = [] }
+
 // What the controller knows as it plans.
 pub data Situation {
   cluster: read Cluster,
   placements: [Placement],  // by episode
   expected: [Rate],         // by episode, or 0 if it isn't due for copying yet
+  relief: [Relief],         // by episode
   is_reachable: [Bool],     // by server
 }
   where placements.size == cluster.episodes.size,
     expected.size == cluster.episodes.size,
+    relief.size == cluster.episodes.size,
     is_reachable.size == cluster.servers.size
 
 pub data Spare { episode: EpisodeId, server: ServerId }
@@ -188,16 +193,24 @@ fn Plan.best_server(self, known: Situation, episode: EpisodeId) -> ServerId? {
   proved require @describes(known.cluster)
 
   claim (result is not none) == rules.is_eligible(known, @homes, episode)
-  claim if result is some(server) { rules.can_take(known, @homes, episode, server) }
+  claim if result is some(server) { rules.may_go_to(known, @homes, episode, server) }
 
   homes = @homes[episode]
   if known.expected[episode] == 0 or not homes.any(id => known.is_reachable[id]) { return none }
-  if not @wants_copy(known, episode) { return none }
+  wants_copy = @wants_copy(known, episode)
+  relief = known.relief[episode]
+  if not wants_copy and homes.size >= relief.copies { return none }
 
   var candidates = List<ServerId>()
   for server, is_reachable in known.is_reachable {
+    invariant every id in candidates { rules.may_go_to(known, @homes, episode, id) }
+    invariant every id in 0..server {
+      if rules.may_go_to(known, @homes, episode, id) { not candidates.is_empty() }
+    }
+
     fits = @unplanned_kb[server] >= known.cluster.episodes[episode].size_kb()
-    if is_reachable and fits and not homes.has(server) { candidates.push(server) }
+    helps = wants_copy or relief.servers.has(server)
+    if is_reachable and fits and helps and not homes.has(server) { candidates.push(server) }
   }
 
   // The cheapest copy is one that's there already, and then one that displaces no other.
@@ -210,25 +223,16 @@ fn Plan.best_server(self, known: Situation, episode: EpisodeId) -> ServerId? {
 }
 
 // This doesn't look at what else is on the episode's servers. If it did, each copy that was made
-// would change who is eligible, and the plan would never settle.
+// would change who is eligible, and the plan would never settle. That's left to `crowding`.
 fn Plan.wants_copy(self, known: Situation, episode: EpisodeId) -> Bool {
   proved require @describes(known.cluster)
 
   claim result == rules.wants_copy(known, @homes[episode], episode)
 
   readers = i128(known.expected[episode])
-  limit = i128(@limit_per_minute(known, episode)) * one_reader
+  limit = i128(known.cluster.readers_per_second(@homes[episode]) * 60) * one_reader
   readers * 100 > limit * popular_percent
     or (@copies(episode) == 1 and readers * 100 * @homes.size > limit * single_copies_percent)
-}
-
-fn Plan.limit_per_minute(self, known: Situation, episode: EpisodeId) -> Int {
-  @homes[episode].sum(id => Int(known.cluster.servers[id].readers_per_second)) * 60
-}
-
-// The fraction of each of its servers' limits that an episode fills, if they share it by those.
-fn Plan.own_load(self, known: Situation, episode: EpisodeId) -> F64 {
-  F64(known.expected[episode]) / F64(one_reader) / F64(@limit_per_minute(known, episode))
 }
 
 fn Plan.add_home(edit self, known: Situation, episode: EpisodeId, server: ServerId) {
@@ -238,10 +242,10 @@ fn Plan.add_home(edit self, known: Situation, episode: EpisodeId, server: Server
   claim @describes(known.cluster)
   claim @homes == (old @homes).with_item_at(episode, (old @homes)[episode] + [server])
 
-  load_before = @own_load(known, episode)
+  load_before = demand.load(known.cluster, known.expected[episode], @homes[episode])
   for home in @homes[episode] { @loads[home] -= load_before }
   @homes[episode].push(server)
-  load_after = @own_load(known, episode)
+  load_after = demand.load(known.cluster, known.expected[episode], @homes[episode])
   for home in @homes[episode] { @loads[home] += load_after }
 
   size_kb = known.cluster.episodes[episode].size_kb()

@@ -8,7 +8,8 @@ fn plan_for(disks: [Size], episodes: [(Size, List<ServerId>)], silent: ServerId?
     episodes.map(((_, held)) => Placement(List.filled_by(disks.size, id => held.has(id))))
   expected = episodes.map(((readers, _)) => Rate(readers * one_reader))
   is_reachable = List.filled_by(disks.size, id => silent != id)
-  Plan(Situation { cluster: fleet, placements, expected, is_reachable })
+  relief = episodes.map(_ => Relief {})
+  Plan(Situation { cluster: fleet, placements, expected, relief, is_reachable })
 }
 
 fn Plan.winners(self) -> List<EpisodeId> { @spares.map(spare => spare.episode) }
@@ -41,8 +42,20 @@ test "a spare needs room for its own size, beside all that's planned before it" 
   fleet.episodes[1].panels = 11
   placements = List.filled(3, Placement([true, false]))
   expected: List<Rate> = [9000 * one_reader, 8000 * one_reader, 7000 * one_reader]
-  plan = Plan(Situation { cluster: fleet, placements, expected, is_reachable: [true, true] })
+  relief = List.filled(3, Relief {})
+  plan =
+    Plan(Situation { cluster: fleet, placements, expected, relief, is_reachable: [true, true] })
   expect plan.homes == [[0, 1], [0], [0, 1]]
+}
+
+test "a crowded episode takes its turn by readers per copy, on the servers that relieve it" {
+  fleet = cluster_of([3, 3, 1, 1, 1], List.filled(3, episode_at(start)))
+  placements = List.filled(3, Placement([true, true, false, false, false]))
+  expected: List<Rate> = [2000 * one_reader, 2500 * one_reader, 3000 * one_reader]
+  relief = List.filled(3, Relief { copies: 3, servers: [0, 1, 3, 4] })
+  is_reachable = List.filled(5, true)
+  plan = Plan(Situation { cluster: fleet, placements, expected, relief, is_reachable })
+  expect plan.spares[3..] == [Spare { episode: 2, server: 3 }, Spare { episode: 1, server: 4 }]
 }
 
 test "a copy that exists is preferred, and then one that displaces nothing" {

@@ -34,6 +34,10 @@ pub data Cluster {
   max_delay: Duration,  // the longest that the network takes to deliver a message
 }
 
+pub fn Cluster.readers_per_second(self, servers: [ServerId]) -> Int {
+  servers.sum(id => Int(@servers[id].readers_per_second))
+}
+
 // The longest wait for an answer, allowing a second at each end.
 pub fn Cluster.round_trip(self) -> Duration { (@max_delay + 1s) * 2 }
 

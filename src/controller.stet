@@ -1,6 +1,7 @@
 // The rules that the controller follows. It knows the servers only by their messages.
-import ./apportion { Plan, Situation, Spare }
+import ./apportion { Plan, Relief, Situation, Spare }
 import ./cluster { Cluster, EpisodeId, ServerId }
+import ./crowding { Crowding, Outlook }
 import ./demand { Rate }
 import ./forecast { Forecast }
 import ./message { Instruction, Message, ToController, instruction_period }
@@ -27,6 +28,8 @@ pub type Controller {
   pub readonly planned_copies: List<Size>,    // by episode
   pub readonly journal: List<(Moment, Event)> = [],
   forecast: Forecast,
+  crowding: Crowding,
+  relief: List<Relief>,              // by episode, for the next plan
   last_planned: List<List<Moment>>,  // by episode, and then by server
   last_heard: List<Moment>,          // by server
   next_round: Moment,
@@ -57,6 +60,8 @@ pub fn Controller.new(
     copying_starts: schedule.copying_starts(cluster, estimates),
     planned_copies: List.filled(cluster.episodes.size, 1),
     forecast: estimates,
+    crowding: Crowding(cluster.episodes.size),
+    relief: List.filled(cluster.episodes.size, Relief {}),
     last_planned: List.filled(cluster.episodes.size, by_server),
     last_heard: by_server,
     next_round: now,
@@ -147,11 +152,13 @@ pub fn Controller.tick(edit self, cluster: Cluster, now: Moment) -> List<Message
   })
 
   is_reachable = @last_heard.map(heard => now - heard <= silence_limit + cluster.round_trip())
-  plan = Plan(Situation { cluster, placements: @placements, expected, is_reachable })
+  plan =
+    Plan(Situation { cluster, placements: @placements, expected, relief: @relief, is_reachable })
   @planned_copies = plan.homes.map(homes => homes.size)
 
   round = Round { cluster, plan, expected, is_reachable, now }
   @carry_out(round)
+  @review_crowding(round)
   List.filled_by(
     cluster.servers.size,
     id => :to_server(id, :instructions(@instructions(round, id))),
@@ -261,6 +268,12 @@ fn Controller.correct_forecast(edit self, cluster: Cluster, now: Moment) {
       @journal.push((now, :corrected(episode, @forecast.audience(episode))))
     }
   }
+}
+
+fn Controller.review_crowding(edit self, round: Round) {
+  Round { cluster, plan, expected, is_reachable, now } = round
+  known = Situation { cluster, placements: @placements, expected, relief: @relief, is_reachable }
+  @relief = @crowding.review(Outlook { known, homes: plan.homes, forecast: @forecast, now })
 }
 
 fn Controller.start_copy(edit self, round: Round, spare: Spare) {

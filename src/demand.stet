@@ -1,5 +1,5 @@
 // How interest in an episode fades.
-import ./cluster { Cluster, EpisodeId }
+import ./cluster { Cluster, EpisodeId, ServerId }
 
 // Readers a minute, counted in billionths of a reader.
 pub type Rate = Int where it >= 0
@@ -15,4 +15,9 @@ pub fn share(cluster: Cluster, episode: EpisodeId, from: Moment, until: Moment) 
   last = max(until - release, 0s).float_seconds()
   rush = cluster.rush.float_seconds()
   rush * (last - first) / ((first + rush) * (last + rush))
+}
+
+// The fraction of each server's limit that these readers fill, if the servers share them by those.
+pub fn load(cluster: Cluster, readers: Rate, servers: [ServerId]) -> F64 {
+  F64(readers) / F64(one_reader) / F64(cluster.readers_per_second(servers) * 60)
 }

@@ -54,12 +54,27 @@ pub spec fn can_take(known: Situation, homes: [List<ServerId>], episode: Int, se
     and planned_kb(known.cluster, homes, server) + details.size_kb() <= limits.disk_kb
 }
 
-// It wants a copy, a server that isn't silent can send one, and another has room for it.
+// The server has room, and the episode either wants a copy anywhere, or is crowded and may go
+// there.
+pub spec fn may_go_to(
+  known: Situation,
+  homes: [List<ServerId>],
+  episode: Int,
+  server: Int,
+) -> Bool {
+  held = homes.get(episode) else return false
+  relief = known.relief.get(episode) else return false
+  is_relief = (known.expected.get(episode) else 0) > 0
+    and held.size < relief.copies
+    and relief.servers.any(id => id == server)
+  can_take(known, homes, episode, server) and (wants_copy(known, held, episode) or is_relief)
+}
+
+// A server that isn't silent can send a copy, and there's another that it may go to.
 pub spec fn is_eligible(known: Situation, homes: [List<ServerId>], episode: Int) -> Bool {
   held = homes.get(episode) else return false
-  wants_copy(known, held, episode)
-    and held.any(id => known.is_reachable.get(id) == true)
-    and any server in 0..known.cluster.servers.size { can_take(known, homes, episode, server) }
+  held.any(id => known.is_reachable.get(id) == true)
+    and any server in 0..known.cluster.servers.size { may_go_to(known, homes, episode, server) }
 }
 
 // It has more expected readers per copy, or as many and is listed no later. The two fractions are

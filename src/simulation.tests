@@ -484,3 +484,37 @@ test "a crowd doesn't pass spares back and forth when there's room for only a fe
   orders = finished(given, seed).orders()
   expect Set.of(orders).size == orders.size
 }
+
+test "a modest episode is on time though a hit becomes due just before it opens" {
+  var given = slow_links([
+    Episode { ..episode_at(start + 10m, 239_536), panels: 57, panel_kb: 2000 },
+    Episode { ..episode_at(start + 25m, 146_663), panels: 21, panel_kb: 1000 },
+    Episode { ..episode_at(start + 20m, 25_339), panels: 51, panel_kb: 500 },
+    Episode { ..episode_at(start + 10m, 225_791), panels: 102, panel_kb: 500 },
+  ])
+
+  given.cluster.servers.truncate(6)
+  for edit row in given.is_stored { row.truncate(6) }
+  for edit limits in given.cluster.servers { limits.transfer_kb_per_second = 1000 }
+  given.cluster.margin = 0s
+  for opening in finished(given).openings { expect opening.ready.size >= opening.planned }
+}
+
+test "an evenly busy cluster doesn't tie up a release's link with a copy of a small episode" {
+  var given = night(
+    2,
+    [
+      Episode { ..episode_at(start + 40m, 45_129), panels: 101 },
+      Episode { ..episode_at(start + 15m, 253_971), panels: 137, panel_kb: 500 },
+      Episode { ..episode_at(start + 10m, 5237), panels: 121, panel_kb: 1000 },
+    ],
+    [0],
+  )
+
+  for edit limits in given.cluster.servers {
+    limits = ServerLimits { ..limits, transfer_kb_per_second: 50, readers_per_second: 100 }
+  }
+
+  given.cluster = Cluster { ..given.cluster, rush: 9m, margin: 0s, max_delay: 10s }
+  for opening in finished(given).openings { expect opening.ready.size >= opening.planned }
+}
