@@ -518,3 +518,33 @@ test "an evenly busy cluster doesn't tie up a release's link with a copy of a sm
   given.cluster = Cluster { ..given.cluster, rush: 9m, margin: 0s, max_delay: 10s }
   for opening in finished(given).openings { expect opening.ready.size >= opening.planned }
 }
+
+// Server 0 has a hit that's forecast at 10,000 readers.
+fn surprise(servers: Size, actual_readers: Count) -> Scenario {
+  Scenario { ..night(servers, [full_episode(10_000)], [0]), actual_readers: [actual_readers] }
+}
+
+// Lists one more server at this position, with nothing on it.
+fn with_server(
+  take given: Scenario,
+  at: Size,
+  link: Amount,
+  readers_per_second: Amount,
+) -> Scenario {
+  var larger = given
+  limits = ServerLimits {
+    ..larger.cluster.servers[0],
+    transfer_kb_per_second: link,
+    readers_per_second,
+  }
+
+  larger.cluster.servers.insert(at, limits)
+  for edit row in larger.is_stored { row.insert(at, false) }
+  larger
+}
+
+test "a seventh server with a 10 kB/s link doesn't hold up a surprise hit" {
+  set_time_limit(120s)
+  given = with_server(surprise(6, 1_500_000), each(0..=6), 10, each(200, 400))
+  expect finished(given, each(1..=5)).percent_turned_away() <= 8.0
+}
