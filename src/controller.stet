@@ -221,12 +221,13 @@ spec fn Round.can_make(self, spare: Spare) -> Bool {
 }
 
 // It's been ordered, or it's waiting its turn behind another copy of its episode. That one is
-// planned too, or was under way as the round began.
+// planned too, or was under way as the round began, and isn't on a much slower link.
 spec fn Round.is_in_hand(self, spare: Spare, before: [Placement], after: [Placement]) -> Bool {
   was = before.get(spare.episode) else return false
   placement = after.get(spare.episode) else return false
   placement.keeps(spare.server) or any id, is_reachable in @is_reachable {
     is_reachable
+      and not rules.is_much_slower(@cluster, spare.episode, id, spare.server)
       and (was.has(id, :copying)
         or (placement.has(id, :copying) and @is_planned(spare.episode, id)))
   }

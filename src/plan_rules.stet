@@ -77,6 +77,14 @@ pub spec fn is_eligible(known: Situation, homes: [List<ServerId>], episode: Int)
     and any server in 0..known.cluster.servers.size { may_go_to(known, homes, episode, server) }
 }
 
+// Its link has under a quarter of the other's speed, and needs over 10 seconds for the episode.
+pub spec fn is_much_slower(cluster: Cluster, episode: Int, server: Int, other: Int) -> Bool {
+  ours = cluster.servers.get(server)?.transfer_kb_per_second else return false
+  theirs = cluster.servers.get(other)?.transfer_kb_per_second else return false
+  details = cluster.episodes.get(episode) else return false
+  4 * ours < theirs and details.size_kb() > 10 * ours
+}
+
 // It has more expected readers per copy, or as many and is listed no later. The two fractions are
 // compared by cross-multiplying.
 pub spec fn is_ahead(known: Situation, homes: [List<ServerId>], episode: Int, other: Int) -> Bool {

@@ -548,3 +548,28 @@ test "a seventh server with a 10 kB/s link doesn't hold up a surprise hit" {
   given = with_server(surprise(6, 1_500_000), each(0..=6), 10, each(200, 400))
   expect finished(given, each(1..=5)).percent_turned_away() <= 8.0
 }
+
+// The slow servers may be listed anywhere, have any reader limit, and have a copy already. They may
+// cost half a minute of the opening crowd, since they change when messages
+// come.
+test "adding much slower servers doesn't delay the copies of any surprise hit" (seed: u32) {
+  set_time_limit(120s)
+  var rng = random.new(seed)
+  var given = surprise(rng.between(2, 8), rng.between(300_000, 2_000_000))
+  given = Scenario { ..given, start: start - 15m, end: start + 30m }
+  given.cluster.episodes[0].forecast_readers = [10_000, 150_000][rng.below(2)]
+  for edit limits in given.cluster.servers {
+    limits.transfer_kb_per_second = rng.between(2500, 8000)
+  }
+
+  without = finished(given, seed)
+
+  for _ in 0..rng.between(1, 3) {
+    at = rng.between(0, given.cluster.servers.size)
+    given = with_server(given, at, [1, 10, 100, 500][rng.below(4)], rng.between(200, 800))
+    given.is_stored[0][at] = rng.chance(0.3)
+  }
+
+  expect finished(given, seed).total().turned_away()
+    <= without.total().turned_away() + without.first_minutes[0].came() / 2
+}
