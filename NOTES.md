@@ -1,8 +1,6 @@
 # Notes
 
 ## Open questions about the spec
-- **Should a slow link count against a server?** Taken as no: a spare goes by disk and idle reader
-  capacity. So a surprise hit's other copies may wait behind one on a very slow server.
 - **What is readiness measured against?** Taken as the plan at the release, which leaves out silent
   servers and full disks. So a release that got none of its spares is "1 of 1" and ready, unless
   readers were turned away. It could be measured against the copies that its demand calls for.
@@ -43,7 +41,11 @@
   its room is needed sooner. Then the least read go first. An episode's only copy isn't moved to
   make room.
 - A new copy waits while its episode has as many under way as it has confirmed, leaving out those on
-  silent servers.
+  silent or much slower servers.
+- A server is much slower than another if its link has under a quarter of the speed, and needs over
+  10 seconds for the episode. It's given a new spare only if no such other server can take it, and
+  isn't fetched from if one has the episode. Until `rush_minutes` after the release, it's the faster
+  one's copy that's kept.
 - A server fetches released episodes first, and then the others by release time. Within those, the
   most read goes first.
 - A panel that takes several seconds to transfer counts against the limit in each of them, and

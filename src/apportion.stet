@@ -24,6 +24,7 @@ pub data Situation {
   expected: [Rate],         // by episode, or 0 if it isn't due for copying yet
   relief: [Relief],         // by episode
   is_reachable: [Bool],     // by server
+  now: Moment,
 }
   where placements.size == cluster.episodes.size,
     expected.size == cluster.episodes.size,
@@ -129,11 +130,26 @@ fn Plan.with_one_copy_each(known: Situation) -> Plan {
         and homes.all(home => rules.can_rely_on(known, id, home))
     }
 
-    home = holders[episode].max_by(id => (known.is_reachable[id], plan.unplanned_kb[id]))
-    plan.add_home(known, episode, home else panic("a Placement has a confirmed copy"))
+    plan.add_home(known, episode, plan.first_home(known, episode, holders[episode]))
   }
 
   plan
+}
+
+// Until its rush is over, an episode may yet be a surprise hit, whose spares all come from this
+// copy.
+fn Plan.first_home(self, known: Situation, episode: EpisodeId, holders: [ServerId]) -> ServerId {
+  cluster = known.cluster
+  is_new = known.now < cluster.episodes[episode].release + cluster.rush
+  home = holders.max_by(id => {
+    is_slow = is_new
+      and holders.any(
+        other => known.is_reachable[other] and cluster.is_much_slower(episode, id, other)
+      )
+    (known.is_reachable[id], not is_slow, @unplanned_kb[id])
+  })
+
+  home else panic("a Placement has a confirmed copy")
 }
 
 fn Plan.copies(self, episode: EpisodeId) -> Size { @homes[episode].size }
@@ -213,12 +229,15 @@ fn Plan.best_server(self, known: Situation, episode: EpisodeId) -> ServerId? {
     if is_reachable and fits and helps and not homes.has(server) { candidates.push(server) }
   }
 
-  // The cheapest copy is one that's there already, and then one that displaces no other.
+  // The best copy is one that's there already. Failing that, it's one that won't be slow to make,
+  // and then one that's under way or displaces no other.
+  fast = known.cluster.without_slow(episode, candidates)
   try candidates.max_by(server => {
     status = known.placements[episode].status(server)
     is_vacant = @vacant_kb[server] >= known.cluster.episodes[episode].size_kb()
     idle_readers = (1.0 - @loads[server]) * F64(known.cluster.servers[server].readers_per_second)
-    (status == :confirmed, status.is_kept, status.is_kept or is_vacant, idle_readers)
+    is_quick = status == :confirmed or fast.has(server)
+    (status == :confirmed, is_quick, status.is_kept, status.is_kept or is_vacant, idle_readers)
   })
 }
 

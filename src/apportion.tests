@@ -9,7 +9,7 @@ fn plan_for(disks: [Size], episodes: [(Size, List<ServerId>)], silent: ServerId?
   expected = episodes.map(((readers, _)) => Rate(readers * one_reader))
   is_reachable = List.filled_by(disks.size, id => silent != id)
   relief = episodes.map(_ => Relief {})
-  Plan(Situation { cluster: fleet, placements, expected, relief, is_reachable })
+  Plan(Situation { cluster: fleet, placements, expected, relief, is_reachable, now: start })
 }
 
 fn Plan.winners(self) -> List<EpisodeId> { @spares.map(spare => spare.episode) }
@@ -43,8 +43,15 @@ test "a spare needs room for its own size, beside all that's planned before it" 
   placements = List.filled(3, Placement([true, false]))
   expected: List<Rate> = [9000 * one_reader, 8000 * one_reader, 7000 * one_reader]
   relief = List.filled(3, Relief {})
-  plan =
-    Plan(Situation { cluster: fleet, placements, expected, relief, is_reachable: [true, true] })
+  plan = Plan(Situation {
+    cluster: fleet,
+    placements,
+    expected,
+    relief,
+    is_reachable: [true, true],
+    now: start,
+  })
+
   expect plan.homes == [[0, 1], [0], [0, 1]]
 }
 
@@ -54,13 +61,47 @@ test "a crowded episode takes its turn by readers per copy, on the servers that 
   expected: List<Rate> = [2000 * one_reader, 2500 * one_reader, 3000 * one_reader]
   relief = List.filled(3, Relief { copies: 3, servers: [0, 1, 3, 4] })
   is_reachable = List.filled(5, true)
-  plan = Plan(Situation { cluster: fleet, placements, expected, relief, is_reachable })
+  plan = Plan(Situation { cluster: fleet, placements, expected, relief, is_reachable, now: start })
   expect plan.spares[3..] == [Spare { episode: 2, server: 3 }, Spare { episode: 1, server: 4 }]
 }
 
 test "a copy that exists is preferred, and then one that displaces nothing" {
   expect plan_for([1, 1, 1], [(2000, [0, 2])]).homes == [[0, 2]]
   expect plan_for([2, 1, 1], [(2000, [0]), (0, [0, 1])]).homes == [[0, 2], [0]]
+}
+
+// Where an episode with this many readers is planned, if server 0 has this link and the other two
+// have 200 kB/s.
+fn homes_with_link(
+  link: cluster.Amount,
+  readers: Size,
+  held: [Bool],
+  now: Moment = start,
+) -> List<ServerId> {
+  var fleet = cluster_of([1, 1, 1], [episode_at(start)])
+  fleet.servers[0].transfer_kb_per_second = link
+  known = Situation {
+    cluster: fleet,
+    placements: [Placement(held)],
+    expected: [readers * one_reader],
+    relief: [Relief {}],
+    is_reachable: [true, true, true],
+    now,
+  }
+
+  Plan(known).homes[0]
+}
+
+test "a much slower server gets a spare only when no other has room, or it has the copy already" {
+  expect homes_with_link(50, 2000, [false, true, false]) == [1, 0]
+  expect homes_with_link(49, 2000, [false, true, false]) == [1, 2]
+  expect homes_with_link(49, 9000, [false, true, false]) == [1, 2, 0]
+  expect homes_with_link(49, 2000, [true, true, false]) == [1, 0]
+}
+
+test "an episode keeps its copy on a fast link until its rush is over" {
+  expect homes_with_link(49, 10, [true, true, false], start + 9m - 1s) == [1]
+  expect homes_with_link(49, 10, [true, true, false], start + 9m) == [0]
 }
 
 test "nothing is copied to or from a silent server" {

@@ -52,6 +52,21 @@ pub fn Cluster.transfer_time(self, size_kb: Size) -> Duration {
   Duration.from_seconds(size_kb.ceil_div(slowest.transfer_kb_per_second))
 }
 
+// Whether a copy on the first server's link would hold up one that the other could be making. A
+// copy that takes no longer than a round of planning holds up nothing.
+pub fn Cluster.is_much_slower(self, episode: EpisodeId, server: ServerId, other: ServerId) -> Bool {
+  speed = @servers[server].transfer_kb_per_second
+  speed * 4 < @servers[other].transfer_kb_per_second and @episodes[episode].size_kb() > speed * 10
+}
+
+// Leaves out the servers that are much slower than another of them.
+pub fn Cluster.without_slow(self, episode: EpisodeId, servers: [ServerId]) -> List<ServerId> {
+  claim result.is_empty() == servers.is_empty() and result.all(id => servers.has(id))
+
+  fastest = servers.max_by(id => @servers[id].transfer_kb_per_second) else return []
+  servers.filter(id => not @is_much_slower(episode, id, fastest))
+}
+
 // However large they are, this many panels may be under way on a link. A copy only goes at full
 // speed if one is being sent and one received while the next is asked for.
 pub const pipeline_panels = 3

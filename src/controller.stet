@@ -152,8 +152,15 @@ pub fn Controller.tick(edit self, cluster: Cluster, now: Moment) -> List<Message
   })
 
   is_reachable = @last_heard.map(heard => now - heard <= silence_limit + cluster.round_trip())
-  plan =
-    Plan(Situation { cluster, placements: @placements, expected, relief: @relief, is_reachable })
+  plan = Plan(Situation {
+    cluster,
+    placements: @placements,
+    expected,
+    relief: @relief,
+    is_reachable,
+    now,
+  })
+
   @planned_copies = plan.homes.map(homes => homes.size)
 
   round = Round { cluster, plan, expected, is_reachable, now }
@@ -273,8 +280,16 @@ fn Controller.correct_forecast(edit self, cluster: Cluster, now: Moment) {
 
 fn Controller.review_crowding(edit self, round: Round) {
   Round { cluster, plan, expected, is_reachable, now } = round
-  known = Situation { cluster, placements: @placements, expected, relief: @relief, is_reachable }
-  @relief = @crowding.review(Outlook { known, homes: plan.homes, forecast: @forecast, now })
+  known = Situation {
+    cluster,
+    placements: @placements,
+    expected,
+    relief: @relief,
+    is_reachable,
+    now,
+  }
+
+  @relief = @crowding.review(Outlook { known, homes: plan.homes, forecast: @forecast })
 }
 
 fn Controller.start_copy(edit self, round: Round, spare: Spare) {
@@ -289,7 +304,10 @@ fn Controller.start_copy(edit self, round: Round, spare: Spare) {
 
   // One copy at a time for each source. Starting them all would only make the first finish later.
   sources = placement.servers_with(:confirmed).count(id => round.is_reachable[id])
-  under_way = placement.servers_with(:copying).count(id => round.is_reachable[id])
+  under_way = placement.servers_with(:copying).count(id => {
+    round.is_reachable[id] and not round.cluster.is_much_slower(episode, id, server)
+  })
+
   if under_way >= sources { return }
 
   @make_room(round, spare)
@@ -447,7 +465,8 @@ fn Controller.instructions(self, round: Round, server: ServerId) -> List<Instruc
   for episode, placement in @placements {
     entry = placement.entries[server]
     if not entry.status.awaits_receipt { continue }
-    sources = placement.servers_with(:confirmed).filter(id => round.is_reachable[id])
+    holders = placement.servers_with(:confirmed).filter(id => round.is_reachable[id])
+    sources = round.cluster.without_slow(episode, holders)
     instructions.push(Instruction { episode, order: entry.order(), sources })
   }
 

@@ -207,3 +207,22 @@ test "an estimate doesn't fall without a report from a server whose copy is unco
     expect bench.controller.forecast.audience(0) == audience
   }
 }
+
+test "a fast server that comes back doesn't wait for the copy that a slow one has begun" {
+  var bench = Bench([(episode_at(start + 5m, 20_000), [0])])
+  bench.fleet.servers[1].transfer_kb_per_second = 1
+  bench.controller.last_heard = [start, start, start - 1h, start - 1h]
+  _ = bench.controller.tick(bench.fleet, start)
+  expect bench.controller.placements[0].servers_with(:copying) == [1]
+
+  bench.controller.receive(2, :receipts([]), start)
+  _ = bench.controller.tick(bench.fleet, start + instruction_period)
+  expect bench.controller.placements[0].servers_with(:copying) == [1, 2]
+}
+
+test "no panel is fetched from a server that's much slower than another with the episode" {
+  var bench = Bench([(episode_at(start, 60_000), [0, 1])])
+  bench.fleet.servers[0].transfer_kb_per_second = 1
+  fetch = Instruction { episode: 0, order: Order { version: 1, keep: true }, sources: [1] }
+  expect bench.controller.tick(bench.fleet, start)[2] == :to_server(2, :instructions([fetch]))
+}

@@ -23,7 +23,6 @@ pub data Outlook {
   known: Situation,
   homes: [List<ServerId>],  // by episode
   forecast: read Forecast,
-  now: Moment,
 }
 
 // It lasts from when an episode is crowded, or shares a server with one that is, until its expected
@@ -70,7 +69,7 @@ pub fn Crowding.review(edit self, outlook: Outlook) -> List<Relief> {
 
 // However many quiet episodes share a server, they fit in the part that isn't counted on.
 fn Outlook.is_quiet(self, episode: EpisodeId) -> Bool {
-  readers = @forecast.expected(@known.cluster, episode, @now)
+  readers = @forecast.expected(@known.cluster, episode, @known.now)
   demand.load(@known.cluster, readers, @homes[episode]) * F64(@homes.size) <= 1.0 - usable
 }
 
@@ -95,7 +94,9 @@ fn Outlook.crowded(self, spreads: [Spread]) -> Map<EpisodeId, List<ServerId>> {
   cluster = @known.cluster
   due = spreads.filter(spread => @known.expected[spread.episode] > 0)
   var crowded = Map<EpisodeId, List<ServerId>>()
-  for time, group in due.group_by(spread => max(@now, cluster.episodes[spread.episode].release)) {
+  for time, group in due.group_by(
+    spread => max(@known.now, cluster.episodes[spread.episode].release)
+  ) {
     idle = @idle(spreads, time)
     var idle_servers: List<ServerId> = List.filled_by(idle.size, id => id)
     idle_servers.retain(id => idle[id] > worthwhile)

@@ -12,9 +12,9 @@ fn Crowding.relief_for(edit self, rows: [Row], silent: ServerId? = none) -> List
   expected = rows.map(row => Rate(if row.is_due { row.readers * one_reader } else { 0 }))
   relief = rows.map(_ => Relief {})
   is_reachable = List.filled_by(4, id => silent != id)
-  known = Situation { cluster: fleet, placements, expected, relief, is_reachable }
+  known = Situation { cluster: fleet, placements, expected, relief, is_reachable, now: start }
   homes = rows.map(row => row.homes)
-  @review(Outlook { known, homes, forecast: Forecast(fleet), now: start })
+  @review(Outlook { known, homes, forecast: Forecast(fleet) })
 }
 
 // What the first episode is given, when nothing has been crowded before.
