@@ -27,6 +27,7 @@
     count in full. Any that fills no more than 20% / (episodes in the catalog) is left out.
   - Each episode's readers are shared among its copies, held or planned, by their servers' limits.
     If it isn't due for copying yet, what's over a quarter of those is shared among all servers.
+  - The server's link has to be able to finish the copy within `rush_minutes` of the crowding.
   - A crowded episode, and any that shares a server with it, stays eligible for the copies that it
     has until its expected readers have halved. Meanwhile, crowding doesn't send it back to a server
     that it has lost.

@@ -107,12 +107,19 @@ fn Outlook.crowded(self, spreads: [Spread]) -> Map<EpisodeId, List<ServerId>> {
       })
 
       if load * F64(cluster.readers_per_second(spread.servers)) > left {
-        crowded[spread.episode] = idle_servers
+        crowded[spread.episode] = idle_servers.filter(id => @is_in_time(spread.episode, id, time))
       }
     }
   }
 
   crowded
+}
+
+// A copy that takes longer would miss the crowd, and only tie up the links.
+fn Outlook.is_in_time(self, episode: EpisodeId, server: ServerId, crowded_at: Moment) -> Bool {
+  cluster = @known.cluster
+  seconds = cluster.episodes[episode].size_kb() / cluster.servers[server].transfer_kb_per_second
+  Duration.from_seconds(seconds) <= crowded_at - @known.now + cluster.rush
 }
 
 // By server, the fraction of its reader limit that's usable and unused. It may be negative.

@@ -573,3 +573,23 @@ test "adding much slower servers doesn't delay the copies of any surprise hit" (
   expect finished(given, seed).total().turned_away()
     <= without.total().turned_away() + without.first_minutes[0].came() / 2
 }
+
+test "a copy that would arrive after its crowd has gone doesn't take a later release's link" {
+  var given = night(
+    4,
+    [
+      Episode { ..episode_at(start + 5m, 172_740), panels: 46, panel_kb: 500 },
+      Episode { ..episode_at(start + 5m, 19_944), panels: 135, panel_kb: 2000 },
+      Episode { ..episode_at(start + 55m, 281_563), panels: 135, panel_kb: 500 },
+      Episode { ..episode_at(start + 25m, 106_270), panels: 72 },
+    ],
+    [0],
+  )
+
+  for edit limits in given.cluster.servers {
+    limits = ServerLimits { ..limits, transfer_kb_per_second: 100, readers_per_second: 100 }
+  }
+
+  given.cluster = Cluster { ..given.cluster, rush: 9m, margin: 0s, max_delay: 1s }
+  for opening in finished(given).openings { expect opening.ready.size >= opening.planned }
+}
