@@ -24,7 +24,8 @@
 - An episode is crowded if its expected readers don't fit in what the other episodes leave of 80% of
   its planned servers' reader limits. It's then eligible for one more copy, on a server under 70%.
   - It's judged at its release, or now if it's out. Episodes that open within 10 minutes of that
-    count in full. Any that fills no more than 20% / (episodes in the catalog) is left out.
+    count in full, except in the second half of its time for copying, lest they make it late.
+  - An episode that fills no more than 20% / (episodes in the catalog) of its servers is left out.
   - Each episode's readers are shared among its copies, held or planned, by their servers' limits.
     If it isn't due for copying yet, what's over a quarter of those is shared among all servers.
   - The server's link has to be able to finish the copy within `rush_minutes` of the crowding.

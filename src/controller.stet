@@ -289,7 +289,12 @@ fn Controller.review_crowding(edit self, round: Round) {
     now,
   }
 
-  @relief = @crowding.review(Outlook { known, homes: plan.homes, forecast: @forecast })
+  @relief = @crowding.review(Outlook {
+    known,
+    homes: plan.homes,
+    copying_starts: @copying_starts,
+    forecast: @forecast,
+  })
 }
 
 fn Controller.start_copy(edit self, round: Round, spare: Spare) {

@@ -21,7 +21,8 @@ const foresight = 10m
 // What the controller knows once it has carried out a plan.
 pub data Outlook {
   known: Situation,
-  homes: [List<ServerId>],  // by episode
+  homes: [List<ServerId>],   // by episode
+  copying_starts: [Moment],  // by episode
   forecast: read Forecast,
 }
 
@@ -87,27 +88,38 @@ fn Outlook.spread(self, episode: EpisodeId) -> Spread? {
   if servers.is_empty() { none } else { Spread { episode, servers } }
 }
 
+// When an episode is judged, and the last release that counts against it.
+data View { time: Moment, horizon: Moment }
+
+// One that isn't out yet is judged at its release, so that it's found as soon as its copying
+// starts. Late in its time for copying, a later crowd's copy would only make it late, and so can
+// wait.
+fn Outlook.view(self, episode: EpisodeId) -> View {
+  now = @known.now
+  time = max(now, @known.cluster.episodes[episode].release)
+  is_pressed = 0s < time - now < now - @copying_starts[episode]
+  View { time, horizon: if is_pressed { time } else { time + foresight } }
+}
+
 // The due episodes whose readers don't fit in what the others leave of their planned servers, each
-// with the servers that are idle then. One that isn't out yet is judged at its release, so that
-// it's found as soon as its turn for copying comes.
+// with the idle servers that could help it.
 fn Outlook.crowded(self, spreads: [Spread]) -> Map<EpisodeId, List<ServerId>> {
   cluster = @known.cluster
   due = spreads.filter(spread => @known.expected[spread.episode] > 0)
   var crowded = Map<EpisodeId, List<ServerId>>()
-  for time, group in due.group_by(
-    spread => max(@known.now, cluster.episodes[spread.episode].release)
-  ) {
-    idle = @idle(spreads, time)
+  for view, group in due.group_by(spread => @view(spread.episode)) {
+    idle = @idle(spreads, view)
     var idle_servers: List<ServerId> = List.filled_by(idle.size, id => id)
     idle_servers.retain(id => idle[id] > worthwhile)
     for spread in group {
-      load = @load(spread, time)
+      load = @load(spread, view)
       left = @homes[spread.episode].sum(id => {
         max(idle[id] + load, 0.0) * F64(cluster.servers[id].readers_per_second)
       })
 
       if load * F64(cluster.readers_per_second(spread.servers)) > left {
-        crowded[spread.episode] = idle_servers.filter(id => @is_in_time(spread.episode, id, time))
+        crowded[spread.episode] =
+          idle_servers.filter(id => @is_in_time(spread.episode, id, view.time))
       }
     }
   }
@@ -123,12 +135,12 @@ fn Outlook.is_in_time(self, episode: EpisodeId, server: ServerId, crowded_at: Mo
 }
 
 // By server, the fraction of its reader limit that's usable and unused. It may be negative.
-fn Outlook.idle(self, spreads: [Spread], time: Moment) -> List<F64> {
+fn Outlook.idle(self, spreads: [Spread], view: View) -> List<F64> {
   cluster = @known.cluster
   var idle = List.filled(cluster.servers.size, usable), unplaced_per_second = 0.0
   for spread in spreads {
     // A hit that isn't due yet will get spares for most of its readers, and they may go anywhere.
-    load = @load(spread, time)
+    load = @load(spread, view)
     is_due = @known.expected[spread.episode] > 0
     placed = if is_due { load } else { min(load, F64(popular_percent) / 100.0) }
     for id in spread.servers { idle[id] -= placed }
@@ -140,8 +152,8 @@ fn Outlook.idle(self, spreads: [Spread], time: Moment) -> List<F64> {
 }
 
 // The fraction of each of its servers' reader limits that an episode counts for at this time.
-fn Outlook.load(self, spread: Spread, time: Moment) -> F64 {
+fn Outlook.load(self, spread: Spread, view: View) -> F64 {
   cluster = @known.cluster
-  if cluster.episodes[spread.episode].release > time + foresight { return 0.0 }
-  demand.load(cluster, @forecast.expected(cluster, spread.episode, time), spread.servers)
+  if cluster.episodes[spread.episode].release > view.horizon { return 0.0 }
+  demand.load(cluster, @forecast.expected(cluster, spread.episode, view.time), spread.servers)
 }

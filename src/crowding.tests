@@ -14,7 +14,8 @@ fn Crowding.relief_for(edit self, rows: [Row], silent: ServerId? = none) -> List
   is_reachable = List.filled_by(4, id => silent != id)
   known = Situation { cluster: fleet, placements, expected, relief, is_reachable, now: start }
   homes = rows.map(row => row.homes)
-  @review(Outlook { known, homes, forecast: Forecast(fleet) })
+  copying_starts = rows.map(_ => start - 5m)
+  @review(Outlook { known, homes, copying_starts, forecast: Forecast(fleet) })
 }
 
 // What the first episode is given, when nothing has been crowded before.
@@ -62,6 +63,13 @@ test "an episode is judged with the readers that the others will have at its rel
   other = Row { readers: 7000, homes: [0, 1], opens_in: 1h }
   for (opens_in, copies) in [(49m, 0), (50m, 3), (1h, 3), (70m, 2)] {
     expect first_relief([Row { readers: 3000, homes: [0, 1], opens_in }, other]).copies == copies
+  }
+}
+
+test "a later crowd is left out in the second half of an episode's time for copying" {
+  other = Row { readers: 7000, homes: [0, 1], opens_in: 8m, is_due: false }
+  for (opens_in, copies) in [(5m, 3), (4m, 0), (0s, 3)] {
+    expect first_relief([Row { readers: 5000, homes: [0, 1], opens_in }, other]).copies == copies
   }
 }
 

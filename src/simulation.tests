@@ -267,8 +267,7 @@ test "once interest has faded, each episode is back to one copy" (seed: u32) {
   for id in 0..given.cluster.episodes.size { expect run.copies(id) == 1 }
 }
 
-test "given time, room and a mildly lossy network, copying finishes by each release" (seed: u32) {
-  set_time_limit(120s)
+fn expect_on_time_despite_loss(seed: u32) {
   var given = random_scenario(seed)
   given.start -= 12h
   given.faults = Faults { loss_percent: 5, duplicate_percent: 5 }
@@ -277,6 +276,15 @@ test "given time, room and a mildly lossy network, copying finishes by each rele
   run = finished(given, seed)
   expect run.openings.size == given.cluster.episodes.size
   for opening in run.openings { expect opening.ready.size >= opening.planned }
+}
+
+test "given time, room and a mildly lossy network, copying finishes by each release" (seed: u32) {
+  set_time_limit(120s)
+  expect_on_time_despite_loss(seed)
+}
+
+test "an episode isn't made late by a later one's spare that lands on its server as it opens" {
+  expect_on_time_despite_loss(1_888_663_286)
 }
 
 fn extreme(edit rng: random.Rng) -> Amount { [1, 2, 1000, 1_000_000_000][rng.below(4)] }
