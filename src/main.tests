@@ -56,3 +56,231 @@ test "bad input exits with 2" with scenarios {
     expect run_command("in.json --seed x").exit_code == 2
   })
 }
+
+// A 40 MB hit that's stored on s0. Each server is its disk in MB and its reader limit.
+fn lone_hit(readers: Int, servers: [(Int, Int)], more_fields: Str = "") -> Text {
+  rows = List.filled_by(servers.size, id => {
+    (disk_mb, limit) = servers[id]
+    """
+      \{"name": "s{id}", "disk_mb": {disk_mb},
+       "transfer_kb_per_second": 5000, "readers_per_second": {limit}}
+      """
+  })
+
+  """
+    \{"start": "2027-01-08 22:00", "end": "2027-01-08 23:20", {more_fields}
+     "servers": [{rows.join(", ")}],
+     "episodes": [\{"title": "hit", "release": "2027-01-08 23:00", "panels": 80, "panel_kb": 500,
+                    "past_readers": [{readers}], "stored_on": ["s0"]}]}
+    """
+}
+
+test "a hit that has no room for its spares is short" with scenarios {
+  source = lone_hit(300_000, [(40, 200), (10, 200), (10, 200), (10, 200), (10, 200), (10, 200)])
+  stdout = """
+    READINESS AT RELEASE
+    Episode           Release  Copies ready  Served in first minute  Verdict
+    hit      2027-01-08 23:00        1 of 4          9,677 of 9,677    short
+
+    READERS
+    Episode     Came   Served  Turned away: busy  No copy
+    hit      120,236  120,236                  0        0
+
+    COPIES
+    Episode  At start  Moved  Reclaimed  At end  Canceled
+    hit             1      0          0       1         0
+
+    SERVERS
+    Server   Served  Peak readers/s  Peak disk MB  Sent MB
+    s0      120,236      198 of 200      40 of 40        0
+    s1            0        0 of 200       0 of 10        0
+    s2            0        0 of 200       0 of 10        0
+    s3            0        0 of 200       0 of 10        0
+    s4            0        0 of 200       0 of 10        0
+    s5            0        0 of 200       0 of 10        0
+
+    Ready at release: 0 of 1
+    Readers turned away: 0 of 120,236 (0.00%)
+    Copies moved: 0 (0 MB sent)
+    Copies reclaimed: 0
+    Messages: 7,103 sent, 160 duplicated, 373 lost
+
+    """
+  with_scenario(source, () => {
+    expect run_command("in.json --seed 1") == CommandResult { stdout }
+  })
+}
+
+test "exactly a quarter of the reader limits needs no more copies" with scenarios {
+  source = lone_hit(15_000, [(40, 100), (10, 100), (10, 100)], `"rush_minutes": 9,`)
+  stdout = """
+    READINESS AT RELEASE
+    Episode           Release  Copies ready  Served in first minute  Verdict
+    hit      2027-01-08 23:00        1 of 1          1,496 of 1,496    ready
+
+    READERS
+    Episode    Came  Served  Turned away: busy  No copy
+    hit      10,366  10,366                  0        0
+
+    COPIES
+    Episode  At start  Moved  Reclaimed  At end  Canceled
+    hit             1      0          0       1         0
+
+    SERVERS
+    Server  Served  Peak readers/s  Peak disk MB  Sent MB
+    s0      10,366       32 of 100      40 of 40        0
+    s1           0        0 of 100       0 of 10        0
+    s2           0        0 of 100       0 of 10        0
+
+    Ready at release: 1 of 1
+    Readers turned away: 0 of 10,366 (0.00%)
+    Copies moved: 0 (0 MB sent)
+    Copies reclaimed: 0
+    Messages: 3,555 sent, 83 duplicated, 176 lost
+
+    """
+  with_scenario(source, () => {
+    expect run_command("in.json --seed 1") == CommandResult { stdout }
+  })
+}
+
+test "one reader over a quarter needs another copy" with scenarios {
+  source = lone_hit(15_001, [(40, 100), (10, 100), (10, 100)], `"rush_minutes": 9,`)
+  stdout = """
+    READINESS AT RELEASE
+    Episode           Release  Copies ready  Served in first minute  Verdict
+    hit      2027-01-08 23:00        1 of 2          1,497 of 1,497    short
+
+    READERS
+    Episode    Came  Served  Turned away: busy  No copy
+    hit      10,367  10,367                  0        0
+
+    COPIES
+    Episode  At start  Moved  Reclaimed  At end  Canceled
+    hit             1      0          0       1         0
+
+    SERVERS
+    Server  Served  Peak readers/s  Peak disk MB  Sent MB
+    s0      10,367       32 of 100      40 of 40        0
+    s1           0        0 of 100       0 of 10        0
+    s2           0        0 of 100       0 of 10        0
+
+    Ready at release: 0 of 1
+    Readers turned away: 0 of 10,367 (0.00%)
+    Copies moved: 0 (0 MB sent)
+    Copies reclaimed: 0
+    Messages: 3,555 sent, 83 duplicated, 176 lost
+
+    """
+  with_scenario(source, () => {
+    expect run_command("in.json --seed 1") == CommandResult { stdout }
+  })
+}
+
+test "the highest reader limit is counted first among the copies needed" with scenarios {
+  source = lone_hit(300_000, [(40, 200), (10, 100), (10, 100), (10, 1000)])
+  stdout = """
+    READINESS AT RELEASE
+    Episode           Release  Copies ready  Served in first minute  Verdict
+    hit      2027-01-08 23:00        1 of 2          9,677 of 9,677    short
+
+    READERS
+    Episode     Came   Served  Turned away: busy  No copy
+    hit      120,236  120,236                  0        0
+
+    COPIES
+    Episode  At start  Moved  Reclaimed  At end  Canceled
+    hit             1      0          0       1         0
+
+    SERVERS
+    Server   Served  Peak readers/s  Peak disk MB  Sent MB
+    s0      120,236      198 of 200      40 of 40        0
+    s1            0        0 of 100       0 of 10        0
+    s2            0        0 of 100       0 of 10        0
+    s3            0       0 of 1000       0 of 10        0
+
+    Ready at release: 0 of 1
+    Readers turned away: 0 of 120,236 (0.00%)
+    Copies moved: 0 (0 MB sent)
+    Copies reclaimed: 0
+    Messages: 4,746 sent, 111 duplicated, 235 lost
+
+    """
+  with_scenario(source, () => {
+    expect run_command("in.json --seed 1") == CommandResult { stdout }
+  })
+}
+
+test "silent servers count among the copies needed" with scenarios {
+  outages = """
+    "outages": [
+      \{"server": "s1", "kind": "crash", "from": "2027-01-08 21:40", "until": "2027-01-09 01:00"},
+      \{"server": "s2", "kind": "cut_off", "from": "2027-01-08 21:40", "until": "2027-01-09 01:00"}],
+    """
+  source = lone_hit(300_000, [(2000, 200), (2000, 200), (2000, 200)], outages)
+  stdout = """
+    READINESS AT RELEASE
+    Episode           Release  Copies ready  Served in first minute  Verdict
+    hit      2027-01-08 23:00        1 of 3          9,677 of 9,677    short
+
+    READERS
+    Episode     Came   Served  Turned away: busy  No copy
+    hit      120,236  120,236                  0        0
+
+    COPIES
+    Episode  At start  Moved  Reclaimed  At end  Canceled
+    hit             1      0          0       1         0
+
+    SERVERS
+    Server   Served  Peak readers/s  Peak disk MB  Sent MB
+    s0      120,236      198 of 200   40 of 2,000        0
+    s1            0        0 of 200    0 of 2,000        0
+    s2            0        0 of 200    0 of 2,000        0
+
+    Ready at release: 0 of 1
+    Readers turned away: 0 of 120,236 (0.00%)
+    Copies moved: 0 (0 MB sent)
+    Copies reclaimed: 0
+    Messages: 2,386 sent, 55 duplicated, 1,267 lost
+
+    """
+  with_scenario(source, () => {
+    expect run_command("in.json --seed 1") == CommandResult { stdout }
+  })
+}
+
+test "a release that's short and turns readers away is overrun" with scenarios {
+  source = lone_hit(900_000, [(40, 200), (10, 200), (10, 200), (10, 200), (10, 200), (10, 200)])
+  stdout = """
+    READINESS AT RELEASE
+    Episode           Release  Copies ready  Served in first minute  Verdict
+    hit      2027-01-08 23:00        1 of 6        12,000 of 29,016  overrun
+
+    READERS
+    Episode     Came   Served  Turned away: busy  No copy
+    hit      360,746  236,276            124,470        0
+
+    COPIES
+    Episode  At start  Moved  Reclaimed  At end  Canceled
+    hit             1      0          0       1         0
+
+    SERVERS
+    Server   Served  Peak readers/s  Peak disk MB  Sent MB
+    s0      236,276      200 of 200      40 of 40        0
+    s1            0        0 of 200       0 of 10        0
+    s2            0        0 of 200       0 of 10        0
+    s3            0        0 of 200       0 of 10        0
+    s4            0        0 of 200       0 of 10        0
+    s5            0        0 of 200       0 of 10        0
+
+    Ready at release: 0 of 1
+    Readers turned away: 124,470 of 360,746 (34.50%)
+    Copies moved: 0 (0 MB sent)
+    Copies reclaimed: 0
+    Messages: 7,103 sent, 160 duplicated, 373 lost
+
+    """
+  with_scenario(source, () => {
+    expect run_command("in.json --seed 1") == CommandResult { stdout }
+  })
+}
