@@ -1,5 +1,7 @@
-import ./network { Outage }
-import ./scenario
+import random
+import ./network { Faults, Outage }
+import ./samples { cluster_of, episode_at, start }
+import ./scenario { Scenario }
 
 const small_file: [u8] = embed "../scenarios/small.json"
 
@@ -48,4 +50,42 @@ test "a run with no release and no readers says so" {
   run.run_until(small.start + 1m)
   expect plain_summary(run).starts_with("READINESS AT RELEASE None in this run. ")
   expect plain_summary(run).contains("Ready at release: 0 of 0 Readers turned away: 0 of 0 (0.00%)")
+}
+
+// Servers may be full or down, and the forecast is within a reader of a quarter of some of their
+// limits. The real audience is unrelated.
+test "a release is ready only if its copies are enough for its forecast, and serve everyone" (
+  seed: u32,
+) {
+  var rng = random.new(seed)
+  rush_minutes = rng.between(1, 60)
+  forecast = 750 * rng.between(1, 12) * (rush_minutes + 1) + rng.between(-1, 1)
+  disks: List<Size> =
+    List.filled_by(rng.between(1, 6), id => if id == 0 { 1 } else { rng.below(2) })
+  var fleet = cluster_of(disks, [episode_at(start + 10m, forecast)])
+  fleet.rush = 1m * rush_minutes
+  for edit limits in fleet.servers { limits.readers_per_second = 50 * rng.between(1, 4) }
+  from = start + 1m * rng.below(30)
+  given = Scenario {
+    start,
+    end: start + 11m,
+    cluster: fleet,
+    is_stored: [List.filled_by(disks.size, id => id == 0)],
+    actual_readers: [rng.below(2 * forecast)],
+    faults: Faults {
+      outages: [Outage { server: rng.below(disks.size), kind: :crash, from, until: from + 1h }],
+    },
+  }
+
+  var run = Simulation(given, seed)
+  run.run_until(given.end)
+
+  // Not even this many of the largest servers would do.
+  ready = run.openings[0].ready.size
+  largest = fleet.servers.map(limits => Int(limits.readers_per_second)).sorted().last_items(ready)
+  is_too_few = ready < disks.size and 4 * forecast > largest.sum() * 60 * (rush_minutes + 1)
+  if is_too_few or run.total().turned_away() > 0 {
+    expect plain_summary(run).contains("Ready at release: 0 of 1")
+    expect not plain_summary(run).contains(" ready READERS")
+  }
 }
