@@ -1,9 +1,7 @@
 # Notes
 
 ## Open questions about the spec
-- **What is readiness measured against?** Taken as the plan at the release, which leaves out silent
-  servers and full disks. So a release that got none of its spares is "1 of 1" and ready, unless
-  readers were turned away. It could be measured against the copies that its demand calls for.
+None.
 
 ## Rules that must always hold
 1. Nobody reads an episode before its release time.
@@ -13,6 +11,8 @@
 5. No server goes over its disk, transfer or reader limit.
 6. Copying is scheduled to be finished by the release.
 7. Every reader is counted once, as served or as turned away.
+8. A release is called ready only if it has all the copies that it needs, and turns nobody away in
+   its first minute.
 
 ## Other rules that a user would notice
 - Interest fades on one curve, which the controller knows: by an age of t, t / (t + rush) of an

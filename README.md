@@ -28,8 +28,14 @@ crashes with the only copy of Night Bus:
     Copies reclaimed: 25
     Messages: 32,194 sent, 1,583 duplicated, 3,577 lost
 
-"Copies ready" sets the copies really on offer against those planned. A release is *overrun* if
-anyone was turned away in its first minute, and otherwise *late* if it had fewer copies than planned.
+"Copies ready" sets the copies really on offer against those *needed*. That's the planned ones, and
+as many more as would bring the controller's estimate for the first minute down to a quarter of their
+reader limits, taking the highest limits first, even on full or silent servers. The verdict is the
+first that applies:
+- *overrun*: someone was turned away in the first minute.
+- *late*: fewer copies were ready than planned.
+- *short*: fewer were ready than needed.
+- *ready*, which alone counts in "Ready at release".
 
 ## The scenario file
 Start from [scenarios/small.json](scenarios/small.json). Times are local, as in `2027-01-08 23:00`.

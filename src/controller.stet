@@ -23,11 +23,11 @@ pub type Event =
   | corrected(EpisodeId, audience: Size)
 
 pub type Controller {
-  pub readonly placements: List<Placement>,   // by episode
-  pub readonly copying_starts: List<Moment>,  // by episode
-  pub readonly planned_copies: List<Size>,    // by episode
+  pub readonly placements: List<Placement>,    // by episode
+  pub readonly copying_starts: List<Moment>,   // by episode
+  pub readonly planned: List<List<ServerId>>,  // by episode
   pub readonly journal: List<(Moment, Event)> = [],
-  forecast: Forecast,
+  pub readonly forecast: Forecast,
   crowding: Crowding,
   relief: List<Relief>,              // by episode, for the next plan
   last_planned: List<List<Moment>>,  // by episode, and then by server
@@ -58,7 +58,7 @@ pub fn Controller.new(
   Controller {
     placements,
     copying_starts: schedule.copying_starts(cluster, estimates),
-    planned_copies: List.filled(cluster.episodes.size, 1),
+    planned: cluster.episodes.map(_ => List<ServerId>()),
     forecast: estimates,
     crowding: Crowding(cluster.episodes.size),
     relief: List.filled(cluster.episodes.size, Relief {}),
@@ -161,7 +161,7 @@ pub fn Controller.tick(edit self, cluster: Cluster, now: Moment) -> List<Message
     now,
   })
 
-  @planned_copies = plan.homes.map(homes => homes.size)
+  @planned = plan.homes
 
   round = Round { cluster, plan, expected, is_reachable, now }
   @carry_out(round)

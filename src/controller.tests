@@ -124,7 +124,7 @@ test "a server is told to fetch the most wanted episode first" {
 
 test "a copy is reclaimed ten minutes after it was last planned, to the round" {
   var bench = Bench([(episode_at(start, 20_000), [0, 1])])
-  while bench.controller.planned_copies[0] == 2 or bench.now == start { bench.run_for(10s) }
+  while bench.controller.planned[0].size == 2 or bench.now == start { bench.run_for(10s) }
   last_planned = bench.now - 20s
   expect last_planned > start
 
@@ -191,7 +191,7 @@ test "episodes that open together share the spares by their audiences, in every 
   var bench = Bench { fleet, controller: Controller(fleet, placements, start) }
   for _ in 0..30 {
     bench.run_for(instruction_period)
-    expect bench.controller.planned_copies == copies
+    expect bench.controller.planned.map(homes => homes.size) == copies
   }
 }
 

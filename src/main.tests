@@ -33,7 +33,7 @@ test "events come before the report, and titles may be Korean" with scenarios {
 
 test "a release that turns readers away isn't ready, whatever was planned" with scenarios {
   with_scenario(small_with(`"network": {"loss_percent": 100}`), () => {
-    expect output("in.json").contains("1 of 1 6,000 of")
+    expect output("in.json").contains("1 of 3 6,000 of")
     expect output("in.json").contains("overrun")
     expect output("in.json").contains("Ready at release: 0 of 1")
   })
@@ -246,6 +246,14 @@ test "silent servers count among the copies needed" with scenarios {
     """
   with_scenario(source, () => {
     expect run_command("in.json --seed 1") == CommandResult { stdout }
+  })
+}
+
+test "a release that's both late and short is late" with scenarios {
+  period = `"from": "2027-01-08 23:00", "until": "2027-01-08 23:05"`
+  outages = `"outages": [{"server": "s1", "kind": "crash", ` + period + `}],`
+  with_scenario(lone_hit(250_000, [(40, 200), (40, 200), (10, 200)], outages), () => {
+    expect output("in.json").contains("23:00 1 of 3") and output("in.json").contains(" late ")
   })
 }
 

@@ -19,12 +19,18 @@ fn section(title: Str, header: List<Text>, rows: List<List<Text>>) -> Text {
 
 fn megabytes(kb: Int) -> Text { kb.ceil_div(1000).with_commas() }
 
-type Verdict = ready | late | overrun
+type Verdict = ready | short | late | overrun
 
 // Readers are asked first, since having every planned copy is no use if the plan was too small.
 fn verdict(run: Simulation, opening: Opening) -> Verdict {
+  claim (result == :ready)
+    == (opening.ready.size >= max(opening.planned, opening.needed)
+      and run.first_minutes[opening.episode].too_busy + run.first_minutes[opening.episode].no_copy
+        <= 0)
+
   if run.first_minutes[opening.episode].turned_away() > 0 { return :overrun }
-  if opening.ready.size < opening.planned { :late } else { :ready }
+  if opening.ready.size < opening.planned { return :late }
+  if opening.ready.size < opening.needed { :short } else { :ready }
 }
 
 fn readiness(run: Simulation) -> Text {
@@ -35,7 +41,7 @@ fn readiness(run: Simulation) -> Text {
     rows.push([
       episode.title,
       local_time.to_minute(episode.release),
-      "{opening.ready.size} of {opening.planned}",
+      "{opening.ready.size} of {opening.needed}",
       "{first_minute.served.with_commas()} of {first_minute.came().with_commas()}",
       verdict(run, opening).name,
     ])

@@ -8,12 +8,13 @@ import ./network { Network }
 import ./placement { Placement }
 import ./plan_rules as rules
 import ./readers { Tally }
+import ./readiness
 import ./scenario { Scenario }
 import ./storage { Storage }
 
 // How things stood in the second that an episode was released. `ready` is what running servers
 // really offered, whatever the controller believed.
-pub data Opening { episode: EpisodeId, planned: Size, ready: List<ServerId> }
+pub data Opening { episode: EpisodeId, planned: Size, needed: Size, ready: List<ServerId> }
 
 pub data ServerUse {
   served: Int = 0,
@@ -214,7 +215,10 @@ fn Simulation.measure(edit self, running: [ServerId]) {
   for episode, details in @scenario.cluster.episodes {
     if details.release != @now { continue }
     ready = running.filter(id => @servers[id].storage.offers(episode, @now))
-    @openings.push(Opening { episode, planned: @controller.planned_copies[episode], ready })
+    homes = @controller.planned[episode]
+    audience = @controller.forecast.audience(episode)
+    needed = readiness.copies_needed(@scenario.cluster, homes, audience)
+    @openings.push(Opening { episode, planned: homes.size, needed, ready })
   }
 }
 

@@ -18,7 +18,7 @@ test "with no margin and a lossy network, the copies are ready at release, and l
   small.cluster.margin = 0s
   small.faults.loss_percent = each(0, 10)
   run = finished(small, each(0..10))
-  expect run.openings == [Opening { episode: 0, planned: 3, ready: [0, 1, 2] }]
+  expect run.openings == [Opening { episode: 0, planned: 3, needed: 3, ready: [0, 1, 2] }]
   expect run.total().turned_away() == 0
   expect run.copies(0) == 1 and run.copies(1) == 1
 }
@@ -87,7 +87,7 @@ test "a crashed server isn't ready, but one that's cut off is" {
     Outage { server: 0, kind: :crash, from, until: from + 1m },
     Outage { server: 1, kind: :cut_off, from, until: from + 1m },
   ]
-  expect finished(small).openings == [Opening { episode: 0, planned: 3, ready: [1, 2] }]
+  expect finished(small).openings == [Opening { episode: 0, planned: 3, needed: 3, ready: [1, 2] }]
 }
 
 test "on a busy Friday, every planned copy is ready at its release" {
