@@ -201,21 +201,21 @@ fn Plan.give_spare(edit self, known: Situation, episode: EpisodeId) {
 fn Plan.is_eligible(self, known: Situation, episode: EpisodeId) -> Bool {
   proved require @describes(known.cluster)
 
-  @best_server(known, episode) is not none
+  not @candidates(known, episode).is_empty()
 }
 
-// Where an episode's next copy would go, or none if it can't be copied or has no use for one.
-fn Plan.best_server(self, known: Situation, episode: EpisodeId) -> ServerId? {
+// Where an episode's next copy may go. That's nowhere if it can't be copied or has no use for one.
+fn Plan.candidates(self, known: Situation, episode: EpisodeId) -> List<ServerId> {
   proved require @describes(known.cluster)
 
-  claim (result is not none) == rules.is_eligible(known, @homes, episode)
-  claim if result is some(server) { rules.may_go_to(known, @homes, episode, server) }
+  claim result.is_empty() != rules.is_eligible(known, @homes, episode)
+  claim every server in result { rules.may_go_to(known, @homes, episode, server) }
 
   homes = @homes[episode]
-  if known.expected[episode] == 0 or not homes.any(id => known.is_reachable[id]) { return none }
+  if known.expected[episode] == 0 or not homes.any(id => known.is_reachable[id]) { return [] }
   wants_copy = @wants_copy(known, episode)
   relief = known.relief[episode]
-  if not wants_copy and homes.size >= relief.copies { return none }
+  if not wants_copy and homes.size >= relief.copies { return [] }
 
   var candidates = List<ServerId>()
   for server, is_reachable in known.is_reachable {
@@ -229,8 +229,18 @@ fn Plan.best_server(self, known: Situation, episode: EpisodeId) -> ServerId? {
     if is_reachable and fits and helps and not homes.has(server) { candidates.push(server) }
   }
 
+  candidates
+}
+
+fn Plan.best_server(self, known: Situation, episode: EpisodeId) -> ServerId? {
+  proved require @describes(known.cluster)
+
+  claim (result is not none) == rules.is_eligible(known, @homes, episode)
+  claim if result is some(server) { rules.may_go_to(known, @homes, episode, server) }
+
   // The best copy is one that's there already. Failing that, it's one that won't be slow to make,
   // and then one that's under way or displaces no other.
+  candidates = @candidates(known, episode)
   fast = known.cluster.without_slow(episode, candidates)
   try candidates.max_by(server => {
     status = known.placements[episode].status(server)

@@ -92,8 +92,7 @@ fn Outlook.spread(self, episode: EpisodeId) -> Spread? {
 data View { time: Moment, horizon: Moment }
 
 // One that isn't out yet is judged at its release, so that it's found as soon as its copying
-// starts. Late in its time for copying, a later crowd's copy would only make it late, and so can
-// wait.
+// starts. Halfway from then to its release, it stops looking ahead, lest a new copy make it late.
 fn Outlook.view(self, episode: EpisodeId) -> View {
   now = @known.now
   time = max(now, @known.cluster.episodes[episode].release)
