@@ -1,7 +1,9 @@
 # Notes
 
 ## Open questions about the spec
-None.
+- **Should a crowd that can't get its copies be called short?** Taken as no, since the copies needed
+  are worked out for each episode alone. So ten modest episodes on two full servers are "2 of 2",
+  and the only warning is *overrun*.
 
 ## Rules that must always hold
 1. Nobody reads an episode before its release time.

@@ -56,12 +56,32 @@ Start from [scenarios/small.json](scenarios/small.json). Times are local, as in 
 | `network`: `loss_percent`, `duplicate_percent` | The chance of each, for every message | 5, 2 |
 | `outages[]`: `server`, `kind`, `from`, `until` | A `crash` stops a server. One that's `cut_off` from the other nodes still serves readers | none |
 
-A day of 50 servers and 2,000 episodes takes about 15 seconds to simulate.
+A day of 50 servers and 2,000 episodes takes from 15 seconds to two minutes to simulate, depending on
+how many of the episodes have spares.
+
+## Crowded and slow servers
+When episodes are together expected to fill over 80% of their servers, each becomes eligible for
+copies on servers that are under 70% full, until its readers fit. A server with a much slower link
+gets a spare last, and nobody faster waits for it. [NOTES.md](NOTES.md) has the exact rules. Their
+limits are:
+- Crowding can't help if every server with room is over 70% full, or is too slow to make the copy
+  before the crowd has gone. It never moves the readers off a crowded server entirely.
+- It takes readers to divide by their servers' limits, though they really go where there's room. So a
+  heavy crowd may still lose a few in its first minutes, and one that would just have fitted may get
+  copies that it didn't need. A cluster that's overrun as a whole may copy nearly everything.
+- The schedule allows no extra time for these copies. They're found when an episode's copying starts,
+  and nearly always fit in its allowance, but a nearly full cluster with no margin can be late.
+- Crowding doesn't take back a spare that it has lost to another episode. But on full disks, an
+  episode that wants a copy on its own account can win one back when readers per copy change order.
+- "Copies ready" judges each episode alone, so a crowd that got no copies isn't called short.
+- If an episode's only copy is on a slow server, its first spare has to wait for that link.
 
 ## The code
 - **Each server:** `image_server`, with `storage`, `replica`, `fetcher` and `link`.
-- **The controller:** `controller`, with `forecast`, `schedule`, `apportion` and `placement`.
-- **The world around them:** `simulation`, with `network`, `readers`, `scenario` and `report`.
+- **The controller:** `controller`, with `forecast`, `schedule`, `apportion`, `crowding` and
+  `placement`.
+- **The world around them:** `simulation`, with `network`, `readers`, `scenario`, `readiness` and
+  `report`.
 
 ## What's proved, and what's only tested
 The proofs start from the scenario once it's been read. Reading the file and writing the report are
@@ -71,12 +91,13 @@ only tested.
 |-|-|
 | **Release.** Nobody in a run is served before the scenario's release time, or by a server with a panel missing. | That a server only sends panels that it has, and stores the ones that it was sent. |
 | **Last copy.** At every point in a run, some server's disk has every panel of each episode, however orders and receipts are lost, repeated or reordered. That server may be down. | |
-| **Spares.** Each spare in a plan goes to the eligible episode with the most expected readers per copy, or the first listed in a tie, until none is eligible. The plan fits on the disks. | The planner's inputs: the forecast and its corrections, and who is silent or due for copying. Which server gets a spare, of those with room. |
-| **Orders.** Each round carries out one plan. Only planned copies are ordered, and only unplanned ones are reclaimed. Each planned copy is held, ordered, or waiting behind another of its episode. Every unfinished order is sent. No server is told to keep more than fits, and a silent one's copies are left alone. | That the copies then get made, how many are made at once, and from which servers. |
+| **Spares.** Each spare in a plan goes to the eligible episode with the most expected readers per copy, or the first listed in a tie, until none is eligible. The plan fits on the disks. | The planner's inputs: the forecast and its corrections, who is silent or due for copying, and who is crowded and where that lets it go. That spares don't pass back and forth. Which server gets a spare, of those with room. |
+| **Orders.** Each round carries out one plan. Only planned copies are ordered, and only unplanned ones are reclaimed. Each planned copy is held, ordered, or waiting behind another of its episode that isn't going to a much slower server. Every unfinished order is sent. No server is told to keep more than fits, and a silent one's copies are left alone. | That the copies then get made, how many are made at once, and from which servers. |
 | **Reclaiming.** When an episode is checked for faded copies, exactly those that NOTES.md describes are reclaimed. Nothing is reclaimed to make room on a disk that already has it. | That each round checks every episode. That room is made from the least read copies, and from no more than it takes. |
 | **Limits.** Each server has the scenario's limits. It stays within its disk, and within its reader limit between ticks. A tick sends, and stores, no more than the transfer limit, apart from finishing a panel that was under way. An idle link saves nothing up. | That each running server ticks once a second. |
 | **Schedule.** Each episode's start leaves the slowest link time to move one copy before the margin. Turns for copying end by their deadlines, don't overlap, and are as late as they can be. Copying starts ahead of its turn to allow for lost messages, so it can overlap, but a server's orders never list a copy behind one that's needed later. | That the controller keeps to those starts, that servers keep to that order, and that there's time for all of the copies. A bad enough network makes copies late, and so does a spare that's won just before the release. |
 | **Readers.** Each reader in a crowd is counted once, as served or as turned away. Those counted as served really were, and nobody is turned away while a running server that offers the episode has room. | That every crowd reaches the run's totals. |
+| **Verdicts.** A release is called ready exactly when the run's counts show the copies that were planned and needed, and nobody turned away in its first minute. | Those counts, including the copies needed. Which of the other verdicts it gets. |
 | **Crashes.** A server counts as down for exactly the time of its crashes. A restart keeps its disk, clears its memory, and touches no other server. | That a run does restart it, and that it does nothing while it's down. |
 
 Two modules hold rules for the claims, apart from the code that they judge: `plan_rules` says who is
