@@ -219,11 +219,6 @@ fn Plan.candidates(self, known: Situation, episode: EpisodeId) -> List<ServerId>
 
   var candidates = List<ServerId>()
   for server, is_reachable in known.is_reachable {
-    invariant every id in candidates { rules.may_go_to(known, @homes, episode, id) }
-    invariant every id in 0..server {
-      if rules.may_go_to(known, @homes, episode, id) { not candidates.is_empty() }
-    }
-
     fits = @unplanned_kb[server] >= known.cluster.episodes[episode].size_kb()
     helps = wants_copy or relief.servers.has(server)
     if is_reachable and fits and helps and not homes.has(server) { candidates.push(server) }

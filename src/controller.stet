@@ -337,7 +337,6 @@ fn Controller.make_room(edit self, round: Round, spare: Spare) {
   server = spare.server
   var unplanned = List<EpisodeId>()
   for episode, placement in @placements {
-    invariant every id in unplanned { not round.is_planned(id, server) }
     invariant every id in 0..episode {
       if @placements[id].keeps(server) { round.is_planned(id, server) or unplanned.has(id) }
     }

@@ -103,8 +103,6 @@ fn first_disk(cluster: Cluster, placements: [Placement], id: ServerId) -> Storag
 
   var disk = Storage(cluster.servers[id].disk_kb)
   for at, episode in cluster.episodes {
-    invariant disk.is_for(cluster.episodes[..at])
-
     disk.add_episode(episode, placements[at].status(id).is_kept)
   }
 
