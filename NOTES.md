@@ -1,9 +1,11 @@
 # Notes
 
 ## Open questions about the spec
-- **Should a crowd that can't get its copies be called short?** Taken as no, since the copies needed
-  are worked out for each episode alone. So ten modest episodes on two full servers are "2 of 2",
-  and the only warning is *overrun*.
+- **Does the wait for repair cover a copy that was ordered, but never confirmed?** Taken as yes, so
+  that a short outage doesn't reorder a server's whole backlog. A server that's down from the start
+  can therefore delay a standing copy by `repair_minutes`.
+- **Is a release late, or short, if its own standing copy is planned but unfinished?** Taken as late,
+  as for any planned copy. It's short if the copy has no room, or is on a silent server.
 
 ## Rules that must always hold
 1. Nobody reads an episode before its release time.
@@ -15,6 +17,9 @@
 7. Every reader is counted once, as served or as turned away.
 8. A release is called ready only if it has all the copies that it needs, and turns nobody away in
    its first minute.
+9. Reclaiming never takes an episode below its minimum of sites, or further below it, whatever the
+   network does to the messages. Only confirmed copies on servers that aren't silent count here.
+10. A release is never called ready at fewer sites than its minimum.
 
 ## Other rules that a user would notice
 - Interest fades on one curve, which the controller knows: by an age of t, t / (t + rush) of an
@@ -34,8 +39,26 @@
   - A crowded episode, and any that shares a server with it, stays eligible for the copies that it
     has until its expected readers have halved. Meanwhile, crowding doesn't send it back to a server
     that it has lost.
+- A crowd that can't get its copies isn't called short, since the copies needed are worked out for
+  each episode alone. Ten modest episodes on two full servers are "2 of 2".
+- From the start of the run, each episode gets standing copies at as many sites as its minimum, even
+  if it's unreleased or unread. They aren't spares, and get their room first, even from a spare.
+  - Copies that it already has count: the confirmed ones first, and then those under way.
+  - When room is scarce, the episode at the fewest sites goes first, then the one with the most
+    expected readers (in its opening minute, if unreleased), and then the first listed. Its sites
+    include those that are planned, and those that are waiting for repair.
+  - One never displaces another, and no packing is tried.
+  - A new one goes to a server that isn't much slower, then to one where it displaces nothing, and
+    then to the emptiest disk.
+  - For `repair_minutes` after a server counts as silent, its copies aren't replaced for a minimum's
+    sake. When it returns, the surplus is reclaimed like any unplanned copy.
+- A backlog of standing copies mustn't make a release late. On every link, a copy that's wanted only
+  for a minimum gives way to those wanted for readers.
+  - It's wanted for readers if, without it, its episode would want another copy or be crowded.
+  - Among the rest, unreleased episodes go first, by release time.
 - Being read doesn't by itself earn an episode a second copy.
-- Readers per copy are counted before the spare is added. A tie goes to the episode listed first.
+- Readers per copy are counted before the spare is added, and include standing copies. A tie goes to
+  the episode listed first.
 - The plan isn't fixed ahead of a release, so an episode can win a spare too late to make it.
 - The slowest link sets when each episode's copying starts, even if its server gets no copy.
 - An episode is on offer from the very second of its release.
@@ -50,8 +73,8 @@
   10 seconds for the episode. It's given a new spare only if no such other server can take it, and
   isn't fetched from if one has the episode. Until `rush_minutes` after the release, it's the faster
   one's copy that's kept.
-- A server fetches released episodes first, and then the others by release time. Within those, the
-  most read goes first.
+- Of the copies for readers, a server fetches released episodes first, and then the others by release
+  time. Within those, the most read goes first.
 - A panel that takes several seconds to transfer counts against the limit in each of them, and
   arrives in the last.
 - The controller plans every 10 seconds, and servers send each minute's traffic report three times.
