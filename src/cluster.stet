@@ -4,6 +4,9 @@
 pub type ServerId = Size
 pub type EpisodeId = Size
 
+// A site goes by the first server that's listed there.
+pub type SiteId = Size
+
 // The upper bounds are there so that a product of two inputs can't overflow.
 pub type Count = Int where 0 <= it <= 1_000_000_000
 pub type Amount = Int where 1 <= it <= 1_000_000_000
@@ -15,6 +18,7 @@ pub data Episode {
   panels: PanelCount,
   panel_kb: Amount,
   forecast_readers: Count,  // in all, over the episode's whole life
+  min_copies: Amount = 1,   // at separate sites
 }
 
 pub fn Episode.size_kb(self) -> Size { @panels * @panel_kb }
@@ -24,14 +28,22 @@ pub data ServerLimits {
   disk_kb: Size,
   transfer_kb_per_second: Amount,  // to and from other servers, in each direction
   readers_per_second: Amount,
+  site: SiteId? = none,  // none if it's a site of its own
 }
 
 pub data Cluster {
   servers: List<ServerLimits>,
   episodes: List<Episode>,
-  rush: Duration,       // the time after a release in which half of its readers come
-  margin: Duration,     // how long before a release its copies should be ready
-  max_delay: Duration,  // the longest that the network takes to deliver a message
+  rush: Duration,          // the time after a release in which half of its readers come
+  margin: Duration,        // how long before a release its copies should be ready
+  max_delay: Duration,     // the longest that the network takes to deliver a message
+  repair: Duration = 10m,  // how long a silent server's copies still count toward a minimum
+}
+
+pub fn Cluster.site(self, server: ServerId) -> SiteId { @servers[server].site else server }
+
+pub fn Cluster.count_sites(self, servers: [ServerId]) -> Size {
+  Set.of(servers.map(id => @site(id))).size
 }
 
 pub fn Cluster.readers_per_second(self, servers: [ServerId]) -> Int {

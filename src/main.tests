@@ -292,3 +292,47 @@ test "a release that's short and turns readers away is overrun" with scenarios {
     expect run_command("in.json --seed 1") == CommandResult { stdout }
   })
 }
+
+// A server with a 5,000 kB/s link, for 200 readers a second.
+fn server_row(name: Str, disk_mb: Int, site: Str? = none) -> Text {
+  site_field = if site is some(place) { ", \"site\": \"{place}\"" } else { "" }
+  """
+    \{"name": "{name}", "disk_mb": {disk_mb},
+     "transfer_kb_per_second": 5000, "readers_per_second": 200{site_field}}
+    """
+}
+
+// Two servers at one site, and a third on its own.
+fn seoul_and_busan(seoul_mb: Int, busan_mb: Int) -> List<Text> {
+  [
+    server_row("seoul-1", seoul_mb, "seoul"),
+    server_row("seoul-2", seoul_mb, "seoul"),
+    server_row("busan", busan_mb),
+  ]
+}
+
+const tonight = "2027-01-08 23:00"
+
+// A 40 MB episode.
+fn episode_row(title: Str, release: Str, readers: Int, more_fields: Str) -> Text {
+  """
+    \{"title": "{title}", "release": "{release}", "panels": 80, "panel_kb": 500,
+     "past_readers": [{readers}], {more_fields}}
+    """
+}
+
+// It runs from 22:00 to `end`.
+fn evening(end: Str, servers: [Text], episodes: [Text], more_fields: Str = "") -> Text {
+  """
+    \{"start": "2027-01-08 22:00", "end": "2027-01-08 {end}", {more_fields}
+     "servers": [{servers.join(", ")}], "episodes": [{episodes.join(", ")}]}
+    """
+}
+
+test "a minimum above the number of sites exits with 2" with scenarios {
+  hit = episode_row("hit", tonight, 10_000, `"min_copies": 3`)
+  stderr = "copies: \"episodes[0].min_copies\": must be 1 to 2, the number of sites\n"
+  with_scenario(evening("23:20", seoul_and_busan(2000, 2000), [hit]), () => {
+    expect run_command("in.json --seed 1") == CommandResult { exit_code: 2, stderr }
+  })
+}

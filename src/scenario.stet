@@ -21,6 +21,8 @@ data File is Json {
   end: Text,
   rush_minutes: Amount = 30,
   margin_minutes: Count = 5,
+  min_copies: Amount = 1,
+  repair_minutes: Count = 10,
   servers: List<ServerRow>,
   episodes: List<EpisodeRow>,
   network: NetworkRow = NetworkRow {},
@@ -32,6 +34,7 @@ data ServerRow {
   disk_mb: Count,
   transfer_kb_per_second: Amount,
   readers_per_second: Amount,
+  site: Text? = none,
 }
 
 data EpisodeRow {
@@ -42,6 +45,7 @@ data EpisodeRow {
   past_readers: List<Count>,
   actual_readers: Count? = none,
   stored_on: List<Text> = [],
+  min_copies: Amount? = none,
 }
 
 data NetworkRow {
@@ -64,13 +68,15 @@ pub fn parse(source: [u8]) -> Scenario {
   (start, end) = read_period(file.start, file.end)
 
   cluster = Cluster {
-    servers: file.servers.map(row => row.limits()),
+    servers: file.servers.map(row => file.limits(row)),
     episodes: file.episodes.map(row => file.episode(row)),
     rush: 1m * file.rush_minutes,
     margin: 1m * file.margin_minutes,
     max_delay: 1s * file.network.max_delay_seconds,
+    repair: 1m * file.repair_minutes,
   }
 
+  file.check_minimums(cluster)
   is_stored = file.first_copies(cluster)
   actual_readers = file.episodes.map(row => row.actual_readers else file.forecast(row))
   Scenario { start, end, cluster, is_stored, actual_readers, faults: file.faults() }
@@ -99,12 +105,24 @@ fn read_period(from: Str, until: Str) -> (Moment, Moment) {
   period
 }
 
-fn ServerRow.limits(self) -> ServerLimits {
+fn File.limits(self, row: ServerRow) -> ServerLimits {
   ServerLimits {
-    name: @name,
-    disk_kb: @disk_mb * 1000,
-    transfer_kb_per_second: @transfer_kb_per_second,
-    readers_per_second: @readers_per_second,
+    name: row.name,
+    disk_kb: row.disk_mb * 1000,
+    transfer_kb_per_second: row.transfer_kb_per_second,
+    readers_per_second: row.readers_per_second,
+    site: @servers.find_where(other => other.site is not none and other.site == row.site),
+  }
+}
+
+fn File.check_minimums(self, cluster: Cluster) {
+  sites = cluster.count_sites(List.filled_by(@servers.size, id => ServerId(id)))
+  rule = "must be 1 to {sites}, the number of sites"
+  if @min_copies > sites { fail Invalid { reason: "\"min_copies\": {rule}" } }
+  for id, episode in cluster.episodes {
+    if episode.min_copies > sites {
+      fail Invalid { reason: "\"episodes[{id}].min_copies\": {rule}" }
+    }
   }
 }
 
@@ -115,6 +133,7 @@ fn File.episode(self, row: EpisodeRow) -> Episode {
     panels: row.panels,
     panel_kb: row.panel_kb,
     forecast_readers: @forecast(row),
+    min_copies: row.min_copies else @min_copies,
   }
 }
 

@@ -80,3 +80,46 @@ test "a damaged file is read or refused, without a panic" (position: u16, byte: 
   damaged[Int(position) % damaged.size] = byte
   _ = parse(damaged) catch e { expect not e.reason.is_empty() }
 }
+
+// The first two servers are at a site that's called the same as the third, which has none.
+fn at_two_sites(settings: Str, first_episode: Str = "") -> Scenario {
+  var source = valid.replace(`"servers"`, "{settings} \"servers\"")
+  for name in [`"name": "seoul"`, `"name": "busan"`] {
+    source = source.replace(name, name + `, "site": "daegu"`)
+  }
+
+  parse(source.replace(`"actual_readers"`, "{first_episode} \"actual_readers\""))
+}
+
+test "a server without a site is a site of its own, whatever it's called" {
+  cluster = at_two_sites("").cluster
+  expect cluster.count_sites([0, 1]) == 1 and cluster.count_sites([0, 1, 2]) == 2
+  expect parse(valid).cluster.count_sites([0, 1, 2]) == 3
+}
+
+test "an episode's minimum defaults to the scenario's, and that to 1" {
+  expect parse(valid).cluster.episodes.map(episode => episode.min_copies) == [1, 1]
+  expect at_two_sites(`"min_copies": 2,`, `"min_copies": 1,`).cluster.episodes
+      .map(episode => episode.min_copies)
+    == [1, 2]
+}
+
+test "the wait for repair is 10 minutes by default, and may be 0 but no less" {
+  expect parse(valid).cluster.repair == 10m
+  expect at_two_sites(`"repair_minutes": 0,`).cluster.repair == 0s
+  expect refusal(`"servers"`, `"repair_minutes": -1, "servers"`).starts_with(`"repair_minutes": `)
+}
+
+test "a minimum under 1 or above the number of sites is refused, by its field" {
+  expect at_two_sites(`"min_copies": 3,`) fails Invalid {
+    reason: `"min_copies": must be 1 to 2, the number of sites`,
+  }
+
+  expect at_two_sites("", `"min_copies": 3,`) fails Invalid {
+    reason: `"episodes[0].min_copies": must be 1 to 2, the number of sites`,
+  }
+
+  field = "\"min_copies\": {each(0, -1)}, "
+  expect refusal(`"servers"`, field + `"servers"`).starts_with(`"min_copies": `)
+  expect refusal(`"stored_on"`, field + `"stored_on"`).starts_with(`"episodes[1].min_copies": `)
+}
