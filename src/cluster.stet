@@ -46,6 +46,8 @@ pub fn Cluster.count_sites(self, servers: [ServerId]) -> Size {
   Set.of(servers.map(id => @site(id))).size
 }
 
+pub fn Cluster.has_minimums(self) -> Bool { @episodes.any(episode => episode.min_copies > 1) }
+
 pub fn Cluster.readers_per_second(self, servers: [ServerId]) -> Int {
   servers.sum(id => Int(@servers[id].readers_per_second))
 }

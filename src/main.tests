@@ -336,3 +336,90 @@ test "a minimum above the number of sites exits with 2" with scenarios {
     expect run_command("in.json --seed 1") == CommandResult { exit_code: 2, stderr }
   })
 }
+
+test "a release with no room for its minimum is short, and is below it throughout" with scenarios {
+  quiet = episode_row("quiet", tonight, 10_000, `"stored_on": ["seoul"]`)
+  servers = [server_row("seoul", 40), server_row("busan", 39)]
+  source = evening("23:20", servers, [quiet], `"min_copies": 2,`)
+  stdout = """
+    READINESS AT RELEASE
+    Episode           Release  Copies ready  Served in first minute  Verdict
+    quiet    2027-01-08 23:00        1 of 2              322 of 322    short
+
+    READERS
+    Episode   Came  Served  Turned away: busy  No copy
+    quiet    4,004   4,004                  0        0
+
+    COPIES
+    Episode  At start  Moved  Reclaimed  At end  Canceled
+    quiet           1      0          0       1         0
+
+    MINIMUM COPIES
+    Episode  Minimum  Fewest sites  Sites at end  Seconds below
+    quiet          2             1             1          4,800
+
+    SERVERS
+    Server  Served  Peak readers/s  Peak disk MB  Sent MB
+    seoul    4,004        7 of 200      40 of 40        0
+    busan        0        0 of 200       0 of 39        0
+
+    Ready at release: 0 of 1
+    Readers turned away: 0 of 4,004 (0.00%)
+    Copies moved: 0 (0 MB sent)
+    Copies reclaimed: 0
+    Below minimum at end: 1 of 1
+    Messages: 2,368 sent, 58 duplicated, 120 lost
+
+    """
+  with_scenario(source, () => {
+    expect run_command("in.json --seed 1") == CommandResult { stdout }
+  })
+}
+
+test "two copies at one site are short of a minimum of two" with scenarios {
+  hit = episode_row("hit", tonight, 150_000, `"stored_on": ["seoul-1", "seoul-2"]`)
+  source = evening("23:05", seoul_and_busan(40, 39), [hit], `"min_copies": 2,`)
+  stdout = """
+    READINESS AT RELEASE
+    Episode           Release  Copies ready  Served in first minute  Verdict
+    hit      2027-01-08 23:00        2 of 2          4,835 of 4,835    short
+
+    READERS
+    Episode    Came  Served  Turned away: busy  No copy
+    hit      21,633  21,633                  0        0
+
+    COPIES
+    Episode  At start  Moved  Reclaimed  At end  Canceled
+    hit             2      0          0       2         0
+
+    MINIMUM COPIES
+    Episode  Minimum  Fewest sites  Sites at end  Seconds below
+    hit            2             1             1          3,900
+
+    SERVERS
+    Server   Served  Peak readers/s  Peak disk MB  Sent MB
+    seoul-1  10,891       50 of 200      40 of 40        0
+    seoul-2  10,742       49 of 200      40 of 40        0
+    busan         0        0 of 200       0 of 39        0
+
+    Ready at release: 0 of 1
+    Readers turned away: 0 of 21,633 (0.00%)
+    Copies moved: 0 (0 MB sent)
+    Copies reclaimed: 0
+    Below minimum at end: 1 of 1
+    Messages: 2,889 sent, 72 duplicated, 147 lost
+
+    """
+  with_scenario(source, () => {
+    expect run_command("in.json --seed 1") == CommandResult { stdout }
+  })
+}
+
+test "sites and the wait for repair change nothing if every episode's minimum is 1" with scenarios {
+  source = small_with(`"min_copies": 3, "repair_minutes": 0`)
+    .replace(`"title"`, `"min_copies": 1, "title"`)
+  at_one_site = small.replace(`"disk_mb"`, `"site": "korea", "disk_mb"`)
+  with_scenario(each(source, at_one_site), () => {
+    expect run_command("in.json") == CommandResult { stdout: small_report.utf8_lossy() }
+  })
+}

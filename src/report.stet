@@ -6,7 +6,9 @@ import ./local_time
 import ./simulation { Opening, Simulation }
 
 pub fn summary(run: Simulation) -> Text {
-  [readiness(run), readers(run), copies(run), servers(run), totals(run)].join("\n")
+  var sections: List<Text> = [readiness(run), readers(run), copies(run)]
+  if run.scenario.cluster.has_minimums() { sections.push(minimum_copies(run)) }
+  (sections + [servers(run), totals(run)]).join("\n")
 }
 
 // The first column is a name, and the others are aligned as numbers.
@@ -25,12 +27,16 @@ type Verdict = ready | short | late | overrun
 fn verdict(run: Simulation, opening: Opening) -> Verdict {
   claim (result == :ready)
     == (opening.ready.size >= max(opening.planned, opening.needed)
+      and run.scenario.cluster.count_sites(opening.ready)
+        >= run.scenario.cluster.episodes[opening.episode].min_copies
       and run.first_minutes[opening.episode].too_busy + run.first_minutes[opening.episode].no_copy
         <= 0)
 
   if run.first_minutes[opening.episode].turned_away() > 0 { return :overrun }
   if opening.ready.size < opening.planned { return :late }
-  if opening.ready.size < opening.needed { :short } else { :ready }
+  cluster = run.scenario.cluster
+  lacks_sites = cluster.count_sites(opening.ready) < cluster.episodes[opening.episode].min_copies
+  if opening.ready.size < opening.needed or lacks_sites { :short } else { :ready }
 }
 
 fn readiness(run: Simulation) -> Text {
@@ -89,6 +95,29 @@ fn copies(run: Simulation) -> Text {
   section("COPIES", ["Episode", "At start", "Moved", "Reclaimed", "At end", "Canceled"], rows)
 }
 
+fn minimum_copies(run: Simulation) -> Text {
+  var rows = List<List<Text>>()
+  for id, seen in run.presence {
+    minimum = run.scenario.cluster.episodes[id].min_copies
+    counts: List<Int> = [minimum, seen.fewest_sites, seen.latest_sites, seen.seconds_below]
+    rows.push(episode_row(run, id, counts))
+  }
+
+  header: List<Text> = ["Episode", "Minimum", "Fewest sites", "Sites at end", "Seconds below"]
+  section("MINIMUM COPIES", header, rows)
+}
+
+// The whole line, or nothing if every minimum is 1.
+fn below_minimum(run: Simulation) -> Text {
+  if not run.scenario.cluster.has_minimums() { return "" }
+  var below = 0
+  for id, episode in run.scenario.cluster.episodes {
+    if run.presence[id].latest_sites < episode.min_copies { below += 1 }
+  }
+
+  "Below minimum at end: {below} of {run.presence.size}\n"
+}
+
 fn servers(run: Simulation) -> Text {
   var rows = List<List<Text>>()
   for id, limits in run.scenario.cluster.servers {
@@ -123,7 +152,7 @@ fn totals(run: Simulation) -> Text {
     Readers turned away: {turned_away} ({percent.to_fixed(2)}%)
     Copies moved: {changes(run, :confirmed).sum().with_commas()} ({sent_mb} MB sent)
     Copies reclaimed: {changes(run, :reclaimed).sum().with_commas()}
-    Messages: {messages.sent.with_commas()} sent, {faults}
+    {below_minimum(run)}Messages: {messages.sent.with_commas()} sent, {faults}
 
     """
 }

@@ -1,5 +1,6 @@
 import random
-import ./network { Faults, Outage }
+import ./cluster { Episode }
+import ./network { Faults, Outage, OutageKind }
 import ./samples { cluster_of, episode_at, start }
 import ./scenario { Scenario }
 
@@ -88,4 +89,32 @@ test "a release is ready only if its copies are enough for its forecast, and ser
     expect plain_summary(run).contains("Ready at release: 0 of 1")
     expect not plain_summary(run).contains(" ready READERS")
   }
+}
+
+// The episode isn't out yet, and is on both servers.
+test "sites are counted in each second that a server is running, cut off or not" {
+  end = start + 5m
+  kind = each(OutageKind.all)
+  until = each(end - 1s, end)
+  given = Scenario {
+    start,
+    end,
+    cluster: cluster_of([1, 1], [Episode { ..episode_at(start + 1h), min_copies: 2 }]),
+    is_stored: [[true, true]],
+    actual_readers: [0],
+    faults: Faults { outages: [Outage { server: 1, kind, from: end - 1m, until }] },
+  }
+
+  var run = Simulation(given, 1)
+  run.run_until(end)
+  (row, below) = if kind == :cut_off {
+    ("2 2 2 0", 0)
+  } else if until == end {
+    ("2 1 1 60", 1)
+  } else {
+    ("2 1 2 59", 0)
+  }
+
+  expect plain_summary(run).contains("Seconds below episode {row} SERVERS")
+  expect plain_summary(run).contains("Below minimum at end: {below} of 1 ")
 }

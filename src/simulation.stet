@@ -23,6 +23,9 @@ pub data ServerUse {
   sent_kb: Int = 0,
 }
 
+// The sites where a running server really had every panel of an episode, second by second.
+pub data Presence { fewest_sites: Size, latest_sites: Size = 0, seconds_below: Int = 0 }
+
 pub type Simulation {
   pub readonly scenario: Scenario,
   pub readonly now: Moment,
@@ -35,6 +38,7 @@ pub type Simulation {
   pub readonly tallies: List<Tally>,        // by episode
   pub readonly first_minutes: List<Tally>,  // by episode
   pub readonly usage: List<ServerUse>,      // by server
+  pub readonly presence: List<Presence>,    // by episode, and only measured if there are minimums
 }
   claim @servers.size == @scenario.cluster.servers.size
   claim every id, server in @servers { server.is_set_up(@scenario.cluster, id) }
@@ -88,6 +92,7 @@ pub fn Simulation.new(scenario: Scenario, seed: Int) -> Simulation {
     tallies: List.filled(cluster.episodes.size, Tally {}),
     first_minutes: List.filled(cluster.episodes.size, Tally {}),
     usage: List.filled(cluster.servers.size, ServerUse {}),
+    presence: List.filled(cluster.episodes.size, Presence { fewest_sites: cluster.servers.size }),
   }
 }
 
@@ -117,6 +122,7 @@ pub fn Simulation.run_until(edit self, end: Moment) {
     for id in running { @tick_server(id) }
     @admit_readers(running)
     @measure(running)
+    if @scenario.cluster.has_minimums() { @measure_sites(running) }
     @now += 1s
     @restart_servers()
   }
@@ -215,8 +221,18 @@ fn Simulation.measure(edit self, running: [ServerId]) {
     ready = running.filter(id => @servers[id].storage.offers(episode, @now))
     homes = @controller.planned[episode]
     audience = @controller.forecast.audience(episode)
-    needed = readiness.copies_needed(@scenario.cluster, homes, audience)
+    needed = max(readiness.copies_needed(@scenario.cluster, homes, audience), details.min_copies)
     @openings.push(Opening { episode, planned: homes.size, needed, ready })
+  }
+}
+
+fn Simulation.measure_sites(edit self, running: [ServerId]) {
+  cluster = @scenario.cluster
+  for episode, edit seen in @presence {
+    holders = running.filter(id => @servers[id].storage.replica(episode).is_complete())
+    seen.latest_sites = cluster.count_sites(holders)
+    seen.fewest_sites = min(seen.fewest_sites, seen.latest_sites)
+    if seen.latest_sites < cluster.episodes[episode].min_copies { seen.seconds_below += 1 }
   }
 }
 
