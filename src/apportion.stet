@@ -31,11 +31,11 @@ pub data Situation {
     relief.size == cluster.episodes.size,
     is_reachable.size == cluster.servers.size
 
-pub data Spare { episode: EpisodeId, server: ServerId }
+pub data PlannedCopy { episode: EpisodeId, server: ServerId }
 
 pub type Plan {
-  pub readonly homes: List<List<ServerId>>,  // by episode
-  pub readonly spares: List<Spare> = [],     // in the order that they were given
+  pub readonly homes: List<List<ServerId>>,     // by episode
+  pub readonly spares: List<PlannedCopy> = [],  // in the order that they were given
   // The rest are by server.
   loads: List<F64>,
   unplanned_kb: List<Int>,
@@ -195,7 +195,7 @@ fn Plan.give_spare(edit self, known: Situation, episode: EpisodeId) {
 
   server = @best_server(known, episode) else panic("an eligible episode has a server")
   @add_home(known, episode, server)
-  @spares.push(Spare { episode, server })
+  @spares.push(PlannedCopy { episode, server })
 }
 
 fn Plan.is_eligible(self, known: Situation, episode: EpisodeId) -> Bool {

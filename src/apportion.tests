@@ -62,7 +62,8 @@ test "a crowded episode takes its turn by readers per copy, on the servers that 
   relief = List.filled(3, Relief { copies: 3, servers: [0, 1, 3, 4] })
   is_reachable = List.filled(5, true)
   plan = Plan(Situation { cluster: fleet, placements, expected, relief, is_reachable, now: start })
-  expect plan.spares[3..] == [Spare { episode: 2, server: 3 }, Spare { episode: 1, server: 4 }]
+  expect plan.spares[3..]
+    == [PlannedCopy { episode: 2, server: 3 }, PlannedCopy { episode: 1, server: 4 }]
 }
 
 test "a copy that exists is preferred, and then one that displaces nothing" {

@@ -1,5 +1,5 @@
 // The rules that the controller follows. It knows the servers only by their messages.
-import ./apportion { Plan, Relief, Situation, Spare }
+import ./apportion { Plan, Relief, Situation, PlannedCopy }
 import ./cluster { Cluster, EpisodeId, ServerId }
 import ./crowding { Crowding, Outlook }
 import ./demand { Rate }
@@ -221,29 +221,34 @@ spec fn Round.is_followed(self, before: [Placement], after: [Placement]) -> Bool
 }
 
 // It's planned, and neither its server nor its episode's first home is silent.
-spec fn Round.can_make(self, spare: Spare) -> Bool {
-  @is_planned(spare.episode, spare.server)
-    and @is_reachable.get(spare.server) == true
-    and @is_reachable.get(@plan.homes[spare.episode][0]) == true
+spec fn Round.can_make(self, wanted: PlannedCopy) -> Bool {
+  @is_planned(wanted.episode, wanted.server)
+    and @is_reachable.get(wanted.server) == true
+    and @is_reachable.get(@plan.homes[wanted.episode][0]) == true
 }
 
 // It's been ordered, or it's waiting its turn behind another copy of its episode. That one is
 // planned too, or was under way as the round began, and isn't on a much slower link.
-spec fn Round.is_in_hand(self, spare: Spare, before: [Placement], after: [Placement]) -> Bool {
-  was = before.get(spare.episode) else return false
-  placement = after.get(spare.episode) else return false
-  placement.keeps(spare.server) or any id, is_reachable in @is_reachable {
+spec fn Round.is_in_hand(
+  self,
+  wanted: PlannedCopy,
+  before: [Placement],
+  after: [Placement],
+) -> Bool {
+  was = before.get(wanted.episode) else return false
+  placement = after.get(wanted.episode) else return false
+  placement.keeps(wanted.server) or any id, is_reachable in @is_reachable {
     is_reachable
-      and not rules.is_much_slower(@cluster, spare.episode, id, spare.server)
+      and not rules.is_much_slower(@cluster, wanted.episode, id, wanted.server)
       and (was.has(id, :copying)
-        or (placement.has(id, :copying) and @is_planned(spare.episode, id)))
+        or (placement.has(id, :copying) and @is_planned(wanted.episode, id)))
   }
 }
 
-spec fn Round.has_room(self, placements: [Placement], spare: Spare) -> Bool {
-  limits = @cluster.servers.get(spare.server) else return false
-  episode = @cluster.episodes.get(spare.episode) else return false
-  rules.kept_kb(@cluster, placements, spare.server) + episode.size_kb() <= limits.disk_kb
+spec fn Round.has_room(self, placements: [Placement], wanted: PlannedCopy) -> Bool {
+  limits = @cluster.servers.get(wanted.server) else return false
+  episode = @cluster.episodes.get(wanted.episode) else return false
+  rules.kept_kb(@cluster, placements, wanted.server) + episode.size_kb() <= limits.disk_kb
 }
 
 fn Controller.carry_out(edit self, round: Round) {
@@ -297,13 +302,13 @@ fn Controller.review_crowding(edit self, round: Round) {
   })
 }
 
-fn Controller.start_copy(edit self, round: Round, spare: Spare) {
-  proved require round.suits(@placements) and round.can_make(spare)
+fn Controller.start_copy(edit self, round: Round, wanted: PlannedCopy) {
+  proved require round.suits(@placements) and round.can_make(wanted)
 
   claim round.suits(@placements) and round.is_followed(old @placements, @placements)
-  claim round.is_in_hand(spare, old @placements, @placements)
+  claim round.is_in_hand(wanted, old @placements, @placements)
 
-  Spare { episode, server } = spare
+  PlannedCopy { episode, server } = wanted
   placement = @placements[episode]
   if placement.status(server).is_kept { return }
 
@@ -315,7 +320,7 @@ fn Controller.start_copy(edit self, round: Round, spare: Spare) {
 
   if under_way >= sources { return }
 
-  @make_room(round, spare)
+  @make_room(round, wanted)
   spec before = @placements
   @placements[episode].add(server)
   proof rules.one_more_copy_fits(round.cluster, before, @placements, episode, server)
@@ -324,17 +329,17 @@ fn Controller.start_copy(edit self, round: Round, spare: Spare) {
 
 // Reclaims copies that aren't in the plan, starting with the least read. The plan fits on the
 // disk, so that frees enough.
-fn Controller.make_room(edit self, round: Round, spare: Spare) {
-  proved require round.suits(@placements) and round.is_reachable.get(spare.server) == true
-  proved require round.is_planned(spare.episode, spare.server)
-  proved require not @placements[spare.episode].keeps(spare.server)
+fn Controller.make_room(edit self, round: Round, wanted: PlannedCopy) {
+  proved require round.suits(@placements) and round.is_reachable.get(wanted.server) == true
+  proved require round.is_planned(wanted.episode, wanted.server)
+  proved require not @placements[wanted.episode].keeps(wanted.server)
 
   claim round.suits(@placements) and round.is_followed(old @placements, @placements)
-  claim not @placements[spare.episode].keeps(spare.server)
-  claim round.has_room(@placements, spare)
-  claim if round.has_room(old @placements, spare) { @placements == old @placements }
+  claim not @placements[wanted.episode].keeps(wanted.server)
+  claim round.has_room(@placements, wanted)
+  claim if round.has_room(old @placements, wanted) { @placements == old @placements }
 
-  server = spare.server
+  server = wanted.server
   var unplanned = List<EpisodeId>()
   for episode, placement in @placements {
     invariant every id in 0..episode {
@@ -345,7 +350,7 @@ fn Controller.make_room(edit self, round: Round, spare: Spare) {
     if placement.status(server).is_kept and not is_planned { unplanned.push(episode) }
   }
 
-  size_kb = round.cluster.episodes[spare.episode].size_kb()
+  size_kb = round.cluster.episodes[wanted.episode].size_kb()
   unplanned.sort_by(id => round.expected[id])
   for at, episode in unplanned {
     invariant every id in unplanned[..at] { not @placements[id].keeps(server) }
@@ -354,7 +359,7 @@ fn Controller.make_room(edit self, round: Round, spare: Spare) {
     @reclaim(round, episode, server)
   }
 
-  proof rules.plan_leaves_room(round.cluster, @placements, round.plan.homes, spare.episode, server)
+  proof rules.plan_leaves_room(round.cluster, @placements, round.plan.homes, wanted.episode, server)
 }
 
 // The episode is out, the copy hasn't been planned for 10 minutes, and its server isn't silent.
