@@ -1,10 +1,11 @@
 // Works out which servers should hold each episode.
 //
-// Every episode keeps one of its confirmed copies. The disk that's left is handed out one spare
-// copy at a time, as seats are in an election, until no episode is eligible for another.
+// Every episode keeps one of its confirmed copies, and then gets standing copies at other sites, up
+// to its minimum. The disk that's left is handed out one spare copy at a time, as seats are in an
+// election, until no episode is eligible for another.
 import ./cluster { Cluster, EpisodeId, ServerId }
 import ./demand { Rate, one_reader }
-import ./placement { Placement }
+import ./placement { Placement, Status }
 import ./plan_rules as rules
 
 // An episode wants another copy while it alone would fill more than this of its servers' reader
@@ -34,8 +35,9 @@ pub data Situation {
 pub data PlannedCopy { episode: EpisodeId, server: ServerId }
 
 pub type Plan {
-  pub readonly homes: List<List<ServerId>>,     // by episode
-  pub readonly spares: List<PlannedCopy> = [],  // in the order that they were given
+  pub readonly homes: List<List<ServerId>>,       // by episode
+  pub readonly standing: List<PlannedCopy> = [],  // leaving out each episode's first home
+  pub readonly spares: List<PlannedCopy> = [],    // in the order that they were given
   // The rest are by server.
   loads: List<F64>,
   unplanned_kb: List<Int>,
@@ -52,19 +54,28 @@ spec fn Plan.describes(self, cluster: Cluster) -> Bool {
     }
 }
 
-// An episode's first home is the copy that it keeps, and the others are its spares. If it has any,
-// none of its homes is silent.
-pub spec fn Plan.lists_spares(self, known: Situation) -> Bool {
-  @spares.all(spare => {
-    @homes.get(spare.episode) is some(homes) and homes.size > 1 and homes.has(spare.server)
-  })
+// An episode's first home is the copy that it keeps. Then come its other standing copies, which are
+// no more than its minimum needs, and then its spares. Only the first home may be silent, and then
+// there are no spares.
+pub spec fn Plan.lists_copies(self, known: Situation) -> Bool {
+  @standing.all(one => @homes.get(one.episode) is some(homes) and homes.has(one.server))
+    and @spares.all(spare => {
+      @homes.get(spare.episode) is some(homes)
+        and homes.has(spare.server)
+        and homes.all(id => known.is_reachable.get(id) == true)
+    })
     and every episode, homes in @homes {
+      standing = servers_for(@standing, episode)
       homes.size > 0
-        and (homes.size == 1 or homes.all(id => known.is_reachable.get(id) == true))
+        and homes[1..].all(id => known.is_reachable.get(id) == true)
         and rules.can_rely_on(known, episode, homes[0])
-        and homes[1..]
-          == @spares.filter(spare => spare.episode == episode).map(spare => spare.server)
+        and homes[1..] == standing + servers_for(@spares, episode)
+        and standing.size < rules.minimum(known.cluster, episode)
     }
+}
+
+spec fn servers_for(copies: [PlannedCopy], episode: Int) -> [ServerId] {
+  copies.filter(one => one.episode == episode).map(one => one.server)
 }
 
 pub fn Plan.new(known: Situation) -> Plan {
@@ -76,11 +87,16 @@ pub fn Plan.new(known: Situation) -> Plan {
     rules.plan_fits(known.cluster, result.homes)
   }
 
-  // Each episode has one confirmed copy, and all of its others are spares from `give_spare`.
-  claim result.homes.size == known.cluster.episodes.size and result.lists_spares(known)
-  claim never uses Plan.add_home except [Plan.with_one_copy_each, Plan.give_spare]
+  // Each episode has one confirmed copy, and all of its others are standing copies or spares.
+  claim result.homes.size == known.cluster.episodes.size and result.lists_copies(known)
+  claim never uses Plan.add_home except [
+    Plan.with_one_copy_each,
+    Plan.add_standing,
+    Plan.give_spare,
+  ]
 
   var plan = Plan.with_one_copy_each(known)
+  for episode in 0..plan.homes.size { plan.keep_standing(known, episode) }
   while plan.next_in_line(known) is some(episode) { plan.give_spare(known, episode) }
   plan
 }
@@ -130,7 +146,9 @@ fn Plan.with_one_copy_each(known: Situation) -> Plan {
         and homes.all(home => rules.can_rely_on(known, id, home))
     }
 
-    plan.add_home(known, episode, plan.first_home(known, episode, holders[episode]))
+    home = plan.best_to_keep(known, episode, holders[episode])
+      else panic("a Placement has a confirmed copy")
+    plan.add_home(known, episode, home)
   }
 
   plan
@@ -138,18 +156,39 @@ fn Plan.with_one_copy_each(known: Situation) -> Plan {
 
 // Until its rush is over, an episode may yet be a surprise hit, whose spares all come from this
 // copy.
-fn Plan.first_home(self, known: Situation, episode: EpisodeId, holders: [ServerId]) -> ServerId {
+fn Plan.best_to_keep(self, known: Situation, episode: EpisodeId, holders: [ServerId]) -> ServerId? {
   cluster = known.cluster
   is_new = known.now < cluster.episodes[episode].release + cluster.rush
-  home = holders.max_by(id => {
+  try holders.max_by(id => {
     is_slow = is_new
       and holders.any(
         other => known.is_reachable[other] and cluster.is_much_slower(episode, id, other)
       )
     (known.is_reachable[id], not is_slow, @unplanned_kb[id])
   })
+}
 
-  home else panic("a Placement has a confirmed copy")
+// Copies that it already has count toward an episode's minimum, the confirmed ones first. They're
+// planned before any new copy, so that none of them is reclaimed or displaced.
+fn Plan.keep_standing(edit self, known: Situation, episode: EpisodeId) {
+  if known.cluster.episodes[episode].min_copies == 1 { return }
+  @keep_at_other_sites(known, episode, :confirmed)
+  @keep_at_other_sites(known, episode, :copying)
+}
+
+fn Plan.keep_at_other_sites(edit self, known: Situation, episode: EpisodeId, status: Status) {
+  cluster = known.cluster
+  holders = known.placements[episode].servers_with(status).filter(id => known.is_reachable[id])
+  while @copies(episode) < cluster.episodes[episode].min_copies {
+    elsewhere = holders.filter(id => not cluster.shares_site(id, @homes[episode]))
+    server = @best_to_keep(known, episode, elsewhere) else return
+    @add_standing(known, episode, server)
+  }
+}
+
+fn Plan.add_standing(edit self, known: Situation, episode: EpisodeId, server: ServerId) {
+  @add_home(known, episode, server)
+  @standing.push(PlannedCopy { episode, server })
 }
 
 fn Plan.copies(self, episode: EpisodeId) -> Size { @homes[episode].size }
@@ -191,7 +230,7 @@ fn Plan.give_spare(edit self, known: Situation, episode: EpisodeId) {
 
   claim @describes(known.cluster)
   claim if rules.plan_fits(known.cluster, old @homes) { rules.plan_fits(known.cluster, @homes) }
-  claim if (old self).lists_spares(known) { @lists_spares(known) }
+  claim if (old self).lists_copies(known) { @lists_copies(known) }
 
   server = @best_server(known, episode) else panic("an eligible episode has a server")
   @add_home(known, episode, server)
@@ -212,7 +251,7 @@ fn Plan.candidates(self, known: Situation, episode: EpisodeId) -> List<ServerId>
   claim every server in result { rules.may_go_to(known, @homes, episode, server) }
 
   homes = @homes[episode]
-  if known.expected[episode] == 0 or not homes.any(id => known.is_reachable[id]) { return [] }
+  if known.expected[episode] == 0 or not known.is_reachable[homes[0]] { return [] }
   wants_copy = @wants_copy(known, episode)
   relief = known.relief[episode]
   if not wants_copy and homes.size >= relief.copies { return [] }

@@ -42,6 +42,10 @@ pub data Cluster {
 
 pub fn Cluster.site(self, server: ServerId) -> SiteId { @servers[server].site else server }
 
+pub fn Cluster.shares_site(self, server: ServerId, others: [ServerId]) -> Bool {
+  others.any(id => @site(id) == @site(server))
+}
+
 pub fn Cluster.count_sites(self, servers: [ServerId]) -> Size {
   Set.of(servers.map(id => @site(id))).size
 }

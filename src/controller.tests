@@ -1,7 +1,7 @@
 import ./cluster { Episode }
 import ./message { Traffic }
 import ./replica { Order, Receipt }
-import ./samples { cluster_of, episode_at, start }
+import ./samples { cluster_of, episode_at, start, with_minimum }
 
 // A controller whose servers finish every order at once, unless they're silent.
 type Bench {
@@ -225,4 +225,26 @@ test "no panel is fetched from a server that's much slower than another with the
   bench.fleet.servers[0].transfer_kb_per_second = 1
   fetch = Instruction { episode: 0, order: Order { version: 1, keep: true }, sources: [1] }
   expect bench.controller.tick(bench.fleet, start)[2] == :to_server(2, :instructions([fetch]))
+}
+
+const old_pair = with_minimum(2, episode_at(start - 1h))
+
+test "an episode fades to its minimum, at separate sites" {
+  var bench = Bench([(old_pair, [0, 1, 2, 3])])
+  for id in 0..3 { bench.fleet.servers[id].site = 0 }
+  bench.run_for(1h)
+  expect bench.holders(0) == [0, 3]
+}
+
+test "a silent server's copy is no reason to reclaim another" {
+  var bench = Bench([(old_pair, [0, 1, 2])])
+  bench.silent = [each(0..3)]
+  bench.run_for(1h)
+  expect bench.holders(0) == [0, 1, 2]
+}
+
+test "a hit takes the room of a surplus copy, but not of a standing one" {
+  var bench = Bench([(episode_at(start, 200_000), [0]), (old_pair, [1, 2, 3])])
+  bench.run_for(5m)
+  expect bench.holders(0) == [0, 3] and bench.holders(1) == [1, 2]
 }

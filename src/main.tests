@@ -423,3 +423,50 @@ test "sites and the wait for repair change nothing if every episode's minimum is
     expect run_command("in.json") == CommandResult { stdout: small_report.utf8_lossy() }
   })
 }
+
+const last_week = "2027-01-01 20:00"
+
+test "a hit is short rather than take an unread episode below its minimum" with scenarios {
+  episodes = [
+    episode_row("hit", tonight, 200_000, `"stored_on": ["seoul"]`),
+    episode_row("old", last_week, 0, `"stored_on": ["busan", "daegu"], "min_copies": 2`),
+  ]
+  source = evening("23:20", ["seoul", "busan", "daegu"].map(name => server_row(name, 40)), episodes)
+  stdout = """
+    READINESS AT RELEASE
+    Episode           Release  Copies ready  Served in first minute  Verdict
+    hit      2027-01-08 23:00        1 of 3          6,440 of 6,440    short
+
+    READERS
+    Episode    Came  Served  Turned away: busy  No copy
+    hit      80,108  80,108                  0        0
+    old           0       0                  0        0
+
+    COPIES
+    Episode  At start  Moved  Reclaimed  At end  Canceled
+    hit             1      0          0       1         0
+    old             2      0          0       2         0
+
+    MINIMUM COPIES
+    Episode  Minimum  Fewest sites  Sites at end  Seconds below
+    hit            1             1             1              0
+    old            2             2             2              0
+
+    SERVERS
+    Server  Served  Peak readers/s  Peak disk MB  Sent MB
+    seoul   80,108      129 of 200      40 of 40        0
+    busan        0        0 of 200      40 of 40        0
+    daegu        0        0 of 200      40 of 40        0
+
+    Ready at release: 0 of 1
+    Readers turned away: 0 of 80,108 (0.00%)
+    Copies moved: 0 (0 MB sent)
+    Copies reclaimed: 0
+    Below minimum at end: 0 of 2
+    Messages: 3,555 sent, 83 duplicated, 176 lost
+
+    """
+  with_scenario(source, () => {
+    expect run_command("in.json --seed 1") == CommandResult { stdout }
+  })
+}

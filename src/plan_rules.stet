@@ -36,6 +36,10 @@ pub spec fn can_rely_on(known: Situation, episode: Int, server: Int) -> Bool {
   }
 }
 
+pub spec fn minimum(cluster: Cluster, episode: Int) -> Int {
+  cluster.episodes.get(episode)?.min_copies else 1
+}
+
 // It fills over a quarter of its servers' reader limits or, with a single copy, over 75% of its
 // server's limit divided by the size of the catalog. Both sides are in billionths of a reader.
 pub spec fn wants_copy(known: Situation, homes: [ServerId], episode: Int) -> Bool {
@@ -70,10 +74,11 @@ pub spec fn may_go_to(
   can_take(known, homes, episode, server) and (wants_copy(known, held, episode) or is_relief)
 }
 
-// A server that isn't silent can send a copy, and there's another that it may go to.
+// Its first home isn't silent, and so can send a copy, and there's a server that it may go to.
 pub spec fn is_eligible(known: Situation, homes: [List<ServerId>], episode: Int) -> Bool {
   held = homes.get(episode) else return false
-  held.any(id => known.is_reachable.get(id) == true)
+  first = held.first() else return false
+  known.is_reachable.get(first) == true
     and any server in 0..known.cluster.servers.size { may_go_to(known, homes, episode, server) }
 }
 

@@ -1,7 +1,6 @@
 import random
-import ./cluster { Episode }
 import ./network { Faults, Outage, OutageKind }
-import ./samples { cluster_of, episode_at, start }
+import ./samples { cluster_of, episode_at, start, with_minimum }
 import ./scenario { Scenario }
 
 const small_file: [u8] = embed "../scenarios/small.json"
@@ -99,7 +98,7 @@ test "sites are counted in each second that a server is running, cut off or not"
   given = Scenario {
     start,
     end,
-    cluster: cluster_of([1, 1], [Episode { ..episode_at(start + 1h), min_copies: 2 }]),
+    cluster: cluster_of([1, 1], [with_minimum(2, episode_at(start + 1h))]),
     is_stored: [[true, true]],
     actual_readers: [0],
     faults: Faults { outages: [Outage { server: 1, kind, from: end - 1m, until }] },

@@ -1,11 +1,15 @@
 // Small clusters for the tests of single nodes.
-import ./cluster { Cluster, Count, Episode, ServerLimits }
+import ./cluster { Amount, Cluster, Count, Episode, ServerLimits }
 
 pub const start = Moment.epoch()
 
 // It takes 1,000 kB, and five seconds to copy. A tenth of its readers come in the first minute.
 pub fn episode_at(release: Moment, forecast_readers: Count = 0) -> Episode {
   Episode { title: "episode", release, panels: 10, panel_kb: 100, forecast_readers }
+}
+
+pub fn with_minimum(min_copies: Amount, episode: Episode) -> Episode {
+  Episode { ..episode, min_copies }
 }
 
 // Each server has a disk for this many episodes, and serves 100 readers a second.

@@ -238,6 +238,47 @@ test "the rules hold in every second of any run" (seed: u32) {
   expect_rules_kept_throughout(random_scenario(seed), seed)
 }
 
+// The same, with servers at up to three shared sites or at their own, and with any minimums.
+fn random_sites(seed: u32) -> Scenario {
+  var rng = random.stream(seed, 2), given = random_scenario(seed)
+  count = given.cluster.servers.size
+  places = List.filled_by(count, id => if rng.chance(0.5) { rng.below(3) } else { 3 + id })
+  for id, edit limits in given.cluster.servers { limits.site = places.find(places[id]) }
+  for edit episode in given.cluster.episodes {
+    episode.min_copies = rng.between(1, Set.of(places).size)
+  }
+
+  given.cluster.repair = 1m * rng.below(6)
+  given
+}
+
+// The sites whose disks really have every panel, leaving out those that were told to remove it.
+fn Simulation.sites_with(self, episode: EpisodeId) -> Size {
+  var sites = Set<ServerId>()
+  for id, limits in @scenario.cluster.servers {
+    is_whole = @servers[id].storage.replica(episode).is_complete()
+    is_confirmed = @controller.placements[episode].status(id) == :confirmed
+    if is_whole and is_confirmed { sites.add(limits.site else id) }
+  }
+
+  sites.size
+}
+
+test "no episode loses a site that its minimum needs, in any second of any run" (seed: u32) {
+  set_time_limit(120s)
+  given = random_sites(seed)
+  var run = Simulation(given, seed), excesses = List.filled(given.cluster.servers.size, Excess {})
+  while run.now < given.end {
+    before = copy run
+    run.run_until(before.now + 1s)
+    expect_rules_kept(run, before.now, before.tallies)
+    expect_transfer_limits_kept(run, before, edit excesses)
+    for id, episode in given.cluster.episodes {
+      expect run.sites_with(id) >= min(episode.min_copies, before.sites_with(id))
+    }
+  }
+}
+
 test "every reader who comes is counted once, whatever happens to the servers" (seed: u32) {
   set_time_limit(120s)
   given = random_scenario(seed)
