@@ -5,6 +5,7 @@
 // election, until no episode is eligible for another.
 import ./cluster { Cluster, EpisodeId, ServerId }
 import ./demand { Rate, one_reader }
+import ./forecast { Forecast }
 import ./placement { Placement, Status }
 import ./plan_rules as rules
 
@@ -21,6 +22,7 @@ pub data Relief { copies: Size = 0, servers: List<ServerId> = [] }
 // What the controller knows as it plans.
 pub data Situation {
   cluster: read Cluster,
+  forecast: read Forecast,
   placements: [Placement],  // by episode
   expected: [Rate],         // by episode, or 0 if it isn't due for copying yet
   relief: [Relief],         // by episode
@@ -97,6 +99,7 @@ pub fn Plan.new(known: Situation) -> Plan {
 
   var plan = Plan.with_one_copy_each(known)
   for episode in 0..plan.homes.size { plan.keep_standing(known, episode) }
+  plan.give_standing(known)
   while plan.next_in_line(known) is some(episode) { plan.give_spare(known, episode) }
   plan
 }
@@ -184,6 +187,51 @@ fn Plan.keep_at_other_sites(edit self, known: Situation, episode: EpisodeId, sta
     server = @best_to_keep(known, episode, elsewhere) else return
     @add_standing(known, episode, server)
   }
+}
+
+// An episode's place in the line for standing copies.
+data Turn { sites: Size, readers: Rate, episode: EpisodeId }
+
+fn goes_first(a: Turn, b: Turn) -> Bool {
+  (a.sites, -a.readers, a.episode) < (b.sites, -b.readers, b.episode)
+}
+
+// Room only shrinks, so an episode that finds none leaves the line.
+fn Plan.give_standing(edit self, known: Situation) {
+  var line = Heap<Turn>()
+  for episode, homes in @homes {
+    if known.turn(episode, homes) is some(turn) { line.push(turn, goes_first) }
+  }
+
+  while line.pop(goes_first) is some(turn) {
+    server = @best_new_site(known, turn.episode) else continue
+    @add_standing(known, turn.episode, server)
+    if known.turn(turn.episode, @homes[turn.episode]) is some(next) { line.push(next, goes_first) }
+  }
+}
+
+// An episode has no turn if it's at its minimum, or if there's nowhere to copy it from.
+fn Situation.turn(self, episode: EpisodeId, homes: [ServerId]) -> Turn? {
+  sites = homes.size
+  if sites >= @cluster.episodes[episode].min_copies { return none }
+  if not @is_reachable[homes[0]] { return none }
+  Turn { sites, readers: @forecast.expected(@cluster, episode, @now), episode }
+}
+
+// Going by the emptiest disk spreads a backlog over the links, even if nobody is reading it.
+fn Plan.best_new_site(self, known: Situation, episode: EpisodeId) -> ServerId? {
+  cluster = known.cluster
+  size_kb = cluster.episodes[episode].size_kb()
+  var candidates = List<ServerId>()
+  for server, is_reachable in known.is_reachable {
+    fits = @unplanned_kb[server] >= size_kb
+    if is_reachable and fits and not cluster.shares_site(server, @homes[episode]) {
+      candidates.push(server)
+    }
+  }
+
+  fast = cluster.without_slow(episode, candidates)
+  try fast.max_by(server => (@vacant_kb[server] >= size_kb, @unplanned_kb[server]))
 }
 
 fn Plan.add_standing(edit self, known: Situation, episode: EpisodeId, server: ServerId) {

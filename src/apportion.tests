@@ -1,4 +1,6 @@
-import ./samples { cluster_of, episode_at, start }
+import random
+import ./cluster { Episode }
+import ./samples { cluster_of, episode_at, start, with_minimum }
 
 // Each episode is its expected readers a minute, and the servers that hold it. A server's limit is
 // 6,000 a minute.
@@ -9,7 +11,15 @@ fn plan_for(disks: [Size], episodes: [(Size, List<ServerId>)], silent: ServerId?
   expected = episodes.map(((readers, _)) => Rate(readers * one_reader))
   is_reachable = List.filled_by(disks.size, id => silent != id)
   relief = episodes.map(_ => Relief {})
-  Plan(Situation { cluster: fleet, placements, expected, relief, is_reachable, now: start })
+  Plan(Situation {
+    cluster: fleet,
+    forecast: Forecast(fleet),
+    placements,
+    expected,
+    relief,
+    is_reachable,
+    now: start,
+  })
 }
 
 fn Plan.winners(self) -> List<EpisodeId> { @spares.map(spare => spare.episode) }
@@ -45,6 +55,7 @@ test "a spare needs room for its own size, beside all that's planned before it" 
   relief = List.filled(3, Relief {})
   plan = Plan(Situation {
     cluster: fleet,
+    forecast: Forecast(fleet),
     placements,
     expected,
     relief,
@@ -61,7 +72,16 @@ test "a crowded episode takes its turn by readers per copy, on the servers that 
   expected: List<Rate> = [2000 * one_reader, 2500 * one_reader, 3000 * one_reader]
   relief = List.filled(3, Relief { copies: 3, servers: [0, 1, 3, 4] })
   is_reachable = List.filled(5, true)
-  plan = Plan(Situation { cluster: fleet, placements, expected, relief, is_reachable, now: start })
+  plan = Plan(Situation {
+    cluster: fleet,
+    forecast: Forecast(fleet),
+    placements,
+    expected,
+    relief,
+    is_reachable,
+    now: start,
+  })
+
   expect plan.spares[3..]
     == [PlannedCopy { episode: 2, server: 3 }, PlannedCopy { episode: 1, server: 4 }]
 }
@@ -83,6 +103,7 @@ fn homes_with_link(
   fleet.servers[0].transfer_kb_per_second = link
   known = Situation {
     cluster: fleet,
+    forecast: Forecast(fleet),
     placements: [Placement(held)],
     expected: [readers * one_reader],
     relief: [Relief {}],
@@ -129,4 +150,82 @@ test "matches an election by highest averages" (readers: [Hit; 4], seats: Seats)
   var episodes = List<(Size, List<ServerId>)>()
   for count in readers { episodes.push((count, [0])) }
   expect plan_for(disks, episodes).winners() == elected
+}
+
+// The episodes that are out are expected as forecast, and the others aren't due for copying yet.
+fn plan_on(fleet: Cluster, held: [List<ServerId>], silent: ServerId? = none) -> Plan {
+  forecast = Forecast(fleet)
+  expected: List<Rate> = List.filled_by(held.size, id => {
+    if fleet.episodes[id].release > start { 0 } else { forecast.expected(fleet, id, start) }
+  })
+
+  Plan(Situation {
+    cluster: fleet,
+    forecast,
+    placements: held.map(ids => Placement(List.filled_by(fleet.servers.size, id => ids.has(id)))),
+    expected,
+    relief: held.map(_ => Relief {}),
+    is_reachable: List.filled_by(fleet.servers.size, id => silent != id),
+    now: start,
+  })
+}
+
+const unread_pair = with_minimum(2, episode_at(start + 24h))
+
+test "an unreleased, unread episode gets a standing copy at another site" {
+  var fleet = cluster_of([1, 9, 1], [unread_pair])
+  fleet.servers[1].site = 0
+  expect plan_on(fleet, [[0]]).homes == [[0, 2]]
+  expect plan_on(fleet, [[0]], silent: each(0, 2)).homes == [[0]]
+}
+
+test "a standing copy takes a spare's room, but not while there's a vacant disk" {
+  hit = episode_at(start, 20_000)
+  expect plan_on(cluster_of([2, 1], [hit, unread_pair]), [[0, 1], [0]]).homes == [[0], [0, 1]]
+  expect plan_on(cluster_of([2, 1, 1], [hit, unread_pair]), [[0, 1], [0]]).homes == [[0, 1], [0, 2]]
+}
+
+test "a standing copy goes to the emptiest disk that isn't much slower" {
+  var fleet = cluster_of([1, 1, 2, 3], [unread_pair])
+  expect plan_on(fleet, [[0]]).homes == [[0, 3]]
+  fleet.servers[3].transfer_kb_per_second = 49
+  expect plan_on(fleet, [[0]]).homes == [[0, 2]]
+}
+
+test "standing copies count in readers per copy" {
+  episodes = [with_minimum(2, episode_at(start, 300_000)), episode_at(start, 200_000)]
+  expect plan_on(cluster_of([2, 1, 1, 1], episodes), [[0], [0]]).winners() == [1, 0]
+}
+
+test "one standing copy doesn't displace another, however many readers it has" {
+  episodes = [with_minimum(2, episode_at(start, 900_000)), unread_pair]
+  expect plan_on(cluster_of([2, 1], episodes), [[0], [0, 1]]).homes == [[0], [0, 1]]
+}
+
+// Server 0 has every episode, and each other server has room for one. Audiences often tie.
+test "scarce room goes by fewest sites, then by most readers, and then by the catalog" (seed: u32) {
+  var rng = random.new(seed)
+  episodes = List.filled_by(4, _ => {
+    with_minimum(rng.between(1, 4), episode_at(start + 1h * rng.between(-1, 1), 100 * rng.below(3)))
+  })
+
+  var sites = List.filled(4, 1), winners = List<EpisodeId>()
+  room = rng.below(10)
+  while winners.size < room {
+    waiting = [0, 1, 2, 3].filter(id => sites[id] < episodes[id].min_copies)
+    first = waiting.min_by(id => (sites[id], -readers_in_a_minute(episodes[id]), id)) else break
+    sites[first] += 1
+    winners.push(first)
+  }
+
+  var disks: List<Size> = [4]
+  disks.grow_by(room, 1)
+  plan = plan_on(cluster_of(disks, episodes), List.filled(4, [0]))
+  expect plan.standing.map(one => one.episode) == winners
+}
+
+// By an age of t, t / (t + 9 minutes) of an episode's readers have come.
+fn readers_in_a_minute(episode: Episode) -> F64 {
+  F64(episode.forecast_readers)
+    * if episode.release < start { 61.0 / 70.0 - 60.0 / 69.0 } else { 0.1 }
 }

@@ -154,6 +154,7 @@ pub fn Controller.tick(edit self, cluster: Cluster, now: Moment) -> List<Message
   is_reachable = @last_heard.map(heard => now - heard <= silence_limit + cluster.round_trip())
   plan = Plan(Situation {
     cluster,
+    forecast: @forecast,
     placements: @placements,
     expected,
     relief: @relief,
@@ -258,6 +259,7 @@ fn Controller.carry_out(edit self, round: Round) {
   claim round.suits(@placements) and round.is_followed(old @placements, @placements)
   claim round.plan.spares.all(spare => round.is_in_hand(spare, old @placements, @placements))
 
+  for wanted in round.plan.standing { @start_copy(round, wanted) }
   for at, spare in round.plan.spares {
     invariant round.suits(@placements) and round.is_followed(old @placements, @placements)
     invariant every done in round.plan.spares[..at] {
@@ -287,6 +289,7 @@ fn Controller.review_crowding(edit self, round: Round) {
   Round { cluster, plan, expected, is_reachable, now } = round
   known = Situation {
     cluster,
+    forecast: @forecast,
     placements: @placements,
     expected,
     relief: @relief,
@@ -294,12 +297,7 @@ fn Controller.review_crowding(edit self, round: Round) {
     now,
   }
 
-  @relief = @crowding.review(Outlook {
-    known,
-    homes: plan.homes,
-    copying_starts: @copying_starts,
-    forecast: @forecast,
-  })
+  @relief = @crowding.review(Outlook { known, homes: plan.homes, copying_starts: @copying_starts })
 }
 
 fn Controller.start_copy(edit self, round: Round, wanted: PlannedCopy) {

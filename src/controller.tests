@@ -248,3 +248,17 @@ test "a hit takes the room of a surplus copy, but not of a standing one" {
   bench.run_for(5m)
   expect bench.holders(0) == [0, 3] and bench.holders(1) == [1, 2]
 }
+
+// The second episode is read more, but can't be copied until its server answers.
+test "a standing copy that's under way keeps its room" {
+  var bench = Bench([(old_pair, [0]), (with_minimum(2, episode_at(start, 100)), [1])])
+  bench.fleet.servers[3].disk_kb = 0
+  bench.controller.last_heard[1] = start - 1h
+  _ = bench.controller.tick(bench.fleet, start)
+  bench.controller.receive(1, :receipts([]), start)
+
+  // Nor does it lose it if its own source falls silent.
+  bench.controller.last_heard[0] = each(start, start - 1h)
+  _ = bench.controller.tick(bench.fleet, start + instruction_period)
+  expect bench.controller.journal.map(((_, event)) => event) == [:copy_changed(0, 2, :ordered)]
+}

@@ -5,7 +5,6 @@
 import ./apportion { Relief, Situation, popular_percent }
 import ./cluster { Cluster, EpisodeId, ServerId }
 import ./demand { Rate }
-import ./forecast { Forecast }
 
 // The part of each server's reader limit that's counted on. The rest is for the readers who spill
 // over from fuller servers, and for the quiet episodes.
@@ -23,7 +22,6 @@ pub data Outlook {
   known: Situation,
   homes: [List<ServerId>],   // by episode
   copying_starts: [Moment],  // by episode
-  forecast: read Forecast,
 }
 
 // It lasts from when an episode is crowded, or shares a server with one that is, until its expected
@@ -70,7 +68,7 @@ pub fn Crowding.review(edit self, outlook: Outlook) -> List<Relief> {
 
 // However many quiet episodes share a server, they fit in the part that isn't counted on.
 fn Outlook.is_quiet(self, episode: EpisodeId) -> Bool {
-  readers = @forecast.expected(@known.cluster, episode, @known.now)
+  readers = @known.forecast.expected(@known.cluster, episode, @known.now)
   demand.load(@known.cluster, readers, @homes[episode]) * F64(@homes.size) <= 1.0 - usable
 }
 
@@ -154,5 +152,5 @@ fn Outlook.idle(self, spreads: [Spread], view: View) -> List<F64> {
 fn Outlook.load(self, spread: Spread, view: View) -> F64 {
   cluster = @known.cluster
   if cluster.episodes[spread.episode].release > view.horizon { return 0.0 }
-  demand.load(cluster, @forecast.expected(cluster, spread.episode, view.time), spread.servers)
+  demand.load(cluster, @known.forecast.expected(cluster, spread.episode, view.time), spread.servers)
 }

@@ -1,4 +1,5 @@
 import ./demand { one_reader }
+import ./forecast { Forecast }
 import ./placement { Placement }
 import ./samples { cluster_of, episode_at, start }
 
@@ -12,10 +13,20 @@ fn Crowding.relief_for(edit self, rows: [Row], silent: ServerId? = none) -> List
   expected = rows.map(row => Rate(if row.is_due { row.readers * one_reader } else { 0 }))
   relief = rows.map(_ => Relief {})
   is_reachable = List.filled_by(4, id => silent != id)
-  known = Situation { cluster: fleet, placements, expected, relief, is_reachable, now: start }
+  forecast = Forecast(fleet)
+  known = Situation {
+    cluster: fleet,
+    forecast,
+    placements,
+    expected,
+    relief,
+    is_reachable,
+    now: start,
+  }
+
   homes = rows.map(row => row.homes)
   copying_starts = rows.map(_ => start - 5m)
-  @review(Outlook { known, homes, copying_starts, forecast: Forecast(fleet) })
+  @review(Outlook { known, homes, copying_starts })
 }
 
 // What the first episode is given, when nothing has been crowded before.

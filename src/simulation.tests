@@ -1,7 +1,7 @@
 import ./apportion
 import ./cluster { Amount, Count, Episode, ServerLimits }
 import ./network { Faults, Outage, OutageKind }
-import ./samples { cluster_of, episode_at, start }
+import ./samples { cluster_of, episode_at, start, with_minimum }
 import ./scenario as scenario_file
 
 const small_file: [u8] = embed "../scenarios/small.json"
@@ -641,4 +641,22 @@ test "a copy that would arrive after its crowd has gone doesn't take a later rel
 
   given.cluster = Cluster { ..given.cluster, rush: 9m, margin: 0s, max_delay: 1s }
   for opening in finished(given).openings { expect opening.ready.size >= opening.planned }
+}
+
+// The ticket's first case. With a minimum of 1, nearly half of the readers find no copy.
+test "a hit with a minimum of two outlives the crash of the server that it was stored on" {
+  var given = night(6, [with_minimum(2, full_episode(900_000))], [0])
+  given.faults.loss_percent = 5
+  given.faults.outages = [Outage { server: 0, kind: :crash, from: start - 1h, until: start + 20m }]
+  expect finished(given, each(1..=5)).total().turned_away() == 0
+}
+
+test "with room, each episode ends with just its minimum of copies, at separate sites" (seed: u32) {
+  set_time_limit(120s)
+  var given = Scenario { ..random_sites(seed), end: start + 5h }
+  for edit limits in given.cluster.servers { limits.disk_kb = 1_000_000 }
+  run = finished(given, seed)
+  for id, episode in given.cluster.episodes {
+    expect run.copies(id) == run.sites_with(id) == episode.min_copies
+  }
 }
