@@ -23,10 +23,11 @@ pub data Relief { copies: Size = 0, servers: List<ServerId> = [] }
 pub data Situation {
   cluster: read Cluster,
   forecast: read Forecast,
-  placements: [Placement],  // by episode
-  expected: [Rate],         // by episode, or 0 if it isn't due for copying yet
-  relief: [Relief],         // by episode
-  is_reachable: [Bool],     // by server
+  placements: [Placement],   // by episode
+  expected: [Rate],          // by episode, or 0 if it isn't due for copying yet
+  relief: [Relief],          // by episode
+  is_reachable: [Bool],      // by server
+  awaited: [ServerId] = [],  // the silent servers whose repair is still waited for
   now: Moment,
 }
   where placements.size == cluster.episodes.size,
@@ -212,20 +213,28 @@ fn Plan.give_standing(edit self, known: Situation) {
 
 // An episode has no turn if it's at its minimum, or if there's nowhere to copy it from.
 fn Situation.turn(self, episode: EpisodeId, homes: [ServerId]) -> Turn? {
-  sites = homes.size
-  if sites >= @cluster.episodes[episode].min_copies { return none }
-  if not @is_reachable[homes[0]] { return none }
+  minimum = @cluster.episodes[episode].min_copies
+  if homes.size >= minimum or not @is_reachable[homes[0]] { return none }
+  sites = @cluster.count_sites(@with_awaited(episode, homes))
+  if sites >= minimum { return none }
   Turn { sites, readers: @forecast.expected(@cluster, episode, @now), episode }
+}
+
+// A copy that's waiting for repair isn't planned, since it may be serving nobody. But it still
+// holds its site, so that it isn't replaced.
+fn Situation.with_awaited(self, episode: EpisodeId, homes: [ServerId]) -> List<ServerId> {
+  homes + @awaited.filter(id => @placements[episode].status(id).is_kept)
 }
 
 // Going by the emptiest disk spreads a backlog over the links, even if nobody is reading it.
 fn Plan.best_new_site(self, known: Situation, episode: EpisodeId) -> ServerId? {
   cluster = known.cluster
   size_kb = cluster.episodes[episode].size_kb()
+  counted = known.with_awaited(episode, @homes[episode])
   var candidates = List<ServerId>()
   for server, is_reachable in known.is_reachable {
     fits = @unplanned_kb[server] >= size_kb
-    if is_reachable and fits and not cluster.shares_site(server, @homes[episode]) {
+    if is_reachable and fits and not cluster.shares_site(server, counted) {
       candidates.push(server)
     }
   }

@@ -152,6 +152,7 @@ pub fn Controller.tick(edit self, cluster: Cluster, now: Moment) -> List<Message
   })
 
   is_reachable = @last_heard.map(heard => now - heard <= silence_limit + cluster.round_trip())
+  awaited = @awaited(cluster, now)
   plan = Plan(Situation {
     cluster,
     forecast: @forecast,
@@ -159,12 +160,13 @@ pub fn Controller.tick(edit self, cluster: Cluster, now: Moment) -> List<Message
     expected,
     relief: @relief,
     is_reachable,
+    awaited,
     now,
   })
 
   @planned = plan.homes
 
-  round = Round { cluster, plan, expected, is_reachable, now }
+  round = Round { cluster, plan, expected, is_reachable, awaited, now }
   @carry_out(round)
   @review_crowding(round)
   List.filled_by(
@@ -173,12 +175,24 @@ pub fn Controller.tick(edit self, cluster: Cluster, now: Moment) -> List<Message
   )
 }
 
+// The servers that have counted as silent for no longer than a repair may take.
+fn Controller.awaited(self, cluster: Cluster, now: Moment) -> List<ServerId> {
+  var servers = List<ServerId>()
+  for server, heard in @last_heard {
+    silent_for = now - heard - silence_limit - cluster.round_trip()
+    if 0s < silent_for <= cluster.repair { servers.push(server) }
+  }
+
+  servers
+}
+
 // What one round of planning has worked out.
 data Round {
   cluster: read Cluster,
   plan: read Plan,
   expected: [Rate],
   is_reachable: [Bool],
+  awaited: [ServerId],
   now: Moment,
 }
 
@@ -286,7 +300,7 @@ fn Controller.correct_forecast(edit self, cluster: Cluster, now: Moment) {
 }
 
 fn Controller.review_crowding(edit self, round: Round) {
-  Round { cluster, plan, expected, is_reachable, now } = round
+  Round { cluster, plan, expected, is_reachable, awaited, now } = round
   known = Situation {
     cluster,
     forecast: @forecast,
@@ -294,6 +308,7 @@ fn Controller.review_crowding(edit self, round: Round) {
     expected,
     relief: @relief,
     is_reachable,
+    awaited,
     now,
   }
 

@@ -262,3 +262,47 @@ test "a standing copy that's under way keeps its room" {
   _ = bench.controller.tick(bench.fleet, start + instruction_period)
   expect bench.controller.journal.map(((_, event)) => event) == [:copy_changed(0, 2, :ordered)]
 }
+
+// Server 1 is last heard at the start, so it's silent from 64 seconds later.
+test "a silent server's copy is replaced in the first round after the wait for repair" {
+  var bench = Bench([(old_pair, [0, 1])])
+  bench.fleet.repair = each(0s, 10m, 1h)
+  bench.silent = [1]
+  bench.run_for(70s + bench.fleet.repair)
+  expect bench.holders(0) == [0, 1]
+  bench.run_for(1s)
+  expect bench.holders(0) == [0, 1, 2]
+
+  bench.silent = []
+  bench.run_for(linger + 1m)
+  expect bench.holders(0) == [0, 1]
+}
+
+test "an unconfirmed standing copy is waited for too" {
+  var bench = Bench([(old_pair, [0])])
+  bench.silent = [1]
+  bench.run_for(11m)
+  expect bench.holders(0) == [0]
+  bench.run_for(1m)
+  expect bench.holders(0) == [0, 2]
+}
+
+test "the wait for repair holds up neither a spare nor a copy at a third site" {
+  episode = each(with_minimum(2, episode_at(start + 10m, 20_000)), with_minimum(3, old_pair))
+  var bench = Bench([(episode, [0, 1])])
+  bench.controller.last_heard[1] = start - 2m
+  bench.silent = [1]
+  bench.run_for(5m)
+  expect bench.holders(0) == [0, 1, 2]
+}
+
+test "a site that's waited for gets no other copy until the wait is over" {
+  var bench = Bench([(with_minimum(3, old_pair), [0, 1])])
+  bench.fleet.servers[2].site = 1
+  bench.controller.last_heard[1] = start - 2m
+  bench.silent = [1]
+  bench.run_for(9m)
+  expect bench.holders(0) == [0, 1, 3]
+  bench.run_for(1m)
+  expect bench.holders(0) == [0, 1, 2, 3]
+}

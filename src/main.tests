@@ -470,3 +470,54 @@ test "a hit is short rather than take an unread episode below its minimum" with 
     expect run_command("in.json --seed 1") == CommandResult { stdout }
   })
 }
+
+test "a crash that's repaired in time moves no copy, but is counted to the second" with scenarios {
+  episodes = [
+    episode_row("kept", last_week, 0, `"stored_on": ["seoul-1", "seoul-2", "busan"]`),
+    episode_row("single", last_week, 0, `"stored_on": ["seoul-1", "seoul-2"], "min_copies": 1`),
+  ]
+  settings = """
+    "min_copies": 2, "repair_minutes": 20, "outages": [
+      \{"server": "busan", "kind": "crash", "from": "2027-01-08 22:20", "until": "2027-01-08 22:35"},
+      \{"server": "busan", "kind": "cut_off", "from": "2027-01-08 22:50", "until": "{tonight}"}],
+    """
+  servers = seoul_and_busan(2000, 2000) + [server_row("daegu", 2000)]
+  source = evening("23:20", servers, episodes, settings)
+  stdout = """
+    READINESS AT RELEASE
+    None in this run.
+
+    READERS
+    Episode  Came  Served  Turned away: busy  No copy
+    kept        0       0                  0        0
+    single      0       0                  0        0
+
+    COPIES
+    Episode  At start  Moved  Reclaimed  At end  Canceled
+    kept            3      0          1       2         0
+    single          2      0          1       1         0
+
+    MINIMUM COPIES
+    Episode  Minimum  Fewest sites  Sites at end  Seconds below
+    kept           2             1             2            900
+    single         1             1             1              0
+
+    SERVERS
+    Server   Served  Peak readers/s  Peak disk MB  Sent MB
+    seoul-1       0        0 of 200   80 of 2,000        0
+    seoul-2       0        0 of 200   80 of 2,000        0
+    busan         0        0 of 200   40 of 2,000        0
+    daegu         0        0 of 200    0 of 2,000        0
+
+    Ready at release: 0 of 0
+    Readers turned away: 0 of 0 (0.00%)
+    Copies moved: 0 (0 MB sent)
+    Copies reclaimed: 2
+    Below minimum at end: 0 of 2
+    Messages: 4,552 sent, 101 duplicated, 401 lost
+
+    """
+  with_scenario(source, () => {
+    expect run_command("in.json --seed 1") == CommandResult { stdout }
+  })
+}

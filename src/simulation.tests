@@ -660,3 +660,21 @@ test "with room, each episode ends with just its minimum of copies, at separate 
     expect run.copies(id) == run.sites_with(id) == episode.min_copies
   }
 }
+
+// The ticket's second case. Servers 0 and 1 share a site.
+test "a crashed server's copy is replaced once, at another site, and the surplus is reclaimed" {
+  old_one = Episode { ..full_episode(300_000), release: start - 24h * 7 - 3h }
+  var given = night(4, [with_minimum(2, old_one)], [0, 2])
+  given.cluster.servers[1].site = 0
+  (from, until) = (start - 2h, start - 1h)
+  given.faults.outages = [Outage { server: 2, kind: :crash, from, until }]
+  run = finished(given, each(1..=5))
+  changes = run.controller.journal.filter(((_, event)) => event is :copy_changed(_, _, _))
+  expect changes is [(ordered, first), (_, second), (reclaimed, third)]
+    and first == :copy_changed(0, 3, :ordered)
+    and second == :copy_changed(0, 3, :confirmed)
+    and third is :copy_changed(0, _, :reclaimed)
+    and from + 10m < ordered < from + 13m
+    and reclaimed > until
+  expect run.presence[0].latest_sites == 2
+}
