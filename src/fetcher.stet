@@ -1,7 +1,7 @@
 // Decides which panels a server asks for, and from whom.
 import random
 import ./cluster { Cluster, ServerId, pipeline_panels }
-import ./message { Instruction, Message, Panel }
+import ./message { Instruction, Message, Panel, Purpose }
 import ./storage { Storage }
 
 data Request { source: ServerId, expires: Moment }
@@ -35,10 +35,15 @@ pub fn Fetcher.requests(
     now < request.expires and storage.replica(panel.episode).needs_panel(panel.index)
   })
 
-  if @jobs.is_empty() { return [] }
-
-  var room_kb = @room_on_links(cluster), requests = List<Message>()
+  var purpose = @jobs.first()?.purpose else return []
+  var room_kb = @room_on_links(cluster, purpose), requests = List<Message>()
   for job in @jobs {
+    if job.purpose != purpose {
+      if room_kb[@server] <= 0 { break }
+      purpose = job.purpose
+      room_kb = @room_on_links(cluster, purpose)
+    }
+
     episode = cluster.episodes[job.episode]
 
     // Otherwise every fetcher would begin with the same source, and go back to it after a loss.
@@ -46,7 +51,7 @@ pub fn Fetcher.requests(
     @rng.shuffle(edit sources)
 
     for index in 0..episode.panels {
-      panel = Panel { episode: job.episode, index }
+      panel = Panel { episode: job.episode, index, purpose }
       if not storage.replica(job.episode).needs_panel(index) or @pending.has(panel) { continue }
       source = sources.max_by(server => room_kb[server]) else break
       if room_kb[source] <= 0 or room_kb[@server] <= 0 { break }
@@ -61,9 +66,11 @@ pub fn Fetcher.requests(
 }
 
 // For each server, what its link can move in a round trip, less what this fetcher expects of it.
-fn Fetcher.room_on_links(self, cluster: Cluster) -> List<Int> {
+// Panels that will give way take no room.
+fn Fetcher.room_on_links(self, cluster: Cluster, purpose: Purpose) -> List<Int> {
   var room_kb = List.filled_by(cluster.servers.size, server => round_trip_kb(cluster, server))
   for panel, request in @pending {
+    if panel.purpose.gives_way_to(purpose) { continue }
     for server in [request.source, @server] { room_kb[server] -= weight_kb(cluster, panel, server) }
   }
 

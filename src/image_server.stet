@@ -128,8 +128,8 @@ pub fn ImageServer.receive(edit self, cluster: Cluster, message: ToServer) -> Me
     slot.replica.present_count <= (old self).storage.slots[at].replica.present_count
   }
 
-  claim @uplink.progress_kb == old @uplink.progress_kb
-  claim @downlink.progress_kb == old @downlink.progress_kb
+  claim @uplink.progress_kb == old @uplink.progress_kb or @uplink.progress_kb == 0
+  claim @downlink.progress_kb == old @downlink.progress_kb or @downlink.progress_kb == 0
 
   match message {
     :instructions(instructions) => return @follow(instructions)

@@ -97,3 +97,20 @@ test "a slow link elsewhere doesn't delay asking again for a lost panel" {
   trio.servers[2].transfer_kb_per_second = 1
   expect trio.panel_timeout(0, 0, 1) == 14s
 }
+
+test "a server that's waiting for a standing copy asks for readers' panels as if it weren't" {
+  two = cluster_of([2, 2], [episode_at(release), episode_at(release)])
+  var disk = Storage(2000)
+  for episode in two.episodes { disk.add_episode(episode, false) }
+  var server = ImageServer(two, 1, disk, start)
+  standing = Instruction { ..fetch, episode: 1, purpose: :minimum }
+  _ = server.receive(two, :instructions([standing]))
+  expect server.tick(two, start).size == 8
+
+  _ = server.receive(two, :instructions([fetch, standing]))
+  expect server.tick(two, start + 1s)
+    == List.filled_by(8, index => Message.to_server(0, :panel_request(1, Panel {
+      episode: 0,
+      index,
+    })))
+}

@@ -19,15 +19,28 @@ pub fn Link.new(kb_per_second: Amount, max_wait: Duration) -> Link {
   Link { kb_per_second, max_wait }
 }
 
-// Drops a parcel that would wait too long. Whoever wanted it will ask again.
+// A parcel goes ahead of those that give way to it, even one that's under way, which then has to
+// start again. One that would still wait too long is dropped, and whoever wanted it will ask again.
 pub fn Link.offer(edit self, parcel: Parcel) {
-  claim @progress_kb == old @progress_kb
-  claim @queue == old @queue or @queue == old @queue + [parcel]
+  spec before = old @queue
+  spec place = (old self).place_for(parcel)
+  claim @progress_kb == if place == 0 { 0 } else { old @progress_kb }
+  claim @queue == before or @queue == before[..place] + [parcel] + before[place..]
 
-  wait = Duration.from_seconds((@queued_kb - @progress_kb) / @kb_per_second)
-  if wait > @max_wait and @queue.size >= pipeline_panels { return }
+  at = @place_for(parcel)
+  ahead_kb = @queued_kb - @queue[at..].sum(behind => Int(behind.size_kb))
+  wait = Duration.from_seconds((ahead_kb - @progress_kb) / @kb_per_second)
+  if wait > @max_wait and at >= pipeline_panels { return }
+  if at == 0 { @progress_kb = 0 }
   @queued_kb += parcel.size_kb
-  @queue.push(parcel)
+  @queue.insert(at, parcel)
+}
+
+fn Link.place_for(self, parcel: Parcel) -> Size {
+  purpose = parcel.panel.purpose
+  last =
+    @queue.find_last_where(ahead => not ahead.panel.purpose.gives_way_to(purpose)) else return 0
+  last + 1
 }
 
 // Runs the link for one second, and returns the parcels that it finished.

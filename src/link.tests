@@ -1,3 +1,5 @@
+import ./message { Purpose }
+
 fn link_with(parcels: Size, size_kb: Amount) -> Link {
   var link = Link(100, 5s)
   for index in 0..parcels {
@@ -28,4 +30,33 @@ test "idle time isn't saved up" {
 
 test "three parcels may queue, however long each takes" {
   expect finished_each_second(link_with(5, 1000), 60).sum() == 3
+}
+
+fn parcel_for(purpose: Purpose, index: Size, size_kb: Amount = 100) -> Parcel {
+  Parcel { peer: 0, panel: Panel { episode: 0, index, purpose }, size_kb }
+}
+
+test "readers go first, then minimums by their releases, and otherwise the first to come" {
+  (soon, later) = (Moment.epoch() - 1h, Moment.epoch() + 1h)
+  purposes: List<Purpose> = [
+    :minimum,
+    :minimum_by(later),
+    :readers,
+    :minimum_by(soon),
+    :readers,
+    :minimum,
+  ]
+  var link = Link(1000, 4s)
+  for index, purpose in purposes { link.offer(parcel_for(purpose, index)) }
+  expect link.advance().map(parcel => parcel.panel.index) == [2, 4, 3, 1, 0, 5]
+}
+
+test "a link that's full of standing copies takes a panel for readers, and sends it at once" {
+  var link = Link(100, 4s)
+  for index in 0..9 { link.offer(parcel_for(:minimum, index, 300)) }
+  expect link.advance().is_empty()
+
+  link.offer(parcel_for(:readers, 9))
+  finished = List.filled_by(4, _ => link.advance().map(parcel => parcel.panel.index))
+  expect finished == [[9], [], [], [0]]
 }

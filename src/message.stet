@@ -4,10 +4,32 @@ import ./replica { Order, Receipt }
 
 pub type Node = controller | server(ServerId)
 
-pub data Panel { episode: EpisodeId, index: Size }
+// Why a copy is wanted, which sets its turn on every link that it crosses.
+pub type Purpose =
+  | readers
+  | minimum_by(release: Moment)  // only for the minimum of an episode that isn't out yet
+  | minimum
+
+// The lowest goes first.
+pub fn Purpose.rank(self) -> (Int, Moment) {
+  match self {
+    :readers => (0, Moment.epoch())
+    :minimum_by(release) => (1, release)
+    :minimum => (2, Moment.epoch())
+  }
+}
+
+pub fn Purpose.gives_way_to(self, other: Purpose) -> Bool { @rank() > other.rank() }
+
+pub data Panel { episode: EpisodeId, index: Size, purpose: Purpose = :readers }
 
 // An order, with the servers that any missing panels can be fetched from.
-pub data Instruction { episode: EpisodeId, order: Order, sources: List<ServerId> = [] }
+pub data Instruction {
+  episode: EpisodeId,
+  order: Order,
+  sources: List<ServerId> = [],
+  purpose: Purpose = :readers,
+}
 
 // How often the controller sends instructions, and how often a server reports its traffic.
 pub const instruction_period = 10s
