@@ -38,9 +38,10 @@ pub data Situation {
 pub data PlannedCopy { episode: EpisodeId, server: ServerId }
 
 pub type Plan {
-  pub readonly homes: List<List<ServerId>>,       // by episode
+  pub readonly homes: List<List<ServerId>>,  // by episode
   pub readonly standing: List<PlannedCopy> = [],  // leaving out each episode's first home
-  pub readonly spares: List<PlannedCopy> = [],    // in the order that they were given
+  pub readonly spares: List<PlannedCopy> = [],  // in the order that they were given
+  minimum_only: List<List<ServerId>>,  // by episode, the homes that its readers don't call for
   // The rest are by server.
   loads: List<F64>,
   unplanned_kb: List<Int>,
@@ -133,6 +134,7 @@ fn Plan.with_one_copy_each(known: Situation) -> Plan {
   servers = known.cluster.servers
   var plan = Plan {
     homes: known.placements.map(_ => List<ServerId>()),
+    minimum_only: known.placements.map(_ => List<ServerId>()),
     loads: List.filled(servers.size, 0.0),
     unplanned_kb: servers.map(limits => Int(limits.disk_kb)),
     vacant_kb: List.filled_by(servers.size, id => vacant_kb(known.cluster, known.placements, id)),
@@ -244,8 +246,24 @@ fn Plan.best_new_site(self, known: Situation, episode: EpisodeId) -> ServerId? {
 }
 
 fn Plan.add_standing(edit self, known: Situation, episode: EpisodeId, server: ServerId) {
+  if not @readers_call_for_copy(known, episode) { @minimum_only[episode].push(server) }
   @add_home(known, episode, server)
   @standing.push(PlannedCopy { episode, server })
+}
+
+// Once an episode is out, a second copy that's only a precaution doesn't count. The schedule has no
+// time for those, and in a large catalog there may be enough of them to make a release late.
+fn Plan.readers_call_for_copy(self, known: Situation, episode: EpisodeId) -> Bool {
+  if @copies(episode) < known.relief[episode].copies { return true }
+  is_out = known.now >= known.cluster.episodes[episode].release
+  if is_out { @fills_over(known, episode, popular_percent, 1) } else { @wants_copy(known, episode) }
+}
+
+// If an episode has a minimum, a copy that's no longer planned may be a standing one whose place
+// was taken, so it gives way too.
+pub fn Plan.is_for_readers(self, cluster: Cluster, episode: EpisodeId, server: ServerId) -> Bool {
+  cluster.episodes[episode].min_copies == 1
+    or (@homes[episode].has(server) and not @minimum_only[episode].has(server))
 }
 
 fn Plan.copies(self, episode: EpisodeId) -> Size { @homes[episode].size }
@@ -349,10 +367,14 @@ fn Plan.wants_copy(self, known: Situation, episode: EpisodeId) -> Bool {
 
   claim result == rules.wants_copy(known, @homes[episode], episode)
 
-  readers = i128(known.expected[episode])
+  @fills_over(known, episode, popular_percent, 1)
+    or (@copies(episode) == 1 and @fills_over(known, episode, single_copies_percent, @homes.size))
+}
+
+// Whether its readers fill over this percentage of its servers' limits, divided into these shares.
+fn Plan.fills_over(self, known: Situation, episode: EpisodeId, percent: u8, shares: Size) -> Bool {
   limit = i128(known.cluster.readers_per_second(@homes[episode]) * 60) * one_reader
-  readers * 100 > limit * popular_percent
-    or (@copies(episode) == 1 and readers * 100 * @homes.size > limit * single_copies_percent)
+  i128(known.expected[episode]) * 100 * shares > limit * percent
 }
 
 fn Plan.add_home(edit self, known: Situation, episode: EpisodeId, server: ServerId) {

@@ -4,7 +4,7 @@ import ./cluster { Cluster, EpisodeId, ServerId }
 import ./crowding { Crowding, Outlook }
 import ./demand { Rate }
 import ./forecast { Forecast }
-import ./message { Instruction, Message, ToController, instruction_period }
+import ./message { Instruction, Message, Purpose, ToController, instruction_period }
 import ./placement { Entry, Placement }
 import ./plan_rules as rules
 import ./schedule
@@ -196,6 +196,12 @@ data Round {
   now: Moment,
 }
 
+fn Round.purpose(self, episode: EpisodeId, server: ServerId) -> Purpose {
+  if @plan.is_for_readers(@cluster, episode, server) { return :readers }
+  release = @cluster.episodes[episode].release
+  if @now < release { :minimum_by(release) } else { :minimum }
+}
+
 spec fn Round.is_planned(self, episode: Int, server: Int) -> Bool {
   0 <= episode < @plan.homes.size and @plan.homes[episode].any(home => home == server)
 }
@@ -328,7 +334,9 @@ fn Controller.start_copy(edit self, round: Round, wanted: PlannedCopy) {
   // One copy at a time for each source. Starting them all would only make the first finish later.
   sources = placement.servers_with(:confirmed).count(id => round.is_reachable[id])
   under_way = placement.servers_with(:copying).count(id => {
-    round.is_reachable[id] and not round.cluster.is_much_slower(episode, id, server)
+    round.is_reachable[id]
+      and not round.cluster.is_much_slower(episode, id, server)
+      and not round.purpose(episode, id).gives_way_to(round.purpose(episode, server))
   })
 
   if under_way >= sources { return }
@@ -467,18 +475,26 @@ pub spec fn Controller.lists_orders(self, server: Int, instructions: [Instructio
 }
 
 // Every order that a server hasn't finished, so a lost one is simply sent again. Removals come
-// first, to free the room for the rest, which go by when they're needed, and then by demand.
+// first, to free the room for the rest, which go by their purpose, by when they're needed, and then
+// by demand.
 fn Controller.instructions(self, round: Round, server: ServerId) -> List<Instruction> {
   proved require @placements.size == round.cluster.episodes.size
 
   claim @lists_orders(server, result)
 
-  // No copy is fetched behind one that's needed later.
+  // No copy for readers is fetched behind one that's only for a minimum. Of two that are alike in
+  // that, neither is fetched behind one that's needed later.
   claim every at, given in result {
     every ahead in result[..at] {
       if ahead.order.keep and given.order.keep {
-        round.cluster.episodes[ahead.episode].release
-          <= max(round.cluster.episodes[given.episode].release, round.now)
+        first = round.cluster.episodes[ahead.episode].release
+        second = round.cluster.episodes[given.episode].release
+        is_ahead_for_readers = round.plan.is_for_readers(round.cluster, ahead.episode, server)
+        if round.plan.is_for_readers(round.cluster, given.episode, server) {
+          is_ahead_for_readers and first <= max(second, round.now)
+        } else {
+          is_ahead_for_readers or second <= round.now or round.now < first <= second
+        }
       }
     }
   }
@@ -489,12 +505,13 @@ fn Controller.instructions(self, round: Round, server: ServerId) -> List<Instruc
     if not entry.status.awaits_receipt { continue }
     holders = placement.servers_with(:confirmed).filter(id => round.is_reachable[id])
     sources = round.cluster.without_slow(episode, holders)
-    instructions.push(Instruction { episode, order: entry.order(), sources })
+    purpose = round.purpose(episode, server)
+    instructions.push(Instruction { episode, order: entry.order(), sources, purpose })
   }
 
   instructions.sort_by(given => {
     needed = max(round.cluster.episodes[given.episode].release, round.now)
-    (given.order.keep, needed, -round.expected[given.episode])
+    (given.order.keep, given.purpose.rank(), needed, -round.expected[given.episode])
   })
 
   instructions

@@ -306,3 +306,30 @@ test "a site that's waited for gets no other copy until the wait is over" {
   bench.run_for(1m)
   expect bench.holders(0) == [0, 1, 2, 3]
 }
+
+test "a server is told to fetch for readers, then for releases, and then for old minimums" {
+  episodes = [
+    episode_at(start, 10_000),  // It wants a second copy, but only as a precaution.
+    episode_at(start + 2h, 90_000),
+    episode_at(start + 1h),
+    episode_at(start + 1m, 10_000),
+    episode_at(start, 20_000),
+  ]
+  fleet = cluster_of([5, 5], episodes.map(episode => with_minimum(2, episode)))
+  var controller = Controller(fleet, List.filled(5, Placement([true, false])), start)
+  :to_server(1, :instructions(given)) = controller.tick(fleet, start)[1] else panic("it's for 1")
+  expect given.map(one => one.episode) == [4, 3, 2, 1, 0]
+  expect given.map(one => one.purpose)
+    == [:readers, :readers, :minimum_by(start + 1h), :minimum_by(start + 2h), :minimum]
+}
+
+test "of a hit's standing copies, only those that its readers call for go first" {
+  fleet = cluster_of([1, 1, 1, 1], [with_minimum(4, episode_at(start, 40_000))])
+  var controller = Controller(fleet, [Placement([true, true, false, false])], start)
+  purposes = controller.tick(fleet, start).flat_map(message => {
+    :to_server(_, :instructions(given)) = message else panic("it only sends instructions")
+    given.map(one => one.purpose)
+  })
+
+  expect purposes == [:readers, :minimum]
+}

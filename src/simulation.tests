@@ -663,8 +663,7 @@ test "with room, each episode ends with just its minimum of copies, at separate 
 
 // The ticket's second case. Servers 0 and 1 share a site.
 test "a crashed server's copy is replaced once, at another site, and the surplus is reclaimed" {
-  old_one = Episode { ..full_episode(300_000), release: start - 24h * 7 - 3h }
-  var given = night(4, [with_minimum(2, old_one)], [0, 2])
+  var given = night(4, [with_minimum(2, last_week(300_000))], [0, 2])
   given.cluster.servers[1].site = 0
   (from, until) = (start - 2h, start - 1h)
   given.faults.outages = [Outage { server: 2, kind: :crash, from, until }]
@@ -677,4 +676,60 @@ test "a crashed server's copy is replaced once, at another site, and the surplus
     and from + 10m < ordered < from + 13m
     and reclaimed > until
   expect run.presence[0].latest_sites == 2
+}
+
+fn last_week(forecast_readers: Count) -> Episode {
+  Episode { ..full_episode(forecast_readers), release: start - 24h * 7 }
+}
+
+// Four servers with 500 kB/s links, and half an hour until the release. Each episode has a minimum
+// of two, and starts on the next server in turn.
+fn backlog(episodes: [Episode]) -> Scenario {
+  var given = night(4, episodes.map(episode => with_minimum(2, episode)), [])
+  for edit limits in given.cluster.servers {
+    limits = ServerLimits { ..limits, disk_kb: 4_000_000, transfer_kb_per_second: 500 }
+  }
+
+  for id, edit row in given.is_stored { row[id % 4] = true }
+  given.faults.loss_percent = 5
+  Scenario { ..given, start: start - 30m, end: start + 330m }
+}
+
+// The ticket's third case.
+test "a hit is on time behind 120 standing copies, and each of those is made once" {
+  set_time_limit(120s)
+  run = finished(
+    backlog(List.filled(120, last_week(10_000)) + [full_episode(300_000)]),
+    each(1..=5),
+  )
+  expect run.openings is [opening] and opening.ready.size == opening.planned == opening.needed
+  expect run.first_minutes[120].turned_away() == 0
+  expect Set.of(run.orders()).size == run.orders().size
+  expect run.presence.all(seen => seen.latest_sites >= 2)
+}
+
+// The backlog is old or opens later, may all be on the release's server, and may have panels that
+// take minutes. The release may be quiet, and has only the time that the schedule gives it.
+test "no backlog of standing copies makes a release late" (seed: u32) {
+  set_time_limit(120s)
+  var rng = random.new(seed)
+  panels = [80, 8, 1][rng.below(3)]
+  waiting = List.filled_by(rng.between(10, 40), _ => Episode {
+    ..episode_at(start + 24h * [-7, -7, 7][rng.below(3)], rng.below(100_000)),
+    panels,
+    panel_kb: 160_000 / panels,
+  })
+
+  var given = backlog([full_episode([0, 30_000, 300_000][rng.below(3)])] + waiting)
+  for edit limits in given.cluster.servers { limits.disk_kb = 10_000_000 }
+  if rng.chance(0.5) {
+    for edit row in given.is_stored { row = [true, false, false, false] }
+  }
+
+  for edit episode in given.cluster.episodes[1..] { episode.min_copies = rng.between(2, 4) }
+  given.cluster.margin = 0s
+  given.start =
+    Simulation(given, seed).controller.copying_starts[0].round_down(1m) - 1m * rng.below(5)
+  run = finished(Scenario { ..given, end: start + 1s }, seed)
+  expect run.openings is [opening] and opening.ready.size >= opening.planned >= 2
 }
