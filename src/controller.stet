@@ -318,7 +318,14 @@ fn Controller.review_crowding(edit self, round: Round) {
     now,
   }
 
-  @relief = @crowding.review(Outlook { known, homes: plan.homes, copying_starts: @copying_starts })
+  homes = List.filled_by(plan.homes.size, episode => {
+    plan.homes[episode].filter(id => {
+      plan.is_for_readers(cluster, episode, id)
+        or known.placements[episode].status(id) == :confirmed
+    })
+  })
+
+  @relief = @crowding.review(Outlook { known, homes, copying_starts: @copying_starts })
 }
 
 fn Controller.start_copy(edit self, round: Round, wanted: PlannedCopy) {

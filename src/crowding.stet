@@ -17,7 +17,8 @@ const worthwhile = 0.1
 // An episode counts against the others from this long before its release.
 const foresight = 10m
 
-// What the controller knows once it has carried out a plan.
+// What the controller knows once it has carried out a plan. A copy that's only for a minimum may
+// wait behind a backlog, so it's left out of `homes`, and relieves no crowd, until it's confirmed.
 pub data Outlook {
   known: Situation,
   homes: [List<ServerId>],   // by episode
@@ -78,8 +79,11 @@ data Spread { episode: EpisodeId, servers: List<ServerId> }
 
 fn Outlook.spread(self, episode: EpisodeId) -> Spread? {
   var servers = List<ServerId>()
+  has_minimum = @known.cluster.episodes[episode].min_copies > 1
   for id, is_reachable in @known.is_reachable {
-    has_copy = @known.placements[episode].status(id).is_kept or @homes[episode].has(id)
+    status = @known.placements[episode].status(id)
+    is_held = if has_minimum { status == :confirmed } else { status.is_kept }
+    has_copy = is_held or @homes[episode].has(id)
     if is_reachable and has_copy { servers.push(id) }
   }
 

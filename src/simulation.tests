@@ -733,3 +733,18 @@ test "no backlog of standing copies makes a release late" (seed: u32) {
   run = finished(Scenario { ..given, end: start + 1s }, seed)
   expect run.openings is [opening] and opening.ready.size >= opening.planned >= 2
 }
+
+// The crowd's standing copies would relieve it, but they're the last in line until it's seen to be
+// crowded, since all of the backlog has yet to open.
+test "a crowd doesn't wait behind a backlog for the standing copies that would relieve it" {
+  set_time_limit(120s)
+  crowd = List.filled(10, Episode { ..with_minimum(3, full_episode(120_000)), panels: 10 })
+  later = List.filled(40, with_minimum(3, Episode { ..full_episode(0), release: start + 24h }))
+  var given = night(10, crowd + later, [0, 1])
+  for edit limits in given.cluster.servers { limits.transfer_kb_per_second = 500 }
+  var run = Simulation(Scenario { ..given, start }, each(1..=3))
+  run.run_until(start + 4m)
+  turned_away = run.total().turned_away()
+  run.run_until(start + 15m)
+  expect run.total().turned_away() == turned_away > 0
+}
