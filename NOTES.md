@@ -47,15 +47,19 @@
   - When room is scarce, the episode at the fewest sites goes first, then the one with the most
     expected readers (in its opening minute, if unreleased), and then the first listed. Its sites
     include those that are planned, and those that are waiting for repair.
-  - One never displaces another, and no packing is tried.
+  - One never displaces another, and no packing is tried. But an episode with more copies than its
+    minimum prefers to keep those at sites that no episode lacks for its own.
   - A new one goes to a server that isn't much slower, then to one where it displaces nothing, and
     then to the emptiest disk.
   - For `repair_minutes` after a server counts as silent, its copies aren't replaced for a minimum's
     sake. When it returns, the surplus is reclaimed like any unplanned copy.
 - A backlog of standing copies mustn't make a release late. On every link, a copy that's wanted only
   for a minimum gives way to those wanted for readers.
-  - It's wanted for readers if, without it, its episode would want another copy or be crowded.
+  - It's wanted for readers if, without it, its episode would want another copy or be crowded. Once
+    the episode is out, the rule for a second copy doesn't count here.
   - Among the rest, unreleased episodes go first, by release time.
+  - A panel that's overtaken partway through a link starts again.
+  - Until it's confirmed, such a copy isn't counted on to relieve a crowd.
 - Being read doesn't by itself earn an episode a second copy.
 - Readers per copy are counted before the spare is added, and include standing copies. A tie goes to
   the episode listed first.

@@ -45,7 +45,8 @@ pub type Plan {
   // The rest are by server.
   loads: List<F64>,
   unplanned_kb: List<Int>,
-  vacant_kb: List<Int>,  // what's free without reclaiming anything
+  vacant_kb: List<Int>,   // what's free without reclaiming anything
+  is_sought: List<Bool>,  // it's at a site that some episode lacks for its minimum
 }
 
 // Every episode has a list of real servers, and the room that's left on each is up to date.
@@ -138,6 +139,7 @@ fn Plan.with_one_copy_each(known: Situation) -> Plan {
     loads: List.filled(servers.size, 0.0),
     unplanned_kb: servers.map(limits => Int(limits.disk_kb)),
     vacant_kb: List.filled_by(servers.size, id => vacant_kb(known.cluster, known.placements, id)),
+    is_sought: known.sought_servers(),
   }
 
   // Episodes with no choice go first, so that the others can settle on the emptiest disks.
@@ -160,8 +162,25 @@ fn Plan.with_one_copy_each(known: Situation) -> Plan {
   plan
 }
 
+fn Situation.sought_servers(self) -> List<Bool> {
+  var is_sought = List.filled(@cluster.servers.size, false)
+  for episode, placement in @placements {
+    minimum = @cluster.episodes[episode].min_copies
+    if minimum == 1 { continue }
+    kept = placement.servers_with(:confirmed) + placement.servers_with(:copying)
+    holders = kept.filter(id => @is_reachable[id])
+    if @cluster.count_sites(holders) >= minimum { continue }
+    for server in 0..is_sought.size {
+      if not @cluster.shares_site(server, holders) { is_sought[server] = true }
+    }
+  }
+
+  is_sought
+}
+
 // Until its rush is over, an episode may yet be a surprise hit, whose spares all come from this
-// copy.
+// copy. The copies that aren't chosen are spares at most, so they're best left where another
+// episode's minimum may need their room.
 fn Plan.best_to_keep(self, known: Situation, episode: EpisodeId, holders: [ServerId]) -> ServerId? {
   cluster = known.cluster
   is_new = known.now < cluster.episodes[episode].release + cluster.rush
@@ -170,7 +189,7 @@ fn Plan.best_to_keep(self, known: Situation, episode: EpisodeId, holders: [Serve
       and holders.any(
         other => known.is_reachable[other] and cluster.is_much_slower(episode, id, other)
       )
-    (known.is_reachable[id], not is_slow, @unplanned_kb[id])
+    (known.is_reachable[id], not is_slow, not @is_sought[id], @unplanned_kb[id])
   })
 }
 

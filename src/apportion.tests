@@ -229,3 +229,10 @@ fn readers_in_a_minute(episode: Episode) -> F64 {
   F64(episode.forecast_readers)
     * if episode.release < start { 61.0 / 70.0 - 60.0 / 69.0 } else { 0.1 }
 }
+
+// Server 1 is the emptier once the pair's own copy is planned, but it's the pair's only other site.
+test "a standing copy gets a spare's room, whichever of its two copies the hit would rather keep" {
+  var fleet = cluster_of([2, 1], [episode_at(start, 20_000), unread_pair])
+  fleet.servers[1].disk_kb = 1500
+  expect plan_on(fleet, [[0, 1], [0]]).homes == [[0], [0, 1]]
+}
