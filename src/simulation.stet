@@ -26,6 +26,9 @@ pub data ServerUse {
 // The sites where a running server really had every panel of an episode, second by second.
 pub data Presence { fewest_sites: Size, latest_sites: Size = 0, seconds_below: Int = 0 }
 
+// The sites have to be counted again only when this changes.
+data Census { running: List<ServerId>, whole_changes: Int }
+
 pub type Simulation {
   pub readonly scenario: Scenario,
   pub readonly now: Moment,
@@ -39,6 +42,7 @@ pub type Simulation {
   pub readonly first_minutes: List<Tally>,  // by episode
   pub readonly usage: List<ServerUse>,      // by server
   pub readonly presence: List<Presence>,    // by episode, and only measured if there are minimums
+  counted: Census? = none,
 }
   claim @servers.size == @scenario.cluster.servers.size
   claim every id, server in @servers { server.is_set_up(@scenario.cluster, id) }
@@ -228,10 +232,16 @@ fn Simulation.measure(edit self, running: [ServerId]) {
 
 fn Simulation.measure_sites(edit self, running: [ServerId]) {
   cluster = @scenario.cluster
+  census = Census { running, whole_changes: @servers.sum(server => server.storage.whole_changes) }
+  has_changed = @counted != census
+  @counted = census
   for episode, edit seen in @presence {
-    holders = running.filter(id => @servers[id].storage.replica(episode).is_complete())
-    seen.latest_sites = cluster.count_sites(holders)
-    seen.fewest_sites = min(seen.fewest_sites, seen.latest_sites)
+    if has_changed {
+      holders = running.filter(id => @servers[id].storage.replica(episode).is_complete())
+      seen.latest_sites = cluster.count_sites(holders)
+      seen.fewest_sites = min(seen.fewest_sites, seen.latest_sites)
+    }
+
     if seen.latest_sites < cluster.episodes[episode].min_copies { seen.seconds_below += 1 }
   }
 }

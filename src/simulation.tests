@@ -748,3 +748,29 @@ test "a crowd doesn't wait behind a backlog for the standing copies that would r
   run.run_until(start + 15m)
   expect run.total().turned_away() == turned_away > 0
 }
+
+test "the sites reported are those that a count of the panels finds in each second" (seed: u32) {
+  set_time_limit(120s)
+  given = random_sites(seed)
+  if given.cluster.episodes.all(episode => episode.min_copies == 1) { return }
+  var run = Simulation(given, seed), counts = given.cluster.episodes.map(_ => List<Size>())
+  while run.now < given.end {
+    down = given.faults.outages.filter(outage => outage.kind == :crash and outage.covers(run.now))
+    run.run_until(run.now + 1s)
+    for at, episode in given.cluster.episodes {
+      var sites = Set<ServerId>()
+      for id, limits in given.cluster.servers {
+        is_whole = run.servers[id].storage.replica(at).present == List.filled(episode.panels, true)
+        if is_whole and down.all(outage => outage.server != id) { sites.add(limits.site else id) }
+      }
+
+      counts[at].push(sites.size)
+    }
+  }
+
+  for at, seen in run.presence {
+    expect seen.fewest_sites == counts[at].min() and seen.latest_sites == counts[at].last()
+    expect seen.seconds_below
+      == counts[at].count(sites => sites < given.cluster.episodes[at].min_copies)
+  }
+}

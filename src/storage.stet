@@ -13,6 +13,8 @@ pub type Storage {
   pub readonly capacity_kb: Size,
   pub readonly used_kb: Int = 0,
   pub readonly slots: List<Slot> = [],  // by episode
+  // how often a copy has been finished, or a whole one removed
+  pub readonly whole_changes: Int = 0,
 }
   claim @used_kb == @slots.sum(slot => slot.used_kb())
   claim @used_kb <= @capacity_kb
@@ -70,10 +72,15 @@ pub fn Storage.follow(edit self, episode: EpisodeId, order: Order) {
   edit slot = @slots[episode]
   others_kb = @used_kb - slot.used_kb()
   if order.keep and others_kb + slot.size_kb > @capacity_kb { return }
+  was_whole = slot.replica.is_complete()
   slot.replica.follow(order)
   @used_kb = others_kb + slot.used_kb()
+  if slot.replica.is_complete() != was_whole { @whole_changes += 1 }
 }
 
 pub fn Storage.store_panel(edit self, episode: EpisodeId, panel: Int) {
-  @slots[episode].replica.store_panel(panel)
+  edit replica = @slots[episode].replica
+  was_whole = replica.is_complete()
+  replica.store_panel(panel)
+  if replica.is_complete() != was_whole { @whole_changes += 1 }
 }
