@@ -38,10 +38,10 @@ pub data Situation {
 pub data PlannedCopy { episode: EpisodeId, server: ServerId }
 
 pub type Plan {
-  pub readonly homes: List<List<ServerId>>,  // by episode
-  pub readonly standing: List<PlannedCopy> = [],  // leaving out each episode's first home
-  pub readonly spares: List<PlannedCopy> = [],  // in the order that they were given
-  minimum_only: List<List<ServerId>>,  // by episode, the homes that its readers don't call for
+  pub readonly homes: List<List<ServerId>>,         // by episode
+  pub readonly standing: List<PlannedCopy> = [],    // leaving out each episode's first home
+  pub readonly spares: List<PlannedCopy> = [],      // in the order that they were given
+  pub readonly minimum_only: List<List<ServerId>>,  // by episode, what its readers don't need
   // The rest are by server.
   loads: List<F64>,
   unplanned_kb: List<Int>,
@@ -60,10 +60,16 @@ spec fn Plan.describes(self, cluster: Cluster) -> Bool {
 }
 
 // An episode's first home is the copy that it keeps. Then come its other standing copies, which are
-// no more than its minimum needs, and then its spares. Only the first home may be silent, and then
-// there are no spares.
+// at separate sites and no more than its minimum needs, and then its spares. Only the first home
+// may be silent, and then it's given no new copy.
 pub spec fn Plan.lists_copies(self, known: Situation) -> Bool {
-  @standing.all(one => @homes.get(one.episode) is some(homes) and homes.has(one.server))
+  @standing.all(one => {
+    @homes.get(one.episode) is some(homes)
+      and homes.has(one.server)
+      and known.is_reachable.get(one.server) == true
+      and (homes.all(id => known.is_reachable.get(id) == true)
+        or known.placements.get(one.episode)?.keeps(one.server) == true)
+  })
     and @spares.all(spare => {
       @homes.get(spare.episode) is some(homes)
         and homes.has(spare.server)
@@ -76,7 +82,28 @@ pub spec fn Plan.lists_copies(self, known: Situation) -> Bool {
         and rules.can_rely_on(known, episode, homes[0])
         and homes[1..] == standing + servers_for(@spares, episode)
         and standing.size < rules.minimum(known.cluster, episode)
+        and rules.are_apart(known.cluster, homes[..standing.size + 1])
     }
+}
+
+// So far there are only standing copies.
+spec fn Plan.has_no_spares(self, known: Situation) -> Bool {
+  @describes(known.cluster) and @lists_copies(known) and @spares.is_empty()
+}
+
+// So far there are only copies that the servers have already been told to keep.
+spec fn Plan.has_nothing_new(self, known: Situation) -> Bool {
+  every episode, homes in @homes {
+    known.placements.get(episode) is some(placement) and homes.all(id => placement.keeps(id))
+  }
+}
+
+spec fn Plan.has_all_standing(self, known: Situation) -> Bool {
+  every episode in 0..@homes.size { not rules.lacks_standing(known, @homes, episode) }
+}
+
+pub spec fn Plan.keeps_minimums(self, known: Situation) -> Bool {
+  every episode, homes in @homes { rules.keeps_minimum(known, homes, episode) }
 }
 
 spec fn servers_for(copies: [PlannedCopy], episode: Int) -> [ServerId] {
@@ -94,6 +121,7 @@ pub fn Plan.new(known: Situation) -> Plan {
 
   // Each episode has one confirmed copy, and all of its others are standing copies or spares.
   claim result.homes.size == known.cluster.episodes.size and result.lists_copies(known)
+  claim result.keeps_minimums(known) and result.has_all_standing(known)
   claim never uses Plan.add_home except [
     Plan.with_one_copy_each,
     Plan.add_standing,
@@ -101,7 +129,16 @@ pub fn Plan.new(known: Situation) -> Plan {
   ]
 
   var plan = Plan.with_one_copy_each(known)
-  for episode in 0..plan.homes.size { plan.keep_standing(known, episode) }
+  for episode in 0..plan.homes.size {
+    invariant plan.has_no_spares(known) and plan.has_nothing_new(known)
+    invariant every id, homes in plan.homes {
+      if id < episode { rules.keeps_minimum(known, homes, id) } else { homes.size == 1 }
+    }
+
+    plan.keep_standing(known, episode)
+  }
+
+  proof rules.kept_copies_fit(known.cluster, known.placements, plan.homes)
   plan.give_standing(known)
   while plan.next_in_line(known) is some(episode) { plan.give_spare(known, episode) }
   plan
@@ -123,11 +160,7 @@ pub fn vacant_kb(cluster: Cluster, placements: [Placement], server: ServerId) ->
 }
 
 fn Plan.with_one_copy_each(known: Situation) -> Plan {
-  claim result.describes(known.cluster) and result.spares.is_empty()
-  claim if rules.orders_fit(known.cluster, known.placements) {
-    rules.plan_fits(known.cluster, result.homes)
-  }
-
+  claim result.describes(known.cluster) and result.standing.is_empty() and result.spares.is_empty()
   claim every episode, homes in result.homes {
     homes.size == 1 and rules.can_rely_on(known, episode, homes[0])
   }
@@ -196,15 +229,48 @@ fn Plan.best_to_keep(self, known: Situation, episode: EpisodeId, holders: [Serve
 // Copies that it already has count toward an episode's minimum, the confirmed ones first. They're
 // planned before any new copy, so that none of them is reclaimed or displaced.
 fn Plan.keep_standing(edit self, known: Situation, episode: EpisodeId) {
+  proved require @has_no_spares(known) and @has_nothing_new(known)
+  proved require episode < @homes.size and @homes[episode].size == 1
+
+  claim @has_no_spares(known) and @has_nothing_new(known)
+  claim rules.keeps_minimum(known, @homes[episode], episode)
+  claim every id, homes in @homes { id == episode or homes == (old @homes)[id] }
+
   if known.cluster.episodes[episode].min_copies == 1 { return }
   @keep_at_other_sites(known, episode, :confirmed)
+  prove rules.keeps_minimum(known, @homes[episode], episode)
   @keep_at_other_sites(known, episode, :copying)
 }
 
 fn Plan.keep_at_other_sites(edit self, known: Situation, episode: EpisodeId, status: Status) {
+  proved require @has_no_spares(known) and @has_nothing_new(known)
+  proved require episode < @homes.size and status.is_kept
+
+  spec placement = known.placements[episode]
+  spec had = (old @homes)[episode]
+  claim @has_no_spares(known) and @has_nothing_new(known)
+  claim every id, homes in @homes { id == episode or homes == (old @homes)[id] }
+  claim @homes[episode].size >= had.size and @homes[episode][..had.size] == had
+  claim @homes[episode][had.size..].all(id => placement.has(id, status))
+
+  // It stops only at the minimum, or when no such copy is left at another site.
+  claim @homes[episode].size == rules.minimum(known.cluster, episode)
+    or every server, is_reachable in known.is_reachable {
+      if is_reachable and placement.has(server, status) {
+        @homes[episode].any(
+          id => rules.site(known.cluster, id) == rules.site(known.cluster, server)
+        )
+      }
+    }
+
   cluster = known.cluster
   holders = known.placements[episode].servers_with(status).filter(id => known.is_reachable[id])
   while @copies(episode) < cluster.episodes[episode].min_copies {
+    invariant @has_no_spares(known) and @has_nothing_new(known)
+    invariant every id, homes in @homes { id == episode or homes == (old @homes)[id] }
+    invariant @homes[episode].size >= had.size and @homes[episode][..had.size] == had
+    invariant @homes[episode][had.size..].all(id => placement.has(id, status))
+
     elsewhere = holders.filter(id => not cluster.shares_site(id, @homes[episode]))
     server = @best_to_keep(known, episode, elsewhere) else return
     @add_standing(known, episode, server)
@@ -218,27 +284,39 @@ fn goes_first(a: Turn, b: Turn) -> Bool {
   (a.sites, -a.readers, a.episode) < (b.sites, -b.readers, b.episode)
 }
 
-// Room only shrinks, so an episode that finds none leaves the line.
+// Room only shrinks, so an episode that gets no copy leaves the line.
 fn Plan.give_standing(edit self, known: Situation) {
+  proved require @has_no_spares(known) and @keeps_minimums(known)
+
+  claim @has_no_spares(known) and @keeps_minimums(known) and @has_all_standing(known)
+  claim if rules.plan_fits(known.cluster, old @homes) { rules.plan_fits(known.cluster, @homes) }
+
   var line = Heap<Turn>()
   for episode, homes in @homes {
-    if known.turn(episode, homes) is some(turn) { line.push(turn, goes_first) }
+    invariant every id in 0..episode {
+      if rules.lacks_standing(known, @homes, id) { line.items().any(turn => turn.episode == id) }
+    }
+
+    if homes.size >= known.cluster.episodes[episode].min_copies { continue }
+    sites = known.cluster.count_sites(known.with_awaited(episode, homes))
+    readers = known.forecast.expected(known.cluster, episode, known.now)
+    line.push(Turn { sites, readers, episode }, goes_first)
   }
 
   while line.pop(goes_first) is some(turn) {
+    invariant @has_no_spares(known) and @keeps_minimums(known)
+    invariant if rules.plan_fits(known.cluster, old @homes) {
+      rules.plan_fits(known.cluster, @homes)
+    }
+
+    invariant every id in 0..@homes.size {
+      if rules.lacks_standing(known, @homes, id) { line.items().any(other => other.episode == id) }
+    }
+
     server = @best_new_site(known, turn.episode) else continue
     @add_standing(known, turn.episode, server)
-    if known.turn(turn.episode, @homes[turn.episode]) is some(next) { line.push(next, goes_first) }
+    line.push(Turn { ..turn, sites: turn.sites + 1 }, goes_first)
   }
-}
-
-// An episode has no turn if it's at its minimum, or if there's nowhere to copy it from.
-fn Situation.turn(self, episode: EpisodeId, homes: [ServerId]) -> Turn? {
-  minimum = @cluster.episodes[episode].min_copies
-  if homes.size >= minimum or not @is_reachable[homes[0]] { return none }
-  sites = @cluster.count_sites(@with_awaited(episode, homes))
-  if sites >= minimum { return none }
-  Turn { sites, readers: @forecast.expected(@cluster, episode, @now), episode }
 }
 
 // A copy that's waiting for repair isn't planned, since it may be serving nobody. But it still
@@ -247,13 +325,31 @@ fn Situation.with_awaited(self, episode: EpisodeId, homes: [ServerId]) -> List<S
   homes + @awaited.filter(id => @placements[episode].status(id).is_kept)
 }
 
-// Going by the emptiest disk spreads a backlog over the links, even if nobody is reading it.
+// Where an episode's next standing copy goes, if it needs one and can be copied. Going by the
+// emptiest disk spreads a backlog over the links, even if nobody is reading it.
 fn Plan.best_new_site(self, known: Situation, episode: EpisodeId) -> ServerId? {
+  proved require @has_no_spares(known)
+
+  claim if result is some(server) { rules.may_stand_on(known, @homes, episode, server) }
+  claim if result is none { not rules.lacks_standing(known, @homes, episode) }
+
   cluster = known.cluster
-  size_kb = cluster.episodes[episode].size_kb()
   counted = known.with_awaited(episode, @homes[episode])
+  proof rules.sites_of_those_apart(cluster, @homes[episode], counted)
+  prove if rules.lacks_standing(known, @homes, episode) { counted == @homes[episode] }
+  if cluster.count_sites(counted) >= cluster.episodes[episode].min_copies { return none }
+  if not known.is_reachable[@homes[episode][0]] { return none }
+
+  size_kb = cluster.episodes[episode].size_kb()
   var candidates = List<ServerId>()
   for server, is_reachable in known.is_reachable {
+    invariant candidates.all(id => rules.may_stand_on(known, @homes, episode, id))
+    invariant every id in 0..server {
+      if counted == @homes[episode] and rules.may_stand_on(known, @homes, episode, id) {
+        not candidates.is_empty()
+      }
+    }
+
     fits = @unplanned_kb[server] >= size_kb
     if is_reachable and fits and not cluster.shares_site(server, counted) {
       candidates.push(server)
@@ -265,6 +361,21 @@ fn Plan.best_new_site(self, known: Situation, episode: EpisodeId) -> ServerId? {
 }
 
 fn Plan.add_standing(edit self, known: Situation, episode: EpisodeId, server: ServerId) {
+  proved require @has_no_spares(known) and episode < @homes.size
+  proved require @homes[episode].size < rules.minimum(known.cluster, episode)
+  proved require known.is_reachable.get(server) == true
+  proved require known.is_reachable[@homes[episode][0]] or known.placements[episode].keeps(server)
+  proved require every id in @homes[episode] {
+    rules.site(known.cluster, id) != rules.site(known.cluster, server)
+  }
+
+  claim @has_no_spares(known)
+  claim every id in 0..@homes.size {
+    if rules.lacks_standing(known, @homes, id) { rules.lacks_standing(known, old @homes, id) }
+  }
+
+  claim @homes == (old @homes).with_item_at(episode, (old @homes)[episode] + [server])
+
   if not @readers_call_for_copy(known, episode) { @minimum_only[episode].push(server) }
   @add_home(known, episode, server)
   @standing.push(PlannedCopy { episode, server })
@@ -273,6 +384,8 @@ fn Plan.add_standing(edit self, known: Situation, episode: EpisodeId, server: Se
 // Once an episode is out, a second copy that's only a precaution doesn't count. The schedule has no
 // time for those, and in a large catalog there may be enough of them to make a release late.
 fn Plan.readers_call_for_copy(self, known: Situation, episode: EpisodeId) -> Bool {
+  proved require @describes(known.cluster)
+
   if @copies(episode) < known.relief[episode].copies { return true }
   is_out = known.now >= known.cluster.episodes[episode].release
   if is_out { @fills_over(known, episode, popular_percent, 1) } else { @wants_copy(known, episode) }
@@ -320,11 +433,12 @@ fn Plan.is_busier(self, known: Situation, episode: EpisodeId, other: EpisodeId) 
 
 fn Plan.give_spare(edit self, known: Situation, episode: EpisodeId) {
   proved require @describes(known.cluster)
-  proved require rules.is_first_in_line(known, @homes, episode)
+  proved require rules.is_first_in_line(known, @homes, episode) and @has_all_standing(known)
 
-  claim @describes(known.cluster)
+  claim @describes(known.cluster) and @has_all_standing(known)
   claim if rules.plan_fits(known.cluster, old @homes) { rules.plan_fits(known.cluster, @homes) }
   claim if (old self).lists_copies(known) { @lists_copies(known) }
+  claim if (old self).keeps_minimums(known) { @keeps_minimums(known) }
 
   server = @best_server(known, episode) else panic("an eligible episode has a server")
   @add_home(known, episode, server)

@@ -1,4 +1,5 @@
 // What the staff tell every node before a run: the servers' limits and the catalog of episodes.
+import ./plan_rules as rules
 
 // Positions in the lists of servers and of episodes.
 pub type ServerId = Size
@@ -47,7 +48,14 @@ pub fn Cluster.shares_site(self, server: ServerId, others: [ServerId]) -> Bool {
 }
 
 pub fn Cluster.count_sites(self, servers: [ServerId]) -> Size {
-  Set.of(servers.map(id => @site(id))).size
+  claim result == rules.count_sites(self, servers)
+
+  sites = Set.of(servers.map(id => @site(id)))
+  spec named = servers.map(id => rules.site(self, id))
+  prove servers.map(id => @site(id)) == named
+  proof pigeonhole(sites.keys(), site => site, SpecSet.of(named).keys())
+  proof pigeonhole(SpecSet.of(named).keys(), site => site, sites.keys())
+  sites.size
 }
 
 pub fn Cluster.has_minimums(self) -> Bool { @episodes.any(episode => episode.min_copies > 1) }

@@ -248,6 +248,11 @@ spec fn Round.can_make(self, wanted: PlannedCopy) -> Bool {
     and @is_reachable.get(@plan.homes[wanted.episode][0]) == true
 }
 
+spec fn Round.is_kept(self, wanted: PlannedCopy, placements: [Placement]) -> Bool {
+  @is_planned(wanted.episode, wanted.server)
+    and placements.get(wanted.episode)?.keeps(wanted.server) == true
+}
+
 // It's been ordered, or it's waiting its turn behind another copy of its episode. That one is
 // planned too, or was under way as the round began, and isn't on a much slower link.
 spec fn Round.is_in_hand(
@@ -274,19 +279,22 @@ spec fn Round.has_room(self, placements: [Placement], wanted: PlannedCopy) -> Bo
 
 fn Controller.carry_out(edit self, round: Round) {
   proved require round.suits(@placements)
+  proved require round.plan.standing.all(
+    one => round.can_make(one) or round.is_kept(one, @placements)
+  )
   proved require round.plan.spares.all(spare => round.can_make(spare))
 
   claim round.suits(@placements) and round.is_followed(old @placements, @placements)
-  claim round.plan.spares.all(spare => round.is_in_hand(spare, old @placements, @placements))
+  claim every wanted in round.plan.standing + round.plan.spares {
+    round.is_in_hand(wanted, old @placements, @placements)
+  }
 
-  for wanted in round.plan.standing { @start_copy(round, wanted) }
-  for at, spare in round.plan.spares {
+  copies = round.plan.standing + round.plan.spares
+  for at, wanted in copies {
     invariant round.suits(@placements) and round.is_followed(old @placements, @placements)
-    invariant every done in round.plan.spares[..at] {
-      round.is_in_hand(done, old @placements, @placements)
-    }
+    invariant every done in copies[..at] { round.is_in_hand(done, old @placements, @placements) }
 
-    @start_copy(round, spare)
+    @start_copy(round, wanted)
   }
 
   for episode in 0..@placements.size { @reclaim_faded(round, episode) }
@@ -329,7 +337,8 @@ fn Controller.review_crowding(edit self, round: Round) {
 }
 
 fn Controller.start_copy(edit self, round: Round, wanted: PlannedCopy) {
-  proved require round.suits(@placements) and round.can_make(wanted)
+  proved require round.suits(@placements)
+  proved require round.can_make(wanted) or round.is_kept(wanted, @placements)
 
   claim round.suits(@placements) and round.is_followed(old @placements, @placements)
   claim round.is_in_hand(wanted, old @placements, @placements)
@@ -481,6 +490,20 @@ pub spec fn Controller.lists_orders(self, server: Int, instructions: [Instructio
   }
 }
 
+// It's marked as for readers if the plan says so, and otherwise by whether its episode is out.
+spec fn Round.gives_purpose(self, given: Instruction, server: Int) -> Bool {
+  episode = @cluster.episodes.get(given.episode) else return false
+  is_for_readers = episode.min_copies == 1
+    or (@is_planned(given.episode, server)
+      and @plan.minimum_only.get(given.episode) is some(others)
+      and not others.any(id => id == server))
+  match given.purpose {
+    :readers => is_for_readers
+    :minimum_by(release) => not is_for_readers and @now < release == episode.release
+    :minimum => not is_for_readers and @now >= episode.release
+  }
+}
+
 // Every order that a server hasn't finished, so a lost one is simply sent again. Removals come
 // first, to free the room for the rest, which go by their purpose, by when they're needed, and then
 // by demand.
@@ -488,19 +511,19 @@ fn Controller.instructions(self, round: Round, server: ServerId) -> List<Instruc
   proved require @placements.size == round.cluster.episodes.size
 
   claim @lists_orders(server, result)
+  claim result.all(given => round.gives_purpose(given, server))
 
-  // No copy for readers is fetched behind one that's only for a minimum. Of two that are alike in
-  // that, neither is fetched behind one that's needed later.
+  // No copy for readers is fetched behind one that's needed later, or that's only for a minimum.
+  // And no release's standing copy is behind that of an episode that's out, or that opens later.
   claim every at, given in result {
     every ahead in result[..at] {
       if ahead.order.keep and given.order.keep {
         first = round.cluster.episodes[ahead.episode].release
         second = round.cluster.episodes[given.episode].release
-        is_ahead_for_readers = round.plan.is_for_readers(round.cluster, ahead.episode, server)
-        if round.plan.is_for_readers(round.cluster, given.episode, server) {
-          is_ahead_for_readers and first <= max(second, round.now)
+        if given.purpose == :readers {
+          ahead.purpose == :readers and first <= max(second, round.now)
         } else {
-          is_ahead_for_readers or second <= round.now or round.now < first <= second
+          ahead.purpose == :readers or second <= round.now or round.now < first <= second
         }
       }
     }
@@ -508,6 +531,8 @@ fn Controller.instructions(self, round: Round, server: ServerId) -> List<Instruc
 
   var instructions = List<Instruction>()
   for episode, placement in @placements {
+    invariant instructions.all(given => round.gives_purpose(given, server))
+
     entry = placement.entries[server]
     if not entry.status.awaits_receipt { continue }
     holders = placement.servers_with(:confirmed).filter(id => round.is_reachable[id])

@@ -1,4 +1,4 @@
-// The rules for spare copies, as SPEC.md and NOTES.md word them. The claims in apportion judge the
+// The rules for copies, as SPEC.md and NOTES.md word them. The claims in apportion judge the
 // planner by these, so they mustn't call its code or use its constants.
 //
 // `homes` lists, by episode, the servers that the plan has given it so far.
@@ -40,6 +40,43 @@ pub spec fn minimum(cluster: Cluster, episode: Int) -> Int {
   cluster.episodes.get(episode)?.min_copies else 1
 }
 
+pub spec fn site(cluster: Cluster, server: Int) -> Int {
+  cluster.servers.get(server)?.site else server
+}
+
+pub spec fn count_sites(cluster: Cluster, servers: [Int]) -> Int {
+  SpecSet.of(servers.map(id => site(cluster, id))).size()
+}
+
+pub spec fn are_apart(cluster: Cluster, servers: [ServerId]) -> Bool {
+  every at, server in servers {
+    every other in 0..at { site(cluster, servers[other]) != site(cluster, server) }
+  }
+}
+
+// Only such a copy is counted on when another is reclaimed.
+pub spec fn is_live(placement: Placement, is_reachable: [Bool], server: Int) -> Bool {
+  is_reachable.get(server) == true and placement.has(server, :confirmed)
+}
+
+// The homes begin with a minimum's worth of live copies at separate sites, or else they have a live
+// copy at every site that has one.
+pub spec fn keeps_minimum(known: Situation, homes: [ServerId], episode: Int) -> Bool {
+  placement = known.placements.get(episode) else return false
+  count = minimum(known.cluster, episode)
+  has_enough = 0 <= count <= homes.size
+    and are_apart(known.cluster, homes[..count])
+    and homes[..count].all(id => is_live(placement, known.is_reachable, id))
+  has_enough or every server in 0..known.is_reachable.size {
+    if is_live(placement, known.is_reachable, server) {
+      any id in homes {
+        is_live(placement, known.is_reachable, id)
+          and site(known.cluster, id) == site(known.cluster, server)
+      }
+    }
+  }
+}
+
 // It fills over a quarter of its servers' reader limits or, with a single copy, over 75% of its
 // server's limit divided by the size of the catalog. Both sides are in billionths of a reader.
 pub spec fn wants_copy(known: Situation, homes: [ServerId], episode: Int) -> Bool {
@@ -56,6 +93,28 @@ pub spec fn can_take(known: Situation, homes: [List<ServerId>], episode: Int, se
   known.is_reachable.get(server) == true
     and not held.any(home => home == server)
     and planned_kb(known.cluster, homes, server) + details.size_kb() <= limits.disk_kb
+}
+
+// The episode has fewer homes than its minimum and can be copied, and the server has room at a site
+// that it lacks.
+pub spec fn may_stand_on(
+  known: Situation,
+  homes: [List<ServerId>],
+  episode: Int,
+  server: Int,
+) -> Bool {
+  held = homes.get(episode) else return false
+  0 < held.size < minimum(known.cluster, episode)
+    and known.is_reachable.get(held[0]) == true
+    and can_take(known, homes, episode, server)
+    and held.all(id => site(known.cluster, id) != site(known.cluster, server))
+}
+
+// It could have another standing copy, and none of its copies is waiting for repair.
+pub spec fn lacks_standing(known: Situation, homes: [List<ServerId>], episode: Int) -> Bool {
+  placement = known.placements.get(episode) else return false
+  known.awaited.all(id => not placement.keeps(id))
+    and any server in 0..known.cluster.servers.size { may_stand_on(known, homes, episode, server) }
 }
 
 // The server has room, and the episode either wants a copy anywhere, or is crowded and may go
@@ -172,4 +231,31 @@ pub proof fn one_more_copy_fits(
       id => if after[id].keeps(at) { cluster.episodes[id].size_kb() } else { 0 },
     )
   }
+}
+
+pub proof fn kept_copies_fit(cluster: Cluster, placements: [Placement], homes: [List<ServerId>]) {
+  require placements.size == homes.size == cluster.episodes.size
+  require every id, placement in placements { homes[id].all(server => placement.keeps(server)) }
+
+  claim if orders_fit(cluster, placements) { plan_fits(cluster, homes) }
+
+  prove every server in 0..cluster.servers.size {
+    planned_kb(cluster, homes, server) <= kept_kb(cluster, placements, server)
+  } by {
+    sum_le(
+      range_list(0, homes.size),
+      id => if homes[id].any(home => home == server) { cluster.episodes[id].size_kb() } else { 0 },
+      id => if placements[id].keeps(server) { cluster.episodes[id].size_kb() } else { 0 },
+    )
+  }
+}
+
+pub proof fn sites_of_those_apart(cluster: Cluster, apart: [ServerId], servers: [ServerId]) {
+  require are_apart(cluster, apart), apart.all(id => servers.has(id))
+
+  claim apart.size <= count_sites(cluster, servers) <= servers.size
+
+  sites = SpecSet.of(servers.map(id => site(cluster, id))).keys()
+  prove every id in servers { sites.has(site(cluster, id)) }
+  pigeonhole(apart, id => site(cluster, id), sites)
 }

@@ -3,6 +3,7 @@ import unicode
 import ./cluster { EpisodeId }
 import ./controller { CopyChange, Event }
 import ./local_time
+import ./plan_rules as rules
 import ./simulation { Opening, Simulation }
 
 pub fn summary(run: Simulation) -> Text {
@@ -27,8 +28,8 @@ type Verdict = ready | short | late | overrun
 fn verdict(run: Simulation, opening: Opening) -> Verdict {
   claim (result == :ready)
     == (opening.ready.size >= max(opening.planned, opening.needed)
-      and run.scenario.cluster.count_sites(opening.ready)
-        >= run.scenario.cluster.episodes[opening.episode].min_copies
+      and rules.count_sites(run.scenario.cluster, opening.ready)
+        >= rules.minimum(run.scenario.cluster, opening.episode)
       and run.first_minutes[opening.episode].too_busy + run.first_minutes[opening.episode].no_copy
         <= 0)
 
