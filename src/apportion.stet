@@ -102,8 +102,12 @@ spec fn Plan.has_all_standing(self, known: Situation) -> Bool {
   every episode in 0..@homes.size { not rules.lacks_standing(known, @homes, episode) }
 }
 
+spec fn Situation.has_minimum_in(self, homes: [ServerId], episode: Int) -> Bool {
+  rules.keeps_minimum(@cluster, @placements, @is_reachable, homes, episode)
+}
+
 pub spec fn Plan.keeps_minimums(self, known: Situation) -> Bool {
-  every episode, homes in @homes { rules.keeps_minimum(known, homes, episode) }
+  every episode, homes in @homes { known.has_minimum_in(homes, episode) }
 }
 
 spec fn servers_for(copies: [PlannedCopy], episode: Int) -> [ServerId] {
@@ -132,7 +136,7 @@ pub fn Plan.new(known: Situation) -> Plan {
   for episode in 0..plan.homes.size {
     invariant plan.has_no_spares(known) and plan.has_nothing_new(known)
     invariant every id, homes in plan.homes {
-      if id < episode { rules.keeps_minimum(known, homes, id) } else { homes.size == 1 }
+      if id < episode { known.has_minimum_in(homes, id) } else { homes.size == 1 }
     }
 
     plan.keep_standing(known, episode)
@@ -233,12 +237,12 @@ fn Plan.keep_standing(edit self, known: Situation, episode: EpisodeId) {
   proved require episode < @homes.size and @homes[episode].size == 1
 
   claim @has_no_spares(known) and @has_nothing_new(known)
-  claim rules.keeps_minimum(known, @homes[episode], episode)
+  claim known.has_minimum_in(@homes[episode], episode)
   claim every id, homes in @homes { id == episode or homes == (old @homes)[id] }
 
   if known.cluster.episodes[episode].min_copies == 1 { return }
   @keep_at_other_sites(known, episode, :confirmed)
-  prove rules.keeps_minimum(known, @homes[episode], episode)
+  prove known.has_minimum_in(@homes[episode], episode)
   @keep_at_other_sites(known, episode, :copying)
 }
 

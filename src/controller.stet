@@ -77,6 +77,13 @@ pub fn Controller.receive(edit self, server: ServerId, message: ToController, no
       and every id, entry in placement.entries { entry.order() == before.entries[id].order() }
   }
 
+  // No message takes a confirmed copy away.
+  claim every episode, placement in old @placements {
+    every id, entry in placement.entries {
+      if entry.status == :confirmed { @placements[episode].has(id, :confirmed) }
+    }
+  }
+
   // Only a server's own receipt for the current order confirms its copy.
   claim every episode, placement in @placements {
     every id, entry in placement.entries {
@@ -141,6 +148,12 @@ pub fn Controller.tick(edit self, cluster: Cluster, now: Moment) -> List<Message
         placement.entries.get(server) == (old @placements)[episode].entries.get(server)
       }
     }
+  }
+
+  // No reclaiming takes an episode below its minimum of sites, or further below it.
+  claim every episode in 0..@placements.size {
+    answers = (old @last_heard).map(heard => now - heard <= 1m + cluster.round_trip())
+    rules.is_no_lower(cluster, old @placements, @placements, answers, episode)
   }
 
   if now < @next_round { return [] }
@@ -283,10 +296,26 @@ fn Controller.carry_out(edit self, round: Round) {
     one => round.can_make(one) or round.is_kept(one, @placements)
   )
   proved require round.plan.spares.all(spare => round.can_make(spare))
+  proved require every episode, homes in round.plan.homes {
+    rules.keeps_minimum(round.cluster, @placements, round.is_reachable, homes, episode)
+  }
 
   claim round.suits(@placements) and round.is_followed(old @placements, @placements)
   claim every wanted in round.plan.standing + round.plan.spares {
     round.is_in_hand(wanted, old @placements, @placements)
+  }
+
+  claim every episode in 0..@placements.size {
+    rules.is_no_lower(round.cluster, old @placements, @placements, round.is_reachable, episode)
+  } by {
+    rules.minimum_survives(
+      round.cluster,
+      old @placements,
+      @placements,
+      round.is_reachable,
+      round.plan.homes[episode],
+      episode,
+    )
   }
 
   copies = round.plan.standing + round.plan.spares

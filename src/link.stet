@@ -15,6 +15,13 @@ pub type Link {
   // A link can't save up for a burst: it only carries over part of one parcel.
   claim if @queue.is_empty() { @progress_kb == 0 } else { @progress_kb < @queue[0].size_kb }
 
+  // No panel for readers waits behind one that's only for a minimum.
+  claim every at, parcel in @queue {
+    if parcel.panel.purpose == :readers {
+      @queue[..at].all(ahead => ahead.panel.purpose == :readers)
+    }
+  }
+
 pub fn Link.new(kb_per_second: Amount, max_wait: Duration) -> Link {
   Link { kb_per_second, max_wait }
 }

@@ -44,9 +44,18 @@ pub spec fn site(cluster: Cluster, server: Int) -> Int {
   cluster.servers.get(server)?.site else server
 }
 
-pub spec fn count_sites(cluster: Cluster, servers: [Int]) -> Int {
-  SpecSet.of(servers.map(id => site(cluster, id))).size()
+// The sites of these servers, each listed once.
+pub spec fn sites(cluster: Cluster, servers: [Int]) -> [Int] {
+  claim result.size <= servers.size and result.all_distinct(place => place)
+  claim every id in servers { result.has(site(cluster, id)) }
+  claim every place in result { servers.any(id => site(cluster, id) == place) }
+
+  last = servers.last() else return []
+  others = sites(cluster, servers[..servers.size - 1])
+  if others.has(site(cluster, last)) { others } else { others + [site(cluster, last)] }
 }
+
+pub spec fn count_sites(cluster: Cluster, servers: [Int]) -> Int { sites(cluster, servers).size }
 
 pub spec fn are_apart(cluster: Cluster, servers: [ServerId]) -> Bool {
   every at, server in servers {
@@ -59,19 +68,48 @@ pub spec fn is_live(placement: Placement, is_reachable: [Bool], server: Int) -> 
   is_reachable.get(server) == true and placement.has(server, :confirmed)
 }
 
+// The episode has live copies at its minimum of sites, or else at no fewer sites than before.
+pub spec fn is_no_lower(
+  cluster: Cluster,
+  before: [Placement],
+  after: [Placement],
+  is_reachable: [Bool],
+  episode: Int,
+) -> Bool {
+  was = before.get(episode) else return false
+  placement = after.get(episode) else return false
+  had = count_sites(cluster, live_servers(was, is_reachable))
+  left = count_sites(cluster, live_servers(placement, is_reachable))
+  left >= min(minimum(cluster, episode), had)
+}
+
+spec fn live_servers(placement: Placement, is_reachable: [Bool]) -> [Int] {
+  claim result.all(id => 0 <= id < is_reachable.size and is_live(placement, is_reachable, id))
+  claim every id in 0..is_reachable.size {
+    if is_live(placement, is_reachable, id) { result.has(id) }
+  }
+
+  range_list(0, is_reachable.size).filter(id => is_live(placement, is_reachable, id))
+}
+
 // The homes begin with a minimum's worth of live copies at separate sites, or else they have a live
 // copy at every site that has one.
-pub spec fn keeps_minimum(known: Situation, homes: [ServerId], episode: Int) -> Bool {
-  placement = known.placements.get(episode) else return false
-  count = minimum(known.cluster, episode)
+pub spec fn keeps_minimum(
+  cluster: Cluster,
+  placements: [Placement],
+  is_reachable: [Bool],
+  homes: [ServerId],
+  episode: Int,
+) -> Bool {
+  placement = placements.get(episode) else return false
+  count = minimum(cluster, episode)
   has_enough = 0 <= count <= homes.size
-    and are_apart(known.cluster, homes[..count])
-    and homes[..count].all(id => is_live(placement, known.is_reachable, id))
-  has_enough or every server in 0..known.is_reachable.size {
-    if is_live(placement, known.is_reachable, server) {
+    and are_apart(cluster, homes[..count])
+    and homes[..count].all(id => is_live(placement, is_reachable, id))
+  has_enough or every server in 0..is_reachable.size {
+    if is_live(placement, is_reachable, server) {
       any id in homes {
-        is_live(placement, known.is_reachable, id)
-          and site(known.cluster, id) == site(known.cluster, server)
+        is_live(placement, is_reachable, id) and site(cluster, id) == site(cluster, server)
       }
     }
   }
@@ -250,12 +288,44 @@ pub proof fn kept_copies_fit(cluster: Cluster, placements: [Placement], homes: [
   }
 }
 
-pub proof fn sites_of_those_apart(cluster: Cluster, apart: [ServerId], servers: [ServerId]) {
+pub proof fn sites_of_those_apart(cluster: Cluster, apart: [ServerId], servers: [Int]) {
   require are_apart(cluster, apart), apart.all(id => servers.has(id))
 
   claim apart.size <= count_sites(cluster, servers) <= servers.size
 
-  sites = SpecSet.of(servers.map(id => site(cluster, id))).keys()
-  prove every id in servers { sites.has(site(cluster, id)) }
-  pigeonhole(apart, id => site(cluster, id), sites)
+  pigeonhole(apart, id => site(cluster, id), sites(cluster, servers))
+}
+
+// So long as the planned copies stay confirmed, any of the others may be reclaimed.
+pub proof fn minimum_survives(
+  cluster: Cluster,
+  before: [Placement],
+  after: [Placement],
+  is_reachable: [Bool],
+  homes: [ServerId],
+  episode: EpisodeId,
+) {
+  require episode < before.size == after.size
+  require keeps_minimum(cluster, before, is_reachable, homes, episode)
+  require every id in homes {
+    if before[episode].has(id, :confirmed) { after[episode].has(id, :confirmed) }
+  }
+
+  claim is_no_lower(cluster, before, after, is_reachable, episode)
+
+  count = minimum(cluster, episode)
+  had = live_servers(before[episode], is_reachable)
+  left = live_servers(after[episode], is_reachable)
+  prove every id in homes {
+    if is_live(before[episode], is_reachable, id) { left.has(id) }
+  }
+
+  if count <= homes.size
+      and are_apart(cluster, homes[..count])
+      and homes[..count].all(id => left.has(id)) {
+    sites_of_those_apart(cluster, homes[..count], left)
+  } else {
+    prove every id in had { sites(cluster, left).has(site(cluster, id)) }
+    pigeonhole(sites(cluster, had), place => place, sites(cluster, left))
+  }
 }
