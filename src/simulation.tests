@@ -230,6 +230,9 @@ fn expect_rules_kept_throughout(given: Scenario, seed: Int) {
     run.run_until(before.now + 1s)
     expect_rules_kept(run, before.now, before.tallies)
     expect_transfer_limits_kept(run, before, edit excesses)
+    for id, episode in given.cluster.episodes {
+      expect run.sites_with(id) >= min(episode.min_copies, before.sites_with(id))
+    }
   }
 }
 
@@ -266,17 +269,7 @@ fn Simulation.sites_with(self, episode: EpisodeId) -> Size {
 
 test "no episode loses a site that its minimum needs, in any second of any run" (seed: u32) {
   set_time_limit(120s)
-  given = random_sites(seed)
-  var run = Simulation(given, seed), excesses = List.filled(given.cluster.servers.size, Excess {})
-  while run.now < given.end {
-    before = copy run
-    run.run_until(before.now + 1s)
-    expect_rules_kept(run, before.now, before.tallies)
-    expect_transfer_limits_kept(run, before, edit excesses)
-    for id, episode in given.cluster.episodes {
-      expect run.sites_with(id) >= min(episode.min_copies, before.sites_with(id))
-    }
-  }
+  expect_rules_kept_throughout(random_sites(seed), seed)
 }
 
 test "every reader who comes is counted once, whatever happens to the servers" (seed: u32) {
@@ -331,9 +324,8 @@ test "an episode isn't made late by a later one's spare that lands on its server
 fn extreme(edit rng: random.Rng) -> Amount { [1, 2, 1000, 1_000_000_000][rng.below(4)] }
 
 // The staff may give any number up to a billion, and any date. Every such run has to finish.
-test "the rules hold at the ends of every range" (seed: u32) {
-  set_time_limit(120s)
-  var rng = random.new(seed), given = random_scenario(seed)
+fn at_extremes(take scenario: Scenario, seed: u32) -> Scenario {
+  var rng = random.new(seed), given = scenario
   given.cluster.rush = 1m * extreme(edit rng)
   given.cluster.margin = 1m * (extreme(edit rng) - 1)
   given.cluster.max_delay = 1s * extreme(edit rng)
@@ -352,7 +344,18 @@ test "the rules hold at the ends of every range" (seed: u32) {
     given.actual_readers[id] = extreme(edit rng)
   }
 
-  expect_rules_kept_throughout(given, seed)
+  given.cluster.repair = 1m * (extreme(edit rng) - 1)
+  given
+}
+
+test "the rules hold at the ends of every range" (seed: u32) {
+  set_time_limit(120s)
+  expect_rules_kept_throughout(at_extremes(random_scenario(seed), seed), seed)
+}
+
+test "the rules hold at the ends of every range, with minimums" (seed: u32) {
+  set_time_limit(120s)
+  expect_rules_kept_throughout(at_extremes(random_sites(seed), seed), seed)
 }
 
 // Each forecast starts too low, and the audiences are too large for chance to matter, so any fall
@@ -651,14 +654,27 @@ test "a hit with a minimum of two outlives the crash of the server that it was s
   expect finished(given, each(1..=5)).total().turned_away() == 0
 }
 
-test "with room, each episode ends with just its minimum of copies, at separate sites" (seed: u32) {
-  set_time_limit(120s)
+// Lost messages alone can make a server silent for minutes. If the wait for repair is shorter than
+// that, its copies are rightly replaced, so there may be a surplus at any time.
+fn expect_minimums_at_end(seed: u32) {
   var given = Scenario { ..random_sites(seed), end: start + 5h }
   for edit limits in given.cluster.servers { limits.disk_kb = 1_000_000 }
-  run = finished(given, seed)
+  hasty = finished(given, seed)
+  given.cluster.repair += 10m
+  patient = finished(given, seed)
   for id, episode in given.cluster.episodes {
-    expect run.copies(id) == run.sites_with(id) == episode.min_copies
+    expect hasty.sites_with(id) >= episode.min_copies
+    expect patient.copies(id) == patient.sites_with(id) == episode.min_copies
   }
+}
+
+test "with room, each episode ends with just its minimum of copies, at separate sites" (seed: u32) {
+  set_time_limit(120s)
+  expect_minimums_at_end(seed)
+}
+
+test "minimums are met with no wait for repair, though 44% of messages are lost" {
+  expect_minimums_at_end(2_497_090_852)
 }
 
 // The ticket's second case. Servers 0 and 1 share a site.

@@ -39,6 +39,23 @@ expect_text first 'Readers turned away: 0 of'
 "$PROGRAM" evening.json --events > second
 cmp first second
 
+# The same evening with a minimum of two, and with the servers at three sites, one of which loses
+# ten of its eleven servers for an hour.
+outage() {
+  printf '{"server": "s%d", "kind": "crash", ' $((10 + $1 % 10))
+  printf '"from": "2027-01-09 01:00", "until": "2027-01-09 02:00"}'
+}
+
+sed -e 's/"s[1-5]",/& "site": "seoul",/g; s/"s[6-9]",/& "site": "daegu",/g' \
+  -e 's/"s[12][0-9]",/& "site": "busan",/g; s/"disk_mb": 2000/"disk_mb": 4000/g' \
+  -e "s/\"network\"/\"min_copies\": 2, \"outages\": [$(rows outage 10)], &/" \
+  evening.json > sites.json
+
+"$PROGRAM" sites.json > third
+expect_text third 'Ready at release: 60 of 60'
+expect_text third 'Readers turned away: 0 of'
+expect_text third 'Below minimum at end: 0 of 260'
+
 code=0
 "$PROGRAM" missing.json 2> error || code=$?
 test "$code" = 2
