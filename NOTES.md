@@ -72,7 +72,7 @@
   its room is needed sooner. Then the least read go first. An episode's only copy isn't moved to
   make room.
 - A new copy waits while its episode has as many under way as it has confirmed, leaving out those on
-  silent or much slower servers.
+  silent or much slower servers, and those that give way to it.
 - A server is much slower than another if its link has under a quarter of the speed, and needs over
   10 seconds for the episode. It's given a new spare only if no such other server can take it, and
   isn't fetched from if one has the episode. Until `rush_minutes` after the release, it's the faster

@@ -30,11 +30,11 @@ crashes with the only copy of Night Bus:
 
 "Copies ready" sets the copies really on offer against those *needed*. That's the planned ones, and
 as many more as would bring the controller's estimate for the first minute down to a quarter of their
-reader limits, taking the highest limits first, even on full or silent servers. The verdict is the
-first that applies:
+reader limits, taking the highest limits first, even on full or silent servers. It's at least the
+episode's minimum. The verdict is the first that applies:
 - *overrun*: someone was turned away in the first minute.
 - *late*: fewer copies were ready than planned.
-- *short*: fewer were ready than needed.
+- *short*: fewer were ready than needed, or they were at fewer sites than the minimum.
 - *ready*, which alone counts in "Ready at release".
 
 ## The scenario file
@@ -45,19 +45,53 @@ Start from [scenarios/small.json](scenarios/small.json). Times are local, as in 
 | `start`, `end` | The period to simulate. A release at `end` itself is outside it | |
 | `rush_minutes` | The time after a release in which half of its readers come | 30 |
 | `margin_minutes` | How long before a release its copies should be ready | 5 |
+| `min_copies` | How many sites should have each episode, from 1 to the number of sites | 1 |
+| `repair_minutes` | How long a silent server's copies are waited for, before they're replaced for a minimum | 10 |
 | `servers[]`: `name`, `disk_mb`, `readers_per_second` | A server and its limits | |
 | `servers[].transfer_kb_per_second` | Its limit for copying, in each direction | |
+| `servers[].site` | The name of its site. Copies at one site count as one toward a minimum | a site of its own |
 | `episodes[]`: `title`, `release`, `panels`, `panel_kb` | An episode and its size | |
 | `episodes[].past_readers` | The total readers of each earlier episode. The forecast is their mean | |
 | `episodes[].actual_readers` | The total who'll really come. The controller isn't told | the forecast |
 | `episodes[].stored_on` | The names of the servers that have it at the start | the emptiest disk |
+| `episodes[].min_copies` | Its own minimum | the scenario's |
 | `network.max_delay_seconds` | A message takes from 1 second to this long | 3 |
 | `network.report_delay_seconds` | A traffic report takes this much longer | 60 |
 | `network`: `loss_percent`, `duplicate_percent` | The chance of each, for every message | 5, 2 |
 | `outages[]`: `server`, `kind`, `from`, `until` | A `crash` stops a server. One that's `cut_off` from the other nodes still serves readers | none |
 
-A day of 50 servers and 2,000 episodes takes from 15 seconds to two minutes to simulate, depending on
+A day of 50 servers and 2,000 episodes takes from 10 seconds to two minutes to simulate, depending on
 how many of the episodes have spares.
+
+## Standing copies
+With `min_copies` above 1, an episode gets copies at that many sites from the start of the run, even
+if it's unreleased or unread, and never fades below them. On the links, those that are only for a
+minimum give way to those for readers.
+
+**Standing copies cost room that hits would have used.** They get it first, even from a spare, so a
+minimum of 2 doubles the disk that the catalog takes. On tight disks, a hit can be short or overrun
+while an episode that nobody reads keeps its two copies. They also count in readers per copy, so an
+episode with a high minimum is further back in the line for spares.
+
+If any episode's minimum is above 1, the report gains a table and a line:
+
+    MINIMUM COPIES
+    Episode  Minimum  Fewest sites  Sites at end  Seconds below
+    kept           2             1             2            900
+    single         1             1             1              0
+
+    Below minimum at end: 0 of 2
+
+They count, in every second, the sites where a running server really has every panel, released or
+not, cut off or not. "At end" is the last second. So the time that it takes to make the first standing
+copies counts as below, and so does a crash, until the server is back or its copy is replaced.
+
+[NOTES.md](NOTES.md) has the exact rules. Their limits are:
+- No packing is tried, so an episode may stay below its minimum though another arrangement would fit.
+- A release is late if its own standing copy is planned but unfinished, as when the only other site
+  has a very slow link. The schedule allows no extra time for a minimum.
+- Lost messages can make a healthy server silent. On a very lossy network, a `repair_minutes` near 0
+  replaces copies that were never lost, over and over.
 
 ## Crowded and slow servers
 When episodes are together expected to fill over 80% of their servers, each becomes eligible for
@@ -91,22 +125,24 @@ only tested.
 |-|-|
 | **Release.** Nobody in a run is served before the scenario's release time, or by a server with a panel missing. | That a server only sends panels that it has, and stores the ones that it was sent. |
 | **Last copy.** At every point in a run, some server's disk has every panel of each episode, however orders and receipts are lost, repeated or reordered. That server may be down. | |
+| **Minimums.** No round takes an episode below its minimum of sites, or further below it, counting the confirmed copies on servers that aren't silent. No message takes a confirmed copy away, and each is really whole on its disk. Standing copies are planned at separate sites, and no more of them than the minimum. No spare is planned while an episode below its minimum could be copied to a new site with room, unless one of its copies is waiting for repair. | Who gets scarce room first, and on which server. That a standing copy that's under way keeps its room. The wait for repair. The table MINIMUM COPIES. |
+| **Giving way.** No panel for readers waits behind one that's only for a minimum, on any link or in any server's orders. | Which standing copies the readers call for, that each panel is marked as its copy is, and that a backlog makes no release late. |
 | **Spares.** Each spare in a plan goes to the eligible episode with the most expected readers per copy, or the first listed in a tie, until none is eligible. The plan fits on the disks. | The planner's inputs: the forecast and its corrections, who is silent or due for copying, and who is crowded and where that lets it go. That spares don't pass back and forth. Which server gets a spare, of those with room. |
 | **Orders.** Each round carries out one plan. Only planned copies are ordered, and only unplanned ones are reclaimed. Each planned copy is held, ordered, or waiting behind another of its episode that isn't going to a much slower server. Every unfinished order is sent. No server is told to keep more than fits, and a silent one's copies are left alone. | That the copies then get made, how many are made at once, and from which servers. |
 | **Reclaiming.** When an episode is checked for faded copies, exactly those that NOTES.md describes are reclaimed. Nothing is reclaimed to make room on a disk that already has it. | That each round checks every episode. That room is made from the least read copies, and from no more than it takes. |
 | **Limits.** Each server has the scenario's limits. It stays within its disk, and within its reader limit between ticks. A tick sends, and stores, no more than the transfer limit, apart from finishing a panel that was under way. An idle link saves nothing up. | That each running server ticks once a second. |
-| **Schedule.** Each episode's start leaves the slowest link time to move one copy before the margin. Turns for copying end by their deadlines, don't overlap, and are as late as they can be. Copying starts ahead of its turn to allow for lost messages, so it can overlap, but a server's orders never list a copy behind one that's needed later. | That the controller keeps to those starts, that servers keep to that order, and that there's time for all of the copies. A bad enough network makes copies late, and so does a spare that's won just before the release. |
+| **Schedule.** Each episode's start leaves the slowest link time to move one copy before the margin. Turns for copying end by their deadlines, don't overlap, and are as late as they can be. Copying starts ahead of its turn to allow for lost messages, so it can overlap, but a server's orders never list a copy for readers behind one that's needed later, or a release's standing copy behind one that's only for the minimum of a later or an old episode. | That the controller keeps to those starts, that servers keep to that order, and that there's time for all of the copies. A bad enough network makes copies late, and so does a spare that's won just before the release. |
 | **Readers.** Each reader in a crowd is counted once, as served or as turned away. Those counted as served really were, and nobody is turned away while a running server that offers the episode has room. | That every crowd reaches the run's totals. |
-| **Verdicts.** A release is called ready exactly when the run's counts show the copies that were planned and needed, and nobody turned away in its first minute. | Those counts, including the copies needed. Which of the other verdicts it gets. |
+| **Verdicts.** A release is called ready exactly when the run's counts show the copies that were planned and needed, at no fewer sites than its minimum, and nobody turned away in its first minute. | Those counts, including the copies needed. Which of the other verdicts it gets. |
 | **Crashes.** A server counts as down for exactly the time of its crashes. A restart keeps its disk, clears its memory, and touches no other server. | That a run does restart it, and that it does nothing while it's down. |
 
 Two modules hold rules for the claims, apart from the code that they judge: `plan_rules` says who is
-eligible and what fits, and `copy_rules` says why no episode is lost. `never_lost` proves that for
+eligible, what fits and how sites are counted, and `copy_rules` says why no episode is lost. `never_lost` proves that for
 a network that may repeat any message at any time.
 
 It isn't proved that the program never panics. Indexes and overflow are checked as it runs, and so
 is that each episode starts with a copy, and that those copies fit.
 
 Tests also run generated clusters with random faults, and with numbers at the ends of their ranges.
-In every second they check the releases, the surviving copies and the limits, including transfers in
-both directions over every period.
+In every second they check the releases, the surviving copies and sites, and the limits, including
+transfers in both directions over every period.
