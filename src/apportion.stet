@@ -134,7 +134,6 @@ pub fn Plan.new(known: Situation) -> Plan {
 
   var plan = Plan.with_one_copy_each(known)
   for episode in 0..plan.homes.size {
-    invariant plan.has_no_spares(known) and plan.has_nothing_new(known)
     invariant every id, homes in plan.homes {
       if id < episode { known.has_minimum_in(homes, id) } else { homes.size == 1 }
     }
@@ -185,7 +184,6 @@ fn Plan.with_one_copy_each(known: Situation) -> Plan {
   episodes.sort_by_int(episode => holders[episode].size)
   prove every id in 0..holders.size { episodes.count_of(id) == 1 }
   for at, episode in episodes {
-    invariant plan.describes(known.cluster)
     invariant every id, homes in plan.homes {
       homes.size == episodes[..at].count_of(id)
         and homes.all(home => rules.can_rely_on(known, id, home))
@@ -242,7 +240,6 @@ fn Plan.keep_standing(edit self, known: Situation, episode: EpisodeId) {
 
   if known.cluster.episodes[episode].min_copies == 1 { return }
   @keep_at_other_sites(known, episode, :confirmed)
-  prove known.has_minimum_in(@homes[episode], episode)
   @keep_at_other_sites(known, episode, :copying)
 }
 
@@ -271,9 +268,6 @@ fn Plan.keep_at_other_sites(edit self, known: Situation, episode: EpisodeId, sta
   holders = known.placements[episode].servers_with(status).filter(id => known.is_reachable[id])
   while @copies(episode) < cluster.episodes[episode].min_copies {
     invariant @has_no_spares(known) and @has_nothing_new(known)
-    invariant every id, homes in @homes { id == episode or homes == (old @homes)[id] }
-    invariant @homes[episode].size >= had.size and @homes[episode][..had.size] == had
-    invariant @homes[episode][had.size..].all(id => placement.has(id, status))
 
     elsewhere = holders.filter(id => not cluster.shares_site(id, @homes[episode]))
     server = @best_to_keep(known, episode, elsewhere) else return
@@ -308,7 +302,6 @@ fn Plan.give_standing(edit self, known: Situation) {
   }
 
   while line.pop(goes_first) is some(turn) {
-    invariant @has_no_spares(known) and @keeps_minimums(known)
     invariant if rules.plan_fits(known.cluster, old @homes) {
       rules.plan_fits(known.cluster, @homes)
     }

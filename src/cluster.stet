@@ -51,7 +51,6 @@ pub fn Cluster.count_sites(self, servers: [ServerId]) -> Size {
   claim result == rules.count_sites(self, servers)
 
   sites = Set.of(servers.map(id => @site(id)))
-  prove every id in servers { sites.has(@site(id)) and @site(id) == rules.site(self, id) }
   proof pigeonhole(sites.keys(), site => site, rules.sites(self, servers))
   proof pigeonhole(rules.sites(self, servers), site => site, sites.keys())
   sites.size

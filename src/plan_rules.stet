@@ -276,16 +276,6 @@ pub proof fn kept_copies_fit(cluster: Cluster, placements: [Placement], homes: [
   require every id, placement in placements { homes[id].all(server => placement.keeps(server)) }
 
   claim if orders_fit(cluster, placements) { plan_fits(cluster, homes) }
-
-  prove every server in 0..cluster.servers.size {
-    planned_kb(cluster, homes, server) <= kept_kb(cluster, placements, server)
-  } by {
-    sum_le(
-      range_list(0, homes.size),
-      id => if homes[id].any(home => home == server) { cluster.episodes[id].size_kb() } else { 0 },
-      id => if placements[id].keeps(server) { cluster.episodes[id].size_kb() } else { 0 },
-    )
-  }
 }
 
 pub proof fn sites_of_those_apart(cluster: Cluster, apart: [ServerId], servers: [Int]) {
@@ -316,16 +306,12 @@ pub proof fn minimum_survives(
   count = minimum(cluster, episode)
   had = live_servers(before[episode], is_reachable)
   left = live_servers(after[episode], is_reachable)
-  prove every id in homes {
-    if is_live(before[episode], is_reachable, id) { left.has(id) }
-  }
 
   if count <= homes.size
       and are_apart(cluster, homes[..count])
       and homes[..count].all(id => left.has(id)) {
     sites_of_those_apart(cluster, homes[..count], left)
   } else {
-    prove every id in had { sites(cluster, left).has(site(cluster, id)) }
     pigeonhole(sites(cluster, had), place => place, sites(cluster, left))
   }
 }
