@@ -1,11 +1,12 @@
 # Notes
 
 ## Open questions about the spec
-- **Does the wait for repair cover a copy that was ordered, but never confirmed?** Taken as yes, so
-  that a short outage doesn't reorder a server's whole backlog. A server that's down from the start
-  can therefore delay a standing copy by `repair_minutes`.
-- **Is a release late, or short, if its own standing copy is planned but unfinished?** Taken as late,
-  as for any planned copy. It's short if the copy has no room, or is on a silent server.
+- **Should a drain go on if it would take an episode below its minimum?** Taken as no, since rules 3
+  and 9 outrank it. With no room or no other site for a copy, the server never empties.
+- **Should a drain wait for a spare's replacement?** Taken as no, from "as soon as it can". So a drain
+  that begins just before a release can make it late, and one in a rush can turn readers away.
+- **Does a draining server's copy count in "Copies ready"?** Taken as yes, since it's on offer. So it
+  can stand in for its own unfinished replacement, and that release isn't called late.
 
 ## Rules that must always hold
 1. Nobody reads an episode before its release time.
@@ -20,6 +21,9 @@
 9. Reclaiming never takes an episode below its minimum of sites, or further below it, whatever the
    network does to the messages. Only confirmed copies on servers that aren't silent count here.
 10. A release is never called ready at fewer sites than its minimum.
+11. No copy is ordered on a server from its `drain_from` on.
+12. A server is called empty only if its disk really is.
+13. A scenario without `drain_from` gives the same output as it did before there were drains.
 
 ## Other rules that a user would notice
 - Interest fades on one curve, which the controller knows: by an age of t, t / (t + rush) of an
@@ -53,6 +57,10 @@
     then to the emptiest disk.
   - For `repair_minutes` after a server counts as silent, its copies aren't replaced for a minimum's
     sake. When it returns, the surplus is reclaimed like any unplanned copy.
+  - That wait also covers a copy that was ordered, but never confirmed. So a server that's down from
+    the start can delay a standing copy by `repair_minutes`.
+  - A standing copy that's planned but unfinished makes its release late, as any planned copy does.
+    The release is short if the copy has no room, or is on a silent server.
 - A backlog of standing copies mustn't make a release late. On every link, a copy that's wanted only
   for a minimum gives way to those wanted for readers.
   - It's wanted for readers if, without it, its episode would want another copy or be crowded. Once
@@ -60,6 +68,19 @@
   - Among the rest, unreleased episodes go first, by release time.
   - A panel that's overtaken partway through a link starts again.
   - Until it's confirmed, such a copy isn't counted on to relieve a crowd.
+- From its `drain_from`, a server's copies aren't in the plan. Until then it's like any other, so it
+  may be given a copy just before.
+  - Each round begins by canceling its copies that are under way, and reclaiming each confirmed one
+    that rule 9 lets go. Its own copies, and those of other draining servers, count for that rule.
+  - Of several draining servers, the one with the slowest link gives up its copy first, and then the
+    first listed.
+  - While it's silent, nothing on it is reclaimed or canceled, but it's no longer sent its orders to
+    make copies. Its repair isn't waited for.
+  - An episode that's only on draining servers is at no site, so it gets a standing copy even with a
+    minimum of 1. That copy gets its room, gives way and waits for a repair as any standing copy does.
+  - Whether an episode with no planned copy wants one, or is crowded, is judged by the draining copies
+    that still serve it. It's first in line for a spare.
+  - A disk is empty if it has no panel, even if room is set aside for a copy that never began.
 - Being read doesn't by itself earn an episode a second copy.
 - Readers per copy are counted before the spare is added, and include standing copies. A tie goes to
   the episode listed first.
@@ -69,8 +90,8 @@
 - Every episode's last confirmed copy is kept, old or not.
 - An episode that's due for copying competes with the readers expected in its opening minute.
 - A copy that's no longer planned is reclaimed after 10 minutes, and not before the release, unless
-  its room is needed sooner. Then the least read go first. An episode's only copy isn't moved to
-  make room.
+  its room is needed sooner or its server is draining. For room, the least read go first. An
+  episode's only copy isn't moved to make room.
 - A new copy waits while its episode has as many under way as it has confirmed, leaving out those on
   silent or much slower servers, and those that give way to it.
 - A server is much slower than another if its link has under a quarter of the speed, and needs over
