@@ -30,6 +30,7 @@ pub data ServerLimits {
   transfer_kb_per_second: Amount,  // to and from other servers, in each direction
   readers_per_second: Amount,
   site: SiteId? = none,  // none if it's a site of its own
+  drain_from: Moment? = none,
 }
 
 pub data Cluster {
@@ -54,6 +55,16 @@ pub fn Cluster.count_sites(self, servers: [ServerId]) -> Size {
   proof pigeonhole(sites.keys(), site => site, rules.sites(self, servers))
   proof pigeonhole(rules.sites(self, servers), site => site, sites.keys())
   sites.size
+}
+
+pub fn Cluster.is_draining(self, server: ServerId, now: Moment) -> Bool {
+  @servers[server].drain_from is some(from) and from <= now
+}
+
+pub fn Cluster.draining(self, now: Moment) -> List<ServerId> {
+  var servers: List<ServerId> = List.filled_by(@servers.size, id => id)
+  servers.retain(id => @is_draining(id, now))
+  servers
 }
 
 pub fn Cluster.has_minimums(self) -> Bool { @episodes.any(episode => episode.min_copies > 1) }

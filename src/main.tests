@@ -521,3 +521,34 @@ test "a crash that's repaired in time moves no copy, but is counted to the secon
     expect run_command("in.json --seed 1") == CommandResult { stdout }
   })
 }
+
+const cities = ["seoul", "busan", "daegu", "jeju", "ulsan", "suwon"]
+
+const perfect_network =
+  `"network": {"max_delay_seconds": 1, "loss_percent": 0, "duplicate_percent": 0},`
+
+// It runs from 20:00 to `end`, on the first few cities. Each drain is a city and its drain_from.
+fn with_drains(
+  end: Str,
+  servers: Size,
+  drains: [(Str, Str)],
+  episodes: [Text],
+  more_fields: Str = "",
+) -> Text {
+  var source = evening(end, cities[..servers].map(name => server_row(name, 2000)), episodes)
+    .replace(`"start": "2027-01-08 22:00",`, "\"start\": \"2027-01-08 20:00\", {more_fields}")
+  for (name, from) in drains {
+    field = "\"name\": \"{name}\","
+    source = source.replace(field, "{field} \"drain_from\": \"{from}\",")
+  }
+
+  source
+}
+
+test "a bad drain_from exits with 2" with scenarios {
+  episode = episode_row("old", "2027-01-05 08:40", 0, `"stored_on": ["seoul"]`)
+  stderr = "copies: \"tonight\" isn't a time such as \"2027-01-08 23:00\"\n"
+  with_scenario(with_drains("21:00", 2, [("busan", "tonight")], [episode], perfect_network), () => {
+    expect run_command("in.json --seed 1") == CommandResult { exit_code: 2, stderr }
+  })
+}

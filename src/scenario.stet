@@ -35,6 +35,7 @@ data ServerRow {
   transfer_kb_per_second: Amount,
   readers_per_second: Amount,
   site: Text? = none,
+  drain_from: Text? = none,
 }
 
 data EpisodeRow {
@@ -112,6 +113,7 @@ fn File.limits(self, row: ServerRow) -> ServerLimits {
     transfer_kb_per_second: row.transfer_kb_per_second,
     readers_per_second: row.readers_per_second,
     site: @servers.find_where(other => other.site is not none and other.site == row.site),
+    drain_from: row.drain_from.map(text => read_time(text)),
   }
 }
 

@@ -123,3 +123,16 @@ test "a minimum under 1 or above the number of sites is refused, by its field" {
   expect refusal(`"servers"`, field + `"servers"`).starts_with(`"min_copies": `)
   expect refusal(`"stored_on"`, field + `"stored_on"`).starts_with(`"episodes[1].min_copies": `)
 }
+
+test "a server drains from the very second of its drain_from" {
+  Scenario { start, cluster, .. } =
+    edited(`"name": "busan"`, `"name": "busan", "drain_from": "2027-01-08 22:40"`)
+  expect cluster.draining(start + 10m - 1s) == [] and cluster.draining(start + 10m) == [1]
+}
+
+test "a drain_from that isn't a time is refused" {
+  text = each("", "22:40", "2027-02-30 22:40", "2027-01-08 22:40:00")
+  expect refusal(`"disk_mb"`, "\"drain_from\": \"{text}\", \"disk_mb\"")
+    == "\"{text}\" isn't a time such as \"2027-01-08 23:00\""
+  expect refusal(`"disk_mb"`, `"drain_from": 5, "disk_mb"`).contains("drain_from")
+}
