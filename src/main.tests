@@ -552,3 +552,97 @@ test "a bad drain_from exits with 2" with scenarios {
     expect run_command("in.json --seed 1") == CommandResult { exit_code: 2, stderr }
   })
 }
+
+// Seoul drains from 20:05, and is cut off from the start. Its two episodes are also elsewhere.
+fn seoul_cut_off(until: Str) -> Text {
+  episodes = [
+    episode_row("soon", tonight, 0, `"stored_on": ["seoul", "busan"]`),
+    episode_row("later", "2027-01-09 00:00", 0, `"stored_on": ["seoul", "daegu"]`),
+  ]
+  settings = """
+    {perfect_network} "outages": [
+      \{"server": "seoul", "kind": "cut_off", "from": "2027-01-08 20:00", "until": "{until}"}],
+    """
+  with_drains("21:00", 3, [("seoul", "2027-01-08 20:05")], episodes, settings)
+}
+
+test "a draining server that stays silent has all of its episodes left" with scenarios {
+  stdout = """
+    READINESS AT RELEASE
+    None in this run.
+
+    READERS
+    Episode  Came  Served  Turned away: busy  No copy
+    soon        0       0                  0        0
+    later       0       0                  0        0
+
+    COPIES
+    Episode  At start  Moved  Reclaimed  At end  Canceled
+    soon            2      0          0       2         0
+    later           2      0          0       2         0
+
+    SERVERS
+    Server  Served  Peak readers/s  Peak disk MB  Sent MB
+    seoul        0        0 of 200   80 of 2,000        0
+    busan        0        0 of 200   40 of 2,000        0
+    daegu        0        0 of 200   40 of 2,000        0
+
+    Ready at release: 0 of 0
+    Readers turned away: 0 of 0 (0.00%)
+    Copies moved: 0 (0 MB sent)
+    Copies reclaimed: 0
+    Drain of seoul: 2 left
+    Messages: 2,331 sent, 0 duplicated, 537 lost
+
+    """
+  with_scenario(seoul_cut_off("2027-01-08 21:30"), () => {
+    expect run_command("in.json --seed 1") == CommandResult { stdout }
+  })
+}
+
+test "an unused server is empty since its drain began, if that's before the end" with scenarios {
+  episode = episode_row("old", "2027-01-05 08:40", 0, `"stored_on": ["seoul", "busan"]`)
+  drains = [
+    ("daegu", "2027-01-08 20:45"),
+    ("jeju", "2027-01-08 21:00"),
+    ("ulsan", "2027-01-08 10:00"),
+  ]
+  source = with_drains("21:00", 5, drains, [episode], perfect_network + `"min_copies": 2,`)
+  stdout = """
+    READINESS AT RELEASE
+    None in this run.
+
+    READERS
+    Episode  Came  Served  Turned away: busy  No copy
+    old         0       0                  0        0
+
+    COPIES
+    Episode  At start  Moved  Reclaimed  At end  Canceled
+    old             2      0          0       2         0
+
+    MINIMUM COPIES
+    Episode  Minimum  Fewest sites  Sites at end  Seconds below
+    old            2             2             2              0
+
+    SERVERS
+    Server  Served  Peak readers/s  Peak disk MB  Sent MB
+    seoul        0        0 of 200   40 of 2,000        0
+    busan        0        0 of 200   40 of 2,000        0
+    daegu        0        0 of 200    0 of 2,000        0
+    jeju         0        0 of 200    0 of 2,000        0
+    ulsan        0        0 of 200    0 of 2,000        0
+
+    Ready at release: 0 of 0
+    Readers turned away: 0 of 0 (0.00%)
+    Copies moved: 0 (0 MB sent)
+    Copies reclaimed: 0
+    Below minimum at end: 0 of 1
+    Drain of daegu: empty since 2027-01-08 20:45
+    Drain of ulsan: empty since 2027-01-08 20:00
+    Messages: 4,485 sent, 0 duplicated, 0 lost
+
+    """
+  with_scenario(source, () => {
+    expect run_command("in.json --seed 1") == CommandResult { stdout }
+  })
+}

@@ -28,6 +28,8 @@ pub fn Replica.is_kept(self) -> Bool { not @present.is_empty() }
 
 pub fn Replica.has_panel(self, panel: Int) -> Bool { @present.get(panel) == true }
 
+pub fn Replica.has_any_panel(self) -> Bool { @present_count > 0 }
+
 pub fn Replica.needs_panel(self, panel: Int) -> Bool { @present.get(panel) == false }
 
 pub fn Replica.is_complete(self) -> Bool {

@@ -1,6 +1,6 @@
 // What the staff read after a run.
 import unicode
-import ./cluster { EpisodeId }
+import ./cluster { EpisodeId, ServerId }
 import ./controller { CopyChange, Event }
 import ./local_time
 import ./plan_rules as rules
@@ -119,6 +119,35 @@ fn below_minimum(run: Simulation) -> Text {
   "Below minimum at end: {below} of {run.presence.size}\n"
 }
 
+type Drain = empty_since(Moment) | left(episodes: Int)
+
+fn drain(run: Simulation, server: ServerId, from: Moment) -> Drain {
+  spec slots = run.servers[server].storage.slots
+  claim (result is :empty_since(_)) == slots.all(slot => not slot.replica.present.has(true))
+  claim if result is :empty_since(time) { time >= from }
+  claim if result is :left(count) { count == slots.count(slot => slot.replica.present.has(true)) }
+
+  left = run.servers[server].storage.episodes_with_panels
+  if left > 0 { :left(left) } else { :empty_since(max(run.usage[server].empty_from, from)) }
+}
+
+// A line for each server whose drain began before the end.
+fn drains(run: Simulation) -> Text {
+  var lines = ""
+  for id, limits in run.scenario.cluster.servers {
+    from = limits.drain_from else continue
+    if from >= run.now { continue }
+    state = match drain(run, id, from) {
+      :empty_since(time) => "empty since {local_time.to_minute(time)}"
+      :left(count) => "{count.with_commas()} left"
+    }
+
+    lines.add("Drain of {limits.name}: {state}\n")
+  }
+
+  lines
+}
+
 fn servers(run: Simulation) -> Text {
   var rows = List<List<Text>>()
   for id, limits in run.scenario.cluster.servers {
@@ -153,7 +182,7 @@ fn totals(run: Simulation) -> Text {
     Readers turned away: {turned_away} ({percent.to_fixed(2)}%)
     Copies moved: {changes(run, :confirmed).sum().with_commas()} ({sent_mb} MB sent)
     Copies reclaimed: {changes(run, :reclaimed).sum().with_commas()}
-    {below_minimum(run)}Messages: {messages.sent.with_commas()} sent, {faults}
+    {below_minimum(run)}{drains(run)}Messages: {messages.sent.with_commas()} sent, {faults}
 
     """
 }

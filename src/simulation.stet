@@ -21,6 +21,7 @@ pub data ServerUse {
   peak_readers: Int = 0,
   peak_disk_kb: Int = 0,
   sent_kb: Int = 0,
+  empty_from: Moment,  // just after the last second in which its disk had a panel
 }
 
 // The sites where a running server really had every panel of an episode, second by second.
@@ -95,7 +96,7 @@ pub fn Simulation.new(scenario: Scenario, seed: Int) -> Simulation {
     reader_rng: random.stream(seed, 1),
     tallies: List.filled(cluster.episodes.size, Tally {}),
     first_minutes: List.filled(cluster.episodes.size, Tally {}),
-    usage: List.filled(cluster.servers.size, ServerUse {}),
+    usage: List.filled(cluster.servers.size, ServerUse { empty_from: start }),
     presence: List.filled(cluster.episodes.size, Presence { fewest_sites: cluster.servers.size }),
   }
 }
@@ -218,6 +219,7 @@ fn Simulation.measure(edit self, running: [ServerId]) {
 
   for id, server in @servers {
     @usage[id].peak_disk_kb = max(@usage[id].peak_disk_kb, server.storage.used_kb)
+    if server.storage.episodes_with_panels > 0 { @usage[id].empty_from = @now + 1s }
   }
 
   for episode, details in @scenario.cluster.episodes {

@@ -15,7 +15,9 @@ pub type Storage {
   pub readonly slots: List<Slot> = [],  // by episode
   // how often a copy has been finished, or a whole one removed
   pub readonly whole_changes: Int = 0,
+  pub readonly episodes_with_panels: Int = 0,
 }
+  claim @episodes_with_panels == @slots.count(slot => slot.replica.has_any_panel())
   claim @used_kb == @slots.sum(slot => slot.used_kb())
   claim @used_kb <= @capacity_kb
 
@@ -52,6 +54,7 @@ pub fn Storage.add_episode(edit self, episode: Episode, is_stored: Bool) {
 
   slot = Slot { release: episode.release, size_kb: episode.size_kb(), replica }
   @used_kb += slot.used_kb()
+  if is_stored { @episodes_with_panels += 1 }
   @slots.push(slot)
 }
 
@@ -73,7 +76,9 @@ pub fn Storage.follow(edit self, episode: EpisodeId, order: Order) {
   others_kb = @used_kb - slot.used_kb()
   if order.keep and others_kb + slot.size_kb > @capacity_kb { return }
   was_whole = slot.replica.is_complete()
+  had_panels = slot.replica.has_any_panel()
   slot.replica.follow(order)
+  if had_panels and not slot.replica.has_any_panel() { @episodes_with_panels -= 1 }
   @used_kb = others_kb + slot.used_kb()
   if slot.replica.is_complete() != was_whole { @whole_changes += 1 }
 }
@@ -81,6 +86,8 @@ pub fn Storage.follow(edit self, episode: EpisodeId, order: Order) {
 pub fn Storage.store_panel(edit self, episode: EpisodeId, panel: Int) {
   edit replica = @slots[episode].replica
   was_whole = replica.is_complete()
+  had_panels = replica.has_any_panel()
   replica.store_panel(panel)
+  if replica.has_any_panel() and not had_panels { @episodes_with_panels += 1 }
   if replica.is_complete() != was_whole { @whole_changes += 1 }
 }

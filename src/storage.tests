@@ -37,3 +37,18 @@ test "late orders and panels don't bring back a reclaimed copy" {
   for panel in 0..2 { storage.store_panel(0, panel) }
   expect not storage.offers(0, release) and storage.used_kb == 0
 }
+
+test "an episode is on a disk from its first panel, and not from its order" {
+  var storage = small_disk()
+  storage.follow(0, Order { version: 1, keep: false })
+  storage.follow(1, Order { version: 1, keep: true })
+  expect storage.episodes_with_panels == 0
+
+  for panel in [1, 1, 0] {
+    storage.store_panel(1, panel)
+    expect storage.episodes_with_panels == 1
+  }
+
+  storage.follow(1, Order { version: 2, keep: false })
+  expect storage.episodes_with_panels == 0
+}
