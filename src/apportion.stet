@@ -3,6 +3,9 @@
 // Every episode keeps one of its confirmed copies, and then gets standing copies at other sites, up
 // to its minimum. The disk that's left is handed out one spare copy at a time, as seats are in an
 // election, until no episode is eligible for another.
+//
+// A draining server is never a home. An episode that's only on such servers keeps no copy, so even
+// its first home is a standing copy, and it has no home if there's no room for that.
 import ./cluster { Cluster, EpisodeId, ServerId }
 import ./demand { Rate, one_reader }
 import ./forecast { Forecast }
@@ -35,13 +38,18 @@ pub data Situation {
     relief.size == cluster.episodes.size,
     is_reachable.size == cluster.servers.size
 
+fn Situation.is_open(self, server: ServerId) -> Bool {
+  @is_reachable[server] and not @cluster.is_draining(server, @now)
+}
+
 pub data PlannedCopy { episode: EpisodeId, server: ServerId }
 
 pub type Plan {
-  pub readonly homes: List<List<ServerId>>,         // by episode
-  pub readonly standing: List<PlannedCopy> = [],    // leaving out each episode's first home
-  pub readonly spares: List<PlannedCopy> = [],      // in the order that they were given
+  pub readonly homes: List<List<ServerId>>,  // by episode
+  pub readonly standing: List<PlannedCopy> = [],  // leaving out the copy that each episode keeps
+  pub readonly spares: List<PlannedCopy> = [],  // in the order that they were given
   pub readonly minimum_only: List<List<ServerId>>,  // by episode, what its readers don't need
+  sources: List<List<ServerId>>,  // by episode, the confirmed copies that aren't silent
   // The rest are by server.
   loads: List<F64>,
   unplanned_kb: List<Int>,
@@ -49,9 +57,15 @@ pub type Plan {
   is_sought: List<Bool>,  // it's at a site that some episode lacks for its minimum
 }
 
-// Every episode has a list of real servers, and the room that's left on each is up to date.
-spec fn Plan.describes(self, cluster: Cluster) -> Bool {
+// Every episode has its sources and a list of real servers, and the room that's left on each is up
+// to date.
+spec fn Plan.describes(self, known: Situation) -> Bool {
+  cluster = known.cluster
   @homes.size == cluster.episodes.size
+    and @sources.size == cluster.episodes.size
+    and (every episode, placement in known.placements {
+      @sources[episode] == rules.live_servers(placement, known.is_reachable)
+    })
     and @unplanned_kb.size == cluster.servers.size
     and @homes.all(homes => homes.all(id => id < cluster.servers.size))
     and every server, limits in cluster.servers {
@@ -59,36 +73,38 @@ spec fn Plan.describes(self, cluster: Cluster) -> Bool {
     }
 }
 
-// An episode's first home is the copy that it keeps. Then come its other standing copies, which are
-// at separate sites and no more than its minimum needs, and then its spares. Only the first home
-// may be silent, and then it's given no new copy.
+// An episode's first home is the copy that it keeps, if any. Then come its other standing copies,
+// which are at separate sites and no more than its minimum needs, and then its spares. No home is
+// draining. Only the copy that it keeps may be silent, and then it's given no new one.
 pub spec fn Plan.lists_copies(self, known: Situation) -> Bool {
   @standing.all(one => {
     @homes.get(one.episode) is some(homes)
       and homes.has(one.server)
-      and known.is_reachable.get(one.server) == true
-      and (homes.all(id => known.is_reachable.get(id) == true)
+      and rules.is_open(known, one.server)
+      and (rules.has_source(known, one.episode)
         or known.placements.get(one.episode)?.keeps(one.server) == true)
   })
     and @spares.all(spare => {
       @homes.get(spare.episode) is some(homes)
         and homes.has(spare.server)
-        and homes.all(id => known.is_reachable.get(id) == true)
+        and rules.is_open(known, spare.server)
+        and rules.has_source(known, spare.episode)
     })
     and every episode, homes in @homes {
+      kept = rules.kept_copies(known, episode)
       standing = servers_for(@standing, episode)
-      homes.size > 0
-        and homes[1..].all(id => known.is_reachable.get(id) == true)
-        and rules.can_rely_on(known, episode, homes[0])
-        and homes[1..] == standing + servers_for(@spares, episode)
-        and standing.size < rules.minimum(known.cluster, episode)
-        and rules.are_apart(known.cluster, homes[..standing.size + 1])
+      homes.size >= kept
+        and (kept == 0 or rules.can_rely_on(known, episode, homes[0]))
+        and homes[kept..].all(id => rules.is_open(known, id))
+        and homes[kept..] == standing + servers_for(@spares, episode)
+        and kept + standing.size <= rules.minimum(known.cluster, episode)
+        and rules.are_apart(known.cluster, homes[..kept + standing.size])
     }
 }
 
 // So far there are only standing copies.
 spec fn Plan.has_no_spares(self, known: Situation) -> Bool {
-  @describes(known.cluster) and @lists_copies(known) and @spares.is_empty()
+  @describes(known) and @lists_copies(known) and @spares.is_empty()
 }
 
 // So far there are only copies that the servers have already been told to keep.
@@ -103,7 +119,7 @@ spec fn Plan.has_all_standing(self, known: Situation) -> Bool {
 }
 
 spec fn Situation.has_minimum_in(self, homes: [ServerId], episode: Int) -> Bool {
-  rules.keeps_minimum(@cluster, @placements, @is_reachable, homes, episode)
+  rules.keeps_minimum(@cluster, @placements, @is_reachable, @now, homes, episode)
 }
 
 pub spec fn Plan.keeps_minimums(self, known: Situation) -> Bool {
@@ -123,7 +139,7 @@ pub fn Plan.new(known: Situation) -> Plan {
     rules.plan_fits(known.cluster, result.homes)
   }
 
-  // Each episode has one confirmed copy, and all of its others are standing copies or spares.
+  // Each episode keeps a confirmed copy if it can, and its others are standing copies or spares.
   claim result.homes.size == known.cluster.episodes.size and result.lists_copies(known)
   claim result.keeps_minimums(known) and result.has_all_standing(known)
   claim never uses Plan.add_home except [
@@ -135,7 +151,11 @@ pub fn Plan.new(known: Situation) -> Plan {
   var plan = Plan.with_one_copy_each(known)
   for episode in 0..plan.homes.size {
     invariant every id, homes in plan.homes {
-      if id < episode { known.has_minimum_in(homes, id) } else { homes.size == 1 }
+      if id < episode {
+        known.has_minimum_in(homes, id)
+      } else {
+        homes.size == rules.kept_copies(known, id)
+      }
     }
 
     plan.keep_standing(known, episode)
@@ -163,15 +183,17 @@ pub fn vacant_kb(cluster: Cluster, placements: [Placement], server: ServerId) ->
 }
 
 fn Plan.with_one_copy_each(known: Situation) -> Plan {
-  claim result.describes(known.cluster) and result.standing.is_empty() and result.spares.is_empty()
+  claim result.describes(known) and result.standing.is_empty() and result.spares.is_empty()
   claim every episode, homes in result.homes {
-    homes.size == 1 and rules.can_rely_on(known, episode, homes[0])
+    homes.size == rules.kept_copies(known, episode)
+      and homes.all(home => rules.can_rely_on(known, episode, home))
   }
 
   servers = known.cluster.servers
   var plan = Plan {
     homes: known.placements.map(_ => List<ServerId>()),
     minimum_only: known.placements.map(_ => List<ServerId>()),
+    sources: known.placements.map(placement => placement.sources(known.is_reachable)),
     loads: List.filled(servers.size, 0.0),
     unplanned_kb: servers.map(limits => Int(limits.disk_kb)),
     vacant_kb: List.filled_by(servers.size, id => vacant_kb(known.cluster, known.placements, id)),
@@ -179,19 +201,25 @@ fn Plan.with_one_copy_each(known: Situation) -> Plan {
   }
 
   // Episodes with no choice go first, so that the others can settle on the emptiest disks.
-  holders = known.placements.map(placement => placement.servers_with(:confirmed))
+  var holders = known.placements.map(placement => placement.servers_with(:confirmed))
+  for edit ids in holders {
+    ids.retain(id => not known.cluster.is_draining(id, known.now))
+  }
+
   var episodes: List<EpisodeId> = List.filled_by(holders.size, episode => episode)
   episodes.sort_by_int(episode => holders[episode].size)
   prove every id in 0..holders.size { episodes.count_of(id) == 1 }
   for at, episode in episodes {
     invariant every id, homes in plan.homes {
-      homes.size == episodes[..at].count_of(id)
+      homes.size
+          == (if episodes[..at].count_of(id) == 0 { 0 } else { rules.kept_copies(known, id) })
         and homes.all(home => rules.can_rely_on(known, id, home))
     }
 
-    home = plan.best_to_keep(known, episode, holders[episode])
-      else panic("a Placement has a confirmed copy")
-    plan.add_home(known, episode, home)
+    home = plan.best_to_keep(known, episode, holders[episode]) else continue
+    if known.is_reachable[home] or plan.sources[episode].is_empty() {
+      plan.add_home(known, episode, home)
+    }
   }
 
   plan
@@ -203,7 +231,7 @@ fn Situation.sought_servers(self) -> List<Bool> {
     minimum = @cluster.episodes[episode].min_copies
     if minimum == 1 { continue }
     kept = placement.servers_with(:confirmed) + placement.servers_with(:copying)
-    holders = kept.filter(id => @is_reachable[id])
+    holders = kept.filter(id => @is_open(id))
     if @cluster.count_sites(holders) >= minimum { continue }
     for server in 0..is_sought.size {
       if not @cluster.shares_site(server, holders) { is_sought[server] = true }
@@ -232,13 +260,13 @@ fn Plan.best_to_keep(self, known: Situation, episode: EpisodeId, holders: [Serve
 // planned before any new copy, so that none of them is reclaimed or displaced.
 fn Plan.keep_standing(edit self, known: Situation, episode: EpisodeId) {
   proved require @has_no_spares(known) and @has_nothing_new(known)
-  proved require episode < @homes.size and @homes[episode].size == 1
+  proved require episode < @homes.size and @homes[episode].size == rules.kept_copies(known, episode)
 
   claim @has_no_spares(known) and @has_nothing_new(known)
   claim known.has_minimum_in(@homes[episode], episode)
   claim every id, homes in @homes { id == episode or homes == (old @homes)[id] }
 
-  if known.cluster.episodes[episode].min_copies == 1 { return }
+  if @copies(episode) == known.cluster.episodes[episode].min_copies { return }
   @keep_at_other_sites(known, episode, :confirmed)
   @keep_at_other_sites(known, episode, :copying)
 }
@@ -256,8 +284,8 @@ fn Plan.keep_at_other_sites(edit self, known: Situation, episode: EpisodeId, sta
 
   // It stops only at the minimum, or when no such copy is left at another site.
   claim @homes[episode].size == rules.minimum(known.cluster, episode)
-    or every server, is_reachable in known.is_reachable {
-      if is_reachable and placement.has(server, status) {
+    or every server in 0..known.is_reachable.size {
+      if rules.is_open(known, server) and placement.has(server, status) {
         @homes[episode].any(
           id => rules.site(known.cluster, id) == rules.site(known.cluster, server)
         )
@@ -265,7 +293,7 @@ fn Plan.keep_at_other_sites(edit self, known: Situation, episode: EpisodeId, sta
     }
 
   cluster = known.cluster
-  holders = known.placements[episode].servers_with(status).filter(id => known.is_reachable[id])
+  holders = known.placements[episode].servers_with(status).filter(id => known.is_open(id))
   while @copies(episode) < cluster.episodes[episode].min_copies {
     invariant @has_no_spares(known) and @has_nothing_new(known)
 
@@ -335,11 +363,11 @@ fn Plan.best_new_site(self, known: Situation, episode: EpisodeId) -> ServerId? {
   proof rules.sites_of_those_apart(cluster, @homes[episode], counted)
   prove if rules.lacks_standing(known, @homes, episode) { counted == @homes[episode] }
   if cluster.count_sites(counted) >= cluster.episodes[episode].min_copies { return none }
-  if not known.is_reachable[@homes[episode][0]] { return none }
+  if @sources[episode].is_empty() { return none }
 
   size_kb = cluster.episodes[episode].size_kb()
   var candidates = List<ServerId>()
-  for server, is_reachable in known.is_reachable {
+  for server in 0..cluster.servers.size {
     invariant candidates.all(id => rules.may_stand_on(known, @homes, episode, id))
     invariant every id in 0..server {
       if counted == @homes[episode] and rules.may_stand_on(known, @homes, episode, id) {
@@ -348,7 +376,7 @@ fn Plan.best_new_site(self, known: Situation, episode: EpisodeId) -> ServerId? {
     }
 
     fits = @unplanned_kb[server] >= size_kb
-    if is_reachable and fits and not cluster.shares_site(server, counted) {
+    if fits and known.is_open(server) and not cluster.shares_site(server, counted) {
       candidates.push(server)
     }
   }
@@ -360,8 +388,8 @@ fn Plan.best_new_site(self, known: Situation, episode: EpisodeId) -> ServerId? {
 fn Plan.add_standing(edit self, known: Situation, episode: EpisodeId, server: ServerId) {
   proved require @has_no_spares(known) and episode < @homes.size
   proved require @homes[episode].size < rules.minimum(known.cluster, episode)
-  proved require known.is_reachable.get(server) == true
-  proved require known.is_reachable[@homes[episode][0]] or known.placements[episode].keeps(server)
+  proved require rules.is_open(known, server)
+  proved require rules.has_source(known, episode) or known.placements[episode].keeps(server)
   proved require every id in @homes[episode] {
     rules.site(known.cluster, id) != rules.site(known.cluster, server)
   }
@@ -381,7 +409,7 @@ fn Plan.add_standing(edit self, known: Situation, episode: EpisodeId, server: Se
 // Once an episode is out, a second copy that's only a precaution doesn't count. The schedule has no
 // time for those, and in a large catalog there may be enough of them to make a release late.
 fn Plan.readers_call_for_copy(self, known: Situation, episode: EpisodeId) -> Bool {
-  proved require @describes(known.cluster)
+  proved require @describes(known)
 
   if @copies(episode) < known.relief[episode].copies { return true }
   is_out = known.now >= known.cluster.episodes[episode].release
@@ -397,9 +425,14 @@ pub fn Plan.is_for_readers(self, cluster: Cluster, episode: EpisodeId, server: S
 
 fn Plan.copies(self, episode: EpisodeId) -> Size { @homes[episode].size }
 
+// An episode with no home is judged by the draining servers that still have it.
+fn Plan.served_by(self, episode: EpisodeId) -> [ServerId] {
+  if @homes[episode].is_empty() { @sources[episode] } else { @homes[episode] }
+}
+
 // A tie goes to the episode that's first in the catalog.
 fn Plan.next_in_line(self, known: Situation) -> EpisodeId? {
-  proved require @describes(known.cluster) and @homes.all(homes => homes.size > 0)
+  proved require @describes(known)
 
   claim if result is some(episode) { rules.is_first_in_line(known, @homes, episode) }
   claim if result is none {
@@ -429,10 +462,10 @@ fn Plan.is_busier(self, known: Situation, episode: EpisodeId, other: EpisodeId) 
 }
 
 fn Plan.give_spare(edit self, known: Situation, episode: EpisodeId) {
-  proved require @describes(known.cluster)
+  proved require @describes(known)
   proved require rules.is_first_in_line(known, @homes, episode) and @has_all_standing(known)
 
-  claim @describes(known.cluster) and @has_all_standing(known)
+  claim @describes(known) and @has_all_standing(known)
   claim if rules.plan_fits(known.cluster, old @homes) { rules.plan_fits(known.cluster, @homes) }
   claim if (old self).lists_copies(known) { @lists_copies(known) }
   claim if (old self).keeps_minimums(known) { @keeps_minimums(known) }
@@ -443,36 +476,38 @@ fn Plan.give_spare(edit self, known: Situation, episode: EpisodeId) {
 }
 
 fn Plan.is_eligible(self, known: Situation, episode: EpisodeId) -> Bool {
-  proved require @describes(known.cluster)
+  proved require @describes(known)
 
   not @candidates(known, episode).is_empty()
 }
 
 // Where an episode's next copy may go. That's nowhere if it can't be copied or has no use for one.
 fn Plan.candidates(self, known: Situation, episode: EpisodeId) -> List<ServerId> {
-  proved require @describes(known.cluster)
+  proved require @describes(known)
 
   claim result.is_empty() != rules.is_eligible(known, @homes, episode)
   claim every server in result { rules.may_go_to(known, @homes, episode, server) }
 
   homes = @homes[episode]
-  if known.expected[episode] == 0 or not known.is_reachable[homes[0]] { return [] }
+  if known.expected[episode] == 0 or @sources[episode].is_empty() { return [] }
   wants_copy = @wants_copy(known, episode)
   relief = known.relief[episode]
   if not wants_copy and homes.size >= relief.copies { return [] }
 
   var candidates = List<ServerId>()
-  for server, is_reachable in known.is_reachable {
+  for server in 0..known.cluster.servers.size {
     fits = @unplanned_kb[server] >= known.cluster.episodes[episode].size_kb()
     helps = wants_copy or relief.servers.has(server)
-    if is_reachable and fits and helps and not homes.has(server) { candidates.push(server) }
+    if fits and helps and known.is_open(server) and not homes.has(server) {
+      candidates.push(server)
+    }
   }
 
   candidates
 }
 
 fn Plan.best_server(self, known: Situation, episode: EpisodeId) -> ServerId? {
-  proved require @describes(known.cluster)
+  proved require @describes(known)
 
   claim (result is not none) == rules.is_eligible(known, @homes, episode)
   claim if result is some(server) { rules.may_go_to(known, @homes, episode, server) }
@@ -493,25 +528,26 @@ fn Plan.best_server(self, known: Situation, episode: EpisodeId) -> ServerId? {
 // This doesn't look at what else is on the episode's servers. If it did, each copy that was made
 // would change who is eligible, and the plan would never settle. That's left to `crowding`.
 fn Plan.wants_copy(self, known: Situation, episode: EpisodeId) -> Bool {
-  proved require @describes(known.cluster)
+  proved require @describes(known)
 
   claim result == rules.wants_copy(known, @homes[episode], episode)
 
   @fills_over(known, episode, popular_percent, 1)
-    or (@copies(episode) == 1 and @fills_over(known, episode, single_copies_percent, @homes.size))
+    or (@served_by(episode).size == 1
+      and @fills_over(known, episode, single_copies_percent, @homes.size))
 }
 
 // Whether its readers fill over this percentage of its servers' limits, divided into these shares.
 fn Plan.fills_over(self, known: Situation, episode: EpisodeId, percent: u8, shares: Size) -> Bool {
-  limit = i128(known.cluster.readers_per_second(@homes[episode]) * 60) * one_reader
+  limit = i128(known.cluster.readers_per_second(@served_by(episode)) * 60) * one_reader
   i128(known.expected[episode]) * 100 * shares > limit * percent
 }
 
 fn Plan.add_home(edit self, known: Situation, episode: EpisodeId, server: ServerId) {
-  proved require @describes(known.cluster)
+  proved require @describes(known)
   proved require episode < @homes.size and not @homes[episode].has(server)
 
-  claim @describes(known.cluster)
+  claim @describes(known)
   claim @homes == (old @homes).with_item_at(episode, (old @homes)[episode] + [server])
 
   load_before = demand.load(known.cluster, known.expected[episode], @homes[episode])

@@ -236,3 +236,41 @@ test "a standing copy gets a spare's room, whichever of its two copies the hit w
   fleet.servers[1].disk_kb = 1500
   expect plan_on(fleet, [[0, 1], [0]]).homes == [[0], [0, 1]]
 }
+
+fn with_draining(servers: [ServerId], take given: Cluster) -> Cluster {
+  var fleet = given
+  for id in servers { fleet.servers[id].drain_from = start }
+  fleet
+}
+
+test "a draining server is given no copy, and those that it has don't count" {
+  episode = each(episode_at(start, 20_000), unread_pair)
+  fleet = with_draining([1], cluster_of([1, 9, 1], [episode]))
+  expect plan_on(fleet, [[0]]).homes == [[0, 2]] and plan_on(fleet, [[0, 1]]).homes == [[0, 2]]
+}
+
+test "an episode that's only on a draining server gets its copies from there, if it answers" {
+  for (readers, homes) in [(0, 1), (15_000, 1), (20_000, 2)] {
+    fleet = with_draining([0], cluster_of([1, 1, 1, 1], [episode_at(start, readers)]))
+    plan = plan_on(fleet, [[0]])
+    expect plan.homes[0].size == homes and plan.standing == [PlannedCopy { episode: 0, server: 1 }]
+    expect plan_on(fleet, [[0]], silent: 0).homes == [[]]
+  }
+}
+
+test "a draining server's copy may be replaced at its own site" {
+  var fleet = with_draining([1], cluster_of([1, 1, 1], [unread_pair]))
+  fleet.servers[2].site = 1
+  expect plan_on(fleet, [[0, 1]]).homes == [[0, 2]]
+}
+
+test "an episode that's only on a draining server gets room before a spare or a second site" {
+  rival = each(episode_at(start, 900_000), with_minimum(2, episode_at(start, 100)))
+  fleet = with_draining([0], cluster_of([1, 1, 1], [rival, episode_at(start)]))
+  expect plan_on(fleet, [[1], [0]]).homes == [[1], [2]]
+}
+
+test "a draining server's episode displaces no other's last copy" {
+  fleet = with_draining([0], cluster_of([1, 1], [episode_at(start), episode_at(start, 900_000)]))
+  expect plan_on(fleet, [[1], [0]]).homes == [[1], []]
+}

@@ -58,6 +58,8 @@ pub fn Cluster.count_sites(self, servers: [ServerId]) -> Size {
 }
 
 pub fn Cluster.is_draining(self, server: ServerId, now: Moment) -> Bool {
+  claim result == rules.is_draining(self, server, now)
+
   @servers[server].drain_from is some(from) and from <= now
 }
 

@@ -141,6 +141,16 @@ pub fn Controller.tick(edit self, cluster: Cluster, now: Moment) -> List<Message
     message is :to_server(to, :instructions(given)) and to == id and @lists_orders(id, given)
   }
 
+  // No copy is ordered on a server from its drain_from on.
+  claim every server, limits in cluster.servers {
+    if limits.drain_from is some(from) and now >= from {
+      every episode, placement in @placements {
+        placement.entries.get(server) == (old @placements)[episode].entries.get(server)
+          or placement.has(server, :removing)
+      }
+    }
+  }
+
   // A silent server's copies are left alone.
   claim every server, heard in old @last_heard {
     if now - heard > 1m + cluster.round_trip() {
@@ -219,8 +229,13 @@ spec fn Round.is_planned(self, episode: Int, server: Int) -> Bool {
   0 <= episode < @plan.homes.size and @plan.homes[episode].any(home => home == server)
 }
 
-// The plan is for these placements, and each episode's first home is one of its confirmed copies.
-// Both the plan and the orders so far fit on the disks.
+// It's neither silent nor draining.
+spec fn Round.is_open(self, server: Int) -> Bool {
+  @is_reachable.get(server) == true and not rules.is_draining(@cluster, server, @now)
+}
+
+// The plan is for these placements, and if an open server has a confirmed copy of an episode, then
+// so does its first home. Both the plan and the orders so far fit on the disks.
 spec fn Round.suits(self, placements: [Placement]) -> Bool {
   placements.size == @cluster.episodes.size
     and @plan.homes.size == placements.size
@@ -229,17 +244,19 @@ spec fn Round.suits(self, placements: [Placement]) -> Bool {
     and rules.orders_fit(@cluster, placements)
     and every episode, homes in @plan.homes {
       placements[episode].entries.size == @cluster.servers.size
-        and homes.size > 0
-        and placements[episode].has(homes[0], :confirmed)
+        and ((homes.size > 0 and placements[episode].has(homes[0], :confirmed))
+          or every server in 0..@is_reachable.size {
+            not (@is_open(server) and placements[episode].has(server, :confirmed))
+          })
     }
 }
 
 // A copy is only ordered if it's planned, and only reclaimed if it isn't. Neither happens on a
-// silent server.
+// silent or draining server.
 spec fn Round.allows(self, episode: Int, server: Int, before: Entry, after: Entry) -> Bool {
   if after == before { return true }
   is_planned = @is_planned(episode, server)
-  @is_reachable.get(server) == true
+  @is_open(server)
     and before.status.is_kept != is_planned
     and after.status == (if is_planned { :copying } else { :removing })
     and after.version == before.version + 1
@@ -254,11 +271,15 @@ spec fn Round.is_followed(self, before: [Placement], after: [Placement]) -> Bool
   }
 }
 
-// It's planned, and neither its server nor its episode's first home is silent.
-spec fn Round.can_make(self, wanted: PlannedCopy) -> Bool {
+// It's planned on an open server, and can be sent by one that this round won't take it from.
+spec fn Round.can_make(self, wanted: PlannedCopy, placements: [Placement]) -> Bool {
+  placement = placements.get(wanted.episode) else return false
   @is_planned(wanted.episode, wanted.server)
-    and @is_reachable.get(wanted.server) == true
-    and @is_reachable.get(@plan.homes[wanted.episode][0]) == true
+    and @is_open(wanted.server)
+    and any source in 0..@is_reachable.size {
+      rules.is_live(placement, @is_reachable, source)
+        and (@is_planned(wanted.episode, source) or not @is_open(source))
+    }
 }
 
 spec fn Round.is_kept(self, wanted: PlannedCopy, placements: [Placement]) -> Bool {
@@ -293,11 +314,11 @@ spec fn Round.has_room(self, placements: [Placement], wanted: PlannedCopy) -> Bo
 fn Controller.carry_out(edit self, round: Round) {
   proved require round.suits(@placements)
   proved require round.plan.standing.all(
-    one => round.can_make(one) or round.is_kept(one, @placements)
+    one => round.can_make(one, @placements) or round.is_kept(one, @placements)
   )
-  proved require round.plan.spares.all(spare => round.can_make(spare))
+  proved require round.plan.spares.all(spare => round.can_make(spare, @placements))
   proved require every episode, homes in round.plan.homes {
-    rules.keeps_minimum(round.cluster, @placements, round.is_reachable, homes, episode)
+    rules.keeps_minimum(round.cluster, @placements, round.is_reachable, round.now, homes, episode)
   }
 
   claim round.suits(@placements) and round.is_followed(old @placements, @placements)
@@ -313,6 +334,7 @@ fn Controller.carry_out(edit self, round: Round) {
       old @placements,
       @placements,
       round.is_reachable,
+      round.now,
       round.plan.homes[episode],
       episode,
     )
@@ -367,7 +389,7 @@ fn Controller.review_crowding(edit self, round: Round) {
 
 fn Controller.start_copy(edit self, round: Round, wanted: PlannedCopy) {
   proved require round.suits(@placements)
-  proved require round.can_make(wanted) or round.is_kept(wanted, @placements)
+  proved require round.can_make(wanted, @placements) or round.is_kept(wanted, @placements)
 
   claim round.suits(@placements) and round.is_followed(old @placements, @placements)
   claim round.is_in_hand(wanted, old @placements, @placements)
@@ -377,7 +399,7 @@ fn Controller.start_copy(edit self, round: Round, wanted: PlannedCopy) {
   if placement.status(server).is_kept { return }
 
   // One copy at a time for each source. Starting them all would only make the first finish later.
-  sources = placement.servers_with(:confirmed).count(id => round.is_reachable[id])
+  sources = placement.sources(round.is_reachable).size
   under_way = placement.servers_with(:copying).count(id => {
     round.is_reachable[id]
       and not round.cluster.is_much_slower(episode, id, server)
@@ -396,7 +418,7 @@ fn Controller.start_copy(edit self, round: Round, wanted: PlannedCopy) {
 // Reclaims copies that aren't in the plan, starting with the least read. The plan fits on the
 // disk, so that frees enough.
 fn Controller.make_room(edit self, round: Round, wanted: PlannedCopy) {
-  proved require round.suits(@placements) and round.is_reachable.get(wanted.server) == true
+  proved require round.suits(@placements) and round.is_open(wanted.server)
   proved require round.is_planned(wanted.episode, wanted.server)
   proved require not @placements[wanted.episode].keeps(wanted.server)
 
@@ -428,14 +450,14 @@ fn Controller.make_room(edit self, round: Round, wanted: PlannedCopy) {
   proof rules.plan_leaves_room(round.cluster, @placements, round.plan.homes, wanted.episode, server)
 }
 
-// The episode is out, the copy hasn't been planned for 10 minutes, and its server isn't silent.
+// The episode is out, the copy hasn't been planned for 10 minutes, and its server is open.
 spec fn Controller.has_faded(self, round: Round, episode: Int, server: Int) -> Bool {
   details = round.cluster.episodes.get(episode) else return false
   last_planned = @last_planned.get(episode)?.get(server) else return false
   round.now >= details.release
     and not round.is_planned(episode, server)
     and round.now - last_planned >= 10m
-    and round.is_reachable.get(server) == true
+    and round.is_open(server)
 }
 
 fn Controller.reclaim_faded(edit self, round: Round, episode: EpisodeId) {
@@ -476,7 +498,8 @@ fn Controller.reclaim_faded(edit self, round: Round, episode: EpisodeId) {
       }
     }
 
-    if is_reachable and round.now - @last_planned[episode][server] >= linger {
+    if not is_reachable or round.cluster.is_draining(server, round.now) { continue }
+    if round.now - @last_planned[episode][server] >= linger {
       prove (old self).has_faded(round, episode, server)
       @reclaim(round, episode, server)
     }
@@ -485,7 +508,7 @@ fn Controller.reclaim_faded(edit self, round: Round, episode: EpisodeId) {
 
 fn Controller.reclaim(edit self, round: Round, episode: EpisodeId, server: ServerId) {
   proved require round.suits(@placements)
-  proved require not round.is_planned(episode, server) and round.is_reachable.get(server) == true
+  proved require not round.is_planned(episode, server) and round.is_open(server)
 
   claim round.suits(@placements) and round.is_followed(old @placements, @placements)
 
@@ -564,8 +587,7 @@ fn Controller.instructions(self, round: Round, server: ServerId) -> List<Instruc
 
     entry = placement.entries[server]
     if not entry.status.awaits_receipt { continue }
-    holders = placement.servers_with(:confirmed).filter(id => round.is_reachable[id])
-    sources = round.cluster.without_slow(episode, holders)
+    sources = round.cluster.without_slow(episode, placement.sources(round.is_reachable))
     purpose = round.purpose(episode, server)
     instructions.push(Instruction { episode, order: entry.order(), sources, purpose })
   }

@@ -646,3 +646,19 @@ test "an unused server is empty since its drain began, if that's before the end"
     expect run_command("in.json --seed 1") == CommandResult { stdout }
   })
 }
+
+// The hit needs four of the six servers.
+fn hit_with_busan_draining(from: Str, release: Str, stored_on: Str) -> Text {
+  hit = episode_row("hit", release, 300_000, "\"stored_on\": {stored_on}")
+  with_drains("22:00", 6, [("busan", from)], [hit])
+}
+
+test "a hit gets all of its copies on the servers that aren't draining" with scenarios {
+  source = hit_with_busan_draining("2027-01-08 20:10", "2027-01-08 21:00", `["seoul"]`)
+  with_scenario(source, () => {
+    shown = output("in.json --events --seed {each(1..=5)}")
+    expect shown.contains("21:00 4 of 4") and shown.contains("Ready at release: 1 of 1")
+    expect shown.contains("Readers turned away: 0 of") and not shown.contains("on busan")
+    expect shown.contains("Drain of busan: empty since 2027-01-08 20:10 Messages")
+  })
+}

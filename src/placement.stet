@@ -1,5 +1,6 @@
 // The controller's record of where one episode's copies are.
 import ./cluster { ServerId }
+import ./plan_rules as rules
 import ./replica { Order, Receipt }
 
 pub table Status | is_kept: Bool | awaits_receipt: Bool {
@@ -48,6 +49,18 @@ pub fn Placement.servers_with(self, status: Status) -> List<ServerId> {
   var servers = List<ServerId>()
   for server, entry in @entries {
     if entry.status == status { servers.push(server) }
+  }
+
+  servers
+}
+
+// The confirmed copies on servers that aren't silent.
+pub fn Placement.sources(self, is_reachable: [Bool]) -> List<ServerId> {
+  claim result == rules.live_servers(self, is_reachable)
+
+  var servers = List<ServerId>()
+  for server, answers in is_reachable {
+    if answers and @status(server) == :confirmed { servers.push(server) }
   }
 
   servers

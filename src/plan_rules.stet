@@ -28,11 +28,36 @@ pub spec fn plan_fits(cluster: Cluster, homes: [List<ServerId>]) -> Bool {
   every server, limits in cluster.servers { planned_kb(cluster, homes, server) <= limits.disk_kb }
 }
 
-// The one copy that an episode keeps is confirmed, and is on a silent server only if they all are.
+pub spec fn is_draining(cluster: Cluster, server: Int, now: Moment) -> Bool {
+  cluster.servers.get(server)?.drain_from is some(from) and now >= from
+}
+
+// It's neither silent nor draining.
+pub spec fn is_open(known: Situation, server: Int) -> Bool {
+  known.is_reachable.get(server) == true and not is_draining(known.cluster, server, known.now)
+}
+
+// Some server that isn't silent has a confirmed copy to send. It may be draining.
+pub spec fn has_source(known: Situation, episode: Int) -> Bool {
+  placement = known.placements.get(episode) else return false
+  any server in 0..known.is_reachable.size { is_live(placement, known.is_reachable, server) }
+}
+
+// The one copy that an episode keeps is confirmed, isn't on a draining server, and is on a silent
+// one only if they all are.
 pub spec fn can_rely_on(known: Situation, episode: Int, server: Int) -> Bool {
   placement = known.placements.get(episode) else return false
-  placement.has(server, :confirmed) and every other, is_reachable in known.is_reachable {
-    if is_reachable and placement.has(other, :confirmed) { known.is_reachable.get(server) == true }
+  placement.has(server, :confirmed)
+    and not is_draining(known.cluster, server, known.now)
+    and (known.is_reachable.get(server) == true or not has_source(known, episode))
+}
+
+// An episode keeps one such copy, if it has any.
+pub spec fn kept_copies(known: Situation, episode: Int) -> Int {
+  if any server in 0..known.is_reachable.size { can_rely_on(known, episode, server) } {
+    1
+  } else {
+    0
   }
 }
 
@@ -83,7 +108,7 @@ pub spec fn is_no_lower(
   left >= min(minimum(cluster, episode), had)
 }
 
-spec fn live_servers(placement: Placement, is_reachable: [Bool]) -> [Int] {
+pub spec fn live_servers(placement: Placement, is_reachable: [Bool]) -> [Int] {
   claim result.all(id => 0 <= id < is_reachable.size and is_live(placement, is_reachable, id))
   claim every id in 0..is_reachable.size {
     if is_live(placement, is_reachable, id) { result.has(id) }
@@ -93,11 +118,12 @@ spec fn live_servers(placement: Placement, is_reachable: [Bool]) -> [Int] {
 }
 
 // The homes begin with a minimum's worth of live copies at separate sites, or else they have a live
-// copy at every site that has one.
+// copy at every site that has one on a server that isn't draining.
 pub spec fn keeps_minimum(
   cluster: Cluster,
   placements: [Placement],
   is_reachable: [Bool],
+  now: Moment,
   homes: [ServerId],
   episode: Int,
 ) -> Bool {
@@ -107,7 +133,7 @@ pub spec fn keeps_minimum(
     and are_apart(cluster, homes[..count])
     and homes[..count].all(id => is_live(placement, is_reachable, id))
   has_enough or every server in 0..is_reachable.size {
-    if is_live(placement, is_reachable, server) {
+    if is_live(placement, is_reachable, server) and not is_draining(cluster, server, now) {
       any id in homes {
         is_live(placement, is_reachable, id) and site(cluster, id) == site(cluster, server)
       }
@@ -115,20 +141,29 @@ pub spec fn keeps_minimum(
   }
 }
 
+// The servers that an episode is judged by. With no homes, those are the draining ones that have
+// it.
+pub spec fn served_by(known: Situation, homes: [ServerId], episode: Int) -> [Int] {
+  placement = known.placements.get(episode) else return []
+  if homes.is_empty() { live_servers(placement, known.is_reachable) } else { homes }
+}
+
 // It fills over a quarter of its servers' reader limits or, with a single copy, over 75% of its
 // server's limit divided by the size of the catalog. Both sides are in billionths of a reader.
 pub spec fn wants_copy(known: Situation, homes: [ServerId], episode: Int) -> Bool {
   readers = known.expected.get(episode) else 0
+  servers = served_by(known, homes, episode)
   limit =
-    60 * 1_000_000_000 * homes.sum(id => known.cluster.servers.get(id)?.readers_per_second else 0)
-  4 * readers > limit or (homes.size == 1 and 4 * readers * known.cluster.episodes.size > 3 * limit)
+    60 * 1_000_000_000 * servers.sum(id => known.cluster.servers.get(id)?.readers_per_second else 0)
+  4 * readers > limit
+    or (servers.size == 1 and 4 * readers * known.cluster.episodes.size > 3 * limit)
 }
 
 pub spec fn can_take(known: Situation, homes: [List<ServerId>], episode: Int, server: Int) -> Bool {
   limits = known.cluster.servers.get(server) else return false
   details = known.cluster.episodes.get(episode) else return false
   held = homes.get(episode) else return false
-  known.is_reachable.get(server) == true
+  is_open(known, server)
     and not held.any(home => home == server)
     and planned_kb(known.cluster, homes, server) + details.size_kb() <= limits.disk_kb
 }
@@ -142,8 +177,8 @@ pub spec fn may_stand_on(
   server: Int,
 ) -> Bool {
   held = homes.get(episode) else return false
-  0 < held.size < minimum(known.cluster, episode)
-    and known.is_reachable.get(held[0]) == true
+  held.size < minimum(known.cluster, episode)
+    and has_source(known, episode)
     and can_take(known, homes, episode, server)
     and held.all(id => site(known.cluster, id) != site(known.cluster, server))
 }
@@ -171,11 +206,9 @@ pub spec fn may_go_to(
   can_take(known, homes, episode, server) and (wants_copy(known, held, episode) or is_relief)
 }
 
-// Its first home isn't silent, and so can send a copy, and there's a server that it may go to.
+// It can be copied, and there's a server that it may go to.
 pub spec fn is_eligible(known: Situation, homes: [List<ServerId>], episode: Int) -> Bool {
-  held = homes.get(episode) else return false
-  first = held.first() else return false
-  known.is_reachable.get(first) == true
+  has_source(known, episode)
     and any server in 0..known.cluster.servers.size { may_go_to(known, homes, episode, server) }
 }
 
@@ -286,19 +319,21 @@ pub proof fn sites_of_those_apart(cluster: Cluster, apart: [ServerId], servers: 
   pigeonhole(apart, id => site(cluster, id), sites(cluster, servers))
 }
 
-// So long as the planned copies stay confirmed, any of the others may be reclaimed.
+// So long as the planned and the draining copies stay confirmed, any others may be reclaimed.
 pub proof fn minimum_survives(
   cluster: Cluster,
   before: [Placement],
   after: [Placement],
   is_reachable: [Bool],
+  now: Moment,
   homes: [ServerId],
   episode: EpisodeId,
 ) {
   require episode < before.size == after.size
-  require keeps_minimum(cluster, before, is_reachable, homes, episode)
-  require every id in homes {
-    if before[episode].has(id, :confirmed) { after[episode].has(id, :confirmed) }
+  require keeps_minimum(cluster, before, is_reachable, now, homes, episode)
+  require every id in 0..is_reachable.size {
+    stays = homes.any(home => home == id) or is_draining(cluster, id, now)
+    if stays and before[episode].has(id, :confirmed) { after[episode].has(id, :confirmed) }
   }
 
   claim is_no_lower(cluster, before, after, is_reachable, episode)
