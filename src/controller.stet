@@ -130,10 +130,12 @@ pub fn Controller.tick(edit self, cluster: Cluster, now: Moment) -> List<Message
     }
   }
 
-  // Each round carries out one plan, and no copy is ordered or reclaimed in any other way.
+  // Each round drains the servers and carries out one plan, and no copy is ordered or reclaimed in
+  // any other way.
+  claim Controller.drain.calls.size == if now < old @next_round { 0 } else { 1 }
   claim Controller.carry_out.calls.size == if now < old @next_round { 0 } else { 1 }
   claim never uses Placement.add except [Controller.carry_out]
-  claim never uses Placement.reclaim except [Controller.carry_out]
+  claim never uses Placement.reclaim except [Controller.drain, Controller.carry_out]
 
   // Each round tells every server what it has yet to do, and nothing else.
   claim result.size == if now < old @next_round { 0 } else { cluster.servers.size }
@@ -175,6 +177,8 @@ pub fn Controller.tick(edit self, cluster: Cluster, now: Moment) -> List<Message
   })
 
   is_reachable = @last_heard.map(heard => now - heard <= silence_limit + cluster.round_trip())
+  @drain(cluster, is_reachable, now)
+
   awaited = @awaited(cluster, now)
   plan = Plan(Situation {
     cluster,
@@ -196,6 +200,34 @@ pub fn Controller.tick(edit self, cluster: Cluster, now: Moment) -> List<Message
     cluster.servers.size,
     id => :to_server(id, :instructions(@instructions(round, id))),
   )
+}
+
+// Takes from the draining servers all that the minimums let go. A copy that has to stay is a source
+// for its replacement, so the slowest links are cleared first.
+fn Controller.drain(edit self, cluster: Cluster, is_reachable: [Bool], now: Moment) {
+  var servers = cluster.draining(now).filter(id => is_reachable[id])
+  servers.sort_by(id => cluster.servers[id].transfer_kb_per_second)
+  for episode in 0..@placements.size {
+    for server in servers {
+      if can_spare(cluster, @placements[episode], is_reachable, episode, server) {
+        @withdraw(episode, server, now)
+      }
+    }
+  }
+}
+
+// The copy is under way, or the episode has its site or its minimum of sites without it.
+fn can_spare(
+  cluster: Cluster,
+  placement: Placement,
+  is_reachable: [Bool],
+  episode: EpisodeId,
+  server: ServerId,
+) -> Bool {
+  if placement.status(server) != :confirmed { return placement.status(server) == :copying }
+  others = placement.sources(is_reachable).filter(id => id != server)
+  cluster.shares_site(server, others)
+    or cluster.count_sites(others) >= cluster.episodes[episode].min_copies
 }
 
 // The servers that have counted as silent for no longer than a repair may take.
@@ -520,11 +552,13 @@ fn Controller.reclaim(edit self, round: Round, episode: EpisodeId, server: Serve
     }
   }
 
+  @withdraw(episode, server, round.now)
+}
+
+fn Controller.withdraw(edit self, episode: EpisodeId, server: ServerId, now: Moment) {
   edit placement = @placements[episode]
   change: CopyChange = if placement.status(server) == :confirmed { :reclaimed } else { :canceled }
-  if placement.reclaim(server) {
-    @journal.push((round.now, :copy_changed(episode, server, change)))
-  }
+  if placement.reclaim(server) { @journal.push((now, :copy_changed(episode, server, change))) }
 }
 
 // These are the current orders for the server's unfinished copies and removals, and all of them.

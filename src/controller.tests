@@ -333,3 +333,77 @@ test "of a hit's standing copies, only those that its readers call for go first"
 
   expect purposes == [:readers, :minimum]
 }
+
+fn Bench.drain(edit self, servers: [ServerId]) {
+  for id in servers { @fleet.servers[id].drain_from = @now }
+}
+
+// What has happened to the first episode's copies.
+fn Bench.changes(self) -> List<(ServerId, CopyChange)> {
+  @controller.journal.filter_map(((_, event)) => {
+    if event is :copy_changed(0, server, change) { (server, change) } else { none }
+  })
+}
+
+test "a draining server's spare is reclaimed at once, even before its release" {
+  var bench = Bench([(episode_at(start + each(-1m, 0s, 1m), 20_000), [0, 1])])
+  bench.drain([0])
+  bench.run_for(1s)
+  expect bench.changes() == [(0, :reclaimed), (2, :ordered), (2, :confirmed)]
+}
+
+test "a copy that's under way is canceled, and made elsewhere in the same round" {
+  var bench = Bench([(episode_at(start + 5m, 20_000), [0])])
+  bench.silent = [1]
+  bench.run_for(10s)
+  bench.drain([1])
+  bench.run_for(1s)
+  expect bench.changes() == [(1, :ordered), (1, :canceled), (2, :ordered), (2, :confirmed)]
+}
+
+test "a draining server's copy that a minimum needs goes only when its replacement is confirmed" {
+  for (episode, held) in [(episode_at(start - 1h), 1), (old_pair, 2)] {
+    var bench = Bench([(episode, List.filled_by(held, id => id))])
+    bench.drain([0])
+    bench.run_for(11s)
+    expect bench.changes() == [(held, :ordered), (held, :confirmed), (0, :reclaimed)]
+  }
+}
+
+test "with no room elsewhere, a draining server keeps what a minimum needs, and no more" {
+  var bench = Bench([(with_minimum(3, old_pair), [0, 1, 2])])
+  bench.fleet.servers[3].disk_kb = 0
+  bench.fleet.servers[1].site = 0
+  bench.drain([1, 2])
+  bench.run_for(1h)
+  expect bench.changes() == [(1, :reclaimed)]
+}
+
+test "if every server drains, an episode stays on the one with the fastest link" {
+  var bench = Bench([(episode_at(start - 1h), [0, 1, 2, 3])])
+  fastest = each(0..4)
+  bench.fleet.servers[fastest].transfer_kb_per_second += 1
+  bench.drain([0, 1, 2, 3])
+  bench.run_for(1h)
+  expect bench.holders(0) == [fastest]
+}
+
+test "a drain doesn't count on a silent server's copy, but waits for its repair" {
+  var bench = Bench([(episode_at(start - 1h), [0, 1])])
+  bench.controller.last_heard[1] = start - 2m
+  bench.silent = [1]
+  bench.drain([0])
+  bench.run_for(9m)
+  expect bench.changes() == []
+  bench.run_for(1m)
+  expect bench.changes() == [(2, :ordered), (2, :confirmed), (0, :reclaimed)]
+}
+
+test "that wait doesn't hold up a hit that's only on the draining server" {
+  var bench = Bench([(episode_at(start + 5m, 20_000), [0, 1])])
+  bench.controller.last_heard[1] = start - 2m
+  bench.silent = [1]
+  bench.drain([0])
+  bench.run_for(1m)
+  expect bench.holders(0) == [1, 2, 3]
+}

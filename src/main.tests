@@ -662,3 +662,84 @@ test "a hit gets all of its copies on the servers that aren't draining" with sce
     expect shown.contains("Drain of busan: empty since 2027-01-08 20:10 Messages")
   })
 }
+
+test "a drain just before a release moves one copy, and is over in time" with scenarios {
+  stored_on = `["seoul", "busan", "daegu", "jeju"]`
+  with_scenario(hit_with_busan_draining("2027-01-08 20:26", "2027-01-08 20:30", stored_on), () => {
+    shown = output("in.json --events --seed {each(1..=5)}")
+    expect shown.contains("20:30 4 of 4") and shown.contains("Ready at release: 1 of 1")
+    expect shown.contains("Readers turned away: 0 of") and shown.count("copy ordered") == 1
+    expect shown.contains("Drain of busan: empty since 2027-01-08 20:26 Messages")
+  })
+}
+
+test "a drain reclaims a copy in its first second, hours before the release" with scenarios {
+  episode = episode_row("soon", tonight, 0, `"stored_on": ["seoul", "busan"]`)
+  source = with_drains("21:00", 3, [("seoul", "2027-01-08 20:05")], [episode], perfect_network)
+  stdout = """
+    EVENTS
+    2027-01-08 20:05:00  soon  copy reclaimed on seoul
+
+    READINESS AT RELEASE
+    None in this run.
+
+    READERS
+    Episode  Came  Served  Turned away: busy  No copy
+    soon        0       0                  0        0
+
+    COPIES
+    Episode  At start  Moved  Reclaimed  At end  Canceled
+    soon            2      0          1       1         0
+
+    SERVERS
+    Server  Served  Peak readers/s  Peak disk MB  Sent MB
+    seoul        0        0 of 200   40 of 2,000        0
+    busan        0        0 of 200   40 of 2,000        0
+    daegu        0        0 of 200    0 of 2,000        0
+
+    Ready at release: 0 of 0
+    Readers turned away: 0 of 0 (0.00%)
+    Copies moved: 0 (0 MB sent)
+    Copies reclaimed: 1
+    Drain of seoul: empty since 2027-01-08 20:05
+    Messages: 2,691 sent, 0 duplicated, 0 lost
+
+    """
+  with_scenario(source, () => {
+    expect run_command("in.json --seed 1 --events") == CommandResult { stdout }
+  })
+}
+
+test "a silent server is drained once it answers again" with scenarios {
+  stdout = """
+    READINESS AT RELEASE
+    None in this run.
+
+    READERS
+    Episode  Came  Served  Turned away: busy  No copy
+    soon        0       0                  0        0
+    later       0       0                  0        0
+
+    COPIES
+    Episode  At start  Moved  Reclaimed  At end  Canceled
+    soon            2      0          1       1         0
+    later           2      0          1       1         0
+
+    SERVERS
+    Server  Served  Peak readers/s  Peak disk MB  Sent MB
+    seoul        0        0 of 200   80 of 2,000        0
+    busan        0        0 of 200   40 of 2,000        0
+    daegu        0        0 of 200   40 of 2,000        0
+
+    Ready at release: 0 of 0
+    Readers turned away: 0 of 0 (0.00%)
+    Copies moved: 0 (0 MB sent)
+    Copies reclaimed: 2
+    Drain of seoul: empty since 2027-01-08 20:20
+    Messages: 2,571 sent, 0 duplicated, 177 lost
+
+    """
+  with_scenario(seoul_cut_off("2027-01-08 20:20"), () => {
+    expect run_command("in.json --seed 1") == CommandResult { stdout }
+  })
+}

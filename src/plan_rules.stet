@@ -117,6 +117,20 @@ pub spec fn live_servers(placement: Placement, is_reachable: [Bool]) -> [Int] {
   range_list(0, is_reachable.size).filter(id => is_live(placement, is_reachable, id))
 }
 
+// Without this live copy, the episode would be at fewer sites, and below its minimum.
+pub spec fn is_needed(
+  cluster: Cluster,
+  placement: Placement,
+  is_reachable: [Bool],
+  episode: Int,
+  server: Int,
+) -> Bool {
+  live = live_servers(placement, is_reachable)
+  is_live(placement, is_reachable, server)
+    and live.all(id => id == server or site(cluster, id) != site(cluster, server))
+    and count_sites(cluster, live) <= minimum(cluster, episode)
+}
+
 // The homes begin with a minimum's worth of live copies at separate sites, or else they have a live
 // copy at every site that has one on a server that isn't draining.
 pub spec fn keeps_minimum(
