@@ -140,7 +140,9 @@ pub fn Controller.tick(edit self, cluster: Cluster, now: Moment) -> List<Message
   // Each round tells every server what it has yet to do, and nothing else.
   claim result.size == if now < old @next_round { 0 } else { cluster.servers.size }
   claim every id, message in result {
-    message is :to_server(to, :instructions(given)) and to == id and @lists_orders(id, given)
+    message is :to_server(to, :instructions(given))
+      and to == id
+      and @lists_orders(id, rules.is_draining(cluster, id, now), given)
   }
 
   // No copy is ordered on a server from its drain_from on.
@@ -230,10 +232,14 @@ fn can_spare(
     or cluster.count_sites(others) >= cluster.episodes[episode].min_copies
 }
 
-// The servers that have counted as silent for no longer than a repair may take.
+// The servers that have counted as silent for no longer than a repair may take. One that's draining
+// isn't waited for, since its copies won't count when it's back.
 fn Controller.awaited(self, cluster: Cluster, now: Moment) -> List<ServerId> {
+  claim result.all(id => not rules.is_draining(cluster, id, now))
+
   var servers = List<ServerId>()
   for server, heard in @last_heard {
+    if cluster.is_draining(server, now) { continue }
     silent_for = now - heard - silence_limit - cluster.round_trip()
     if 0s < silent_for <= cluster.repair { servers.push(server) }
   }
@@ -562,15 +568,22 @@ fn Controller.withdraw(edit self, episode: EpisodeId, server: ServerId, now: Mom
 }
 
 // These are the current orders for the server's unfinished copies and removals, and all of them.
-pub spec fn Controller.lists_orders(self, server: Int, instructions: [Instruction]) -> Bool {
+// But a draining server is only told of its removals.
+pub spec fn Controller.lists_orders(
+  self,
+  server: Int,
+  is_draining: Bool,
+  instructions: [Instruction],
+) -> Bool {
   is_current = instructions.all(given => {
     @placements.get(given.episode)?.entries.get(server) is some(entry)
       and given.order.version == entry.version
       and entry.status == (if given.order.keep { :copying } else { :removing })
+      and not (is_draining and given.order.keep)
   })
 
   is_current and every episode, placement in @placements {
-    if placement.has(server, :copying) or placement.has(server, :removing) {
+    if (placement.has(server, :copying) and not is_draining) or placement.has(server, :removing) {
       instructions.any(given => given.episode == episode)
     }
   }
@@ -596,7 +609,7 @@ spec fn Round.gives_purpose(self, given: Instruction, server: Int) -> Bool {
 fn Controller.instructions(self, round: Round, server: ServerId) -> List<Instruction> {
   proved require @placements.size == round.cluster.episodes.size
 
-  claim @lists_orders(server, result)
+  claim @lists_orders(server, rules.is_draining(round.cluster, server, round.now), result)
   claim result.all(given => round.gives_purpose(given, server))
 
   // No copy for readers is fetched behind one that's needed later, or that's only for a minimum.
@@ -621,6 +634,9 @@ fn Controller.instructions(self, round: Round, server: ServerId) -> List<Instruc
 
     entry = placement.entries[server]
     if not entry.status.awaits_receipt { continue }
+
+    // A silent server's copy can't be canceled yet, but mustn't begin when the server is back.
+    if entry.status == :copying and round.cluster.is_draining(server, round.now) { continue }
     sources = round.cluster.without_slow(episode, placement.sources(round.is_reachable))
     purpose = round.purpose(episode, server)
     instructions.push(Instruction { episode, order: entry.order(), sources, purpose })

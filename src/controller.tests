@@ -407,3 +407,25 @@ test "that wait doesn't hold up a hit that's only on the draining server" {
   bench.run_for(1m)
   expect bench.holders(0) == [1, 2, 3]
 }
+
+test "a draining server's repair isn't waited for" {
+  var bench = Bench([(old_pair, [0, 1])])
+  bench.silent = [1]
+  bench.run_for(2m)
+  bench.drain([1])
+  bench.run_for(1m)
+  expect bench.changes() == [(2, :ordered), (2, :confirmed)]
+}
+
+test "a silent, draining server isn't told again to make a copy, which is canceled when it's back" {
+  var bench = Bench([(episode_at(start + 5m, 20_000), [0])])
+  bench.silent = [1]
+  bench.run_for(2m)
+  bench.drain([1])
+  expect bench.controller.tick(bench.fleet, bench.now)[1] == :to_server(1, :instructions([]))
+  expect bench.changes() == [(1, :ordered), (2, :ordered), (2, :confirmed)]
+
+  bench.silent = []
+  bench.run_for(21s)
+  expect bench.changes()[3..] == [(1, :canceled)]
+}
