@@ -49,6 +49,7 @@ pub type Plan {
   pub readonly standing: List<PlannedCopy> = [],  // leaving out the copy that each episode keeps
   pub readonly spares: List<PlannedCopy> = [],  // in the order that they were given
   pub readonly minimum_only: List<List<ServerId>>,  // by episode, what its readers don't need
+  pub readonly has_standing: List<Bool>,  // by episode, whether it may have had standing copies
   sources: List<List<ServerId>>,  // by episode, the confirmed copies that aren't silent
   // The rest are by server.
   loads: List<F64>,
@@ -142,6 +143,13 @@ pub fn Plan.new(known: Situation) -> Plan {
   // Each episode keeps a confirmed copy if it can, and its others are standing copies or spares.
   claim result.homes.size == known.cluster.episodes.size and result.lists_copies(known)
   claim result.keeps_minimums(known) and result.has_all_standing(known)
+
+  // Without a drain, only an episode with a minimum above 1 counts as having standing copies.
+  claim result.has_standing.size == known.cluster.episodes.size
+  claim every episode, has_standing in result.has_standing {
+    has_standing == rules.may_have_standing(known, episode)
+  }
+
   claim never uses Plan.add_home except [
     Plan.with_one_copy_each,
     Plan.add_standing,
@@ -193,6 +201,7 @@ fn Plan.with_one_copy_each(known: Situation) -> Plan {
   var plan = Plan {
     homes: known.placements.map(_ => List<ServerId>()),
     minimum_only: known.placements.map(_ => List<ServerId>()),
+    has_standing: known.episodes_with_standing(),
     sources: known.placements.map(placement => placement.sources(known.is_reachable)),
     loads: List.filled(servers.size, 0.0),
     unplanned_kb: servers.map(limits => Int(limits.disk_kb)),
@@ -223,6 +232,15 @@ fn Plan.with_one_copy_each(known: Situation) -> Plan {
   }
 
   plan
+}
+
+// With a minimum of 1, an episode only gets a standing copy to move it off a draining server.
+fn Situation.episodes_with_standing(self) -> List<Bool> {
+  draining = @cluster.draining(@now)
+  List.filled_by(@placements.size, episode => {
+    @cluster.episodes[episode].min_copies > 1
+      or draining.any(id => @placements[episode].has_used(id))
+  })
 }
 
 fn Situation.sought_servers(self) -> List<Bool> {
@@ -416,10 +434,10 @@ fn Plan.readers_call_for_copy(self, known: Situation, episode: EpisodeId) -> Boo
   if is_out { @fills_over(known, episode, popular_percent, 1) } else { @wants_copy(known, episode) }
 }
 
-// If an episode has a minimum, a copy that's no longer planned may be a standing one whose place
+// If an episode has standing copies, one that's no longer planned may be such a copy whose place
 // was taken, so it gives way too.
-pub fn Plan.is_for_readers(self, cluster: Cluster, episode: EpisodeId, server: ServerId) -> Bool {
-  cluster.episodes[episode].min_copies == 1
+pub fn Plan.is_for_readers(self, episode: EpisodeId, server: ServerId) -> Bool {
+  not @has_standing[episode]
     or (@homes[episode].has(server) and not @minimum_only[episode].has(server))
 }
 

@@ -258,7 +258,7 @@ data Round {
 }
 
 fn Round.purpose(self, episode: EpisodeId, server: ServerId) -> Purpose {
-  if @plan.is_for_readers(@cluster, episode, server) { return :readers }
+  if @plan.is_for_readers(episode, server) { return :readers }
   release = @cluster.episodes[episode].release
   if @now < release { :minimum_by(release) } else { :minimum }
 }
@@ -417,8 +417,7 @@ fn Controller.review_crowding(edit self, round: Round) {
 
   homes = List.filled_by(plan.homes.size, episode => {
     plan.homes[episode].filter(id => {
-      plan.is_for_readers(cluster, episode, id)
-        or known.placements[episode].status(id) == :confirmed
+      plan.is_for_readers(episode, id) or known.placements[episode].status(id) == :confirmed
     })
   })
 
@@ -592,7 +591,7 @@ pub spec fn Controller.lists_orders(
 // It's marked as for readers if the plan says so, and otherwise by whether its episode is out.
 spec fn Round.gives_purpose(self, given: Instruction, server: Int) -> Bool {
   episode = @cluster.episodes.get(given.episode) else return false
-  is_for_readers = episode.min_copies == 1
+  is_for_readers = @plan.has_standing.get(given.episode) == false
     or (@is_planned(given.episode, server)
       and @plan.minimum_only.get(given.episode) is some(others)
       and not others.any(id => id == server))

@@ -429,3 +429,29 @@ test "a silent, draining server isn't told again to make a copy, which is cancel
   bench.run_for(21s)
   expect bench.changes()[3..] == [(1, :canceled)]
 }
+
+test "copies off a draining server take their turns as standing copies do" {
+  episodes = [
+    episode_at(start, 100),
+    episode_at(start + 2h, 90_000),
+    episode_at(start + 1h),
+    episode_at(start, 20_000),
+  ]
+  var fleet = cluster_of([4, 4], episodes)
+  fleet.servers[0].drain_from = start
+  var controller = Controller(fleet, List.filled(4, Placement([true, false])), start)
+  :to_server(1, :instructions(given)) = controller.tick(fleet, start)[1] else panic("it's for 1")
+  expect given.map(one => one.episode) == [3, 2, 1, 0]
+  expect given.map(one => one.purpose)
+    == [:readers, :minimum_by(start + 1h), :minimum_by(start + 2h), :minimum]
+}
+
+test "a copy off a draining server still gives way after another has taken its place" {
+  var bench = Bench([(episode_at(start + 1h), [0])])
+  bench.silent = [1]
+  bench.drain([0])
+  bench.run_for(20m)
+  expect bench.holders(0) == [2]
+  expect bench.controller.tick(bench.fleet, bench.now)[1] is :to_server(1, :instructions([given]))
+    and given.purpose == :minimum_by(start + 1h)
+}

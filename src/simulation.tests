@@ -790,3 +790,29 @@ test "the sites reported are those that a count of the panels finds in each seco
       == counts[at].count(sites => sites < given.cluster.episodes[at].min_copies)
   }
 }
+
+// Server 0 has the only copy of each episode in the backlog, and begins to drain shortly before the
+// release is due for copying. The release may be there too, and has only the schedule's time.
+test "no backlog of copies off a draining server makes a release late" (seed: u32) {
+  set_time_limit(120s)
+  var rng = random.new(seed)
+  panels = [80, 8, 1][rng.below(3)]
+  waiting = List.filled_by(rng.between(10, 40), _ => Episode {
+    ..episode_at(start + 24h * [-7, -7, 7][rng.below(3)], rng.below(100_000)),
+    panels,
+    panel_kb: 160_000 / panels,
+  })
+
+  var given = backlog([full_episode([0, 30_000, 300_000][rng.below(3)])] + waiting)
+  for edit limits in given.cluster.servers { limits.disk_kb = 10_000_000 }
+  for edit episode in given.cluster.episodes { episode.min_copies = 1 }
+  for edit row in given.is_stored { row = [true, false, false, false] }
+  given.is_stored[0].swap(0, rng.below(2))
+  given.cluster.margin = 0s
+  given.start =
+    Simulation(given, seed).controller.copying_starts[0].round_down(1m) - 1m * rng.between(5, 9)
+  given.cluster.servers[0].drain_from = given.start
+  run = finished(Scenario { ..given, end: start + 1s }, seed)
+  expect run.openings is [opening] and opening.ready.size >= opening.planned >= 1
+  expect not run.openings[0].ready.has(0)
+}
