@@ -50,7 +50,8 @@ pub type Plan {
   pub readonly spares: List<PlannedCopy> = [],  // in the order that they were given
   pub readonly minimum_only: List<List<ServerId>>,  // by episode, what its readers don't need
   pub readonly has_standing: List<Bool>,  // by episode, whether it may have had standing copies
-  sources: List<List<ServerId>>,  // by episode, the confirmed copies that aren't silent
+  // by episode, the confirmed copies that aren't silent
+  pub readonly sources: List<List<ServerId>>,
   // The rest are by server.
   loads: List<F64>,
   unplanned_kb: List<Int>,

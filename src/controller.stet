@@ -416,12 +416,16 @@ fn Controller.review_crowding(edit self, round: Round) {
   }
 
   homes = List.filled_by(plan.homes.size, episode => {
-    plan.homes[episode].filter(id => {
+    counted = plan.homes[episode].filter(id => {
       plan.is_for_readers(episode, id) or known.placements[episode].status(id) == :confirmed
     })
+
+    if counted.is_empty() { plan.sources[episode] } else { counted }
   })
 
-  @relief = @crowding.review(Outlook { known, homes, copying_starts: @copying_starts })
+  has_standing = plan.has_standing[..]
+  @relief =
+    @crowding.review(Outlook { known, homes, has_standing, copying_starts: @copying_starts })
 }
 
 fn Controller.start_copy(edit self, round: Round, wanted: PlannedCopy) {

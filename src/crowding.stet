@@ -19,9 +19,11 @@ const foresight = 10m
 
 // What the controller knows once it has carried out a plan. A copy that's only for a minimum may
 // wait behind a backlog, so it's left out of `homes`, and relieves no crowd, until it's confirmed.
+// An episode that's left with none is listed at the draining servers that still serve it, if any.
 pub data Outlook {
   known: Situation,
   homes: [List<ServerId>],   // by episode
+  has_standing: [Bool],      // by episode
   copying_starts: [Moment],  // by episode
 }
 
@@ -69,21 +71,22 @@ pub fn Crowding.review(edit self, outlook: Outlook) -> List<Relief> {
 
 // However many quiet episodes share a server, they fit in the part that isn't counted on.
 fn Outlook.is_quiet(self, episode: EpisodeId) -> Bool {
+  if @homes[episode].is_empty() { return true }
   readers = @known.forecast.expected(@known.cluster, episode, @known.now)
   demand.load(@known.cluster, readers, @homes[episode]) * F64(@homes.size) <= 1.0 - usable
 }
 
 // The servers that an episode's readers will go to. A copy that's no longer planned still draws
-// them, until it's reclaimed.
+// them until it's reclaimed, but one on a draining server isn't counted on.
 data Spread { episode: EpisodeId, servers: List<ServerId> }
 
 fn Outlook.spread(self, episode: EpisodeId) -> Spread? {
   var servers = List<ServerId>()
-  has_minimum = @known.cluster.episodes[episode].min_copies > 1
   for id, is_reachable in @known.is_reachable {
     status = @known.placements[episode].status(id)
-    is_held = if has_minimum { status == :confirmed } else { status.is_kept }
-    has_copy = is_held or @homes[episode].has(id)
+    is_held = if @has_standing[episode] { status == :confirmed } else { status.is_kept }
+    has_copy =
+      (is_held and not @known.cluster.is_draining(id, @known.now)) or @homes[episode].has(id)
     if is_reachable and has_copy { servers.push(id) }
   }
 

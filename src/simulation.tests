@@ -816,3 +816,36 @@ test "no backlog of copies off a draining server makes a release late" (seed: u3
   expect run.openings is [opening] and opening.ready.size >= opening.planned >= 1
   expect not run.openings[0].ready.has(0)
 }
+
+test "a crowd on two draining servers is moved to enough of the others by its release" {
+  var given = night(10, List.filled(10, full_episode(180_000)), [0, 1])
+  from = start - each(3h, 10m)
+  for id in 0..2 { given.cluster.servers[id].drain_from = from }
+  run = finished(Scenario { ..given, end: start + 1h }, each(1..=3))
+  expect run.total().turned_away() == 0 and run.usage[0].served + run.usage[1].served == 0
+  expect Set.of(run.orders()).size == run.orders().size
+}
+
+// None of them wants a second copy, and together they fill only part of the draining server.
+test "episodes that are being read aren't taken for a crowd while they wait to be moved" {
+  var given = night(4, List.filled(10, full_episode(20_000)), [0])
+  for edit limits in given.cluster.servers { limits.transfer_kb_per_second = 500 }
+  given.cluster.servers[0].drain_from = start
+  run = finished(Scenario { ..given, start, end: start + 1h })
+  expect run.orders().size == 10 and run.servers[0].storage.used_kb == 0
+}
+
+// The crowd's copies are the last in line until it's seen to be crowded, since all of the backlog
+// has yet to open.
+test "a crowd that overruns a draining server doesn't wait behind its backlog" {
+  crowd = List.filled(10, Episode { ..full_episode(60_000), panels: 10 })
+  later = List.filled(40, Episode { ..full_episode(0), release: start + 24h })
+  var given = night(10, crowd + later, [0])
+  for edit limits in given.cluster.servers { limits.transfer_kb_per_second = 500 }
+  given.cluster.servers[0].drain_from = start
+  var run = Simulation(Scenario { ..given, start }, each(1..=3))
+  run.run_until(start + 4m)
+  turned_away = run.total().turned_away()
+  run.run_until(start + 15m)
+  expect run.total().turned_away() == turned_away > 0
+}
