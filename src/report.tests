@@ -117,3 +117,54 @@ test "sites are counted in each second that a server is running, cut off or not"
   expect plain_summary(run).contains("Seconds below episode {row} SERVERS")
   expect plain_summary(run).contains("Below minimum at end: {below} of 1 ")
 }
+
+// Copies are made on a slow, faulty network. Any server may drain before one comes, partway through
+// it or afterward, and there may be no room for what it has.
+test "a drain's line is what a look at the panels in each second finds" (seed: u32) {
+  var rng = random.new(seed), fleet = cluster_of([2, 2, rng.below(3)], [])
+  fleet.episodes = List.filled_by(2, _ => with_minimum(rng.between(1, 2), episode_at(start)))
+  fleet.max_delay = 1s * rng.between(1, 90)
+  for edit limits in fleet.servers {
+    limits.transfer_kb_per_second = rng.between(10, 200)
+    if rng.chance(0.6) { limits.drain_from = start + 1m * rng.between(-1, 9) }
+  }
+
+  from = start + 1m * rng.below(8)
+  outage = Outage {
+    server: rng.below(3),
+    kind: OutageKind.all[rng.below(2)],
+    from,
+    until: from + 3m,
+  }
+
+  given = Scenario {
+    start,
+    end: start + 8m,
+    cluster: fleet,
+    is_stored: [[true, false, false], [true, rng.chance(0.5), false]],
+    actual_readers: [0, 0],
+    faults: Faults { loss_percent: rng.below(30), outages: [outage] },
+  }
+
+  var run = Simulation(given, seed), counts = List.filled(3, List<Int>())
+  while run.now < given.end {
+    run.run_until(run.now + 1s)
+    for id, server in run.servers {
+      counts[id].push(server.storage.slots.count(slot => slot.replica.present.has(true)))
+    }
+  }
+
+  var lines = ""
+  for id, limits in fleet.servers {
+    began = limits.drain_from else continue
+    if began >= given.end { continue }
+    seconds = (counts[id].find_last_where(count => count > 0) else -1) + 1
+    lines += if seconds == counts[id].size {
+      "Drain of server: {counts[id][seconds - 1]} left\n"
+    } else {
+      "Drain of server: empty since {local_time.to_minute(max(start + 1s * seconds, began))}\n"
+    }
+  }
+
+  expect drains(run) == lines
+}

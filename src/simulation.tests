@@ -849,3 +849,63 @@ test "a crowd that overruns a draining server doesn't wait behind its backlog" {
   run.run_until(start + 15m)
   expect run.total().turned_away() == turned_away > 0
 }
+
+// Any of the servers may drain, from before the start to after the end. Half have no minimums.
+fn random_drains(seed: u32) -> Scenario {
+  var rng = random.stream(seed, 3)
+  var given = if rng.chance(0.5) { random_sites(seed) } else { random_scenario(seed) }
+  for edit limits in given.cluster.servers {
+    if rng.chance(0.4) { limits.drain_from = start + 1m * rng.between(-5, 42) }
+  }
+
+  given
+}
+
+test "the rules hold in every second of any run with drains" (seed: u32) {
+  set_time_limit(120s)
+  expect_rules_kept_throughout(random_drains(seed), seed)
+}
+
+test "the rules hold at the ends of every range, with drains" (seed: u32) {
+  set_time_limit(120s)
+  expect_rules_kept_throughout(at_extremes(random_drains(seed), seed), seed)
+}
+
+test "a draining server takes on no copy, once the earlier orders have arrived" (seed: u32) {
+  set_time_limit(120s)
+  given = random_drains(seed)
+  var run = Simulation(given, seed)
+  while run.now < given.end {
+    (second, disks) = (run.now, run.servers.map(server => server.storage))
+    run.run_until(second + 1s)
+    for id, limits in given.cluster.servers {
+      from = limits.drain_from else continue
+      if second < from + given.cluster.max_delay { continue }
+      for at, slot in run.servers[id].storage.slots {
+        expect disks[id].replica(at).is_kept() or not slot.replica.is_kept()
+      }
+    }
+  }
+
+  for (at, event) in run.controller.journal {
+    :copy_changed(_, id, :ordered) = event else continue
+    if given.cluster.servers[id].drain_from is some(from) { expect at < from }
+  }
+}
+
+test "with room, the draining servers end with just the copies that the minimums need" (seed: u32) {
+  set_time_limit(120s)
+  var given = Scenario { ..random_drains(seed), end: start + 5h }
+  for edit limits in given.cluster.servers { limits.disk_kb = 1_000_000 }
+  draining = given.cluster.draining(given.end)
+  all: List<ServerId> = List.filled_by(given.cluster.servers.size, id => id)
+  open_sites = given.cluster.count_sites(all.filter(id => not draining.has(id)))
+  run = finished(given, seed)
+  for at, episode in given.cluster.episodes {
+    moved =
+      all.filter(id => run.servers[id].storage.replica(at).is_complete() and not draining.has(id))
+    left = draining.filter(id => run.servers[id].storage.replica(at).is_kept())
+    expect given.cluster.count_sites(moved) >= min(episode.min_copies, open_sites)
+    expect left.size <= max(episode.min_copies - open_sites, 0)
+  }
+}

@@ -56,6 +56,16 @@ expect_text third 'Ready at release: 60 of 60'
 expect_text third 'Readers turned away: 0 of'
 expect_text third 'Below minimum at end: 0 of 260'
 
+# The first evening again, with three servers drained an hour before the releases, and five more as
+# they fade.
+sed -e 's/"s[1-3]",/& "drain_from": "2027-01-08 22:00",/g; s/"disk_mb": 2000/"disk_mb": 4000/g' \
+  -e 's/"s1[1-5]",/& "drain_from": "2027-01-09 00:30",/g' evening.json > drains.json
+
+"$PROGRAM" drains.json > fourth
+expect_text fourth 'Ready at release: 60 of 60'
+expect_text fourth 'Readers turned away: 0 of'
+test "$(grep -c '^Drain of s[0-9]*: empty since' fourth)" = 8
+
 code=0
 "$PROGRAM" missing.json 2> error || code=$?
 test "$code" = 2
