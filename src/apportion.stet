@@ -285,7 +285,6 @@ fn Plan.keep_standing(edit self, known: Situation, episode: EpisodeId) {
   claim known.has_minimum_in(@homes[episode], episode)
   claim every id, homes in @homes { id == episode or homes == (old @homes)[id] }
 
-  if @copies(episode) == known.cluster.episodes[episode].min_copies { return }
   @keep_at_other_sites(known, episode, :confirmed)
   @keep_at_other_sites(known, episode, :copying)
 }
@@ -312,6 +311,7 @@ fn Plan.keep_at_other_sites(edit self, known: Situation, episode: EpisodeId, sta
     }
 
   cluster = known.cluster
+  if @copies(episode) == cluster.episodes[episode].min_copies { return }
   holders = known.placements[episode].servers_with(status).filter(id => known.is_open(id))
   while @copies(episode) < cluster.episodes[episode].min_copies {
     invariant @has_no_spares(known) and @has_nothing_new(known)

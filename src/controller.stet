@@ -539,6 +539,7 @@ fn Controller.reclaim_faded(edit self, round: Round, episode: EpisodeId) {
       }
     }
 
+    if not @placements[episode].status(server).is_kept { continue }
     if not is_reachable or round.cluster.is_draining(server, round.now) { continue }
     if round.now - @last_planned[episode][server] >= linger {
       prove (old self).has_faded(round, episode, server)
