@@ -59,15 +59,19 @@ pub type Plan {
   is_sought: List<Bool>,  // it's at a site that some episode lacks for its minimum
 }
 
-// Every episode has its sources and a list of real servers, and the room that's left on each is up
-// to date.
 spec fn Plan.describes(self, known: Situation) -> Bool {
-  cluster = known.cluster
+  @tracks_room(known.cluster) and known.has_sources(@sources)
+}
+
+spec fn Situation.has_sources(self, sources: [List<ServerId>]) -> Bool {
+  sources.size == @placements.size and every episode, placement in @placements {
+    sources[episode] == rules.live_servers(placement, @is_reachable)
+  }
+}
+
+// Every episode has a list of real servers, and the room that's left on each is up to date.
+spec fn Plan.tracks_room(self, cluster: Cluster) -> Bool {
   @homes.size == cluster.episodes.size
-    and @sources.size == cluster.episodes.size
-    and (every episode, placement in known.placements {
-      @sources[episode] == rules.live_servers(placement, known.is_reachable)
-    })
     and @unplanned_kb.size == cluster.servers.size
     and @homes.all(homes => homes.all(id => id < cluster.servers.size))
     and every server, limits in cluster.servers {
@@ -120,6 +124,11 @@ spec fn Plan.has_all_standing(self, known: Situation) -> Bool {
   every episode in 0..@homes.size { not rules.lacks_standing(known, @homes, episode) }
 }
 
+spec fn Situation.marks_standing(self, has_standing: [Bool]) -> Bool {
+  has_standing.size == @placements.size
+    and every episode, has in has_standing { has == rules.may_have_standing(self, episode) }
+}
+
 spec fn Situation.has_minimum_in(self, homes: [ServerId], episode: Int) -> Bool {
   rules.keeps_minimum(@cluster, @placements, @is_reachable, @now, homes, episode)
 }
@@ -146,10 +155,7 @@ pub fn Plan.new(known: Situation) -> Plan {
   claim result.keeps_minimums(known) and result.has_all_standing(known)
 
   // Without a drain, only an episode with a minimum above 1 counts as having standing copies.
-  claim result.has_standing.size == known.cluster.episodes.size
-  claim every episode, has_standing in result.has_standing {
-    has_standing == rules.may_have_standing(known, episode)
-  }
+  claim known.marks_standing(result.has_standing)
 
   claim never uses Plan.add_home except [
     Plan.with_one_copy_each,
@@ -198,6 +204,8 @@ fn Plan.with_one_copy_each(known: Situation) -> Plan {
       and homes.all(home => rules.can_rely_on(known, episode, home))
   }
 
+  claim known.marks_standing(result.has_standing)
+
   servers = known.cluster.servers
   var plan = Plan {
     homes: known.placements.map(_ => List<ServerId>()),
@@ -237,6 +245,8 @@ fn Plan.with_one_copy_each(known: Situation) -> Plan {
 
 // With a minimum of 1, an episode only gets a standing copy to move it off a draining server.
 fn Situation.episodes_with_standing(self) -> List<Bool> {
+  claim @marks_standing(result)
+
   draining = @cluster.draining(@now)
   List.filled_by(@placements.size, episode => {
     @cluster.episodes[episode].min_copies > 1
@@ -508,6 +518,7 @@ fn Plan.candidates(self, known: Situation, episode: EpisodeId) -> List<ServerId>
   claim every server in result { rules.may_go_to(known, @homes, episode, server) }
 
   homes = @homes[episode]
+  prove @sources[episode].is_empty() != rules.has_source(known, episode)
   if known.expected[episode] == 0 or @sources[episode].is_empty() { return [] }
   wants_copy = @wants_copy(known, episode)
   relief = known.relief[episode]
@@ -515,6 +526,11 @@ fn Plan.candidates(self, known: Situation, episode: EpisodeId) -> List<ServerId>
 
   var candidates = List<ServerId>()
   for server in 0..known.cluster.servers.size {
+    invariant candidates.all(id => id < server and rules.may_go_to(known, @homes, episode, id))
+    invariant every id in 0..server {
+      if rules.may_go_to(known, @homes, episode, id) { not candidates.is_empty() }
+    }
+
     fits = @unplanned_kb[server] >= known.cluster.episodes[episode].size_kb()
     helps = wants_copy or relief.servers.has(server)
     if fits and helps and known.is_open(server) and not homes.has(server) {
@@ -563,10 +579,10 @@ fn Plan.fills_over(self, known: Situation, episode: EpisodeId, percent: u8, shar
 }
 
 fn Plan.add_home(edit self, known: Situation, episode: EpisodeId, server: ServerId) {
-  proved require @describes(known)
+  proved require @tracks_room(known.cluster)
   proved require episode < @homes.size and not @homes[episode].has(server)
 
-  claim @describes(known)
+  claim @tracks_room(known.cluster)
   claim @homes == (old @homes).with_item_at(episode, (old @homes)[episode] + [server])
 
   load_before = demand.load(known.cluster, known.expected[episode], @homes[episode])

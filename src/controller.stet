@@ -207,14 +207,70 @@ pub fn Controller.tick(edit self, cluster: Cluster, now: Moment) -> List<Message
 // Takes from the draining servers all that the minimums let go. A copy that has to stay is a source
 // for its replacement, so the slowest links are cleared first.
 fn Controller.drain(edit self, cluster: Cluster, is_reachable: [Bool], now: Moment) {
+  require is_reachable.size == cluster.servers.size
+  proved require @is_set_up(cluster)
+
+  claim @is_set_up(cluster)
+  claim every episode, placement in @placements {
+    rules.is_drained(cluster, (old @placements)[episode], placement, is_reachable, episode, now)
+  }
+
   var servers = cluster.draining(now).filter(id => is_reachable[id])
   servers.sort_by(id => cluster.servers[id].transfer_kb_per_second)
+  prove every id in 0..is_reachable.size {
+    servers.has(id) == (is_reachable[id] and rules.is_draining(cluster, id, now))
+  }
+
   for episode in 0..@placements.size {
-    for server in servers {
-      if can_spare(cluster, @placements[episode], is_reachable, episode, server) {
-        @withdraw(episode, server, now)
+    invariant @is_set_up(cluster)
+    invariant every id, placement in @placements {
+      was = (old @placements)[id]
+      if id < episode {
+        rules.is_drained(cluster, was, placement, is_reachable, id, now)
+      } else {
+        placement == was
       }
     }
+
+    @drain_episode(cluster, is_reachable, servers, episode, now)
+  }
+}
+
+fn Controller.drain_episode(
+  edit self,
+  cluster: Cluster,
+  is_reachable: [Bool],
+  servers: [ServerId],
+  episode: EpisodeId,
+  now: Moment,
+) {
+  proved require @is_set_up(cluster) and is_reachable.size == cluster.servers.size
+  proved require episode < @placements.size and servers.all(id => id < is_reachable.size)
+  proved require every id in 0..is_reachable.size {
+    servers.has(id) == (is_reachable[id] and rules.is_draining(cluster, id, now))
+  }
+
+  spec was = (old @placements)[episode]
+  claim @is_set_up(cluster)
+  claim every id, placement in @placements { id == episode or placement == (old @placements)[id] }
+  claim rules.is_drained(cluster, was, @placements[episode], is_reachable, episode, now)
+
+  for at, server in servers {
+    invariant @is_set_up(cluster)
+    invariant every id, placement in @placements {
+      id == episode or placement == (old @placements)[id]
+    }
+
+    invariant rules.drains_safely(cluster, was, @placements[episode], is_reachable, episode, now)
+    invariant every id in servers[..at] {
+      not @placements[episode].keeps(id)
+        or rules.is_needed(cluster, @placements[episode], is_reachable, episode, id)
+    }
+
+    if not can_spare(cluster, @placements[episode], is_reachable, episode, server) { continue }
+    spec before = @placements[episode]
+    @withdraw(episode, server, now)
+    proof rules.one_copy_fewer(cluster, before, @placements[episode], is_reachable, episode, server)
   }
 }
 
@@ -226,8 +282,19 @@ fn can_spare(
   episode: EpisodeId,
   server: ServerId,
 ) -> Bool {
+  proved require is_reachable.get(server) == true
+
+  claim result
+    == (placement.keeps(server)
+      and not rules.is_needed(cluster, placement, is_reachable, episode, server))
+  claim if result and placement.has(server, :confirmed) {
+    any id in 0..placement.entries.size { id != server and placement.has(id, :confirmed) }
+  }
+
   if placement.status(server) != :confirmed { return placement.status(server) == :copying }
-  others = placement.sources(is_reachable).filter(id => id != server)
+  sources = placement.sources(is_reachable)
+  others = sources.filter(id => id != server)
+  proof rules.sites_without(cluster, sources, others, server)
   cluster.shares_site(server, others)
     or cluster.count_sites(others) >= cluster.episodes[episode].min_copies
 }

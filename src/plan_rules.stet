@@ -140,6 +140,46 @@ pub spec fn is_needed(
     and count_sites(cluster, live) <= minimum(cluster, episode)
 }
 
+// Copies have only been taken away, from draining servers that aren't silent, and that has left the
+// episode at its minimum of sites, or else at no fewer than before.
+pub spec fn drains_safely(
+  cluster: Cluster,
+  before: Placement,
+  after: Placement,
+  is_reachable: [Bool],
+  episode: Int,
+  now: Moment,
+) -> Bool {
+  had = count_sites(cluster, live_servers(before, is_reachable))
+  left = count_sites(cluster, live_servers(after, is_reachable))
+  left >= min(minimum(cluster, episode), had)
+    and after.entries.size == before.entries.size
+    and every server, entry in after.entries {
+      entry == before.entries[server]
+        or (is_reachable.get(server) == true
+          and is_draining(cluster, server, now)
+          and entry.status == :removing
+          and entry.version > before.entries[server].version)
+    }
+}
+
+// And those servers are left with no copy that's under way, or that the minimum could do without.
+pub spec fn is_drained(
+  cluster: Cluster,
+  before: Placement,
+  after: Placement,
+  is_reachable: [Bool],
+  episode: Int,
+  now: Moment,
+) -> Bool {
+  drains_safely(cluster, before, after, is_reachable, episode, now)
+    and every server, answers in is_reachable {
+      if answers and is_draining(cluster, server, now) and after.keeps(server) {
+        is_needed(cluster, after, is_reachable, episode, server)
+      }
+    }
+}
+
 // The homes begin with a minimum's worth of live copies at separate sites, or else they have a live
 // copy at every site that has one on a server that isn't draining.
 pub spec fn keeps_minimum(
@@ -371,5 +411,50 @@ pub proof fn minimum_survives(
     sites_of_those_apart(cluster, homes[..count], left)
   } else {
     pigeonhole(sites(cluster, had), place => place, sites(cluster, left))
+  }
+}
+
+// Leaving out one server loses a site just if none of the others is there.
+pub proof fn sites_without(cluster: Cluster, servers: [Int], others: [Int], server: Int) {
+  require servers.has(server), others.all(id => id != server and servers.has(id))
+  require servers.all(id => id == server or others.has(id))
+
+  spec is_shared = others.any(id => site(cluster, id) == site(cluster, server))
+  claim count_sites(cluster, servers)
+    == count_sites(cluster, others) + (if is_shared { 0 } else { 1 })
+
+  all_sites = sites(cluster, others + [server])
+  pigeonhole(sites(cluster, servers), place => place, all_sites)
+  pigeonhole(all_sites, place => place, sites(cluster, servers))
+}
+
+// Taking a copy that isn't needed keeps the minimum, and any other that was needed still is.
+pub proof fn one_copy_fewer(
+  cluster: Cluster,
+  before: Placement,
+  after: Placement,
+  is_reachable: [Bool],
+  episode: Int,
+  server: Int,
+) {
+  require not is_needed(cluster, before, is_reachable, episode, server), not after.keeps(server)
+  require every id in 0..is_reachable.size {
+    id == server or after.has(id, :confirmed) == before.has(id, :confirmed)
+  }
+
+  spec had = live_servers(before, is_reachable)
+  spec left = live_servers(after, is_reachable)
+  claim count_sites(cluster, left) >= min(minimum(cluster, episode), count_sites(cluster, had))
+  claim every id in 0..is_reachable.size {
+    if is_needed(cluster, before, is_reachable, episode, id) {
+      is_needed(cluster, after, is_reachable, episode, id)
+    }
+  }
+
+  if had.has(server) {
+    sites_without(cluster, had, left, server)
+  } else {
+    pigeonhole(sites(cluster, had), place => place, sites(cluster, left))
+    pigeonhole(sites(cluster, left), place => place, sites(cluster, had))
   }
 }

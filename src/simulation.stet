@@ -175,6 +175,10 @@ fn Simulation.restart_servers(edit self) {
 
 fn Simulation.deliver_messages(edit self) {
   while @network.deliver(@now) is some(message) {
+    invariant copy_rules.disks_agree(@controller.placements, @servers)
+    invariant @network.messages()
+      .all(held => copy_rules.is_harmless(held, @controller.placements, @servers))
+
     match message {
       :to_controller(from, body) => @controller.receive(from, body, @now)
       :to_server(to, body) => if @servers[to].receive(@scenario.cluster, body) is some(reply) {
