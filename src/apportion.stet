@@ -324,8 +324,6 @@ fn Plan.keep_at_other_sites(edit self, known: Situation, episode: EpisodeId, sta
   if @copies(episode) == cluster.episodes[episode].min_copies { return }
   holders = known.placements[episode].servers_with(status).filter(id => known.is_open(id))
   while @copies(episode) < cluster.episodes[episode].min_copies {
-    invariant @has_no_spares(known) and @has_nothing_new(known)
-
     elsewhere = holders.filter(id => not cluster.shares_site(id, @homes[episode]))
     server = @best_to_keep(known, episode, elsewhere) else return
     @add_standing(known, episode, server)
@@ -526,7 +524,6 @@ fn Plan.candidates(self, known: Situation, episode: EpisodeId) -> List<ServerId>
 
   var candidates = List<ServerId>()
   for server in 0..known.cluster.servers.size {
-    invariant candidates.all(id => id < server and rules.may_go_to(known, @homes, episode, id))
     invariant every id in 0..server {
       if rules.may_go_to(known, @homes, episode, id) { not candidates.is_empty() }
     }

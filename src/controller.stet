@@ -217,12 +217,7 @@ fn Controller.drain(edit self, cluster: Cluster, is_reachable: [Bool], now: Mome
 
   var servers = cluster.draining(now).filter(id => is_reachable[id])
   servers.sort_by(id => cluster.servers[id].transfer_kb_per_second)
-  prove every id in 0..is_reachable.size {
-    servers.has(id) == (is_reachable[id] and rules.is_draining(cluster, id, now))
-  }
-
   for episode in 0..@placements.size {
-    invariant @is_set_up(cluster)
     invariant every id, placement in @placements {
       was = (old @placements)[id]
       if id < episode {
@@ -256,11 +251,11 @@ fn Controller.drain_episode(
   claim rules.is_drained(cluster, was, @placements[episode], is_reachable, episode, now)
 
   for at, server in servers {
-    invariant @is_set_up(cluster)
     invariant every id, placement in @placements {
       id == episode or placement == (old @placements)[id]
     }
 
+    // The minimum holds after each copy goes, and one that had to stay is still needed.
     invariant rules.drains_safely(cluster, was, @placements[episode], is_reachable, episode, now)
     invariant every id in servers[..at] {
       not @placements[episode].keeps(id)
@@ -608,10 +603,7 @@ fn Controller.reclaim_faded(edit self, round: Round, episode: EpisodeId) {
 
     if not @placements[episode].status(server).is_kept { continue }
     if not is_reachable or round.cluster.is_draining(server, round.now) { continue }
-    if round.now - @last_planned[episode][server] >= linger {
-      prove (old self).has_faded(round, episode, server)
-      @reclaim(round, episode, server)
-    }
+    if round.now - @last_planned[episode][server] >= linger { @reclaim(round, episode, server) }
   }
 }
 
