@@ -743,3 +743,13 @@ test "a silent server is drained once it answers again" with scenarios {
     expect run_command("in.json --seed 1") == CommandResult { stdout }
   })
 }
+
+test "if every server drains, the only copy stays and goes on serving" with scenarios {
+  episode = episode_row("hit", "2027-01-08 20:30", 10_000, `"stored_on": ["busan"]`)
+  drains = [("seoul", "2027-01-08 20:00"), ("busan", "2027-01-08 20:00")]
+  with_scenario(with_drains("21:00", 2, drains, [episode]), () => {
+    shown = output("in.json")
+    expect shown.contains("20:30 1 of 1") and shown.contains("Readers turned away: 0 of")
+    expect shown.contains("Drain of seoul: empty since 2027-01-08 20:00 Drain of busan: 1 left ")
+  })
+}

@@ -168,3 +168,28 @@ test "a drain's line is what a look at the panels in each second finds" (seed: u
 
   expect drains(run) == lines
 }
+
+// Server 2's link is too slow to make the episode's second copy by the release.
+test "an unfinished standing copy makes its release late, unless a draining copy stands in" {
+  var fleet = cluster_of([1, 1, 1], [with_minimum(2, episode_at(start + 5m))])
+  fleet.servers[1].drain_from = start
+  fleet.servers[2].transfer_kb_per_second = 1
+  is_held = each(false, true)
+  given = Scenario {
+    start,
+    end: start + 6m,
+    cluster: fleet,
+    is_stored: [[true, is_held, false]],
+    actual_readers: [0],
+    faults: Faults {},
+  }
+
+  var run = Simulation(given, 1)
+  run.run_until(given.end)
+  shown = plain_summary(run)
+  if is_held {
+    expect shown.contains("2 of 2 0 of 0 ready") and shown.contains("Drain of server: 1 left")
+  } else {
+    expect shown.contains("1 of 2 0 of 0 late")
+  }
+}
