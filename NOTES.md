@@ -59,8 +59,9 @@
     sake. When it returns, the surplus is reclaimed like any unplanned copy.
   - That wait also covers a copy that was ordered, but never confirmed. So a server that's down from
     the start can delay a standing copy by `repair_minutes`.
-  - A standing copy that's planned but unfinished makes its release late, as any planned copy does.
-    The release is short if the copy has no room, or is on a silent server.
+  - A standing copy that's planned but unfinished makes its release late, as any planned copy does,
+    unless an unplanned copy that's on offer makes up the number. The release is short if the copy has
+    no room, or is on a silent server.
 - A backlog of standing copies mustn't make a release late. On every link, a copy that's wanted only
   for a minimum gives way to those wanted for readers.
   - It's wanted for readers if, without it, its episode would want another copy or be crowded. Once

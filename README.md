@@ -30,8 +30,8 @@ crashes with the only copy of Night Bus:
 
 "Copies ready" sets the copies really on offer against those *needed*. That's the planned ones, and
 as many more as would bring the controller's estimate for the first minute down to a quarter of their
-reader limits, taking the highest limits first, even on full or silent servers. It's at least the
-episode's minimum. The verdict is the first that applies:
+reader limits, taking the highest limits first, even on full, silent or draining servers. It's at
+least the episode's minimum. The verdict is the first that applies:
 - *overrun*: someone was turned away in the first minute.
 - *late*: fewer copies were ready than planned.
 - *short*: fewer were ready than needed, or they were at fewer sites than the minimum.
@@ -50,6 +50,7 @@ Start from [scenarios/small.json](scenarios/small.json). Times are local, as in 
 | `servers[]`: `name`, `disk_mb`, `readers_per_second` | A server and its limits | |
 | `servers[].transfer_kb_per_second` | Its limit for copying, in each direction | |
 | `servers[].site` | The name of its site. Copies at one site count as one toward a minimum | a site of its own |
+| `servers[].drain_from` | When to start clearing it, so that it can be unplugged | never |
 | `episodes[]`: `title`, `release`, `panels`, `panel_kb` | An episode and its size | |
 | `episodes[].past_readers` | The total readers of each earlier episode. The forecast is their mean | |
 | `episodes[].actual_readers` | The total who'll really come. The controller isn't told | the forecast |
@@ -93,6 +94,29 @@ copies counts as below, and so does a crash, until the server is back or its cop
 - Lost messages can make a healthy server silent. On a very lossy network, a `repair_minutes` near 0
   replaces copies that were never lost, over and over.
 
+## Draining a server
+From its `drain_from`, a server is given no copy, and those under way there are canceled. Its episodes
+get what they need on the other servers, and its copies are reclaimed as soon as they can be, even
+before their release. Until then it serves readers, and sends panels, as usual. A time before `start`
+drains it from the start, and one at or after `end` does nothing. Each draining server gets a line:
+
+    Drain of seoul: empty since 2027-01-08 20:05
+    Drain of busan: 2 left
+
+The first gives the minute in which its disk lost its last panel for good, or in which its drain began,
+if that's later. The second counts the episodes with any panel on its disk in the last second.
+
+**A drain never loses an episode, or takes one below its minimum.** Such a copy stays until its
+replacement is confirmed, and that replacement gives way on the links like any standing copy. So a
+server has copies left if it's silent, if the others have no room, or if they're at too few sites.
+
+[NOTES.md](NOTES.md) has the exact rules. Their limits are:
+- A spare is reclaimed without waiting for its replacement, and the schedule allows no extra time for
+  a drain. One that begins shortly before a release can make it late, and one in a rush can turn
+  readers away. It may also leave an episode's only copy on a much slower link.
+- The controller doesn't look ahead, so it may copy to a server just before that one's drain.
+- A draining server's copy counts in "Copies ready" and MINIMUM COPIES for as long as it's there.
+
 ## Crowded and slow servers
 When episodes are together expected to fill over 80% of their servers, each becomes eligible for
 copies on servers that are under 70% full, until its readers fit. A server with a much slower link
@@ -128,7 +152,8 @@ only tested.
 | **Minimums.** No round takes an episode below its minimum of sites, or further below it, counting the confirmed copies on servers that aren't silent. No message takes a confirmed copy away, and each is really whole on its disk. Standing copies are planned at separate sites, and no more of them than the minimum. No spare is planned while an episode below its minimum could be copied to a new site with room, unless one of its copies is waiting for repair. | Who gets scarce room first, and on which server. That a standing copy that's under way keeps its room. The wait for repair. The table MINIMUM COPIES. |
 | **Giving way.** No panel for readers waits behind one that's only for a minimum, on any link or in any server's orders. | Which standing copies the readers call for, that each panel is marked as its copy is, and that a backlog makes no release late. |
 | **Spares.** Each spare in a plan goes to the eligible episode with the most expected readers per copy, or the first listed in a tie, until none is eligible. The plan fits on the disks. | The planner's inputs: the forecast and its corrections, who is silent or due for copying, and who is crowded and where that lets it go. That spares don't pass back and forth. Which server gets a spare, of those with room. |
-| **Orders.** Each round carries out one plan. Only planned copies are ordered, and only unplanned ones are reclaimed. Each planned copy is held, ordered, or waiting behind another of its episode that isn't going to a much slower server. Every unfinished order is sent. No server is told to keep more than fits, and a silent one's copies are left alone. | That the copies then get made, how many are made at once, and from which servers. |
+| **Orders.** Each round carries out one plan. Only planned copies are ordered, and only unplanned ones are reclaimed. Each planned copy is held, ordered, or waiting behind another of its episode that isn't going to a much slower server. Every unfinished order is sent, except one to copy to a draining server. No server is told to keep more than fits, and a silent one's copies are left alone. | That the copies then get made, how many are made at once, and from which servers. |
+| **Drains.** From a server's `drain_from`, it's in no plan, no copy is ordered on it, and it's sent no order to copy. Unless it's silent, each round cancels its copies that are under way, and reclaims all that their minimums can do without. A server is called empty exactly when its disk ends with no panel, and otherwise the episodes left are counted rightly. | The minute that it's empty since. That its copies really get moved, and make no release late by their backlog. Which of two draining servers keeps a copy. That a scenario with no drain gives the output that it did before. |
 | **Reclaiming.** When an episode is checked for faded copies, exactly those that NOTES.md describes are reclaimed. Nothing is reclaimed to make room on a disk that already has it. | That each round checks every episode. That room is made from the least read copies, and from no more than it takes. |
 | **Limits.** Each server has the scenario's limits. It stays within its disk, and within its reader limit between ticks. A tick sends, and stores, no more than the transfer limit, apart from finishing a panel that was under way. An idle link saves nothing up. | That each running server ticks once a second. |
 | **Schedule.** Each episode's start leaves the slowest link time to move one copy before the margin. Turns for copying end by their deadlines, don't overlap, and are as late as they can be. Copying starts ahead of its turn to allow for lost messages, so it can overlap, but a server's orders never list a copy for readers behind one that's needed later, or a release's standing copy behind one that's only for the minimum of a later or an old episode. | That the controller keeps to those starts, that servers keep to that order, and that there's time for all of the copies. A bad enough network makes copies late, and so does a spare that's won just before the release. |
@@ -137,8 +162,8 @@ only tested.
 | **Crashes.** A server counts as down for exactly the time of its crashes. A restart keeps its disk, clears its memory, and touches no other server. | That a run does restart it, and that it does nothing while it's down. |
 
 Two modules hold rules for the claims, apart from the code that they judge: `plan_rules` says who is
-eligible, what fits and how sites are counted, and `copy_rules` says why no episode is lost. `never_lost` proves that for
-a network that may repeat any message at any time.
+eligible, what fits, how sites are counted and what a drain may take, and `copy_rules` says why no
+episode is lost. `never_lost` proves that for a network that may repeat any message at any time.
 
 It isn't proved that the program never panics. Indexes and overflow are checked as it runs, and so
 is that each episode starts with a copy, and that those copies fit.
