@@ -133,6 +133,11 @@ pub fn Controller.tick(edit self, cluster: Cluster, now: Moment) -> List<Message
   // Each round drains the servers and carries out one plan, and no copy is ordered or reclaimed in
   // any other way.
   claim Controller.drain.calls.size == if now < old @next_round { 0 } else { 1 }
+  claim before Controller.drain(_, _, answers, time) {
+    time == now
+      and answers == (old @last_heard).map(heard => now - heard <= 1m + cluster.round_trip())
+  }
+
   claim Controller.carry_out.calls.size == if now < old @next_round { 0 } else { 1 }
   claim never uses Placement.add except [Controller.carry_out]
   claim never uses Placement.reclaim except [Controller.drain, Controller.carry_out]
