@@ -106,14 +106,17 @@ drains it from the start, and one at or after `end` does nothing. Each draining 
 The first gives the minute in which its disk lost its last panel for good, or in which its drain began,
 if that's later. The second counts the episodes with any panel on its disk in the last second.
 
-**A drain never loses an episode, or takes one below its minimum.** Such a copy stays until its
-replacement is confirmed, and that replacement gives way on the links like any standing copy. So a
-server has copies left if it's silent, if the others have no room, or if they're at too few sites.
+**A drain never takes an episode's last copy, or one that the controller knows its minimum needs.**
+Such a copy stays until its replacement is confirmed, and that replacement gives way on the links like
+any standing copy. So a server has copies left if it's silent, if the others have no room, or if
+they're at too few sites.
 
 [NOTES.md](NOTES.md) has the exact rules. Their limits are:
 - A spare is reclaimed without waiting for its replacement, and the schedule allows no extra time for
   a drain. One that begins shortly before a release can make it late, and one in a rush can turn
   readers away. It may also leave an episode's only copy on a much slower link.
+- The controller takes about a minute to notice that a server is down, even at the start of a run. A
+  drain in that minute can leave an episode below its minimum, or only on the server that's down.
 - The controller doesn't look ahead, so it may copy to a server just before that one's drain.
 - A draining server's copy counts in "Copies ready" and MINIMUM COPIES for as long as it's there.
 
@@ -145,20 +148,28 @@ limits are:
 The proofs start from the scenario once it's been read. Reading the file and writing the report are
 only tested.
 
+The controller works in *rounds*, and makes one plan in each. A new copy is *confirmed* once its server
+has told the controller that it's whole. A server is *silent* once the controller hasn't heard from it
+for a minute and a round trip. Several rules below share two gaps:
+- It's only tested that a round comes every 10 seconds, and that the controller keeps track of when it
+  last heard from each server.
+- A server that's down isn't silent at first, so its copies still count. Reclaiming in that minute can
+  take the last copy that readers could reach.
+
 | Proved | Only tested |
 |-|-|
 | **Release.** Nobody in a run is served before the scenario's release time, or by a server with a panel missing. | That a server only sends panels that it has, and stores the ones that it was sent. |
 | **Last copy.** At every point in a run, some server's disk has every panel of each episode, however orders and receipts are lost, repeated or reordered. That server may be down. | |
-| **Minimums.** No round takes an episode below its minimum of sites, or further below it, counting the confirmed copies on servers that aren't silent. No message takes a confirmed copy away, and each is really whole on its disk. Standing copies are planned at separate sites, and no more of them than the minimum. No spare is planned while an episode below its minimum could be copied to a new site with room, unless one of its copies is waiting for repair. | Who gets scarce room first, and on which server. That a standing copy that's under way keeps its room. The wait for repair. The table MINIMUM COPIES. |
+| **Minimums.** No round takes an episode below its minimum of sites, or further below it. That counts the confirmed copies on servers that aren't silent. A confirmed copy is really whole on its disk, and no message takes it away. Standing copies are planned at separate sites, and no more of them than the minimum. No spare is planned while an episode below its minimum could be copied to a new site with room, unless one of its copies is waiting for repair. | Who gets scarce room first, and on which server. That a standing copy that's under way keeps its room. The wait for repair. The table MINIMUM COPIES. |
 | **Giving way.** No panel for readers waits behind one that's only for a minimum, on any link or in any server's orders. | Which standing copies the readers call for, that each panel is marked as its copy is, and that a backlog makes no release late. |
-| **Spares.** Each spare in a plan goes to the eligible episode with the most expected readers per copy, or the first listed in a tie, until none is eligible. The plan fits on the disks. | The planner's inputs: the forecast and its corrections, who is silent or due for copying, and who is crowded and where that lets it go. That spares don't pass back and forth. Which server gets a spare, of those with room. |
-| **Orders.** Each round carries out one plan. Only planned copies are ordered, and only unplanned ones are reclaimed. Each planned copy is held, ordered, or waiting behind another of its episode that isn't going to a much slower server. Every unfinished order is sent, except one to copy to a draining server. No server is told to keep more than fits, and a silent one's copies are left alone. | That the copies then get made, how many are made at once, and from which servers. |
-| **Drains.** From a server's `drain_from`, it's in no plan, no copy is ordered on it, and it's sent no order to copy. Unless it's silent, each round cancels its copies that are under way, and reclaims all that their minimums can do without. A server is called empty exactly when its disk ends with no panel, and otherwise the episodes left are counted rightly. | The minute that it's empty since. That its copies really get moved, and make no release late by their backlog. Which of two draining servers keeps a copy. That a scenario with no drain gives the output that it did before. |
-| **Reclaiming.** When an episode is checked for faded copies, exactly those that NOTES.md describes are reclaimed. Nothing is reclaimed to make room on a disk that already has it. | That each round checks every episode. That room is made from the least read copies, and from no more than it takes. |
-| **Limits.** Each server has the scenario's limits. It stays within its disk, and within its reader limit between ticks. A tick sends, and stores, no more than the transfer limit, apart from finishing a panel that was under way. An idle link saves nothing up. | That each running server ticks once a second. |
-| **Schedule.** Each episode's start leaves the slowest link time to move one copy before the margin. Turns for copying end by their deadlines, don't overlap, and are as late as they can be. Copying starts ahead of its turn to allow for lost messages, so it can overlap, but a server's orders never list a copy for readers behind one that's needed later, or a release's standing copy behind one that's only for the minimum of a later or an old episode. | That the controller keeps to those starts, that servers keep to that order, and that there's time for all of the copies. A bad enough network makes copies late, and so does a spare that's won just before the release. |
+| **Spares.** Each spare in a plan goes to the eligible episode with the most expected readers per copy, or the first listed in a tie, until none is eligible. The plan fits on the disks. | The planner's inputs: the forecast and its corrections, who is due for copying, and who is crowded and where that lets it go. That spares don't pass back and forth. Which server gets a spare, of those with room. |
+| **Orders.** Only planned copies are ordered, and only unplanned ones are reclaimed. Each planned copy is held, ordered, or waiting for another copy of its episode to finish, and that one isn't going to a much slower server. Each round sends every unfinished order, except one to copy to a draining server. No server is told to keep more than fits, and a silent one's copies are left alone. | That the copies then get made, how many are made at once, and from which servers. |
+| **Drains.** From a server's `drain_from`, it's in no plan, no copy is ordered on it, and it's sent no order to copy. Unless it's silent, each round cancels its copies that are under way, and reclaims each copy that no minimum needs. A server is called empty exactly when its disk ends with no panel, and otherwise the episodes left are counted rightly. | The minute that it's empty since. That its copies really get moved, and make no release late by their backlog. Which of two draining servers keeps a copy. That a scenario with no drain gives the output that it did before. |
+| **Reclaiming.** A copy has faded if its episode is out, it's been unplanned for 10 minutes, and its server is neither silent nor draining. Checking an episode reclaims its faded copies, and no others. Nothing is reclaimed to make room on a disk that already has it. | That each round checks every episode. That room is made from the least read copies, and from no more than it takes. |
+| **Limits.** Each server has the scenario's limits. It stays within its disk. In each of its steps, it serves no more than its reader limit, and sends and stores no more than its transfer limit, apart from finishing a panel that was under way. An idle link saves nothing up. | That each running server takes one step a second. |
+| **Schedule.** Each episode's copying is scheduled early enough for the slowest link to move one copy before the margin. Episodes get turns on the links that end by their deadlines, don't overlap, and are as late as they can be. A server's orders never list a copy for readers behind one that's needed later. Of the copies that are only for a minimum, they list unreleased episodes first, by release time. | That the controller keeps to the schedule, that servers keep to that order, and that there's time for all of the copies. Copying starts ahead of its turn, to allow for lost messages, so it can overlap. A bad enough network makes copies late, and so does a spare that's won just before the release. |
 | **Readers.** Each reader in a crowd is counted once, as served or as turned away. Those counted as served really were, and nobody is turned away while a running server that offers the episode has room. | That every crowd reaches the run's totals. |
-| **Verdicts.** A release is called ready exactly when the run's counts show the copies that were planned and needed, at no fewer sites than its minimum, and nobody turned away in its first minute. | Those counts, including the copies needed. Which of the other verdicts it gets. |
+| **Verdicts.** A release is called ready exactly when the run counts as many copies on offer as were planned and needed, at no fewer sites than its minimum, and nobody turned away in its first minute. They needn't be the very copies that were planned. | Those counts, including the copies needed. Which of the other verdicts it gets. |
 | **Crashes.** A server counts as down for exactly the time of its crashes. A restart keeps its disk, clears its memory, and touches no other server. | That a run does restart it, and that it does nothing while it's down. |
 
 Two modules hold rules for the claims, apart from the code that they judge: `plan_rules` says who is
