@@ -74,3 +74,82 @@ servers have 2,000 MB, 5,000 kB/s and 200 readers a second, and an episode is 40
 6. **Should unread episodes' standing copies outrank a hit?** Four servers of 80 MB hold three unread
    episodes and a hit of 1,200,000 at 21:00. A minimum of 1 turns nobody away, and one of 2 turns away
    63,967.
+
+## 2027-01-08, at 2701d9e (second review)
+The code is as it was above, so those findings stand. This one looked away from drains. Tried, through
+the built program:
+- About 225,000 drawn scenarios, most of them tiny, in search of copies that go back and forth, late
+  releases and readers turned away. They varied disks, links, panel sizes, rushes and networks.
+- 4,000 of those, with outages and wrong forecasts, against the build at 9480b51. The output was the
+  same (rule 13), the tables added up, and an earlier `end` changed no earlier copy.
+- A catalog of 20,000, a month's run, 300 servers, 100,000 panels, 200 outages, and a backlog on one
+  origin. None took over 20 seconds.
+- Korean and emoji names, a byte order mark, EUC-KR, repeated keys, the file twice over, links, pipes,
+  dates before 1970, and the extreme seeds.
+
+### Bugs
+**1. A hit opens on one copy, because second copies of barely read episodes go ahead of it.** It takes
+a large catalog, a minimum of 1, and a release that comes before that backlog has cleared.
+
+```python
+import datetime as dt, json
+def episode(title, minute, readers):
+    at = dt.datetime(2027, 1, 8, 20) + dt.timedelta(minutes=minute)
+    return dict(title=title, release=f"{at:%F %R}", panels=80, panel_kb=500, past_readers=[readers])
+print(json.dumps(dict(start="2027-01-08 20:00", end="2027-01-08 21:30",
+    servers=[dict(name=f"s{i}", disk_mb=50000, transfer_kb_per_second=2000, readers_per_second=200)
+             for i in range(10)],
+    episodes=[episode(f"old{i}", -300 - i, 200000) for i in range(2000)] + [episode("hit", 30, 1000000)])))
+```
+
+- *Right:* the hit is "10 of 10" and ready, and nobody is turned away (rule 6). The forecast is exact,
+  no server fails, and there's ample room and half an hour. No old episode draws one reader a second.
+  Adding `min_copies=2`, which asks for over twice as many copies, gives just that on seeds 1 to 5.
+- *Seen:* the hit is **"1 of 10" and overrun, and 44,720 readers are turned away**. Its first spare is
+  ordered at 20:13:40, and confirmed at 20:31:35. Over 300 copies of old episodes are confirmed
+  meanwhile. Seeds 2 to 5 lose from 30,379 to 42,154.
+- It's still "1 of 10" with a margin of 30 minutes, or with no loss or repeats and a delay of 1 second.
+  With only the first 600 old episodes it's ready, but adding 2,000 that nobody reads overruns it again.
+- NOTES.md does have released episodes fetched first. But README.md says that copies are made late by
+  a bad network or a spare that's won at the last moment, and there's neither here.
+
+**2. A spare is reclaimed as soon as it's made, and ordered again 10 seconds later, over and over.**
+Nothing has been released yet, so no estimate or order of readers per copy has changed. It's rare: I
+saw it repeat like this in one drawn scenario, which I cut down to this.
+
+```python
+import json
+servers = [(120, 500), (120, 500), (80, 200), (80, 200), (120, 1000), (160, 50), (159, 50), (169, 200), (40, 200)]
+episodes = [("22:10", 500, 3), ("22:00", 0, 5), ("22:00", 40, 6), ("23:00", 800, 4), ("23:00", 800, 2),
+            ("22:10", 1000, 5), ("22:00", 0, 7), ("22:00", 0, 0), ("22:00", 90, 1), ("22:00", 400, 6),
+            ("22:00", 0, 4), ("22:10", 0, 2)]
+print(json.dumps(dict(start="2027-01-08 20:00", end="2027-01-08 22:30",
+    servers=[dict(name=f"s{i}", disk_mb=mb, transfer_kb_per_second=200, readers_per_second=limit)
+             for i, (mb, limit) in enumerate(servers)],
+    episodes=[dict(title=f"e{i}", release=f"2027-01-08 {at}", panels=80, panel_kb=500,
+                   past_readers=[k * 1000], stored_on=[f"s{on}"]) for i, (at, k, on) in enumerate(episodes)])))
+```
+
+- *Right:* the plan settles, and that copy is made once. README.md lists "that spares don't pass back
+  and forth" as tested, and allows it only "when readers per copy change order".
+- *Seen, with `--events`:* `e2` is confirmed on `s5` at 21:23:45, and reclaimed at 21:24:00 for `e8`.
+  At 21:24:10 `e8` is canceled and `e2` is ordered again. That happens **six times in a row**, until
+  21:49:30. Meanwhile `e0`'s copy on `s5` takes 31 minutes, where others take about five. Seeds 2 to 5,
+  and a network with no loss or repeats, do the same from six to eight times.
+
+### For the owner to decide
+These follow the written rules, but could hurt. Runs start at 20:00, servers have 5,000 kB/s and 200
+readers a second, and an episode is 40 MB, unless it says otherwise.
+
+1. **Should a server that can take no copy set the schedule?** Four servers of 200 MB and 2,000 kB/s
+   have a hit of 1,000,000 at 21:00, and six of 2,000,000 at 01:00. Up to 23:00, nobody is turned away.
+   Add a fifth with 1 MB, 20 kB/s and 1 reader a second. The later six are then copied hours early, and
+   take the hit's room, so 107,988 are turned away. It's the same if the fifth was drained before the run.
+2. **Should an unread episode's only copy be moved to make room for a hit?** Four servers of 100 MB
+   have a hit of 80 MB and 1,000,000 at 21:00, and three unread episodes of 30 MB. The program itself
+   puts one episode on each server, so the hit gets no spare, and 163,214 are turned away by 22:00.
+   With the three stored on one server, it's 430.
+3. **Should one dead server stop an estimate from ever falling?** Eight servers have 80 MB. An episode
+   at 21:00 is forecast at 3,000,000 and draws 1,000, and two hits of 1,200,000 open at 21:15. If the
+   last server crashes for good at 20:55, the flop is never corrected, though seven servers report it
+   every minute. By 23:00, 7,462 are turned away, against 1,707 with that crash and a right forecast.
