@@ -1,12 +1,7 @@
 # Notes
 
 ## Open questions about the spec
-- **Should a drain go on if it would take an episode below its minimum?** Taken as no, since rules 3
-  and 9 outrank it. With no room or no other site for a copy, the server never empties.
-- **Should a drain wait for a spare's replacement?** Taken as no, from "as soon as it can". So a drain
-  that begins just before a release can make it late, and one in a rush can turn readers away.
-- **Does a draining server's copy count in "Copies ready"?** Taken as yes, since it's on offer. So it
-  can stand in for its own unfinished replacement, and that release isn't called late.
+None.
 
 ## Rules that must always hold
 1. Nobody reads an episode before its release time.
@@ -23,7 +18,6 @@
 10. A release is never called ready at fewer sites than its minimum.
 11. No copy is ordered on a server from its `drain_from` on.
 12. A server is called empty only if its disk really is.
-13. A scenario without `drain_from` gives the same output as it did before there were drains.
 
 ## Other rules that a user would notice
 - Interest fades on one curve, which the controller knows: by an age of t, t / (t + rush) of an
@@ -73,6 +67,11 @@
   may be given a copy just before.
   - Each round begins by canceling its copies that are under way, and reclaiming each confirmed one
     that rule 9 lets go. Its own copies, and those of other draining servers, count for that rule.
+  - Rules 3 and 9 outrank it. With no room or no other site for a copy, the server never empties.
+  - It doesn't wait for a spare's replacement. So a drain that begins just before a release can make
+    it late, and one in a rush can turn readers away.
+  - Its copy counts in "Copies ready" while it's on offer. So it can stand in for its own unfinished
+    replacement, and that release isn't called late.
   - Of several draining servers, the one with the slowest link gives up its copy first, and then the
     first listed.
   - While it's silent, nothing on it is reclaimed or canceled, but it's no longer sent its orders to

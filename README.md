@@ -164,7 +164,7 @@ for a minute and a round trip. Several rules below share two gaps:
 | **Giving way.** No panel for readers waits behind one that's only for a minimum, on any link or in any server's orders. | Which standing copies the readers call for, that each panel is marked as its copy is, and that a backlog makes no release late. |
 | **Spares.** Each spare in a plan goes to the eligible episode with the most expected readers per copy, or the first listed in a tie, until none is eligible. The plan fits on the disks. | The planner's inputs: the forecast and its corrections, who is due for copying, and who is crowded and where that lets it go. That spares don't pass back and forth. Which server gets a spare, of those with room. |
 | **Orders.** Only planned copies are ordered, and only unplanned ones are reclaimed. Each planned copy is held, ordered, or waiting for another copy of its episode to finish, and that one isn't going to a much slower server. Each round sends every unfinished order, except one to copy to a draining server. No server is told to keep more than fits, and a silent one's copies are left alone. | That the copies then get made, how many are made at once, and from which servers. |
-| **Drains.** From a server's `drain_from`, it's in no plan, no copy is ordered on it, and it's sent no order to copy. Unless it's silent, each round cancels its copies that are under way, and reclaims each copy that no minimum needs. A server is called empty exactly when its disk ends with no panel, and otherwise the episodes left are counted rightly. | The minute that it's empty since. That its copies really get moved, and make no release late by their backlog. Which of two draining servers keeps a copy. That a scenario with no drain gives the output that it did before. |
+| **Drains.** From a server's `drain_from`, it's in no plan, no copy is ordered on it, and it's sent no order to copy. Unless it's silent, each round cancels its copies that are under way, and reclaims each copy that no minimum needs. A server is called empty exactly when its disk ends with no panel, and otherwise the episodes left are counted rightly. | The minute that it's empty since. That its copies really get moved, and make no release late by their backlog. Which of two draining servers keeps a copy. |
 | **Reclaiming.** A copy has faded if its episode is out, it's been unplanned for 10 minutes, and its server is neither silent nor draining. Checking an episode reclaims its faded copies, and no others. Nothing is reclaimed to make room on a disk that already has it. | That each round checks every episode. That room is made from the least read copies, and from no more than it takes. |
 | **Limits.** Each server has the scenario's limits. It stays within its disk. In each of its steps, it serves no more than its reader limit, and sends and stores no more than its transfer limit, apart from finishing a panel that was under way. An idle link saves nothing up. | That each running server takes one step a second. |
 | **Schedule.** Each episode's copying is scheduled early enough for the slowest link to move one copy before the margin. Episodes get turns on the links that end by their deadlines, don't overlap, and are as late as they can be. A server's orders never list a copy for readers behind one that's needed later. Of the copies that are only for a minimum, they list unreleased episodes first, by release time. | That the controller keeps to the schedule, that servers keep to that order, and that there's time for all of the copies. Copying starts ahead of its turn, to allow for lost messages, so it can overlap. A bad enough network makes copies late, and so does a spare that's won just before the release. |
