@@ -753,3 +753,108 @@ test "if every server drains, the only copy stays and goes on serving" with scen
     expect shown.contains("Drain of seoul: empty since 2027-01-08 20:00 Drain of busan: 1 left ")
   })
 }
+
+// It runs from 20:00 to `end`, and "b" has been down since the morning.
+fn with_b_down(end: Str, servers: [Text], episodes: [Text], until: Str, network: Str = "") -> Text {
+  """
+    \{"start": "2027-01-08 20:00", "end": "2027-01-08 {end}", {network}
+     "servers": [{servers.join(", ")}], "episodes": [{episodes.join(", ")}],
+     "outages": [\{"server": "b", "kind": "crash", "from": "2027-01-08 10:00", "until": "{until}"}]}
+    """
+}
+
+const tomorrow = "2027-01-09 06:00"
+
+fn draining_row(name: Str) -> Text {
+  server_row(name, 2000).replace(`"disk_mb"`, `"drain_from": "2027-01-08 20:00", "disk_mb"`)
+}
+
+test "a hit is moved off a draining server if its other server has never answered" with scenarios {
+  servers = [draining_row("a"), server_row("b", 2000), server_row("c", 2000)]
+  hit = episode_row("hit", "2027-01-08 21:00", 100_000, `"stored_on": ["a", "b"]`)
+  with_scenario(with_b_down("22:00", servers, [hit], tomorrow), () => {
+    shown = output("in.json --seed {each(1..=5)}")
+    expect shown.contains("Readers turned away: 0 of")
+    expect shown.contains("Drain of a: empty since 2027-01-08 20:1")
+  })
+}
+
+test "a hit doesn't take the room of a copy whose other server has never answered" with scenarios {
+  episodes = [
+    episode_row("old", "2027-01-08 18:00", 100_000, `"stored_on": ["a", "b"]`),
+    episode_row("hit", "2027-01-08 20:05", 300_000, `"stored_on": ["c"]`),
+  ]
+  servers = ["b", "a", "c"].map(name => server_row(name, 40))
+  with_scenario(with_b_down("21:00", servers, episodes, tomorrow), () => {
+    expect output("in.json --seed {each(1..=5)}").contains("Readers turned away: 0 of")
+  })
+}
+
+// An unread episode is on "a", which drains from the start, and on "b".
+fn drain_with_b_down(until: Str) -> Text {
+  episode = episode_row("old", "2027-01-08 10:00", 0, `"stored_on": ["a", "b"]`)
+  servers = [draining_row("a"), server_row("b", 2000)]
+  with_b_down("20:30", servers, [episode], until, perfect_network)
+}
+
+test "a drain doesn't count on a server that never answers" with scenarios {
+  stdout = """
+    READINESS AT RELEASE
+    None in this run.
+
+    READERS
+    Episode  Came  Served  Turned away: busy  No copy
+    old         0       0                  0        0
+
+    COPIES
+    Episode  At start  Moved  Reclaimed  At end  Canceled
+    old             2      0          0       2         0
+
+    SERVERS
+    Server  Served  Peak readers/s  Peak disk MB  Sent MB
+    a            0        0 of 200   40 of 2,000        0
+    b            0        0 of 200   40 of 2,000        0
+
+    Ready at release: 0 of 0
+    Readers turned away: 0 of 0 (0.00%)
+    Copies moved: 0 (0 MB sent)
+    Copies reclaimed: 0
+    Drain of a: 1 left
+    Messages: 627 sent, 0 duplicated, 180 lost
+
+    """
+  with_scenario(drain_with_b_down(tomorrow), () => {
+    expect run_command("in.json --seed 1") == CommandResult { stdout }
+  })
+}
+
+test "a drain counts on a server's copy as soon as it has answered" with scenarios {
+  stdout = """
+    READINESS AT RELEASE
+    None in this run.
+
+    READERS
+    Episode  Came  Served  Turned away: busy  No copy
+    old         0       0                  0        0
+
+    COPIES
+    Episode  At start  Moved  Reclaimed  At end  Canceled
+    old             2      0          1       1         0
+
+    SERVERS
+    Server  Served  Peak readers/s  Peak disk MB  Sent MB
+    a            0        0 of 200   40 of 2,000        0
+    b            0        0 of 200   40 of 2,000        0
+
+    Ready at release: 0 of 0
+    Readers turned away: 0 of 0 (0.00%)
+    Copies moved: 0 (0 MB sent)
+    Copies reclaimed: 1
+    Drain of a: empty since 2027-01-08 20:05
+    Messages: 849 sent, 0 duplicated, 30 lost
+
+    """
+  with_scenario(drain_with_b_down("2027-01-08 20:05"), () => {
+    expect run_command("in.json --seed 1") == CommandResult { stdout }
+  })
+}
