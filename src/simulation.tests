@@ -230,8 +230,14 @@ fn expect_rules_kept_throughout(given: Scenario, seed: Int) {
     run.run_until(before.now + 1s)
     expect_rules_kept(run, before.now, before.tallies)
     expect_transfer_limits_kept(run, before, edit excesses)
+    unseen = given.faults.outages
+      .filter(outage => outage.from <= given.start and outage.covers(before.now))
+      .map(outage => outage.server)
     for id, episode in given.cluster.episodes {
       expect run.sites_with(id) >= min(episode.min_copies, before.sites_with(id))
+
+      // Nor is that any thanks to a server that has been out of reach since the start.
+      expect run.sites_with(id, unseen) >= min(episode.min_copies, before.sites_with(id, unseen))
     }
   }
 }
@@ -256,12 +262,12 @@ fn random_sites(seed: u32) -> Scenario {
 }
 
 // The sites whose disks really have every panel, leaving out those that were told to remove it.
-fn Simulation.sites_with(self, episode: EpisodeId) -> Size {
+fn Simulation.sites_with(self, episode: EpisodeId, left_out: [ServerId] = []) -> Size {
   var sites = Set<ServerId>()
   for id, limits in @scenario.cluster.servers {
     is_whole = @servers[id].storage.replica(episode).is_complete()
     is_confirmed = @controller.placements[episode].status(id) == :confirmed
-    if is_whole and is_confirmed { sites.add(limits.site else id) }
+    if is_whole and is_confirmed and not left_out.has(id) { sites.add(limits.site else id) }
   }
 
   sites.size
@@ -908,4 +914,30 @@ test "with room, the draining servers end with just the copies that the minimums
     expect given.cluster.count_sites(moved) >= min(episode.min_copies, open_sites)
     expect left.size <= max(episode.min_copies - open_sites, 0)
   }
+}
+
+// Each episode has more copies than usual, to drain, to fade or to give up for room. The network
+// may be so slow that a copy fades before a server that's down counts as silent.
+test "no episode loses a site for the sake of a server that's down from the start" (seed: u32) {
+  set_time_limit(120s)
+  var rng = random.stream(seed, 4), given = random_drains(seed)
+  for id, edit limits in given.cluster.servers {
+    for at, edit row in given.is_stored {
+      if row[id] or rng.chance(0.5) { continue }
+      row[id] = true
+      limits.disk_kb += given.cluster.episodes[at].size_kb()
+    }
+
+    if rng.chance(0.6) { continue }
+    (from, until) = (start - 1h, start + 1m * rng.between(1, 30))
+    given.faults.outages.push(Outage {
+      server: id,
+      kind: OutageKind.all[rng.below(2)],
+      from,
+      until,
+    })
+  }
+
+  if rng.chance(0.3) { given.cluster.max_delay = 5m }
+  expect_rules_kept_throughout(Scenario { ..given, end: start + 20m }, seed)
 }
