@@ -18,6 +18,8 @@ None.
 10. A release is never called ready at fewer sites than its minimum.
 11. No copy is ordered on a server from its `drain_from` on.
 12. A server is called empty only if its disk really is.
+13. Reclaiming never counts on a copy whose server has never been heard from. That goes for rules 3
+    and 9, whatever the reason for reclaiming.
 
 ## Other rules that a user would notice
 - Interest fades on one curve, which the controller knows: by an age of t, t / (t + rush) of an
@@ -66,7 +68,7 @@ None.
 - From its `drain_from`, a server's copies aren't in the plan. Until then it's like any other, so it
   may be given a copy just before.
   - Each round begins by canceling its copies that are under way, and reclaiming each confirmed one
-    that rule 9 lets go. Its own copies, and those of other draining servers, count for that rule.
+    that rules 9 and 13 let go. Its own copies, and those of other draining servers, count for those.
   - Rules 3 and 9 outrank it. With no room or no other site for a copy, the server never empties.
   - It doesn't wait for a spare's replacement. So a drain that begins just before a release can make
     it late, and one in a rush can turn readers away.
@@ -105,6 +107,9 @@ None.
 - The controller plans every 10 seconds, and servers send each minute's traffic report three times.
 - A server that's silent for a minute and a round trip is planned around, and its copies are left
   alone.
+- A server is heard from when it answers the controller's orders, and not by a traffic report. Until it
+  first answers or counts as silent, it's planned like any other. So no copy is reclaimed in a run's
+  first round, and one that needs the room waits.
 - An estimate can rise on any report, but falls only when every server that may have had a copy has
   reported the same minute. A report that's three minutes behind the newest is ignored, and so are
   changes of up to 10%, or up to 10 readers a minute.

@@ -31,7 +31,8 @@ pub type Controller {
   crowding: Crowding,
   relief: List<Relief>,              // by episode, for the next plan
   last_planned: List<List<Moment>>,  // by episode, and then by server
-  last_heard: List<Moment>,          // by server
+  last_heard: List<Moment>,          // by server, or the start if it has never answered
+  has_answered: List<Bool>,          // by server
   next_round: Moment,
 }
 
@@ -51,7 +52,7 @@ pub fn Controller.new(
   require placements.all(placement => placement.entries.size == cluster.servers.size)
   proved require rules.orders_fit(cluster, placements)
 
-  claim result.is_set_up(cluster)
+  claim result.is_set_up(cluster) and not result.has_answered.has(true)
 
   estimates = Forecast(cluster)
   by_server = List.filled(cluster.servers.size, now)
@@ -64,6 +65,7 @@ pub fn Controller.new(
     relief: List.filled(cluster.episodes.size, Relief {}),
     last_planned: List.filled(cluster.episodes.size, by_server),
     last_heard: by_server,
+    has_answered: List.filled(cluster.servers.size, false),
     next_round: now,
   }
 }
@@ -95,6 +97,11 @@ pub fn Controller.receive(edit self, server: ServerId, message: ToController, no
     }
   }
 
+  // A server has answered only once its own receipts have come.
+  claim every id, has in @has_answered {
+    has == ((old @has_answered)[id] or (id == server and message is :receipts(_)))
+  }
+
   claim every cluster: Cluster {
     if (old self).is_set_up(cluster) { @is_set_up(cluster) }
   }
@@ -104,6 +111,7 @@ pub fn Controller.receive(edit self, server: ServerId, message: ToController, no
     :traffic(report) => @forecast.accept(server, report)
     :receipts(receipts) => {
       @last_heard[server] = now
+      @has_answered[server] = true
       for (episode, receipt) in receipts {
         edit placement = @placements[episode]
         was_copying = placement.status(server) == :copying
@@ -141,6 +149,10 @@ pub fn Controller.tick(edit self, cluster: Cluster, now: Moment) -> List<Message
   claim Controller.carry_out.calls.size == if now < old @next_round { 0 } else { 1 }
   claim never uses Placement.add except [Controller.carry_out]
   claim never uses Placement.reclaim except [Controller.drain, Controller.carry_out]
+
+  // Whatever the reason for reclaiming, it only counts on the servers that have answered.
+  claim never uses Placement.reclaim except [Controller.withdraw]
+  claim @has_answered == old @has_answered
 
   // Each round tells every server what it has yet to do, and nothing else.
   claim result.size == if now < old @next_round { 0 } else { cluster.servers.size }
@@ -217,7 +229,8 @@ fn Controller.drain(edit self, cluster: Cluster, is_reachable: [Bool], now: Mome
 
   claim @is_set_up(cluster)
   claim every episode, placement in @placements {
-    rules.is_drained(cluster, (old @placements)[episode], placement, is_reachable, episode, now)
+    was = (old @placements)[episode]
+    rules.is_drained(cluster, was, placement, is_reachable, @has_answered, episode, now)
   }
 
   var servers = cluster.draining(now).filter(id => is_reachable[id])
@@ -226,7 +239,7 @@ fn Controller.drain(edit self, cluster: Cluster, is_reachable: [Bool], now: Mome
     invariant every id, placement in @placements {
       was = (old @placements)[id]
       if id < episode {
-        rules.is_drained(cluster, was, placement, is_reachable, id, now)
+        rules.is_drained(cluster, was, placement, is_reachable, @has_answered, id, now)
       } else {
         placement == was
       }
@@ -253,7 +266,15 @@ fn Controller.drain_episode(
   spec was = (old @placements)[episode]
   claim @is_set_up(cluster)
   claim every id, placement in @placements { id == episode or placement == (old @placements)[id] }
-  claim rules.is_drained(cluster, was, @placements[episode], is_reachable, episode, now)
+  claim rules.is_drained(
+    cluster,
+    was,
+    @placements[episode],
+    is_reachable,
+    @has_answered,
+    episode,
+    now,
+  )
 
   for at, server in servers {
     invariant every id, placement in @placements {
@@ -264,39 +285,21 @@ fn Controller.drain_episode(
     invariant rules.drains_safely(cluster, was, @placements[episode], is_reachable, episode, now)
     invariant every id in servers[..at] {
       not @placements[episode].keeps(id)
-        or rules.is_needed(cluster, @placements[episode], is_reachable, episode, id)
+        or rules.is_needed(cluster, @placements[episode], is_reachable, @has_answered, episode, id)
     }
 
-    if not can_spare(cluster, @placements[episode], is_reachable, episode, server) { continue }
     spec before = @placements[episode]
-    @withdraw(episode, server, now)
-    proof rules.one_copy_fewer(cluster, before, @placements[episode], is_reachable, episode, server)
+    @withdraw(cluster, is_reachable, episode, server, now)
+    proof rules.one_copy_fewer(
+      cluster,
+      before,
+      @placements[episode],
+      is_reachable,
+      @has_answered,
+      episode,
+      server,
+    )
   }
-}
-
-// The copy is under way, or the episode has its site or its minimum of sites without it.
-fn can_spare(
-  cluster: Cluster,
-  placement: Placement,
-  is_reachable: [Bool],
-  episode: EpisodeId,
-  server: ServerId,
-) -> Bool {
-  proved require is_reachable.get(server) == true
-
-  claim result
-    == (placement.keeps(server)
-      and not rules.is_needed(cluster, placement, is_reachable, episode, server))
-  claim if result and placement.has(server, :confirmed) {
-    any id in 0..placement.entries.size { id != server and placement.has(id, :confirmed) }
-  }
-
-  if placement.status(server) != :confirmed { return placement.status(server) == :copying }
-  sources = placement.sources(is_reachable)
-  others = sources.filter(id => id != server)
-  proof rules.sites_without(cluster, sources, others, server)
-  cluster.shares_site(server, others)
-    or cluster.count_sites(others) >= cluster.episodes[episode].min_copies
 }
 
 // The servers that have counted as silent for no longer than a repair may take. One that's draining
@@ -339,8 +342,8 @@ spec fn Round.is_open(self, server: Int) -> Bool {
   @is_reachable.get(server) == true and not rules.is_draining(@cluster, server, @now)
 }
 
-// The plan is for these placements, and if an open server has a confirmed copy of an episode, then
-// so does its first home. Both the plan and the orders so far fit on the disks.
+// The plan is for these placements, and keeps enough of their copies for the minimums. Both the
+// plan and the orders so far fit on the disks.
 spec fn Round.suits(self, placements: [Placement]) -> Bool {
   placements.size == @cluster.episodes.size
     and @plan.homes.size == placements.size
@@ -349,10 +352,7 @@ spec fn Round.suits(self, placements: [Placement]) -> Bool {
     and rules.orders_fit(@cluster, placements)
     and every episode, homes in @plan.homes {
       placements[episode].entries.size == @cluster.servers.size
-        and ((homes.size > 0 and placements[episode].has(homes[0], :confirmed))
-          or every server in 0..@is_reachable.size {
-            not (@is_open(server) and placements[episode].has(server, :confirmed))
-          })
+        and rules.keeps_minimum(@cluster, placements, @is_reachable, @now, homes, episode)
     }
 }
 
@@ -410,6 +410,20 @@ spec fn Round.is_in_hand(
   }
 }
 
+// The server has an unplanned copy of an episode that's in doubt.
+spec fn Round.awaits_answer(
+  self,
+  server: Int,
+  placements: [Placement],
+  has_answered: [Bool],
+) -> Bool {
+  any episode, placement in placements {
+    placement.has(server, :confirmed)
+      and not @is_planned(episode, server)
+      and rules.is_in_doubt(placement, @is_reachable, has_answered)
+  }
+}
+
 spec fn Round.has_room(self, placements: [Placement], wanted: PlannedCopy) -> Bool {
   limits = @cluster.servers.get(wanted.server) else return false
   episode = @cluster.episodes.get(wanted.episode) else return false
@@ -422,13 +436,11 @@ fn Controller.carry_out(edit self, round: Round) {
     one => round.can_make(one, @placements) or round.is_kept(one, @placements)
   )
   proved require round.plan.spares.all(spare => round.can_make(spare, @placements))
-  proved require every episode, homes in round.plan.homes {
-    rules.keeps_minimum(round.cluster, @placements, round.is_reachable, round.now, homes, episode)
-  }
 
   claim round.suits(@placements) and round.is_followed(old @placements, @placements)
   claim every wanted in round.plan.standing + round.plan.spares {
     round.is_in_hand(wanted, old @placements, @placements)
+      or round.awaits_answer(wanted.server, old @placements, @has_answered)
   }
 
   claim every episode in 0..@placements.size {
@@ -448,7 +460,10 @@ fn Controller.carry_out(edit self, round: Round) {
   copies = round.plan.standing + round.plan.spares
   for at, wanted in copies {
     invariant round.suits(@placements) and round.is_followed(old @placements, @placements)
-    invariant every done in copies[..at] { round.is_in_hand(done, old @placements, @placements) }
+    invariant every done in copies[..at] {
+      round.is_in_hand(done, old @placements, @placements)
+        or round.awaits_answer(done.server, old @placements, @has_answered)
+    }
 
     @start_copy(round, wanted)
   }
@@ -501,6 +516,7 @@ fn Controller.start_copy(edit self, round: Round, wanted: PlannedCopy) {
 
   claim round.suits(@placements) and round.is_followed(old @placements, @placements)
   claim round.is_in_hand(wanted, old @placements, @placements)
+    or round.awaits_answer(wanted.server, old @placements, @has_answered)
 
   PlannedCopy { episode, server } = wanted
   placement = @placements[episode]
@@ -516,7 +532,7 @@ fn Controller.start_copy(edit self, round: Round, wanted: PlannedCopy) {
 
   if under_way >= sources { return }
 
-  @make_room(round, wanted)
+  if not @make_room(round, wanted) { return }
   spec before = @placements
   @placements[episode].add(server)
   proof rules.one_more_copy_fits(round.cluster, before, @placements, episode, server)
@@ -524,15 +540,17 @@ fn Controller.start_copy(edit self, round: Round, wanted: PlannedCopy) {
 }
 
 // Reclaims copies that aren't in the plan, starting with the least read. The plan fits on the
-// disk, so that frees enough.
-fn Controller.make_room(edit self, round: Round, wanted: PlannedCopy) {
+// disk, so that frees enough, unless one has to stay until another server answers. Returns whether
+// there's room.
+fn Controller.make_room(edit self, round: Round, wanted: PlannedCopy) -> Bool {
   proved require round.suits(@placements) and round.is_open(wanted.server)
   proved require round.is_planned(wanted.episode, wanted.server)
   proved require not @placements[wanted.episode].keeps(wanted.server)
 
   claim round.suits(@placements) and round.is_followed(old @placements, @placements)
   claim not @placements[wanted.episode].keeps(wanted.server)
-  claim round.has_room(@placements, wanted)
+  claim result == round.has_room(@placements, wanted)
+  claim result or round.awaits_answer(wanted.server, old @placements, @has_answered)
   claim if round.has_room(old @placements, wanted) { @placements == old @placements }
 
   server = wanted.server
@@ -549,13 +567,20 @@ fn Controller.make_room(edit self, round: Round, wanted: PlannedCopy) {
   size_kb = round.cluster.episodes[wanted.episode].size_kb()
   unplanned.sort_by(id => round.expected[id])
   for at, episode in unplanned {
-    invariant every id in unplanned[..at] { not @placements[id].keeps(server) }
+    invariant round.awaits_answer(server, old @placements, @has_answered)
+      or every id in unplanned[..at] { not @placements[id].keeps(server) }
 
-    if apportion.vacant_kb(round.cluster, @placements, server) >= size_kb { return }
+    if apportion.vacant_kb(round.cluster, @placements, server) >= size_kb { return true }
     @reclaim(round, episode, server)
   }
 
-  proof rules.plan_leaves_room(round.cluster, @placements, round.plan.homes, wanted.episode, server)
+  prove if not round.awaits_answer(server, old @placements, @has_answered) {
+    round.has_room(@placements, wanted)
+  } by {
+    rules.plan_leaves_room(round.cluster, @placements, round.plan.homes, wanted.episode, server)
+  }
+
+  apportion.vacant_kb(round.cluster, @placements, server) >= size_kb
 }
 
 // The episode is out, the copy hasn't been planned for 10 minutes, and its server is open.
@@ -573,10 +598,12 @@ fn Controller.reclaim_faded(edit self, round: Round, episode: EpisodeId) {
 
   claim round.suits(@placements) and round.is_followed(old @placements, @placements)
 
-  // Every copy that has faded is reclaimed, and no other.
+  // Every copy that has faded is reclaimed, unless its episode is in doubt, and no other.
+  spec is_in_doubt =
+    rules.is_in_doubt((old @placements)[episode], round.is_reachable, old @has_answered)
   claim every server, entry in @placements[episode].entries {
     if (old self).has_faded(round, episode, server) {
-      not entry.status.is_kept
+      not entry.status.is_kept or is_in_doubt
     } else {
       entry == (old @placements)[episode].entries[server]
     }
@@ -600,7 +627,7 @@ fn Controller.reclaim_faded(edit self, round: Round, episode: EpisodeId) {
     invariant round.suits(@placements) and round.is_followed(old @placements, @placements)
     invariant every id, entry in @placements[episode].entries {
       if id < server and (old self).has_faded(round, episode, id) {
-        not entry.status.is_kept
+        not entry.status.is_kept or is_in_doubt
       } else {
         entry == (old @placements)[episode].entries[id]
       }
@@ -613,26 +640,82 @@ fn Controller.reclaim_faded(edit self, round: Round, episode: EpisodeId) {
 }
 
 fn Controller.reclaim(edit self, round: Round, episode: EpisodeId, server: ServerId) {
-  proved require round.suits(@placements)
+  proved require round.suits(@placements) and episode < @placements.size
   proved require not round.is_planned(episode, server) and round.is_open(server)
 
   claim round.suits(@placements) and round.is_followed(old @placements, @placements)
 
-  // It's never refused, since the episode's first home has another confirmed copy.
-  claim not @placements[episode].keeps(server)
+  // The planned copies keep the minimum, so it's only refused while they're in doubt.
+  claim if @placements[episode].keeps(server) {
+    (old @placements)[episode].has(server, :confirmed)
+      and rules.is_in_doubt((old @placements)[episode], round.is_reachable, @has_answered)
+  }
+
   claim every id, placement in @placements {
     every at, entry in placement.entries {
       (id == episode and at == server) or entry == (old @placements)[id].entries[at]
     }
   }
 
-  @withdraw(episode, server, round.now)
+  proof rules.plan_can_spare(
+    round.cluster,
+    @placements,
+    round.is_reachable,
+    @has_answered,
+    round.now,
+    round.plan.homes[episode],
+    episode,
+    server,
+  )
+  @withdraw(round.cluster, round.is_reachable, episode, server, round.now)
 }
 
-fn Controller.withdraw(edit self, episode: EpisodeId, server: ServerId, now: Moment) {
-  edit placement = @placements[episode]
-  change: CopyChange = if placement.status(server) == :confirmed { :reclaimed } else { :canceled }
-  if placement.reclaim(server) { @journal.push((now, :copy_changed(episode, server, change))) }
+// Gives up a copy, if its episode can spare it.
+fn Controller.withdraw(
+  edit self,
+  cluster: Cluster,
+  is_reachable: [Bool],
+  episode: EpisodeId,
+  server: ServerId,
+  now: Moment,
+) {
+  spec was = (old @placements)[episode]
+  claim if rules.is_needed(cluster, was, is_reachable, old @has_answered, episode, server) {
+    @placements == old @placements
+  } else {
+    not @placements[episode].keeps(server)
+  }
+
+  is_confirmed = @placements[episode].status(server) == :confirmed
+  if is_confirmed and not @can_spare(cluster, is_reachable, episode, server) { return }
+  change: CopyChange = if is_confirmed { :reclaimed } else { :canceled }
+  if @placements[episode].reclaim(server) {
+    @journal.push((now, :copy_changed(episode, server, change)))
+  }
+}
+
+// The episode has this copy's site, or its minimum of sites, without it. A server that has never
+// answered isn't silent yet at the start of a run, but may have been down all day.
+fn Controller.can_spare(
+  self,
+  cluster: Cluster,
+  is_reachable: [Bool],
+  episode: EpisodeId,
+  server: ServerId,
+) -> Bool {
+  proved require @placements.get(episode)?.has(server, :confirmed) == true
+
+  spec placement = @placements[episode]
+  claim result != rules.is_needed(cluster, placement, is_reachable, @has_answered, episode, server)
+  claim if result {
+    any id in 0..placement.entries.size { id != server and placement.has(id, :confirmed) }
+  }
+
+  others =
+    @placements[episode].sources(is_reachable).filter(id => id != server and @has_answered[id])
+  prove others == rules.witnesses(placement, is_reachable, @has_answered, server)
+  cluster.shares_site(server, others)
+    or cluster.count_sites(others) >= cluster.episodes[episode].min_copies
 }
 
 // These are the current orders for the server's unfinished copies and removals, and all of them.

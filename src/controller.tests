@@ -144,6 +144,7 @@ test "room is made by reclaiming the least read copy, and no more than it takes"
   fleet = cluster_of([9, 3], episodes)
   placements = List.filled_by(4, id => Placement([true, id > 0]))
   var controller = Controller(fleet, placements, start)
+  controller.receive(0, :receipts([]), start)
   _ = controller.tick(fleet, start)
   expect controller.journal.map(((_, event)) => event)
     == [:copy_changed(2, 1, :reclaimed), :copy_changed(0, 1, :ordered)]
@@ -347,6 +348,7 @@ fn Bench.changes(self) -> List<(ServerId, CopyChange)> {
 
 test "a draining server's spare is reclaimed at once, even before its release" {
   var bench = Bench([(episode_at(start + each(-1m, 0s, 1m), 20_000), [0, 1])])
+  bench.controller.receive(1, :receipts([]), start)
   bench.drain([0])
   bench.run_for(1s)
   expect bench.changes() == [(0, :reclaimed), (2, :ordered), (2, :confirmed)]
@@ -454,4 +456,38 @@ test "a copy off a draining server still gives way after another has taken its p
   expect bench.holders(0) == [2]
   expect bench.controller.tick(bench.fleet, bench.now)[1] is :to_server(1, :instructions([given]))
     and given.purpose == :minimum_by(start + 1h)
+}
+
+test "a drain counts on the servers that have answered, and not on a report" {
+  var bench = Bench([(old_pair, [0, 1, 2, 3])])
+  bench.silent = [2, 3]
+  bench.controller.receive(2, :traffic(Traffic { from: start }), start)
+  bench.drain([0])
+  bench.run_for(30s)
+  expect bench.changes() == []
+
+  bench.controller.receive(2, :receipts([]), bench.now)
+  bench.run_for(1s)
+  expect bench.changes() == [(0, :reclaimed)]
+}
+
+test "no copy fades for the sake of one on a server that has yet to answer" {
+  var bench = Bench([(episode_at(start - 1h), [0, 1])])
+  bench.fleet.max_delay = 10m
+  bench.silent = [0]
+  bench.run_for(1h)
+  expect bench.holders(0) == [0, 1]
+}
+
+// The hit needs one of the two copies on server 2 to go. The less read is also on server 0.
+test "room is made from a copy that can be spared, while another waits for an answer" {
+  episodes = [episode_at(start, 40_000), episode_at(start, 300), episode_at(start, 600)]
+  fleet = cluster_of([4, 4, 2], episodes)
+  placements =
+    [[true, true, false], [true, false, true], [false, true, true]].map(row => Placement(row))
+  var controller = Controller(fleet, placements, start)
+  controller.receive(1, :receipts([]), start)
+  _ = controller.tick(fleet, start)
+  expect controller.journal.map(((_, event)) => event)
+    == [:copy_changed(2, 2, :reclaimed), :copy_changed(0, 2, :ordered)]
 }

@@ -126,18 +126,42 @@ pub spec fn live_servers(placement: Placement, is_reachable: [Bool]) -> [Int] {
   range_list(0, is_reachable.size).filter(id => is_live(placement, is_reachable, id))
 }
 
-// Without this live copy, the episode would be at fewer sites, and below its minimum.
+// The live copies that may justify reclaiming this server's.
+pub spec fn witnesses(
+  placement: Placement,
+  is_reachable: [Bool],
+  has_answered: [Bool],
+  server: Int,
+) -> [Int] {
+  claim every id: Int {
+    result.has(id)
+      == (id != server and is_live(placement, is_reachable, id) and has_answered.get(id) == true)
+  }
+
+  live_servers(placement, is_reachable).filter(id => id != server and has_answered.get(id) == true)
+}
+
+// Without this confirmed copy, the episode would be at fewer sites, and below its minimum. Only the
+// servers that have answered count here.
 pub spec fn is_needed(
   cluster: Cluster,
   placement: Placement,
   is_reachable: [Bool],
+  has_answered: [Bool],
   episode: Int,
   server: Int,
 ) -> Bool {
-  live = live_servers(placement, is_reachable)
-  is_live(placement, is_reachable, server)
-    and live.all(id => id == server or site(cluster, id) != site(cluster, server))
-    and count_sites(cluster, live) <= minimum(cluster, episode)
+  others = witnesses(placement, is_reachable, has_answered, server)
+  placement.has(server, :confirmed)
+    and others.all(id => site(cluster, id) != site(cluster, server))
+    and count_sites(cluster, others) < minimum(cluster, episode)
+}
+
+// The episode has a copy on a server that has never answered, and isn't silent yet.
+pub spec fn is_in_doubt(placement: Placement, is_reachable: [Bool], has_answered: [Bool]) -> Bool {
+  any id in 0..is_reachable.size {
+    is_live(placement, is_reachable, id) and has_answered.get(id) != true
+  }
 }
 
 // Copies have only been taken away, from draining servers that aren't silent, and that has left the
@@ -169,13 +193,14 @@ pub spec fn is_drained(
   before: Placement,
   after: Placement,
   is_reachable: [Bool],
+  has_answered: [Bool],
   episode: Int,
   now: Moment,
 ) -> Bool {
   drains_safely(cluster, before, after, is_reachable, episode, now)
     and every server, answers in is_reachable {
       if answers and is_draining(cluster, server, now) and after.keeps(server) {
-        is_needed(cluster, after, is_reachable, episode, server)
+        is_needed(cluster, after, is_reachable, has_answered, episode, server)
       }
     }
 }
@@ -428,16 +453,58 @@ pub proof fn sites_without(cluster: Cluster, servers: [Int], others: [Int], serv
   pigeonhole(all_sites, place => place, sites(cluster, servers))
 }
 
-// Taking a copy that isn't needed keeps the minimum, and any other that was needed still is.
+// An episode that isn't in doubt doesn't need a copy that its plan leaves out.
+pub proof fn plan_can_spare(
+  cluster: Cluster,
+  placements: [Placement],
+  is_reachable: [Bool],
+  has_answered: [Bool],
+  now: Moment,
+  homes: [ServerId],
+  episode: EpisodeId,
+  server: ServerId,
+) {
+  require keeps_minimum(cluster, placements, is_reachable, now, homes, episode)
+  require is_reachable.get(server) == true, not is_draining(cluster, server, now)
+  require not homes.has(server)
+
+  claim is_in_doubt(placements[episode], is_reachable, has_answered)
+    or not is_needed(cluster, placements[episode], is_reachable, has_answered, episode, server)
+
+  count = minimum(cluster, episode)
+  others = witnesses(placements[episode], is_reachable, has_answered, server)
+  if count <= homes.size
+      and are_apart(cluster, homes[..count])
+      and homes[..count].all(id => others.has(id)) {
+    sites_of_those_apart(cluster, homes[..count], others)
+  }
+}
+
+// Some of these servers are at no more sites than all of them.
+proof fn sites_of_some(cluster: Cluster, few: [Int], servers: [Int]) {
+  require few.all(id => servers.has(id))
+
+  claim count_sites(cluster, few) <= count_sites(cluster, servers)
+
+  pigeonhole(sites(cluster, few), place => place, sites(cluster, servers))
+}
+
+// Taking a copy that isn't needed keeps the minimum, and any that was needed still is.
 pub proof fn one_copy_fewer(
   cluster: Cluster,
   before: Placement,
   after: Placement,
   is_reachable: [Bool],
+  has_answered: [Bool],
   episode: Int,
   server: Int,
 ) {
-  require not is_needed(cluster, before, is_reachable, episode, server), not after.keeps(server)
+  require if is_needed(cluster, before, is_reachable, has_answered, episode, server) {
+    after == before
+  } else {
+    not after.keeps(server)
+  }
+
   require every id in 0..is_reachable.size {
     id == server or after.has(id, :confirmed) == before.has(id, :confirmed)
   }
@@ -446,15 +513,21 @@ pub proof fn one_copy_fewer(
   spec left = live_servers(after, is_reachable)
   claim count_sites(cluster, left) >= min(minimum(cluster, episode), count_sites(cluster, had))
   claim every id in 0..is_reachable.size {
-    if is_needed(cluster, before, is_reachable, episode, id) {
-      is_needed(cluster, after, is_reachable, episode, id)
+    if is_needed(cluster, before, is_reachable, has_answered, episode, id) {
+      is_needed(cluster, after, is_reachable, has_answered, episode, id)
     }
+  } by {
+    sites_of_some(
+      cluster,
+      witnesses(after, is_reachable, has_answered, id),
+      witnesses(before, is_reachable, has_answered, id),
+    )
   }
 
-  if had.has(server) {
+  if had.has(server) and not left.has(server) {
     sites_without(cluster, had, left, server)
+    sites_of_some(cluster, witnesses(before, is_reachable, has_answered, server), left)
   } else {
-    pigeonhole(sites(cluster, had), place => place, sites(cluster, left))
-    pigeonhole(sites(cluster, left), place => place, sites(cluster, had))
+    sites_of_some(cluster, had, left)
   }
 }
