@@ -941,3 +941,39 @@ test "no episode loses a site for the sake of a server that's down from the star
   if rng.chance(0.3) { given.cluster.max_delay = 5m }
   expect_rules_kept_throughout(Scenario { ..given, end: start + 20m }, seed)
 }
+
+// Each of the other episodes is read just enough to want a second copy, whether that's a spare or a
+// standing copy. They're old, or open just before the hit. If they're tiny they may all be on its
+// server, and fill up to 95% of that. The hit has only the time that the schedule gives it.
+test "no backlog of copies of barely read episodes makes a hit late" (seed: u32) {
+  set_time_limit(120s)
+  var rng = random.new(seed)
+  count = rng.between(30, 160)
+  panels = [80, 8, 1][rng.below(3)]
+  is_out = rng.chance(0.5)
+
+  // This many readers in all would fill one server, a day after their release or in its first
+  // minute.
+  full = if is_out { 864_000_000 } else { 372_000 }
+  quiet = List.filled_by(count, _ => Episode {
+    ..episode_at(start - if is_out { 24h } else { 1m }, full / count * rng.between(80, 95) / 100),
+    panels,
+    panel_kb: 40_000 / panels,
+  })
+
+  var given = backlog([full_episode(300_000)] + quiet)
+  minimum = rng.between(1, 2)
+  for edit episode in given.cluster.episodes { episode.min_copies = minimum }
+  for edit limits in given.cluster.servers { limits.disk_kb = 10_000_000 }
+  if count > 100 and rng.chance(0.5) {
+    for edit row in given.is_stored { row = [true, false, false, false] }
+  }
+
+  given.cluster.margin = 0s
+  given.start =
+    Simulation(given, seed).controller.copying_starts[0].round_down(1m) - 1m * rng.below(5)
+  run = finished(Scenario { ..given, end: start + 1s }, seed)
+  expect run.openings.last() is some(hit)
+    and hit.episode == 0
+    and hit.ready.size == hit.planned == 4
+}
