@@ -48,7 +48,7 @@ pub type Plan {
   pub readonly homes: List<List<ServerId>>,  // by episode
   pub readonly standing: List<PlannedCopy> = [],  // leaving out the copy that each episode keeps
   pub readonly spares: List<PlannedCopy> = [],  // in the order that they were given
-  pub readonly minimum_only: List<List<ServerId>>,  // by episode, what its readers don't need
+  pub readonly precautions: List<List<ServerId>>,  // by episode, what its readers don't need
   pub readonly has_standing: List<Bool>,  // by episode, whether it may have had standing copies
   // by episode, the confirmed copies that aren't silent
   pub readonly sources: List<List<ServerId>>,
@@ -209,7 +209,7 @@ fn Plan.with_one_copy_each(known: Situation) -> Plan {
   servers = known.cluster.servers
   var plan = Plan {
     homes: known.placements.map(_ => List<ServerId>()),
-    minimum_only: known.placements.map(_ => List<ServerId>()),
+    precautions: known.placements.map(_ => List<ServerId>()),
     has_standing: known.episodes_with_standing(),
     sources: known.placements.map(placement => placement.sources(known.is_reachable)),
     loads: List.filled(servers.size, 0.0),
@@ -428,7 +428,7 @@ fn Plan.add_standing(edit self, known: Situation, episode: EpisodeId, server: Se
 
   claim @homes == (old @homes).with_item_at(episode, (old @homes)[episode] + [server])
 
-  if not @readers_call_for_copy(known, episode) { @minimum_only[episode].push(server) }
+  if not @readers_call_for_copy(known, episode) { @precautions[episode].push(server) }
   @add_home(known, episode, server)
   @standing.push(PlannedCopy { episode, server })
 }
@@ -447,7 +447,7 @@ fn Plan.readers_call_for_copy(self, known: Situation, episode: EpisodeId) -> Boo
 // was taken, so it gives way too.
 pub fn Plan.is_for_readers(self, episode: EpisodeId, server: ServerId) -> Bool {
   not @has_standing[episode]
-    or (@homes[episode].has(server) and not @minimum_only[episode].has(server))
+    or (@homes[episode].has(server) and not @precautions[episode].has(server))
 }
 
 fn Plan.copies(self, episode: EpisodeId) -> Size { @homes[episode].size }

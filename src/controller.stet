@@ -330,7 +330,7 @@ data Round {
 fn Round.purpose(self, episode: EpisodeId, server: ServerId) -> Purpose {
   if @plan.is_for_readers(episode, server) { return :readers }
   release = @cluster.episodes[episode].release
-  if @now < release { :minimum_by(release) } else { :minimum }
+  if @now < release { :precaution_by(release) } else { :precaution }
 }
 
 spec fn Round.is_planned(self, episode: Int, server: Int) -> Bool {
@@ -745,12 +745,12 @@ spec fn Round.gives_purpose(self, given: Instruction, server: Int) -> Bool {
   episode = @cluster.episodes.get(given.episode) else return false
   is_for_readers = @plan.has_standing.get(given.episode) == false
     or (@is_planned(given.episode, server)
-      and @plan.minimum_only.get(given.episode) is some(others)
+      and @plan.precautions.get(given.episode) is some(others)
       and not others.any(id => id == server))
   match given.purpose {
     :readers => is_for_readers
-    :minimum_by(release) => not is_for_readers and @now < release == episode.release
-    :minimum => not is_for_readers and @now >= episode.release
+    :precaution_by(release) => not is_for_readers and @now < release == episode.release
+    :precaution => not is_for_readers and @now >= episode.release
   }
 }
 
@@ -763,8 +763,8 @@ fn Controller.instructions(self, round: Round, server: ServerId) -> List<Instruc
   claim @lists_orders(server, rules.is_draining(round.cluster, server, round.now), result)
   claim result.all(given => round.gives_purpose(given, server))
 
-  // No copy for readers is fetched behind one that's needed later, or that's only for a minimum.
-  // And no release's standing copy is behind that of an episode that's out, or that opens later.
+  // No copy for readers is fetched behind one that's needed later, or that's only a precaution.
+  // And no release's precaution is behind that of an episode that's out, or that opens later.
   claim every at, given in result {
     every ahead in result[..at] {
       if ahead.order.keep and given.order.keep {

@@ -321,7 +321,7 @@ test "a server is told to fetch for readers, then for releases, and then for old
   :to_server(1, :instructions(given)) = controller.tick(fleet, start)[1] else panic("it's for 1")
   expect given.map(one => one.episode) == [4, 3, 2, 1, 0]
   expect given.map(one => one.purpose)
-    == [:readers, :readers, :minimum_by(start + 1h), :minimum_by(start + 2h), :minimum]
+    == [:readers, :readers, :precaution_by(start + 1h), :precaution_by(start + 2h), :precaution]
 }
 
 test "of a hit's standing copies, only those that its readers call for go first" {
@@ -332,7 +332,7 @@ test "of a hit's standing copies, only those that its readers call for go first"
     given.map(one => one.purpose)
   })
 
-  expect purposes == [:readers, :minimum]
+  expect purposes == [:readers, :precaution]
 }
 
 fn Bench.drain(edit self, servers: [ServerId]) {
@@ -445,7 +445,7 @@ test "copies off a draining server take their turns as standing copies do" {
   :to_server(1, :instructions(given)) = controller.tick(fleet, start)[1] else panic("it's for 1")
   expect given.map(one => one.episode) == [3, 2, 1, 0]
   expect given.map(one => one.purpose)
-    == [:readers, :minimum_by(start + 1h), :minimum_by(start + 2h), :minimum]
+    == [:readers, :precaution_by(start + 1h), :precaution_by(start + 2h), :precaution]
 }
 
 test "a copy off a draining server still gives way after another has taken its place" {
@@ -455,7 +455,7 @@ test "a copy off a draining server still gives way after another has taken its p
   bench.run_for(20m)
   expect bench.holders(0) == [2]
   expect bench.controller.tick(bench.fleet, bench.now)[1] is :to_server(1, :instructions([given]))
-    and given.purpose == :minimum_by(start + 1h)
+    and given.purpose == :precaution_by(start + 1h)
 }
 
 test "a drain counts on the servers that have answered, and not on a report" {

@@ -17,7 +17,7 @@ const worthwhile = 0.1
 // An episode counts against the others from this long before its release.
 const foresight = 10m
 
-// What the controller knows once it has carried out a plan. A copy that's only for a minimum may
+// What the controller knows once it has carried out a plan. A copy that's only a precaution may
 // wait behind a backlog, so it's left out of `homes`, and relieves no crowd, until it's confirmed.
 // An episode that's left with none is listed at the draining servers that still serve it, if any.
 pub data Outlook {

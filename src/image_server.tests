@@ -103,7 +103,7 @@ test "a server that's waiting for a standing copy asks for readers' panels as if
   var disk = Storage(2000)
   for episode in two.episodes { disk.add_episode(episode, false) }
   var server = ImageServer(two, 1, disk, start)
-  standing = Instruction { ..fetch, episode: 1, purpose: :minimum }
+  standing = Instruction { ..fetch, episode: 1, purpose: :precaution }
   _ = server.receive(two, :instructions([standing]))
   expect server.tick(two, start).size == 8
 

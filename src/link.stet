@@ -15,7 +15,7 @@ pub type Link {
   // A link can't save up for a burst: it only carries over part of one parcel.
   claim if @queue.is_empty() { @progress_kb == 0 } else { @progress_kb < @queue[0].size_kb }
 
-  // No panel for readers waits behind one that's only for a minimum.
+  // No panel for readers waits behind one that's only a precaution.
   claim every at, parcel in @queue {
     if parcel.panel.purpose == :readers {
       @queue[..at].all(ahead => ahead.panel.purpose == :readers)

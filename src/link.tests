@@ -39,12 +39,12 @@ fn parcel_for(purpose: Purpose, index: Size, size_kb: Amount = 100) -> Parcel {
 test "readers go first, then minimums by their releases, and otherwise the first to come" {
   (soon, later) = (Moment.epoch() - 1h, Moment.epoch() + 1h)
   purposes: List<Purpose> = [
-    :minimum,
-    :minimum_by(later),
+    :precaution,
+    :precaution_by(later),
     :readers,
-    :minimum_by(soon),
+    :precaution_by(soon),
     :readers,
-    :minimum,
+    :precaution,
   ]
   var link = Link(1000, 4s)
   for index, purpose in purposes { link.offer(parcel_for(purpose, index)) }
@@ -53,7 +53,7 @@ test "readers go first, then minimums by their releases, and otherwise the first
 
 test "a link that's full of standing copies takes a panel for readers, and sends it at once" {
   var link = Link(100, 4s)
-  for index in 0..9 { link.offer(parcel_for(:minimum, index, 300)) }
+  for index in 0..9 { link.offer(parcel_for(:precaution, index, 300)) }
   expect link.advance().is_empty()
 
   link.offer(parcel_for(:readers, 9))

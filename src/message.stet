@@ -4,18 +4,19 @@ import ./replica { Order, Receipt }
 
 pub type Node = controller | server(ServerId)
 
-// Why a copy is wanted, which sets its turn on every link that it crosses.
+// Why a copy is wanted, which sets its turn on every link that it crosses. A precaution is a
+// copy that no reader would miss, such as one that's only for a minimum.
 pub type Purpose =
   | readers
-  | minimum_by(release: Moment)  // only for the minimum of an episode that isn't out yet
-  | minimum
+  | precaution_by(release: Moment)  // for an episode that isn't out yet
+  | precaution
 
 // The lowest goes first.
 pub fn Purpose.rank(self) -> (Int, Moment) {
   match self {
     :readers => (0, Moment.epoch())
-    :minimum_by(release) => (1, release)
-    :minimum => (2, Moment.epoch())
+    :precaution_by(release) => (1, release)
+    :precaution => (2, Moment.epoch())
   }
 }
 
