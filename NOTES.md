@@ -1,7 +1,9 @@
 # Notes
 
 ## Open questions about the spec
-None.
+- **Is a release late if all that it lacks is its own second copy, which no reader would miss?** Taken
+  as yes, since that copy is planned, and the verdicts haven't changed. It takes a run that starts too
+  late for the schedule, as when hundreds of barely read episodes open in its first half hour.
 
 ## Rules that must always hold
 1. Nobody reads an episode before its release time.
@@ -33,7 +35,7 @@ None.
   - It's judged at its release, or now if it's out. Episodes that open within 10 minutes of that
     count in full, except in the second half of its time for copying, lest they make it late.
   - An episode that fills no more than 20% / (episodes in the catalog) of its servers is left out.
-  - Each episode's readers are shared among its copies, held or planned, by their servers' limits.
+  - Each episode's readers are shared among its copies, confirmed or planned, by their servers' limits.
     If it isn't due for copying yet, what's over a quarter of those is shared among all servers.
   - The server's link has to be able to finish the copy within `rush_minutes` of the crowding.
   - A crowded episode, and any that shares a server with it, stays eligible for the copies that it
@@ -58,13 +60,16 @@ None.
   - A standing copy that's planned but unfinished makes its release late, as any planned copy does,
     unless an unplanned copy that's on offer makes up the number. The release is short if the copy has
     no room, or is on a silent server.
-- A backlog of standing copies mustn't make a release late. On every link, a copy that's wanted only
-  for a minimum gives way to those wanted for readers.
-  - It's wanted for readers if, without it, its episode would want another copy or be crowded. Once
-    the episode is out, the rule for a second copy doesn't count here.
-  - Among the rest, unreleased episodes go first, by release time.
+- A copy that no reader would miss is a *precaution*, and mustn't make another release late. On every
+  link, it gives way to the copies for readers. It may be a spare or a standing copy.
+  - A copy is for readers if, without it, its episode would want another copy or be crowded.
+  - That's narrower once the episode is out, or if it opens no later than one whose copying should
+    have started before the run. The rule for a second copy then doesn't count, and nor does crowding
+    if the episode fills no more than 1% of its servers.
+  - A copy that's under way, but no longer planned, is a precaution too.
+  - Among precautions, unreleased episodes go first, by release time.
   - A panel that's overtaken partway through a link starts again.
-  - Until it's confirmed, such a copy isn't counted on to relieve a crowd.
+  - Until it's confirmed, a precaution isn't counted on to relieve a crowd.
 - From its `drain_from`, a server's copies aren't in the plan. Until then it's like any other, so it
   may be given a copy just before.
   - Each round begins by canceling its copies that are under way, and reclaiming each confirmed one

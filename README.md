@@ -64,10 +64,20 @@ Start from [scenarios/small.json](scenarios/small.json). Times are local, as in 
 A day of 50 servers and 2,000 episodes takes from 10 seconds to two minutes to simulate, depending on
 how many of the episodes have spares.
 
+## Copies that give way
+In a large catalog, even a barely read episode gets a second copy, in case many of them share a server.
+That's a *precaution*: a copy that no reader would miss. On the links, precautions give way to the
+copies for readers, so they make no other release late. The exception is the second copy of an episode
+that isn't out yet, which the schedule allows time for, unless the run starts too late for that.
+
+- A precaution that's unfinished at its own episode's release still makes that one late.
+- Episodes that are out, and each fill no more than 1% of their servers, give way even if they're a
+  crowd. So if they overrun a server, their relief waits for the releases' copies.
+
 ## Standing copies
 With `min_copies` above 1, an episode gets copies at that many sites from the start of the run, even
-if it's unreleased or unread, and never fades below them. On the links, those that are only for a
-minimum give way to those for readers.
+if it's unreleased or unread, and never fades below them. Those that are only for a minimum are
+precautions, and give way.
 
 **Standing copies cost room that hits would have used.** They get it first, even from a spare, so a
 minimum of 2 doubles the disk that the catalog takes. On tight disks, a hit can be short or overrun
@@ -163,13 +173,13 @@ for a minute and a round trip. Several rules below share two gaps:
 | **Last copy.** At every point in a run, some server's disk has every panel of each episode, however orders and receipts are lost, repeated or reordered. That server may be down. | |
 | **Minimums.** No round takes an episode below its minimum of sites, or further below it. That counts the confirmed copies on servers that aren't silent. A confirmed copy is really whole on its disk, and no message takes it away. Standing copies are planned at separate sites, and no more of them than the minimum. No spare is planned while an episode below its minimum could be copied to a new site with room, unless one of its copies is waiting for repair. | Who gets scarce room first, and on which server. That a standing copy that's under way keeps its room. The wait for repair. The table MINIMUM COPIES. |
 | **Servers that have never answered.** A confirmed copy is only reclaimed if the episode has its site, or its minimum of sites, on other servers that have answered in this run and aren't silent. A server counts as having answered exactly when its own receipts have come. | |
-| **Giving way.** No panel for readers waits behind one that's only for a minimum, on any link or in any server's orders. | Which standing copies the readers call for, that each panel is marked as its copy is, and that a backlog makes no release late. |
+| **Giving way.** No panel for readers waits behind one that's a precaution, on any link or in any server's orders. | Which copies are precautions, that each panel is marked as its copy is, and that a backlog of them neither makes a release late nor holds up a surprise hit. |
 | **Spares.** Each spare in a plan goes to the eligible episode with the most expected readers per copy, or the first listed in a tie, until none is eligible. The plan fits on the disks. | The planner's inputs: the forecast and its corrections, who is due for copying, and who is crowded and where that lets it go. That spares don't pass back and forth. Which server gets a spare, of those with room. |
 | **Orders.** Only planned copies are ordered, and only unplanned ones are reclaimed. Each planned copy is held, ordered, or waiting for another copy of its episode to finish, and that one isn't going to a much slower server. Or else its server has an unplanned copy of an episode that's *in doubt*, which is one that's also on a server that has neither answered nor fallen silent. Each round sends every unfinished order, except one to copy to a draining server. No server is told to keep more than fits, and a silent one's copies are left alone. | That the copies then get made, how many are made at once, and from which servers. |
 | **Drains.** From a server's `drain_from`, it's in no plan, no copy is ordered on it, and it's sent no order to copy. Unless it's silent, each round cancels its copies that are under way, and reclaims each copy that no minimum needs, going by the servers that have answered. A server is called empty exactly when its disk ends with no panel, and otherwise the episodes left are counted rightly. | The minute that it's empty since. That its copies really get moved, and make no release late by their backlog. Which of two draining servers keeps a copy. |
 | **Reclaiming.** A copy has faded if its episode is out, it's been unplanned for 10 minutes, and its server is neither silent nor draining. Checking an episode reclaims its faded copies, unless it's in doubt, and no others. Nothing is reclaimed to make room on a disk that already has it. | That each round checks every episode. That room is made from the least read copies, and from no more than it takes. |
 | **Limits.** Each server has the scenario's limits. It stays within its disk. In each of its steps, it serves no more than its reader limit, and sends and stores no more than its transfer limit, apart from finishing a panel that was under way. An idle link saves nothing up. | That each running server takes one step a second. |
-| **Schedule.** Each episode's copying is scheduled early enough for the slowest link to move one copy before the margin. Episodes get turns on the links that end by their deadlines, don't overlap, and are as late as they can be. A server's orders never list a copy for readers behind one that's needed later. Of the copies that are only for a minimum, they list unreleased episodes first, by release time. | That the controller keeps to the schedule, that servers keep to that order, and that there's time for all of the copies. Copying starts ahead of its turn, to allow for lost messages, so it can overlap. A bad enough network makes copies late, and so does a spare that's won just before the release. |
+| **Schedule.** Each episode's copying is scheduled early enough for the slowest link to move one copy before the margin. Episodes get turns on the links that end by their deadlines, don't overlap, and are as late as they can be. A server's orders never list a copy for readers behind one that's needed later. Of the precautions, they list unreleased episodes first, by release time. | That the controller keeps to the schedule, that servers keep to that order, and that there's time for all of the copies. Copying starts ahead of its turn, to allow for lost messages, so it can overlap. A bad enough network makes copies late, and so does a spare that's won just before the release. |
 | **Readers.** Each reader in a crowd is counted once, as served or as turned away. Those counted as served really were, and nobody is turned away while a running server that offers the episode has room. | That every crowd reaches the run's totals. |
 | **Verdicts.** A release is called ready exactly when the run counts as many copies on offer as were planned and needed, at no fewer sites than its minimum, and nobody turned away in its first minute. They needn't be the very copies that were planned. | Those counts, including the copies needed. Which of the other verdicts it gets. |
 | **Crashes.** A server counts as down for exactly the time of its crashes. A restart keeps its disk, clears its memory, and touches no other server. | That a run does restart it, and that it does nothing while it's down. |

@@ -19,6 +19,9 @@ pub const popular_percent = 25
 // The most that all the episodes with a single copy may add up to, since they may share a server.
 const single_copies_percent = 75
 
+// An episode is barely read if it fills no more than this of its servers' reader limits.
+const barely_read_percent = 1
+
 // Crowding makes an episode eligible while it has fewer copies than this, on these servers only.
 pub data Relief { copies: Size = 0, servers: List<ServerId> = [] }
 
@@ -26,11 +29,12 @@ pub data Relief { copies: Size = 0, servers: List<ServerId> = [] }
 pub data Situation {
   cluster: read Cluster,
   forecast: read Forecast,
-  placements: [Placement],   // by episode
-  expected: [Rate],          // by episode, or 0 if it isn't due for copying yet
-  relief: [Relief],          // by episode
-  is_reachable: [Bool],      // by server
-  awaited: [ServerId] = [],  // the silent servers whose repair is still waited for
+  placements: [Placement],       // by episode
+  expected: [Rate],              // by episode, or 0 if it isn't due for copying yet
+  relief: [Relief],              // by episode
+  is_reachable: [Bool],          // by server
+  awaited: [ServerId] = [],      // the silent servers whose repair is still waited for
+  behind_until: Moment? = none,  // the last release that the schedule has too little time for
   now: Moment,
 }
   where placements.size == cluster.episodes.size,
@@ -42,14 +46,18 @@ fn Situation.is_open(self, server: ServerId) -> Bool {
   @is_reachable[server] and not @cluster.is_draining(server, @now)
 }
 
+// It isn't out yet, and the schedule has time for its copies.
+fn Situation.is_scheduled(self, episode: EpisodeId) -> Bool {
+  @cluster.episodes[episode].release > max(@now, @behind_until else @now)
+}
+
 pub data PlannedCopy { episode: EpisodeId, server: ServerId }
 
 pub type Plan {
-  pub readonly homes: List<List<ServerId>>,  // by episode
-  pub readonly standing: List<PlannedCopy> = [],  // leaving out the copy that each episode keeps
-  pub readonly spares: List<PlannedCopy> = [],  // in the order that they were given
+  pub readonly homes: List<List<ServerId>>,        // by episode
+  pub readonly standing: List<PlannedCopy> = [],   // leaving out the copy that each episode keeps
+  pub readonly spares: List<PlannedCopy> = [],     // in the order that they were given
   pub readonly precautions: List<List<ServerId>>,  // by episode, what its readers don't need
-  pub readonly has_standing: List<Bool>,  // by episode, whether it may have had standing copies
   // by episode, the confirmed copies that aren't silent
   pub readonly sources: List<List<ServerId>>,
   // The rest are by server.
@@ -124,11 +132,6 @@ spec fn Plan.has_all_standing(self, known: Situation) -> Bool {
   every episode in 0..@homes.size { not rules.lacks_standing(known, @homes, episode) }
 }
 
-spec fn Situation.marks_standing(self, has_standing: [Bool]) -> Bool {
-  has_standing.size == @placements.size
-    and every episode, has in has_standing { has == rules.may_have_standing(self, episode) }
-}
-
 spec fn Situation.has_minimum_in(self, homes: [ServerId], episode: Int) -> Bool {
   rules.keeps_minimum(@cluster, @placements, @is_reachable, @now, homes, episode)
 }
@@ -153,9 +156,6 @@ pub fn Plan.new(known: Situation) -> Plan {
   // Each episode keeps a confirmed copy if it can, and its others are standing copies or spares.
   claim result.homes.size == known.cluster.episodes.size and result.lists_copies(known)
   claim result.keeps_minimums(known) and result.has_all_standing(known)
-
-  // Without a drain, only an episode with a minimum above 1 counts as having standing copies.
-  claim known.marks_standing(result.has_standing)
 
   claim never uses Plan.add_home except [
     Plan.with_one_copy_each,
@@ -204,13 +204,10 @@ fn Plan.with_one_copy_each(known: Situation) -> Plan {
       and homes.all(home => rules.can_rely_on(known, episode, home))
   }
 
-  claim known.marks_standing(result.has_standing)
-
   servers = known.cluster.servers
   var plan = Plan {
     homes: known.placements.map(_ => List<ServerId>()),
     precautions: known.placements.map(_ => List<ServerId>()),
-    has_standing: known.episodes_with_standing(),
     sources: known.placements.map(placement => placement.sources(known.is_reachable)),
     loads: List.filled(servers.size, 0.0),
     unplanned_kb: servers.map(limits => Int(limits.disk_kb)),
@@ -241,17 +238,6 @@ fn Plan.with_one_copy_each(known: Situation) -> Plan {
   }
 
   plan
-}
-
-// With a minimum of 1, an episode only gets a standing copy to move it off a draining server.
-fn Situation.episodes_with_standing(self) -> List<Bool> {
-  claim @marks_standing(result)
-
-  draining = @cluster.draining(@now)
-  List.filled_by(@placements.size, episode => {
-    @cluster.episodes[episode].min_copies > 1
-      or draining.any(id => @placements[episode].has_used(id))
-  })
 }
 
 fn Situation.sought_servers(self) -> List<Bool> {
@@ -433,21 +419,20 @@ fn Plan.add_standing(edit self, known: Situation, episode: EpisodeId, server: Se
   @standing.push(PlannedCopy { episode, server })
 }
 
-// Once an episode is out, a second copy that's only a precaution doesn't count. The schedule has no
-// time for those, and in a large catalog there may be enough of them to make a release late.
+// Whether readers would miss an episode's next copy. The schedule allows time for any copy that it
+// wants ahead of its release. Otherwise a large catalog may want enough to make a release late, so
+// neither a second copy for its own sake counts, nor a crowd that it's barely a part of.
 fn Plan.readers_call_for_copy(self, known: Situation, episode: EpisodeId) -> Bool {
   proved require @describes(known)
 
-  if @copies(episode) < known.relief[episode].copies { return true }
-  is_out = known.now >= known.cluster.episodes[episode].release
-  if is_out { @fills_over(known, episode, popular_percent, 1) } else { @wants_copy(known, episode) }
+  is_crowded = @copies(episode) < known.relief[episode].copies
+  if known.is_scheduled(episode) { return is_crowded or @wants_copy(known, episode) }
+  @fills_over(known, episode, if is_crowded { barely_read_percent } else { popular_percent }, 1)
 }
 
-// If an episode has standing copies, one that's no longer planned may be such a copy whose place
-// was taken, so it gives way too.
+// A copy that's no longer planned gives way too.
 pub fn Plan.is_for_readers(self, episode: EpisodeId, server: ServerId) -> Bool {
-  not @has_standing[episode]
-    or (@homes[episode].has(server) and not @precautions[episode].has(server))
+  @homes[episode].has(server) and not @precautions[episode].has(server)
 }
 
 fn Plan.copies(self, episode: EpisodeId) -> Size { @homes[episode].size }
@@ -498,6 +483,7 @@ fn Plan.give_spare(edit self, known: Situation, episode: EpisodeId) {
   claim if (old self).keeps_minimums(known) { @keeps_minimums(known) }
 
   server = @best_server(known, episode) else panic("an eligible episode has a server")
+  if not @readers_call_for_copy(known, episode) { @precautions[episode].push(server) }
   @add_home(known, episode, server)
   @spares.push(PlannedCopy { episode, server })
 }

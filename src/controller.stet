@@ -28,6 +28,7 @@ pub type Controller {
   pub readonly planned: List<List<ServerId>>,  // by episode
   pub readonly journal: List<(Moment, Event)> = [],
   pub readonly forecast: Forecast,
+  behind_until: Moment?,  // the last release whose copying should have begun before the run
   crowding: Crowding,
   relief: List<Relief>,              // by episode, for the next plan
   last_planned: List<List<Moment>>,  // by episode, and then by server
@@ -56,9 +57,11 @@ pub fn Controller.new(
 
   estimates = Forecast(cluster)
   by_server = List.filled(cluster.servers.size, now)
+  copying_starts = schedule.copying_starts(cluster, estimates)
   Controller {
     placements,
-    copying_starts: schedule.copying_starts(cluster, estimates),
+    copying_starts,
+    behind_until: schedule.behind_until(cluster, copying_starts, now),
     planned: cluster.episodes.map(_ => List<ServerId>()),
     forecast: estimates,
     crowding: Crowding(cluster.episodes.size),
@@ -207,6 +210,7 @@ pub fn Controller.tick(edit self, cluster: Cluster, now: Moment) -> List<Message
     relief: @relief,
     is_reachable,
     awaited,
+    behind_until: @behind_until,
     now,
   })
 
@@ -505,9 +509,7 @@ fn Controller.review_crowding(edit self, round: Round) {
     if counted.is_empty() { plan.sources[episode] } else { counted }
   })
 
-  has_standing = plan.has_standing[..]
-  @relief =
-    @crowding.review(Outlook { known, homes, has_standing, copying_starts: @copying_starts })
+  @relief = @crowding.review(Outlook { known, homes, copying_starts: @copying_starts })
 }
 
 fn Controller.start_copy(edit self, round: Round, wanted: PlannedCopy) {
@@ -743,10 +745,9 @@ pub spec fn Controller.lists_orders(
 // It's marked as for readers if the plan says so, and otherwise by whether its episode is out.
 spec fn Round.gives_purpose(self, given: Instruction, server: Int) -> Bool {
   episode = @cluster.episodes.get(given.episode) else return false
-  is_for_readers = @plan.has_standing.get(given.episode) == false
-    or (@is_planned(given.episode, server)
-      and @plan.precautions.get(given.episode) is some(others)
-      and not others.any(id => id == server))
+  is_for_readers = @is_planned(given.episode, server)
+    and @plan.precautions.get(given.episode) is some(others)
+    and not others.any(id => id == server)
   match given.purpose {
     :readers => is_for_readers
     :precaution_by(release) => not is_for_readers and @now < release == episode.release

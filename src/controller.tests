@@ -55,7 +55,13 @@ test "an unanswered order is repeated, after the removal that makes room for it"
   var bench = Bench([(episode_at(start, 20_000), [0]), (episode_at(start - 1h), [1, 2, 3])])
   bench.silent = [2]
   bench.run_for(30s)
-  removal = Instruction { episode: 1, order: Order { version: 1, keep: false }, sources: [1, 3] }
+  removal = Instruction {
+    episode: 1,
+    order: Order { version: 1, keep: false },
+    sources: [1, 3],
+    purpose: :precaution,
+  }
+
   fetch = Instruction { episode: 0, order: Order { version: 1, keep: true }, sources: [0] }
   expect bench.controller.tick(bench.fleet, bench.now)[2]
     == :to_server(2, :instructions([removal, fetch]))
@@ -318,6 +324,7 @@ test "a server is told to fetch for readers, then for releases, and then for old
   ]
   fleet = cluster_of([5, 5], episodes.map(episode => with_minimum(2, episode)))
   var controller = Controller(fleet, List.filled(5, Placement([true, false])), start)
+  controller.behind_until = none  // as if the run had begun in time for every release
   :to_server(1, :instructions(given)) = controller.tick(fleet, start)[1] else panic("it's for 1")
   expect given.map(one => one.episode) == [4, 3, 2, 1, 0]
   expect given.map(one => one.purpose)
@@ -490,4 +497,21 @@ test "room is made from a copy that can be spared, while another waits for an an
   _ = controller.tick(fleet, start)
   expect controller.journal.map(((_, event)) => event)
     == [:copy_changed(2, 2, :reclaimed), :copy_changed(0, 2, :ordered)]
+}
+
+// Each of the four episodes fills a fifth of a server as it opens, so it wants a second copy.
+test "a second copy gives way, unless it's for a release that the schedule has time for" {
+  for (opens_in, purpose) in [
+    (0s, Purpose.precaution),
+    (5m, Purpose.precaution_by(start + 5m)),
+    (1h, Purpose.readers),
+  ] {
+    fleet = cluster_of([2, 2, 2, 2], List.filled(4, episode_at(start + opens_in, 12_000)))
+    placements = List.filled_by(4, id => Placement(List.filled_by(4, at => at == id)))
+    var bench = Bench { fleet, controller: Controller(fleet, placements, start) }
+    bench.run_for(max(bench.controller.copying_starts[0] - start, 0s))
+    while bench.now < bench.controller.next_round { bench.run_for(1s) }
+    expect bench.controller.tick(fleet, bench.now)[1] is :to_server(1, :instructions([given, ..]))
+      and given.purpose == purpose
+  }
 }

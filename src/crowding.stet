@@ -23,7 +23,6 @@ const foresight = 10m
 pub data Outlook {
   known: Situation,
   homes: [List<ServerId>],   // by episode
-  has_standing: [Bool],      // by episode
   copying_starts: [Moment],  // by episode
 }
 
@@ -83,8 +82,7 @@ data Spread { episode: EpisodeId, servers: List<ServerId> }
 fn Outlook.spread(self, episode: EpisodeId) -> Spread? {
   var servers = List<ServerId>()
   for id, is_reachable in @known.is_reachable {
-    status = @known.placements[episode].status(id)
-    is_held = if @has_standing[episode] { status == :confirmed } else { status.is_kept }
+    is_held = @known.placements[episode].status(id) == :confirmed
     has_copy =
       (is_held and not @known.cluster.is_draining(id, @known.now)) or @homes[episode].has(id)
     if is_reachable and has_copy { servers.push(id) }

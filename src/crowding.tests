@@ -26,7 +26,7 @@ fn Crowding.relief_for(edit self, rows: [Row], silent: ServerId? = none) -> List
 
   homes = rows.map(row => row.homes)
   copying_starts = rows.map(_ => start - 5m)
-  @review(Outlook { known, homes, has_standing: rows.map(_ => false), copying_starts })
+  @review(Outlook { known, homes, copying_starts })
 }
 
 // What the first episode is given, when nothing has been crowded before.

@@ -30,11 +30,6 @@ pub fn Placement.new(is_stored: [Bool]) -> Placement {
 
 pub fn Placement.status(self, server: ServerId) -> Status { @entries[server].status }
 
-// It began with a copy, or has been ordered one since.
-pub fn Placement.has_used(self, server: ServerId) -> Bool {
-  @entries[server] != Entry { version: 0, status: :absent }
-}
-
 pub spec fn Placement.has(self, server: Int, status: Status) -> Bool {
   @entries.get(server)?.status == status
 }

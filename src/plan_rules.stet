@@ -65,15 +65,6 @@ pub spec fn minimum(cluster: Cluster, episode: Int) -> Int {
   cluster.episodes.get(episode)?.min_copies else 1
 }
 
-// It has a minimum above 1, or has had a copy on a server that's now draining.
-pub spec fn may_have_standing(known: Situation, episode: Int) -> Bool {
-  placement = known.placements.get(episode) else return false
-  minimum(known.cluster, episode) > 1 or any server, entry in placement.entries {
-    is_draining(known.cluster, server, known.now)
-      and (entry.version != 0 or entry.status != :absent)
-  }
-}
-
 pub spec fn site(cluster: Cluster, server: Int) -> Int {
   cluster.servers.get(server)?.site else server
 }

@@ -103,3 +103,13 @@ pub fn copying_starts(cluster: Cluster, forecast: Forecast) -> List<Moment> {
 
   starts
 }
+
+// The last release whose copying should have started before the run did.
+pub fn behind_until(cluster: Cluster, copying_starts: [Moment], run_start: Moment) -> Moment? {
+  var releases = List<Moment>()
+  for id, episode in cluster.episodes {
+    if copying_starts[id] < run_start { releases.push(episode.release) }
+  }
+
+  releases.max()
+}

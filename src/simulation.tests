@@ -977,3 +977,23 @@ test "no backlog of copies of barely read episodes makes a hit late" (seed: u32)
     and hit.episode == 0
     and hit.ready.size == hit.planned == 4
 }
+
+// The backlog takes hours, and the other hit's copying starts just as the surprise is reported.
+test "a surprise hit's copies wait neither for a catalog's second copies nor for a later hit's" {
+  set_time_limit(120s)
+  seed = each(1..=3)
+  alone = Scenario { ..surprise(6, 1_000_000), start: start - 15m, end: start + 10m }
+  var busy = copy alone
+  others = [Episode { ..full_episode(1_000_000), release: start + 13m }]
+    + List.filled(150, Episode { ..full_episode(5_000_000), release: start - 24h, panel_kb: 2000 })
+  for at, episode in others {
+    busy.cluster.episodes.push(episode)
+    busy.actual_readers.push(episode.forecast_readers)
+    busy.is_stored.push(List.filled_by(6, id => id == at % 6))
+  }
+
+  for edit limits in busy.cluster.servers { limits.disk_kb = 20_000_000 }
+  without = finished(alone, seed)
+  expect finished(busy, seed).tallies[0].turned_away()
+    <= without.total().turned_away() + without.first_minutes[0].came() / 2
+}
