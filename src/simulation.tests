@@ -997,3 +997,31 @@ test "a surprise hit's copies wait neither for a catalog's second copies nor for
   expect finished(busy, seed).tallies[0].turned_away()
     <= without.total().turned_away() + without.first_minutes[0].came() / 2
 }
+
+// The first servers are archives, with large disks and low reader limits, so the episodes' standing
+// copies go there. The others can each serve 1,000 readers a second.
+fn with_archives(limits: [Amount], others: Size, episodes: [Episode]) -> Scenario {
+  var given = night(limits.size + others, episodes.map(one => with_minimum(limits.size, one)), [])
+  for id, edit server in given.cluster.servers {
+    server.transfer_kb_per_second = 2000
+    server.disk_kb = if id < limits.size { 20_000_000 } else { 5_000_000 }
+    server.readers_per_second = limits.get(id) else 1000
+  }
+
+  for id, edit row in given.is_stored { row[id % limits.size] = true }
+  given.faults.loss_percent = 5
+  Scenario { ..given, start: start - 1h, end: start + 5h }
+}
+
+fn expect_crowd_to_fade_once(given: Scenario, seed: Int) {
+  run = finished(given, seed)
+  expect run.percent_turned_away() <= 0.01
+  expect Set.of(run.orders()).size == run.orders().size
+  for id, episode in given.cluster.episodes { expect run.copies(id) == episode.min_copies }
+}
+
+test "a crowd keeps its spares for as long as two archives couldn't serve it" {
+  set_time_limit(120s)
+  crowd = List.filled(each(30, 8), full_episode(120_000))
+  expect_crowd_to_fade_once(with_archives([100, 100], 10, crowd), each(1..=5))
+}
