@@ -1025,3 +1025,25 @@ test "a crowd keeps its spares for as long as two archives couldn't serve it" {
   crowd = List.filled(each(30, 8), full_episode(120_000))
   expect_crowd_to_fade_once(with_archives([100, 100], 10, crowd), each(1..=5))
 }
+
+// The audiences may be equal, so that the spares all stop being wanted at once, or may differ. The
+// staff may have placed the spares themselves. No estimate is corrected, and nothing wants the
+// room.
+test "no crowd loses a copy that it has to be given again as it fades" (seed: u32) {
+  set_time_limit(120s)
+  var rng = random.new(seed)
+  least = [120_000, 40_000][rng.below(2)]
+  crowd = List.filled_by(rng.between(4, 20), _ => {
+    Episode { ..full_episode(rng.between(least, 120_000)), panels: 20 }
+  })
+
+  limits: List<Amount> = List.filled_by(rng.between(1, 3), _ => [100, 200][rng.below(2)])
+  others = rng.between(4, 8)
+  var given = with_archives(limits, others, crowd)
+  if rng.chance(0.3) {
+    for edit row in given.is_stored { row[limits.size + rng.below(others)] = true }
+  }
+
+  given.faults.report_delay = 24h
+  expect_crowd_to_fade_once(given, seed)
+}
