@@ -41,6 +41,8 @@
   - A crowded episode, and any that shares a server with it, stays eligible for the copies that it
     has until its expected readers have halved. Meanwhile, crowding doesn't send it back to a server
     that it has lost.
+  - They also keep their copies if the episode would be crowded once all the unplanned copies had
+    faded. That alone earns no new copy.
 - A crowd that can't get its copies isn't called short, since the copies needed are worked out for
   each episode alone. Ten modest episodes on two full servers are "2 of 2".
 - From the start of the run, each episode gets standing copies at as many sites as its minimum, even

@@ -26,8 +26,9 @@ pub data Outlook {
   copying_starts: [Moment],  // by episode
 }
 
-// It lasts from when an episode is crowded, or shares a server with one that is, until its expected
-// readers have halved. It keeps its copies for that long, or giving one up could crowd it again.
+// It lasts from when an episode is crowded or would be once copies fade, or shares a server with
+// such a one, until its expected readers have halved. It keeps its copies for that long, or giving
+// one up could crowd it again.
 data Spell {
   readers: Rate = 0,            // when it was last in a crowd, or 0 outside a spell
   used: Set<ServerId> = Set(),  // where it has had a copy, so that it doesn't take a lost one back
@@ -50,7 +51,8 @@ pub fn Crowding.review(edit self, outlook: Outlook) -> List<Relief> {
   }
 
   crowded = outlook.crowded(spreads)
-  crowded_servers = Set.of(crowded.keys().flat_map(episode => outlook.homes[episode]))
+  at_risk = crowded.keys() + outlook.crowded_once_faded(spreads)
+  crowded_servers = Set.of(at_risk.flat_map(episode => outlook.homes[episode]))
   var relief = List.filled(@spells.size, Relief {})
   for Spread { episode, servers } in spreads {
     edit spell = @spells[episode]
@@ -127,6 +129,13 @@ fn Outlook.crowded(self, spreads: [Spread]) -> Map<EpisodeId, List<ServerId>> {
   }
 
   crowded
+}
+
+// The episodes that would be crowded with only the planned copies. Each may have room while the
+// others' unplanned copies draw readers away, but those can all fade in the same round.
+fn Outlook.crowded_once_faded(self, spreads: [Spread]) -> List<EpisodeId> {
+  if spreads.all(spread => spread.servers.size == @homes[spread.episode].size) { return [] }
+  @crowded(spreads.map(spread => Spread { ..spread, servers: @homes[spread.episode] })).keys()
 }
 
 // A copy that takes longer would miss the crowd, and only tie up the links.

@@ -4,12 +4,19 @@ import ./placement { Placement }
 import ./samples { cluster_of, episode_at, start }
 
 // Each of the four servers can serve 6,000 readers a minute, of which 4,800 are counted on.
-data Row { readers: Size, homes: List<ServerId>, opens_in: Duration = 0s, is_due: Bool = true }
+data Row {
+  readers: Size,
+  homes: List<ServerId>,
+  unplanned: List<ServerId> = [],
+  opens_in: Duration = 0s,
+  is_due: Bool = true,
+}
 
 fn Crowding.relief_for(edit self, rows: [Row], silent: ServerId? = none) -> List<Relief> {
   fleet =
     cluster_of([9, 9, 9, 9], rows.map(row => episode_at(start + row.opens_in, row.readers * 10)))
-  placements = rows.map(row => Placement(List.filled_by(4, id => row.homes.has(id))))
+  placements =
+    rows.map(row => Placement(List.filled_by(4, id => (row.homes + row.unplanned).has(id))))
   expected = rows.map(row => Rate(if row.is_due { row.readers * one_reader } else { 0 }))
   relief = rows.map(_ => Relief {})
   is_reachable = List.filled_by(4, id => silent != id)
@@ -97,4 +104,11 @@ test "crowding doesn't send an episode back to a server that it has lost" {
   _ = crowding.relief_for([due(3000, [0, 1, 2]), due(20_000, [0, 1])])
   expect crowding.relief_for([due(3000, [0, 1]), due(20_000, [0, 1])])[0]
     == Relief { copies: 3, servers: [0, 1, 3] }
+}
+
+test "episodes keep the unplanned copies that they'd be crowded without, and get no new one" {
+  for (readers, relief) in [(2399, Relief {}), (2401, Relief { copies: 2, servers: [0, 1] })] {
+    rows = [1, 2].map(id => Row { readers, homes: [0], unplanned: [ServerId(id)] })
+    expect first_relief(rows) == relief
+  }
 }
