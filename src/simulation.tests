@@ -1047,3 +1047,59 @@ test "no crowd loses a copy that it has to be given again as it fades" (seed: u3
   given.faults.report_delay = 24h
   expect_crowd_to_fade_once(given, seed)
 }
+
+// Each server is its disk in MB and its reader limit. Each episode is the minutes until its
+// release, its readers in thousands, and the server that has it.
+fn full_disks(servers: [(Size, Amount)], episodes: [(Int, Count, ServerId)]) -> Scenario {
+  catalog = episodes.map(((minutes, thousands, _)) => {
+    Episode { ..full_episode(1000 * thousands), release: start + 1m * minutes }
+  })
+
+  var given = night(servers.size, catalog, [])
+  for id, (disk_mb, readers_per_second) in servers {
+    edit limits = given.cluster.servers[id]
+    limits = ServerLimits {
+      ..limits,
+      disk_kb: 1000 * disk_mb,
+      transfer_kb_per_second: 200,
+      readers_per_second,
+    }
+  }
+
+  for id, (_, _, server) in episodes { given.is_stored[id][server] = true }
+  given.faults.loss_percent = 5
+  given
+}
+
+test "a spare on a full disk isn't made and thrown away over and over" {
+  given = full_disks(
+    [
+      (120, 500),
+      (120, 500),
+      (80, 200),
+      (80, 200),
+      (120, 1000),
+      (160, 50),
+      (159, 50),
+      (169, 200),
+      (40, 200),
+    ],
+    [
+      (10, 500, 3),
+      (0, 0, 5),
+      (0, 40, 6),
+      (60, 800, 4),
+      (60, 800, 2),
+      (10, 1000, 5),
+      (0, 0, 7),
+      (0, 0, 0),
+      (0, 90, 1),
+      (0, 400, 6),
+      (0, 0, 4),
+      (10, 0, 2),
+    ],
+  )
+
+  orders = finished(Scenario { ..given, start: start - 2h, end: start }, each(1..=5)).orders()
+  for order in orders { expect orders.count(other => other == order) <= 2 }
+}
