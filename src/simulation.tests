@@ -1103,3 +1103,39 @@ test "a spare on a full disk isn't made and thrown away over and over" {
   orders = finished(Scenario { ..given, start: start - 2h, end: start }, each(1..=5)).orders()
   for order in orders { expect orders.count(other => other == order) <= 2 }
 }
+
+// Disks are nearly full, and links, sizes and minimums may differ. Every episode is due for copying
+// from the start, none is released, and no server falls silent.
+fn random_standstill(edit rng: random.Rng) -> Scenario {
+  servers: List<(Size, Amount)> =
+    List.filled_by(rng.between(3, 10), _ => (40 * rng.below(4), [50, 200, 500, 1000][rng.below(4)]))
+  episodes: List<(Int, Count, ServerId)> = List.filled_by(rng.between(3, 14), _ => {
+    (60, [0, 40, 90, 150, 400, 800][rng.below(6)], rng.below(servers.size))
+  })
+
+  var given = full_disks(servers, episodes)
+  highest_minimum = [1, 1, 3][rng.below(3)]
+  for id, edit episode in given.cluster.episodes {
+    episode.panels = [2, 4, 8][rng.below(3)]
+    episode.panel_kb = 5000
+    episode.min_copies = rng.between(1, highest_minimum)
+    given.cluster.servers[episodes[id].2].disk_kb += episode.size_kb()
+  }
+
+  for edit limits in given.cluster.servers {
+    limits.transfer_kb_per_second = [500, 1000, 5000][rng.below(3)]
+  }
+
+  given.cluster.margin = 24h
+  Scenario { ..given, start, end: start + 20m, faults: Faults {} }
+}
+
+// Few draws have a spare to pass back, so each seed makes several.
+test "while nothing changes, no episode is ordered twice on one server" (seed: u32) {
+  set_time_limit(120s)
+  var rng = random.new(seed)
+  for _ in 0..10 {
+    orders = finished(random_standstill(edit rng), seed).orders()
+    expect Set.of(orders).size == orders.size
+  }
+}
