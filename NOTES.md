@@ -94,6 +94,9 @@
 - Readers per copy are counted before the spare is added, and include standing copies. A tie goes to
   the episode listed first.
 - The plan isn't fixed ahead of a release, so an episode can win a spare too late to make it.
+- A plan follows the last one: an episode keeps the same copy, and its spares stay on the same servers
+  while it wins them. The servers are chosen afresh only in a round when some episode's expected
+  readers rise, as when it becomes due or its estimate is raised, or when a silent server is back.
 - The slowest link sets when each episode's copying starts, even if its server gets no copy.
 - An episode is on offer from the very second of its release.
 - Every episode's last confirmed copy is kept, old or not.

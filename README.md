@@ -143,10 +143,21 @@ and nobody faster waits for it. [NOTES.md](NOTES.md) has the exact rules. Their 
   copies that it didn't need. A cluster that's overrun as a whole may copy nearly everything.
 - The schedule allows no extra time for these copies. They're found when an episode's copying starts,
   and nearly always fit in its allowance, but a nearly full cluster with no margin can be late.
-- Crowding doesn't take back a spare that it has lost to another episode. But on full disks, an
-  episode that wants a copy on its own account can win one back when readers per copy change order.
 - "Copies ready" judges each episode alone, so a crowd that got no copies isn't called short.
 - If an episode's only copy is on a slow server, its first spare has to wait for that link.
+
+## When a spare can pass back and forth
+Each plan follows the last one, so the plan settles, and making a copy doesn't by itself move others.
+But on full disks, an episode can still lose a spare and be given it again:
+- When an episode becomes due for copying, an estimate is raised, or a silent server is back. All the
+  servers are then chosen afresh, once.
+- When an episode wins or loses a spare, and so leaves other room for those behind it. That happens as
+  readers fade, an estimate falls, a crowd comes or goes, or a server drains or falls silent. Crowding
+  itself doesn't take back a spare that it has lost.
+- When a newly confirmed spare takes over from a much slower copy that its episode was keeping, or
+  from a standing copy that's unfinished. That frees the other's room.
+
+Even with room, a copy that has faded is made again if its estimate rises or a new crowd calls for it.
 
 ## The code
 - **Each server:** `image_server`, with `storage`, `replica`, `fetcher` and `link`.
@@ -174,7 +185,7 @@ for a minute and a round trip. Several rules below share two gaps:
 | **Minimums.** No round takes an episode below its minimum of sites, or further below it. That counts the confirmed copies on servers that aren't silent. A confirmed copy is really whole on its disk, and no message takes it away. Standing copies are planned at separate sites, and no more of them than the minimum. No spare is planned while an episode below its minimum could be copied to a new site with room, unless one of its copies is waiting for repair. | Who gets scarce room first, and on which server. That a standing copy that's under way keeps its room. The wait for repair. The table MINIMUM COPIES. |
 | **Servers that have never answered.** A confirmed copy is only reclaimed if the episode has its site, or its minimum of sites, on other servers that have answered in this run and aren't silent. A server counts as having answered exactly when its own receipts have come. | |
 | **Giving way.** No panel for readers waits behind one that's a precaution, on any link or in any server's orders. | Which copies are precautions, that each panel is marked as its copy is, and that a backlog of them neither makes a release late nor holds up a surprise hit. |
-| **Spares.** Each spare in a plan goes to the eligible episode with the most expected readers per copy, or the first listed in a tie, until none is eligible. The plan fits on the disks. | The planner's inputs: the forecast and its corrections, who is due for copying, and who is crowded and where that lets it go. That a crowd keeps the copies that it needs. That spares don't pass back and forth. Which server gets a spare, of those with room. |
+| **Spares.** Each spare in a plan goes to the eligible episode with the most expected readers per copy, or the first listed in a tie, until none is eligible. The plan fits on the disks. | The planner's inputs: the forecast and its corrections, who is due for copying, and who is crowded and where that lets it go. That a crowd keeps the copies that it needs. That the plan settles. Which server gets a spare, of those with room. |
 | **Orders.** Only planned copies are ordered, and only unplanned ones are reclaimed. Each planned copy is held, ordered, or waiting for another copy of its episode to finish, and that one isn't going to a much slower server. Or else its server has an unplanned copy of an episode that's *in doubt*, which is one that's also on a server that has neither answered nor fallen silent. Each round sends every unfinished order, except one to copy to a draining server. No server is told to keep more than fits, and a silent one's copies are left alone. | That the copies then get made, how many are made at once, and from which servers. |
 | **Drains.** From a server's `drain_from`, it's in no plan, no copy is ordered on it, and it's sent no order to copy. Unless it's silent, each round cancels its copies that are under way, and reclaims each copy that no minimum needs, going by the servers that have answered. A server is called empty exactly when its disk ends with no panel, and otherwise the episodes left are counted rightly. | The minute that it's empty since. That its copies really get moved, and make no release late by their backlog. Which of two draining servers keeps a copy. |
 | **Reclaiming.** A copy has faded if its episode is out, it's been unplanned for 10 minutes, and its server is neither silent nor draining. Checking an episode reclaims its faded copies, unless it's in doubt, and no others. Nothing is reclaimed to make room on a disk that already has it. | That each round checks every episode. That room is made from the least read copies, and from no more than it takes. |

@@ -29,12 +29,13 @@ pub data Relief { copies: Size = 0, servers: List<ServerId> = [] }
 pub data Situation {
   cluster: read Cluster,
   forecast: read Forecast,
-  placements: [Placement],       // by episode
-  expected: [Rate],              // by episode, or 0 if it isn't due for copying yet
-  relief: [Relief],              // by episode
-  is_reachable: [Bool],          // by server
-  awaited: [ServerId] = [],      // the silent servers whose repair is still waited for
-  behind_until: Moment? = none,  // the last release that the schedule has too little time for
+  placements: [Placement],            // by episode
+  expected: [Rate],                   // by episode, or 0 if it isn't due for copying yet
+  relief: [Relief],                   // by episode
+  is_reachable: [Bool],               // by server
+  awaited: [ServerId] = [],           // the silent servers whose repair is still waited for
+  behind_until: Moment? = none,       // the last release that the schedule has too little time for
+  last_homes: [List<ServerId>] = [],  // by episode, or empty to choose them afresh
   now: Moment,
 }
   where placements.size == cluster.episodes.size,
@@ -49,6 +50,14 @@ fn Situation.is_open(self, server: ServerId) -> Bool {
 // It isn't out yet, and the schedule has time for its copies.
 fn Situation.is_scheduled(self, episode: EpisodeId) -> Bool {
   @cluster.episodes[episode].release > max(@now, @behind_until else @now)
+}
+
+// It's highest for the home that the last plan gave first, and 0 for a server that it left out.
+// Going by this makes the same choices in the same order, whichever copies have been made since.
+fn Situation.seniority(self, episode: EpisodeId, server: ServerId) -> Int {
+  homes = @last_homes.get(episode) else return 0
+  at = homes.find(server) else return 0
+  homes.size - at
 }
 
 pub data PlannedCopy { episode: EpisodeId, server: ServerId }
@@ -267,7 +276,13 @@ fn Plan.best_to_keep(self, known: Situation, episode: EpisodeId, holders: [Serve
       and holders.any(
         other => known.is_reachable[other] and cluster.is_much_slower(episode, id, other)
       )
-    (known.is_reachable[id], not is_slow, not @is_sought[id], @unplanned_kb[id])
+    (
+      known.is_reachable[id],
+      not is_slow,
+      not @is_sought[id],
+      known.seniority(episode, id),
+      @unplanned_kb[id],
+    )
   })
 }
 
@@ -530,8 +545,8 @@ fn Plan.best_server(self, known: Situation, episode: EpisodeId) -> ServerId? {
   claim (result is not none) == rules.is_eligible(known, @homes, episode)
   claim if result is some(server) { rules.may_go_to(known, @homes, episode, server) }
 
-  // The best copy is one that's there already. Failing that, it's one that won't be slow to make,
-  // and then one that's under way or displaces no other.
+  // Of the copies that won't be slow to make, the best is the one in the last plan. Failing that,
+  // it's one that's there already, and then one that's under way or displaces no other.
   candidates = @candidates(known, episode)
   fast = known.cluster.without_slow(episode, candidates)
   try candidates.max_by(server => {
@@ -539,7 +554,8 @@ fn Plan.best_server(self, known: Situation, episode: EpisodeId) -> ServerId? {
     is_vacant = @vacant_kb[server] >= known.cluster.episodes[episode].size_kb()
     idle_readers = (1.0 - @loads[server]) * F64(known.cluster.servers[server].readers_per_second)
     is_quick = status == :confirmed or fast.has(server)
-    (status == :confirmed, is_quick, status.is_kept, status.is_kept or is_vacant, idle_readers)
+    progress = (status == :confirmed, status.is_kept, status.is_kept or is_vacant)
+    (is_quick, known.seniority(episode, server), progress, idle_readers)
   })
 }
 

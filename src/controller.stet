@@ -34,6 +34,8 @@ pub type Controller {
   last_planned: List<List<Moment>>,  // by episode, and then by server
   last_heard: List<Moment>,          // by server, or the start if it has never answered
   has_answered: List<Bool>,          // by server
+  last_expected: List<Rate>,         // by episode, in the last round
+  was_reachable: List<Bool>,         // by server, in the last round
   next_round: Moment,
 }
 
@@ -69,6 +71,8 @@ pub fn Controller.new(
     last_planned: List.filled(cluster.episodes.size, by_server),
     last_heard: by_server,
     has_answered: List.filled(cluster.servers.size, false),
+    last_expected: List.filled(cluster.episodes.size, 0),
+    was_reachable: List.filled(cluster.servers.size, true),
     next_round: now,
   }
 }
@@ -211,10 +215,13 @@ pub fn Controller.tick(edit self, cluster: Cluster, now: Moment) -> List<Message
     is_reachable,
     awaited,
     behind_until: @behind_until,
+    last_homes: if @has_news(expected, is_reachable) { [] } else { @planned },
     now,
   })
 
   @planned = plan.homes
+  @last_expected = expected
+  @was_reachable = is_reachable
 
   round = Round { cluster, plan, expected, is_reachable, awaited, now }
   @carry_out(round)
@@ -223,6 +230,20 @@ pub fn Controller.tick(edit self, cluster: Cluster, now: Moment) -> List<Message
     cluster.servers.size,
     id => :to_server(id, :instructions(@instructions(round, id))),
   )
+}
+
+// An episode expects more readers, or a server is back. Only then are the homes chosen afresh, or
+// each copy that was made could change the choice, and take the room of the last.
+fn Controller.has_news(self, expected: [Rate], is_reachable: [Bool]) -> Bool {
+  for episode, readers in expected {
+    if readers > @last_expected[episode] { return true }
+  }
+
+  for server, answers in is_reachable {
+    if answers and not @was_reachable[server] { return true }
+  }
+
+  false
 }
 
 // Takes from the draining servers all that the minimums let go. A copy that has to stay is a source

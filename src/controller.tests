@@ -515,3 +515,30 @@ test "a second copy gives way, unless it's for a release that the schedule has t
       and given.purpose == purpose
   }
 }
+
+// Server 0 only has room for one of them. The second is either due later, or a surprise.
+test "an episode keeps the same copy until another expects more readers" {
+  is_surprise = each(false, true)
+  second = if is_surprise { episode_at(start, 100) } else { episode_at(start + 15m, 900_000) }
+  fleet = cluster_of([1, 3, 3], [episode_at(start, 40_000), second])
+  placements: List<Placement> = [Placement([true, false, false]), Placement([false, true, false])]
+  var bench = Bench { fleet, controller: Controller(fleet, placements, start) }
+  bench.run_for(2m)
+  expect bench.holders(0) == [0, 1, 2] and bench.controller.planned[0][0] == 0
+
+  report = Traffic { from: start, readers: Map.of_pairs([(1, 90_000)]) }
+  if is_surprise { bench.controller.receive(1, :traffic(report), bench.now) }
+  bench.run_for(8m)
+  expect bench.holders(1) == [0, 1, 2]
+}
+
+test "a spare on a server that's back takes the place of its replacement" {
+  var bench = Bench([(episode_at(start + 10m, 20_000), [0, 1])])
+  bench.silent = [1]
+  bench.run_for(4m)
+  expect bench.controller.planned[0] == [0, 2]
+
+  bench.silent = []
+  bench.run_for(20s)
+  expect bench.controller.planned[0] == [0, 1]
+}

@@ -1100,13 +1100,14 @@ test "a spare on a full disk isn't made and thrown away over and over" {
     ],
   )
 
-  orders = finished(Scenario { ..given, start: start - 2h, end: start }, each(1..=5)).orders()
-  for order in orders { expect orders.count(other => other == order) <= 2 }
+  run = finished(Scenario { ..given, start: start - 2h, end: start }, each(1..=5))
+  expect run.most_orders_of_one_copy() <= 2
 }
 
-// Disks are nearly full, and links, sizes and minimums may differ. Every episode is due for copying
-// from the start, none is released, and no server falls silent.
-fn random_standstill(edit rng: random.Rng) -> Scenario {
+// Disks are nearly full, and sizes differ. Every episode is due for copying from the start, none is
+// released, and no server falls silent. Unless it's plain, there may be minimums and much slower
+// links.
+fn random_standstill(edit rng: random.Rng, is_plain: Bool) -> Scenario {
   servers: List<(Size, Amount)> =
     List.filled_by(rng.between(3, 10), _ => (40 * rng.below(4), [50, 200, 500, 1000][rng.below(4)]))
   episodes: List<(Int, Count, ServerId)> = List.filled_by(rng.between(3, 14), _ => {
@@ -1114,7 +1115,7 @@ fn random_standstill(edit rng: random.Rng) -> Scenario {
   })
 
   var given = full_disks(servers, episodes)
-  highest_minimum = [1, 1, 3][rng.below(3)]
+  highest_minimum = if is_plain { 1 } else { [1, 1, 3][rng.below(3)] }
   for id, edit episode in given.cluster.episodes {
     episode.panels = [2, 4, 8][rng.below(3)]
     episode.panel_kb = 5000
@@ -1123,19 +1124,30 @@ fn random_standstill(edit rng: random.Rng) -> Scenario {
   }
 
   for edit limits in given.cluster.servers {
-    limits.transfer_kb_per_second = [500, 1000, 5000][rng.below(3)]
+    limits.transfer_kb_per_second = [500, 1000, if is_plain { 2000 } else { 5000 }][rng.below(3)]
   }
 
   given.cluster.margin = 24h
   Scenario { ..given, start, end: start + 20m, faults: Faults {} }
 }
 
-// Few draws have a spare to pass back, so each seed makes several.
-test "while nothing changes, no episode is ordered twice on one server" (seed: u32) {
+fn Simulation.most_orders_of_one_copy(self) -> Int {
+  orders = @orders()
+  orders.map(order => orders.count(other => other == order)).max() else 0
+}
+
+// Few draws have a spare to pass back, so each seed makes several. A spare may take over from a
+// much slower copy or an unfinished standing one, once it's confirmed, and that can move other
+// spares.
+test "while nothing changes, no spare comes back unless one has taken over from a kept copy" (
+  seed: u32,
+) {
   set_time_limit(120s)
   var rng = random.new(seed)
-  for _ in 0..10 {
-    orders = finished(random_standstill(edit rng), seed).orders()
-    expect Set.of(orders).size == orders.size
+  for _ in 0..5 {
+    expect finished(random_standstill(edit rng, is_plain: true), seed).most_orders_of_one_copy()
+      <= 1
+    expect finished(random_standstill(edit rng, is_plain: false), seed).most_orders_of_one_copy()
+      <= 2
   }
 }
