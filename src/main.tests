@@ -858,3 +858,37 @@ test "a drain counts on a server's copy as soon as it has answered" with scenari
     expect run_command("in.json --seed 1") == CommandResult { stdout }
   })
 }
+
+test "a server's name can't forge a line, or send an escape to the terminal" with scenarios {
+  name = `a: 9 left\nDrain of \u001b[31mz`
+  episode = episode_row("old", "2027-01-08 10:00", 0, "\"stored_on\": [\"{name}\", \"b\"]")
+  source = evening("20:30", [draining_row(name), server_row("b", 2000)], [episode], perfect_network)
+  stdout = """
+    READINESS AT RELEASE
+    None in this run.
+
+    READERS
+    Episode  Came  Served  Turned away: busy  No copy
+    old         0       0                  0        0
+
+    COPIES
+    Episode  At start  Moved  Reclaimed  At end  Canceled
+    old             2      0          1       1         0
+
+    SERVERS
+    Server                     Served  Peak readers/s  Peak disk MB  Sent MB
+    a: 9 left�Drain of �[31mz       0        0 of 200   40 of 2,000        0
+    b                               0        0 of 200   40 of 2,000        0
+
+    Ready at release: 0 of 0
+    Readers turned away: 0 of 0 (0.00%)
+    Copies moved: 0 (0 MB sent)
+    Copies reclaimed: 1
+    Drain of a: 9 left�Drain of �[31mz: empty since 2027-01-08 20:00
+    Messages: 894 sent, 0 duplicated, 0 lost
+
+    """
+  with_scenario(source.replace("22:00", "20:00"), () => {
+    expect run_command("in.json --seed 1") == CommandResult { stdout }
+  })
+}
