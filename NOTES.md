@@ -130,4 +130,5 @@
   ordered. One that's withdrawn before it's confirmed counts as canceled.
 - A scenario is refused if an episode's first copy doesn't fit. Those without `stored_on` are
   placed largest first, and no other packing is tried.
+- Wherever the report shows a name or a title, each control character becomes U+FFFD.
 - An MB is 1,000 kB. Numbers go up to a billion, and an episode has at most 100,000 panels.

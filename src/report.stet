@@ -131,9 +131,10 @@ fn drain(run: Simulation, server: ServerId, from: Moment) -> Drain {
   if left > 0 { :left(left) } else { :empty_since(max(run.usage[server].empty_from, from)) }
 }
 
-// A line for each server whose drain began before the end.
+// A line for each server whose drain began before the end. They're a table of one column, so that
+// a name's control characters are replaced just as they are in the others.
 fn drains(run: Simulation) -> Text {
-  var lines = ""
+  var rows = List<List<Text>>()
   for id, limits in run.scenario.cluster.servers {
     from = limits.drain_from else continue
     if from >= run.now { continue }
@@ -142,10 +143,10 @@ fn drains(run: Simulation) -> Text {
       :left(count) => "{count.with_commas()} left"
     }
 
-    lines.add("Drain of {limits.name}: {state}\n")
+    rows.push(["Drain of {limits.name}: {state}"])
   }
 
-  lines
+  unicode.format_table(rows, [])
 }
 
 fn servers(run: Simulation) -> Text {
