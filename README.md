@@ -18,15 +18,15 @@ crashes with the only copy of Night Bus:
     Sword of Hanyang 88  2027-01-08 23:00        8 of 8        22,574 of 22,574    ready
     Moon Bakery 31       2027-01-08 23:00        3 of 3          6,119 of 6,119    ready
     Rooftop Goblin 12    2027-01-08 23:30        2 of 2        20,880 of 24,081  overrun
-    Level 1 Landlord 54  2027-01-09 00:30        7 of 7          2,928 of 2,928    ready
+    Level 1 Landlord 54  2027-01-09 00:30        6 of 6          2,928 of 2,928    ready
 
     ... tables of readers, copies and servers ...
 
     Ready at release: 3 of 4
     Readers turned away: 12,994 of 1,627,892 (0.80%)
-    Copies moved: 23 (1,129 MB sent)
+    Copies moved: 22 (1,076 MB sent)
     Copies reclaimed: 25
-    Messages: 32,194 sent, 1,583 duplicated, 3,577 lost
+    Messages: 31,992 sent, 1,577 duplicated, 3,558 lost
 
 "Copies ready" sets the copies really on offer against those *needed*. That's the planned ones, and
 as many more as would bring the controller's estimate for the first minute down to a quarter of their
