@@ -66,8 +66,9 @@
   link, it gives way to the copies for readers. It may be a spare or a standing copy.
   - A copy is for readers if, without it, its episode would want another copy or be crowded.
   - That's narrower once the episode is out, or if it opens no later than one whose copying should
-    have started before the run. The rule for a second copy then doesn't count, and nor does crowding
-    if the episode fills no more than 1% of its servers.
+    have started before the run. Nothing then counts if the episode fills no more than 1% of its
+    servers. And the rule for a second copy only counts in its first three minutes, in case it's a
+    surprise hit that has yet to be reported.
   - A copy that's under way, but no longer planned, is a precaution too.
   - Among precautions, unreleased episodes go first, by release time.
   - A panel that's overtaken partway through a link starts again.

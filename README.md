@@ -67,12 +67,13 @@ how many of the episodes have spares.
 ## Copies that give way
 In a large catalog, even a barely read episode gets a second copy, in case many of them share a server.
 That's a *precaution*: a copy that no reader would miss. On the links, precautions give way to the
-copies for readers, so they make no other release late. The exception is the second copy of an episode
-that isn't out yet, which the schedule allows time for, unless the run starts too late for that.
+copies for readers, so they make no other release late. A second copy doesn't give way before its release
+if the schedule has time for it, or in its first three minutes, when it could be a surprise hit's.
 
 - A precaution that's unfinished at its own episode's release still makes that one late.
-- Episodes that are out, and each fill no more than 1% of their servers, give way even if they're a
-  crowd. So if they overrun a server, their relief waits for the releases' copies.
+- Once an episode is out, its copies all give way if it fills no more than 1% of its servers, even in
+  a crowd. So if such episodes overrun a server, their relief waits for the releases' copies.
+- If a run starts too late for its schedule, a surprise hit may open without its second copy.
 
 ## Standing copies
 With `min_copies` above 1, an episode gets copies at that many sites from the start of the run, even

@@ -22,6 +22,9 @@ const single_copies_percent = 75
 // An episode is barely read if it fills no more than this of its servers' reader limits.
 const barely_read_percent = 1
 
+// For this long after its release, an episode may be a surprise hit that has yet to be reported.
+const unreported = 3m
+
 // Crowding makes an episode eligible while it has fewer copies than this, on these servers only.
 pub data Relief { copies: Size = 0, servers: List<ServerId> = [] }
 
@@ -436,13 +439,18 @@ fn Plan.add_standing(edit self, known: Situation, episode: EpisodeId, server: Se
 
 // Whether readers would miss an episode's next copy. The schedule allows time for any copy that it
 // wants ahead of its release. Otherwise a large catalog may want enough to make a release late, so
-// neither a second copy for its own sake counts, nor a crowd that it's barely a part of.
+// none of a barely read episode's count, and a second copy only while a surprise could be
+// unreported.
 fn Plan.readers_call_for_copy(self, known: Situation, episode: EpisodeId) -> Bool {
   proved require @describes(known)
 
   is_crowded = @copies(episode) < known.relief[episode].copies
   if known.is_scheduled(episode) { return is_crowded or @wants_copy(known, episode) }
-  @fills_over(known, episode, if is_crowded { barely_read_percent } else { popular_percent }, 1)
+  if not @fills_over(known, episode, barely_read_percent, 1) { return false }
+
+  age = known.now - known.cluster.episodes[episode].release
+  if 0s <= age < unreported { return is_crowded or @wants_copy(known, episode) }
+  is_crowded or @fills_over(known, episode, popular_percent, 1)
 }
 
 // A copy that's no longer planned gives way too.

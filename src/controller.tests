@@ -316,7 +316,7 @@ test "a site that's waited for gets no other copy until the wait is over" {
 
 test "a server is told to fetch for readers, then for releases, and then for old minimums" {
   episodes = [
-    episode_at(start, 10_000),  // It wants a second copy, but only as a precaution.
+    episode_at(start - 3m, 20_000),  // It wants a second copy, but only as a precaution.
     episode_at(start + 2h, 90_000),
     episode_at(start + 1h),
     episode_at(start + 1m, 10_000),
@@ -499,14 +499,17 @@ test "room is made from a copy that can be spared, while another waits for an an
     == [:copy_changed(2, 2, :reclaimed), :copy_changed(0, 2, :ordered)]
 }
 
-// Each of the four episodes fills a fifth of a server as it opens, so it wants a second copy.
-test "a second copy gives way, unless it's for a release that the schedule has time for" {
+// Each of the four episodes fills about a fifth of a server, so it wants a second copy.
+test "a second copy gives way, unless it's scheduled or its episode could be a surprise hit" {
   for (opens_in, purpose) in [
-    (0s, Purpose.precaution),
+    (-3m, Purpose.precaution),
+    (-2m, Purpose.readers),
+    (0s, Purpose.readers),
     (5m, Purpose.precaution_by(start + 5m)),
     (1h, Purpose.readers),
   ] {
-    fleet = cluster_of([2, 2, 2, 2], List.filled(4, episode_at(start + opens_in, 12_000)))
+    readers = if opens_in < 0s { 21_000 } else { 12_000 }
+    fleet = cluster_of([2, 2, 2, 2], List.filled(4, episode_at(start + opens_in, readers)))
     placements = List.filled_by(4, id => Placement(List.filled_by(4, at => at == id)))
     var bench = Bench { fleet, controller: Controller(fleet, placements, start) }
     bench.run_for(max(bench.controller.copying_starts[0] - start, 0s))
