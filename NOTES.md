@@ -35,14 +35,14 @@
   - It's judged at its release, or now if it's out. Episodes that open within 10 minutes of that
     count in full, except in the second half of its time for copying, lest they make it late.
   - An episode that fills no more than 20% / (episodes in the catalog) of its servers is left out.
-  - Each episode's readers are shared among its copies, confirmed or planned, by their servers' limits.
+  - Each episode's readers are shared among its confirmed or planned copies, by their servers' limits.
     If it isn't due for copying yet, what's over a quarter of those is shared among all servers.
   - The server's link has to be able to finish the copy within `rush_minutes` of the crowding.
   - A crowded episode, and any that shares a server with it, stays eligible for the copies that it
     has until its expected readers have halved. Meanwhile, crowding doesn't send it back to a server
     that it has lost.
-  - They also keep their copies if the episode would be crowded once all the unplanned copies had
-    faded. That alone earns no new copy.
+  - The same goes for an episode that would be crowded once all the unplanned copies had faded, but
+    that alone earns it no new copy.
 - A crowd that can't get its copies isn't called short, since the copies needed are worked out for
   each episode alone. Ten modest episodes on two full servers are "2 of 2".
 - From the start of the run, each episode gets standing copies at as many sites as its minimum, even

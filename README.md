@@ -184,7 +184,7 @@ for a minute and a round trip. Several rules below share two gaps:
 | **Release.** Nobody in a run is served before the scenario's release time, or by a server with a panel missing. | That a server only sends panels that it has, and stores the ones that it was sent. |
 | **Last copy.** At every point in a run, some server's disk has every panel of each episode, however orders and receipts are lost, repeated or reordered. That server may be down. | |
 | **Minimums.** No round takes an episode below its minimum of sites, or further below it. That counts the confirmed copies on servers that aren't silent. A confirmed copy is really whole on its disk, and no message takes it away. Standing copies are planned at separate sites, and no more of them than the minimum. No spare is planned while an episode below its minimum could be copied to a new site with room, unless one of its copies is waiting for repair. | Who gets scarce room first, and on which server. That a standing copy that's under way keeps its room. The wait for repair. The table MINIMUM COPIES. |
-| **Servers that have never answered.** A confirmed copy is only reclaimed if the episode has its site, or its minimum of sites, on other servers that have answered in this run and aren't silent. A server counts as having answered exactly when its own receipts have come. | |
+| **Servers that have never answered.** A confirmed copy is only reclaimed if the episode has its site, or its minimum of sites, on other servers that have answered in this run. A server counts as having answered exactly when it has replied to the controller's orders. | |
 | **Giving way.** No panel for readers waits behind one that's a precaution, on any link or in any server's orders. | Which copies are precautions, that each panel is marked as its copy is, and that a backlog of them neither makes a release late nor holds up a surprise hit. |
 | **Spares.** Each spare in a plan goes to the eligible episode with the most expected readers per copy, or the first listed in a tie, until none is eligible. The plan fits on the disks. | The planner's inputs: the forecast and its corrections, who is due for copying, and who is crowded and where that lets it go. That a crowd keeps the copies that it needs. That the plan settles. Which server gets a spare, of those with room. |
 | **Orders.** Only planned copies are ordered, and only unplanned ones are reclaimed. Each planned copy is held, ordered, or waiting for another copy of its episode to finish, and that one isn't going to a much slower server. Or else its server has an unplanned copy of an episode that's *in doubt*, which is one that's also on a server that has neither answered nor fallen silent. Each round sends every unfinished order, except one to copy to a draining server. No server is told to keep more than fits, and a silent one's copies are left alone. | That the copies then get made, how many are made at once, and from which servers. |

@@ -437,10 +437,8 @@ fn Plan.add_standing(edit self, known: Situation, episode: EpisodeId, server: Se
   @standing.push(PlannedCopy { episode, server })
 }
 
-// Whether readers would miss an episode's next copy. The schedule allows time for any copy that it
-// wants ahead of its release. Otherwise a large catalog may want enough to make a release late, so
-// none of a barely read episode's count, and a second copy only while a surprise could be
-// unreported.
+// Whether readers would miss an episode's next copy. Any that the schedule has time for counts. The
+// rest are judged more strictly, since a large catalog may want enough to make a release late.
 fn Plan.readers_call_for_copy(self, known: Situation, episode: EpisodeId) -> Bool {
   proved require @describes(known)
 
