@@ -978,13 +978,13 @@ test "no backlog of copies of barely read episodes makes a hit late" (seed: u32)
     and hit.ready.size == hit.planned == 4
 }
 
-// The backlog takes hours, and the other hit's copying starts just as the surprise is reported.
+// Both are under way as the surprise is reported.
 test "a surprise hit's copies wait neither for a catalog's second copies nor for a later hit's" {
   set_time_limit(120s)
   seed = each(1..=3)
-  alone = Scenario { ..surprise(6, 1_000_000), start: start - 15m, end: start + 10m }
+  alone = Scenario { ..surprise(6, 1_000_000), start: start - 2m, end: start + 10m }
   var busy = copy alone
-  others = [Episode { ..full_episode(1_000_000), release: start + 13m }]
+  others = [Episode { ..full_episode(1_000_000), release: start + 14m }]
     + List.filled(150, Episode { ..full_episode(5_000_000), release: start - 24h, panel_kb: 2000 })
   for at, episode in others {
     busy.cluster.episodes.push(episode)
@@ -994,7 +994,13 @@ test "a surprise hit's copies wait neither for a catalog's second copies nor for
 
   for edit limits in busy.cluster.servers { limits.disk_kb = 20_000_000 }
   without = finished(alone, seed)
-  expect finished(busy, seed).tallies[0].turned_away()
+  var run = Simulation(busy, seed)
+  run.run_until(start + 2m + 1s)  // just after a round
+  under_way = run.controller.placements.map(placement => placement.count(:copying))
+  expect under_way[1] > 0 and under_way[2..].sum() > 50
+
+  run.run_until(busy.end)
+  expect run.tallies[0].turned_away()
     <= without.total().turned_away() + without.first_minutes[0].came() / 2
 }
 
