@@ -147,6 +147,13 @@ and nobody faster waits for it. [NOTES.md](NOTES.md) has the exact rules. Their 
 - "Copies ready" judges each episode alone, so a crowd that got no copies isn't called short.
 - If an episode's only copy is on a slow server, its first spare has to wait for that link.
 
+## Other limits
+- The slowest link sets the schedule, even if its server is drained or has no room. So later releases
+  can take tonight's room.
+- One dead server that held a copy can stop an estimate from ever falling.
+- An episode's only copy is never moved to make room for a hit.
+- Reclaiming doesn't choose which copies to keep so as to leave room for a drain.
+
 ## When a spare can pass back and forth
 Each plan follows the last one, so the plan settles, and making a copy doesn't by itself move others.
 But on full disks, an episode can still lose a spare and be given it again:
