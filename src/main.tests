@@ -926,3 +926,478 @@ test "a server's name can't forge a line, or send an escape to the terminal" wit
     expect run_command("in.json --seed 1") == CommandResult { stdout }
   })
 }
+
+test "a surprise hit's and a flop's estimates are corrected, and their copies follow"
+    with scenarios {
+  file = File {
+    start: at("20:00"),
+    end: at("21:00"),
+    servers: [Server { name: "a" }, Server { name: "b" }, Server { name: "c" }],
+    episodes: [
+      Episode { ..episode("surprise", at("20:20"), 10_000, ["a"]), actual_readers: 250_000 },
+      Episode { ..episode("flop", at("20:20"), 150_000, ["b"]), actual_readers: 20_000 },
+    ],
+    network: perfect_network,
+  }
+
+  stdout = """
+    EVENTS
+    2027-01-08 20:13:10  flop      copy ordered on a
+    2027-01-08 20:13:22  flop      copy confirmed on a
+    2027-01-08 20:22:10  surprise  estimate corrected to 247,070 readers
+    2027-01-08 20:22:10  flop      estimate corrected to 19,995 readers
+    2027-01-08 20:22:10  surprise  copy ordered on c
+    2027-01-08 20:22:22  surprise  copy confirmed on c
+    2027-01-08 20:22:30  surprise  copy ordered on b
+    2027-01-08 20:22:42  surprise  copy confirmed on b
+    2027-01-08 20:32:00  flop      copy reclaimed on a
+    2027-01-08 20:34:30  surprise  copy reclaimed on b
+    2027-01-08 20:49:10  surprise  copy reclaimed on c
+
+    READINESS AT RELEASE
+    Episode            Release  Copies ready  Served in first minute  Verdict
+    surprise  2027-01-08 20:20        1 of 1          7,970 of 7,970    ready
+    flop      2027-01-08 20:20        2 of 2              645 of 645    ready
+
+    READERS
+    Episode      Came   Served  Turned away: busy  No copy
+    surprise  142,872  142,872                  0        0
+    flop       11,492   11,492                  0        0
+
+    COPIES
+    Episode   At start  Moved  Reclaimed  At end  Canceled
+    surprise         1      2          2       1         0
+    flop             1      1          1       1         0
+
+    SERVERS
+    Server  Served  Peak readers/s  Peak disk MB  Sent MB
+    a       83,518      169 of 200   80 of 2,000       60
+    b       28,911       50 of 200   80 of 2,000       40
+    c       41,935       71 of 200   40 of 2,000       20
+
+    Ready at release: 2 of 2
+    Readers turned away: 0 of 154,364 (0.00%)
+    Copies moved: 3 (120 MB sent)
+    Copies reclaimed: 3
+    Messages: 3,171 sent, 0 duplicated, 0 lost
+
+    """
+  with_scenario(file, () => {
+    expect run_command("in.json --seed 1 --events") == CommandResult { stdout }
+  })
+}
+
+test "a drain cancels a copy, and a crash of its replacement makes the release late"
+    with scenarios {
+  file = File {
+    start: at("20:00"),
+    end: at("20:40"),
+    servers: [
+      Server { name: "a", transfer_kb_per_second: 500 },
+      Server { name: "b", transfer_kb_per_second: 500 },
+      Server { name: "c", transfer_kb_per_second: 500, drain_from: at("20:22") },
+    ],
+    episodes: [
+      episode("hit", at("20:30"), 150_000, ["a"]),
+      episode("old", at("18:00"), 50_000, ["b"]),
+    ],
+    network: perfect_network,
+    outages: [Outage { server: "b", kind: "crash", from: at("20:30"), until: at("20:35") }],
+  }
+
+  stdout = """
+    EVENTS
+    2027-01-08 20:21:00  hit  copy ordered on c
+    2027-01-08 20:22:00  hit  copy canceled on c
+    2027-01-08 20:22:00  hit  copy ordered on b
+    2027-01-08 20:23:32  hit  copy confirmed on b
+
+    READINESS AT RELEASE
+    Episode           Release  Copies ready  Served in first minute  Verdict
+    hit      2027-01-08 20:30        1 of 2          4,868 of 4,868     late
+
+    READERS
+    Episode    Came  Served  Turned away: busy  No copy
+    hit      37,550  37,550                  0        0
+    old       2,104   1,888                  0      216
+
+    COPIES
+    Episode  At start  Moved  Reclaimed  At end  Canceled
+    hit             1      1          0       2         1
+    old             1      0          0       1         0
+
+    SERVERS
+    Server  Served  Peak readers/s  Peak disk MB  Sent MB
+    a       29,755       99 of 200   40 of 2,000       71
+    b        9,683       36 of 200   80 of 2,000        0
+    c            0        0 of 200   40 of 2,000        0
+
+    Ready at release: 0 of 1
+    Readers turned away: 216 of 39,654 (0.54%)
+    Copies moved: 1 (71 MB sent)
+    Copies reclaimed: 0
+    Drain of c: empty since 2027-01-08 20:22
+    Messages: 2,028 sent, 0 duplicated, 33 lost
+
+    """
+  with_scenario(file, () => {
+    expect run_command("in.json --seed 1 --events") == CommandResult { stdout }
+  })
+}
+
+test "episodes go on the emptiest disks, and a debut is forecast from the others" with scenarios {
+  file = File {
+    start: at("20:00"),
+    end: at("20:40"),
+    servers: [Server { name: "서울", disk_mb: 35 }, Server { name: "busan", disk_mb: 34 }],
+    episodes: [
+      Episode {
+        title: "달빛 빵집 3",
+        release: at("20:30"),
+        panels: 20,
+        past_readers: [100_000, 200_000],
+      },
+      Episode { title: "첫 회", release: at("20:30"), panels: 60, past_readers: [] },
+      Episode { title: "at the end", release: at("20:40"), panels: 40, past_readers: [10_000] },
+    ],
+    network: perfect_network,
+  }
+
+  stdout = """
+    READINESS AT RELEASE
+    Episode               Release  Copies ready  Served in first minute  Verdict
+    달빛 빵집 3  2027-01-08 20:30        1 of 2          4,694 of 4,694    short
+    첫 회        2027-01-08 20:30        1 of 1          2,582 of 2,582    ready
+
+    READERS
+    Episode        Came  Served  Turned away: busy  No copy
+    달빛 빵집 3  37,340  37,340                  0        0
+    첫 회        20,124  20,124                  0        0
+    at the end        0       0                  0        0
+
+    COPIES
+    Episode      At start  Moved  Reclaimed  At end  Canceled
+    달빛 빵집 3         1      0          0       1         0
+    첫 회               1      0          0       1         0
+    at the end          1      0          0       1         0
+
+    SERVERS
+    Server  Served  Peak readers/s  Peak disk MB  Sent MB
+    서울    20,124       53 of 200      30 of 35        0
+    busan   37,340       96 of 200      30 of 34        0
+
+    Ready at release: 1 of 2
+    Readers turned away: 0 of 57,464 (0.00%)
+    Copies moved: 0 (0 MB sent)
+    Copies reclaimed: 0
+    Messages: 1,194 sent, 0 duplicated, 0 lost
+
+    """
+  with_scenario(file, () => {
+    expect run_command("in.json --seed 1") == CommandResult { stdout }
+  })
+}
+
+test "a drain stops at the copy that a minimum needs and has no other room for" with scenarios {
+  file = File {
+    start: at("20:00"),
+    end: at("20:30"),
+    min_copies: 2,
+    servers: [
+      Server { name: "a", drain_from: at("20:05") },
+      Server { name: "b" },
+      Server { name: "c", disk_mb: 40 },
+    ],
+    episodes: [
+      episode("first", at("10:00"), 0, ["a", "b"]),
+      episode("second", at("10:00"), 0, ["a", "b"]),
+    ],
+    network: perfect_network,
+  }
+
+  stdout = """
+    EVENTS
+    2027-01-08 20:05:00  first  copy ordered on c
+    2027-01-08 20:05:12  first  copy confirmed on c
+    2027-01-08 20:05:20  first  copy reclaimed on a
+
+    READINESS AT RELEASE
+    None in this run.
+
+    READERS
+    Episode  Came  Served  Turned away: busy  No copy
+    first       0       0                  0        0
+    second      0       0                  0        0
+
+    COPIES
+    Episode  At start  Moved  Reclaimed  At end  Canceled
+    first           2      1          1       2         0
+    second          2      0          0       2         0
+
+    MINIMUM COPIES
+    Episode  Minimum  Fewest sites  Sites at end  Seconds below
+    first          2             2             2              0
+    second         2             2             2              0
+
+    SERVERS
+    Server  Served  Peak readers/s  Peak disk MB  Sent MB
+    a            0        0 of 200   80 of 2,000       20
+    b            0        0 of 200   80 of 2,000       20
+    c            0        0 of 200      40 of 40        0
+
+    Ready at release: 0 of 0
+    Readers turned away: 0 of 0 (0.00%)
+    Copies moved: 1 (40 MB sent)
+    Copies reclaimed: 1
+    Below minimum at end: 0 of 2
+    Drain of a: 1 left
+    Messages: 1,501 sent, 0 duplicated, 0 lost
+
+    """
+  with_scenario(file, () => {
+    expect run_command("in.json --seed 1 --events") == CommandResult { stdout }
+  })
+}
+
+test "a hit takes the room of the unread episode's surplus copy" with scenarios {
+  file = File {
+    start: at("20:00"),
+    end: at("20:09"),
+    servers: [Server { name: "a" }, Server { name: "b", disk_mb: 80 }],
+    episodes: [
+      episode("read", at("18:00"), 20_000, ["a", "b"]),
+      episode("unread", at("18:00"), 0, ["a", "b"]),
+      episode("hit", at("20:08"), 150_000, ["a"]),
+    ],
+    network: perfect_network,
+  }
+
+  stdout = """
+    EVENTS
+    2027-01-08 20:01:30  unread  copy reclaimed on b
+    2027-01-08 20:01:30  hit     copy ordered on b
+    2027-01-08 20:01:42  hit     copy confirmed on b
+
+    READINESS AT RELEASE
+    Episode           Release  Copies ready  Served in first minute  Verdict
+    hit      2027-01-08 20:08        2 of 2          4,795 of 4,795    ready
+
+    READERS
+    Episode   Came  Served  Turned away: busy  No copy
+    read       240     240                  0        0
+    unread       0       0                  0        0
+    hit      4,795   4,795                  0        0
+
+    COPIES
+    Episode  At start  Moved  Reclaimed  At end  Canceled
+    read            2      0          0       2         0
+    unread          2      0          1       1         0
+    hit             1      1          0       2         0
+
+    SERVERS
+    Server  Served  Peak readers/s  Peak disk MB  Sent MB
+    a        2,652       49 of 200  120 of 2,000       40
+    b        2,383       48 of 200      80 of 80        0
+
+    Ready at release: 1 of 1
+    Readers turned away: 0 of 5,035 (0.00%)
+    Copies moved: 1 (40 MB sent)
+    Copies reclaimed: 1
+    Messages: 424 sent, 0 duplicated, 0 lost
+
+    """
+  with_scenario(file, () => {
+    expect run_command("in.json --seed 1 --events") == CommandResult { stdout }
+  })
+}
+
+test "one link carries a copy for readers, then releases in order, and then the old"
+    with scenarios {
+  file = File {
+    start: at("20:00"),
+    end: at("20:20"),
+    min_copies: 2,
+    servers: [
+      Server { name: "a", transfer_kb_per_second: 500 },
+      Server { name: "b", transfer_kb_per_second: 500 },
+    ],
+    episodes: [
+      episode("old", at("10:00"), 0, ["a"]),
+      episode("tomorrow", "2027-01-09 20:00", 0, ["a"]),
+      episode("tonight", at("23:00"), 0, ["a"]),
+      episode("out now", at("20:00"), 150_000, ["a"]),
+    ],
+    network: perfect_network,
+  }
+
+  stdout = """
+    EVENTS
+    2027-01-08 20:00:00  out now   copy ordered on b
+    2027-01-08 20:00:00  old       copy ordered on b
+    2027-01-08 20:00:00  tomorrow  copy ordered on b
+    2027-01-08 20:00:00  tonight   copy ordered on b
+    2027-01-08 20:01:32  out now   copy confirmed on b
+    2027-01-08 20:02:52  tonight   copy confirmed on b
+    2027-01-08 20:04:12  tomorrow  copy confirmed on b
+    2027-01-08 20:05:32  old       copy confirmed on b
+
+    READINESS AT RELEASE
+    Episode           Release  Copies ready  Served in first minute  Verdict
+    out now  2027-01-08 20:00        1 of 2          4,803 of 4,803     late
+
+    READERS
+    Episode     Came  Served  Turned away: busy  No copy
+    old            0       0                  0        0
+    tomorrow       0       0                  0        0
+    tonight        0       0                  0        0
+    out now   60,187  60,187                  0        0
+
+    COPIES
+    Episode   At start  Moved  Reclaimed  At end  Canceled
+    old              1      1          0       2         0
+    tomorrow         1      1          0       2         0
+    tonight          1      1          0       2         0
+    out now          1      1          0       2         0
+
+    MINIMUM COPIES
+    Episode   Minimum  Fewest sites  Sites at end  Seconds below
+    old             2             1             2            322
+    tomorrow        2             1             2            242
+    tonight         2             1             2            162
+    out now         2             1             2             82
+
+    SERVERS
+    Server  Served  Peak readers/s  Peak disk MB  Sent MB
+    a       33,645       97 of 200  160 of 2,000      160
+    b       26,542       45 of 200  160 of 2,000        0
+
+    Ready at release: 0 of 1
+    Readers turned away: 0 of 60,187 (0.00%)
+    Copies moved: 4 (160 MB sent)
+    Copies reclaimed: 0
+    Below minimum at end: 0 of 4
+    Messages: 1,234 sent, 0 duplicated, 0 lost
+
+    """
+  with_scenario(file, () => {
+    expect run_command("in.json --seed 1 --events") == CommandResult { stdout }
+  })
+}
+
+test "a night with sites, a drain, a slow link, outages and a bad network" with scenarios {
+  file = File {
+    start: at("20:00"),
+    end: at("21:30"),
+    servers: [
+      Server { name: "seoul-1", disk_mb: 160, transfer_kb_per_second: 1000, site: "seoul" },
+      Server { name: "seoul-2", disk_mb: 160, transfer_kb_per_second: 1000, site: "seoul" },
+      Server { name: "busan", disk_mb: 120, transfer_kb_per_second: 1000, drain_from: at("20:50") },
+      Server { name: "daegu", disk_mb: 120, transfer_kb_per_second: 1000, readers_per_second: 100 },
+      Server { name: "jeju", disk_mb: 120, transfer_kb_per_second: 100, readers_per_second: 100 },
+    ],
+    episodes: [
+      Episode { ..episode("hit", at("20:45"), 300_000, ["seoul-1"]), actual_readers: 500_000 },
+      episode("modest", at("20:45"), 60_000, ["busan"]),
+      Episode { ..episode("old", at("10:00"), 100_000, ["daegu", "busan"]), min_copies: 2 },
+    ],
+    network: Network {
+      max_delay_seconds: 5,
+      loss_percent: 15,
+      duplicate_percent: 10,
+      report_delay_seconds: 120,
+    },
+    outages: [
+      Outage { server: "seoul-2", kind: "cut_off", from: at("20:20"), until: at("20:30") },
+      Outage { server: "daegu", kind: "crash", from: at("20:55"), until: at("21:15") },
+    ],
+  }
+
+  stdout = """
+    EVENTS
+    2027-01-08 20:00:00  hit     copy ordered on seoul-2
+    2027-01-08 20:02:18  hit     copy confirmed on seoul-2
+    2027-01-08 20:02:20  hit     copy ordered on busan
+    2027-01-08 20:02:20  hit     copy ordered on daegu
+    2027-01-08 20:04:23  hit     copy confirmed on daegu
+    2027-01-08 20:04:38  hit     copy confirmed on busan
+    2027-01-08 20:21:10  hit     copy ordered on jeju
+    2027-01-08 20:34:37  hit     copy confirmed on jeju
+    2027-01-08 20:45:00  hit     copy reclaimed on jeju
+    2027-01-08 20:48:10  hit     estimate corrected to 503,626 readers
+    2027-01-08 20:48:10  hit     copy ordered on jeju
+    2027-01-08 20:50:00  hit     copy reclaimed on busan
+    2027-01-08 20:50:00  modest  copy ordered on seoul-1
+    2027-01-08 20:50:00  old     copy ordered on seoul-2
+    2027-01-08 20:52:04  old     copy confirmed on seoul-2
+    2027-01-08 20:52:10  old     copy reclaimed on busan
+    2027-01-08 20:53:06  modest  copy confirmed on seoul-1
+    2027-01-08 20:53:10  modest  copy reclaimed on busan
+    2027-01-08 21:00:18  hit     copy confirmed on jeju
+    2027-01-08 21:06:20  old     copy ordered on jeju
+    2027-01-08 21:14:40  hit     copy reclaimed on jeju
+    2027-01-08 21:15:10  hit     copy reclaimed on daegu
+    2027-01-08 21:17:16  old     copy confirmed on jeju
+    2027-01-08 21:25:00  old     copy reclaimed on jeju
+
+    READINESS AT RELEASE
+    Episode           Release  Copies ready  Served in first minute  Verdict
+    hit      2027-01-08 20:45        5 of 4        16,246 of 16,246    ready
+    modest   2027-01-08 20:45        1 of 1          1,950 of 1,950    ready
+
+    READERS
+    Episode     Came   Served  Turned away: busy  No copy
+    hit      300,018  300,018                  0        0
+    modest    35,983   35,983                  0        0
+    old          614      614                  0        0
+
+    COPIES
+    Episode  At start  Moved  Reclaimed  At end  Canceled
+    hit             1      5          4       2         0
+    modest          1      1          1       1         0
+    old             2      2          2       2         0
+
+    MINIMUM COPIES
+    Episode  Minimum  Fewest sites  Sites at end  Seconds below
+    hit            1             1             1              0
+    modest         1             1             1              0
+    old            2             1             2          1,200
+
+    SERVERS
+    Server    Served  Peak readers/s  Peak disk MB  Sent MB
+    seoul-1  143,661      106 of 200     80 of 160      139
+    seoul-2  123,987       97 of 200     80 of 160      116
+    busan     31,342      117 of 200    120 of 120       84
+    daegu     21,306       48 of 100     80 of 120       59
+    jeju      16,319       43 of 100     80 of 120        0
+
+    Ready at release: 2 of 2
+    Readers turned away: 0 of 336,615 (0.00%)
+    Copies moved: 8 (397 MB sent)
+    Copies reclaimed: 7
+    Below minimum at end: 0 of 3
+    Drain of busan: empty since 2027-01-08 20:53
+    Messages: 7,970 sent, 826 duplicated, 1,518 lost
+
+    """
+  with_scenario(file, () => {
+    expect run_command("in.json --seed 7 --events") == CommandResult { stdout }
+  })
+}
+
+test "a first copy that doesn't fit exits with 2" with scenarios {
+  file = File {
+    start: at("20:00"),
+    end: at("20:30"),
+    servers: [Server { name: "a", disk_mb: 60 }, Server { name: "b", disk_mb: 60 }],
+    episodes: [
+      Episode { title: "one", release: at("20:10"), past_readers: [1000] },
+      Episode { title: "two", release: at("20:10"), past_readers: [1000] },
+      Episode { title: "three", release: at("20:10"), past_readers: [1000] },
+    ],
+  }
+
+  stderr = "copies: \"three\" doesn't fit on \"a\"\n"
+  with_scenario(file, () => {
+    expect run_command("in.json --seed 1") == CommandResult { exit_code: 2, stderr }
+  })
+}
