@@ -1,25 +1,40 @@
 import random
 import ./cluster { Episode }
-import ./samples { cluster_of, episode_at, start, with_minimum }
+import ./samples { cluster_of, episode_at, placements_on, start, with_minimum }
+
+// Takes, by episode, the servers that hold it. Unless `readers` gives each one's readers a minute,
+// those that are out are expected as forecast, and the others aren't due for copying yet.
+fn plan_on(
+  fleet: Cluster,
+  held: [List<ServerId>],
+  readers: [Size]? = none,
+  relief: Relief = Relief {},
+  silent: ServerId? = none,
+  now: Moment = start,
+) -> Plan {
+  forecast = Forecast(fleet)
+  expected: List<Rate> = List.filled_by(held.size, id => {
+    if readers is some(counts) { return counts[id] * one_reader }
+    if fleet.episodes[id].release > now { 0 } else { forecast.expected(fleet, id, now) }
+  })
+
+  Plan(Situation {
+    cluster: fleet,
+    forecast,
+    placements: placements_on(fleet, held),
+    expected,
+    relief: List.filled(held.size, relief),
+    is_reachable: List.filled_by(fleet.servers.size, id => silent != id),
+    now,
+  })
+}
 
 // Each episode is its expected readers a minute, and the servers that hold it. A server's limit is
 // 6,000 a minute.
 fn plan_for(disks: [Size], episodes: [(Size, List<ServerId>)], silent: ServerId? = none) -> Plan {
   fleet = cluster_of(disks, episodes.map(_ => episode_at(start)))
-  placements =
-    episodes.map(((_, held)) => Placement(List.filled_by(disks.size, id => held.has(id))))
-  expected = episodes.map(((readers, _)) => Rate(readers * one_reader))
-  is_reachable = List.filled_by(disks.size, id => silent != id)
-  relief = episodes.map(_ => Relief {})
-  Plan(Situation {
-    cluster: fleet,
-    forecast: Forecast(fleet),
-    placements,
-    expected,
-    relief,
-    is_reachable,
-    now: start,
-  })
+  readers = episodes.map(((count, _)) => count)
+  plan_on(fleet, episodes.map(((_, held)) => held), readers, silent: silent)
 }
 
 fn Plan.winners(self) -> List<EpisodeId> { @spares.map(spare => spare.episode) }
@@ -50,38 +65,14 @@ test "a spare needs room for its own size, beside all that's planned before it" 
   var fleet = cluster_of([9, 3], List.filled(3, episode_at(start)))
   fleet.episodes[0].panels = 20
   fleet.episodes[1].panels = 11
-  placements = List.filled(3, Placement([true, false]))
-  expected: List<Rate> = [9000 * one_reader, 8000 * one_reader, 7000 * one_reader]
-  relief = List.filled(3, Relief {})
-  plan = Plan(Situation {
-    cluster: fleet,
-    forecast: Forecast(fleet),
-    placements,
-    expected,
-    relief,
-    is_reachable: [true, true],
-    now: start,
-  })
-
+  plan = plan_on(fleet, [[0], [0], [0]], readers: [9000, 8000, 7000])
   expect plan.homes == [[0, 1], [0], [0, 1]]
 }
 
 test "a crowded episode takes its turn by readers per copy, on the servers that relieve it" {
   fleet = cluster_of([3, 3, 1, 1, 1], List.filled(3, episode_at(start)))
-  placements = List.filled(3, Placement([true, true, false, false, false]))
-  expected: List<Rate> = [2000 * one_reader, 2500 * one_reader, 3000 * one_reader]
-  relief = List.filled(3, Relief { copies: 3, servers: [0, 1, 3, 4] })
-  is_reachable = List.filled(5, true)
-  plan = Plan(Situation {
-    cluster: fleet,
-    forecast: Forecast(fleet),
-    placements,
-    expected,
-    relief,
-    is_reachable,
-    now: start,
-  })
-
+  relief = Relief { copies: 3, servers: [0, 1, 3, 4] }
+  plan = plan_on(fleet, List.filled(3, [0, 1]), readers: [2000, 2500, 3000], relief: relief)
   expect plan.spares[3..]
     == [PlannedCopy { episode: 2, server: 3 }, PlannedCopy { episode: 1, server: 4 }]
 }
@@ -96,34 +87,24 @@ test "a copy that exists is preferred, and then one that displaces nothing" {
 fn homes_with_link(
   link: cluster.Amount,
   readers: Size,
-  held: [Bool],
+  take held: List<ServerId>,
   now: Moment = start,
 ) -> List<ServerId> {
   var fleet = cluster_of([1, 1, 1], [episode_at(start)])
   fleet.servers[0].transfer_kb_per_second = link
-  known = Situation {
-    cluster: fleet,
-    forecast: Forecast(fleet),
-    placements: [Placement(held)],
-    expected: [readers * one_reader],
-    relief: [Relief {}],
-    is_reachable: [true, true, true],
-    now,
-  }
-
-  Plan(known).homes[0]
+  plan_on(fleet, [held], readers: [readers], now: now).homes[0]
 }
 
 test "a much slower server gets a spare only when no other has room, or it has the copy already" {
-  expect homes_with_link(50, 2000, [false, true, false]) == [1, 0]
-  expect homes_with_link(49, 2000, [false, true, false]) == [1, 2]
-  expect homes_with_link(49, 9000, [false, true, false]) == [1, 2, 0]
-  expect homes_with_link(49, 2000, [true, true, false]) == [1, 0]
+  expect homes_with_link(50, 2000, [1]) == [1, 0]
+  expect homes_with_link(49, 2000, [1]) == [1, 2]
+  expect homes_with_link(49, 9000, [1]) == [1, 2, 0]
+  expect homes_with_link(49, 2000, [0, 1]) == [1, 0]
 }
 
 test "an episode keeps its copy on a fast link until its rush is over" {
-  expect homes_with_link(49, 10, [true, true, false], start + 9m - 1s) == [1]
-  expect homes_with_link(49, 10, [true, true, false], start + 9m) == [0]
+  expect homes_with_link(49, 10, [0, 1], start + 9m - 1s) == [1]
+  expect homes_with_link(49, 10, [0, 1], start + 9m) == [0]
 }
 
 test "nothing is copied to or from a silent server" {
@@ -150,24 +131,6 @@ test "matches an election by highest averages" (readers: [Hit; 4], seats: Seats)
   var episodes = List<(Size, List<ServerId>)>()
   for count in readers { episodes.push((count, [0])) }
   expect plan_for(disks, episodes).winners() == elected
-}
-
-// The episodes that are out are expected as forecast, and the others aren't due for copying yet.
-fn plan_on(fleet: Cluster, held: [List<ServerId>], silent: ServerId? = none) -> Plan {
-  forecast = Forecast(fleet)
-  expected: List<Rate> = List.filled_by(held.size, id => {
-    if fleet.episodes[id].release > start { 0 } else { forecast.expected(fleet, id, start) }
-  })
-
-  Plan(Situation {
-    cluster: fleet,
-    forecast,
-    placements: held.map(ids => Placement(List.filled_by(fleet.servers.size, id => ids.has(id)))),
-    expected,
-    relief: held.map(_ => Relief {}),
-    is_reachable: List.filled_by(fleet.servers.size, id => silent != id),
-    now: start,
-  })
 }
 
 const unread_pair = with_minimum(2, episode_at(start + 24h))

@@ -1,7 +1,8 @@
 import ./cluster { Episode }
 import ./message { Traffic }
+import ./placement { Status }
 import ./replica { Order, Receipt }
-import ./samples { cluster_of, episode_at, start, with_minimum }
+import ./samples { cluster_of, episode_at, placements_on, start, with_minimum }
 
 // A controller whose servers finish every order at once, unless they're silent.
 type Bench {
@@ -11,17 +12,29 @@ type Bench {
   silent: List<ServerId> = [],
 }
 
-// There are four servers, each with room for one episode.
-fn Bench.new(episodes: [(Episode, List<ServerId>)]) -> Bench {
-  fleet = cluster_of([1, 1, 1, 1], episodes.map(((episode, _)) => episode))
-  placements = episodes.map(((_, held)) => Placement(List.filled_by(4, id => held.has(id))))
+// An episode, and the servers that have it at the start.
+type Stored = (Episode, List<ServerId>)
+
+// Each disk has room for that many episodes.
+fn Bench.new(episodes: [Stored], disks: [Size] = [1, 1, 1, 1]) -> Bench {
+  fleet = cluster_of(disks, episodes.map(((episode, _)) => episode))
+  placements = placements_on(fleet, episodes.map(((_, held)) => held))
   Bench { fleet, controller: Controller(fleet, placements, start) }
+}
+
+// Returns, by server, the instructions that are sent now. Nobody answers them, and no time passes.
+fn Bench.tick(edit self) -> List<List<Instruction>> {
+  messages = @controller.tick(@fleet, @now)
+  List.filled_by(messages.size, server => {
+    :to_server(to, :instructions(given)) = messages[server] else panic("it only sends instructions")
+    expect to == server
+    given
+  })
 }
 
 fn Bench.run_for(edit self, length: Duration) {
   for _ in 0..length.seconds() {
-    for message in @controller.tick(@fleet, @now) {
-      :to_server(server, :instructions(given)) = message else panic("it only sends instructions")
+    for server, given in @tick() {
       receipts = given.map(one => {
         (one.episode, Receipt { version: one.order.version, is_complete: one.order.keep })
       })
@@ -33,8 +46,30 @@ fn Bench.run_for(edit self, length: Duration) {
   }
 }
 
-fn Bench.holders(self, episode: EpisodeId) -> List<ServerId> {
-  @controller.placements[episode].servers_with(:confirmed)
+// The server answers, with no news of any copy.
+fn Bench.hear_from(edit self, server: ServerId) { @controller.receive(server, :receipts([]), @now) }
+
+// The server hasn't been heard from since this time, and doesn't answer from now on.
+fn Bench.silence(edit self, server: ServerId, since: Moment) {
+  @controller.last_heard[server] = since
+  @silent.push(server)
+}
+
+fn Bench.drain(edit self, servers: [ServerId]) {
+  for id in servers { @fleet.servers[id].drain_from = @now }
+}
+
+fn Bench.holders(self, episode: EpisodeId, status: Status = :confirmed) -> List<ServerId> {
+  @controller.placements[episode].servers_with(status)
+}
+
+fn Bench.events(self) -> List<Event> { @controller.journal.map(((_, event)) => event) }
+
+// What has happened to the first episode's copies.
+fn Bench.changes(self) -> List<(ServerId, CopyChange)> {
+  @events().filter_map(event => {
+    if event is :copy_changed(0, server, change) { (server, change) } else { none }
+  })
 }
 
 test "copies wait for their start, double each round, and fade to one" {
@@ -63,8 +98,7 @@ test "an unanswered order is repeated, after the removal that makes room for it"
   }
 
   fetch = Instruction { episode: 0, order: Order { version: 1, keep: true }, sources: [0] }
-  expect bench.controller.tick(bench.fleet, bench.now)[2]
-    == :to_server(2, :instructions([removal, fetch]))
+  expect bench.tick()[2] == [removal, fetch]
 }
 
 test "a copy that a silent server never confirms is made elsewhere" {
@@ -117,15 +151,13 @@ test "panels are fetched only from confirmed copies on servers that aren't silen
   bench.silent = [0]
   bench.run_for(bench.controller.copying_starts[0] - start)
   fetch = Instruction { episode: 0, order: Order { version: 1, keep: true }, sources: [1] }
-  expect bench.controller.tick(bench.fleet, bench.now)[2] == :to_server(2, :instructions([fetch]))
+  expect bench.tick()[2] == [fetch]
 }
 
 test "a server is told to fetch the most wanted episode first" {
-  fleet = cluster_of([1, 1, 2], [episode_at(start, 20_000), episode_at(start, 25_000)])
-  placements: List<Placement> = [Placement([true, false, false]), Placement([false, true, false])]
-  var controller = Controller(fleet, placements, start)
-  expect controller.tick(fleet, start)[2] is :to_server(2, :instructions(given))
-    and given.map(one => one.episode) == [1, 0]
+  var bench =
+    Bench([(episode_at(start, 20_000), [0]), (episode_at(start, 25_000), [1])], disks: [1, 1, 2])
+  expect bench.tick()[2].map(one => one.episode) == [1, 0]
 }
 
 test "a copy is reclaimed ten minutes after it was last planned, to the round" {
@@ -141,19 +173,16 @@ test "a copy is reclaimed ten minutes after it was last planned, to the round" {
 }
 
 test "room is made by reclaiming the least read copy, and no more than it takes" {
-  episodes = [
-    episode_at(start, 20_000),
-    episode_at(start, 900),
-    episode_at(start, 300),
-    episode_at(start, 600),
+  episodes: List<Stored> = [
+    (episode_at(start, 20_000), [0]),
+    (episode_at(start, 900), [0, 1]),
+    (episode_at(start, 300), [0, 1]),
+    (episode_at(start, 600), [0, 1]),
   ]
-  fleet = cluster_of([9, 3], episodes)
-  placements = List.filled_by(4, id => Placement([true, id > 0]))
-  var controller = Controller(fleet, placements, start)
-  controller.receive(0, :receipts([]), start)
-  _ = controller.tick(fleet, start)
-  expect controller.journal.map(((_, event)) => event)
-    == [:copy_changed(2, 1, :reclaimed), :copy_changed(0, 1, :ordered)]
+  var bench = Bench(episodes, disks: [9, 3])
+  bench.hear_from(0)
+  _ = bench.tick()
+  expect bench.events() == [:copy_changed(2, 1, :reclaimed), :copy_changed(0, 1, :ordered)]
 }
 
 test "a copy that's withdrawn before it's confirmed counts as canceled" {
@@ -161,9 +190,9 @@ test "a copy that's withdrawn before it's confirmed counts as canceled" {
   bench.silent = [1]
   bench.run_for(30m)
   bench.silent = []
-  bench.controller.receive(1, :receipts([]), bench.now)
+  bench.hear_from(1)
   bench.run_for(instruction_period)
-  changes = bench.controller.journal.filter_map(((_, event)) => {
+  changes = bench.events().filter_map(event => {
     if event is :copy_changed(_, 1, change) { change } else { none }
   })
 
@@ -174,7 +203,7 @@ test "a copy that's withdrawn before it's confirmed counts as canceled" {
 test "two episodes that open together don't pass a spare back and forth" {
   var bench = Bench([(episode_at(start, 100_000), [0]), (episode_at(start, 200_000), [1])])
   bench.run_for(5m)
-  expect bench.controller.journal.count(((_, event)) => event is :copy_changed(_, _, :ordered)) == 2
+  expect bench.events().count(event => event is :copy_changed(_, _, :ordered)) == 2
 }
 
 type Multiple = Int where 1 <= it <= 6
@@ -193,9 +222,8 @@ test "episodes that open together share the spares by their audiences, in every 
     copies[per_copy.find_max_by(readers => readers) else panic("there are three")] += 1
   }
 
-  fleet = cluster_of(List.filled(3 + spares, 1), audiences.map(count => episode_at(start, count)))
-  placements = List.filled_by(3, id => Placement(List.filled_by(3 + spares, at => at == id)))
-  var bench = Bench { fleet, controller: Controller(fleet, placements, start) }
+  episodes: List<Stored> = List.filled_by(3, id => (episode_at(start, audiences[id]), [id]))
+  var bench = Bench(episodes, disks: List.filled(3 + spares, 1))
   for _ in 0..30 {
     bench.run_for(instruction_period)
     expect bench.controller.planned.map(homes => homes.size) == copies
@@ -218,20 +246,21 @@ test "an estimate doesn't fall without a report from a server whose copy is unco
 test "a fast server that comes back doesn't wait for the copy that a slow one has begun" {
   var bench = Bench([(episode_at(start + 5m, 20_000), [0])])
   bench.fleet.servers[1].transfer_kb_per_second = 1
-  bench.controller.last_heard = [start, start, start - 1h, start - 1h]
-  _ = bench.controller.tick(bench.fleet, start)
-  expect bench.controller.placements[0].servers_with(:copying) == [1]
+  for id in 2..4 { bench.silence(id, since: start - 1h) }
+  _ = bench.tick()
+  expect bench.holders(0, :copying) == [1]
 
-  bench.controller.receive(2, :receipts([]), start)
-  _ = bench.controller.tick(bench.fleet, start + instruction_period)
-  expect bench.controller.placements[0].servers_with(:copying) == [1, 2]
+  bench.hear_from(2)
+  bench.now += instruction_period
+  _ = bench.tick()
+  expect bench.holders(0, :copying) == [1, 2]
 }
 
 test "no panel is fetched from a server that's much slower than another with the episode" {
   var bench = Bench([(episode_at(start, 60_000), [0, 1])])
   bench.fleet.servers[0].transfer_kb_per_second = 1
   fetch = Instruction { episode: 0, order: Order { version: 1, keep: true }, sources: [1] }
-  expect bench.controller.tick(bench.fleet, start)[2] == :to_server(2, :instructions([fetch]))
+  expect bench.tick()[2] == [fetch]
 }
 
 const old_pair = with_minimum(2, episode_at(start - 1h))
@@ -260,14 +289,15 @@ test "a hit takes the room of a surplus copy, but not of a standing one" {
 test "a standing copy that's under way keeps its room" {
   var bench = Bench([(old_pair, [0]), (with_minimum(2, episode_at(start, 100)), [1])])
   bench.fleet.servers[3].disk_kb = 0
-  bench.controller.last_heard[1] = start - 1h
-  _ = bench.controller.tick(bench.fleet, start)
-  bench.controller.receive(1, :receipts([]), start)
+  bench.silence(1, since: start - 1h)
+  _ = bench.tick()
+  bench.hear_from(1)
 
   // Nor does it lose it if its own source falls silent.
-  bench.controller.last_heard[0] = each(start, start - 1h)
-  _ = bench.controller.tick(bench.fleet, start + instruction_period)
-  expect bench.controller.journal.map(((_, event)) => event) == [:copy_changed(0, 2, :ordered)]
+  bench.silence(0, since: each(start, start - 1h))
+  bench.now += instruction_period
+  _ = bench.tick()
+  expect bench.events() == [:copy_changed(0, 2, :ordered)]
 }
 
 // Server 1 is last heard at the start, so it's silent from 64 seconds later.
@@ -297,8 +327,7 @@ test "an unconfirmed standing copy is waited for too" {
 test "the wait for repair holds up neither a spare nor a copy at a third site" {
   episode = each(with_minimum(2, episode_at(start + 10m, 20_000)), with_minimum(3, old_pair))
   var bench = Bench([(episode, [0, 1])])
-  bench.controller.last_heard[1] = start - 2m
-  bench.silent = [1]
+  bench.silence(1, since: start - 2m)
   bench.run_for(5m)
   expect bench.holders(0) == [0, 1, 2]
 }
@@ -306,8 +335,7 @@ test "the wait for repair holds up neither a spare nor a copy at a third site" {
 test "a site that's waited for gets no other copy until the wait is over" {
   var bench = Bench([(with_minimum(3, old_pair), [0, 1])])
   bench.fleet.servers[2].site = 1
-  bench.controller.last_heard[1] = start - 2m
-  bench.silent = [1]
+  bench.silence(1, since: start - 2m)
   bench.run_for(9m)
   expect bench.holders(0) == [0, 1, 3]
   bench.run_for(1m)
@@ -322,40 +350,22 @@ test "a server is told to fetch for readers, then for releases, and then for old
     episode_at(start + 1m, 10_000),
     episode_at(start, 20_000),
   ]
-  fleet = cluster_of([5, 5], episodes.map(episode => with_minimum(2, episode)))
-  var controller = Controller(fleet, List.filled(5, Placement([true, false])), start)
-  controller.behind_until = none  // as if the run had begun in time for every release
-  :to_server(1, :instructions(given)) = controller.tick(fleet, start)[1] else panic("it's for 1")
+  var bench = Bench(episodes.map(episode => (with_minimum(2, episode), [0])), disks: [5, 5])
+  bench.controller.behind_until = none  // as if the run had begun in time for every release
+  given = bench.tick()[1]
   expect given.map(one => one.episode) == [4, 3, 2, 1, 0]
   expect given.map(one => one.purpose)
     == [:readers, :readers, :precaution_by(start + 1h), :precaution_by(start + 2h), :precaution]
 }
 
 test "of a hit's standing copies, only those that its readers call for go first" {
-  fleet = cluster_of([1, 1, 1, 1], [with_minimum(4, episode_at(start, 40_000))])
-  var controller = Controller(fleet, [Placement([true, true, false, false])], start)
-  purposes = controller.tick(fleet, start).flat_map(message => {
-    :to_server(_, :instructions(given)) = message else panic("it only sends instructions")
-    given.map(one => one.purpose)
-  })
-
-  expect purposes == [:readers, :precaution]
-}
-
-fn Bench.drain(edit self, servers: [ServerId]) {
-  for id in servers { @fleet.servers[id].drain_from = @now }
-}
-
-// What has happened to the first episode's copies.
-fn Bench.changes(self) -> List<(ServerId, CopyChange)> {
-  @controller.journal.filter_map(((_, event)) => {
-    if event is :copy_changed(0, server, change) { (server, change) } else { none }
-  })
+  var bench = Bench([(with_minimum(4, episode_at(start, 40_000)), [0, 1])])
+  expect bench.tick().flat_map(given => given.map(one => one.purpose)) == [:readers, :precaution]
 }
 
 test "a draining server's spare is reclaimed at once, even before its release" {
   var bench = Bench([(episode_at(start + each(-1m, 0s, 1m), 20_000), [0, 1])])
-  bench.controller.receive(1, :receipts([]), start)
+  bench.hear_from(1)
   bench.drain([0])
   bench.run_for(1s)
   expect bench.changes() == [(0, :reclaimed), (2, :ordered), (2, :confirmed)]
@@ -399,8 +409,7 @@ test "if every server drains, an episode stays on the one with the fastest link"
 
 test "a drain doesn't count on a silent server's copy, but waits for its repair" {
   var bench = Bench([(episode_at(start - 1h), [0, 1])])
-  bench.controller.last_heard[1] = start - 2m
-  bench.silent = [1]
+  bench.silence(1, since: start - 2m)
   bench.drain([0])
   bench.run_for(9m)
   expect bench.changes() == []
@@ -410,8 +419,7 @@ test "a drain doesn't count on a silent server's copy, but waits for its repair"
 
 test "that wait doesn't hold up a hit that's only on the draining server" {
   var bench = Bench([(episode_at(start + 5m, 20_000), [0, 1])])
-  bench.controller.last_heard[1] = start - 2m
-  bench.silent = [1]
+  bench.silence(1, since: start - 2m)
   bench.drain([0])
   bench.run_for(1m)
   expect bench.holders(0) == [1, 2, 3]
@@ -431,7 +439,7 @@ test "a silent, draining server isn't told again to make a copy, which is cancel
   bench.silent = [1]
   bench.run_for(2m)
   bench.drain([1])
-  expect bench.controller.tick(bench.fleet, bench.now)[1] == :to_server(1, :instructions([]))
+  expect bench.tick()[1] == []
   expect bench.changes() == [(1, :ordered), (2, :ordered), (2, :confirmed)]
 
   bench.silent = []
@@ -446,10 +454,9 @@ test "copies off a draining server take their turns as standing copies do" {
     episode_at(start + 1h),
     episode_at(start, 20_000),
   ]
-  var fleet = cluster_of([4, 4], episodes)
-  fleet.servers[0].drain_from = start
-  var controller = Controller(fleet, List.filled(4, Placement([true, false])), start)
-  :to_server(1, :instructions(given)) = controller.tick(fleet, start)[1] else panic("it's for 1")
+  var bench = Bench(episodes.map(episode => (episode, [0])), disks: [4, 4])
+  bench.drain([0])
+  given = bench.tick()[1]
   expect given.map(one => one.episode) == [3, 2, 1, 0]
   expect given.map(one => one.purpose)
     == [:readers, :precaution_by(start + 1h), :precaution_by(start + 2h), :precaution]
@@ -461,8 +468,7 @@ test "a copy off a draining server still gives way after another has taken its p
   bench.drain([0])
   bench.run_for(20m)
   expect bench.holders(0) == [2]
-  expect bench.controller.tick(bench.fleet, bench.now)[1] is :to_server(1, :instructions([given]))
-    and given.purpose == :precaution_by(start + 1h)
+  expect bench.tick()[1] is [given] and given.purpose == :precaution_by(start + 1h)
 }
 
 test "a drain counts on the servers that have answered, and not on a report" {
@@ -473,7 +479,7 @@ test "a drain counts on the servers that have answered, and not on a report" {
   bench.run_for(30s)
   expect bench.changes() == []
 
-  bench.controller.receive(2, :receipts([]), bench.now)
+  bench.hear_from(2)
   bench.run_for(1s)
   expect bench.changes() == [(0, :reclaimed)]
 }
@@ -488,15 +494,15 @@ test "no copy fades for the sake of one on a server that has yet to answer" {
 
 // The hit needs one of the two copies on server 2 to go. The less read is also on server 0.
 test "room is made from a copy that can be spared, while another waits for an answer" {
-  episodes = [episode_at(start, 40_000), episode_at(start, 300), episode_at(start, 600)]
-  fleet = cluster_of([4, 4, 2], episodes)
-  placements =
-    [[true, true, false], [true, false, true], [false, true, true]].map(row => Placement(row))
-  var controller = Controller(fleet, placements, start)
-  controller.receive(1, :receipts([]), start)
-  _ = controller.tick(fleet, start)
-  expect controller.journal.map(((_, event)) => event)
-    == [:copy_changed(2, 2, :reclaimed), :copy_changed(0, 2, :ordered)]
+  episodes: List<Stored> = [
+    (episode_at(start, 40_000), [0, 1]),
+    (episode_at(start, 300), [0, 2]),
+    (episode_at(start, 600), [1, 2]),
+  ]
+  var bench = Bench(episodes, disks: [4, 4, 2])
+  bench.hear_from(1)
+  _ = bench.tick()
+  expect bench.events() == [:copy_changed(2, 2, :reclaimed), :copy_changed(0, 2, :ordered)]
 }
 
 // Each of the four episodes fills about a fifth of a server, so it wants a second copy.
@@ -509,13 +515,11 @@ test "a second copy gives way, unless it's scheduled or its episode could be a s
     (1h, Purpose.readers),
   ] {
     readers = if opens_in < 0s { 21_000 } else { 12_000 }
-    fleet = cluster_of([2, 2, 2, 2], List.filled(4, episode_at(start + opens_in, readers)))
-    placements = List.filled_by(4, id => Placement(List.filled_by(4, at => at == id)))
-    var bench = Bench { fleet, controller: Controller(fleet, placements, start) }
+    episodes: List<Stored> = List.filled_by(4, id => (episode_at(start + opens_in, readers), [id]))
+    var bench = Bench(episodes, disks: [2, 2, 2, 2])
     bench.run_for(max(bench.controller.copying_starts[0] - start, 0s))
     while bench.now < bench.controller.next_round { bench.run_for(1s) }
-    expect bench.controller.tick(fleet, bench.now)[1] is :to_server(1, :instructions([given, ..]))
-      and given.purpose == purpose
+    expect bench.tick()[1] is [given, ..] and given.purpose == purpose
   }
 }
 
@@ -523,9 +527,7 @@ test "a second copy gives way, unless it's scheduled or its episode could be a s
 test "an episode keeps the same copy until another expects more readers" {
   is_surprise = each(false, true)
   second = if is_surprise { episode_at(start, 100) } else { episode_at(start + 15m, 900_000) }
-  fleet = cluster_of([1, 3, 3], [episode_at(start, 40_000), second])
-  placements: List<Placement> = [Placement([true, false, false]), Placement([false, true, false])]
-  var bench = Bench { fleet, controller: Controller(fleet, placements, start) }
+  var bench = Bench([(episode_at(start, 40_000), [0]), (second, [1])], disks: [1, 3, 3])
   bench.run_for(2m)
   expect bench.holders(0) == [0, 1, 2] and bench.controller.planned[0][0] == 0
 

@@ -1,7 +1,6 @@
 import ./demand { one_reader }
 import ./forecast { Forecast }
-import ./placement { Placement }
-import ./samples { cluster_of, episode_at, start }
+import ./samples { cluster_of, episode_at, placements_on, start }
 
 // Each of the four servers can serve 6,000 readers a minute, of which 4,800 are counted on.
 data Row {
@@ -15,8 +14,7 @@ data Row {
 fn Crowding.relief_for(edit self, rows: [Row], silent: ServerId? = none) -> List<Relief> {
   fleet =
     cluster_of([9, 9, 9, 9], rows.map(row => episode_at(start + row.opens_in, row.readers * 10)))
-  placements =
-    rows.map(row => Placement(List.filled_by(4, id => (row.homes + row.unplanned).has(id))))
+  placements = placements_on(fleet, rows.map(row => row.homes + row.unplanned))
   expected = rows.map(row => Rate(if row.is_due { row.readers * one_reader } else { 0 }))
   relief = rows.map(_ => Relief {})
   is_reachable = List.filled_by(4, id => silent != id)

@@ -1,5 +1,6 @@
 // Small clusters for the tests of single nodes.
-import ./cluster { Amount, Cluster, Count, Episode, ServerLimits }
+import ./cluster { Amount, Cluster, Count, Episode, ServerId, ServerLimits }
+import ./placement { Placement }
 
 pub const start = Moment.epoch()
 
@@ -22,4 +23,9 @@ pub fn cluster_of(disks: [Size], take episodes: List<Episode>) -> Cluster {
   })
 
   Cluster { servers, episodes, rush: 9m, margin: 5m, max_delay: 1s }
+}
+
+// Takes, by episode, the servers that begin with a copy.
+pub fn placements_on(fleet: Cluster, held: [List<ServerId>]) -> List<Placement> {
+  held.map(ids => Placement(List.filled_by(fleet.servers.size, id => ids.has(id))))
 }
