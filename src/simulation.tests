@@ -2,19 +2,11 @@ import ./apportion
 import ./cluster { Amount, Count, Episode, ServerLimits }
 import ./network { Faults, Outage, OutageKind }
 import ./samples { cluster_of, episode_at, start, with_minimum }
-import ./scenario as scenario_file
-
-const small_file: [u8] = embed "../scenarios/small.json"
-const friday_file: [u8] = embed "../scenarios/friday.json"
-
-fn finished(scenario: Scenario, seed: Int = 1) -> Simulation {
-  var run = Simulation(scenario, seed)
-  run.run_until(scenario.end)
-  run
-}
+import ./whole_runs/nights { busy_friday, small_night }
+import ./whole_runs/outcomes { finished }
 
 test "with no margin and a lossy network, the copies are ready at release, and later reclaimed" {
-  var small = scenario_file.parse(small_file)
+  var small = small_night()
   small.cluster.margin = 0s
   small.faults.loss_percent = each(0, 10)
   run = finished(small, each(0..10))
@@ -24,16 +16,16 @@ test "with no margin and a lossy network, the copies are ready at release, and l
 }
 
 test "when no message gets through, the first copies go on serving" {
-  var small = scenario_file.parse(small_file)
+  var small = small_night()
   small.faults.loss_percent = 100
   run = finished(small)
   expect run.openings[0].ready == [1]
   expect run.total().too_busy > 0 and run.total().no_copy == 0
-  expect run.total().came() == finished(scenario_file.parse(small_file)).total().came()
+  expect run.total().came() == finished(small_night()).total().came()
 }
 
 test "a surprise hit turns readers away only until its traffic is reported" {
-  var small = scenario_file.parse(small_file)
+  var small = small_night()
   small.cluster.episodes[0].forecast_readers = 1000
   small.faults.report_delay = each(1m, 10m)
   reported = small.cluster.episodes[0].release + 1m + small.faults.report_delay
@@ -49,7 +41,7 @@ test "a surprise hit turns readers away only until its traffic is reported" {
 }
 
 test "a crash in the middle of copying only delays it" {
-  var small = scenario_file.parse(small_file)
+  var small = small_night()
   from = Simulation(small, 1).controller.copying_starts[0] + 20s
   small.faults.outages = [Outage { server: each(0..3), kind: :crash, from, until: from + 3m }]
   expect finished(small).openings[0].ready == [0, 1, 2]
@@ -58,7 +50,7 @@ test "a crash in the middle of copying only delays it" {
 // Server 0 is partway through its copy. No message gets through again, so it can only finish, or
 // ask for the rest, if it remembers something.
 test "a crash loses a server's memory but not its disk, and being cut off loses neither" {
-  var small = scenario_file.parse(small_file)
+  var small = small_night()
   var rehearsal = Simulation(small, 1)
   while rehearsal.servers[0].downlink.queue.is_empty() { rehearsal.run_until(rehearsal.now + 1s) }
 
@@ -81,7 +73,7 @@ test "a crash loses a server's memory but not its disk, and being cut off loses 
 }
 
 test "a crashed server isn't ready, but one that's cut off is" {
-  var small = scenario_file.parse(small_file)
+  var small = small_night()
   from = small.cluster.episodes[0].release
   small.faults.outages = [
     Outage { server: 0, kind: :crash, from, until: from + 1m },
@@ -91,13 +83,13 @@ test "a crashed server isn't ready, but one that's cut off is" {
 }
 
 test "on a busy Friday, every planned copy is ready at its release" {
-  run = finished(scenario_file.parse(friday_file), each(0..5))
+  run = finished(busy_friday(), each(0..5))
   expect run.openings.size == 4
   for opening in run.openings { expect opening.ready.size >= opening.planned }
 }
 
 test "with many releases at once, the plan settles before they open" {
-  var busy = scenario_file.parse(friday_file)
+  var busy = busy_friday()
   for edit limits in busy.cluster.servers { limits.disk_kb = 10_000_000 }
   model = busy.cluster.episodes[1]
   busy.actual_readers = List.filled_by(30, rank => 500_000 / (rank + 1))
@@ -380,7 +372,7 @@ test "no estimate falls below the real audience, whatever happens to the reports
 }
 
 test "a flop on fifty servers is noticed within minutes, though messages are lost" {
-  var flop = scenario_file.parse(small_file)
+  var flop = small_night()
   flop.cluster.servers = List.filled(50, flop.cluster.servers[0])
   flop.is_stored = List.filled(2, List.filled(50, true))
   flop.actual_readers[0] = 0
@@ -485,62 +477,6 @@ fn Simulation.orders(self) -> List<(EpisodeId, ServerId)> {
 
 fn Simulation.percent_turned_away(self) -> F64 {
   100.0 * F64(@total().turned_away()) / F64(@total().came())
-}
-
-test "ten modest episodes that are stored on the same two servers get copies on idle ones" {
-  run = finished(night(10, List.filled(10, full_episode(180_000)), [0, 1]), each(1..=5))
-  expect run.percent_turned_away() <= 0.1
-  expect Set.of(run.orders()).size == run.orders().size <= 20
-}
-
-// Episodes of any size open together on up to four servers, with up to three times the readers that
-// those can serve. The cluster as a whole is no more than half full.
-fn random_crowd(seed: u32) -> Scenario {
-  var rng = random.new(seed)
-  weights = List.filled_by(rng.between(4, 16), _ => rng.between(1, 4))
-  var given = night(rng.between(8, 12), weights.map(_ => full_episode(0)), [])
-  link = [200, 1000, 5000][rng.below(3)]
-  for edit limits in given.cluster.servers {
-    limits.transfer_kb_per_second = link
-    limits.readers_per_second = [100, 200, 400][rng.below(3)]
-  }
-
-  capacities = given.cluster.servers.map(limits => Int(limits.readers_per_second))
-  used = rng.between(2, 4)
-  per_second = min(capacities[..used].sum() * rng.between(1, 3), capacities.sum() / 2)
-  for id, weight in weights {
-    // A 31st of an audience comes in the first minute.
-    readers = Count(per_second * 60 * 31 * weight / weights.sum())
-    given.cluster.episodes[id] = Episode { ..full_episode(readers), panels: rng.between(10, 80) }
-    given.actual_readers[id] = readers
-    home = rng.below(used)
-    for server in 0..used {
-      given.is_stored[id][server] = server == home or rng.chance(0.8)
-    }
-  }
-
-  given.faults.loss_percent = rng.below(6)
-  first = Simulation(given, seed).controller.copying_starts.min() else panic("there's an episode")
-  Scenario { ..given, start: first.round_down(1m), end: start + 1h }
-}
-
-test "a crowd is served by the idle servers from its release, wherever it was stored" (seed: u32) {
-  set_time_limit(120s)
-  run = finished(random_crowd(seed), seed)
-  expect run.percent_turned_away() <= 0.1
-  for opening in run.openings { expect opening.ready.size >= opening.planned }
-  expect Set.of(run.orders()).size == run.orders().size
-}
-
-test "a crowd doesn't pass spares back and forth when there's room for only a few" (seed: u32) {
-  set_time_limit(120s)
-  var rng = random.new(seed), given = random_crowd(seed)
-  for id, server in Simulation(given, seed).servers {
-    given.cluster.servers[id].disk_kb = server.storage.used_kb + 20_000 * rng.below(4)
-  }
-
-  orders = finished(given, seed).orders()
-  expect Set.of(orders).size == orders.size
 }
 
 test "a modest episode is on time though a hit becomes due just before it opens" {
@@ -1002,56 +938,6 @@ test "a surprise hit's copies wait neither for a catalog's second copies nor for
   run.run_until(busy.end)
   expect run.tallies[0].turned_away()
     <= without.total().turned_away() + without.first_minutes[0].came() / 2
-}
-
-// The first servers are archives, with large disks and low reader limits, so the episodes' standing
-// copies go there. The others can each serve 1,000 readers a second.
-fn with_archives(limits: [Amount], others: Size, episodes: [Episode]) -> Scenario {
-  var given = night(limits.size + others, episodes.map(one => with_minimum(limits.size, one)), [])
-  for id, edit server in given.cluster.servers {
-    server.transfer_kb_per_second = 2000
-    server.disk_kb = if id < limits.size { 20_000_000 } else { 5_000_000 }
-    server.readers_per_second = limits.get(id) else 1000
-  }
-
-  for id, edit row in given.is_stored { row[id % limits.size] = true }
-  given.faults.loss_percent = 5
-  Scenario { ..given, start: start - 1h, end: start + 5h }
-}
-
-fn expect_crowd_to_fade_once(given: Scenario, seed: Int) {
-  run = finished(given, seed)
-  expect run.percent_turned_away() <= 0.01
-  expect Set.of(run.orders()).size == run.orders().size
-  for id, episode in given.cluster.episodes { expect run.copies(id) == episode.min_copies }
-}
-
-test "a crowd keeps its spares for as long as two archives couldn't serve it" {
-  set_time_limit(120s)
-  crowd = List.filled(each(30, 8), full_episode(120_000))
-  expect_crowd_to_fade_once(with_archives([100, 100], 10, crowd), each(1..=5))
-}
-
-// The audiences may be equal, so that the spares all stop being wanted at once, or may differ. The
-// staff may have placed the spares themselves. No estimate is corrected, and nothing wants the
-// room.
-test "no crowd loses a copy that it has to be given again as it fades" (seed: u32) {
-  set_time_limit(120s)
-  var rng = random.new(seed)
-  least = [120_000, 40_000][rng.below(2)]
-  crowd = List.filled_by(rng.between(4, 20), _ => {
-    Episode { ..full_episode(rng.between(least, 120_000)), panels: 20 }
-  })
-
-  limits: List<Amount> = List.filled_by(rng.between(1, 3), _ => [100, 200][rng.below(2)])
-  others = rng.between(4, 8)
-  var given = with_archives(limits, others, crowd)
-  if rng.chance(0.3) {
-    for edit row in given.is_stored { row[limits.size + rng.below(others)] = true }
-  }
-
-  given.faults.report_delay = 24h
-  expect_crowd_to_fade_once(given, seed)
 }
 
 // Each server is its disk in MB and its reader limit. Each episode is the minutes until its
