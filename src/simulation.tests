@@ -1,9 +1,9 @@
-import ./apportion
 import ./cluster { Amount, Count, Episode, ServerLimits }
 import ./network { Faults, Outage, OutageKind }
 import ./samples { cluster_of, episode_at, start, with_minimum }
+import ./whole_runs/drawn { random_drains, random_scenario, random_sites, with_ample_disks }
 import ./whole_runs/nights { busy_friday, small_night }
-import ./whole_runs/outcomes { finished }
+import ./whole_runs/outcomes { finished, sites_with }
 
 test "with no margin and a lossy network, the copies are ready at release, and later reclaimed" {
   var small = small_night()
@@ -22,22 +22,6 @@ test "when no message gets through, the first copies go on serving" {
   expect run.openings[0].ready == [1]
   expect run.total().too_busy > 0 and run.total().no_copy == 0
   expect run.total().came() == finished(small_night()).total().came()
-}
-
-test "a surprise hit turns readers away only until its traffic is reported" {
-  var small = small_night()
-  small.cluster.episodes[0].forecast_readers = 1000
-  small.faults.report_delay = each(1m, 10m)
-  reported = small.cluster.episodes[0].release + 1m + small.faults.report_delay
-  var run = Simulation(small, 1)
-  run.run_until(reported)
-  expect run.copies(0) == 1 and run.total().too_busy > 0
-
-  run.run_until(reported + 5m)
-  turned_away = run.total().turned_away()
-  expect run.copies(0) == 3
-  run.run_until(small.end)
-  expect run.total().turned_away() == turned_away
 }
 
 test "a crash in the middle of copying only delays it" {
@@ -106,170 +90,6 @@ test "with many releases at once, the plan settles before they open" {
   for opening in run.openings { expect opening.ready.size >= opening.planned >= 2 }
 }
 
-// A few servers with tight disks and slow links, on a network as bad as the seed chooses.
-fn random_scenario(seed: u32) -> Scenario {
-  var rng = random.new(seed)
-  episodes = List.filled_by(rng.between(1, 6), _ => Episode {
-    title: "episode",
-    release: start + 1m * rng.between(-10, 15),
-    panels: rng.between(1, 8),
-    panel_kb: rng.between(1, 200),
-    forecast_readers: rng.below(20_000),
-  })
-
-  var servers = List.filled_by(rng.between(1, 5), _ => ServerLimits {
-    name: "server",
-    disk_kb: rng.below(1500),
-    transfer_kb_per_second: rng.between(10, 300),
-    readers_per_second: rng.between(1, 40),
-  })
-
-  var is_stored = List<List<Bool>>()
-  for episode in episodes {
-    home = rng.below(servers.size)
-    row = List.filled_by(servers.size, id => id == home or rng.chance(0.2))
-    for id, is_here in row {
-      if is_here { servers[id].disk_kb += episode.size_kb() }
-    }
-
-    is_stored.push(row)
-  }
-
-  faults = random_faults(edit rng, servers.size)
-  cluster = Cluster { servers, episodes, rush: 3m, margin: 0s, max_delay: 1s * rng.between(1, 40) }
-  actual_readers = episodes.map(_ => Count(rng.below(20_000)))
-  Scenario { start, end: start + 40m, cluster, is_stored, actual_readers, faults }
-}
-
-fn random_faults(edit rng: random.Rng, servers: Size) -> Faults {
-  outages = List.filled_by(rng.below(4), _ => {
-    from = start + 1m * rng.below(25)
-    kind = OutageKind.all[rng.below(2)]
-    Outage { server: rng.below(servers), kind, from, until: from + 1m * rng.between(1, 15) }
-  })
-
-  Faults {
-    loss_percent: rng.below(50),
-    duplicate_percent: rng.below(101),
-    report_delay: 1s * rng.below(200),
-    outages,
-  }
-}
-
-// Checks one second against the servers' own panels, and not against what any node says of them.
-fn expect_rules_kept(run: Simulation, second: Moment, before: [Tally]) {
-  cluster = run.scenario.cluster
-  for id, episode in cluster.episodes {
-    whole = List.filled(episode.panels, true)
-    served_by_holders = run.servers.filter_map(server => {
-      if server.storage.slots[id].replica.present == whole {
-        server.served_this_second
-      } else {
-        none
-      }
-    })
-
-    expect not served_by_holders.is_empty()
-
-    served = run.tallies[id].served - before[id].served
-    expect served <= if second < episode.release { 0 } else { served_by_holders.sum() }
-  }
-
-  for id, limits in cluster.servers {
-    slots = run.servers[id].storage.slots
-    expect slots.sum(slot => if slot.replica.present.has(true) { slot.size_kb } else { 0 })
-      <= limits.disk_kb
-    expect run.usage[id].peak_readers <= limits.readers_per_second
-    expect run.usage[id].sent_kb <= limits.transfer_kb_per_second * (run.now - start).seconds()
-
-    // The controller never orders more than fits, so no order waits for room forever.
-    expect apportion.vacant_kb(cluster, run.controller.placements, id) >= 0
-  }
-
-  expect run.total().served == run.usage.sum(used => used.served)
-}
-
-// The most that a server has moved beyond its transfer limit, in any period that ends now.
-data Excess { sent_kb: Int = 0, received_kb: Int = 0 }
-
-// A panel is counted in the second that it's finished, so a period can be over by part of one.
-fn expect_transfer_limits_kept(run: Simulation, before: Simulation, edit excesses: [Excess]) {
-  cluster = run.scenario.cluster
-  largest_panel_kb =
-    cluster.episodes.map(episode => episode.panel_kb).max() else panic("no episode")
-  for id, limits in cluster.servers {
-    var received_kb = 0
-    for at, episode in cluster.episodes {
-      for panel in 0..episode.panels {
-        is_new = run.servers[id].storage.replica(at).has_panel(panel)
-          and not before.servers[id].storage.replica(at).has_panel(panel)
-        if is_new { received_kb += episode.panel_kb }
-      }
-    }
-
-    sent_kb = run.usage[id].sent_kb - before.usage[id].sent_kb
-    edit excess = excesses[id]
-    excess.sent_kb = max(excess.sent_kb + sent_kb - limits.transfer_kb_per_second, 0)
-    excess.received_kb = max(excess.received_kb + received_kb - limits.transfer_kb_per_second, 0)
-    expect excess.sent_kb < largest_panel_kb and excess.received_kb < largest_panel_kb
-  }
-}
-
-fn expect_rules_kept_throughout(given: Scenario, seed: Int) {
-  var run = Simulation(given, seed), excesses = List.filled(given.cluster.servers.size, Excess {})
-  while run.now < given.end {
-    before = copy run
-    run.run_until(before.now + 1s)
-    expect_rules_kept(run, before.now, before.tallies)
-    expect_transfer_limits_kept(run, before, edit excesses)
-    unseen = given.faults.outages
-      .filter(outage => outage.from <= given.start and outage.covers(before.now))
-      .map(outage => outage.server)
-    for id, episode in given.cluster.episodes {
-      expect run.sites_with(id) >= min(episode.min_copies, before.sites_with(id))
-
-      // Nor is that any thanks to a server that has been out of reach since the start.
-      expect run.sites_with(id, unseen) >= min(episode.min_copies, before.sites_with(id, unseen))
-    }
-  }
-}
-
-test "the rules hold in every second of any run" (seed: u32) {
-  set_time_limit(120s)
-  expect_rules_kept_throughout(random_scenario(seed), seed)
-}
-
-// The same, with servers at up to three shared sites or at their own, and with any minimums.
-fn random_sites(seed: u32) -> Scenario {
-  var rng = random.stream(seed, 2), given = random_scenario(seed)
-  count = given.cluster.servers.size
-  places = List.filled_by(count, id => if rng.chance(0.5) { rng.below(3) } else { 3 + id })
-  for id, edit limits in given.cluster.servers { limits.site = places.find(places[id]) }
-  for edit episode in given.cluster.episodes {
-    episode.min_copies = rng.between(1, Set.of(places).size)
-  }
-
-  given.cluster.repair = 1m * rng.below(6)
-  given
-}
-
-// The sites whose disks really have every panel, leaving out those that were told to remove it.
-fn Simulation.sites_with(self, episode: EpisodeId, left_out: [ServerId] = []) -> Size {
-  var sites = Set<ServerId>()
-  for id, limits in @scenario.cluster.servers {
-    is_whole = @servers[id].storage.replica(episode).is_complete()
-    is_confirmed = @controller.placements[episode].status(id) == :confirmed
-    if is_whole and is_confirmed and not left_out.has(id) { sites.add(limits.site else id) }
-  }
-
-  sites.size
-}
-
-test "no episode loses a site that its minimum needs, in any second of any run" (seed: u32) {
-  set_time_limit(120s)
-  expect_rules_kept_throughout(random_sites(seed), seed)
-}
-
 test "every reader who comes is counted once, whatever happens to the servers" (seed: u32) {
   set_time_limit(120s)
   given = random_scenario(seed)
@@ -300,11 +120,10 @@ test "once interest has faded, each episode is back to one copy" (seed: u32) {
 }
 
 fn expect_on_time_despite_loss(seed: u32) {
-  var given = random_scenario(seed)
+  var given = with_ample_disks(random_scenario(seed))
   given.start -= 12h
   given.faults = Faults { loss_percent: 5, duplicate_percent: 5 }
   given.actual_readers = given.cluster.episodes.map(episode => episode.forecast_readers)
-  for edit limits in given.cluster.servers { limits.disk_kb = 1_000_000 }
   run = finished(given, seed)
   expect run.openings.size == given.cluster.episodes.size
   for opening in run.openings { expect opening.ready.size >= opening.planned }
@@ -317,70 +136,6 @@ test "given time, room and a mildly lossy network, copying finishes by each rele
 
 test "an episode isn't made late by a later one's spare that lands on its server as it opens" {
   expect_on_time_despite_loss(1_888_663_286)
-}
-
-fn extreme(edit rng: random.Rng) -> Amount { [1, 2, 1000, 1_000_000_000][rng.below(4)] }
-
-// The staff may give any number up to a billion, and any date. Every such run has to finish.
-fn at_extremes(take scenario: Scenario, seed: u32) -> Scenario {
-  var rng = random.new(seed), given = scenario
-  given.cluster.rush = 1m * extreme(edit rng)
-  given.cluster.margin = 1m * (extreme(edit rng) - 1)
-  given.cluster.max_delay = 1s * extreme(edit rng)
-  given.faults.report_delay = 1s * (extreme(edit rng) - 1)
-  for edit limits in given.cluster.servers {
-    limits.disk_kb = 1_000_000_000_000
-    limits.transfer_kb_per_second = extreme(edit rng)
-    limits.readers_per_second = extreme(edit rng)
-  }
-
-  for id in 0..given.cluster.episodes.size {
-    edit episode = given.cluster.episodes[id]
-    episode.release += 24h * 365 * [-1970, 0, 0, 8000][rng.below(4)]
-    episode.panel_kb = extreme(edit rng)
-    episode.forecast_readers = extreme(edit rng) - 1
-    given.actual_readers[id] = extreme(edit rng)
-  }
-
-  given.cluster.repair = 1m * (extreme(edit rng) - 1)
-  given
-}
-
-test "the rules hold at the ends of every range" (seed: u32) {
-  set_time_limit(120s)
-  expect_rules_kept_throughout(at_extremes(random_scenario(seed), seed), seed)
-}
-
-test "the rules hold at the ends of every range, with minimums" (seed: u32) {
-  set_time_limit(120s)
-  expect_rules_kept_throughout(at_extremes(random_sites(seed), seed), seed)
-}
-
-// Each forecast starts too low, and the audiences are too large for chance to matter, so any fall
-// below the truth comes from misreading the reports.
-test "no estimate falls below the real audience, whatever happens to the reports" (seed: u32) {
-  set_time_limit(120s)
-  var given = random_scenario(seed)
-  given.actual_readers = given.actual_readers.map(count => Count(1_000_000 + 100 * count))
-  for edit limits in given.cluster.servers { limits.readers_per_second *= 100 }
-  var estimates = given.cluster.episodes.map(episode => Int(episode.forecast_readers))
-  for (_, event) in finished(given, seed).controller.journal {
-    :corrected(episode, audience) = event else continue
-    expect audience > estimates[episode] or audience >= given.actual_readers[episode] * 9 / 10
-    estimates[episode] = audience
-  }
-}
-
-test "a flop on fifty servers is noticed within minutes, though messages are lost" {
-  var flop = small_night()
-  flop.cluster.servers = List.filled(50, flop.cluster.servers[0])
-  flop.is_stored = List.filled(2, List.filled(50, true))
-  flop.actual_readers[0] = 0
-  flop.faults.loss_percent = 20
-  flop.end = flop.cluster.episodes[0].release + 6m
-  flop.cluster.episodes[0].forecast_readers = 10_000_000
-  expect finished(flop, each(0..5)).controller.journal
-    .any(((_, event)) => event == :corrected(0, 0))
 }
 
 // Ten servers with 200 kB/s links on a network that loses nothing. Server 0 has the episodes.
@@ -599,14 +354,13 @@ test "a hit with a minimum of two outlives the crash of the server that it was s
 // Lost messages alone can make a server silent for minutes. If the wait for repair is shorter than
 // that, its copies are rightly replaced, so there may be a surplus at any time.
 fn expect_minimums_at_end(seed: u32) {
-  var given = Scenario { ..random_sites(seed), end: start + 5h }
-  for edit limits in given.cluster.servers { limits.disk_kb = 1_000_000 }
+  var given = Scenario { ..with_ample_disks(random_sites(seed)), end: start + 5h }
   hasty = finished(given, seed)
   given.cluster.repair += 10m
   patient = finished(given, seed)
   for id, episode in given.cluster.episodes {
-    expect hasty.sites_with(id) >= episode.min_copies
-    expect patient.copies(id) == patient.sites_with(id) == episode.min_copies
+    expect sites_with(hasty, id) >= episode.min_copies
+    expect patient.copies(id) == sites_with(patient, id) == episode.min_copies
   }
 }
 
@@ -792,27 +546,6 @@ test "a crowd that overruns a draining server doesn't wait behind its backlog" {
   expect run.total().turned_away() == turned_away > 0
 }
 
-// Any of the servers may drain, from before the start to after the end. Half have no minimums.
-fn random_drains(seed: u32) -> Scenario {
-  var rng = random.stream(seed, 3)
-  var given = if rng.chance(0.5) { random_sites(seed) } else { random_scenario(seed) }
-  for edit limits in given.cluster.servers {
-    if rng.chance(0.4) { limits.drain_from = start + 1m * rng.between(-5, 42) }
-  }
-
-  given
-}
-
-test "the rules hold in every second of any run with drains" (seed: u32) {
-  set_time_limit(120s)
-  expect_rules_kept_throughout(random_drains(seed), seed)
-}
-
-test "the rules hold at the ends of every range, with drains" (seed: u32) {
-  set_time_limit(120s)
-  expect_rules_kept_throughout(at_extremes(random_drains(seed), seed), seed)
-}
-
 test "a draining server takes on no copy, once the earlier orders have arrived" (seed: u32) {
   set_time_limit(120s)
   given = random_drains(seed)
@@ -837,8 +570,7 @@ test "a draining server takes on no copy, once the earlier orders have arrived" 
 
 test "with room, the draining servers end with just the copies that the minimums need" (seed: u32) {
   set_time_limit(120s)
-  var given = Scenario { ..random_drains(seed), end: start + 5h }
-  for edit limits in given.cluster.servers { limits.disk_kb = 1_000_000 }
+  given = Scenario { ..with_ample_disks(random_drains(seed)), end: start + 5h }
   draining = given.cluster.draining(given.end)
   all: List<ServerId> = List.filled_by(given.cluster.servers.size, id => id)
   open_sites = given.cluster.count_sites(all.filter(id => not draining.has(id)))
@@ -850,32 +582,6 @@ test "with room, the draining servers end with just the copies that the minimums
     expect given.cluster.count_sites(moved) >= min(episode.min_copies, open_sites)
     expect left.size <= max(episode.min_copies - open_sites, 0)
   }
-}
-
-// Each episode has more copies than usual, to drain, to fade or to give up for room. The network
-// may be so slow that a copy fades before a server that's down counts as silent.
-test "no episode loses a site for the sake of a server that's down from the start" (seed: u32) {
-  set_time_limit(120s)
-  var rng = random.stream(seed, 4), given = random_drains(seed)
-  for id, edit limits in given.cluster.servers {
-    for at, edit row in given.is_stored {
-      if row[id] or rng.chance(0.5) { continue }
-      row[id] = true
-      limits.disk_kb += given.cluster.episodes[at].size_kb()
-    }
-
-    if rng.chance(0.6) { continue }
-    (from, until) = (start - 1h, start + 1m * rng.between(1, 30))
-    given.faults.outages.push(Outage {
-      server: id,
-      kind: OutageKind.all[rng.below(2)],
-      from,
-      until,
-    })
-  }
-
-  if rng.chance(0.3) { given.cluster.max_delay = 5m }
-  expect_rules_kept_throughout(Scenario { ..given, end: start + 20m }, seed)
 }
 
 // Each of the other episodes is read just enough to want a second copy, whether that's a spare or a

@@ -26,3 +26,15 @@ pub fn expect_no_copy_ordered_twice(run: Simulation) {
 pub fn expect_no_release_late(run: Simulation) {
   for opening in run.openings { expect opening.ready.size >= opening.planned }
 }
+
+// The sites whose disks really have every panel, leaving out those that were told to remove it.
+pub fn sites_with(run: Simulation, episode: EpisodeId, left_out: [ServerId] = []) -> Size {
+  var sites = Set<ServerId>()
+  for id, limits in run.scenario.cluster.servers {
+    is_whole = run.servers[id].storage.replica(episode).is_complete()
+    is_confirmed = run.controller.placements[episode].status(id) == :confirmed
+    if is_whole and is_confirmed and not left_out.has(id) { sites.add(limits.site else id) }
+  }
+
+  sites.size
+}
