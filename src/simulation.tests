@@ -5,16 +5,6 @@ import ./whole_runs/drawn { random_drains, random_scenario, random_sites, with_a
 import ./whole_runs/nights { busy_friday, small_night }
 import ./whole_runs/outcomes { finished, sites_with }
 
-test "with no margin and a lossy network, the copies are ready at release, and later reclaimed" {
-  var small = small_night()
-  small.cluster.margin = 0s
-  small.faults.loss_percent = each(0, 10)
-  run = finished(small, each(0..10))
-  expect run.openings == [Opening { episode: 0, planned: 3, needed: 3, ready: [0, 1, 2] }]
-  expect run.total().turned_away() == 0
-  expect run.copies(0) == 1 and run.copies(1) == 1
-}
-
 test "when no message gets through, the first copies go on serving" {
   var small = small_night()
   small.faults.loss_percent = 100
@@ -22,13 +12,6 @@ test "when no message gets through, the first copies go on serving" {
   expect run.openings[0].ready == [1]
   expect run.total().too_busy > 0 and run.total().no_copy == 0
   expect run.total().came() == finished(small_night()).total().came()
-}
-
-test "a crash in the middle of copying only delays it" {
-  var small = small_night()
-  from = Simulation(small, 1).controller.copying_starts[0] + 20s
-  small.faults.outages = [Outage { server: each(0..3), kind: :crash, from, until: from + 3m }]
-  expect finished(small).openings[0].ready == [0, 1, 2]
 }
 
 // Server 0 is partway through its copy. No message gets through again, so it can only finish, or
@@ -64,12 +47,6 @@ test "a crashed server isn't ready, but one that's cut off is" {
     Outage { server: 1, kind: :cut_off, from, until: from + 1m },
   ]
   expect finished(small).openings == [Opening { episode: 0, planned: 3, needed: 3, ready: [1, 2] }]
-}
-
-test "on a busy Friday, every planned copy is ready at its release" {
-  run = finished(busy_friday(), each(0..5))
-  expect run.openings.size == 4
-  for opening in run.openings { expect opening.ready.size >= opening.planned }
 }
 
 test "with many releases at once, the plan settles before they open" {
@@ -119,82 +96,6 @@ test "once interest has faded, each episode is back to one copy" (seed: u32) {
   for id in 0..given.cluster.episodes.size { expect run.copies(id) == 1 }
 }
 
-fn expect_on_time_despite_loss(seed: u32) {
-  var given = with_ample_disks(random_scenario(seed))
-  given.start -= 12h
-  given.faults = Faults { loss_percent: 5, duplicate_percent: 5 }
-  given.actual_readers = given.cluster.episodes.map(episode => episode.forecast_readers)
-  run = finished(given, seed)
-  expect run.openings.size == given.cluster.episodes.size
-  for opening in run.openings { expect opening.ready.size >= opening.planned }
-}
-
-test "given time, room and a mildly lossy network, copying finishes by each release" (seed: u32) {
-  set_time_limit(120s)
-  expect_on_time_despite_loss(seed)
-}
-
-test "an episode isn't made late by a later one's spare that lands on its server as it opens" {
-  expect_on_time_despite_loss(1_888_663_286)
-}
-
-// Ten servers with 200 kB/s links on a network that loses nothing. Server 0 has the episodes.
-fn slow_links(take episodes: List<Episode>) -> Scenario {
-  actual_readers = episodes.map(episode => episode.forecast_readers)
-  is_stored = episodes.map(_ => List.filled_by(10, id => id == 0))
-  cluster = Cluster { ..cluster_of(List.filled(10, 10_000), episodes), max_delay: 3s }
-  Scenario {
-    start: start - 12h,
-    end: start + 1h,
-    cluster,
-    is_stored,
-    actual_readers,
-    faults: Faults {},
-  }
-}
-
-const long_hit = Episode { ..episode_at(start + 30m, 300_000), panels: 100, panel_kb: 2000 }
-
-test "panels that take longer than a round trip are copied by the release" {
-  expect finished(slow_links([long_hit])).openings[0].ready.size == 10
-}
-
-// Episodes of a real length, whose panels take from a moment to most of a minute to transfer.
-test "with no message lost, copying finishes by each release, whatever the sizes" (seed: u32) {
-  set_time_limit(120s)
-  var rng = random.new(seed)
-  var given = slow_links(List.filled_by(rng.between(1, 4), _ => Episode {
-    title: "episode",
-    release: start + 5m * rng.below(12),
-    panels: rng.between(20, 150),
-    panel_kb: [100, 500, 1000, 2000][rng.below(4)],
-    forecast_readers: rng.below(300_000),
-  }))
-
-  slowest = [50, 100, 200, 1000][rng.below(4)]
-  spread = [1, 1, 2, 10][rng.below(4)]
-  model = given.cluster.servers[0]
-  servers = rng.between(2, 16)
-  given.cluster.servers = List.filled_by(servers, _ => {
-    ServerLimits { ..model, transfer_kb_per_second: slowest * rng.between(1, spread) }
-  })
-
-  for edit row in given.is_stored { row = List.filled_by(servers, id => id == 0) }
-  given.cluster.margin = 0s
-  given.cluster.max_delay = [1s, 3s, 10s][rng.below(3)]
-  first = Simulation(given, seed).controller.copying_starts.min() else panic("there's an episode")
-  given.start = min(first, start).round_down(1m)
-  run = finished(given, seed)
-  expect run.openings.size == given.cluster.episodes.size
-  for opening in run.openings { expect opening.ready.size >= opening.planned }
-}
-
-test "a modest episode isn't held up by a hit that opens hours later" {
-  modest = Episode { ..episode_at(start, 20_000), panels: 100 }
-  hit = Episode { ..long_hit, release: start + 140m }
-  expect finished(slow_links([modest, hit])).openings[0].ready.size == 2
-}
-
 // Servers with ample disks and fast links, for 200 readers a second each. No message is lost.
 fn night(servers: Size, take episodes: List<Episode>, stored_on: [ServerId]) -> Scenario {
   limits = ServerLimits {
@@ -234,113 +135,9 @@ fn Simulation.percent_turned_away(self) -> F64 {
   100.0 * F64(@total().turned_away()) / F64(@total().came())
 }
 
-test "a modest episode is on time though a hit becomes due just before it opens" {
-  var given = slow_links([
-    Episode { ..episode_at(start + 10m, 239_536), panels: 57, panel_kb: 2000 },
-    Episode { ..episode_at(start + 25m, 146_663), panels: 21, panel_kb: 1000 },
-    Episode { ..episode_at(start + 20m, 25_339), panels: 51, panel_kb: 500 },
-    Episode { ..episode_at(start + 10m, 225_791), panels: 102, panel_kb: 500 },
-  ])
-
-  given.cluster.servers.truncate(6)
-  for edit row in given.is_stored { row.truncate(6) }
-  for edit limits in given.cluster.servers { limits.transfer_kb_per_second = 1000 }
-  given.cluster.margin = 0s
-  for opening in finished(given).openings { expect opening.ready.size >= opening.planned }
-}
-
-test "an evenly busy cluster doesn't tie up a release's link with a copy of a small episode" {
-  var given = night(
-    2,
-    [
-      Episode { ..episode_at(start + 40m, 45_129), panels: 101 },
-      Episode { ..episode_at(start + 15m, 253_971), panels: 137, panel_kb: 500 },
-      Episode { ..episode_at(start + 10m, 5237), panels: 121, panel_kb: 1000 },
-    ],
-    [0],
-  )
-
-  for edit limits in given.cluster.servers {
-    limits = ServerLimits { ..limits, transfer_kb_per_second: 50, readers_per_second: 100 }
-  }
-
-  given.cluster = Cluster { ..given.cluster, rush: 9m, margin: 0s, max_delay: 10s }
-  for opening in finished(given).openings { expect opening.ready.size >= opening.planned }
-}
-
 // Server 0 has a hit that's forecast at 10,000 readers.
 fn surprise(servers: Size, actual_readers: Count) -> Scenario {
   Scenario { ..night(servers, [full_episode(10_000)], [0]), actual_readers: [actual_readers] }
-}
-
-// Lists one more server at this position, with nothing on it.
-fn with_server(
-  take given: Scenario,
-  at: Size,
-  link: Amount,
-  readers_per_second: Amount,
-) -> Scenario {
-  var larger = given
-  limits = ServerLimits {
-    ..larger.cluster.servers[0],
-    transfer_kb_per_second: link,
-    readers_per_second,
-  }
-
-  larger.cluster.servers.insert(at, limits)
-  for edit row in larger.is_stored { row.insert(at, false) }
-  larger
-}
-
-test "a seventh server with a 10 kB/s link doesn't hold up a surprise hit" {
-  set_time_limit(120s)
-  given = with_server(surprise(6, 1_500_000), each(0..=6), 10, each(200, 400))
-  expect finished(given, each(1..=5)).percent_turned_away() <= 8.0
-}
-
-// The slow servers may be listed anywhere, have any reader limit, and have a copy already. They may
-// cost half a minute of the opening crowd, since they change when messages
-// come.
-test "adding much slower servers doesn't delay the copies of any surprise hit" (seed: u32) {
-  set_time_limit(120s)
-  var rng = random.new(seed)
-  var given = surprise(rng.between(2, 8), rng.between(300_000, 2_000_000))
-  given = Scenario { ..given, start: start - 15m, end: start + 30m }
-  given.cluster.episodes[0].forecast_readers = [10_000, 150_000][rng.below(2)]
-  for edit limits in given.cluster.servers {
-    limits.transfer_kb_per_second = rng.between(2500, 8000)
-  }
-
-  without = finished(given, seed)
-
-  for _ in 0..rng.between(1, 3) {
-    at = rng.between(0, given.cluster.servers.size)
-    given = with_server(given, at, [1, 10, 100, 500][rng.below(4)], rng.between(200, 800))
-    given.is_stored[0][at] = rng.chance(0.3)
-  }
-
-  expect finished(given, seed).total().turned_away()
-    <= without.total().turned_away() + without.first_minutes[0].came() / 2
-}
-
-test "a copy that would arrive after its crowd has gone doesn't take a later release's link" {
-  var given = night(
-    4,
-    [
-      Episode { ..episode_at(start + 5m, 172_740), panels: 46, panel_kb: 500 },
-      Episode { ..episode_at(start + 5m, 19_944), panels: 135, panel_kb: 2000 },
-      Episode { ..episode_at(start + 55m, 281_563), panels: 135, panel_kb: 500 },
-      Episode { ..episode_at(start + 25m, 106_270), panels: 72 },
-    ],
-    [0],
-  )
-
-  for edit limits in given.cluster.servers {
-    limits = ServerLimits { ..limits, transfer_kb_per_second: 100, readers_per_second: 100 }
-  }
-
-  given.cluster = Cluster { ..given.cluster, rush: 9m, margin: 0s, max_delay: 1s }
-  for opening in finished(given).openings { expect opening.ready.size >= opening.planned }
 }
 
 // The ticket's first case. With a minimum of 1, nearly half of the readers find no copy.

@@ -103,3 +103,23 @@ pub fn with_archives(limits: [Amount], others: Size, episodes: [Episode]) -> Nig
     loss_percent: 5,
   }
 }
+
+// Servers for 100 readers a second, with a short rush and a faultless network. Server 0 has the
+// episodes, and the run begins long before any is due.
+pub fn slow_links(episodes: [Episode], count: Size = 10, link: Amount = 200) -> Night {
+  Night {
+    servers: List.filled(count, server(link, limit: 100, disk_mb: 10_000)),
+    catalog: stored_on([0], episodes),
+    from: start - 12h,
+    until: start + 1h,
+    rush: 9m,
+    duplicate_percent: 0,
+    report_delay: 0s,
+  }
+}
+
+// Server 0 has a hit that draws more readers than were forecast.
+pub fn surprise(servers: [ServerLimits], actual_readers: Count, forecast: Count = 10_000) -> Night {
+  hit = Listing { episode: full_episode(forecast), stored_on: [0], actual_readers }
+  Night { servers, catalog: [hit] }
+}
