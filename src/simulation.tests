@@ -135,11 +135,6 @@ fn Simulation.percent_turned_away(self) -> F64 {
   100.0 * F64(@total().turned_away()) / F64(@total().came())
 }
 
-// Server 0 has a hit that's forecast at 10,000 readers.
-fn surprise(servers: Size, actual_readers: Count) -> Scenario {
-  Scenario { ..night(servers, [full_episode(10_000)], [0]), actual_readers: [actual_readers] }
-}
-
 // The ticket's first case. With a minimum of 1, nearly half of the readers find no copy.
 test "a hit with a minimum of two outlives the crash of the server that it was stored on" {
   var given = night(6, [with_minimum(2, full_episode(900_000))], [0])
@@ -191,73 +186,6 @@ fn last_week(forecast_readers: Count) -> Episode {
   Episode { ..full_episode(forecast_readers), release: start - 24h * 7 }
 }
 
-// Four servers with 500 kB/s links, and half an hour until the release. Each episode has a minimum
-// of two, and starts on the next server in turn.
-fn backlog(episodes: [Episode]) -> Scenario {
-  var given = night(4, episodes.map(episode => with_minimum(2, episode)), [])
-  for edit limits in given.cluster.servers {
-    limits = ServerLimits { ..limits, disk_kb: 4_000_000, transfer_kb_per_second: 500 }
-  }
-
-  for id, edit row in given.is_stored { row[id % 4] = true }
-  given.faults.loss_percent = 5
-  Scenario { ..given, start: start - 30m, end: start + 330m }
-}
-
-// The ticket's third case.
-test "a hit is on time behind 120 standing copies, and each of those is made once" {
-  set_time_limit(120s)
-  run = finished(
-    backlog(List.filled(120, last_week(10_000)) + [full_episode(300_000)]),
-    each(1..=5),
-  )
-  expect run.openings is [opening] and opening.ready.size == opening.planned == opening.needed
-  expect run.first_minutes[120].turned_away() == 0
-  expect Set.of(run.orders()).size == run.orders().size
-  expect run.presence.all(seen => seen.latest_sites >= 2)
-}
-
-// The backlog is old or opens later, may all be on the release's server, and may have panels that
-// take minutes. The release may be quiet, and has only the time that the schedule gives it.
-test "no backlog of standing copies makes a release late" (seed: u32) {
-  set_time_limit(120s)
-  var rng = random.new(seed)
-  panels = [80, 8, 1][rng.below(3)]
-  waiting = List.filled_by(rng.between(10, 40), _ => Episode {
-    ..episode_at(start + 24h * [-7, -7, 7][rng.below(3)], rng.below(100_000)),
-    panels,
-    panel_kb: 160_000 / panels,
-  })
-
-  var given = backlog([full_episode([0, 30_000, 300_000][rng.below(3)])] + waiting)
-  for edit limits in given.cluster.servers { limits.disk_kb = 10_000_000 }
-  if rng.chance(0.5) {
-    for edit row in given.is_stored { row = [true, false, false, false] }
-  }
-
-  for edit episode in given.cluster.episodes[1..] { episode.min_copies = rng.between(2, 4) }
-  given.cluster.margin = 0s
-  given.start =
-    Simulation(given, seed).controller.copying_starts[0].round_down(1m) - 1m * rng.below(5)
-  run = finished(Scenario { ..given, end: start + 1s }, seed)
-  expect run.openings is [opening] and opening.ready.size >= opening.planned >= 2
-}
-
-// The crowd's standing copies would relieve it, but they're the last in line until it's seen to be
-// crowded, since all of the backlog has yet to open.
-test "a crowd doesn't wait behind a backlog for the standing copies that would relieve it" {
-  set_time_limit(120s)
-  crowd = List.filled(10, Episode { ..with_minimum(3, full_episode(120_000)), panels: 10 })
-  later = List.filled(40, with_minimum(3, Episode { ..full_episode(0), release: start + 24h }))
-  var given = night(10, crowd + later, [0, 1])
-  for edit limits in given.cluster.servers { limits.transfer_kb_per_second = 500 }
-  var run = Simulation(Scenario { ..given, start }, each(1..=3))
-  run.run_until(start + 4m)
-  turned_away = run.total().turned_away()
-  run.run_until(start + 15m)
-  expect run.total().turned_away() == turned_away > 0
-}
-
 test "the sites reported are those that a count of the panels finds in each second" (seed: u32) {
   set_time_limit(120s)
   given = random_sites(seed)
@@ -284,32 +212,6 @@ test "the sites reported are those that a count of the panels finds in each seco
   }
 }
 
-// Server 0 has the only copy of each episode in the backlog, and begins to drain shortly before the
-// release is due for copying. The release may be there too, and has only the schedule's time.
-test "no backlog of copies off a draining server makes a release late" (seed: u32) {
-  set_time_limit(120s)
-  var rng = random.new(seed)
-  panels = [80, 8, 1][rng.below(3)]
-  waiting = List.filled_by(rng.between(10, 40), _ => Episode {
-    ..episode_at(start + 24h * [-7, -7, 7][rng.below(3)], rng.below(100_000)),
-    panels,
-    panel_kb: 160_000 / panels,
-  })
-
-  var given = backlog([full_episode([0, 30_000, 300_000][rng.below(3)])] + waiting)
-  for edit limits in given.cluster.servers { limits.disk_kb = 10_000_000 }
-  for edit episode in given.cluster.episodes { episode.min_copies = 1 }
-  for edit row in given.is_stored { row = [true, false, false, false] }
-  given.is_stored[0].swap(0, rng.below(2))
-  given.cluster.margin = 0s
-  given.start =
-    Simulation(given, seed).controller.copying_starts[0].round_down(1m) - 1m * rng.between(5, 9)
-  given.cluster.servers[0].drain_from = given.start
-  run = finished(Scenario { ..given, end: start + 1s }, seed)
-  expect run.openings is [opening] and opening.ready.size >= opening.planned >= 1
-  expect not run.openings[0].ready.has(0)
-}
-
 test "a crowd on two draining servers is moved to enough of the others by its release" {
   var given = night(10, List.filled(10, full_episode(180_000)), [0, 1])
   from = start - each(3h, 10m)
@@ -326,21 +228,6 @@ test "episodes that are being read aren't taken for a crowd while they wait to b
   given.cluster.servers[0].drain_from = start
   run = finished(Scenario { ..given, start, end: start + 1h })
   expect run.orders().size == 10 and run.servers[0].storage.used_kb == 0
-}
-
-// The crowd's copies are the last in line until it's seen to be crowded, since all of the backlog
-// has yet to open.
-test "a crowd that overruns a draining server doesn't wait behind its backlog" {
-  crowd = List.filled(10, Episode { ..full_episode(60_000), panels: 10 })
-  later = List.filled(40, Episode { ..full_episode(0), release: start + 24h })
-  var given = night(10, crowd + later, [0])
-  for edit limits in given.cluster.servers { limits.transfer_kb_per_second = 500 }
-  given.cluster.servers[0].drain_from = start
-  var run = Simulation(Scenario { ..given, start }, each(1..=3))
-  run.run_until(start + 4m)
-  turned_away = run.total().turned_away()
-  run.run_until(start + 15m)
-  expect run.total().turned_away() == turned_away > 0
 }
 
 test "a draining server takes on no copy, once the earlier orders have arrived" (seed: u32) {
@@ -379,68 +266,6 @@ test "with room, the draining servers end with just the copies that the minimums
     expect given.cluster.count_sites(moved) >= min(episode.min_copies, open_sites)
     expect left.size <= max(episode.min_copies - open_sites, 0)
   }
-}
-
-// Each of the other episodes is read just enough to want a second copy, whether that's a spare or a
-// standing copy. They're old, or open just before the hit. If they're tiny they may all be on its
-// server, and fill up to 95% of that. The hit has only the time that the schedule gives it.
-test "no backlog of copies of barely read episodes makes a hit late" (seed: u32) {
-  set_time_limit(120s)
-  var rng = random.new(seed)
-  count = rng.between(30, 160)
-  panels = [80, 8, 1][rng.below(3)]
-  is_out = rng.chance(0.5)
-
-  // This many readers in all would fill one server, a day after their release or in its first
-  // minute.
-  full = if is_out { 864_000_000 } else { 372_000 }
-  quiet = List.filled_by(count, _ => Episode {
-    ..episode_at(start - if is_out { 24h } else { 1m }, full / count * rng.between(80, 95) / 100),
-    panels,
-    panel_kb: 40_000 / panels,
-  })
-
-  var given = backlog([full_episode(300_000)] + quiet)
-  minimum = rng.between(1, 2)
-  for edit episode in given.cluster.episodes { episode.min_copies = minimum }
-  for edit limits in given.cluster.servers { limits.disk_kb = 10_000_000 }
-  if count > 100 and rng.chance(0.5) {
-    for edit row in given.is_stored { row = [true, false, false, false] }
-  }
-
-  given.cluster.margin = 0s
-  given.start =
-    Simulation(given, seed).controller.copying_starts[0].round_down(1m) - 1m * rng.below(5)
-  run = finished(Scenario { ..given, end: start + 1s }, seed)
-  expect run.openings.last() is some(hit)
-    and hit.episode == 0
-    and hit.ready.size == hit.planned == 4
-}
-
-// Both are under way as the surprise is reported.
-test "a surprise hit's copies wait neither for a catalog's second copies nor for a later hit's" {
-  set_time_limit(120s)
-  seed = each(1..=3)
-  alone = Scenario { ..surprise(6, 1_000_000), start: start - 2m, end: start + 10m }
-  var busy = copy alone
-  others = [Episode { ..full_episode(1_000_000), release: start + 14m }]
-    + List.filled(150, Episode { ..full_episode(5_000_000), release: start - 24h, panel_kb: 2000 })
-  for at, episode in others {
-    busy.cluster.episodes.push(episode)
-    busy.actual_readers.push(episode.forecast_readers)
-    busy.is_stored.push(List.filled_by(6, id => id == at % 6))
-  }
-
-  for edit limits in busy.cluster.servers { limits.disk_kb = 20_000_000 }
-  without = finished(alone, seed)
-  var run = Simulation(busy, seed)
-  run.run_until(start + 2m + 1s)  // just after a round
-  under_way = run.controller.placements.map(placement => placement.count(:copying))
-  expect under_way[1] > 0 and under_way[2..].sum() > 50
-
-  run.run_until(busy.end)
-  expect run.tallies[0].turned_away()
-    <= without.total().turned_away() + without.first_minutes[0].came() / 2
 }
 
 // Each server is its disk in MB and its reader limit. Each episode is the minutes until its

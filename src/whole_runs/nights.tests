@@ -123,3 +123,8 @@ pub fn surprise(servers: [ServerLimits], actual_readers: Count, forecast: Count 
   hit = Listing { episode: full_episode(forecast), stored_on: [0], actual_readers }
   Night { servers, catalog: [hit] }
 }
+
+// Four servers whose 500 kB/s links need over a minute for a full episode, on a lossy network.
+pub fn backlog(catalog: [Listing], disk_mb: Size = 10_000) -> Night {
+  Night { servers: List.filled(4, server(link: 500, disk_mb: disk_mb)), catalog, loss_percent: 5 }
+}
