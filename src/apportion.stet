@@ -1,11 +1,11 @@
 // Works out which servers should hold each episode.
 //
-// Every episode keeps one of its confirmed copies, and then gets standing copies at other sites, up
-// to its minimum. The disk that's left is handed out one spare copy at a time, as seats are in an
-// election, until no episode is eligible for another.
+// Each episode's homes begin with its base copy, which is one that's already confirmed. It then
+// gets standing copies at other sites, up to its minimum. The disk that's left is handed out one
+// spare copy at a time, as seats are in an election, until no episode is eligible for another.
 //
-// A draining server is never a home. An episode that's only on such servers keeps no copy, so even
-// its first home is a standing copy, and it has no home if there's no room for that.
+// A draining server is never a home. An episode that's only on such servers has no base copy, so
+// even its first home is a standing copy, and it has no home if there's no room for that.
 import ./cluster { Cluster, EpisodeId, ServerId }
 import ./demand { Rate, one_reader }
 import ./forecast { Forecast }
@@ -67,7 +67,7 @@ pub data PlannedCopy { episode: EpisodeId, server: ServerId }
 
 pub type Plan {
   pub readonly homes: List<List<ServerId>>,        // by episode
-  pub readonly standing: List<PlannedCopy> = [],   // leaving out the copy that each episode keeps
+  pub readonly standing: List<PlannedCopy> = [],   // leaving out the base copies
   pub readonly spares: List<PlannedCopy> = [],     // in the order that they were given
   pub readonly precautions: List<List<ServerId>>,  // by episode, what its readers don't need
   // by episode, the confirmed copies that aren't silent
@@ -99,9 +99,9 @@ spec fn Plan.tracks_room(self, cluster: Cluster) -> Bool {
     }
 }
 
-// An episode's first home is the copy that it keeps, if any. Then come its other standing copies,
-// which are at separate sites and no more than its minimum needs, and then its spares. No home is
-// draining. Only the copy that it keeps may be silent, and then it's given no new one.
+// An episode's first home is its base copy, if any. Then come its other standing copies, which are
+// at separate sites and no more than its minimum needs, and then its spares. No home is draining.
+// Only the base copy may be silent, and then the episode is given no new one.
 pub spec fn Plan.lists_copies(self, known: Situation) -> Bool {
   @standing.all(one => {
     @homes.get(one.episode) is some(homes)
@@ -117,14 +117,14 @@ pub spec fn Plan.lists_copies(self, known: Situation) -> Bool {
         and rules.has_source(known, spare.episode)
     })
     and every episode, homes in @homes {
-      kept = rules.kept_copies(known, episode)
+      base = rules.base_copies(known, episode)
       standing = servers_for(@standing, episode)
-      homes.size >= kept
-        and (kept == 0 or rules.can_rely_on(known, episode, homes[0]))
-        and homes[kept..].all(id => rules.is_open(known, id))
-        and homes[kept..] == standing + servers_for(@spares, episode)
-        and kept + standing.size <= rules.minimum(known.cluster, episode)
-        and rules.are_apart(known.cluster, homes[..kept + standing.size])
+      homes.size >= base
+        and (base == 0 or rules.can_be_base(known, episode, homes[0]))
+        and homes[base..].all(id => rules.is_open(known, id))
+        and homes[base..] == standing + servers_for(@spares, episode)
+        and base + standing.size <= rules.minimum(known.cluster, episode)
+        and rules.are_apart(known.cluster, homes[..base + standing.size])
     }
 }
 
@@ -169,23 +169,19 @@ pub fn Plan.new(known: Situation) -> Plan {
   claim result.homes.size == known.cluster.episodes.size and result.lists_copies(known)
   claim result.keeps_minimums(known) and result.has_all_standing(known)
 
-  claim never uses Plan.add_home except [
-    Plan.with_one_copy_each,
-    Plan.add_standing,
-    Plan.give_spare,
-  ]
+  claim never uses Plan.add_home except [Plan.with_base_copies, Plan.add_standing, Plan.give_spare]
 
-  var plan = Plan.with_one_copy_each(known)
+  var plan = Plan.with_base_copies(known)
   for episode in 0..plan.homes.size {
     invariant every id, homes in plan.homes {
       if id < episode {
         known.has_minimum_in(homes, id)
       } else {
-        homes.size == rules.kept_copies(known, id)
+        homes.size == rules.base_copies(known, id)
       }
     }
 
-    plan.keep_standing(known, episode)
+    plan.reuse_for_minimum(known, episode)
   }
 
   proof rules.kept_copies_fit(known.cluster, known.placements, plan.homes)
@@ -209,11 +205,11 @@ pub fn vacant_kb(cluster: Cluster, placements: [Placement], server: ServerId) ->
   vacant
 }
 
-fn Plan.with_one_copy_each(known: Situation) -> Plan {
+fn Plan.with_base_copies(known: Situation) -> Plan {
   claim result.describes(known) and result.standing.is_empty() and result.spares.is_empty()
   claim every episode, homes in result.homes {
-    homes.size == rules.kept_copies(known, episode)
-      and homes.all(home => rules.can_rely_on(known, episode, home))
+    homes.size == rules.base_copies(known, episode)
+      and homes.all(home => rules.can_be_base(known, episode, home))
   }
 
   servers = known.cluster.servers
@@ -239,11 +235,11 @@ fn Plan.with_one_copy_each(known: Situation) -> Plan {
   for at, episode in episodes {
     invariant every id, homes in plan.homes {
       homes.size
-          == (if episodes[..at].count_of(id) == 0 { 0 } else { rules.kept_copies(known, id) })
-        and homes.all(home => rules.can_rely_on(known, id, home))
+          == (if episodes[..at].count_of(id) == 0 { 0 } else { rules.base_copies(known, id) })
+        and homes.all(home => rules.can_be_base(known, id, home))
     }
 
-    home = plan.best_to_keep(known, episode, holders[episode]) else continue
+    home = plan.best_holder(known, episode, holders[episode]) else continue
     if known.is_reachable[home] or plan.sources[episode].is_empty() {
       plan.add_home(known, episode, home)
     }
@@ -268,10 +264,10 @@ fn Situation.sought_servers(self) -> List<Bool> {
   is_sought
 }
 
-// Until its rush is over, an episode may yet be a surprise hit, whose spares all come from this
-// copy. The copies that aren't chosen are spares at most, so they're best left where another
-// episode's minimum may need their room.
-fn Plan.best_to_keep(self, known: Situation, episode: EpisodeId, holders: [ServerId]) -> ServerId? {
+// Chooses a base or standing copy from those that an episode has. Until its rush is over, it may
+// yet be a surprise hit, whose spares all come from this copy. The copies that aren't chosen are
+// spares at most, so they're best left where another episode's minimum may need their room.
+fn Plan.best_holder(self, known: Situation, episode: EpisodeId, holders: [ServerId]) -> ServerId? {
   cluster = known.cluster
   is_new = known.now < cluster.episodes[episode].release + cluster.rush
   try holders.max_by(id => {
@@ -291,19 +287,19 @@ fn Plan.best_to_keep(self, known: Situation, episode: EpisodeId, holders: [Serve
 
 // Copies that it already has count toward an episode's minimum, the confirmed ones first. They're
 // planned before any new copy, so that none of them is reclaimed or displaced.
-fn Plan.keep_standing(edit self, known: Situation, episode: EpisodeId) {
+fn Plan.reuse_for_minimum(edit self, known: Situation, episode: EpisodeId) {
   proved require @has_no_spares(known) and @has_nothing_new(known)
-  proved require episode < @homes.size and @homes[episode].size == rules.kept_copies(known, episode)
+  proved require episode < @homes.size and @homes[episode].size == rules.base_copies(known, episode)
 
   claim @has_no_spares(known) and @has_nothing_new(known)
   claim known.has_minimum_in(@homes[episode], episode)
   claim every id, homes in @homes { id == episode or homes == (old @homes)[id] }
 
-  @keep_at_other_sites(known, episode, :confirmed)
-  @keep_at_other_sites(known, episode, :copying)
+  @reuse_at_other_sites(known, episode, :confirmed)
+  @reuse_at_other_sites(known, episode, :copying)
 }
 
-fn Plan.keep_at_other_sites(edit self, known: Situation, episode: EpisodeId, status: Status) {
+fn Plan.reuse_at_other_sites(edit self, known: Situation, episode: EpisodeId, status: Status) {
   proved require @has_no_spares(known) and @has_nothing_new(known)
   proved require episode < @homes.size and status.is_kept
 
@@ -329,7 +325,7 @@ fn Plan.keep_at_other_sites(edit self, known: Situation, episode: EpisodeId, sta
   holders = known.placements[episode].servers_with(status).filter(id => known.is_open(id))
   while @copies(episode) < cluster.episodes[episode].min_copies {
     elsewhere = holders.filter(id => not cluster.shares_site(id, @homes[episode]))
-    server = @best_to_keep(known, episode, elsewhere) else return
+    server = @best_holder(known, episode, elsewhere) else return
     @add_standing(known, episode, server)
   }
 }

@@ -39,7 +39,7 @@ pub data Cluster {
   rush: Duration,          // the time after a release in which half of its readers come
   margin: Duration,        // how long before a release its copies should be ready
   max_delay: Duration,     // the longest that the network takes to deliver a message
-  repair: Duration = 10m,  // how long a silent server's copies still count toward a minimum
+  repair: Duration = 10m,  // how long a minimum waits before replacing a silent server's copy
 }
 
 pub fn Cluster.site(self, server: ServerId) -> SiteId { @servers[server].site else server }

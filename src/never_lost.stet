@@ -18,25 +18,25 @@ pub type Step =
   | deliver_panel(Int)
 
 // A server's copy, and all that has been sent to and from it.
-pub data Site { replica: Replica, orders: List<Order> = [], receipts: List<Receipt> = [] }
+pub data Holder { replica: Replica, orders: List<Order> = [], receipts: List<Receipt> = [] }
 
 // No message is newer than the controller's entry. So once a server has completed the current
 // order, nothing in the network can undo that.
-spec fn is_consistent(entry: Entry, site: Site) -> Bool {
-  is_done = site.replica.version == entry.version and site.replica.is_complete()
-  site.replica.version <= entry.version
+spec fn is_consistent(entry: Entry, holder: Holder) -> Bool {
+  is_done = holder.replica.version == entry.version and holder.replica.is_complete()
+  holder.replica.version <= entry.version
     and (entry.status != :confirmed or is_done)
-    and site.orders.all(order => order.version <= entry.version)
-    and site.receipts.all(receipt => receipt.version <= entry.version)
-    and (is_done or not site.receipts.has(Receipt { version: entry.version, is_complete: true }))
+    and holder.orders.all(order => order.version <= entry.version)
+    and holder.receipts.all(receipt => receipt.version <= entry.version)
+    and (is_done or not holder.receipts.has(Receipt { version: entry.version, is_complete: true }))
 }
 
-fn take_step(edit placement: Placement, server: ServerId, edit site: Site, step: Step) {
+fn take_step(edit placement: Placement, server: ServerId, edit holder: Holder, step: Step) {
   proved require server < placement.entries.size
-  proved require is_consistent(placement.entries[server], site)
+  proved require is_consistent(placement.entries[server], holder)
 
   claim placement.entries.size == (old placement).entries.size
-  claim is_consistent(placement.entries[server], site)
+  claim is_consistent(placement.entries[server], holder)
   claim every other, entry in placement.entries {
     other == server or entry == (old placement).entries[other]
   }
@@ -44,11 +44,11 @@ fn take_step(edit placement: Placement, server: ServerId, edit site: Site, step:
   match step {
     :add => placement.add(server)
     :reclaim => _ = placement.reclaim(server)
-    :send_order => site.orders.push(placement.entries[server].order())
-    :deliver_order(at) => site.replica.follow(site.orders.get(at) else return)
-    :send_receipt => site.receipts.push(site.replica.receipt())
-    :deliver_receipt(at) => placement.accept(server, site.receipts.get(at) else return)
-    :deliver_panel(panel) => site.replica.store_panel(panel)
+    :send_order => holder.orders.push(placement.entries[server].order())
+    :deliver_order(at) => holder.replica.follow(holder.orders.get(at) else return)
+    :send_receipt => holder.receipts.push(holder.replica.receipt())
+    :deliver_receipt(at) => placement.accept(server, holder.receipts.get(at) else return)
+    :deliver_panel(panel) => holder.replica.store_panel(panel)
   }
 }
 
@@ -56,21 +56,23 @@ pub fn after_any_history(
   panels: PanelCount,
   is_stored: [Bool],
   history: [(ServerId, Step)],
-) -> List<Site> {
+) -> List<Holder> {
   require is_stored.has(true)
 
-  claim result.any(site => site.replica.is_complete())
+  claim result.any(holder => holder.replica.is_complete())
 
   var placement = Placement(is_stored)
-  var sites = is_stored.map(is_here => {
-    Site { replica: if is_here { Replica.complete(panels) } else { Replica.absent(panels) } }
+  var holders = is_stored.map(is_here => {
+    Holder { replica: if is_here { Replica.complete(panels) } else { Replica.absent(panels) } }
   })
 
   for (server, step) in history {
-    invariant every at, site in sites { is_consistent(placement.entries[at], site) }
+    invariant every at, holder in holders { is_consistent(placement.entries[at], holder) }
 
-    if server < sites.size { take_step(edit placement, server, edit sites[server], step) }
+    if server < holders.size {
+      take_step(edit placement, server, edit holders[server], step)
+    }
   }
 
-  sites
+  holders
 }

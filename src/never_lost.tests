@@ -9,6 +9,6 @@ test "an episode can move to another server, and stays there" {
     for step in remove { history.push((server, step)) }
   }
 
-  sites = after_any_history(1, [true, false], history)
-  expect sites.map(site => site.replica.is_complete()) == [false, true]
+  holders = after_any_history(1, [true, false], history)
+  expect holders.map(holder => holder.replica.is_complete()) == [false, true]
 }

@@ -3,6 +3,7 @@ import ./cluster { ServerId }
 import ./plan_rules as rules
 import ./replica { Order, Receipt }
 
+// A copy is kept from when it's ordered until its removal is, whether or not it's finished.
 pub table Status | is_kept: Bool | awaits_receipt: Bool {
   absent         | false         | false
   copying        | true          | true

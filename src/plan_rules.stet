@@ -43,18 +43,18 @@ pub spec fn has_source(known: Situation, episode: Int) -> Bool {
   any server in 0..known.is_reachable.size { is_live(placement, known.is_reachable, server) }
 }
 
-// The one copy that an episode keeps is confirmed, isn't on a draining server, and is on a silent
-// one only if they all are.
-pub spec fn can_rely_on(known: Situation, episode: Int, server: Int) -> Bool {
+// An episode's base copy is confirmed, isn't on a draining server, and is on a silent one only if
+// they all are.
+pub spec fn can_be_base(known: Situation, episode: Int, server: Int) -> Bool {
   placement = known.placements.get(episode) else return false
   placement.has(server, :confirmed)
     and not is_draining(known.cluster, server, known.now)
     and (known.is_reachable.get(server) == true or not has_source(known, episode))
 }
 
-// An episode keeps one such copy, if it has any.
-pub spec fn kept_copies(known: Situation, episode: Int) -> Int {
-  if any server in 0..known.is_reachable.size { can_rely_on(known, episode, server) } {
+// An episode's plan begins with one such copy, if it has any.
+pub spec fn base_copies(known: Situation, episode: Int) -> Int {
+  if any server in 0..known.is_reachable.size { can_be_base(known, episode, server) } {
     1
   } else {
     0
@@ -88,7 +88,7 @@ pub spec fn are_apart(cluster: Cluster, servers: [ServerId]) -> Bool {
   }
 }
 
-// Only such a copy is counted on when another is reclaimed.
+// It's confirmed, and its server isn't silent.
 pub spec fn is_live(placement: Placement, is_reachable: [Bool], server: Int) -> Bool {
   is_reachable.get(server) == true and placement.has(server, :confirmed)
 }

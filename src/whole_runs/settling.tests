@@ -118,7 +118,7 @@ fn random_standstill(edit rng: random.Rng, is_plain: Bool) -> Night {
 // Few draws have a spare to pass back, so each seed makes several. A spare may take over from a
 // much slower copy or an unfinished standing one, once it's confirmed, and that can move other
 // spares.
-test "while nothing changes, no spare comes back unless one has taken over from a kept copy" (
+test "while nothing changes, no spare comes back unless one has taken over from another copy" (
   seed: u32,
 ) {
   set_time_limit(120s)
