@@ -10,7 +10,7 @@ import ./cluster { Cluster, EpisodeId, ServerId }
 import ./demand { Rate, one_reader }
 import ./forecast { Forecast }
 import ./placement { Placement, Status }
-import ./plan_rules as rules
+import ./rules
 
 // An episode wants another copy while it alone would fill more than this of its servers' reader
 // limits, which leaves room for other episodes and for a low forecast.

@@ -1,5 +1,5 @@
 // What the staff tell every node before a run: the servers' limits and the catalog of episodes.
-import ./plan_rules as rules
+import ./rules
 
 // Positions in the lists of servers and of episodes.
 pub type ServerId = Size

@@ -6,7 +6,7 @@ import ./demand { Rate }
 import ./forecast { Forecast }
 import ./message { Instruction, Message, Purpose, ToController, instruction_period }
 import ./placement { Entry, Placement }
-import ./plan_rules as rules
+import ./rules
 import ./schedule
 
 // A server is planned around once its answers are this overdue.

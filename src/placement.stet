@@ -1,6 +1,6 @@
 // The controller's record of where one episode's copies are.
 import ./cluster { ServerId }
-import ./plan_rules as rules
+import ./rules
 import ./replica { Order, Receipt }
 
 // A copy is kept from when it's ordered until its removal is, whether or not it's finished.

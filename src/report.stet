@@ -3,7 +3,7 @@ import unicode
 import ./cluster { EpisodeId, ServerId }
 import ./controller { CopyChange, Event }
 import ./local_time
-import ./plan_rules as rules
+import ./rules
 import ./simulation { Opening, Simulation }
 
 pub fn summary(run: Simulation) -> Text {

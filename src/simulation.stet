@@ -6,7 +6,7 @@ import ./copy_rules
 import ./image_server { ImageServer }
 import ./network { Network }
 import ./placement { Placement }
-import ./plan_rules as rules
+import ./rules
 import ./readers { Tally }
 import ./readiness
 import ./scenario { Scenario }
