@@ -10,6 +10,7 @@ import ./cluster { Cluster, EpisodeId, ServerId }
 import ./demand { Rate, one_reader }
 import ./forecast { Forecast }
 import ./placement { Placement, Status }
+import ./round { Round }
 import ./rules
 
 // An episode wants another copy while it alone would fill more than this of its servers' reader
@@ -28,31 +29,19 @@ const unreported = 3m
 // Crowding makes an episode eligible while it has fewer copies than this, on these servers only.
 pub data Relief { copies: Size = 0, servers: List<ServerId> = [] }
 
-// What the controller knows as it plans.
+// A round, with what else the controller knows as it plans.
 pub data Situation {
-  cluster: read Cluster,
+  round: Round,
   forecast: read Forecast,
   placements: [Placement],            // by episode
-  expected: [Rate],                   // by episode, or 0 if it isn't due for copying yet
   relief: [Relief],                   // by episode
-  is_reachable: [Bool],               // by server
-  awaited: [ServerId] = [],           // the silent servers whose repair is still waited for
   behind_until: Moment? = none,       // the last release that the schedule has too little time for
   last_homes: [List<ServerId>] = [],  // by episode, or empty to choose them afresh
-  now: Moment,
-}
-  where placements.size == cluster.episodes.size,
-    expected.size == cluster.episodes.size,
-    relief.size == cluster.episodes.size,
-    is_reachable.size == cluster.servers.size
-
-fn Situation.is_open(self, server: ServerId) -> Bool {
-  @is_reachable[server] and not @cluster.is_draining(server, @now)
-}
+} where placements.size == round.cluster.episodes.size, relief.size == round.cluster.episodes.size
 
 // It isn't out yet, and the schedule has time for its copies.
 fn Situation.is_scheduled(self, episode: EpisodeId) -> Bool {
-  @cluster.episodes[episode].release > max(@now, @behind_until else @now)
+  @round.cluster.episodes[episode].release > max(@round.now, @behind_until else @round.now)
 }
 
 // It's highest for the home that the last plan gave first, and 0 for a server that it left out.
@@ -80,12 +69,12 @@ pub type Plan {
 }
 
 spec fn Plan.describes(self, known: Situation) -> Bool {
-  @tracks_room(known.cluster) and known.has_sources(@sources)
+  @tracks_room(known.round.cluster) and known.has_sources(@sources)
 }
 
 spec fn Situation.has_sources(self, sources: [List<ServerId>]) -> Bool {
   sources.size == @placements.size and every episode, placement in @placements {
-    sources[episode] == rules.live_servers(placement, @is_reachable)
+    sources[episode] == rules.live_servers(placement, @round.is_reachable)
   }
 }
 
@@ -106,14 +95,14 @@ pub spec fn Plan.lists_copies(self, known: Situation) -> Bool {
   @standing.all(one => {
     @homes.get(one.episode) is some(homes)
       and homes.has(one.server)
-      and rules.is_open(known, one.server)
+      and rules.is_open(known.round, one.server)
       and (rules.has_source(known, one.episode)
         or known.placements.get(one.episode)?.keeps(one.server) == true)
   })
     and @spares.all(spare => {
       @homes.get(spare.episode) is some(homes)
         and homes.has(spare.server)
-        and rules.is_open(known, spare.server)
+        and rules.is_open(known.round, spare.server)
         and rules.has_source(known, spare.episode)
     })
     and every episode, homes in @homes {
@@ -121,10 +110,10 @@ pub spec fn Plan.lists_copies(self, known: Situation) -> Bool {
       standing = servers_for(@standing, episode)
       homes.size >= base
         and (base == 0 or rules.can_be_base(known, episode, homes[0]))
-        and homes[base..].all(id => rules.is_open(known, id))
+        and homes[base..].all(id => rules.is_open(known.round, id))
         and homes[base..] == standing + servers_for(@spares, episode)
-        and base + standing.size <= rules.minimum(known.cluster, episode)
-        and rules.are_apart(known.cluster, homes[..base + standing.size])
+        and base + standing.size <= rules.minimum(known.round.cluster, episode)
+        and rules.are_apart(known.round.cluster, homes[..base + standing.size])
     }
 }
 
@@ -145,7 +134,7 @@ spec fn Plan.has_all_standing(self, known: Situation) -> Bool {
 }
 
 spec fn Situation.has_minimum_in(self, homes: [ServerId], episode: Int) -> Bool {
-  rules.keeps_minimum(@cluster, @placements, @is_reachable, @now, homes, episode)
+  rules.keeps_minimum(@round, @placements, homes, episode)
 }
 
 pub spec fn Plan.keeps_minimums(self, known: Situation) -> Bool {
@@ -157,16 +146,16 @@ spec fn servers_for(copies: [PlannedCopy], episode: Int) -> [ServerId] {
 }
 
 pub fn Plan.new(known: Situation) -> Plan {
-  claim every episode in 0..known.cluster.episodes.size {
+  claim every episode in 0..known.round.cluster.episodes.size {
     not rules.is_eligible(known, result.homes, episode)
   }
 
-  claim if rules.orders_fit(known.cluster, known.placements) {
-    rules.plan_fits(known.cluster, result.homes)
+  claim if rules.orders_fit(known.round.cluster, known.placements) {
+    rules.plan_fits(known.round.cluster, result.homes)
   }
 
   // Each episode keeps a confirmed copy if it can, and its others are standing copies or spares.
-  claim result.homes.size == known.cluster.episodes.size and result.lists_copies(known)
+  claim result.homes.size == known.round.cluster.episodes.size and result.lists_copies(known)
   claim result.keeps_minimums(known) and result.has_all_standing(known)
 
   claim never uses Plan.add_home except [Plan.with_base_copies, Plan.add_standing, Plan.give_spare]
@@ -184,7 +173,7 @@ pub fn Plan.new(known: Situation) -> Plan {
     plan.reuse_for_minimum(known, episode)
   }
 
-  proof rules.kept_copies_fit(known.cluster, known.placements, plan.homes)
+  proof rules.kept_copies_fit(known.round.cluster, known.placements, plan.homes)
   plan.give_standing(known)
   while plan.next_in_line(known) is some(episode) { plan.give_spare(known, episode) }
   plan
@@ -212,22 +201,23 @@ fn Plan.with_base_copies(known: Situation) -> Plan {
       and homes.all(home => rules.can_be_base(known, episode, home))
   }
 
-  servers = known.cluster.servers
+  servers = known.round.cluster.servers
   var plan = Plan {
     homes: known.placements.map(_ => List<ServerId>()),
     precautions: known.placements.map(_ => List<ServerId>()),
-    sources: known.placements.map(placement => placement.sources(known.is_reachable)),
+    sources: known.placements.map(placement => placement.sources(known.round.is_reachable)),
     loads: List.filled(servers.size, 0.0),
     unplanned_kb: servers.map(limits => Int(limits.disk_kb)),
-    vacant_kb: List.filled_by(servers.size, id => vacant_kb(known.cluster, known.placements, id)),
+    vacant_kb: List.filled_by(
+      servers.size,
+      id => vacant_kb(known.round.cluster, known.placements, id),
+    ),
     is_sought: known.sought_servers(),
   }
 
   // Episodes with no choice go first, so that the others can settle on the emptiest disks.
   var holders = known.placements.map(placement => placement.servers_with(:confirmed))
-  for edit ids in holders {
-    ids.retain(id => not known.cluster.is_draining(id, known.now))
-  }
+  for edit ids in holders { ids.retain(id => not known.round.is_draining(id)) }
 
   var episodes: List<EpisodeId> = List.filled_by(holders.size, episode => episode)
   episodes.sort_by_int(episode => holders[episode].size)
@@ -240,7 +230,7 @@ fn Plan.with_base_copies(known: Situation) -> Plan {
     }
 
     home = plan.best_holder(known, episode, holders[episode]) else continue
-    if known.is_reachable[home] or plan.sources[episode].is_empty() {
+    if known.round.is_reachable[home] or plan.sources[episode].is_empty() {
       plan.add_home(known, episode, home)
     }
   }
@@ -249,15 +239,15 @@ fn Plan.with_base_copies(known: Situation) -> Plan {
 }
 
 fn Situation.sought_servers(self) -> List<Bool> {
-  var is_sought = List.filled(@cluster.servers.size, false)
+  var is_sought = List.filled(@round.cluster.servers.size, false)
   for episode, placement in @placements {
-    minimum = @cluster.episodes[episode].min_copies
+    minimum = @round.cluster.episodes[episode].min_copies
     if minimum == 1 { continue }
     kept = placement.servers_with(:confirmed) + placement.servers_with(:copying)
-    holders = kept.filter(id => @is_open(id))
-    if @cluster.count_sites(holders) >= minimum { continue }
+    holders = kept.filter(id => @round.is_open(id))
+    if @round.cluster.count_sites(holders) >= minimum { continue }
     for server in 0..is_sought.size {
-      if not @cluster.shares_site(server, holders) { is_sought[server] = true }
+      if not @round.cluster.shares_site(server, holders) { is_sought[server] = true }
     }
   }
 
@@ -268,15 +258,15 @@ fn Situation.sought_servers(self) -> List<Bool> {
 // yet be a surprise hit, whose spares all come from this copy. The copies that aren't chosen are
 // spares at most, so they're best left where another episode's minimum may need their room.
 fn Plan.best_holder(self, known: Situation, episode: EpisodeId, holders: [ServerId]) -> ServerId? {
-  cluster = known.cluster
-  is_new = known.now < cluster.episodes[episode].release + cluster.rush
+  cluster = known.round.cluster
+  is_new = known.round.now < cluster.episodes[episode].release + cluster.rush
   try holders.max_by(id => {
     is_slow = is_new
       and holders.any(
-        other => known.is_reachable[other] and cluster.is_much_slower(episode, id, other)
+        other => known.round.is_reachable[other] and cluster.is_much_slower(episode, id, other)
       )
     (
-      known.is_reachable[id],
+      known.round.is_reachable[id],
       not is_slow,
       not @is_sought[id],
       known.seniority(episode, id),
@@ -311,18 +301,18 @@ fn Plan.reuse_at_other_sites(edit self, known: Situation, episode: EpisodeId, st
   claim @homes[episode][had.size..].all(id => placement.has(id, status))
 
   // It stops only at the minimum, or when no such copy is left at another site.
-  claim @homes[episode].size == rules.minimum(known.cluster, episode)
-    or every server in 0..known.is_reachable.size {
-      if rules.is_open(known, server) and placement.has(server, status) {
+  claim @homes[episode].size == rules.minimum(known.round.cluster, episode)
+    or every server in 0..known.round.is_reachable.size {
+      if rules.is_open(known.round, server) and placement.has(server, status) {
         @homes[episode].any(
-          id => rules.site(known.cluster, id) == rules.site(known.cluster, server)
+          id => rules.site(known.round.cluster, id) == rules.site(known.round.cluster, server)
         )
       }
     }
 
-  cluster = known.cluster
+  cluster = known.round.cluster
   if @copies(episode) == cluster.episodes[episode].min_copies { return }
-  holders = known.placements[episode].servers_with(status).filter(id => known.is_open(id))
+  holders = known.placements[episode].servers_with(status).filter(id => known.round.is_open(id))
   while @copies(episode) < cluster.episodes[episode].min_copies {
     elsewhere = holders.filter(id => not cluster.shares_site(id, @homes[episode]))
     server = @best_holder(known, episode, elsewhere) else return
@@ -342,7 +332,9 @@ fn Plan.give_standing(edit self, known: Situation) {
   proved require @has_no_spares(known) and @keeps_minimums(known)
 
   claim @has_no_spares(known) and @keeps_minimums(known) and @has_all_standing(known)
-  claim if rules.plan_fits(known.cluster, old @homes) { rules.plan_fits(known.cluster, @homes) }
+  claim if rules.plan_fits(known.round.cluster, old @homes) {
+    rules.plan_fits(known.round.cluster, @homes)
+  }
 
   var line = Heap<Turn>()
   for episode, homes in @homes {
@@ -350,15 +342,15 @@ fn Plan.give_standing(edit self, known: Situation) {
       if rules.lacks_standing(known, @homes, id) { line.items().any(turn => turn.episode == id) }
     }
 
-    if homes.size >= known.cluster.episodes[episode].min_copies { continue }
-    sites = known.cluster.count_sites(known.with_awaited(episode, homes))
-    readers = known.forecast.expected(known.cluster, episode, known.now)
+    if homes.size >= known.round.cluster.episodes[episode].min_copies { continue }
+    sites = known.round.cluster.count_sites(known.with_awaited(episode, homes))
+    readers = known.forecast.expected(known.round.cluster, episode, known.round.now)
     line.push(Turn { sites, readers, episode }, goes_first)
   }
 
   while line.pop(goes_first) is some(turn) {
-    invariant if rules.plan_fits(known.cluster, old @homes) {
-      rules.plan_fits(known.cluster, @homes)
+    invariant if rules.plan_fits(known.round.cluster, old @homes) {
+      rules.plan_fits(known.round.cluster, @homes)
     }
 
     invariant every id in 0..@homes.size {
@@ -374,7 +366,7 @@ fn Plan.give_standing(edit self, known: Situation) {
 // A copy that's waiting for repair isn't planned, since it may be serving nobody. But it still
 // holds its site, so that it isn't replaced.
 fn Situation.with_awaited(self, episode: EpisodeId, homes: [ServerId]) -> List<ServerId> {
-  homes + @awaited.filter(id => @placements[episode].status(id).is_kept)
+  homes + @round.awaited.filter(id => @placements[episode].status(id).is_kept)
 }
 
 // Where an episode's next standing copy goes, if it needs one and can be copied. Going by the
@@ -385,7 +377,7 @@ fn Plan.best_new_site(self, known: Situation, episode: EpisodeId) -> ServerId? {
   claim if result is some(server) { rules.may_stand_on(known, @homes, episode, server) }
   claim if result is none { not rules.lacks_standing(known, @homes, episode) }
 
-  cluster = known.cluster
+  cluster = known.round.cluster
   counted = known.with_awaited(episode, @homes[episode])
   proof rules.sites_of_those_apart(cluster, @homes[episode], counted)
   prove if rules.lacks_standing(known, @homes, episode) { counted == @homes[episode] }
@@ -403,7 +395,7 @@ fn Plan.best_new_site(self, known: Situation, episode: EpisodeId) -> ServerId? {
     }
 
     fits = @unplanned_kb[server] >= size_kb
-    if fits and known.is_open(server) and not cluster.shares_site(server, counted) {
+    if fits and known.round.is_open(server) and not cluster.shares_site(server, counted) {
       candidates.push(server)
     }
   }
@@ -414,11 +406,11 @@ fn Plan.best_new_site(self, known: Situation, episode: EpisodeId) -> ServerId? {
 
 fn Plan.add_standing(edit self, known: Situation, episode: EpisodeId, server: ServerId) {
   proved require @has_no_spares(known) and episode < @homes.size
-  proved require @homes[episode].size < rules.minimum(known.cluster, episode)
-  proved require rules.is_open(known, server)
+  proved require @homes[episode].size < rules.minimum(known.round.cluster, episode)
+  proved require rules.is_open(known.round, server)
   proved require rules.has_source(known, episode) or known.placements[episode].keeps(server)
   proved require every id in @homes[episode] {
-    rules.site(known.cluster, id) != rules.site(known.cluster, server)
+    rules.site(known.round.cluster, id) != rules.site(known.round.cluster, server)
   }
 
   claim @has_no_spares(known)
@@ -442,7 +434,7 @@ fn Plan.readers_call_for_copy(self, known: Situation, episode: EpisodeId) -> Boo
   if known.is_scheduled(episode) { return is_crowded or @wants_copy(known, episode) }
   if not @fills_over(known, episode, barely_read_percent, 1) { return false }
 
-  age = known.now - known.cluster.episodes[episode].release
+  age = known.round.now - known.round.cluster.episodes[episode].release
   if 0s <= age < unreported { return is_crowded or @wants_copy(known, episode) }
   is_crowded or @fills_over(known, episode, popular_percent, 1)
 }
@@ -487,7 +479,8 @@ fn Plan.next_in_line(self, known: Situation) -> EpisodeId? {
 }
 
 fn Plan.is_busier(self, known: Situation, episode: EpisodeId, other: EpisodeId) -> Bool {
-  i128(known.expected[episode]) * @copies(other) > i128(known.expected[other]) * @copies(episode)
+  i128(known.round.expected[episode]) * @copies(other)
+    > i128(known.round.expected[other]) * @copies(episode)
 }
 
 fn Plan.give_spare(edit self, known: Situation, episode: EpisodeId) {
@@ -495,7 +488,10 @@ fn Plan.give_spare(edit self, known: Situation, episode: EpisodeId) {
   proved require rules.is_first_in_line(known, @homes, episode) and @has_all_standing(known)
 
   claim @describes(known) and @has_all_standing(known)
-  claim if rules.plan_fits(known.cluster, old @homes) { rules.plan_fits(known.cluster, @homes) }
+  claim if rules.plan_fits(known.round.cluster, old @homes) {
+    rules.plan_fits(known.round.cluster, @homes)
+  }
+
   claim if (old self).lists_copies(known) { @lists_copies(known) }
   claim if (old self).keeps_minimums(known) { @keeps_minimums(known) }
 
@@ -520,20 +516,20 @@ fn Plan.candidates(self, known: Situation, episode: EpisodeId) -> List<ServerId>
 
   homes = @homes[episode]
   prove @sources[episode].is_empty() != rules.has_source(known, episode)
-  if known.expected[episode] == 0 or @sources[episode].is_empty() { return [] }
+  if known.round.expected[episode] == 0 or @sources[episode].is_empty() { return [] }
   wants_copy = @wants_copy(known, episode)
   relief = known.relief[episode]
   if not wants_copy and homes.size >= relief.copies { return [] }
 
   var candidates = List<ServerId>()
-  for server in 0..known.cluster.servers.size {
+  for server in 0..known.round.cluster.servers.size {
     invariant every id in 0..server {
       if rules.may_go_to(known, @homes, episode, id) { not candidates.is_empty() }
     }
 
-    fits = @unplanned_kb[server] >= known.cluster.episodes[episode].size_kb()
+    fits = @unplanned_kb[server] >= known.round.cluster.episodes[episode].size_kb()
     helps = wants_copy or relief.servers.has(server)
-    if fits and helps and known.is_open(server) and not homes.has(server) {
+    if fits and helps and known.round.is_open(server) and not homes.has(server) {
       candidates.push(server)
     }
   }
@@ -550,11 +546,12 @@ fn Plan.best_server(self, known: Situation, episode: EpisodeId) -> ServerId? {
   // Of the copies that won't be slow to make, the best is the one in the last plan. Failing that,
   // it's one that's there already, and then one that's under way or displaces no other.
   candidates = @candidates(known, episode)
-  fast = known.cluster.without_slow(episode, candidates)
+  fast = known.round.cluster.without_slow(episode, candidates)
   try candidates.max_by(server => {
     status = known.placements[episode].status(server)
-    is_vacant = @vacant_kb[server] >= known.cluster.episodes[episode].size_kb()
-    idle_readers = (1.0 - @loads[server]) * F64(known.cluster.servers[server].readers_per_second)
+    is_vacant = @vacant_kb[server] >= known.round.cluster.episodes[episode].size_kb()
+    idle_readers =
+      (1.0 - @loads[server]) * F64(known.round.cluster.servers[server].readers_per_second)
     is_quick = status == :confirmed or fast.has(server)
     progress = (status == :confirmed, status.is_kept, status.is_kept or is_vacant)
     (is_quick, known.seniority(episode, server), progress, idle_readers)
@@ -575,24 +572,24 @@ fn Plan.wants_copy(self, known: Situation, episode: EpisodeId) -> Bool {
 
 // Whether its readers fill over this percentage of its servers' limits, divided into these shares.
 fn Plan.fills_over(self, known: Situation, episode: EpisodeId, percent: u8, shares: Size) -> Bool {
-  limit = i128(known.cluster.readers_per_second(@served_by(episode)) * 60) * one_reader
-  i128(known.expected[episode]) * 100 * shares > limit * percent
+  limit = i128(known.round.cluster.readers_per_second(@served_by(episode)) * 60) * one_reader
+  i128(known.round.expected[episode]) * 100 * shares > limit * percent
 }
 
 fn Plan.add_home(edit self, known: Situation, episode: EpisodeId, server: ServerId) {
-  proved require @tracks_room(known.cluster)
+  proved require @tracks_room(known.round.cluster)
   proved require episode < @homes.size and not @homes[episode].has(server)
 
-  claim @tracks_room(known.cluster)
+  claim @tracks_room(known.round.cluster)
   claim @homes == (old @homes).with_item_at(episode, (old @homes)[episode] + [server])
 
-  load_before = demand.load(known.cluster, known.expected[episode], @homes[episode])
+  load_before = demand.load(known.round.cluster, known.round.expected[episode], @homes[episode])
   for home in @homes[episode] { @loads[home] -= load_before }
   @homes[episode].push(server)
-  load_after = demand.load(known.cluster, known.expected[episode], @homes[episode])
+  load_after = demand.load(known.round.cluster, known.round.expected[episode], @homes[episode])
   for home in @homes[episode] { @loads[home] += load_after }
 
-  size_kb = known.cluster.episodes[episode].size_kb()
+  size_kb = known.round.cluster.episodes[episode].size_kb()
   @unplanned_kb[server] -= size_kb
   if not known.placements[episode].status(server).is_kept { @vacant_kb[server] -= size_kb }
 }

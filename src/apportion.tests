@@ -18,14 +18,13 @@ fn plan_on(
     if fleet.episodes[id].release > now { 0 } else { forecast.expected(fleet, id, now) }
   })
 
+  is_reachable = List.filled_by(fleet.servers.size, id => silent != id)
+  has_answered = List.filled(fleet.servers.size, true)
   Plan(Situation {
-    cluster: fleet,
+    round: Round { cluster: fleet, now, expected, is_reachable, has_answered, awaited: [] },
     forecast,
     placements: placements_on(fleet, held),
-    expected,
     relief: List.filled(held.size, relief),
-    is_reachable: List.filled_by(fleet.servers.size, id => silent != id),
-    now,
   })
 }
 

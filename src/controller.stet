@@ -5,7 +5,8 @@ import ./crowding { Crowding, Outlook }
 import ./demand { Rate }
 import ./forecast { Forecast }
 import ./message { Instruction, Message, Purpose, ToController, instruction_period }
-import ./placement { Entry, Placement }
+import ./placement { Placement }
+import ./round { Round }
 import ./rules
 import ./schedule
 
@@ -148,9 +149,10 @@ pub fn Controller.tick(edit self, cluster: Cluster, now: Moment) -> List<Message
   // Each round drains the servers and carries out one plan, and no copy is ordered or reclaimed in
   // any other way.
   claim Controller.drain.calls.size == if now < old @next_round { 0 } else { 1 }
-  claim before Controller.drain(_, _, answers, time) {
-    time == now
-      and answers == (old @last_heard).map(heard => now - heard <= 1m + cluster.round_trip())
+  claim before Controller.drain(_, given) {
+    given.now == now
+      and given.is_reachable
+        == (old @last_heard).map(heard => now - heard <= 1m + cluster.round_trip())
   }
 
   claim Controller.carry_out.calls.size == if now < old @next_round { 0 } else { 1 }
@@ -159,6 +161,7 @@ pub fn Controller.tick(edit self, cluster: Cluster, now: Moment) -> List<Message
 
   // Whatever the reason for reclaiming, it only counts on the servers that have answered.
   claim never uses Placement.reclaim except [Controller.withdraw]
+  claim before Controller.withdraw(_, given, _, _) { given.has_answered == old @has_answered }
   claim @has_answered == old @has_answered
 
   // Each round tells every server what it has yet to do, and nothing else.
@@ -203,43 +206,40 @@ pub fn Controller.tick(edit self, cluster: Cluster, now: Moment) -> List<Message
   })
 
   is_reachable = @last_heard.map(heard => now - heard <= silence_limit + cluster.round_trip())
-  @drain(cluster, is_reachable, now)
-
+  has_answered = copy @has_answered
   awaited = @awaited(cluster, now)
+  round = Round { cluster, now, expected, is_reachable, has_answered, awaited }
+
+  @drain(round)
   plan = Plan(Situation {
-    cluster,
+    round,
     forecast: @forecast,
     placements: @placements,
-    expected,
     relief: @relief,
-    is_reachable,
-    awaited,
     behind_until: @behind_until,
-    last_homes: if @has_news(expected, is_reachable) { [] } else { @planned },
-    now,
+    last_homes: if @has_news(round) { [] } else { @planned },
   })
 
   @planned = plan.homes
   @last_expected = expected
   @was_reachable = is_reachable
 
-  round = Round { cluster, plan, expected, is_reachable, awaited, now }
-  @carry_out(round)
-  @review_crowding(round)
+  @carry_out(round, plan)
+  @review_crowding(round, plan)
   List.filled_by(
     cluster.servers.size,
-    id => :to_server(id, :instructions(@instructions(round, id))),
+    id => :to_server(id, :instructions(@instructions(round, plan, id))),
   )
 }
 
 // An episode expects more readers, or a server is back. Only then are the homes chosen afresh, or
 // each copy that was made could change the choice, and take the room of the last.
-fn Controller.has_news(self, expected: [Rate], is_reachable: [Bool]) -> Bool {
-  for episode, readers in expected {
+fn Controller.has_news(self, round: Round) -> Bool {
+  for episode, readers in round.expected {
     if readers > @last_expected[episode] { return true }
   }
 
-  for server, answers in is_reachable {
+  for server, answers in round.is_reachable {
     if answers and not @was_reachable[server] { return true }
   }
 
@@ -248,58 +248,37 @@ fn Controller.has_news(self, expected: [Rate], is_reachable: [Bool]) -> Bool {
 
 // Takes from the draining servers all that the minimums let go. A copy that has to stay is a source
 // for its replacement, so the slowest links are cleared first.
-fn Controller.drain(edit self, cluster: Cluster, is_reachable: [Bool], now: Moment) {
-  require is_reachable.size == cluster.servers.size
-  proved require @is_set_up(cluster)
+fn Controller.drain(edit self, round: Round) {
+  proved require @is_set_up(round.cluster)
 
-  claim @is_set_up(cluster)
+  claim @is_set_up(round.cluster)
   claim every episode, placement in @placements {
-    was = (old @placements)[episode]
-    rules.is_drained(cluster, was, placement, is_reachable, @has_answered, episode, now)
+    rules.is_drained(round, (old @placements)[episode], placement, episode)
   }
 
-  var servers = cluster.draining(now).filter(id => is_reachable[id])
-  servers.sort_by(id => cluster.servers[id].transfer_kb_per_second)
+  var servers = round.cluster.draining(round.now).filter(id => round.is_reachable[id])
+  servers.sort_by(id => round.cluster.servers[id].transfer_kb_per_second)
   for episode in 0..@placements.size {
     invariant every id, placement in @placements {
       was = (old @placements)[id]
-      if id < episode {
-        rules.is_drained(cluster, was, placement, is_reachable, @has_answered, id, now)
-      } else {
-        placement == was
-      }
+      if id < episode { rules.is_drained(round, was, placement, id) } else { placement == was }
     }
 
-    @drain_episode(cluster, is_reachable, servers, episode, now)
+    @drain_episode(round, servers, episode)
   }
 }
 
-fn Controller.drain_episode(
-  edit self,
-  cluster: Cluster,
-  is_reachable: [Bool],
-  servers: [ServerId],
-  episode: EpisodeId,
-  now: Moment,
-) {
-  proved require @is_set_up(cluster) and is_reachable.size == cluster.servers.size
-  proved require episode < @placements.size and servers.all(id => id < is_reachable.size)
-  proved require every id in 0..is_reachable.size {
-    servers.has(id) == (is_reachable[id] and rules.is_draining(cluster, id, now))
+fn Controller.drain_episode(edit self, round: Round, servers: [ServerId], episode: EpisodeId) {
+  proved require @is_set_up(round.cluster)
+  proved require episode < @placements.size and servers.all(id => id < round.is_reachable.size)
+  proved require every id, answers in round.is_reachable {
+    servers.has(id) == (answers and rules.is_draining(round.cluster, id, round.now))
   }
 
   spec was = (old @placements)[episode]
-  claim @is_set_up(cluster)
+  claim @is_set_up(round.cluster)
   claim every id, placement in @placements { id == episode or placement == (old @placements)[id] }
-  claim rules.is_drained(
-    cluster,
-    was,
-    @placements[episode],
-    is_reachable,
-    @has_answered,
-    episode,
-    now,
-  )
+  claim rules.is_drained(round, was, @placements[episode], episode)
 
   for at, server in servers {
     invariant every id, placement in @placements {
@@ -307,23 +286,15 @@ fn Controller.drain_episode(
     }
 
     // The minimum holds after each copy goes, and one that had to stay is still needed.
-    invariant rules.drains_safely(cluster, was, @placements[episode], is_reachable, episode, now)
+    invariant rules.drains_safely(round, was, @placements[episode], episode)
     invariant every id in servers[..at] {
       not @placements[episode].keeps(id)
-        or rules.is_needed(cluster, @placements[episode], is_reachable, @has_answered, episode, id)
+        or rules.is_needed(round, @placements[episode], episode, id)
     }
 
     spec before = @placements[episode]
-    @withdraw(cluster, is_reachable, episode, server, now)
-    proof rules.one_copy_fewer(
-      cluster,
-      before,
-      @placements[episode],
-      is_reachable,
-      @has_answered,
-      episode,
-      server,
-    )
+    @withdraw(round, episode, server)
+    proof rules.one_copy_fewer(round, before, @placements[episode], episode, server)
   }
 }
 
@@ -342,158 +313,45 @@ fn Controller.awaited(self, cluster: Cluster, now: Moment) -> List<ServerId> {
   servers
 }
 
-// What one round of planning has worked out.
-data Round {
-  cluster: read Cluster,
-  plan: read Plan,
-  expected: [Rate],
-  is_reachable: [Bool],
-  awaited: [ServerId],
-  now: Moment,
+fn purpose(round: Round, plan: Plan, episode: EpisodeId, server: ServerId) -> Purpose {
+  if plan.is_for_readers(episode, server) { return :readers }
+  release = round.cluster.episodes[episode].release
+  if round.now < release { :precaution_by(release) } else { :precaution }
 }
 
-fn Round.purpose(self, episode: EpisodeId, server: ServerId) -> Purpose {
-  if @plan.is_for_readers(episode, server) { return :readers }
-  release = @cluster.episodes[episode].release
-  if @now < release { :precaution_by(release) } else { :precaution }
-}
-
-spec fn Round.is_planned(self, episode: Int, server: Int) -> Bool {
-  0 <= episode < @plan.homes.size and @plan.homes[episode].any(home => home == server)
-}
-
-// It's neither silent nor draining.
-spec fn Round.is_open(self, server: Int) -> Bool {
-  @is_reachable.get(server) == true and not rules.is_draining(@cluster, server, @now)
-}
-
-// The plan is for these placements, and keeps enough of their copies for the minimums. Both the
-// plan and the orders so far fit on the disks.
-spec fn Round.suits(self, placements: [Placement]) -> Bool {
-  placements.size == @cluster.episodes.size
-    and @plan.homes.size == placements.size
-    and @is_reachable.size == @cluster.servers.size
-    and rules.plan_fits(@cluster, @plan.homes)
-    and rules.orders_fit(@cluster, placements)
-    and every episode, homes in @plan.homes {
-      placements[episode].entries.size == @cluster.servers.size
-        and rules.keeps_minimum(@cluster, placements, @is_reachable, @now, homes, episode)
-    }
-}
-
-// A copy is only ordered if it's planned, and only reclaimed if it isn't. Neither happens on a
-// silent or draining server.
-spec fn Round.allows(self, episode: Int, server: Int, before: Entry, after: Entry) -> Bool {
-  if after == before { return true }
-  is_planned = @is_planned(episode, server)
-  @is_open(server)
-    and before.status.is_kept != is_planned
-    and after.status == (if is_planned { :copying } else { :removing })
-    and after.version == before.version + 1
-}
-
-spec fn Round.is_followed(self, before: [Placement], after: [Placement]) -> Bool {
-  after.size == before.size and every episode, placement in after {
-    placement.entries.size == before[episode].entries.size
-      and every server, entry in placement.entries {
-        @allows(episode, server, before[episode].entries[server], entry)
-      }
-  }
-}
-
-// It's planned on an open server, and can be sent by one that this round won't take it from.
-spec fn Round.can_make(self, wanted: PlannedCopy, placements: [Placement]) -> Bool {
-  placement = placements.get(wanted.episode) else return false
-  @is_planned(wanted.episode, wanted.server)
-    and @is_open(wanted.server)
-    and any source in 0..@is_reachable.size {
-      rules.is_live(placement, @is_reachable, source)
-        and (@is_planned(wanted.episode, source) or not @is_open(source))
-    }
-}
-
-spec fn Round.is_kept(self, wanted: PlannedCopy, placements: [Placement]) -> Bool {
-  @is_planned(wanted.episode, wanted.server)
-    and placements.get(wanted.episode)?.keeps(wanted.server) == true
-}
-
-// It's been ordered, or it's waiting its turn behind another copy of its episode. That one is
-// planned too, or was under way as the round began, and isn't on a much slower link.
-spec fn Round.is_in_hand(
-  self,
-  wanted: PlannedCopy,
-  before: [Placement],
-  after: [Placement],
-) -> Bool {
-  was = before.get(wanted.episode) else return false
-  placement = after.get(wanted.episode) else return false
-  placement.keeps(wanted.server) or any id, is_reachable in @is_reachable {
-    is_reachable
-      and not rules.is_much_slower(@cluster, wanted.episode, id, wanted.server)
-      and (was.has(id, :copying)
-        or (placement.has(id, :copying) and @is_planned(wanted.episode, id)))
-  }
-}
-
-// The server has an unplanned copy of an episode that's in doubt.
-spec fn Round.awaits_answer(
-  self,
-  server: Int,
-  placements: [Placement],
-  has_answered: [Bool],
-) -> Bool {
-  any episode, placement in placements {
-    placement.has(server, :confirmed)
-      and not @is_planned(episode, server)
-      and rules.is_in_doubt(placement, @is_reachable, has_answered)
-  }
-}
-
-spec fn Round.has_room(self, placements: [Placement], wanted: PlannedCopy) -> Bool {
-  limits = @cluster.servers.get(wanted.server) else return false
-  episode = @cluster.episodes.get(wanted.episode) else return false
-  rules.kept_kb(@cluster, placements, wanted.server) + episode.size_kb() <= limits.disk_kb
-}
-
-fn Controller.carry_out(edit self, round: Round) {
-  proved require round.suits(@placements)
-  proved require round.plan.standing.all(
-    one => round.can_make(one, @placements) or round.is_kept(one, @placements)
+fn Controller.carry_out(edit self, round: Round, plan: Plan) {
+  proved require rules.suits(round, plan, @placements)
+  proved require plan.standing.all(
+    one => rules.can_make(round, plan, one, @placements) or rules.is_kept(plan, one, @placements)
   )
-  proved require round.plan.spares.all(spare => round.can_make(spare, @placements))
+  proved require plan.spares.all(spare => rules.can_make(round, plan, spare, @placements))
 
-  claim round.suits(@placements) and round.is_followed(old @placements, @placements)
-  claim every wanted in round.plan.standing + round.plan.spares {
-    round.is_in_hand(wanted, old @placements, @placements)
-      or round.awaits_answer(wanted.server, old @placements, @has_answered)
+  claim rules.suits(round, plan, @placements)
+    and rules.is_followed(round, plan, old @placements, @placements)
+  claim every wanted in plan.standing + plan.spares {
+    rules.is_in_hand(round, plan, wanted, old @placements, @placements)
+      or rules.awaits_answer(round, plan, wanted.server, old @placements)
   }
 
   claim every episode in 0..@placements.size {
     rules.is_no_lower(round.cluster, old @placements, @placements, round.is_reachable, episode)
   } by {
-    rules.minimum_survives(
-      round.cluster,
-      old @placements,
-      @placements,
-      round.is_reachable,
-      round.now,
-      round.plan.homes[episode],
-      episode,
-    )
+    rules.minimum_survives(round, old @placements, @placements, plan.homes[episode], episode)
   }
 
-  copies = round.plan.standing + round.plan.spares
+  copies = plan.standing + plan.spares
   for at, wanted in copies {
-    invariant round.suits(@placements) and round.is_followed(old @placements, @placements)
+    invariant rules.suits(round, plan, @placements)
+      and rules.is_followed(round, plan, old @placements, @placements)
     invariant every done in copies[..at] {
-      round.is_in_hand(done, old @placements, @placements)
-        or round.awaits_answer(done.server, old @placements, @has_answered)
+      rules.is_in_hand(round, plan, done, old @placements, @placements)
+        or rules.awaits_answer(round, plan, done.server, old @placements)
     }
 
-    @start_copy(round, wanted)
+    @start_copy(round, plan, wanted)
   }
 
-  for episode in 0..@placements.size { @reclaim_faded(round, episode) }
+  for episode in 0..@placements.size { @reclaim_faded(round, plan, episode) }
 }
 
 fn Controller.correct_forecast(edit self, cluster: Cluster, now: Moment) {
@@ -509,37 +367,33 @@ fn Controller.correct_forecast(edit self, cluster: Cluster, now: Moment) {
   }
 }
 
-fn Controller.review_crowding(edit self, round: Round) {
-  Round { cluster, plan, expected, is_reachable, awaited, now } = round
-  known = Situation {
-    cluster,
-    forecast: @forecast,
-    placements: @placements,
-    expected,
-    relief: @relief,
-    is_reachable,
-    awaited,
-    now,
-  }
-
+fn Controller.review_crowding(edit self, round: Round, plan: Plan) {
   homes = List.filled_by(plan.homes.size, episode => {
     counted = plan.homes[episode].filter(id => {
-      plan.is_for_readers(episode, id) or known.placements[episode].status(id) == :confirmed
+      plan.is_for_readers(episode, id) or @placements[episode].status(id) == :confirmed
     })
 
     if counted.is_empty() { plan.sources[episode] } else { counted }
   })
 
-  @relief = @crowding.review(Outlook { known, homes, copying_starts: @copying_starts })
+  @relief = @crowding.review(Outlook {
+    round,
+    forecast: @forecast,
+    placements: @placements,
+    homes,
+    copying_starts: @copying_starts,
+  })
 }
 
-fn Controller.start_copy(edit self, round: Round, wanted: PlannedCopy) {
-  proved require round.suits(@placements)
-  proved require round.can_make(wanted, @placements) or round.is_kept(wanted, @placements)
+fn Controller.start_copy(edit self, round: Round, plan: Plan, wanted: PlannedCopy) {
+  proved require rules.suits(round, plan, @placements)
+  proved require rules.can_make(round, plan, wanted, @placements)
+    or rules.is_kept(plan, wanted, @placements)
 
-  claim round.suits(@placements) and round.is_followed(old @placements, @placements)
-  claim round.is_in_hand(wanted, old @placements, @placements)
-    or round.awaits_answer(wanted.server, old @placements, @has_answered)
+  claim rules.suits(round, plan, @placements)
+    and rules.is_followed(round, plan, old @placements, @placements)
+  claim rules.is_in_hand(round, plan, wanted, old @placements, @placements)
+    or rules.awaits_answer(round, plan, wanted.server, old @placements)
 
   PlannedCopy { episode, server } = wanted
   placement = @placements[episode]
@@ -550,12 +404,12 @@ fn Controller.start_copy(edit self, round: Round, wanted: PlannedCopy) {
   under_way = placement.servers_with(:copying).count(id => {
     round.is_reachable[id]
       and not round.cluster.is_much_slower(episode, id, server)
-      and not round.purpose(episode, id).gives_way_to(round.purpose(episode, server))
+      and not purpose(round, plan, episode, id).gives_way_to(purpose(round, plan, episode, server))
   })
 
   if under_way >= sources { return }
 
-  if not @make_room(round, wanted) { return }
+  if not @make_room(round, plan, wanted) { return }
   spec before = @placements
   @placements[episode].add(server)
   proof rules.one_more_copy_fits(round.cluster, before, @placements, episode, server)
@@ -565,67 +419,68 @@ fn Controller.start_copy(edit self, round: Round, wanted: PlannedCopy) {
 // Reclaims copies that aren't in the plan, starting with the least read. The plan fits on the
 // disk, so that frees enough, unless one has to stay until another server answers. Returns whether
 // there's room.
-fn Controller.make_room(edit self, round: Round, wanted: PlannedCopy) -> Bool {
-  proved require round.suits(@placements) and round.is_open(wanted.server)
-  proved require round.is_planned(wanted.episode, wanted.server)
+fn Controller.make_room(edit self, round: Round, plan: Plan, wanted: PlannedCopy) -> Bool {
+  proved require rules.suits(round, plan, @placements) and rules.is_open(round, wanted.server)
+  proved require rules.is_planned(plan, wanted.episode, wanted.server)
   proved require not @placements[wanted.episode].keeps(wanted.server)
 
-  claim round.suits(@placements) and round.is_followed(old @placements, @placements)
+  claim rules.suits(round, plan, @placements)
+    and rules.is_followed(round, plan, old @placements, @placements)
   claim not @placements[wanted.episode].keeps(wanted.server)
-  claim result == round.has_room(@placements, wanted)
-  claim result or round.awaits_answer(wanted.server, old @placements, @has_answered)
-  claim if round.has_room(old @placements, wanted) { @placements == old @placements }
+  claim result == rules.has_room(round, @placements, wanted)
+  claim result or rules.awaits_answer(round, plan, wanted.server, old @placements)
+  claim if rules.has_room(round, old @placements, wanted) { @placements == old @placements }
 
   server = wanted.server
   var unplanned = List<EpisodeId>()
   for episode, placement in @placements {
     invariant every id in 0..episode {
-      if @placements[id].keeps(server) { round.is_planned(id, server) or unplanned.has(id) }
+      if @placements[id].keeps(server) { rules.is_planned(plan, id, server) or unplanned.has(id) }
     }
 
-    is_planned = round.plan.homes[episode].has(server)
+    is_planned = plan.homes[episode].has(server)
     if placement.status(server).is_kept and not is_planned { unplanned.push(episode) }
   }
 
   size_kb = round.cluster.episodes[wanted.episode].size_kb()
   unplanned.sort_by(id => round.expected[id])
   for at, episode in unplanned {
-    invariant round.awaits_answer(server, old @placements, @has_answered)
+    invariant rules.awaits_answer(round, plan, server, old @placements)
       or every id in unplanned[..at] { not @placements[id].keeps(server) }
 
     if apportion.vacant_kb(round.cluster, @placements, server) >= size_kb { return true }
-    @reclaim(round, episode, server)
+    @reclaim(round, plan, episode, server)
   }
 
-  prove if not round.awaits_answer(server, old @placements, @has_answered) {
-    round.has_room(@placements, wanted)
+  prove if not rules.awaits_answer(round, plan, server, old @placements) {
+    rules.has_room(round, @placements, wanted)
   } by {
-    rules.plan_leaves_room(round.cluster, @placements, round.plan.homes, wanted.episode, server)
+    rules.plan_leaves_room(round.cluster, @placements, plan.homes, wanted.episode, server)
   }
 
   apportion.vacant_kb(round.cluster, @placements, server) >= size_kb
 }
 
 // The episode is out, the copy hasn't been planned for 10 minutes, and its server is open.
-spec fn Controller.has_faded(self, round: Round, episode: Int, server: Int) -> Bool {
+spec fn Controller.has_faded(self, round: Round, plan: Plan, episode: Int, server: Int) -> Bool {
   details = round.cluster.episodes.get(episode) else return false
   last_planned = @last_planned.get(episode)?.get(server) else return false
   round.now >= details.release
-    and not round.is_planned(episode, server)
+    and not rules.is_planned(plan, episode, server)
     and round.now - last_planned >= 10m
-    and round.is_open(server)
+    and rules.is_open(round, server)
 }
 
-fn Controller.reclaim_faded(edit self, round: Round, episode: EpisodeId) {
-  proved require round.suits(@placements) and episode < @placements.size
+fn Controller.reclaim_faded(edit self, round: Round, plan: Plan, episode: EpisodeId) {
+  proved require rules.suits(round, plan, @placements) and episode < @placements.size
 
-  claim round.suits(@placements) and round.is_followed(old @placements, @placements)
+  claim rules.suits(round, plan, @placements)
+    and rules.is_followed(round, plan, old @placements, @placements)
 
   // Every copy that has faded is reclaimed, unless its episode is in doubt, and no other.
-  spec is_in_doubt =
-    rules.is_in_doubt((old @placements)[episode], round.is_reachable, old @has_answered)
+  spec is_in_doubt = rules.is_in_doubt(round, (old @placements)[episode])
   claim every server, entry in @placements[episode].entries {
-    if (old self).has_faded(round, episode, server) {
+    if (old self).has_faded(round, plan, episode, server) {
       not entry.status.is_kept or is_in_doubt
     } else {
       entry == (old @placements)[episode].entries[server]
@@ -636,7 +491,7 @@ fn Controller.reclaim_faded(edit self, round: Round, episode: EpisodeId) {
   claim if @last_planned.get(episode) is some(times) {
     every server, time in times {
       time
-        == if round.is_planned(episode, server) {
+        == if rules.is_planned(plan, episode, server) {
           round.now
         } else {
           (old @last_planned)[episode][server]
@@ -644,12 +499,13 @@ fn Controller.reclaim_faded(edit self, round: Round, episode: EpisodeId) {
     }
   }
 
-  for server in round.plan.homes[episode] { @last_planned[episode][server] = round.now }
+  for server in plan.homes[episode] { @last_planned[episode][server] = round.now }
   if round.now < round.cluster.episodes[episode].release { return }
-  for server, is_reachable in round.is_reachable {
-    invariant round.suits(@placements) and round.is_followed(old @placements, @placements)
+  for server in 0..round.cluster.servers.size {
+    invariant rules.suits(round, plan, @placements)
+      and rules.is_followed(round, plan, old @placements, @placements)
     invariant every id, entry in @placements[episode].entries {
-      if id < server and (old self).has_faded(round, episode, id) {
+      if id < server and (old self).has_faded(round, plan, episode, id) {
         not entry.status.is_kept or is_in_doubt
       } else {
         entry == (old @placements)[episode].entries[id]
@@ -657,21 +513,24 @@ fn Controller.reclaim_faded(edit self, round: Round, episode: EpisodeId) {
     }
 
     if not @placements[episode].status(server).is_kept { continue }
-    if not is_reachable or round.cluster.is_draining(server, round.now) { continue }
-    if round.now - @last_planned[episode][server] >= linger { @reclaim(round, episode, server) }
+    if not round.is_open(server) { continue }
+    if round.now - @last_planned[episode][server] >= linger {
+      @reclaim(round, plan, episode, server)
+    }
   }
 }
 
-fn Controller.reclaim(edit self, round: Round, episode: EpisodeId, server: ServerId) {
-  proved require round.suits(@placements) and episode < @placements.size
-  proved require not round.is_planned(episode, server) and round.is_open(server)
+fn Controller.reclaim(edit self, round: Round, plan: Plan, episode: EpisodeId, server: ServerId) {
+  proved require rules.suits(round, plan, @placements) and episode < @placements.size
+  proved require not rules.is_planned(plan, episode, server) and rules.is_open(round, server)
 
-  claim round.suits(@placements) and round.is_followed(old @placements, @placements)
+  claim rules.suits(round, plan, @placements)
+    and rules.is_followed(round, plan, old @placements, @placements)
 
   // The planned copies keep the minimum, so it's only refused while they're in doubt.
   claim if @placements[episode].keeps(server) {
     (old @placements)[episode].has(server, :confirmed)
-      and rules.is_in_doubt((old @placements)[episode], round.is_reachable, @has_answered)
+      and rules.is_in_doubt(round, (old @placements)[episode])
   }
 
   claim every id, placement in @placements {
@@ -680,65 +539,43 @@ fn Controller.reclaim(edit self, round: Round, episode: EpisodeId, server: Serve
     }
   }
 
-  proof rules.plan_can_spare(
-    round.cluster,
-    @placements,
-    round.is_reachable,
-    @has_answered,
-    round.now,
-    round.plan.homes[episode],
-    episode,
-    server,
-  )
-  @withdraw(round.cluster, round.is_reachable, episode, server, round.now)
+  proof rules.plan_can_spare(round, @placements, plan.homes[episode], episode, server)
+  @withdraw(round, episode, server)
 }
 
 // Gives up a copy, if its episode can spare it.
-fn Controller.withdraw(
-  edit self,
-  cluster: Cluster,
-  is_reachable: [Bool],
-  episode: EpisodeId,
-  server: ServerId,
-  now: Moment,
-) {
+fn Controller.withdraw(edit self, round: Round, episode: EpisodeId, server: ServerId) {
   spec was = (old @placements)[episode]
-  claim if rules.is_needed(cluster, was, is_reachable, old @has_answered, episode, server) {
+  claim if rules.is_needed(round, was, episode, server) {
     @placements == old @placements
   } else {
     not @placements[episode].keeps(server)
   }
 
   is_confirmed = @placements[episode].status(server) == :confirmed
-  if is_confirmed and not @can_spare(cluster, is_reachable, episode, server) { return }
+  if is_confirmed and not @can_spare(round, episode, server) { return }
   change: CopyChange = if is_confirmed { :reclaimed } else { :canceled }
   if @placements[episode].reclaim(server) {
-    @journal.push((now, :copy_changed(episode, server, change)))
+    @journal.push((round.now, :copy_changed(episode, server, change)))
   }
 }
 
 // The episode has this copy's site, or its minimum of sites, without it. A server that has never
 // answered isn't silent yet at the start of a run, but may have been down all day.
-fn Controller.can_spare(
-  self,
-  cluster: Cluster,
-  is_reachable: [Bool],
-  episode: EpisodeId,
-  server: ServerId,
-) -> Bool {
+fn Controller.can_spare(self, round: Round, episode: EpisodeId, server: ServerId) -> Bool {
   proved require @placements.get(episode)?.has(server, :confirmed) == true
 
   spec placement = @placements[episode]
-  claim result != rules.is_needed(cluster, placement, is_reachable, @has_answered, episode, server)
+  claim result != rules.is_needed(round, placement, episode, server)
   claim if result {
     any id in 0..placement.entries.size { id != server and placement.has(id, :confirmed) }
   }
 
-  others =
-    @placements[episode].sources(is_reachable).filter(id => id != server and @has_answered[id])
-  prove others == rules.witnesses(placement, is_reachable, @has_answered, server)
-  cluster.shares_site(server, others)
-    or cluster.count_sites(others) >= cluster.episodes[episode].min_copies
+  sources = @placements[episode].sources(round.is_reachable)
+  others = sources.filter(id => id != server and round.has_answered[id])
+  prove others == rules.witnesses(round, placement, server)
+  round.cluster.shares_site(server, others)
+    or round.cluster.count_sites(others) >= round.cluster.episodes[episode].min_copies
 }
 
 // These are the current orders for the server's unfinished copies and removals, and all of them.
@@ -763,27 +600,14 @@ pub spec fn Controller.lists_orders(
   }
 }
 
-// It's marked as for readers if the plan says so, and otherwise by whether its episode is out.
-spec fn Round.gives_purpose(self, given: Instruction, server: Int) -> Bool {
-  episode = @cluster.episodes.get(given.episode) else return false
-  is_for_readers = @is_planned(given.episode, server)
-    and @plan.precautions.get(given.episode) is some(others)
-    and not others.any(id => id == server)
-  match given.purpose {
-    :readers => is_for_readers
-    :precaution_by(release) => not is_for_readers and @now < release == episode.release
-    :precaution => not is_for_readers and @now >= episode.release
-  }
-}
-
 // Every order that a server hasn't finished, so a lost one is simply sent again. Removals come
 // first, to free the room for the rest, which go by their purpose, by when they're needed, and then
 // by demand.
-fn Controller.instructions(self, round: Round, server: ServerId) -> List<Instruction> {
+fn Controller.instructions(self, round: Round, plan: Plan, server: ServerId) -> List<Instruction> {
   proved require @placements.size == round.cluster.episodes.size
 
   claim @lists_orders(server, rules.is_draining(round.cluster, server, round.now), result)
-  claim result.all(given => round.gives_purpose(given, server))
+  claim result.all(given => rules.gives_purpose(round, plan, given, server))
 
   // No copy for readers is fetched behind one that's needed later, or that's only a precaution.
   // And no release's precaution is behind that of an episode that's out, or that opens later.
@@ -803,16 +627,16 @@ fn Controller.instructions(self, round: Round, server: ServerId) -> List<Instruc
 
   var instructions = List<Instruction>()
   for episode, placement in @placements {
-    invariant instructions.all(given => round.gives_purpose(given, server))
+    invariant instructions.all(given => rules.gives_purpose(round, plan, given, server))
 
     entry = placement.entries[server]
     if not entry.status.awaits_receipt { continue }
 
     // A silent server's copy can't be canceled yet, but mustn't begin when the server is back.
-    if entry.status == :copying and round.cluster.is_draining(server, round.now) { continue }
+    if entry.status == :copying and round.is_draining(server) { continue }
     sources = round.cluster.without_slow(episode, placement.sources(round.is_reachable))
-    purpose = round.purpose(episode, server)
-    instructions.push(Instruction { episode, order: entry.order(), sources, purpose })
+    why = purpose(round, plan, episode, server)
+    instructions.push(Instruction { episode, order: entry.order(), sources, purpose: why })
   }
 
   instructions.sort_by(given => {

@@ -2,9 +2,12 @@
 //
 // It looks at each finished plan, and the next plan acts on it. Partway through a plan, servers
 // look crowded only because their hits have yet to be given spares.
-import ./apportion { Relief, Situation, popular_percent }
+import ./apportion { Relief, popular_percent }
 import ./cluster { Cluster, EpisodeId, ServerId }
 import ./demand { Rate }
+import ./forecast { Forecast }
+import ./placement { Placement }
+import ./round { Round }
 
 // The part of each server's reader limit that's counted on. The rest is for the readers who spill
 // over from fuller servers, and for the quiet episodes.
@@ -21,7 +24,9 @@ const foresight = 10m
 // wait behind a backlog, so it's left out of `homes`, and relieves no crowd, until it's confirmed.
 // An episode that's left with none is listed at the draining servers that still serve it, if any.
 pub data Outlook {
-  known: Situation,
+  round: Round,
+  forecast: read Forecast,
+  placements: [Placement],   // by episode
   homes: [List<ServerId>],   // by episode
   copying_starts: [Moment],  // by episode
 }
@@ -42,7 +47,7 @@ pub fn Crowding.new(episodes: Size) -> Crowding {
 
 // Returns, by episode, what crowding makes it eligible for.
 pub fn Crowding.review(edit self, outlook: Outlook) -> List<Relief> {
-  expected = outlook.known.expected
+  expected = outlook.round.expected
   var spreads = List<Spread>()
   for episode, edit spell in @spells {
     if expected[episode] < spell.readers / 2 { spell = Spell {} }
@@ -73,8 +78,8 @@ pub fn Crowding.review(edit self, outlook: Outlook) -> List<Relief> {
 // However many quiet episodes share a server, they fit in the part that isn't counted on.
 fn Outlook.is_quiet(self, episode: EpisodeId) -> Bool {
   if @homes[episode].is_empty() { return true }
-  readers = @known.forecast.expected(@known.cluster, episode, @known.now)
-  demand.load(@known.cluster, readers, @homes[episode]) * F64(@homes.size) <= 1.0 - usable
+  readers = @forecast.expected(@round.cluster, episode, @round.now)
+  demand.load(@round.cluster, readers, @homes[episode]) * F64(@homes.size) <= 1.0 - usable
 }
 
 // The servers that an episode's readers will go to. A copy that's no longer planned still draws
@@ -83,10 +88,9 @@ data Spread { episode: EpisodeId, servers: List<ServerId> }
 
 fn Outlook.spread(self, episode: EpisodeId) -> Spread? {
   var servers = List<ServerId>()
-  for id, is_reachable in @known.is_reachable {
-    is_held = @known.placements[episode].status(id) == :confirmed
-    has_copy =
-      (is_held and not @known.cluster.is_draining(id, @known.now)) or @homes[episode].has(id)
+  for id, is_reachable in @round.is_reachable {
+    is_held = @placements[episode].status(id) == :confirmed
+    has_copy = (is_held and not @round.is_draining(id)) or @homes[episode].has(id)
     if is_reachable and has_copy { servers.push(id) }
   }
 
@@ -99,8 +103,8 @@ data View { time: Moment, horizon: Moment }
 // One that isn't out yet is judged at its release, so that it's found as soon as its copying
 // starts. Halfway from then to its release, it stops looking ahead, lest a new copy make it late.
 fn Outlook.view(self, episode: EpisodeId) -> View {
-  now = @known.now
-  time = max(now, @known.cluster.episodes[episode].release)
+  now = @round.now
+  time = max(now, @round.cluster.episodes[episode].release)
   is_pressed = 0s < time - now < now - @copying_starts[episode]
   View { time, horizon: if is_pressed { time } else { time + foresight } }
 }
@@ -108,8 +112,8 @@ fn Outlook.view(self, episode: EpisodeId) -> View {
 // The due episodes whose readers don't fit in what the others leave of their planned servers, each
 // with the idle servers that could help it.
 fn Outlook.crowded(self, spreads: [Spread]) -> Map<EpisodeId, List<ServerId>> {
-  cluster = @known.cluster
-  due = spreads.filter(spread => @known.expected[spread.episode] > 0)
+  cluster = @round.cluster
+  due = spreads.filter(spread => @round.expected[spread.episode] > 0)
   var crowded = Map<EpisodeId, List<ServerId>>()
   for view, group in due.group_by(spread => @view(spread.episode)) {
     idle = @idle(spreads, view)
@@ -140,19 +144,19 @@ fn Outlook.crowded_once_faded(self, spreads: [Spread]) -> List<EpisodeId> {
 
 // A copy that takes longer would miss the crowd, and only tie up the links.
 fn Outlook.is_in_time(self, episode: EpisodeId, server: ServerId, crowded_at: Moment) -> Bool {
-  cluster = @known.cluster
+  cluster = @round.cluster
   seconds = cluster.episodes[episode].size_kb() / cluster.servers[server].transfer_kb_per_second
-  Duration.from_seconds(seconds) <= crowded_at - @known.now + cluster.rush
+  Duration.from_seconds(seconds) <= crowded_at - @round.now + cluster.rush
 }
 
 // By server, the fraction of its reader limit that's usable and unused. It may be negative.
 fn Outlook.idle(self, spreads: [Spread], view: View) -> List<F64> {
-  cluster = @known.cluster
+  cluster = @round.cluster
   var idle = List.filled(cluster.servers.size, usable), unplaced_per_second = 0.0
   for spread in spreads {
     // A hit that isn't due yet will get spares for most of its readers, and they may go anywhere.
     load = @load(spread, view)
-    is_due = @known.expected[spread.episode] > 0
+    is_due = @round.expected[spread.episode] > 0
     placed = if is_due { load } else { min(load, F64(popular_percent) / 100.0) }
     for id in spread.servers { idle[id] -= placed }
     unplaced_per_second += (load - placed) * F64(cluster.readers_per_second(spread.servers))
@@ -164,7 +168,7 @@ fn Outlook.idle(self, spreads: [Spread], view: View) -> List<F64> {
 
 // The fraction of each of its servers' reader limits that an episode counts for at this time.
 fn Outlook.load(self, spread: Spread, view: View) -> F64 {
-  cluster = @known.cluster
+  cluster = @round.cluster
   if cluster.episodes[spread.episode].release > view.horizon { return 0.0 }
-  demand.load(cluster, @known.forecast.expected(cluster, spread.episode, view.time), spread.servers)
+  demand.load(cluster, @forecast.expected(cluster, spread.episode, view.time), spread.servers)
 }

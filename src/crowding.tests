@@ -1,5 +1,4 @@
 import ./demand { one_reader }
-import ./forecast { Forecast }
 import ./samples { cluster_of, episode_at, placements_on, start }
 
 // Each of the four servers can serve 6,000 readers a minute, of which 4,800 are counted on.
@@ -16,22 +15,13 @@ fn Crowding.relief_for(edit self, rows: [Row], silent: ServerId? = none) -> List
     cluster_of([9, 9, 9, 9], rows.map(row => episode_at(start + row.opens_in, row.readers * 10)))
   placements = placements_on(fleet, rows.map(row => row.homes + row.unplanned))
   expected = rows.map(row => Rate(if row.is_due { row.readers * one_reader } else { 0 }))
-  relief = rows.map(_ => Relief {})
   is_reachable = List.filled_by(4, id => silent != id)
+  has_answered = List.filled(4, true)
+  round = Round { cluster: fleet, now: start, expected, is_reachable, has_answered, awaited: [] }
   forecast = Forecast(fleet)
-  known = Situation {
-    cluster: fleet,
-    forecast,
-    placements,
-    expected,
-    relief,
-    is_reachable,
-    now: start,
-  }
-
   homes = rows.map(row => row.homes)
   copying_starts = rows.map(_ => start - 5m)
-  @review(Outlook { known, homes, copying_starts })
+  @review(Outlook { round, forecast, placements, homes, copying_starts })
 }
 
 // What the first episode is given, when nothing has been crowded before.

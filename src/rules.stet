@@ -2,11 +2,13 @@
 // the controller and the report by these, so they mustn't call that code or use its constants.
 //
 // This file has the terms that the rules share: disks, drains, sites, live copies and links.
-part rules/plans, rules/reclaiming, rules/lemmas
+part rules/plans, rules/orders, rules/reclaiming, rules/lemmas
 
-import ./apportion { Situation }
+import ./apportion { Plan, PlannedCopy, Situation }
 import ./cluster { Cluster, EpisodeId, ServerId }
-import ./placement { Placement }
+import ./message { Instruction }
+import ./placement { Entry, Placement }
+import ./round { Round }
 
 // What a server has been told to keep.
 pub spec fn kept_kb(cluster: Cluster, placements: [Placement], server: Int) -> Int {
@@ -21,6 +23,11 @@ pub spec fn orders_fit(cluster: Cluster, placements: [Placement]) -> Bool {
 
 pub spec fn is_draining(cluster: Cluster, server: Int, now: Moment) -> Bool {
   cluster.servers.get(server)?.drain_from is some(from) and now >= from
+}
+
+// It's neither silent nor draining.
+pub spec fn is_open(round: Round, server: Int) -> Bool {
+  round.is_reachable.get(server) == true and not is_draining(round.cluster, server, round.now)
 }
 
 pub spec fn minimum(cluster: Cluster, episode: Int) -> Int {

@@ -88,26 +88,25 @@ pub proof fn sites_of_those_apart(cluster: Cluster, apart: [ServerId], servers: 
 
 // So long as the planned and the draining copies stay confirmed, any others may be reclaimed.
 pub proof fn minimum_survives(
-  cluster: Cluster,
+  round: Round,
   before: [Placement],
   after: [Placement],
-  is_reachable: [Bool],
-  now: Moment,
   homes: [ServerId],
   episode: EpisodeId,
 ) {
   require episode < before.size == after.size
-  require keeps_minimum(cluster, before, is_reachable, now, homes, episode)
-  require every id in 0..is_reachable.size {
-    stays = homes.any(home => home == id) or is_draining(cluster, id, now)
+  require keeps_minimum(round, before, homes, episode)
+  require every id in 0..round.is_reachable.size {
+    stays = homes.any(home => home == id) or is_draining(round.cluster, id, round.now)
     if stays and before[episode].has(id, :confirmed) { after[episode].has(id, :confirmed) }
   }
 
-  claim is_no_lower(cluster, before, after, is_reachable, episode)
+  claim is_no_lower(round.cluster, before, after, round.is_reachable, episode)
 
+  cluster = round.cluster
   count = minimum(cluster, episode)
-  had = live_servers(before[episode], is_reachable)
-  left = live_servers(after[episode], is_reachable)
+  had = live_servers(before[episode], round.is_reachable)
+  left = live_servers(after[episode], round.is_reachable)
 
   if count <= homes.size
       and are_apart(cluster, homes[..count])
@@ -134,28 +133,24 @@ pub proof fn sites_without(cluster: Cluster, servers: [Int], others: [Int], serv
 
 // An episode that isn't in doubt doesn't need a copy that its plan leaves out.
 pub proof fn plan_can_spare(
-  cluster: Cluster,
+  round: Round,
   placements: [Placement],
-  is_reachable: [Bool],
-  has_answered: [Bool],
-  now: Moment,
   homes: [ServerId],
   episode: EpisodeId,
   server: ServerId,
 ) {
-  require keeps_minimum(cluster, placements, is_reachable, now, homes, episode)
-  require is_reachable.get(server) == true, not is_draining(cluster, server, now)
-  require not homes.has(server)
+  require keeps_minimum(round, placements, homes, episode)
+  require is_open(round, server), not homes.has(server)
 
-  claim is_in_doubt(placements[episode], is_reachable, has_answered)
-    or not is_needed(cluster, placements[episode], is_reachable, has_answered, episode, server)
+  claim is_in_doubt(round, placements[episode])
+    or not is_needed(round, placements[episode], episode, server)
 
-  count = minimum(cluster, episode)
-  others = witnesses(placements[episode], is_reachable, has_answered, server)
+  count = minimum(round.cluster, episode)
+  others = witnesses(round, placements[episode], server)
   if count <= homes.size
-      and are_apart(cluster, homes[..count])
+      and are_apart(round.cluster, homes[..count])
       and homes[..count].all(id => others.has(id)) {
-    sites_of_those_apart(cluster, homes[..count], others)
+    sites_of_those_apart(round.cluster, homes[..count], others)
   }
 }
 
@@ -170,42 +165,35 @@ proof fn sites_of_some(cluster: Cluster, few: [Int], servers: [Int]) {
 
 // Taking a copy that isn't needed keeps the minimum, and any that was needed still is.
 pub proof fn one_copy_fewer(
-  cluster: Cluster,
+  round: Round,
   before: Placement,
   after: Placement,
-  is_reachable: [Bool],
-  has_answered: [Bool],
   episode: Int,
   server: Int,
 ) {
-  require if is_needed(cluster, before, is_reachable, has_answered, episode, server) {
+  require if is_needed(round, before, episode, server) {
     after == before
   } else {
     not after.keeps(server)
   }
 
-  require every id in 0..is_reachable.size {
+  require every id in 0..round.is_reachable.size {
     id == server or after.has(id, :confirmed) == before.has(id, :confirmed)
   }
 
-  spec had = live_servers(before, is_reachable)
-  spec left = live_servers(after, is_reachable)
+  spec cluster = round.cluster
+  spec had = live_servers(before, round.is_reachable)
+  spec left = live_servers(after, round.is_reachable)
   claim count_sites(cluster, left) >= min(minimum(cluster, episode), count_sites(cluster, had))
-  claim every id in 0..is_reachable.size {
-    if is_needed(cluster, before, is_reachable, has_answered, episode, id) {
-      is_needed(cluster, after, is_reachable, has_answered, episode, id)
-    }
+  claim every id in 0..round.is_reachable.size {
+    if is_needed(round, before, episode, id) { is_needed(round, after, episode, id) }
   } by {
-    sites_of_some(
-      cluster,
-      witnesses(after, is_reachable, has_answered, id),
-      witnesses(before, is_reachable, has_answered, id),
-    )
+    sites_of_some(cluster, witnesses(round, after, id), witnesses(round, before, id))
   }
 
   if had.has(server) and not left.has(server) {
     sites_without(cluster, had, left, server)
-    sites_of_some(cluster, witnesses(before, is_reachable, has_answered, server), left)
+    sites_of_some(cluster, witnesses(round, before, server), left)
   } else {
     sites_of_some(cluster, had, left)
   }

@@ -17,53 +17,38 @@ pub spec fn is_no_lower(
 }
 
 // The live copies that may justify reclaiming this server's.
-pub spec fn witnesses(
-  placement: Placement,
-  is_reachable: [Bool],
-  has_answered: [Bool],
-  server: Int,
-) -> [Int] {
+pub spec fn witnesses(round: Round, placement: Placement, server: Int) -> [Int] {
   claim every id: Int {
     result.has(id)
-      == (id != server and is_live(placement, is_reachable, id) and has_answered.get(id) == true)
+      == (id != server
+        and is_live(placement, round.is_reachable, id)
+        and round.has_answered.get(id) == true)
   }
 
-  live_servers(placement, is_reachable).filter(id => id != server and has_answered.get(id) == true)
+  live_servers(placement, round.is_reachable)
+    .filter(id => id != server and round.has_answered.get(id) == true)
 }
 
 // Without this confirmed copy, the episode would be at fewer sites, and below its minimum. Only the
 // servers that have answered count here.
-pub spec fn is_needed(
-  cluster: Cluster,
-  placement: Placement,
-  is_reachable: [Bool],
-  has_answered: [Bool],
-  episode: Int,
-  server: Int,
-) -> Bool {
-  others = witnesses(placement, is_reachable, has_answered, server)
+pub spec fn is_needed(round: Round, placement: Placement, episode: Int, server: Int) -> Bool {
+  others = witnesses(round, placement, server)
   placement.has(server, :confirmed)
-    and others.all(id => site(cluster, id) != site(cluster, server))
-    and count_sites(cluster, others) < minimum(cluster, episode)
+    and others.all(id => site(round.cluster, id) != site(round.cluster, server))
+    and count_sites(round.cluster, others) < minimum(round.cluster, episode)
 }
 
 // The episode has a copy on a server that has never answered, and isn't silent yet.
-pub spec fn is_in_doubt(placement: Placement, is_reachable: [Bool], has_answered: [Bool]) -> Bool {
-  any id in 0..is_reachable.size {
-    is_live(placement, is_reachable, id) and has_answered.get(id) != true
+pub spec fn is_in_doubt(round: Round, placement: Placement) -> Bool {
+  any id in 0..round.is_reachable.size {
+    is_live(placement, round.is_reachable, id) and round.has_answered.get(id) != true
   }
 }
 
 // Copies have only been taken away, from draining servers that aren't silent, and that has left the
 // episode at its minimum of sites, or else at no fewer than before.
-pub spec fn drains_safely(
-  cluster: Cluster,
-  before: Placement,
-  after: Placement,
-  is_reachable: [Bool],
-  episode: Int,
-  now: Moment,
-) -> Bool {
+pub spec fn drains_safely(round: Round, before: Placement, after: Placement, episode: Int) -> Bool {
+  Round { cluster, is_reachable, now, .. } = round
   had = count_sites(cluster, live_servers(before, is_reachable))
   left = count_sites(cluster, live_servers(after, is_reachable))
   left >= min(minimum(cluster, episode), had)
@@ -78,19 +63,10 @@ pub spec fn drains_safely(
 }
 
 // And those servers are left with no copy that's under way, or that the minimum could do without.
-pub spec fn is_drained(
-  cluster: Cluster,
-  before: Placement,
-  after: Placement,
-  is_reachable: [Bool],
-  has_answered: [Bool],
-  episode: Int,
-  now: Moment,
-) -> Bool {
-  drains_safely(cluster, before, after, is_reachable, episode, now)
-    and every server, answers in is_reachable {
-      if answers and is_draining(cluster, server, now) and after.keeps(server) {
-        is_needed(cluster, after, is_reachable, has_answered, episode, server)
-      }
+pub spec fn is_drained(round: Round, before: Placement, after: Placement, episode: Int) -> Bool {
+  drains_safely(round, before, after, episode) and every server, answers in round.is_reachable {
+    if answers and is_draining(round.cluster, server, round.now) and after.keeps(server) {
+      is_needed(round, after, episode, server)
     }
+  }
 }
