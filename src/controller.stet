@@ -1,6 +1,7 @@
 // The rules that the controller follows. It knows the servers only by their messages.
 import ./apportion { Plan, Relief, Situation, PlannedCopy }
 import ./cluster { Cluster, EpisodeId, ServerId }
+import ./contact { Contact }
 import ./crowding { Crowding, Outlook }
 import ./demand { Rate }
 import ./forecast { Forecast }
@@ -9,9 +10,6 @@ import ./placement { Placement }
 import ./round { Round }
 import ./rules
 import ./schedule
-
-// A server is planned around once its answers are this overdue.
-const silence_limit = 1m
 
 // A copy that's no longer in the plan stays this long unless its room is needed, in case the
 // readers come back.
@@ -33,10 +31,8 @@ pub type Controller {
   crowding: Crowding,
   relief: List<Relief>,              // by episode, for the next plan
   last_planned: List<List<Moment>>,  // by episode, and then by server
-  last_heard: List<Moment>,          // by server, or the start if it has never answered
-  has_answered: List<Bool>,          // by server
   last_expected: List<Rate>,         // by episode, in the last round
-  was_reachable: List<Bool>,         // by server, in the last round
+  contacts: List<Contact>,           // by server
   next_round: Moment,
 }
 
@@ -56,10 +52,9 @@ pub fn Controller.new(
   require placements.all(placement => placement.entries.size == cluster.servers.size)
   proved require rules.orders_fit(cluster, placements)
 
-  claim result.is_set_up(cluster) and not result.has_answered.has(true)
+  claim result.is_set_up(cluster) and result.contacts.all(one => not one.has_answered)
 
   estimates = Forecast(cluster)
-  by_server = List.filled(cluster.servers.size, now)
   copying_starts = schedule.copying_starts(cluster, estimates)
   Controller {
     placements,
@@ -69,11 +64,9 @@ pub fn Controller.new(
     forecast: estimates,
     crowding: Crowding(cluster.episodes.size),
     relief: List.filled(cluster.episodes.size, Relief {}),
-    last_planned: List.filled(cluster.episodes.size, by_server),
-    last_heard: by_server,
-    has_answered: List.filled(cluster.servers.size, false),
+    last_planned: List.filled(cluster.episodes.size, List.filled(cluster.servers.size, now)),
     last_expected: List.filled(cluster.episodes.size, 0),
-    was_reachable: List.filled(cluster.servers.size, true),
+    contacts: List.filled(cluster.servers.size, Contact { last_heard: now }),
     next_round: now,
   }
 }
@@ -106,8 +99,9 @@ pub fn Controller.receive(edit self, server: ServerId, message: ToController, no
   }
 
   // A server has answered only once its own receipts have come.
-  claim every id, has in @has_answered {
-    has == ((old @has_answered)[id] or (id == server and message is :receipts(_)))
+  claim every id, one in @contacts {
+    one.has_answered
+      == ((old @contacts)[id].has_answered or (id == server and message is :receipts(_)))
   }
 
   claim every cluster: Cluster {
@@ -118,8 +112,7 @@ pub fn Controller.receive(edit self, server: ServerId, message: ToController, no
     // A report may be minutes old, so it isn't taken as a sign of life.
     :traffic(report) => @forecast.accept(server, report)
     :receipts(receipts) => {
-      @last_heard[server] = now
-      @has_answered[server] = true
+      @contacts[server].hear(now)
       for (episode, receipt) in receipts {
         edit placement = @placements[episode]
         was_copying = placement.status(server) == :copying
@@ -136,6 +129,10 @@ pub fn Controller.receive(edit self, server: ServerId, message: ToController, no
 pub fn Controller.tick(edit self, cluster: Cluster, now: Moment) -> List<Message> {
   proved require @is_set_up(cluster)
 
+  // By server, whether it isn't silent, and whether it has ever answered.
+  spec answers = (old @contacts).map(one => now - one.last_heard <= 1m + cluster.round_trip())
+  spec has_ever_answered = (old @contacts).map(one => one.has_answered)
+
   claim @is_set_up(cluster)
 
   // It confirms no copy, and each change is a new order.
@@ -149,11 +146,7 @@ pub fn Controller.tick(edit self, cluster: Cluster, now: Moment) -> List<Message
   // Each round drains the servers and carries out one plan, and no copy is ordered or reclaimed in
   // any other way.
   claim Controller.drain.calls.size == if now < old @next_round { 0 } else { 1 }
-  claim before Controller.drain(_, given) {
-    given.now == now
-      and given.is_reachable
-        == (old @last_heard).map(heard => now - heard <= 1m + cluster.round_trip())
-  }
+  claim before Controller.drain(_, given) { given.now == now and given.is_reachable == answers }
 
   claim Controller.carry_out.calls.size == if now < old @next_round { 0 } else { 1 }
   claim never uses Placement.add except [Controller.carry_out]
@@ -161,8 +154,8 @@ pub fn Controller.tick(edit self, cluster: Cluster, now: Moment) -> List<Message
 
   // Whatever the reason for reclaiming, it only counts on the servers that have answered.
   claim never uses Placement.reclaim except [Controller.withdraw]
-  claim before Controller.withdraw(_, given, _, _) { given.has_answered == old @has_answered }
-  claim @has_answered == old @has_answered
+  claim before Controller.withdraw(_, given, _, _) { given.has_answered == has_ever_answered }
+  claim @contacts.map(one => one.has_answered) == has_ever_answered
 
   // Each round tells every server what it has yet to do, and nothing else.
   claim result.size == if now < old @next_round { 0 } else { cluster.servers.size }
@@ -183,8 +176,8 @@ pub fn Controller.tick(edit self, cluster: Cluster, now: Moment) -> List<Message
   }
 
   // A silent server's copies are left alone.
-  claim every server, heard in old @last_heard {
-    if now - heard > 1m + cluster.round_trip() {
+  claim every server, is_heard in answers {
+    if not is_heard {
       every episode, placement in @placements {
         placement.entries.get(server) == (old @placements)[episode].entries.get(server)
       }
@@ -193,7 +186,6 @@ pub fn Controller.tick(edit self, cluster: Cluster, now: Moment) -> List<Message
 
   // No reclaiming takes an episode below its minimum of sites, or further below it.
   claim every episode in 0..@placements.size {
-    answers = (old @last_heard).map(heard => now - heard <= 1m + cluster.round_trip())
     rules.is_no_lower(cluster, old @placements, @placements, answers, episode)
   }
 
@@ -205,8 +197,8 @@ pub fn Controller.tick(edit self, cluster: Cluster, now: Moment) -> List<Message
     if now < @copying_starts[episode] { 0 } else { @forecast.expected(cluster, episode, now) }
   })
 
-  is_reachable = @last_heard.map(heard => now - heard <= silence_limit + cluster.round_trip())
-  has_answered = copy @has_answered
+  is_reachable = @contacts.map(one => one.is_reachable(cluster, now))
+  has_answered = @contacts.map(one => one.has_answered)
   awaited = @awaited(cluster, now)
   round = Round { cluster, now, expected, is_reachable, has_answered, awaited }
 
@@ -222,7 +214,7 @@ pub fn Controller.tick(edit self, cluster: Cluster, now: Moment) -> List<Message
 
   @planned = plan.homes
   @last_expected = expected
-  @was_reachable = is_reachable
+  for server, edit one in @contacts { one.was_reachable = is_reachable[server] }
 
   @carry_out(round, plan)
   @review_crowding(round, plan)
@@ -239,11 +231,7 @@ fn Controller.has_news(self, round: Round) -> Bool {
     if readers > @last_expected[episode] { return true }
   }
 
-  for server, answers in round.is_reachable {
-    if answers and not @was_reachable[server] { return true }
-  }
-
-  false
+  @contacts.any(one => one.is_back(round.cluster, round.now))
 }
 
 // Takes from the draining servers all that the minimums let go. A copy that has to stay is a source
@@ -298,16 +286,14 @@ fn Controller.drain_episode(edit self, round: Round, servers: [ServerId], episod
   }
 }
 
-// The servers that have counted as silent for no longer than a repair may take. One that's draining
-// isn't waited for, since its copies won't count when it's back.
+// A draining server's repair isn't waited for, since its copies won't count when it's back.
 fn Controller.awaited(self, cluster: Cluster, now: Moment) -> List<ServerId> {
   claim result.all(id => not rules.is_draining(cluster, id, now))
 
   var servers = List<ServerId>()
-  for server, heard in @last_heard {
+  for server, one in @contacts {
     if cluster.is_draining(server, now) { continue }
-    silent_for = now - heard - silence_limit - cluster.round_trip()
-    if 0s < silent_for <= cluster.repair { servers.push(server) }
+    if one.is_under_repair(cluster, now) { servers.push(server) }
   }
 
   servers

@@ -51,7 +51,7 @@ fn Bench.hear_from(edit self, server: ServerId) { @controller.receive(server, :r
 
 // The server hasn't been heard from since this time, and doesn't answer from now on.
 fn Bench.silence(edit self, server: ServerId, since: Moment) {
-  @controller.last_heard[server] = since
+  @controller.contacts[server].last_heard = since
   @silent.push(server)
 }
 
