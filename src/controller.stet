@@ -4,7 +4,9 @@ import ./cluster { Cluster, EpisodeId, ServerId }
 import ./contact { Contact }
 import ./crowding { Crowding, Outlook }
 import ./demand { Rate }
+import ./drain
 import ./forecast { Forecast }
+import ./ledger { Ledger }
 import ./message { Instruction, Message, Purpose, ToController, instruction_period }
 import ./placement { Placement }
 import ./round { Round }
@@ -15,17 +17,10 @@ import ./schedule
 // readers come back.
 const linger = 10m
 
-pub type CopyChange = ordered | confirmed | reclaimed | canceled
-
-pub type Event =
-  | copy_changed(EpisodeId, ServerId, CopyChange)
-  | corrected(EpisodeId, audience: Size)
-
 pub type Controller {
-  pub readonly placements: List<Placement>,    // by episode
+  pub readonly ledger: Ledger,
   pub readonly copying_starts: List<Moment>,   // by episode
   pub readonly planned: List<List<ServerId>>,  // by episode
-  pub readonly journal: List<(Moment, Event)> = [],
   pub readonly forecast: Forecast,
   behind_until: Moment?,  // the last release whose copying should have begun before the run
   crowding: Crowding,
@@ -34,13 +29,6 @@ pub type Controller {
   last_expected: List<Rate>,         // by episode, in the last round
   contacts: List<Contact>,           // by server
   next_round: Moment,
-}
-
-// It has an entry for each episode and server, and has told no server to keep more than fits.
-pub spec fn Controller.is_set_up(self, cluster: Cluster) -> Bool {
-  @placements.size == cluster.episodes.size
-    and @placements.all(placement => placement.entries.size == cluster.servers.size)
-    and rules.orders_fit(cluster, @placements)
 }
 
 pub fn Controller.new(
@@ -52,12 +40,12 @@ pub fn Controller.new(
   require placements.all(placement => placement.entries.size == cluster.servers.size)
   proved require rules.orders_fit(cluster, placements)
 
-  claim result.is_set_up(cluster) and result.contacts.all(one => not one.has_answered)
+  claim result.ledger.is_set_up(cluster) and result.contacts.all(one => not one.has_answered)
 
   estimates = Forecast(cluster)
   copying_starts = schedule.copying_starts(cluster, estimates)
   Controller {
-    placements,
+    ledger: Ledger(placements),
     copying_starts,
     behind_until: schedule.behind_until(cluster, copying_starts, now),
     planned: cluster.episodes.map(_ => List<ServerId>()),
@@ -73,24 +61,24 @@ pub fn Controller.new(
 
 pub fn Controller.receive(edit self, server: ServerId, message: ToController, now: Moment) {
   // A receipt doesn't change what any server has been told to keep.
-  claim @placements.size == (old @placements).size
-  claim every episode, placement in @placements {
-    before = (old @placements)[episode]
+  claim @ledger.placements.size == (old @ledger.placements).size
+  claim every episode, placement in @ledger.placements {
+    before = (old @ledger.placements)[episode]
     placement.entries.size == before.entries.size
       and every id, entry in placement.entries { entry.order() == before.entries[id].order() }
   }
 
   // No message takes a confirmed copy away.
-  claim every episode, placement in old @placements {
+  claim every episode, placement in old @ledger.placements {
     every id, entry in placement.entries {
-      if entry.status == :confirmed { @placements[episode].has(id, :confirmed) }
+      if entry.status == :confirmed { @ledger.placements[episode].has(id, :confirmed) }
     }
   }
 
   // Only a server's own receipt for the current order confirms its copy.
-  claim every episode, placement in @placements {
+  claim every episode, placement in @ledger.placements {
     every id, entry in placement.entries {
-      if entry.status == :confirmed and not (old @placements)[episode].has(id, :confirmed) {
+      if entry.status == :confirmed and not (old @ledger.placements)[episode].has(id, :confirmed) {
         id == server and message is :receipts(receipts) and any (about, receipt) in receipts {
           about == episode and receipt.version == entry.version and receipt.is_complete
         }
@@ -105,7 +93,7 @@ pub fn Controller.receive(edit self, server: ServerId, message: ToController, no
   }
 
   claim every cluster: Cluster {
-    if (old self).is_set_up(cluster) { @is_set_up(cluster) }
+    if (old @ledger).is_set_up(cluster) { @ledger.is_set_up(cluster) }
   }
 
   match message {
@@ -113,48 +101,41 @@ pub fn Controller.receive(edit self, server: ServerId, message: ToController, no
     :traffic(report) => @forecast.accept(server, report)
     :receipts(receipts) => {
       @contacts[server].hear(now)
-      for (episode, receipt) in receipts {
-        edit placement = @placements[episode]
-        was_copying = placement.status(server) == :copying
-        placement.accept(server, receipt)
-        if was_copying and placement.status(server) == :confirmed {
-          @journal.push((now, :copy_changed(episode, server, :confirmed)))
-        }
-      }
+      @ledger.accept(server, receipts, now)
     }
   }
 }
 
 // Plans again if that's due, and returns the messages to send.
 pub fn Controller.tick(edit self, cluster: Cluster, now: Moment) -> List<Message> {
-  proved require @is_set_up(cluster)
+  proved require @ledger.is_set_up(cluster)
 
   // By server, whether it isn't silent, and whether it has ever answered.
   spec answers = (old @contacts).map(one => now - one.last_heard <= 1m + cluster.round_trip())
   spec has_ever_answered = (old @contacts).map(one => one.has_answered)
 
-  claim @is_set_up(cluster)
+  claim @ledger.is_set_up(cluster)
 
   // It confirms no copy, and each change is a new order.
-  claim every episode, placement in @placements {
+  claim every episode, placement in @ledger.placements {
     every id, entry in placement.entries {
-      was = (old @placements)[episode].entries[id]
+      was = (old @ledger.placements)[episode].entries[id]
       entry == was or (entry.version > was.version and entry.status != :confirmed)
     }
   }
 
   // Each round drains the servers and carries out one plan, and no copy is ordered or reclaimed in
   // any other way.
-  claim Controller.drain.calls.size == if now < old @next_round { 0 } else { 1 }
-  claim before Controller.drain(_, given) { given.now == now and given.is_reachable == answers }
+  claim drain.clear_servers.calls.size == if now < old @next_round { 0 } else { 1 }
+  claim before drain.clear_servers(_, given) { given.now == now and given.is_reachable == answers }
 
   claim Controller.carry_out.calls.size == if now < old @next_round { 0 } else { 1 }
   claim never uses Placement.add except [Controller.carry_out]
-  claim never uses Placement.reclaim except [Controller.drain, Controller.carry_out]
+  claim never uses Placement.reclaim except [drain.clear_servers, Controller.carry_out]
 
   // Whatever the reason for reclaiming, it only counts on the servers that have answered.
-  claim never uses Placement.reclaim except [Controller.withdraw]
-  claim before Controller.withdraw(_, given, _, _) { given.has_answered == has_ever_answered }
+  claim never uses Placement.reclaim except [Ledger.withdraw]
+  claim before Ledger.withdraw(_, given, _, _) { given.has_answered == has_ever_answered }
   claim @contacts.map(one => one.has_answered) == has_ever_answered
 
   // Each round tells every server what it has yet to do, and nothing else.
@@ -168,8 +149,8 @@ pub fn Controller.tick(edit self, cluster: Cluster, now: Moment) -> List<Message
   // No copy is ordered on a server from its drain_from on.
   claim every server, limits in cluster.servers {
     if limits.drain_from is some(from) and now >= from {
-      every episode, placement in @placements {
-        placement.entries.get(server) == (old @placements)[episode].entries.get(server)
+      every episode, placement in @ledger.placements {
+        placement.entries.get(server) == (old @ledger.placements)[episode].entries.get(server)
           or placement.has(server, :removing)
       }
     }
@@ -178,15 +159,15 @@ pub fn Controller.tick(edit self, cluster: Cluster, now: Moment) -> List<Message
   // A silent server's copies are left alone.
   claim every server, is_heard in answers {
     if not is_heard {
-      every episode, placement in @placements {
-        placement.entries.get(server) == (old @placements)[episode].entries.get(server)
+      every episode, placement in @ledger.placements {
+        placement.entries.get(server) == (old @ledger.placements)[episode].entries.get(server)
       }
     }
   }
 
   // No reclaiming takes an episode below its minimum of sites, or further below it.
-  claim every episode in 0..@placements.size {
-    rules.is_no_lower(cluster, old @placements, @placements, answers, episode)
+  claim every episode in 0..@ledger.placements.size {
+    rules.is_no_lower(cluster, old @ledger.placements, @ledger.placements, answers, episode)
   }
 
   if now < @next_round { return [] }
@@ -202,11 +183,11 @@ pub fn Controller.tick(edit self, cluster: Cluster, now: Moment) -> List<Message
   awaited = @awaited(cluster, now)
   round = Round { cluster, now, expected, is_reachable, has_answered, awaited }
 
-  @drain(round)
+  drain.clear_servers(edit @ledger, round)
   plan = Plan(Situation {
     round,
     forecast: @forecast,
-    placements: @placements,
+    placements: @ledger.placements,
     relief: @relief,
     behind_until: @behind_until,
     last_homes: if @has_news(round) { [] } else { @planned },
@@ -234,58 +215,6 @@ fn Controller.has_news(self, round: Round) -> Bool {
   @contacts.any(one => one.is_back(round.cluster, round.now))
 }
 
-// Takes from the draining servers all that the minimums let go. A copy that has to stay is a source
-// for its replacement, so the slowest links are cleared first.
-fn Controller.drain(edit self, round: Round) {
-  proved require @is_set_up(round.cluster)
-
-  claim @is_set_up(round.cluster)
-  claim every episode, placement in @placements {
-    rules.is_drained(round, (old @placements)[episode], placement, episode)
-  }
-
-  var servers = round.cluster.draining(round.now).filter(id => round.is_reachable[id])
-  servers.sort_by(id => round.cluster.servers[id].transfer_kb_per_second)
-  for episode in 0..@placements.size {
-    invariant every id, placement in @placements {
-      was = (old @placements)[id]
-      if id < episode { rules.is_drained(round, was, placement, id) } else { placement == was }
-    }
-
-    @drain_episode(round, servers, episode)
-  }
-}
-
-fn Controller.drain_episode(edit self, round: Round, servers: [ServerId], episode: EpisodeId) {
-  proved require @is_set_up(round.cluster)
-  proved require episode < @placements.size and servers.all(id => id < round.is_reachable.size)
-  proved require every id, answers in round.is_reachable {
-    servers.has(id) == (answers and rules.is_draining(round.cluster, id, round.now))
-  }
-
-  spec was = (old @placements)[episode]
-  claim @is_set_up(round.cluster)
-  claim every id, placement in @placements { id == episode or placement == (old @placements)[id] }
-  claim rules.is_drained(round, was, @placements[episode], episode)
-
-  for at, server in servers {
-    invariant every id, placement in @placements {
-      id == episode or placement == (old @placements)[id]
-    }
-
-    // The minimum holds after each copy goes, and one that had to stay is still needed.
-    invariant rules.drains_safely(round, was, @placements[episode], episode)
-    invariant every id in servers[..at] {
-      not @placements[episode].keeps(id)
-        or rules.is_needed(round, @placements[episode], episode, id)
-    }
-
-    spec before = @placements[episode]
-    @withdraw(round, episode, server)
-    proof rules.one_copy_fewer(round, before, @placements[episode], episode, server)
-  }
-}
-
 // A draining server's repair isn't waited for, since its copies won't count when it's back.
 fn Controller.awaited(self, cluster: Cluster, now: Moment) -> List<ServerId> {
   claim result.all(id => not rules.is_draining(cluster, id, now))
@@ -306,49 +235,62 @@ fn purpose(round: Round, plan: Plan, episode: EpisodeId, server: ServerId) -> Pu
 }
 
 fn Controller.carry_out(edit self, round: Round, plan: Plan) {
-  proved require rules.suits(round, plan, @placements)
+  proved require rules.suits(round, plan, @ledger.placements)
   proved require plan.standing.all(
-    one => rules.can_make(round, plan, one, @placements) or rules.is_kept(plan, one, @placements)
+    one => rules.can_make(round, plan, one, @ledger.placements)
+      or rules.is_kept(plan, one, @ledger.placements)
   )
-  proved require plan.spares.all(spare => rules.can_make(round, plan, spare, @placements))
+  proved require plan.spares.all(spare => rules.can_make(round, plan, spare, @ledger.placements))
 
-  claim rules.suits(round, plan, @placements)
-    and rules.is_followed(round, plan, old @placements, @placements)
+  claim rules.suits(round, plan, @ledger.placements)
+    and rules.is_followed(round, plan, old @ledger.placements, @ledger.placements)
   claim every wanted in plan.standing + plan.spares {
-    rules.is_in_hand(round, plan, wanted, old @placements, @placements)
-      or rules.awaits_answer(round, plan, wanted.server, old @placements)
+    rules.is_in_hand(round, plan, wanted, old @ledger.placements, @ledger.placements)
+      or rules.awaits_answer(round, plan, wanted.server, old @ledger.placements)
   }
 
-  claim every episode in 0..@placements.size {
-    rules.is_no_lower(round.cluster, old @placements, @placements, round.is_reachable, episode)
+  claim every episode in 0..@ledger.placements.size {
+    rules.is_no_lower(
+      round.cluster,
+      old @ledger.placements,
+      @ledger.placements,
+      round.is_reachable,
+      episode,
+    )
   } by {
-    rules.minimum_survives(round, old @placements, @placements, plan.homes[episode], episode)
+    rules.minimum_survives(
+      round,
+      old @ledger.placements,
+      @ledger.placements,
+      plan.homes[episode],
+      episode,
+    )
   }
 
   copies = plan.standing + plan.spares
   for at, wanted in copies {
-    invariant rules.suits(round, plan, @placements)
-      and rules.is_followed(round, plan, old @placements, @placements)
+    invariant rules.suits(round, plan, @ledger.placements)
+      and rules.is_followed(round, plan, old @ledger.placements, @ledger.placements)
     invariant every done in copies[..at] {
-      rules.is_in_hand(round, plan, done, old @placements, @placements)
-        or rules.awaits_answer(round, plan, done.server, old @placements)
+      rules.is_in_hand(round, plan, done, old @ledger.placements, @ledger.placements)
+        or rules.awaits_answer(round, plan, done.server, old @ledger.placements)
     }
 
     @start_copy(round, plan, wanted)
   }
 
-  for episode in 0..@placements.size { @reclaim_faded(round, plan, episode) }
+  for episode in 0..@ledger.placements.size { @reclaim_faded(round, plan, episode) }
 }
 
 fn Controller.correct_forecast(edit self, cluster: Cluster, now: Moment) {
-  for episode, placement in @placements {
+  for episode in 0..@ledger.placements.size {
     // A copy may be serving readers before it's confirmed, and after its removal is ordered.
-    for server, entry in placement.entries {
+    for server, entry in @ledger.placements[episode].entries {
       if entry.status != :absent { @forecast.note_holder(episode, server, now) }
     }
 
     if @forecast.correct(cluster, episode) {
-      @journal.push((now, :corrected(episode, @forecast.audience(episode))))
+      @ledger.note_correction(episode, @forecast.audience(episode), now)
     }
   }
 }
@@ -356,7 +298,7 @@ fn Controller.correct_forecast(edit self, cluster: Cluster, now: Moment) {
 fn Controller.review_crowding(edit self, round: Round, plan: Plan) {
   homes = List.filled_by(plan.homes.size, episode => {
     counted = plan.homes[episode].filter(id => {
-      plan.is_for_readers(episode, id) or @placements[episode].status(id) == :confirmed
+      plan.is_for_readers(episode, id) or @ledger.placements[episode].status(id) == :confirmed
     })
 
     if counted.is_empty() { plan.sources[episode] } else { counted }
@@ -365,24 +307,24 @@ fn Controller.review_crowding(edit self, round: Round, plan: Plan) {
   @relief = @crowding.review(Outlook {
     round,
     forecast: @forecast,
-    placements: @placements,
+    placements: @ledger.placements,
     homes,
     copying_starts: @copying_starts,
   })
 }
 
 fn Controller.start_copy(edit self, round: Round, plan: Plan, wanted: PlannedCopy) {
-  proved require rules.suits(round, plan, @placements)
-  proved require rules.can_make(round, plan, wanted, @placements)
-    or rules.is_kept(plan, wanted, @placements)
+  proved require rules.suits(round, plan, @ledger.placements)
+  proved require rules.can_make(round, plan, wanted, @ledger.placements)
+    or rules.is_kept(plan, wanted, @ledger.placements)
 
-  claim rules.suits(round, plan, @placements)
-    and rules.is_followed(round, plan, old @placements, @placements)
-  claim rules.is_in_hand(round, plan, wanted, old @placements, @placements)
-    or rules.awaits_answer(round, plan, wanted.server, old @placements)
+  claim rules.suits(round, plan, @ledger.placements)
+    and rules.is_followed(round, plan, old @ledger.placements, @ledger.placements)
+  claim rules.is_in_hand(round, plan, wanted, old @ledger.placements, @ledger.placements)
+    or rules.awaits_answer(round, plan, wanted.server, old @ledger.placements)
 
   PlannedCopy { episode, server } = wanted
-  placement = @placements[episode]
+  placement = @ledger.placements[episode]
   if placement.status(server).is_kept { return }
 
   // One copy at a time for each source. Starting them all would only make the first finish later.
@@ -396,32 +338,36 @@ fn Controller.start_copy(edit self, round: Round, plan: Plan, wanted: PlannedCop
   if under_way >= sources { return }
 
   if not @make_room(round, plan, wanted) { return }
-  spec before = @placements
-  @placements[episode].add(server)
-  proof rules.one_more_copy_fits(round.cluster, before, @placements, episode, server)
-  @journal.push((round.now, :copy_changed(episode, server, :ordered)))
+  spec before = @ledger.placements
+  @ledger.order(episode, server, round.now)
+  proof rules.one_more_copy_fits(round.cluster, before, @ledger.placements, episode, server)
 }
 
 // Reclaims copies that aren't in the plan, starting with the least read. The plan fits on the
 // disk, so that frees enough, unless one has to stay until another server answers. Returns whether
 // there's room.
 fn Controller.make_room(edit self, round: Round, plan: Plan, wanted: PlannedCopy) -> Bool {
-  proved require rules.suits(round, plan, @placements) and rules.is_open(round, wanted.server)
+  proved require rules.suits(round, plan, @ledger.placements)
+    and rules.is_open(round, wanted.server)
   proved require rules.is_planned(plan, wanted.episode, wanted.server)
-  proved require not @placements[wanted.episode].keeps(wanted.server)
+  proved require not @ledger.placements[wanted.episode].keeps(wanted.server)
 
-  claim rules.suits(round, plan, @placements)
-    and rules.is_followed(round, plan, old @placements, @placements)
-  claim not @placements[wanted.episode].keeps(wanted.server)
-  claim result == rules.has_room(round, @placements, wanted)
-  claim result or rules.awaits_answer(round, plan, wanted.server, old @placements)
-  claim if rules.has_room(round, old @placements, wanted) { @placements == old @placements }
+  claim rules.suits(round, plan, @ledger.placements)
+    and rules.is_followed(round, plan, old @ledger.placements, @ledger.placements)
+  claim not @ledger.placements[wanted.episode].keeps(wanted.server)
+  claim result == rules.has_room(round, @ledger.placements, wanted)
+  claim result or rules.awaits_answer(round, plan, wanted.server, old @ledger.placements)
+  claim if rules.has_room(round, old @ledger.placements, wanted) {
+    @ledger.placements == old @ledger.placements
+  }
 
   server = wanted.server
   var unplanned = List<EpisodeId>()
-  for episode, placement in @placements {
+  for episode, placement in @ledger.placements {
     invariant every id in 0..episode {
-      if @placements[id].keeps(server) { rules.is_planned(plan, id, server) or unplanned.has(id) }
+      if @ledger.placements[id].keeps(server) {
+        rules.is_planned(plan, id, server) or unplanned.has(id)
+      }
     }
 
     is_planned = plan.homes[episode].has(server)
@@ -431,20 +377,20 @@ fn Controller.make_room(edit self, round: Round, plan: Plan, wanted: PlannedCopy
   size_kb = round.cluster.episodes[wanted.episode].size_kb()
   unplanned.sort_by(id => round.expected[id])
   for at, episode in unplanned {
-    invariant rules.awaits_answer(round, plan, server, old @placements)
-      or every id in unplanned[..at] { not @placements[id].keeps(server) }
+    invariant rules.awaits_answer(round, plan, server, old @ledger.placements)
+      or every id in unplanned[..at] { not @ledger.placements[id].keeps(server) }
 
-    if apportion.vacant_kb(round.cluster, @placements, server) >= size_kb { return true }
+    if apportion.vacant_kb(round.cluster, @ledger.placements, server) >= size_kb { return true }
     @reclaim(round, plan, episode, server)
   }
 
-  prove if not rules.awaits_answer(round, plan, server, old @placements) {
-    rules.has_room(round, @placements, wanted)
+  prove if not rules.awaits_answer(round, plan, server, old @ledger.placements) {
+    rules.has_room(round, @ledger.placements, wanted)
   } by {
-    rules.plan_leaves_room(round.cluster, @placements, plan.homes, wanted.episode, server)
+    rules.plan_leaves_room(round.cluster, @ledger.placements, plan.homes, wanted.episode, server)
   }
 
-  apportion.vacant_kb(round.cluster, @placements, server) >= size_kb
+  apportion.vacant_kb(round.cluster, @ledger.placements, server) >= size_kb
 }
 
 // The episode is out, the copy hasn't been planned for 10 minutes, and its server is open.
@@ -458,18 +404,18 @@ spec fn Controller.has_faded(self, round: Round, plan: Plan, episode: Int, serve
 }
 
 fn Controller.reclaim_faded(edit self, round: Round, plan: Plan, episode: EpisodeId) {
-  proved require rules.suits(round, plan, @placements) and episode < @placements.size
+  proved require rules.suits(round, plan, @ledger.placements) and episode < @ledger.placements.size
 
-  claim rules.suits(round, plan, @placements)
-    and rules.is_followed(round, plan, old @placements, @placements)
+  claim rules.suits(round, plan, @ledger.placements)
+    and rules.is_followed(round, plan, old @ledger.placements, @ledger.placements)
 
   // Every copy that has faded is reclaimed, unless its episode is in doubt, and no other.
-  spec is_in_doubt = rules.is_in_doubt(round, (old @placements)[episode])
-  claim every server, entry in @placements[episode].entries {
+  spec is_in_doubt = rules.is_in_doubt(round, (old @ledger.placements)[episode])
+  claim every server, entry in @ledger.placements[episode].entries {
     if (old self).has_faded(round, plan, episode, server) {
       not entry.status.is_kept or is_in_doubt
     } else {
-      entry == (old @placements)[episode].entries[server]
+      entry == (old @ledger.placements)[episode].entries[server]
     }
   }
 
@@ -488,17 +434,17 @@ fn Controller.reclaim_faded(edit self, round: Round, plan: Plan, episode: Episod
   for server in plan.homes[episode] { @last_planned[episode][server] = round.now }
   if round.now < round.cluster.episodes[episode].release { return }
   for server in 0..round.cluster.servers.size {
-    invariant rules.suits(round, plan, @placements)
-      and rules.is_followed(round, plan, old @placements, @placements)
-    invariant every id, entry in @placements[episode].entries {
+    invariant rules.suits(round, plan, @ledger.placements)
+      and rules.is_followed(round, plan, old @ledger.placements, @ledger.placements)
+    invariant every id, entry in @ledger.placements[episode].entries {
       if id < server and (old self).has_faded(round, plan, episode, id) {
         not entry.status.is_kept or is_in_doubt
       } else {
-        entry == (old @placements)[episode].entries[id]
+        entry == (old @ledger.placements)[episode].entries[id]
       }
     }
 
-    if not @placements[episode].status(server).is_kept { continue }
+    if not @ledger.placements[episode].status(server).is_kept { continue }
     if not round.is_open(server) { continue }
     if round.now - @last_planned[episode][server] >= linger {
       @reclaim(round, plan, episode, server)
@@ -507,61 +453,26 @@ fn Controller.reclaim_faded(edit self, round: Round, plan: Plan, episode: Episod
 }
 
 fn Controller.reclaim(edit self, round: Round, plan: Plan, episode: EpisodeId, server: ServerId) {
-  proved require rules.suits(round, plan, @placements) and episode < @placements.size
+  proved require rules.suits(round, plan, @ledger.placements) and episode < @ledger.placements.size
   proved require not rules.is_planned(plan, episode, server) and rules.is_open(round, server)
 
-  claim rules.suits(round, plan, @placements)
-    and rules.is_followed(round, plan, old @placements, @placements)
+  claim rules.suits(round, plan, @ledger.placements)
+    and rules.is_followed(round, plan, old @ledger.placements, @ledger.placements)
 
   // The planned copies keep the minimum, so it's only refused while they're in doubt.
-  claim if @placements[episode].keeps(server) {
-    (old @placements)[episode].has(server, :confirmed)
-      and rules.is_in_doubt(round, (old @placements)[episode])
+  claim if @ledger.placements[episode].keeps(server) {
+    (old @ledger.placements)[episode].has(server, :confirmed)
+      and rules.is_in_doubt(round, (old @ledger.placements)[episode])
   }
 
-  claim every id, placement in @placements {
+  claim every id, placement in @ledger.placements {
     every at, entry in placement.entries {
-      (id == episode and at == server) or entry == (old @placements)[id].entries[at]
+      (id == episode and at == server) or entry == (old @ledger.placements)[id].entries[at]
     }
   }
 
-  proof rules.plan_can_spare(round, @placements, plan.homes[episode], episode, server)
-  @withdraw(round, episode, server)
-}
-
-// Gives up a copy, if its episode can spare it.
-fn Controller.withdraw(edit self, round: Round, episode: EpisodeId, server: ServerId) {
-  spec was = (old @placements)[episode]
-  claim if rules.is_needed(round, was, episode, server) {
-    @placements == old @placements
-  } else {
-    not @placements[episode].keeps(server)
-  }
-
-  is_confirmed = @placements[episode].status(server) == :confirmed
-  if is_confirmed and not @can_spare(round, episode, server) { return }
-  change: CopyChange = if is_confirmed { :reclaimed } else { :canceled }
-  if @placements[episode].reclaim(server) {
-    @journal.push((round.now, :copy_changed(episode, server, change)))
-  }
-}
-
-// The episode has this copy's site, or its minimum of sites, without it. A server that has never
-// answered isn't silent yet at the start of a run, but may have been down all day.
-fn Controller.can_spare(self, round: Round, episode: EpisodeId, server: ServerId) -> Bool {
-  proved require @placements.get(episode)?.has(server, :confirmed) == true
-
-  spec placement = @placements[episode]
-  claim result != rules.is_needed(round, placement, episode, server)
-  claim if result {
-    any id in 0..placement.entries.size { id != server and placement.has(id, :confirmed) }
-  }
-
-  sources = @placements[episode].sources(round.is_reachable)
-  others = sources.filter(id => id != server and round.has_answered[id])
-  prove others == rules.witnesses(round, placement, server)
-  round.cluster.shares_site(server, others)
-    or round.cluster.count_sites(others) >= round.cluster.episodes[episode].min_copies
+  proof rules.plan_can_spare(round, @ledger.placements, plan.homes[episode], episode, server)
+  @ledger.withdraw(round, episode, server)
 }
 
 // These are the current orders for the server's unfinished copies and removals, and all of them.
@@ -573,13 +484,13 @@ pub spec fn Controller.lists_orders(
   instructions: [Instruction],
 ) -> Bool {
   is_current = instructions.all(given => {
-    @placements.get(given.episode)?.entries.get(server) is some(entry)
+    @ledger.placements.get(given.episode)?.entries.get(server) is some(entry)
       and given.order.version == entry.version
       and entry.status == (if given.order.keep { :copying } else { :removing })
       and not (is_draining and given.order.keep)
   })
 
-  is_current and every episode, placement in @placements {
+  is_current and every episode, placement in @ledger.placements {
     if (placement.has(server, :copying) and not is_draining) or placement.has(server, :removing) {
       instructions.any(given => given.episode == episode)
     }
@@ -590,7 +501,7 @@ pub spec fn Controller.lists_orders(
 // first, to free the room for the rest, which go by their purpose, by when they're needed, and then
 // by demand.
 fn Controller.instructions(self, round: Round, plan: Plan, server: ServerId) -> List<Instruction> {
-  proved require @placements.size == round.cluster.episodes.size
+  proved require @ledger.placements.size == round.cluster.episodes.size
 
   claim @lists_orders(server, rules.is_draining(round.cluster, server, round.now), result)
   claim result.all(given => rules.gives_purpose(round, plan, given, server))
@@ -612,7 +523,7 @@ fn Controller.instructions(self, round: Round, plan: Plan, server: ServerId) -> 
   }
 
   var instructions = List<Instruction>()
-  for episode, placement in @placements {
+  for episode, placement in @ledger.placements {
     invariant instructions.all(given => rules.gives_purpose(round, plan, given, server))
 
     entry = placement.entries[server]

@@ -1,4 +1,5 @@
 import ./cluster { Episode }
+import ./ledger { CopyChange, Event }
 import ./message { Traffic }
 import ./placement { Status }
 import ./replica { Order, Receipt }
@@ -60,10 +61,10 @@ fn Bench.drain(edit self, servers: [ServerId]) {
 }
 
 fn Bench.holders(self, episode: EpisodeId, status: Status = :confirmed) -> List<ServerId> {
-  @controller.placements[episode].servers_with(status)
+  @controller.ledger.placements[episode].servers_with(status)
 }
 
-fn Bench.events(self) -> List<Event> { @controller.journal.map(((_, event)) => event) }
+fn Bench.events(self) -> List<Event> { @controller.ledger.journal.map(((_, event)) => event) }
 
 // What has happened to the first episode's copies.
 fn Bench.changes(self) -> List<(ServerId, CopyChange)> {

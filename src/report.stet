@@ -1,7 +1,7 @@
 // What the staff read after a run.
 import unicode
 import ./cluster { EpisodeId, ServerId }
-import ./controller { CopyChange, Event }
+import ./ledger { CopyChange, Event }
 import ./local_time
 import ./rules
 import ./simulation { Opening, Simulation }
@@ -75,7 +75,7 @@ fn episode_row(run: Simulation, id: EpisodeId, counts: [Int]) -> List<Text> {
 // By episode, how often this happened to a copy.
 fn changes(run: Simulation, change: CopyChange) -> List<Int> {
   var counts = List.filled(run.tallies.size, 0)
-  for (_, event) in run.controller.journal {
+  for (_, event) in run.controller.ledger.journal {
     if event is :copy_changed(episode, _, kind) and kind == change { counts[episode] += 1 }
   }
 
@@ -190,7 +190,7 @@ fn totals(run: Simulation) -> Text {
 
 // The controller's decisions, one to a line.
 pub fn events(run: Simulation) -> Text {
-  rows = run.controller.journal.map(((at, event)) => {
+  rows = run.controller.ledger.journal.map(((at, event)) => {
     (episode, what) = describe(run, event)
     row: List<Text> = [local_time.to_second(at), run.scenario.cluster.episodes[episode].title, what]
     row

@@ -47,11 +47,11 @@ pub type Simulation {
 }
   claim @servers.size == @scenario.cluster.servers.size
   claim every id, server in @servers { server.is_set_up(@scenario.cluster, id) }
-  claim @controller.is_set_up(@scenario.cluster)
+  claim @controller.ledger.is_set_up(@scenario.cluster)
 
-  claim copy_rules.disks_agree(@controller.placements, @servers)
+  claim copy_rules.disks_agree(@controller.ledger.placements, @servers)
   claim @network.messages()
-    .all(message => copy_rules.is_harmless(message, @controller.placements, @servers))
+    .all(message => copy_rules.is_harmless(message, @controller.ledger.placements, @servers))
 
   // Nobody reads an episode before the release time that the staff gave it.
   claim @tallies.size == @scenario.cluster.episodes.size
@@ -69,8 +69,9 @@ pub proof fn no_episode_is_lost(run: Simulation, episode: EpisodeId) {
     }
   }
 
-  if run.controller.placements[episode].entries.find_where(entry => entry.status == :confirmed)
-      is some(id) {
+  if run.controller.ledger.placements[episode].entries.find_where(
+    entry => entry.status == :confirmed
+  ) is some(id) {
     prove run.servers[id].storage.slots[episode].replica.is_complete()
   }
 }
@@ -175,9 +176,9 @@ fn Simulation.restart_servers(edit self) {
 
 fn Simulation.deliver_messages(edit self) {
   while @network.deliver(@now) is some(message) {
-    invariant copy_rules.disks_agree(@controller.placements, @servers)
+    invariant copy_rules.disks_agree(@controller.ledger.placements, @servers)
     invariant @network.messages()
-      .all(held => copy_rules.is_harmless(held, @controller.placements, @servers))
+      .all(held => copy_rules.is_harmless(held, @controller.ledger.placements, @servers))
 
     match message {
       :to_controller(from, body) => @controller.receive(from, body, @now)

@@ -23,7 +23,7 @@ test "a draining server takes on no copy, once the earlier orders have arrived" 
     }
   }
 
-  for (at, event) in run.controller.journal {
+  for (at, event) in run.controller.ledger.journal {
     :copy_changed(_, id, :ordered) = event else continue
     if given.cluster.servers[id].drain_from is some(from) { expect at < from }
   }

@@ -29,7 +29,7 @@ test "a flop on fifty servers is noticed within minutes, though messages are los
   flop.faults.loss_percent = 20
   flop.end = flop.cluster.episodes[0].release + 6m
   flop.cluster.episodes[0].forecast_readers = 10_000_000
-  expect finished(flop, each(0..5)).controller.journal
+  expect finished(flop, each(0..5)).controller.ledger.journal
     .any(((_, event)) => event == :corrected(0, 0))
 }
 
@@ -41,7 +41,7 @@ test "no estimate falls below the real audience, whatever happens to the reports
   given.actual_readers = given.actual_readers.map(count => Count(1_000_000 + 100 * count))
   for edit limits in given.cluster.servers { limits.readers_per_second *= 100 }
   var estimates = given.cluster.episodes.map(episode => Int(episode.forecast_readers))
-  for (_, event) in finished(given, seed).controller.journal {
+  for (_, event) in finished(given, seed).controller.ledger.journal {
     :corrected(episode, audience) = event else continue
     expect audience > estimates[episode] or audience >= given.actual_readers[episode] * 9 / 10
     estimates[episode] = audience

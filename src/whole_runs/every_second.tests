@@ -37,7 +37,7 @@ fn expect_rules_hold(run: Simulation, second: Moment, before: [Tally]) {
     expect run.usage[id].sent_kb <= limits.transfer_kb_per_second * (run.now - start).seconds()
 
     // The controller never orders more than fits, so no order waits for room forever.
-    expect apportion.vacant_kb(cluster, run.controller.placements, id) >= 0
+    expect apportion.vacant_kb(cluster, run.controller.ledger.placements, id) >= 0
   }
 
   expect run.total().served == run.usage.sum(used => used.served)

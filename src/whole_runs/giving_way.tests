@@ -134,7 +134,7 @@ test "a surprise hit's copies wait neither for a catalog's second copies nor for
   busy = Night { ..alone, servers, catalog: alone.catalog + stored_in_turn(6, others) }
   var run = Simulation(busy.scenario(), seed)
   run.run_until(start + 2m + 1s)  // just after a round
-  under_way = run.controller.placements.map(placement => placement.count(:copying))
+  under_way = run.controller.ledger.placements.map(placement => placement.count(:copying))
   expect under_way[1] > 0 and under_way[2..].sum() > 50
 
   run.run_until(busy.until)

@@ -28,7 +28,7 @@ test "a crashed server's copy is replaced once, at another site, and the surplus
 
   night.servers[1].site = 0
   run = night.run(each(1..=5))
-  changes = run.controller.journal.filter(((_, event)) => event is :copy_changed(_, _, _))
+  changes = run.controller.ledger.journal.filter(((_, event)) => event is :copy_changed(_, _, _))
   expect changes is [(ordered, first), (_, second), (reclaimed, third)]
     and first == :copy_changed(0, 3, :ordered)
     and second == :copy_changed(0, 3, :confirmed)

@@ -10,7 +10,7 @@ pub fn finished(scenario: Scenario, seed: Int = 1) -> Simulation {
 }
 
 pub fn orders(run: Simulation) -> List<(EpisodeId, ServerId)> {
-  run.controller.journal.filter_map(((_, event)) => {
+  run.controller.ledger.journal.filter_map(((_, event)) => {
     if event is :copy_changed(episode, server, :ordered) { (episode, server) } else { none }
   })
 }
@@ -32,7 +32,7 @@ pub fn sites_with(run: Simulation, episode: EpisodeId, left_out: [ServerId] = []
   var sites = Set<ServerId>()
   for id, limits in run.scenario.cluster.servers {
     is_whole = run.servers[id].storage.replica(episode).is_complete()
-    is_confirmed = run.controller.placements[episode].status(id) == :confirmed
+    is_confirmed = run.controller.ledger.placements[episode].status(id) == :confirmed
     if is_whole and is_confirmed and not left_out.has(id) { sites.add(limits.site else id) }
   }
 

@@ -20,9 +20,9 @@ test "with many releases at once, the plan settles before they open" {
 
   var run = Simulation(busy, 1)
   run.run_until(model.release - busy.cluster.margin)
-  decisions = run.controller.journal.size
+  decisions = run.controller.ledger.journal.size
   run.run_until(model.release + 1s)
-  expect run.controller.journal.size == decisions and run.openings.size == 30
+  expect run.controller.ledger.journal.size == decisions and run.openings.size == 30
   for opening in run.openings { expect opening.ready.size >= opening.planned >= 2 }
 }
 
