@@ -1,5 +1,5 @@
 // The rules that the controller follows. It knows the servers only by their messages.
-import ./apportion { Plan, Relief, Situation, PlannedCopy }
+import ./apportion { Plan, Relief, Situation }
 import ./cluster { Cluster, EpisodeId, ServerId }
 import ./contact { Contact }
 import ./crowding { Crowding, Outlook }
@@ -8,14 +8,12 @@ import ./drain
 import ./forecast { Forecast }
 import ./ledger { Ledger }
 import ./message { Instruction, Message, Purpose, ToController, instruction_period }
+import ./ordering
 import ./placement { Placement }
+import ./reclaiming { Fading }
 import ./round { Round }
 import ./rules
 import ./schedule
-
-// A copy that's no longer in the plan stays this long unless its room is needed, in case the
-// readers come back.
-const linger = 10m
 
 pub type Controller {
   pub readonly ledger: Ledger,
@@ -24,10 +22,10 @@ pub type Controller {
   pub readonly forecast: Forecast,
   behind_until: Moment?,  // the last release whose copying should have begun before the run
   crowding: Crowding,
-  relief: List<Relief>,              // by episode, for the next plan
-  last_planned: List<List<Moment>>,  // by episode, and then by server
-  last_expected: List<Rate>,         // by episode, in the last round
-  contacts: List<Contact>,           // by server
+  relief: List<Relief>,  // by episode, for the next plan
+  fading: Fading,
+  last_expected: List<Rate>,  // by episode, in the last round
+  contacts: List<Contact>,    // by server
   next_round: Moment,
 }
 
@@ -52,7 +50,7 @@ pub fn Controller.new(
     forecast: estimates,
     crowding: Crowding(cluster.episodes.size),
     relief: List.filled(cluster.episodes.size, Relief {}),
-    last_planned: List.filled(cluster.episodes.size, List.filled(cluster.servers.size, now)),
+    fading: Fading(cluster, now),
     last_expected: List.filled(cluster.episodes.size, 0),
     contacts: List.filled(cluster.servers.size, Contact { last_heard: now }),
     next_round: now,
@@ -129,9 +127,10 @@ pub fn Controller.tick(edit self, cluster: Cluster, now: Moment) -> List<Message
   claim drain.clear_servers.calls.size == if now < old @next_round { 0 } else { 1 }
   claim before drain.clear_servers(_, given) { given.now == now and given.is_reachable == answers }
 
-  claim Controller.carry_out.calls.size == if now < old @next_round { 0 } else { 1 }
-  claim never uses Placement.add except [Controller.carry_out]
-  claim never uses Placement.reclaim except [drain.clear_servers, Controller.carry_out]
+  claim ordering.carry_out.calls.size == if now < old @next_round { 0 } else { 1 }
+  claim Fading.note_plan.calls.size == if now < old @next_round { 0 } else { 1 }
+  claim never uses Placement.add except [ordering.carry_out]
+  claim never uses Placement.reclaim except [drain.clear_servers, ordering.carry_out]
 
   // Whatever the reason for reclaiming, it only counts on the servers that have answered.
   claim never uses Placement.reclaim except [Ledger.withdraw]
@@ -197,7 +196,8 @@ pub fn Controller.tick(edit self, cluster: Cluster, now: Moment) -> List<Message
   @last_expected = expected
   for server, edit one in @contacts { one.was_reachable = is_reachable[server] }
 
-  @carry_out(round, plan)
+  @fading.note_plan(plan, now)
+  ordering.carry_out(edit @ledger, round, plan, @fading)
   @review_crowding(round, plan)
   List.filled_by(
     cluster.servers.size,
@@ -228,58 +228,10 @@ fn Controller.awaited(self, cluster: Cluster, now: Moment) -> List<ServerId> {
   servers
 }
 
-fn purpose(round: Round, plan: Plan, episode: EpisodeId, server: ServerId) -> Purpose {
+pub fn purpose(round: Round, plan: Plan, episode: EpisodeId, server: ServerId) -> Purpose {
   if plan.is_for_readers(episode, server) { return :readers }
   release = round.cluster.episodes[episode].release
   if round.now < release { :precaution_by(release) } else { :precaution }
-}
-
-fn Controller.carry_out(edit self, round: Round, plan: Plan) {
-  proved require rules.suits(round, plan, @ledger.placements)
-  proved require plan.standing.all(
-    one => rules.can_make(round, plan, one, @ledger.placements)
-      or rules.is_kept(plan, one, @ledger.placements)
-  )
-  proved require plan.spares.all(spare => rules.can_make(round, plan, spare, @ledger.placements))
-
-  claim rules.suits(round, plan, @ledger.placements)
-    and rules.is_followed(round, plan, old @ledger.placements, @ledger.placements)
-  claim every wanted in plan.standing + plan.spares {
-    rules.is_in_hand(round, plan, wanted, old @ledger.placements, @ledger.placements)
-      or rules.awaits_answer(round, plan, wanted.server, old @ledger.placements)
-  }
-
-  claim every episode in 0..@ledger.placements.size {
-    rules.is_no_lower(
-      round.cluster,
-      old @ledger.placements,
-      @ledger.placements,
-      round.is_reachable,
-      episode,
-    )
-  } by {
-    rules.minimum_survives(
-      round,
-      old @ledger.placements,
-      @ledger.placements,
-      plan.homes[episode],
-      episode,
-    )
-  }
-
-  copies = plan.standing + plan.spares
-  for at, wanted in copies {
-    invariant rules.suits(round, plan, @ledger.placements)
-      and rules.is_followed(round, plan, old @ledger.placements, @ledger.placements)
-    invariant every done in copies[..at] {
-      rules.is_in_hand(round, plan, done, old @ledger.placements, @ledger.placements)
-        or rules.awaits_answer(round, plan, done.server, old @ledger.placements)
-    }
-
-    @start_copy(round, plan, wanted)
-  }
-
-  for episode in 0..@ledger.placements.size { @reclaim_faded(round, plan, episode) }
 }
 
 fn Controller.correct_forecast(edit self, cluster: Cluster, now: Moment) {
@@ -311,168 +263,6 @@ fn Controller.review_crowding(edit self, round: Round, plan: Plan) {
     homes,
     copying_starts: @copying_starts,
   })
-}
-
-fn Controller.start_copy(edit self, round: Round, plan: Plan, wanted: PlannedCopy) {
-  proved require rules.suits(round, plan, @ledger.placements)
-  proved require rules.can_make(round, plan, wanted, @ledger.placements)
-    or rules.is_kept(plan, wanted, @ledger.placements)
-
-  claim rules.suits(round, plan, @ledger.placements)
-    and rules.is_followed(round, plan, old @ledger.placements, @ledger.placements)
-  claim rules.is_in_hand(round, plan, wanted, old @ledger.placements, @ledger.placements)
-    or rules.awaits_answer(round, plan, wanted.server, old @ledger.placements)
-
-  PlannedCopy { episode, server } = wanted
-  placement = @ledger.placements[episode]
-  if placement.status(server).is_kept { return }
-
-  // One copy at a time for each source. Starting them all would only make the first finish later.
-  sources = placement.sources(round.is_reachable).size
-  under_way = placement.servers_with(:copying).count(id => {
-    round.is_reachable[id]
-      and not round.cluster.is_much_slower(episode, id, server)
-      and not purpose(round, plan, episode, id).gives_way_to(purpose(round, plan, episode, server))
-  })
-
-  if under_way >= sources { return }
-
-  if not @make_room(round, plan, wanted) { return }
-  spec before = @ledger.placements
-  @ledger.order(episode, server, round.now)
-  proof rules.one_more_copy_fits(round.cluster, before, @ledger.placements, episode, server)
-}
-
-// Reclaims copies that aren't in the plan, starting with the least read. The plan fits on the
-// disk, so that frees enough, unless one has to stay until another server answers. Returns whether
-// there's room.
-fn Controller.make_room(edit self, round: Round, plan: Plan, wanted: PlannedCopy) -> Bool {
-  proved require rules.suits(round, plan, @ledger.placements)
-    and rules.is_open(round, wanted.server)
-  proved require rules.is_planned(plan, wanted.episode, wanted.server)
-  proved require not @ledger.placements[wanted.episode].keeps(wanted.server)
-
-  claim rules.suits(round, plan, @ledger.placements)
-    and rules.is_followed(round, plan, old @ledger.placements, @ledger.placements)
-  claim not @ledger.placements[wanted.episode].keeps(wanted.server)
-  claim result == rules.has_room(round, @ledger.placements, wanted)
-  claim result or rules.awaits_answer(round, plan, wanted.server, old @ledger.placements)
-  claim if rules.has_room(round, old @ledger.placements, wanted) {
-    @ledger.placements == old @ledger.placements
-  }
-
-  server = wanted.server
-  var unplanned = List<EpisodeId>()
-  for episode, placement in @ledger.placements {
-    invariant every id in 0..episode {
-      if @ledger.placements[id].keeps(server) {
-        rules.is_planned(plan, id, server) or unplanned.has(id)
-      }
-    }
-
-    is_planned = plan.homes[episode].has(server)
-    if placement.status(server).is_kept and not is_planned { unplanned.push(episode) }
-  }
-
-  size_kb = round.cluster.episodes[wanted.episode].size_kb()
-  unplanned.sort_by(id => round.expected[id])
-  for at, episode in unplanned {
-    invariant rules.awaits_answer(round, plan, server, old @ledger.placements)
-      or every id in unplanned[..at] { not @ledger.placements[id].keeps(server) }
-
-    if apportion.vacant_kb(round.cluster, @ledger.placements, server) >= size_kb { return true }
-    @reclaim(round, plan, episode, server)
-  }
-
-  prove if not rules.awaits_answer(round, plan, server, old @ledger.placements) {
-    rules.has_room(round, @ledger.placements, wanted)
-  } by {
-    rules.plan_leaves_room(round.cluster, @ledger.placements, plan.homes, wanted.episode, server)
-  }
-
-  apportion.vacant_kb(round.cluster, @ledger.placements, server) >= size_kb
-}
-
-// The episode is out, the copy hasn't been planned for 10 minutes, and its server is open.
-spec fn Controller.has_faded(self, round: Round, plan: Plan, episode: Int, server: Int) -> Bool {
-  details = round.cluster.episodes.get(episode) else return false
-  last_planned = @last_planned.get(episode)?.get(server) else return false
-  round.now >= details.release
-    and not rules.is_planned(plan, episode, server)
-    and round.now - last_planned >= 10m
-    and rules.is_open(round, server)
-}
-
-fn Controller.reclaim_faded(edit self, round: Round, plan: Plan, episode: EpisodeId) {
-  proved require rules.suits(round, plan, @ledger.placements) and episode < @ledger.placements.size
-
-  claim rules.suits(round, plan, @ledger.placements)
-    and rules.is_followed(round, plan, old @ledger.placements, @ledger.placements)
-
-  // Every copy that has faded is reclaimed, unless its episode is in doubt, and no other.
-  spec is_in_doubt = rules.is_in_doubt(round, (old @ledger.placements)[episode])
-  claim every server, entry in @ledger.placements[episode].entries {
-    if (old self).has_faded(round, plan, episode, server) {
-      not entry.status.is_kept or is_in_doubt
-    } else {
-      entry == (old @ledger.placements)[episode].entries[server]
-    }
-  }
-
-  // The 10 minutes start again in each round that a copy is planned.
-  claim if @last_planned.get(episode) is some(times) {
-    every server, time in times {
-      time
-        == if rules.is_planned(plan, episode, server) {
-          round.now
-        } else {
-          (old @last_planned)[episode][server]
-        }
-    }
-  }
-
-  for server in plan.homes[episode] { @last_planned[episode][server] = round.now }
-  if round.now < round.cluster.episodes[episode].release { return }
-  for server in 0..round.cluster.servers.size {
-    invariant rules.suits(round, plan, @ledger.placements)
-      and rules.is_followed(round, plan, old @ledger.placements, @ledger.placements)
-    invariant every id, entry in @ledger.placements[episode].entries {
-      if id < server and (old self).has_faded(round, plan, episode, id) {
-        not entry.status.is_kept or is_in_doubt
-      } else {
-        entry == (old @ledger.placements)[episode].entries[id]
-      }
-    }
-
-    if not @ledger.placements[episode].status(server).is_kept { continue }
-    if not round.is_open(server) { continue }
-    if round.now - @last_planned[episode][server] >= linger {
-      @reclaim(round, plan, episode, server)
-    }
-  }
-}
-
-fn Controller.reclaim(edit self, round: Round, plan: Plan, episode: EpisodeId, server: ServerId) {
-  proved require rules.suits(round, plan, @ledger.placements) and episode < @ledger.placements.size
-  proved require not rules.is_planned(plan, episode, server) and rules.is_open(round, server)
-
-  claim rules.suits(round, plan, @ledger.placements)
-    and rules.is_followed(round, plan, old @ledger.placements, @ledger.placements)
-
-  // The planned copies keep the minimum, so it's only refused while they're in doubt.
-  claim if @ledger.placements[episode].keeps(server) {
-    (old @ledger.placements)[episode].has(server, :confirmed)
-      and rules.is_in_doubt(round, (old @ledger.placements)[episode])
-  }
-
-  claim every id, placement in @ledger.placements {
-    every at, entry in placement.entries {
-      (id == episode and at == server) or entry == (old @ledger.placements)[id].entries[at]
-    }
-  }
-
-  proof rules.plan_can_spare(round, @ledger.placements, plan.homes[episode], episode, server)
-  @ledger.withdraw(round, episode, server)
 }
 
 // These are the current orders for the server's unfinished copies and removals, and all of them.

@@ -81,7 +81,7 @@ test "copies wait for their start, double each round, and fade to one" {
     bench.run_for(instruction_period)
   }
 
-  bench.run_for(start + 1h + linger - bench.now)
+  bench.run_for(start + 1h + 10m - bench.now)
   expect bench.holders(0).size == 4
   bench.run_for(10m)
   expect bench.holders(0).size == 1
@@ -131,7 +131,7 @@ test "a silent server's faded copy is left alone until it answers again" {
   expect bench.holders(0) == [0, 1]
 
   bench.silent = []
-  bench.run_for(linger + 1m)
+  bench.run_for(11m)
   expect bench.holders(0).size == 1
 }
 
@@ -312,7 +312,7 @@ test "a silent server's copy is replaced in the first round after the wait for r
   expect bench.holders(0) == [0, 1, 2]
 
   bench.silent = []
-  bench.run_for(linger + 1m)
+  bench.run_for(11m)
   expect bench.holders(0) == [0, 1]
 }
 
