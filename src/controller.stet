@@ -6,8 +6,9 @@ import ./crowding { Crowding, Outlook }
 import ./demand { Rate }
 import ./drain
 import ./forecast { Forecast }
+import ./instructions
 import ./ledger { Ledger }
-import ./message { Instruction, Message, Purpose, ToController, instruction_period }
+import ./message { Message, Purpose, ToController, instruction_period }
 import ./ordering
 import ./placement { Placement }
 import ./reclaiming { Fading }
@@ -142,7 +143,7 @@ pub fn Controller.tick(edit self, cluster: Cluster, now: Moment) -> List<Message
   claim every id, message in result {
     message is :to_server(to, :instructions(given))
       and to == id
-      and @lists_orders(id, rules.is_draining(cluster, id, now), given)
+      and rules.lists_orders(@ledger.placements, id, rules.is_draining(cluster, id, now), given)
   }
 
   // No copy is ordered on a server from its drain_from on.
@@ -199,10 +200,9 @@ pub fn Controller.tick(edit self, cluster: Cluster, now: Moment) -> List<Message
   @fading.note_plan(plan, now)
   ordering.carry_out(edit @ledger, round, plan, @fading)
   @review_crowding(round, plan)
-  List.filled_by(
-    cluster.servers.size,
-    id => :to_server(id, :instructions(@instructions(round, plan, id))),
-  )
+  List.filled_by(cluster.servers.size, id => {
+    :to_server(id, :instructions(instructions.for_server(round, plan, @ledger.placements, id)))
+  })
 }
 
 // An episode expects more readers, or a server is back. Only then are the homes chosen afresh, or
@@ -263,73 +263,4 @@ fn Controller.review_crowding(edit self, round: Round, plan: Plan) {
     homes,
     copying_starts: @copying_starts,
   })
-}
-
-// These are the current orders for the server's unfinished copies and removals, and all of them.
-// But a draining server is only told of its removals.
-pub spec fn Controller.lists_orders(
-  self,
-  server: Int,
-  is_draining: Bool,
-  instructions: [Instruction],
-) -> Bool {
-  is_current = instructions.all(given => {
-    @ledger.placements.get(given.episode)?.entries.get(server) is some(entry)
-      and given.order.version == entry.version
-      and entry.status == (if given.order.keep { :copying } else { :removing })
-      and not (is_draining and given.order.keep)
-  })
-
-  is_current and every episode, placement in @ledger.placements {
-    if (placement.has(server, :copying) and not is_draining) or placement.has(server, :removing) {
-      instructions.any(given => given.episode == episode)
-    }
-  }
-}
-
-// Every order that a server hasn't finished, so a lost one is simply sent again. Removals come
-// first, to free the room for the rest, which go by their purpose, by when they're needed, and then
-// by demand.
-fn Controller.instructions(self, round: Round, plan: Plan, server: ServerId) -> List<Instruction> {
-  proved require @ledger.placements.size == round.cluster.episodes.size
-
-  claim @lists_orders(server, rules.is_draining(round.cluster, server, round.now), result)
-  claim result.all(given => rules.gives_purpose(round, plan, given, server))
-
-  // No copy for readers is fetched behind one that's needed later, or that's only a precaution.
-  // And no release's precaution is behind that of an episode that's out, or that opens later.
-  claim every at, given in result {
-    every ahead in result[..at] {
-      if ahead.order.keep and given.order.keep {
-        first = round.cluster.episodes[ahead.episode].release
-        second = round.cluster.episodes[given.episode].release
-        if given.purpose == :readers {
-          ahead.purpose == :readers and first <= max(second, round.now)
-        } else {
-          ahead.purpose == :readers or second <= round.now or round.now < first <= second
-        }
-      }
-    }
-  }
-
-  var instructions = List<Instruction>()
-  for episode, placement in @ledger.placements {
-    invariant instructions.all(given => rules.gives_purpose(round, plan, given, server))
-
-    entry = placement.entries[server]
-    if not entry.status.awaits_receipt { continue }
-
-    // A silent server's copy can't be canceled yet, but mustn't begin when the server is back.
-    if entry.status == :copying and round.is_draining(server) { continue }
-    sources = round.cluster.without_slow(episode, placement.sources(round.is_reachable))
-    why = purpose(round, plan, episode, server)
-    instructions.push(Instruction { episode, order: entry.order(), sources, purpose: why })
-  }
-
-  instructions.sort_by(given => {
-    needed = max(round.cluster.episodes[given.episode].release, round.now)
-    (given.order.keep, given.purpose.rank(), needed, -round.expected[given.episode])
-  })
-
-  instructions
 }

@@ -1,6 +1,6 @@
 import ./cluster { Episode }
 import ./ledger { CopyChange, Event }
-import ./message { Traffic }
+import ./message { Instruction, Traffic }
 import ./placement { Status }
 import ./replica { Order, Receipt }
 import ./samples { cluster_of, episode_at, placements_on, start, with_minimum }

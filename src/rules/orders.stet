@@ -112,3 +112,25 @@ pub spec fn gives_purpose(round: Round, plan: Plan, given: Instruction, server: 
     :precaution => not is_for_readers and round.now >= episode.release
   }
 }
+
+// These are the current orders for the server's unfinished copies and removals, and all of them.
+// But a draining server is only told of its removals.
+pub spec fn lists_orders(
+  placements: [Placement],
+  server: Int,
+  is_draining: Bool,
+  instructions: [Instruction],
+) -> Bool {
+  is_current = instructions.all(given => {
+    placements.get(given.episode)?.entries.get(server) is some(entry)
+      and given.order.version == entry.version
+      and entry.status == (if given.order.keep { :copying } else { :removing })
+      and not (is_draining and given.order.keep)
+  })
+
+  is_current and every episode, placement in placements {
+    if (placement.has(server, :copying) and not is_draining) or placement.has(server, :removing) {
+      instructions.any(given => given.episode == episode)
+    }
+  }
+}
