@@ -7,24 +7,13 @@
 // A draining server is never a home. An episode that's only on such servers has no base copy, so
 // even its first home is a standing copy, and it has no home if there's no room for that.
 import ./cluster { Cluster, EpisodeId, ServerId }
-import ./demand { Rate, one_reader }
+import ./demand { Rate }
+import ./fill { Fill }
 import ./forecast { Forecast }
+import ./giving_way
 import ./placement { Placement, Status }
 import ./round { Round }
 import ./rules
-
-// An episode wants another copy while it alone would fill more than this of its servers' reader
-// limits, which leaves room for other episodes and for a low forecast.
-pub const popular_percent = 25
-
-// The most that all the episodes with a single copy may add up to, since they may share a server.
-const single_copies_percent = 75
-
-// An episode is barely read if it fills no more than this of its servers' reader limits.
-const barely_read_percent = 1
-
-// For this long after its release, an episode may be a surprise hit that has yet to be reported.
-const unreported = 3m
 
 // Crowding makes an episode eligible while it has fewer copies than this, on these servers only.
 pub data Relief { copies: Size = 0, servers: List<ServerId> = [] }
@@ -35,14 +24,9 @@ pub data Situation {
   forecast: read Forecast,
   placements: [Placement],            // by episode
   relief: [Relief],                   // by episode
-  behind_until: Moment? = none,       // the last release that the schedule has too little time for
+  scheduled_after: Moment,            // the schedule only has time for later releases
   last_homes: [List<ServerId>] = [],  // by episode, or empty to choose them afresh
 } where placements.size == round.cluster.episodes.size, relief.size == round.cluster.episodes.size
-
-// It isn't out yet, and the schedule has time for its copies.
-fn Situation.is_scheduled(self, episode: EpisodeId) -> Bool {
-  @round.cluster.episodes[episode].release > max(@round.now, @behind_until else @round.now)
-}
 
 // It's highest for the home that the last plan gave first, and 0 for a server that it left out.
 // Going by this makes the same choices in the same order, whichever copies have been made since.
@@ -420,35 +404,31 @@ fn Plan.add_standing(edit self, known: Situation, episode: EpisodeId, server: Se
 
   claim @homes == (old @homes).with_item_at(episode, (old @homes)[episode] + [server])
 
-  if not @readers_call_for_copy(known, episode) { @precautions[episode].push(server) }
-  @add_home(known, episode, server)
+  @add_copy(known, episode, server)
   @standing.push(PlannedCopy { episode, server })
 }
 
-// Whether readers would miss an episode's next copy. Any that the schedule has time for counts. The
-// rest are judged more strictly, since a large catalog may want enough to make a release late.
-fn Plan.readers_call_for_copy(self, known: Situation, episode: EpisodeId) -> Bool {
-  proved require @describes(known)
+// Adds a standing copy or a spare, and notes whether it gives way.
+fn Plan.add_copy(edit self, known: Situation, episode: EpisodeId, server: ServerId) {
+  proved require @tracks_room(known.round.cluster)
+  proved require episode < @homes.size and not @homes[episode].has(server)
 
-  is_crowded = @copies(episode) < known.relief[episode].copies
-  if known.is_scheduled(episode) { return is_crowded or @wants_copy(known, episode) }
-  if not @fills_over(known, episode, barely_read_percent, 1) { return false }
+  claim @tracks_room(known.round.cluster)
+  claim @homes == (old @homes).with_item_at(episode, (old @homes)[episode] + [server])
 
-  age = known.round.now - known.round.cluster.episodes[episode].release
-  if 0s <= age < unreported { return is_crowded or @wants_copy(known, episode) }
-  is_crowded or @fills_over(known, episode, popular_percent, 1)
-}
+  if giving_way.is_precaution(known, episode, @copies(episode), @fill(known, episode)) {
+    @precautions[episode].push(server)
+  }
 
-// A copy that's no longer planned gives way too.
-pub fn Plan.is_for_readers(self, episode: EpisodeId, server: ServerId) -> Bool {
-  @homes[episode].has(server) and not @precautions[episode].has(server)
+  @add_home(known, episode, server)
 }
 
 fn Plan.copies(self, episode: EpisodeId) -> Size { @homes[episode].size }
 
 // An episode with no home is judged by the draining servers that still have it.
-fn Plan.served_by(self, episode: EpisodeId) -> [ServerId] {
-  if @homes[episode].is_empty() { @sources[episode] } else { @homes[episode] }
+fn Plan.fill(self, known: Situation, episode: EpisodeId) -> Fill {
+  servers = if @homes[episode].is_empty() { @sources[episode] } else { @homes[episode] }
+  Fill(known.round, episode, servers)
 }
 
 // A tie goes to the episode that's first in the catalog.
@@ -496,8 +476,7 @@ fn Plan.give_spare(edit self, known: Situation, episode: EpisodeId) {
   claim if (old self).keeps_minimums(known) { @keeps_minimums(known) }
 
   server = @best_server(known, episode) else panic("an eligible episode has a server")
-  if not @readers_call_for_copy(known, episode) { @precautions[episode].push(server) }
-  @add_home(known, episode, server)
+  @add_copy(known, episode, server)
   @spares.push(PlannedCopy { episode, server })
 }
 
@@ -558,22 +537,13 @@ fn Plan.best_server(self, known: Situation, episode: EpisodeId) -> ServerId? {
   })
 }
 
-// This doesn't look at what else is on the episode's servers. If it did, each copy that was made
-// would change who is eligible, and the plan would never settle. That's left to `crowding`.
 fn Plan.wants_copy(self, known: Situation, episode: EpisodeId) -> Bool {
   proved require @describes(known)
 
   claim result == rules.wants_copy(known, @homes[episode], episode)
 
-  @fills_over(known, episode, popular_percent, 1)
-    or (@served_by(episode).size == 1
-      and @fills_over(known, episode, single_copies_percent, @homes.size))
-}
-
-// Whether its readers fill over this percentage of its servers' limits, divided into these shares.
-fn Plan.fills_over(self, known: Situation, episode: EpisodeId, percent: u8, shares: Size) -> Bool {
-  limit = i128(known.round.cluster.readers_per_second(@served_by(episode)) * 60) * one_reader
-  i128(known.round.expected[episode]) * 100 * shares > limit * percent
+  filled = @fill(known, episode)
+  filled.is_popular() or filled.wants_second_copy()
 }
 
 fn Plan.add_home(edit self, known: Situation, episode: EpisodeId, server: ServerId) {

@@ -1,5 +1,6 @@
 import random
 import ./cluster { Episode }
+import ./demand { one_reader }
 import ./samples { cluster_of, episode_at, placements_on, start, with_minimum }
 
 // Takes, by episode, the servers that hold it. Unless `readers` gives each one's readers a minute,
@@ -25,6 +26,7 @@ fn plan_on(
     forecast,
     placements: placements_on(fleet, held),
     relief: List.filled(held.size, relief),
+    scheduled_after: start,
   })
 }
 

@@ -1,14 +1,15 @@
 // The rules that the controller follows. It knows the servers only by their messages.
 import ./apportion { Plan, Relief, Situation }
-import ./cluster { Cluster, EpisodeId, ServerId }
+import ./cluster { Cluster, ServerId }
 import ./contact { Contact }
 import ./crowding { Crowding, Outlook }
 import ./demand { Rate }
 import ./drain
 import ./forecast { Forecast }
+import ./giving_way
 import ./instructions
 import ./ledger { Ledger }
-import ./message { Message, Purpose, ToController, instruction_period }
+import ./message { Message, ToController, instruction_period }
 import ./ordering
 import ./placement { Placement }
 import ./reclaiming { Fading }
@@ -21,7 +22,7 @@ pub type Controller {
   pub readonly copying_starts: List<Moment>,   // by episode
   pub readonly planned: List<List<ServerId>>,  // by episode
   pub readonly forecast: Forecast,
-  behind_until: Moment?,  // the last release whose copying should have begun before the run
+  scheduled_after: Moment,  // the schedule only has time for later releases
   crowding: Crowding,
   relief: List<Relief>,  // by episode, for the next plan
   fading: Fading,
@@ -46,7 +47,7 @@ pub fn Controller.new(
   Controller {
     ledger: Ledger(placements),
     copying_starts,
-    behind_until: schedule.behind_until(cluster, copying_starts, now),
+    scheduled_after: giving_way.scheduled_after(cluster, copying_starts, now),
     planned: cluster.episodes.map(_ => List<ServerId>()),
     forecast: estimates,
     crowding: Crowding(cluster.episodes.size),
@@ -189,7 +190,7 @@ pub fn Controller.tick(edit self, cluster: Cluster, now: Moment) -> List<Message
     forecast: @forecast,
     placements: @ledger.placements,
     relief: @relief,
-    behind_until: @behind_until,
+    scheduled_after: @scheduled_after,
     last_homes: if @has_news(round) { [] } else { @planned },
   })
 
@@ -228,12 +229,6 @@ fn Controller.awaited(self, cluster: Cluster, now: Moment) -> List<ServerId> {
   servers
 }
 
-pub fn purpose(round: Round, plan: Plan, episode: EpisodeId, server: ServerId) -> Purpose {
-  if plan.is_for_readers(episode, server) { return :readers }
-  release = round.cluster.episodes[episode].release
-  if round.now < release { :precaution_by(release) } else { :precaution }
-}
-
 fn Controller.correct_forecast(edit self, cluster: Cluster, now: Moment) {
   for episode in 0..@ledger.placements.size {
     // A copy may be serving readers before it's confirmed, and after its removal is ordered.
@@ -250,7 +245,8 @@ fn Controller.correct_forecast(edit self, cluster: Cluster, now: Moment) {
 fn Controller.review_crowding(edit self, round: Round, plan: Plan) {
   homes = List.filled_by(plan.homes.size, episode => {
     counted = plan.homes[episode].filter(id => {
-      plan.is_for_readers(episode, id) or @ledger.placements[episode].status(id) == :confirmed
+      @ledger.placements[episode].status(id) == :confirmed
+        or giving_way.purpose(round, plan, episode, id) == :readers
     })
 
     if counted.is_empty() { plan.sources[episode] } else { counted }

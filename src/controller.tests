@@ -1,6 +1,6 @@
-import ./cluster { Episode }
+import ./cluster { Episode, EpisodeId }
 import ./ledger { CopyChange, Event }
-import ./message { Instruction, Traffic }
+import ./message { Instruction, Purpose, Traffic }
 import ./placement { Status }
 import ./replica { Order, Receipt }
 import ./samples { cluster_of, episode_at, placements_on, start, with_minimum }
@@ -352,7 +352,7 @@ test "a server is told to fetch for readers, then for releases, and then for old
     episode_at(start, 20_000),
   ]
   var bench = Bench(episodes.map(episode => (with_minimum(2, episode), [0])), disks: [5, 5])
-  bench.controller.behind_until = none  // as if the run had begun in time for every release
+  bench.controller.scheduled_after = start  // as if the run had begun in time for every release
   given = bench.tick()[1]
   expect given.map(one => one.episode) == [4, 3, 2, 1, 0]
   expect given.map(one => one.purpose)

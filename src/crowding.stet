@@ -2,9 +2,10 @@
 //
 // It looks at each finished plan, and the next plan acts on it. Partway through a plan, servers
 // look crowded only because their hits have yet to be given spares.
-import ./apportion { Relief, popular_percent }
+import ./apportion { Relief }
 import ./cluster { Cluster, EpisodeId, ServerId }
 import ./demand { Rate }
+import ./fill { popular_percent }
 import ./forecast { Forecast }
 import ./placement { Placement }
 import ./round { Round }

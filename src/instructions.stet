@@ -1,7 +1,7 @@
 // Writes what the controller sends each server at the end of a round.
 import ./apportion { Plan }
 import ./cluster { ServerId }
-import ./controller
+import ./giving_way
 import ./message { Instruction }
 import ./placement { Placement }
 import ./round { Round }
@@ -52,7 +52,7 @@ pub fn for_server(
     // A silent server's copy can't be canceled yet, but mustn't begin when the server is back.
     if entry.status == :copying and round.is_draining(server) { continue }
     sources = round.cluster.without_slow(episode, placement.sources(round.is_reachable))
-    purpose = controller.purpose(round, plan, episode, server)
+    purpose = giving_way.purpose(round, plan, episode, server)
     instructions.push(Instruction { episode, order: entry.order(), sources, purpose })
   }
 

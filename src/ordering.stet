@@ -1,6 +1,6 @@
 // Carries out a plan: orders the copies that it lacks, and then reclaims those that have faded.
 import ./apportion { Plan, PlannedCopy }
-import ./controller
+import ./giving_way
 import ./ledger { Ledger }
 import ./reclaiming { Fading }
 import ./round { Round }
@@ -75,8 +75,8 @@ fn start_copy(edit ledger: Ledger, round: Round, plan: Plan, wanted: PlannedCopy
   under_way = placement.servers_with(:copying).count(id => {
     round.is_reachable[id]
       and not round.cluster.is_much_slower(episode, id, server)
-      and not controller.purpose(round, plan, episode, id)
-        .gives_way_to(controller.purpose(round, plan, episode, server))
+      and not giving_way.purpose(round, plan, episode, id)
+        .gives_way_to(giving_way.purpose(round, plan, episode, server))
   })
 
   if under_way >= sources { return }

@@ -1,8 +1,8 @@
 // When to start copying each episode, worked out backward from the releases. Starting late leaves
 // the disks to episodes that are being read now.
-import ./apportion { popular_percent }
 import ./cluster { Cluster, Episode, EpisodeId }
 import ./demand { Rate, one_reader }
+import ./fill { popular_percent }
 import ./forecast { Forecast }
 import ./message { instruction_period }
 
@@ -102,14 +102,4 @@ pub fn copying_starts(cluster: Cluster, forecast: Forecast) -> List<Moment> {
   }
 
   starts
-}
-
-// The last release whose copying should have started before the run did.
-pub fn behind_until(cluster: Cluster, copying_starts: [Moment], run_start: Moment) -> Moment? {
-  var releases = List<Moment>()
-  for id, episode in cluster.episodes {
-    if copying_starts[id] < run_start { releases.push(episode.release) }
-  }
-
-  releases.max()
 }
