@@ -22,16 +22,17 @@ pub data Relief { copies: Size = 0, servers: List<ServerId> = [] }
 pub data Situation {
   round: Round,
   forecast: read Forecast,
-  placements: [Placement],            // by episode
-  relief: [Relief],                   // by episode
-  scheduled_after: Moment,            // the schedule only has time for later releases
-  last_homes: [List<ServerId>] = [],  // by episode, or empty to choose them afresh
+  placements: [Placement],                    // by episode
+  relief: [Relief],                           // by episode
+  scheduled_after: Moment,                    // the schedule only has time for later releases
+  homes_to_follow: [List<ServerId>]? = none,  // the last plan's, or none to choose afresh
 } where placements.size == round.cluster.episodes.size, relief.size == round.cluster.episodes.size
 
 // It's highest for the home that the last plan gave first, and 0 for a server that it left out.
 // Going by this makes the same choices in the same order, whichever copies have been made since.
 fn Situation.seniority(self, episode: EpisodeId, server: ServerId) -> Int {
-  homes = @last_homes.get(episode) else return 0
+  last_plan = @homes_to_follow else return 0
+  homes = last_plan[episode]
   at = homes.find(server) else return 0
   homes.size - at
 }
@@ -516,24 +517,50 @@ fn Plan.candidates(self, known: Situation, episode: EpisodeId) -> List<ServerId>
   candidates
 }
 
+// How near a server is to having a copy.
+table Readiness | rank: Int {
+  needs_room    | 0
+  has_room      | 1
+  under_way     | 2
+  confirmed     | 3
+}
+
+fn Plan.readiness(self, known: Situation, episode: EpisodeId, server: ServerId) -> Readiness {
+  match known.placements[episode].status(server) {
+    :confirmed => :confirmed
+    :copying => :under_way
+    :absent | :removing => {
+      size_kb = known.round.cluster.episodes[episode].size_kb()
+      if @vacant_kb[server] >= size_kb { :has_room } else { :needs_room }
+    }
+  }
+}
+
+// How well a server suits a spare. Higher is better, and the first field that differs decides.
+data Merit is Ordered {
+  is_quick: Bool,  // it has the copy already, or isn't much slower than another candidate
+  seniority: Int,
+  readiness: Int,
+  idle_readers: F64,
+}
+
 fn Plan.best_server(self, known: Situation, episode: EpisodeId) -> ServerId? {
   proved require @describes(known)
 
   claim (result is not none) == rules.is_eligible(known, @homes, episode)
   claim if result is some(server) { rules.may_go_to(known, @homes, episode, server) }
 
-  // Of the copies that won't be slow to make, the best is the one in the last plan. Failing that,
-  // it's one that's there already, and then one that's under way or displaces no other.
+  cluster = known.round.cluster
   candidates = @candidates(known, episode)
-  fast = known.round.cluster.without_slow(episode, candidates)
+  fast = cluster.without_slow(episode, candidates)
   try candidates.max_by(server => {
-    status = known.placements[episode].status(server)
-    is_vacant = @vacant_kb[server] >= known.round.cluster.episodes[episode].size_kb()
-    idle_readers =
-      (1.0 - @loads[server]) * F64(known.round.cluster.servers[server].readers_per_second)
-    is_quick = status == :confirmed or fast.has(server)
-    progress = (status == :confirmed, status.is_kept, status.is_kept or is_vacant)
-    (is_quick, known.seniority(episode, server), progress, idle_readers)
+    readiness = @readiness(known, episode, server)
+    Merit {
+      is_quick: readiness == :confirmed or fast.has(server),
+      seniority: known.seniority(episode, server),
+      readiness: readiness.rank,
+      idle_readers: (1.0 - @loads[server]) * F64(cluster.servers[server].readers_per_second),
+    }
   })
 }
 

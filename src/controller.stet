@@ -191,7 +191,7 @@ pub fn Controller.tick(edit self, cluster: Cluster, now: Moment) -> List<Message
     placements: @ledger.placements,
     relief: @relief,
     scheduled_after: @scheduled_after,
-    last_homes: if @has_news(round) { [] } else { @planned },
+    homes_to_follow: if @has_news(round) { none } else { @planned },
   })
 
   @planned = plan.homes
