@@ -136,7 +136,8 @@ pub fn Controller.tick(edit self, cluster: Cluster, now: Moment) -> List<Message
 
   // Whatever the reason for reclaiming, it only counts on the servers that have answered.
   claim never uses Placement.reclaim except [Ledger.withdraw]
-  claim before Ledger.withdraw(_, given, _, _) { given.has_answered == has_ever_answered }
+  claim before drain.clear_servers(_, given) { given.has_answered == has_ever_answered }
+  claim before ordering.carry_out(_, given, _, _) { given.has_answered == has_ever_answered }
   claim @contacts.map(one => one.has_answered) == has_ever_answered
 
   // Each round tells every server what it has yet to do, and nothing else.

@@ -10,6 +10,7 @@ pub fn clear_servers(edit ledger: Ledger, round: Round) {
   proved require ledger.is_set_up(round.cluster)
 
   claim ledger.is_set_up(round.cluster)
+  claim before Ledger.withdraw(_, given, _, _) { given.has_answered == round.has_answered }
   claim every episode, placement in ledger.placements {
     rules.is_drained(round, (old ledger.placements)[episode], placement, episode)
   }

@@ -21,6 +21,7 @@ pub fn carry_out(edit ledger: Ledger, round: Round, plan: Plan, fading: Fading) 
       or rules.awaits_answer(round, plan, wanted.server, old ledger.placements)
   }
 
+  claim before Ledger.withdraw(_, given, _, _) { given.has_answered == round.has_answered }
   claim every episode in 0..ledger.placements.size {
     rules.is_no_lower(
       round.cluster,

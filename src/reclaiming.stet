@@ -31,8 +31,24 @@ pub fn Fading.note_plan(edit self, plan: Plan, now: Moment) {
   }
 
   for episode, homes in plan.homes {
-    for server in homes { @last_planned[episode][server] = now }
+    invariant @last_planned.size == (old @last_planned).size
+    invariant every id, times in @last_planned {
+      times.size == (old @last_planned)[id].size and every server, time in times {
+        is_noted = id < episode and rules.is_planned(plan, id, server)
+        time == if is_noted { now } else { (old @last_planned)[id][server] }
+      }
+    }
+
+    set_times(edit @last_planned[episode], homes, now)
   }
+}
+
+fn set_times(edit times: [Moment], servers: [ServerId], now: Moment) {
+  claim every server, time in times {
+    time == if servers.any(id => id == server) { now } else { (old times)[server] }
+  }
+
+  for server in servers { times[server] = now }
 }
 
 // The episode is out, the copy hasn't been planned for 10 minutes, and its server is open.
