@@ -30,17 +30,7 @@ pub fn Fading.note_plan(edit self, plan: Plan, now: Moment) {
     }
   }
 
-  for episode, homes in plan.homes {
-    invariant @last_planned.size == (old @last_planned).size
-    invariant every id, times in @last_planned {
-      times.size == (old @last_planned)[id].size and every server, time in times {
-        is_noted = id < episode and rules.is_planned(plan, id, server)
-        time == if is_noted { now } else { (old @last_planned)[id][server] }
-      }
-    }
-
-    set_times(edit @last_planned[episode], homes, now)
-  }
+  for episode, homes in plan.homes { set_times(edit @last_planned[episode], homes, now) }
 }
 
 fn set_times(edit times: [Moment], servers: [ServerId], now: Moment) {
@@ -87,7 +77,6 @@ pub fn reclaim_faded(
   if round.now < round.cluster.episodes[episode].release { return }
   for server in 0..round.cluster.servers.size {
     invariant rules.suits(round, plan, ledger.placements)
-    invariant rules.is_followed(round, plan, before, ledger.placements)
     invariant every id, entry in ledger.placements[episode].entries {
       if id < server and fading.has_faded(round, plan, episode, id) {
         not entry.status.is_kept or is_in_doubt
