@@ -130,9 +130,12 @@ pub fn Controller.tick(edit self, cluster: Cluster, now: Moment) -> List<Message
   claim before drain.clear_servers(_, given) { given.now == now and given.is_reachable == answers }
 
   claim ordering.carry_out.calls.size == if now < old @next_round { 0 } else { 1 }
-  claim Fading.note_plan.calls.size == if now < old @next_round { 0 } else { 1 }
   claim never uses Placement.add except [ordering.carry_out]
   claim never uses Placement.reclaim except [drain.clear_servers, ordering.carry_out]
+
+  // Each plan's copies are noted as planned now, before any copy is judged to have faded.
+  claim Fading.note_plan.calls.size == if now < old @next_round { 0 } else { 1 }
+  claim before ordering.carry_out(_, _, carried, _) { Fading.note_plan(_, carried, now) called }
 
   // Whatever the reason for reclaiming, it only counts on the servers that have answered.
   claim never uses Placement.reclaim except [Ledger.withdraw]
