@@ -33,8 +33,8 @@
   limits. It also wants a second copy if it would fill over 75% / (episodes in the catalog) of one.
 - Until it's released, an episode competes with the readers expected in its opening minute. Readers
   per copy are counted before the spare is added.
-- Unless the servers are being chosen afresh, an episode's plan begins with the same copy as before,
-  and its spares stay on the same servers while it wins them.
+- Unless the servers are being chosen afresh, an episode has the same base copy as before, and its
+  spares stay on the same servers while it wins them.
 
 ### Crowds
 - An episode is crowded if its expected readers don't fit in what the other episodes leave of 80% of
@@ -54,8 +54,8 @@
 - Copies that an episode already has count: the confirmed ones first, and then those under way. One
   with more than its minimum prefers those at sites that no episode lacks for its own.
 - When room is scarce, the episode at the fewest sites goes first, then the one with the most expected
-  readers, and then the first listed. Its sites include those that are planned, and those that are
-  waiting for repair. One standing copy never displaces another.
+  readers (in its opening minute, if unreleased), and then the first listed. Its sites include those
+  that are planned, and those that are waiting for repair. One standing copy never displaces another.
 - A new one goes to a server that isn't much slower, then to one where it displaces nothing, and then
   to the emptiest disk.
 - The wait for repair begins when a server counts as silent. It also covers a copy that was ordered,
@@ -74,7 +74,7 @@
   silent or much slower servers, and those that give way to it.
 - A server is much slower than another if its link has under a quarter of the speed, and needs over
   10 seconds for the episode. It isn't fetched from if such another has the episode. Until
-  `rush_minutes` after the release, the plan begins with the faster one's copy.
+  `rush_minutes` after the release, the faster one's copy is the base copy.
 - A panel that takes several seconds to transfer counts against the limit in each of them, and arrives
   in the last. One that's overtaken partway through a link starts again.
 
